@@ -1,8 +1,9 @@
 // The routes that declare a spacecraft and show it.
 import error
 import json { Json }
-import server/http { Created, Reply, Request, Response, SignedIn }
+import server/http { Created, Reply, Request, Response }
 import server/verbs { Verbs }
+import ./roles { BoardMember }
 import ./state { database, Spacecraft }
 import ./values { Label, SentValues, ShownValues, UploadLimit }
 
@@ -16,9 +17,9 @@ fn view(name: Str, craft: Spacecraft) -> SpacecraftView {
 
 data NewSpacecraft is Json { name: Label, upload_limit: UploadLimit, values: SentValues }
 
-fn declare(caller: SignedIn<Text>, request: Request, new: NewSpacecraft) -> Response {
+fn declare(by: BoardMember, request: Request, new: NewSpacecraft) -> Response {
   craft = Spacecraft { upload_limit: new.upload_limit, values: new.values }
-  database.write(request, caller, (state, _) => {
+  database.write(request, by.caller, (state, _) => {
     if state.spacecraft.has(new.name) {
       fail error.conflict("a spacecraft already has that name", code: "taken")
     }

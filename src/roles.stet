@@ -1,0 +1,22 @@
+// Everyone with an account works on the same missions, and may read all of them.
+import json { Json }
+import server/http
+import server/verbs
+
+// Each role includes those below it. Its level is what's saved with a member.
+pub table Role | level: Int {
+  engineer     | 0
+  board        | 1
+  admin        | 2
+}
+
+pub Role is Json
+
+pub fn role_at(level: Int) -> Role {
+  Role.all.first_where(role => role.level == level) else panic("only a Role's level is saved")
+}
+
+// A handler takes one of these to say who may call it.
+pub type Engineer = http.SignedIn<Text>
+pub type BoardMember = verbs.HasRole<Text, 1>
+pub type Admin = http.Staff<Text>
