@@ -1,5 +1,6 @@
 // These tests run the real server on a simulated network, disk and clock.
 import json
+import tasks
 import server/scenarios { Reply, TestClient, anonymous, as_user, kill, start }
 
 with scenarios
@@ -25,18 +26,25 @@ fn member(name: Str, role: Role) -> TestClient {
   log_in(name)
 }
 
-const probe = `{"name":"probe-1","upload_limit":2,"values":{"heater_on":5,"heater_off":10.5}}`
+const heater = `"upload_limit":2,"values":{"heater_on":5,"heater_off":10.5,"tx":1,"rx":1},`
+  + `"rules":{"heater":"heater_on < heater_off","same-channel":"tx == rx"}`
+
+const probe = `{"name":"probe-1",` + heater + "}"
+const probe_as_shown = `{"name":"probe-1","revision":1,` + heater + "}"
 
 test "a spacecraft is declared once, and outlasts a kill" {
   with_server(() => {
     bea = member("bea", :board)
     expect anonymous().post("/spacecraft", probe).status() == 401
     declared = bea.post("/spacecraft", probe)
-    expect declared.status() == 201 and declared.body == probe
+    expect declared.status() == 201 and declared.body == probe_as_shown
 
     kill()
     start([])
     expect bea.post("/spacecraft", probe).status() == 409
+    expect bea.get("/spacecraft/probe-1").body == probe_as_shown
+    expect bea.get("/spacecraft").body == `{"spacecraft":["probe-1"]}`
+    expect bea.get("/spacecraft/probe-2").status() == 404
   })
 }
 
@@ -48,7 +56,7 @@ test "a value is refused if it's repeated, out of range or would be rounded" {
     }
 
     // A client whose own numbers are floats can send exact digits in quotes.
-    expect bea.post("/spacecraft", probe.replace(":5,", `:"5",`)).body == probe
+    expect bea.post("/spacecraft", probe.replace(":5,", `:"5",`)).body == probe_as_shown
   })
 }
 
@@ -86,5 +94,42 @@ test "a member can replace the password that the admin gave them" {
     expect eve.post("/password", change).status() == 200
     expect try_log_in("eve", "eve password").status() == 401
     expect try_log_in("eve", "known only to her").text_at("role") == "engineer"
+  })
+}
+
+test "a rule that's unreadable, repeated or already broken is refused" {
+  with_server(() => {
+    bea = member("bea", :board)
+    mistakes: List<(Text, Text)> = [
+      ("tx = rx", "rule same-channel: expected <, <=, ==, !=, >= or >, at byte 4"),
+      ("tx == rz", "rule same-channel: there's no parameter rz"),
+      ("tx > rx", "the values break these rules: same-channel"),
+    ]
+
+    for (rule, message) in mistakes {
+      reply = bea.post("/spacecraft", probe.replace("tx == rx", rule))
+      expect reply.status() == 422 and reply.text_at("message") == message
+    }
+
+    expect bea.post("/spacecraft", probe.replace("same-channel", "heater")).status() == 400
+  })
+}
+
+fn revision_of_probe(revision: Int, upload_limit: Int) -> Text {
+  "\{\"revision\":{revision},{heater.replace(":2,", ":{upload_limit},")}\}"
+}
+
+test "of two revisions that are made from the same one, only one is saved" {
+  with_server(() => {
+    bea = member("bea", :board)
+    _ = bea.post("/spacecraft", probe)
+    path = "/spacecraft/probe-1"
+    expect member("eve", :engineer).put(path, revision_of_probe(1, 3)).status() == 403
+    statuses = simulate(only: [], () => {
+      tasks.map_index(2, i => bea.put(path, revision_of_probe(1, 3 + i)).status())
+    })
+
+    expect statuses.has(200) and statuses.has(409)
+    expect bea.get(path).int_at("upload_limit") == if statuses[0] == 200 { 3 } else { 4 }
   })
 }

@@ -17,6 +17,14 @@ pub data Condition { alternatives: List<List<Comparison>> }
 // A rule holds if its conclusion is true, or if it has a premise that's false.
 pub data Rule { text: Text, premise: Condition?, conclusion: Condition }
 
+// The premise's comparisons, and then the conclusion's.
+pub fn Rule.comparisons(self) -> List<Comparison> {
+  alternatives = (@premise?.alternatives else []) + @conclusion.alternatives
+  alternatives.flat_map(alternative => alternative)
+}
+
+pub fn Rule.terms(self) -> List<Term> { @comparisons().flat_map(it => it.left + it.right) }
+
 // What a rule means, in arithmetic that can't overflow. Amounts are in units of 10^-18, so that
 // nothing is rounded. A parameter with no value counts as 0 here, and panics in the code.
 

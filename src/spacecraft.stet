@@ -1,30 +1,104 @@
-// The routes that declare a spacecraft and show it.
+// The routes that declare a spacecraft, show it and revise it.
 import error
 import json { Json }
 import server/http { Created, Reply, Request, Response }
 import server/verbs { Verbs }
-import ./roles { BoardMember }
+import ./configuration { Configuration, Invalid }
+import ./refusals { unprocessable }
+import ./roles { BoardMember, Engineer }
 import ./state { database, Spacecraft }
 import ./values { Label, SentValues, ShownValues, UploadLimit }
 
-pub fn add_routes(edit router: http.Router<Text>) { router.write("POST /spacecraft", declare) }
-
-data SpacecraftView is Json { name: Text, upload_limit: Int, values: ShownValues }
-
-fn view(name: Str, craft: Spacecraft) -> SpacecraftView {
-  SpacecraftView { name, upload_limit: craft.upload_limit, values: values.show(craft.values) }
+pub fn add_routes(edit router: http.Router<Text>) {
+  router.read("GET /spacecraft", list)
+  router.read("GET /spacecraft/:name", show)
+  router.with(http.Options { max_body: 2 << 20 }, group => {
+    group.write("POST /spacecraft", declare)
+    group.write("PUT /spacecraft/:name", revise)
+  })
 }
 
-data NewSpacecraft is Json { name: Label, upload_limit: UploadLimit, values: SentValues }
+data SpacecraftView is Json {
+  name: Text,
+  revision: Int,
+  upload_limit: Int,
+  values: ShownValues,
+  rules: Map<Text, Text>,
+}
+
+fn view(name: Str, craft: Spacecraft) -> SpacecraftView {
+  SpacecraftView {
+    name,
+    revision: craft.revision,
+    upload_limit: craft.configuration.upload_limit,
+    values: values.show(craft.configuration.values),
+    rules: Map.of(craft.configuration.rules, named => (copy named.name, copy named.rule.text)),
+  }
+}
+
+data SpacecraftList is Json { spacecraft: List<Text> }
+
+fn list(_: Engineer, request: Request) -> SpacecraftList {
+  database.read(request, state => SpacecraftList { spacecraft: state.spacecraft.all().keys() })
+}
+
+fn show(_: Engineer, request: Request, name: Str) -> SpacecraftView {
+  database.read(request, state => view(name, error.found(state.spacecraft.get(name))))
+}
+
+data NewSpacecraft is Json {
+  name: Label,
+  upload_limit: UploadLimit,
+  values: SentValues,
+  rules: Map<Label, Text>,
+}
 
 fn declare(by: BoardMember, request: Request, new: NewSpacecraft) -> Response {
-  craft = Spacecraft { upload_limit: new.upload_limit, values: new.values }
+  configuration = request.compute(() => configure(new.upload_limit, new.values, new.rules))
   database.write(request, by.caller, (state, _) => {
     if state.spacecraft.has(new.name) {
       fail error.conflict("a spacecraft already has that name", code: "taken")
     }
 
+    craft = Spacecraft { revision: 1, configuration }
     state.spacecraft.insert(new.name, craft)
     Created(view(new.name, craft)).respond()
   })
+}
+
+// `revision` is the one that the caller read, so that they can't undo a change that they never saw.
+data Revised is Json {
+  revision: Int,
+  upload_limit: UploadLimit,
+  values: SentValues,
+  rules: Map<Label, Text>,
+}
+
+fn revise(by: BoardMember, request: Request, name: Str, new: Revised) -> Response {
+  configuration = request.compute(() => configure(new.upload_limit, new.values, new.rules))
+  database.write(request, by.caller, (state, _) => {
+    var craft = error.found(state.spacecraft.get(name))
+    if craft.revision != new.revision {
+      fail error.conflict("the spacecraft is now at revision {craft.revision}", code: "stale")
+    }
+
+    craft.revise(configuration)
+    state.spacecraft.put(name, craft)
+    http.json_of(200, view(name, craft))
+  })
+}
+
+fn configure(limit: UploadLimit, sent: SentValues, rules: Map<Label, Text>) -> Configuration {
+  Configuration(limit, sent, rules) catch e { fail refusal(e) }
+}
+
+fn refusal(invalid: Invalid) -> error.Error {
+  match invalid {
+    :unreadable_rule(rule, reason) => unprocessable("unreadable_rule", "rule {rule}: {reason}")
+    :unknown_parameter(rule, parameter) =>
+      unprocessable("unknown_parameter", "rule {rule}: there's no parameter {parameter}")
+    :too_many_terms => unprocessable("too_many_terms", "the rules have over 50,000 terms in all")
+    :broken_rules(rules) =>
+      unprocessable("broken_rules", "the values break these rules: {rules.join(", ")}")
+  }
 }

@@ -1,0 +1,19 @@
+import ./helpers { configured, values_of }
+
+fn with_rules(texts: List<Text>) -> Configuration { configured(2, values_of("a=1"), texts) }
+
+test "a configuration is refused unless its values obey all of its rules" {
+  expect with_rules(["a > 0", "a < 2"]).rules.size == 2
+  expect with_rules(["a > 1", "a < 2", "a < 0"]) fails Invalid.broken_rules(["r0", "r2"])
+}
+
+test "a misspelled parameter is refused, even where the rule wouldn't read it yet" {
+  expect with_rules(["if a == 0 then 0 < b"]) fails Invalid.unknown_parameter("r0", "b")
+  expect with_rules(["if b == 0 then a > 0"]) fails Invalid.unknown_parameter("r0", "b")
+}
+
+test "the rules may have 50,000 terms in all" {
+  texts = List.filled(50, "a" + "+a".repeat(998) + " > 0")
+  expect with_rules(texts).rules.size == 50
+  expect with_rules(texts + ["a > 0"]) fails Invalid.too_many_terms
+}
