@@ -2,7 +2,7 @@
 import server/store
 import ./rule_text
 import ./rules { Rule, is_obeyed }
-import ./values { Label, UploadLimit, Values }
+import ./values { Label, OnBoard, UploadLimit, Values }
 
 pub type Configuration {
   pub readonly upload_limit: UploadLimit,
@@ -28,7 +28,7 @@ pub fn Configuration.new(
   take values: Values,
   rule_texts: Map<Label, Text>,
 ) -> Configuration {
-  claim if succeeds { result.allows(result.values) }
+  claim if succeeds { result.allows(SpecMap.of(result.values)) }
   claim if succeeds {
     result.upload_limit == upload_limit and identical(result.values, old values)
   }
@@ -62,13 +62,13 @@ fn read_rules(rule_texts: Map<Label, Text>, values: Values) -> List<NamedRule> {
 }
 
 // Whether every declared rule holds for these values.
-pub spec fn Configuration.allows(self, values: Values) -> Bool {
+pub spec fn Configuration.allows(self, values: OnBoard) -> Bool {
   every named in @rules { is_obeyed(named.rule, values) }
 }
 
 // The names of the rules that these values break, in the order that they were declared.
 pub fn Configuration.broken_rules(self, values: Values) -> List<Text> {
-  claim result.is_empty() == @allows(values)
+  claim result.is_empty() == @allows(SpecMap.of(values))
 
   var broken = List<Text>()
   for named in @rules {

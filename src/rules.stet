@@ -1,5 +1,5 @@
 // What a rule is, and when it holds. rule_text.stet reads one from its text.
-import ./values { Name, Number, Value, Values }
+import ./values { Name, Number, OnBoard, Value, Values }
 
 // With these two limits, any sum fits in an i128.
 pub type Coefficient = Number where -1_000_000 <= it <= 1_000_000
@@ -28,18 +28,18 @@ pub fn Rule.terms(self) -> List<Term> { @comparisons().flat_map(it => it.left + 
 // What a rule means, in arithmetic that can't overflow. Amounts are in units of 10^-18, so that
 // nothing is rounded. A parameter with no value counts as 0 here, and panics in the code.
 
-pub spec fn exact_term(term: Term, values: Values) -> Int {
+pub spec fn exact_term(term: Term, values: OnBoard) -> Int {
   match term {
     :constant(value) => value.units * 1_000_000_000
     :scaled(coefficient, name) => coefficient.units * (values.get(name)?.units else 0)
   }
 }
 
-pub spec fn exact_sum(terms: [Term], values: Values) -> Int {
+pub spec fn exact_sum(terms: [Term], values: OnBoard) -> Int {
   terms.sum(term => exact_term(term, values))
 }
 
-pub spec fn is_true(comparison: Comparison, values: Values) -> Bool {
+pub spec fn is_true(comparison: Comparison, values: OnBoard) -> Bool {
   left = exact_sum(comparison.left, values)
   right = exact_sum(comparison.right, values)
   match comparison.relation {
@@ -52,40 +52,40 @@ pub spec fn is_true(comparison: Comparison, values: Values) -> Bool {
   }
 }
 
-pub spec fn is_met(condition: Condition, values: Values) -> Bool {
+pub spec fn is_met(condition: Condition, values: OnBoard) -> Bool {
   any alternative in condition.alternatives {
     every comparison in alternative { is_true(comparison, values) }
   }
 }
 
-pub spec fn is_obeyed(rule: Rule, values: Values) -> Bool {
+pub spec fn is_obeyed(rule: Rule, values: OnBoard) -> Bool {
   is_met(rule.conclusion, values) or (rule.premise is some(premise) and not is_met(premise, values))
 }
 
 // The code that evaluates a rule.
 
 pub fn Rule.holds(self, values: Values) -> Bool {
-  claim result == is_obeyed(self, values)
+  claim result == is_obeyed(self, SpecMap.of(values))
 
   if @premise is some(premise) and not premise.holds(values) { return true }
   @conclusion.holds(values)
 }
 
 fn Condition.holds(self, values: Values) -> Bool {
-  claim result == is_met(self, values)
+  claim result == is_met(self, SpecMap.of(values))
 
   @alternatives.any(alternative => alternative.all(comparison => comparison.holds(values)))
 }
 
 fn Comparison.holds(self, values: Values) -> Bool {
-  claim result == is_true(self, values)
+  claim result == is_true(self, SpecMap.of(values))
 
   @relation.accepts(@excess(values))
 }
 
 // How far the left side is above the right.
 pub fn Comparison.excess(self, values: Values) -> i128 {
-  claim result == exact_sum(@left, values) - exact_sum(@right, values)
+  claim result == exact_sum(@left, SpecMap.of(values)) - exact_sum(@right, SpecMap.of(values))
 
   total(@left, values) - total(@right, values)
 }
@@ -102,13 +102,13 @@ pub fn Relation.accepts(self, excess: i128) -> Bool {
 }
 
 fn total(terms: Sum, values: Values) -> i128 {
-  claim result == exact_sum(terms, values)
+  claim result == exact_sum(terms, SpecMap.of(values))
 
   terms.sum(term => term.amount(values))
 }
 
 pub fn Term.amount(self, values: Values) -> i128 {
-  claim result == exact_term(self, values)
+  claim result == exact_term(self, SpecMap.of(values))
 
   match self {
     :constant(value) => i128(value.units) * 1_000_000_000

@@ -16,6 +16,9 @@ pub type Label = Text
 
 pub type Values = Map<Name, Value>
 
+// The same as claims see it, where it can be built up without running any code.
+pub type OnBoard = SpecMap<Name, Value>
+
 pub const max_parameters = 1_000
 
 // What a client may send.

@@ -1,0 +1,33 @@
+part of sequence
+
+// Maps that are equal may have their entries in different orders, which no rule can tell.
+proof fn same_values_are_allowed_alike(configuration: Configuration, a: OnBoard, b: OnBoard) {
+  require a == b
+  claim configuration.allows(a) == configuration.allows(b)
+
+  prove every comparison: rules.Comparison {
+    rules.is_true(comparison, a) == rules.is_true(comparison, b)
+  } by {
+    same_sums(comparison.left, a, b)
+    same_sums(comparison.right, a, b)
+  }
+}
+
+proof fn same_sums(terms: [rules.Term], a: OnBoard, b: OnBoard) {
+  require a == b
+  claim rules.exact_sum(terms, a) == rules.exact_sum(terms, b)
+
+  sum_same(terms, term => rules.exact_term(term, a), term => rules.exact_term(term, b))
+}
+
+// The way back visits the stopping points of the way out, in reverse.
+proof fn retraces(sequence: Sequence, start: OnBoard, point: Int, back: [Values], sent: Int) {
+  require 0 <= sent <= point <= sequence.uploads.size, back.size == point
+  require every i in 0..point { identical(back[i], sequence.undos[point - 1 - i]) }
+  require sequence.is_reversible(start)
+  decreases sent
+  claim after(after(start, sequence.uploads[..point]), back[..sent])
+    == after(start, sequence.uploads[..point - sent])
+
+  if sent > 0 { retraces(sequence, start, point, back, sent - 1) }
+}

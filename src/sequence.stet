@@ -1,0 +1,168 @@
+// A sequence of uploads that has been checked, and its ways back. The search only proposes uploads,
+// and nothing that it does is trusted: `Sequence.checked` is the only way to make a Sequence.
+//
+// Stopping point k is where the spacecraft is after the first k uploads.
+part proofs/sequence
+
+import server/store
+import ./configuration { Configuration }
+import ./rules
+import ./values { Name, OnBoard, Values }
+
+// `undos[i]` has the values that `uploads[i]` overwrites.
+pub type Sequence { pub readonly uploads: List<Values>, pub readonly undos: List<Values> }
+  claim @undos.size == @uploads.size
+
+pub Sequence is store.Row, Equal
+
+// What the spacecraft does with an upload: each value in it replaces the one on board.
+pub spec fn applied(values: OnBoard, upload: Values) -> OnBoard { values.union(SpecMap.of(upload)) }
+
+// What it holds once it has been sent all of these, in order.
+pub spec fn after(start: OnBoard, uploads: [Values]) -> OnBoard {
+  last = uploads.last() else return start
+  applied(after(start, uploads[..uploads.size - 1]), last)
+}
+
+// Every rule holds wherever contact ends, and every upload fits.
+pub spec fn is_safe(configuration: Configuration, start: OnBoard, uploads: [Values]) -> Bool {
+  (every k in 0..=uploads.size { configuration.allows(after(start, uploads[..k])) })
+    and (every upload in uploads { upload.size <= configuration.upload_limit })
+}
+
+// The uploads end at the wanted values, and never carry any other.
+pub spec fn delivers(start: OnBoard, uploads: [Values], wanted: Values) -> Bool {
+  (every name, value in wanted { after(start, uploads).get(name) == value })
+    and (every upload in uploads {
+      every name, value in upload { wanted.get(name) == value }
+    })
+}
+
+// Each undo is no larger than its upload, and takes the spacecraft back by one stopping point.
+pub spec fn Sequence.is_reversible(self, start: OnBoard) -> Bool {
+  every k in 0..@uploads.size {
+    @undos[k].size <= @uploads[k].size
+      and applied(after(start, @uploads[..k + 1]), @undos[k]) == after(start, @uploads[..k])
+  }
+}
+
+// Returns none unless the uploads are a safe way to the wanted values.
+pub fn Sequence.checked(
+  configuration: Configuration,
+  wanted: Values,
+  uploads: [Values],
+) -> Sequence? {
+  spec start = SpecMap.of(configuration.values)
+  claim if result is some(sequence) { identical(sequence.uploads, uploads) }
+  claim if result is not none { is_safe(configuration, start, uploads) }
+  claim if result is not none { delivers(start, uploads, wanted) }
+  claim if result is some(sequence) { sequence.is_reversible(start) }
+
+  var values = configuration.values, undos = List<Values>()
+  if not configuration.broken_rules(values).is_empty() { return none }
+  for done, upload in uploads {
+    invariant SpecMap.of(values) == after(start, uploads[..done]) and undos.size == done
+    invariant every k in 0..=done { configuration.allows(after(start, uploads[..k])) }
+    invariant every k in 0..done { uploads[k].size <= configuration.upload_limit }
+    invariant every k in 0..done {
+      every name, value in uploads[k] { wanted.get(name) == value }
+    }
+
+    invariant every k in 0..done {
+      undos[k].size <= uploads[k].size
+        and applied(after(start, uploads[..k + 1]), undos[k]) == after(start, uploads[..k])
+    }
+
+    if upload.size > configuration.upload_limit { return none }
+    if upload.any((name, value) => wanted.get(name) != value or not values.has(name)) {
+      return none
+    }
+
+    undos.push(overwritten(values, upload))
+    apply(edit values, upload)
+    if not configuration.broken_rules(values).is_empty() { return none }
+    proof same_values_are_allowed_alike(
+      configuration,
+      SpecMap.of(values),
+      after(start, uploads[..done + 1]),
+    )
+  }
+
+  if wanted.any((name, value) => values.get(name) != value) { return none }
+  Sequence { uploads: copy uploads, undos }
+}
+
+fn overwritten(values: Values, upload: Values) -> Values {
+  claim result.size <= upload.size
+  claim every name: Name {
+    result.get(name) == if upload.has(name) { values.get(name) } else { none }
+  }
+
+  var undo: Values = Map()
+  for name, _ in upload {
+    if values.get(name) is some(value) { undo[name] = value }
+  }
+
+  undo
+}
+
+pub fn apply(edit values: Values, upload: Values) {
+  claim SpecMap.of(values) == applied(SpecMap.of(old values), upload)
+
+  for name, value in upload {
+    invariant every key: Name {
+      values.get(key)
+        == if upload.has(key) and not _rest.has(key) {
+          upload.get(key)
+        } else {
+          (old values).get(key)
+        }
+    }
+
+    values[name] = value
+  }
+}
+
+// The uploads that lead from a stopping point back to the start, in the order to send them.
+pub fn Sequence.way_back(self, point: Size) -> List<Values> {
+  require point <= @uploads.size
+  claim result.size == point
+  claim every i in 0..point { identical(result[i], @undos[point - 1 - i]) }
+
+  @undos[..point].reversed()
+}
+
+// The way back from any stopping point restores the starting values, and is as safe as the way out.
+pub proof fn way_back_is_safe(sequence: Sequence, configuration: Configuration, point: Size) {
+  spec start = SpecMap.of(configuration.values)
+  spec stop = after(start, sequence.uploads[..point])
+
+  require point <= sequence.uploads.size
+  require is_safe(configuration, start, sequence.uploads), sequence.is_reversible(start)
+
+  claim after(stop, sequence.way_back(point)) == start
+  claim is_safe(configuration, stop, sequence.way_back(point))
+
+  back = sequence.way_back(point)
+  prove every sent in 0..=point {
+    after(stop, back[..sent]) == after(start, sequence.uploads[..point - sent])
+      and configuration.allows(after(stop, back[..sent]))
+  } by {
+    retraces(sequence, start, point, back, sent)
+    same_values_are_allowed_alike(
+      configuration,
+      after(stop, back[..sent]),
+      after(start, sequence.uploads[..point - sent]),
+    )
+  }
+}
+
+// If nobody knows whether an upload arrived, it's safe to act as if it did, since its undo changes
+// nothing on a spacecraft that never got it.
+pub proof fn needless_undo_is_harmless(sequence: Sequence, start: OnBoard, point: Size) {
+  spec stop = after(start, sequence.uploads[..point])
+
+  require point < sequence.uploads.size, sequence.is_reversible(start)
+
+  claim applied(stop, sequence.undos[point]) == stop
+}

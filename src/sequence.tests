@@ -1,0 +1,30 @@
+import ./helpers { configured, values_of }
+
+fn checked(wanted: Str, uploads: List<Text>) -> Sequence? {
+  heater = configured(2, values_of("on=5 off=10 a=0 b=0"), ["on < off"])
+  Sequence.checked(heater, values_of(wanted), uploads.map(upload => values_of(upload)))
+}
+
+test "a safe order is accepted, and has a way back from each stopping point" {
+  sequence = checked("on=15 off=20 a=1", ["off=20 a=1", "on=15"]) else panic("it's safe")
+  expect sequence.way_back(0).is_empty()
+  expect sequence.way_back(1) == [values_of("off=10 a=0")]
+  expect sequence.way_back(2) == [values_of("on=5"), values_of("off=10 a=0")]
+}
+
+test "an order that breaks a rule, partway or at its end, is refused" {
+  expect checked("on=15 off=20", ["on=15", "off=20"]) is none
+  expect checked("on=15", ["on=15"]) is none
+  expect checked("on=15 off=20", ["on=15 off=20"]) is not none
+}
+
+test "an upload that's too large is refused" {
+  expect checked("on=6 a=1 b=1", ["on=6 a=1 b=1"]) is none
+}
+
+test "an order that misses a value, or sends another, is refused" {
+  expect checked("a=1 b=1", ["a=1"]) is none
+  expect checked("a=1", ["a=1 b=1"]) is none
+  expect checked("a=1", ["a=2", "a=1"]) is none
+  expect checked("c=1", ["c=1"]) is none
+}
