@@ -1,7 +1,9 @@
 // What the tests of several modules share.
 import json
+import random { Rng }
 import ./configuration { Configuration }
-import ./values { Label, Values }
+import ./rule_text
+import ./values { Label, Number, Values }
 
 // Reads text such as "a=1 b=-2.5".
 pub fn values_of(text: Str) -> Values {
@@ -14,4 +16,53 @@ pub fn configured(upload_limit: Int, start: Values, rules: [Text]) -> Configurat
   var texts = Map<Label, Text>()
   for i, text in rules { texts["r{i}"] = text }
   Configuration(upload_limit, start, texts)
+}
+
+// A small batch that's made up from a seed. Its rules hold before and after it, but seldom for
+// every mix of old and new values. The parameters are p0, p1 and so on, and each of them changes.
+pub data Puzzle { upload_limit: Int, start: Values, wanted: Values, rules: List<Text> }
+
+pub fn Puzzle.new(seed: Int) -> Puzzle {
+  var rng = random.new(seed), start: Values = Map(), wanted: Values = Map(), rules = List<Text>()
+  count = 2 + rng.below(6)
+  one: Number = 1
+  for i in 0..count {
+    from = rng.below(5)
+    start["p{i}"] = one * from
+    wanted["p{i}"] = one * ((from + 1 + rng.below(4)) % 5)
+  }
+
+  for _ in 0..rng.below(60) {
+    conclusion = random_condition(edit rng, count)
+    text = if rng.below(3) == 0 {
+      "if {random_condition(edit rng, count)} then {conclusion}"
+    } else {
+      conclusion
+    }
+
+    rule = rule_text.parse(text)
+    if rule.holds(start) and rule.holds(wanted) { rules.push(text) }
+  }
+
+  Puzzle { upload_limit: 1 + rng.below(3), start, wanted, rules }
+}
+
+fn random_condition(edit rng: Rng, count: Int) -> Text {
+  var text = "p{rng.below(count)}"
+  for _ in 0..1 + rng.below(2) { text += " + {rng.below(5) - 2}*p{rng.below(count)}" }
+  text += " {["<", "<=", "==", "!=", ">=", ">"][rng.below(6)]} {rng.below(7) - 1}"
+  if rng.below(4) > 0 { return text }
+  "{text} {["and", "or"][rng.below(2)]} {random_condition(edit rng, count)}"
+}
+
+pub fn Puzzle.configuration(self) -> Configuration { configured(@upload_limit, @start, @rules) }
+
+// The values once some changes have been sent, which are given as the bits of `sent`.
+pub fn Puzzle.mix(self, sent: Int) -> Values {
+  var mixed = @start
+  for i in 0..@wanted.size {
+    if ((sent >> i) & 1) == 1 { mixed["p{i}"] = @wanted["p{i}"] }
+  }
+
+  mixed
 }

@@ -1,0 +1,115 @@
+// A rule as the search sees it. While a batch is going up, each parameter has either its old value
+// or its new one, so sending a change just shifts some comparisons by fixed amounts.
+import graph
+import ./configuration { NamedRule }
+import ./rules { Comparison, Condition, Relation }
+import ./values { Values }
+
+// A change is known by its position in the batch.
+pub data Shift { change: Size, amount: i128 }
+
+// A comparison. `excess` is how far its left side is above its right, at present.
+pub data Test { relation: Relation, excess: i128, shifts: List<Shift> }
+
+// The premise's tests are negated, so that a test that starts to pass can only help the constraint.
+// `premise` and `conclusion` have the positions of each alternative's tests.
+pub type Constraint {
+  pub readonly name: Text,
+  pub tests: List<Test>,
+  premise: List<List<Size>>?,
+  conclusion: List<List<Size>>,
+}
+
+pub fn Constraint.new(named: NamedRule, start: Values, changes: Values) -> Constraint {
+  var tests = List<Test>()
+  premise = named.rule.premise.map(condition => add_tests(edit tests, condition, start, changes))
+  for edit test in tests { test.relation = opposite(test.relation) }
+  conclusion = add_tests(edit tests, named.rule.conclusion, start, changes)
+  Constraint { name: named.name, tests, premise, conclusion }
+}
+
+fn add_tests(
+  edit tests: List<Test>,
+  condition: Condition,
+  start: Values,
+  changes: Values,
+) -> List<List<Size>> {
+  condition.alternatives.map(alternative => alternative.map(comparison => {
+    position: Size = tests.size
+    tests.push(test_for(comparison, start, changes))
+    position
+  }))
+}
+
+fn test_for(comparison: Comparison, start: Values, changes: Values) -> Test {
+  var amounts = Map<Size, i128>()
+  for (side, sign) in [(comparison.left, 1), (comparison.right, -1)] {
+    for term in side {
+      if term is :scaled(_, name) and changes.position(name) is some(change) {
+        amounts.get_or_insert(change, 0) += (term.amount(changes) - term.amount(start)) * sign
+      }
+    }
+  }
+
+  shifts = amounts.map((change, amount) => Shift { change, amount }).filter(it => it.amount != 0)
+  Test { relation: comparison.relation, excess: comparison.excess(start), shifts }
+}
+
+table opposite(relation: Relation) -> Relation {
+  :below    => :at_least
+  :at_most  => :above
+  :equal    => :unequal
+  :unequal  => :equal
+  :at_least => :below
+  :above    => :at_most
+}
+
+pub fn Constraint.holds(self) -> Bool { @holds_if(test => test.passes()) }
+
+// False if the rule is sure to hold for any mix of old and new values.
+pub fn Constraint.may_break(self) -> Bool { not @holds_if(test => test.always_passes()) }
+
+fn Constraint.holds_if(self, passes: fn(Test) -> Bool) -> Bool {
+  if @conclusion.any(alternative => alternative.all(at => passes(@tests[at]))) { return true }
+  @premise is some(premise)
+    and premise.all(alternative => alternative.any(at => passes(@tests[at])))
+}
+
+// The changes that affect the constraint, in order.
+pub fn Constraint.changes(self) -> List<Size> {
+  var changes = @tests.flat_map(test => test.shifts.map(shift => shift.change)).sorted()
+  changes.dedup()
+  changes
+}
+
+pub fn Test.passes(self) -> Bool { @relation.accepts(@excess) }
+
+fn Test.always_passes(self) -> Bool {
+  lowest = @excess + @shifts.sum(shift => min(shift.amount, 0))
+  highest = @excess + @shifts.sum(shift => max(shift.amount, 0))
+  @relation.accepts(lowest)
+    and @relation.accepts(highest)
+    and (@relation.accepts(0) or not lowest < 0 < highest)
+}
+
+// Whether a shift moves a test that's failing toward passing.
+pub fn Test.is_helped_by(self, shift: Shift) -> Bool {
+  match @relation {
+    :below | :at_most => shift.amount < 0
+    :above | :at_least => shift.amount > 0
+    :equal => (shift.amount > 0) == (@excess < 0)
+    :unequal => true
+  }
+}
+
+// Divides constraints into clusters that share no change, and so can be searched one at a time.
+// Each constraint has to depend on some change.
+pub fn clusters(take constraints: List<Constraint>) -> List<List<Constraint>> {
+  var linked = graph.UnionFind.new()
+  for constraint in constraints {
+    changes = constraint.changes()
+    for change in changes { _ = linked.union(changes[0], change) }
+  }
+
+  constraints.group_by(constraint => linked.find(constraint.changes()[0])).values()
+}

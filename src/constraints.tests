@@ -1,0 +1,43 @@
+import ./helpers { Puzzle, configured, values_of }
+
+fn Constraint.after_sending(self, sent: Int) -> Constraint {
+  var moved = self
+  for edit test in moved.tests {
+    test.excess += test.shifts.filter(it => ((sent >> it.change) & 1) == 1).sum(it => it.amount)
+  }
+
+  moved
+}
+
+test "a constraint agrees with its rule on every mix of old and new values" {
+  puzzle = Puzzle(each(0..200))
+  for named in puzzle.configuration().rules {
+    constraint = Constraint(named, puzzle.start, puzzle.wanted)
+    for sent in 0..1 << puzzle.wanted.size {
+      holds = named.rule.holds(puzzle.mix(sent))
+      expect constraint.after_sending(sent).holds() == holds
+      expect holds or constraint.may_break()
+    }
+  }
+}
+
+fn constraints_for(texts: List<Text>) -> List<Constraint> {
+  (start, changes) = (values_of("a=0 b=0 c=0 d=0 fixed=0"), values_of("a=1 b=1 c=1 d=1"))
+  configured(1, start, texts).rules.map(named => Constraint(named, start, changes))
+}
+
+test "a rule that no mix can break needs no search" {
+  texts: List<Text> = [
+    "a + b <= 2",
+    "fixed == 0",
+    "if fixed > 0 then a == b",
+    "a - a == 0",
+    "a <= b",
+  ]
+  expect constraints_for(texts).map(it => it.may_break()) == [false, false, false, false, true]
+}
+
+test "constraints are clustered by the changes that they share" {
+  found = clusters(constraints_for(["a <= b + fixed", "d >= fixed", "b <= c"]))
+  expect found.map(cluster => cluster.map(it => it.name).join(" ")) == ["r0 r2", "r1"]
+}
