@@ -24,7 +24,7 @@ pub data Puzzle { upload_limit: Int, start: Values, wanted: Values, rules: List<
 
 pub fn Puzzle.new(seed: Int) -> Puzzle {
   var rng = random.new(seed), start: Values = Map(), wanted: Values = Map(), rules = List<Text>()
-  count = 2 + rng.below(6)
+  count = 3 + rng.below(5)
   one: Number = 1
   for i in 0..count {
     from = rng.below(5)
@@ -32,7 +32,7 @@ pub fn Puzzle.new(seed: Int) -> Puzzle {
     wanted["p{i}"] = one * ((from + 1 + rng.below(4)) % 5)
   }
 
-  for _ in 0..rng.below(60) {
+  for _ in 0..rng.below(160) {
     conclusion = random_condition(edit rng, count)
     text = if rng.below(3) == 0 {
       "if {random_condition(edit rng, count)} then {conclusion}"
@@ -65,4 +65,23 @@ pub fn Puzzle.mix(self, sent: Int) -> Values {
   }
 
   mixed
+}
+
+// A slow, plain model of the search: whether any sequence exists under just the named rules. It
+// tries every upload from every mix, and shares nothing with the search.
+pub fn Puzzle.is_possible(self, rule_names: [Text]) -> Bool {
+  rules = @configuration().rules.filter(named => rule_names.has(named.name))
+  var is_reached: List<Bool> = [true]
+  for sent in 1..1 << @wanted.size {
+    mixed = @mix(sent)
+    has_way_in = any earlier in 0..sent {
+      is_reached[earlier]
+        and (earlier & sent) == earlier
+        and u64(sent - earlier).count_ones() <= @upload_limit
+    }
+
+    is_reached.push(has_way_in and rules.all(named => named.rule.holds(mixed)))
+  }
+
+  is_reached[is_reached.size - 1]
 }

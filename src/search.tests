@@ -1,0 +1,60 @@
+import ./helpers { Puzzle, configured, values_of }
+
+const ample = 10_000_000
+
+test "the search agrees with trying every sequence, and what it blames is enough" {
+  var found = 0, impossible = 0
+  for seed in 0..1_500 {
+    puzzle = Puzzle(seed)
+    configuration = puzzle.configuration()
+    constraints = configuration.rules.map(named => Constraint(named, puzzle.start, puzzle.wanted))
+    var budget = ample
+    match run(constraints, puzzle.upload_limit, edit budget) {
+      :found(groups) => {
+        found += 1
+        var sent = 0
+        for group in groups {
+          sent += group.sum(change => 1 << change)
+          expect group.size <= puzzle.upload_limit
+          expect configuration.broken_rules(puzzle.mix(sent)).is_empty()
+        }
+
+        expect constraints.all(it => it.changes().all(change => ((sent >> change) & 1) == 1))
+      }
+      :impossible(blame) => {
+        impossible += 1
+        expect not puzzle.is_possible(blame.map(at => constraints[at].name))
+      }
+      :out_of_budget(_) => panic("a puzzle is small")
+    }
+  }
+
+  expect found > 200 and impossible > 200
+}
+
+// x, y and z, and then 60 others, all go from 0 to 1. The last rule ties them all together.
+fn with_bystanders(rules: List<Text>, upload_limit: UploadLimit, take budget: Int) -> Outcome {
+  others = List.filled_by(60, i => "o{i}")
+  names = ["x", "y", "z"] + others
+  start = values_of(names.map(name => "{name}=0").join(" "))
+  changes = values_of(names.map(name => "{name}=1").join(" "))
+  configuration = configured(upload_limit, start, rules + ["{others.join("+")} <= 59 + x"])
+  run(
+    configuration.rules.map(named => Constraint(named, start, changes)),
+    upload_limit,
+    edit budget,
+  )
+}
+
+test "an early mistake is undone without trying every order of what came after it" {
+  expect with_bystanders(["if x == 1 then y == z"], 1, 100_000) is :found(_)
+}
+
+test "a knot is blamed without trying every order of what's around it" {
+  expect with_bystanders(["y == z", "y >= 0"], 1, 100_000) == :impossible([0])
+}
+
+test "a search that runs out of budget names what was in its way" {
+  expect with_bystanders(["y == z", "y >= 0"], 1, 0) == :out_of_budget([0, 1, 2])
+  expect with_bystanders(["y == z", "y >= 0"], 1, 2_000) == :out_of_budget([0])
+}
