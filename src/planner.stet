@@ -1,0 +1,117 @@
+// Turns a batch of new values into a checked sequence of uploads, or says what's in the way.
+import json { Json }
+import ./configuration { Configuration }
+import ./constraints { Constraint }
+import ./search { Group }
+import ./sequence { Sequence, apply, delivers, is_safe }
+import ./values { UploadLimit, Values }
+
+pub type Plan = found(Sequence) | blocked(Obstruction)
+
+pub type Reason =
+  | breaks_rules   // The new values themselves break the rules.
+  | impossible     // No order of uploads within the size limit keeps the rules.
+  | out_of_budget  // The search stopped early, and the rules were in its way when it got furthest.
+
+pub data Obstruction is Json { reason: Reason, rules: List<Text> } where not rules.is_empty()
+
+// Every parameter in `changes` has to be one of the configuration's.
+pub fn plan(configuration: Configuration, changes: Values, budget: Int) -> Plan {
+  spec start = SpecMap.of(configuration.values)
+  claim if result is :found(sequence) {
+    is_safe(configuration, start, sequence.uploads)
+      and delivers(start, sequence.uploads, changes)
+      and sequence.is_reversible(start)
+  }
+
+  var end = configuration.values
+  apply(edit end, changes)
+  broken = configuration.broken_rules(end)
+  if not broken.is_empty() {
+    return :blocked(Obstruction { reason: :breaks_rules, rules: broken })
+  }
+
+  uploads = propose(configuration, changes, budget) catch obstruction {
+    return :blocked(obstruction)
+  }
+
+  :found(Sequence.checked(configuration, changes, uploads) else panic("the search's order is safe"))
+}
+
+fn propose(configuration: Configuration, changes: Values, budget: Int) -> List<Values> {
+  limit = configuration.upload_limit
+  binding = configuration.rules
+    .map(named => Constraint(named, configuration.values, changes))
+    .filter(constraint => constraint.may_break())
+
+  // A change that no rule binds can go in any upload.
+  var orders = order_clusters(constraints.clusters(binding), limit, budget)
+  bound = Set.of(binding.flat_map(constraint => constraint.changes()))
+  for change in 0..changes.size {
+    if not bound.has(change) { orders.push([[change]]) }
+  }
+
+  pack(orders, limit).map(group => {
+    Map.of(group.sorted(), change => (copy changes.key_at(change), changes.value_at(change)))
+  })
+}
+
+// Returns an order for each cluster. Small ones go first, since a large one may use up the budget.
+fn order_clusters(
+  take clusters: List<List<Constraint>>,
+  limit: UploadLimit,
+  take budget: Int,
+) -> List<List<Group>> {
+  var orders = List<List<Group>>(), knots = List<List<Constraint>>()
+  clusters.sort_by_int(cluster => cluster.sum(constraint => constraint.changes().size))
+  for cluster in clusters {
+    match search.run(cluster, limit, edit budget) {
+      :found(groups) => orders.push(groups)
+      :impossible(blame) => knots.push(pick(cluster, blame))
+      :out_of_budget(suspects) => {
+        if not knots.is_empty() { break }
+        fail obstruction(:out_of_budget, pick(cluster, suspects))
+      }
+    }
+  }
+
+  if knots.is_empty() { return orders }
+  fail obstruction(:impossible, knots.flat_map(knot => trim(knot, limit, edit budget)))
+}
+
+// Drops each constraint that the knot is still impossible without, while the budget lasts.
+fn trim(take knot: List<Constraint>, limit: UploadLimit, edit budget: Int) -> List<Constraint> {
+  for name in knot.map(constraint => copy constraint.name) {
+    if budget <= 0 { break }
+    others = knot.filter(constraint => constraint.name != name)
+    if others.size < knot.size and search.run(others, limit, edit budget) is :impossible(blame) {
+      knot = pick(others, blame)
+    }
+  }
+
+  knot
+}
+
+fn pick(constraints: [Constraint], positions: [Size]) -> List<Constraint> {
+  positions.map(at => constraints[at])
+}
+
+fn obstruction(reason: Reason, constraints: [Constraint]) -> Obstruction {
+  Obstruction { reason, rules: constraints.map(constraint => copy constraint.name).sorted() }
+}
+
+// Puts each group in the first upload that has room, and isn't before the group ahead of it. Groups
+// that share an upload just skip a stopping point, and the orders don't affect each other.
+fn pack(orders: [List<Group>], limit: UploadLimit) -> List<Group> {
+  var uploads = List<Group>()
+  for order in orders {
+    var at = 0
+    for group in order {
+      while at < uploads.size and uploads[at].size + group.size > limit { at += 1 }
+      if at == uploads.size { uploads.push([]) }
+      uploads[at].extend(group)
+    }
+  }
+
+  uploads
+}

@@ -1,0 +1,88 @@
+import random
+import ./helpers { Puzzle, configured, values_of }
+
+const ample = 10_000_000
+
+fn plan_for(limit: Int, start: Str, changes: Str, rules: List<Text>, budget: Int = ample) -> Plan {
+  plan(configured(limit, values_of(start), rules), values_of(changes), budget)
+}
+
+// Shows a plan as "a b | c", or as "impossible: r0 r1".
+fn Plan.outline(self) -> Text {
+  match self {
+    :found(sequence) => sequence.uploads.map(upload => upload.keys().join(" ")).join(" | ")
+    :blocked(obstruction) => "{obstruction.reason.name}: {obstruction.rules.join(" ")}"
+  }
+}
+
+test "a heater's band is raised from the top, and lowered from the bottom" {
+  expect plan_for(1, "on=5 off=10", "on=15 off=20", ["on < off"]).outline() == "off | on"
+  expect plan_for(1, "on=15 off=20", "off=10 on=5", ["on < off"]).outline() == "on | off"
+}
+
+test "values that must change together share an upload, and others fill the gaps" {
+  (start, changes) = ("x=0 a=0 y=0 b=0 c=0 d=0", "x=1 a=1 y=1 b=1 c=1 d=1")
+  expect plan_for(3, start, changes, ["a == b", "c == d"]).outline() == "x a b | y c d"
+  expect plan_for(1, start, changes, ["a == b", "x <= y", "c == d"]).outline()
+    == "impossible: r0 r2"
+}
+
+test "new values that break rules are blocked, with every rule that they break" {
+  rules: List<Text> = ["a < 5", "a > 0", "a < b"]
+  expect plan_for(2, "a=1 b=2", "a=9", rules).outline() == "breaks_rules: r0 r2"
+}
+
+test "a batch is only called impossible once the search has finished" {
+  rules: List<Text> = ["a == b", "b == c"]
+  expect plan_for(2, "a=0 b=0 c=0", "a=1 b=1 c=1", rules).outline() == "impossible: r0 r1"
+  expect plan_for(2, "a=0 b=0 c=0", "a=1 b=1 c=1", rules, 1).outline() == "out_of_budget: r0 r1"
+}
+
+test "a batch is blocked only if no sequence exists, and by rules that are all needed" {
+  for seed in 2_000..3_000 {
+    puzzle = Puzzle(seed)
+    configuration = puzzle.configuration()
+    match plan(configuration, puzzle.wanted, ample) {
+      :found(_) => expect puzzle.is_possible(configuration.rules.map(named => copy named.name))
+      :blocked(Obstruction { reason, rules }) => {
+        expect reason == :impossible and not puzzle.is_possible(rules)
+        named = configuration.rules.filter(it => rules.has(it.name))
+        knots = constraints.clusters(named.map(it => Constraint(it, puzzle.start, puzzle.wanted)))
+        for knot in knots {
+          names = knot.map(it => copy it.name)
+          expect not puzzle.is_possible(names)
+          expect names.all(dropped => puzzle.is_possible(names.filter(name => name != dropped)))
+        }
+      }
+    }
+  }
+}
+
+test "no budget gives a wrong answer" (seed: Int, budget: u16) {
+  puzzle = Puzzle(seed)
+  if plan(puzzle.configuration(), puzzle.wanted, budget / 8) is :blocked(obstruction) {
+    expect obstruction.reason == :out_of_budget or not puzzle.is_possible(obstruction.rules)
+  }
+}
+
+fn numbered(count: Int, value: fn(Int) -> Int) -> Text {
+  List.filled_by(count, i => "p{i}={value(i)}").join(" ")
+}
+
+test "hundreds of thresholds that have only one safe order are put in it" {
+  rules = List.filled_by(299, i => "p{i} < p{i + 1}")
+  :found(sequence) = plan_for(4, numbered(300, i => i), numbered(300, i => i + 1_000), rules)
+    else panic("it's possible")
+  expect sequence.uploads.size == 75 and sequence.uploads[0].has("p299")
+}
+
+test "hundreds of loads are rebalanced inside a narrow power band" {
+  var rng = random.new(each(0..5))
+  before = List.filled_by(200, _ => rng.below(100))
+  var after = copy before
+  rng.shuffle(edit after)
+  total = List.filled_by(200, i => "p{i}").join(" + ")
+  band = "{before.sum() - 10} <= {total} <= {before.sum() + 10}"
+  expect plan_for(3, numbered(200, i => before[i]), numbered(200, i => after[i]), [band])
+    is :found(_)
+}
