@@ -133,3 +133,77 @@ test "of two revisions that are made from the same one, only one is saved" {
     expect bea.get(path).int_at("upload_limit") == if statuses[0] == 200 { 3 } else { 4 }
   })
 }
+
+const batches_path = "/spacecraft/probe-1/batches"
+const warmer = `{"title":"Warmer","values":{"heater_on":15,"tx":2,"rx":2,"heater_off":20}}`
+
+// Declares the probe, and returns an engineer and a board member.
+fn mission() -> (TestClient, TestClient) {
+  (eve, bea) = (member("eve", :engineer), member("bea", :board))
+  expect bea.post("/spacecraft", probe).status() == 201
+  (eve, bea)
+}
+
+// Returns the new batch's path.
+fn submit(client: TestClient, batch: Str = warmer) -> Text {
+  "/batches/{client.post(batches_path, batch).text_at("id")}"
+}
+
+test "a batch is divided into uploads, and goes stale when the spacecraft changes" {
+  with_server(() => {
+    (eve, bea) = mission()
+    path = submit(eve)
+    shown = bea.get(path)
+    expect shown.text_at("status") == "proposed"
+    expect shown.json_at("starting_values") == `{"heater_on":5,"heater_off":10.5,"tx":1,"rx":1}`
+    expect shown.json_at("uploads")
+      == `[{"from":0,"to":1,"values":{"heater_on":15,"heater_off":20}},`
+        + `{"from":1,"to":2,"values":{"tx":2,"rx":2}}]`
+
+    expect bea.put("/spacecraft/probe-1", revision_of_probe(1, 1)).status() == 200
+    expect bea.get(path).text_at("status") == "stale"
+  })
+}
+
+test "a batch that has no sequence is kept as blocked, with the rules in its way" {
+  with_server(() => {
+    (eve, bea) = mission()
+    broken = eve.post(batches_path, `{"values":{"heater_on":10.5}}`)
+    expect broken.status() == 201 and broken.text_at("status") == "blocked"
+    expect broken.json_at("obstruction") == `{"reason":"breaks_rules","rules":["heater"]}`
+
+    _ = bea.put("/spacecraft/probe-1", revision_of_probe(1, 1))
+    expect eve.get(submit(eve)).json_at("obstruction")
+      == `{"reason":"impossible","rules":["same-channel"]}`
+    hurried = submit(eve, `{"values":{"heater_on":15,"heater_off":20},"budget":1}`)
+    expect eve.get(hurried).json_at("obstruction")
+      == `{"reason":"out_of_budget","rules":["heater"]}`
+  })
+}
+
+test "a value that's already set isn't uploaded, and an unknown parameter is refused" {
+  with_server(() => {
+    (eve, _) = mission()
+    reply = eve.post(batches_path, `{"values":{"tx":1,"heater_on":6}}`)
+    expect reply.json_at("uploads") == `[{"from":0,"to":1,"values":{"heater_on":6}}]`
+    expect eve.post(batches_path, `{"values":{"tx":1.0}}`).text_at("error") == "no_change"
+    expect eve.post(batches_path, `{"values":{"heater_on":6,"ty":1}}`).text_at("message")
+      == "there's no parameter ty"
+    expect eve.post("/spacecraft/probe-2/batches", warmer).status() == 404
+  })
+}
+
+test "batches are listed newest first, and only its author can withdraw one" {
+  with_server(() => {
+    (eve, bea) = mission()
+    (first, second) = (submit(eve), submit(eve))
+    page = bea.get("{batches_path}?limit=1")
+    expect second.ends_with(page.text_at("batches.0.id"))
+    rest = bea.get("{batches_path}?from={page.text_at("next")}")
+    expect first.ends_with(rest.text_at("batches.0.id")) and rest.json_at("next") == "null"
+
+    expect bea.delete(first).status() == 403
+    expect eve.delete(first).status() == 204
+    expect eve.get(first).status() == 404
+  })
+}

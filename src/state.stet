@@ -1,6 +1,7 @@
 // The stored data, and the rules that every change to it follows.
 import server/saved_state { Tx }
 import server/store
+import ./batch { Batch }
 import ./configuration { Configuration }
 
 // A revision stands for one configuration, and is never used for another.
@@ -12,8 +13,25 @@ pub fn Spacecraft.revise(edit self, take configuration: Configuration) {
   @revision += 1
 }
 
-pub type State { pub spacecraft: store.Table<Text, Spacecraft> = store.Table() }
+pub data BatchIndexes { spacecraft: store.Index<Text>, undecided_by: store.Index<Text> }
+
+pub BatchIndexes is store.Indexes<Text, Batch> {
+  fn add_keys(edit self, _id: Text, batch: Batch) {
+    @spacecraft.add(batch.submission.spacecraft)
+    @undecided_by.add(batch.submission.submitted.by)
+  }
+}
+
+pub type State {
+  pub spacecraft: store.Table<Text, Spacecraft> = store.Table(),  // by name
+  pub batches: store.Table<Text, Batch, store.InMemory, BatchIndexes> = store.Table(),
+}
+
 pub State is store.Tables
+
+pub fn State.spacecraft_of(self, batch: Batch) -> Spacecraft {
+  @spacecraft.get(batch.submission.spacecraft) else panic("a spacecraft is never removed")
+}
 
 pub const database = saved_state.Database<State>.new()
 
@@ -21,7 +39,7 @@ pub State is saved_state.Stored {
   keeps_members = true
 
   fn rules(before: State, after: State, edit tx: Tx) {
-    State { spacecraft } = after  // A new table won't compile until it's listed here.
+    State { spacecraft, batches } = after  // A new table won't compile until it's listed here.
 
     is_revised = spacecraft.all_changes(before.spacecraft, (_, was, now) => {
       old_craft = was else return true
@@ -31,6 +49,20 @@ pub State is saved_state.Stored {
     })
 
     tx.guard_rule("a configuration never changes without a new revision", is_revised)
+
+    is_fixed = batches.all_changes(before.batches, (_, was, now) => match (was, now) {
+      (some(old_batch), some(batch)) => batch.submission == old_batch.submission
+      else => true
+    })
+
+    tx.guard_rule("a batch's values and sequence never change", is_fixed)
+
+    undecided = batches.count_by(it => it.undecided_by, tx.user_id)
+    tx.guard_rule(
+      "a member has at most 1,000 undecided batches",
+      undecided <= 1_000,
+      message: "You have too many undecided batches. Withdraw some.",
+    )
 
     within_quota = spacecraft.size() <= 1_000 or spacecraft.size() <= before.spacecraft.size()
     tx.guard_rule(

@@ -1,6 +1,8 @@
 // These break each rule in `State.rules` on purpose. The routes never do, so nothing else would
 // notice if a rule were weakened.
+import ./batch { Signature, Submission }
 import ./helpers { configured, values_of }
+import ./planner
 import ./roles { Role }
 
 fn is_allowed(before: State, user_id: Str, role: Role, change: fn(edit State)) -> Bool {
@@ -11,6 +13,23 @@ fn is_allowed(before: State, user_id: Str, role: Role, change: fn(edit State)) -
 }
 
 fn heater(start: Str) -> Configuration { configured(1, values_of(start), ["on < off"]) }
+
+// Eve's batch, planned for the probe's first revision.
+fn batch_for(wanted: Str) -> Batch {
+  (start, changes) = ("on=1 off=2", values_of(wanted))
+  submission = Submission {
+    spacecraft: "probe",
+    revision: 1,
+    title: "",
+    submitted: Signature { by: "eve", at: Moment.epoch() },
+    changes,
+    starting_values: values_of(start),
+    budget: 10_000,
+    plan: planner.plan(heater(start), changes, 10_000),
+  }
+
+  Batch { submission }
+}
 
 fn with_probe() -> State {
   var state = State {}
@@ -37,6 +56,27 @@ test "there are at most 1,000 spacecraft" {
     (each(1_000, 1_001), Spacecraft { revision: 1, configuration: heater("on=1 off=2") })
   allowed = is_allowed(State {}, "bea", :board, state => {
     for i in 0..count { state.spacecraft.insert("s{i}", craft) }
+  })
+
+  expect allowed == (count == 1_000)
+}
+
+fn with_batch(wanted: Str = "on=3 off=4") -> State {
+  var state = with_probe()
+  state.batches.insert("b", batch_for(wanted))
+  state
+}
+
+test "a batch's values and sequence never change" {
+  other = batch_for("on=5 off=6")
+  expect is_allowed(with_batch(), "eve", :engineer, state => state.batches.insert("c", other))
+  expect not is_allowed(with_batch(), "eve", :admin, state => state.batches.put("b", other))
+}
+
+test "a member has at most 1,000 undecided batches" {
+  (count, batch) = (each(1_000, 1_001), batch_for("on=3 off=4"))
+  allowed = is_allowed(with_probe(), "eve", :engineer, state => {
+    for i in 0..count { state.batches.insert("b{i}", batch) }
   })
 
   expect allowed == (count == 1_000)

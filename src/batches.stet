@@ -1,0 +1,98 @@
+// The routes by which engineers submit batches and look them up.
+import error
+import json { Json }
+import server/http { Created, Reply, Request, Response }
+import server/verbs { Verbs }
+import ./batch { Batch, Signature, Submission }
+import ./batch_view { BatchView, Summary }
+import ./planner
+import ./refusals { unprocessable }
+import ./roles { Engineer }
+import ./state { database }
+import ./values { SentValues }
+
+pub fn add_routes(edit router: http.Router<Text>) {
+  router.read("GET /spacecraft/:name/batches", list)
+  router.read("GET /batches/:id", show)
+  router.write("DELETE /batches/:id", withdraw)
+  router.with(http.Options { time_limit: 120s }, group => {
+    group.write("POST /spacecraft/:name/batches", submit)
+  })
+}
+
+// In steps of the search, so that a batch gets the same answer on any machine. The largest takes a
+// few seconds.
+type Budget = Int where 1 <= it <= 250_000_000
+type Title = Text where it.size <= 1_000
+
+data NewBatch is Json { title: Title = "", values: SentValues, budget: Budget = 50_000_000 }
+
+// The search is too slow for a change, so it runs first. The refusals are all in the change, so
+// that a repeated request gets its first response whatever has happened since.
+fn submit(caller: Engineer, request: Request, name: Str, new: NewBatch) -> Response {
+  craft = database.read(request, state => error.found(state.spacecraft.get(name)))
+  current = craft.configuration.values
+  changes = new.values.filter((key, value) => current.has(key) and current[key] != value)
+  plan = request.compute(() => planner.plan(craft.configuration, changes, new.budget))
+  database.write(request, caller, (state, tx) => {
+    if state.spacecraft.get(name)?.revision != craft.revision {
+      fail error.conflict("the spacecraft changed during the search", code: "stale")
+    }
+
+    if new.values.keys().first_where(key => not current.has(key)) is some(unknown) {
+      fail unprocessable("unknown_parameter", "there's no parameter {unknown}")
+    }
+
+    if changes.is_empty() {
+      fail unprocessable("no_change", "it already has those values")
+    }
+
+    submission = Submission {
+      spacecraft: name,
+      revision: craft.revision,
+      title: new.title,
+      submitted: Signature { by: tx.user_id, at: tx.now },
+      changes,
+      starting_values: current.filter((key, _) => changes.has(key)),
+      budget: new.budget,
+      plan,
+    }
+
+    (id, batch) = (tx.new_id(), Batch { submission })
+    state.batches.insert(id, batch)
+    Created(batch_view.view(state, id, batch)).respond()
+  })
+}
+
+fn withdraw(caller: Engineer, request: Request, id: Str) -> Response {
+  database.write(request, caller, (state, tx) => {
+    batch = error.found(state.batches.get(id))
+    if batch.submission.submitted.by != tx.user_id {
+      fail error.forbidden("only its author can withdraw a batch", code: "not_author")
+    }
+
+    state.batches.remove(id)
+    http.empty(204)
+  })
+}
+
+fn show(_: Engineer, request: Request, id: Str) -> BatchView {
+  database.read(request, state => batch_view.view(state, id, error.found(state.batches.get(id))))
+}
+
+type PageSize = Int where 1 <= it <= 200
+data Wanted is http.Query { from: Text = "", limit: PageSize = 50 }
+
+data BatchList { batches: List<Summary>, next: Text? }
+BatchList is Json { writes_null = true }
+
+// Newest first.
+fn list(_: Engineer, request: Request, name: Str, wanted: Wanted) -> BatchList {
+  database.read(request, state => {
+    revision = error.found(state.spacecraft.get(name)).revision
+    rows = state.batches.all_with_key(it => it.spacecraft, name).reversed()
+    page =
+      rows.page(wanted.from, wanted.limit, (id, batch) => batch_view.summary(id, batch, revision))
+    BatchList { batches: page.items, next: page.next }
+  })
+}
