@@ -1,6 +1,7 @@
 // A batch of new values, and what has become of it.
 import json
 import ./planner { Plan }
+import ./sequence { Sequence }
 import ./values { Values }
 
 // Who did something, by their member's id, and when.
@@ -18,4 +19,21 @@ pub data Submission {
   plan: Plan,
 }
 
-pub data Batch { submission: Submission }
+pub data Rejection { rejected: Signature, reason: Text }
+
+// `stopping_point` is where the spacecraft was last reported to be.
+pub data Release { approved: Signature, stopping_point: Size }
+
+// An approved batch is open: it has the spacecraft to itself.
+pub type Status = undecided | rejected(Rejection) | approved(Release)
+
+pub data Batch { submission: Submission, status: Status = :undecided }
+
+pub fn Batch.is_blocked(self) -> Bool { @submission.plan is :blocked(_) }
+
+pub fn Batch.sequence(self) -> read Sequence {
+  :found(sequence) = @submission.plan else panic("a blocked batch is never approved")
+  sequence
+}
+
+pub fn Batch.last_point(self) -> Size { @sequence().uploads.size }

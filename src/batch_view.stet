@@ -2,15 +2,20 @@
 import json { Json }
 import ./batch { Batch, Signature }
 import ./planner { Obstruction }
+import ./sequence { Sequence }
 import ./state { State }
 import ./values { ShownValues, Values }
 
 // `stale` means that the spacecraft has changed since the sequence was planned.
-pub type Standing = blocked | proposed | stale
+pub type Standing = blocked | proposed | stale | rejected | approved
 
 fn standing(batch: Batch, current_revision: Int) -> Standing {
-  if batch.submission.plan is :blocked(_) { return :blocked }
-  if batch.submission.revision == current_revision { :proposed } else { :stale }
+  match batch.status {
+    :undecided if batch.is_blocked() => :blocked
+    :undecided => if batch.submission.revision == current_revision { :proposed } else { :stale }
+    :rejected(_) => :rejected
+    :approved(_) => :approved
+  }
 }
 
 pub data Summary is Json { id: Text, title: Text, status: Standing, submitted: Signature }
@@ -22,7 +27,7 @@ pub fn summary(id: Str, batch: Batch, current_revision: Int) -> Summary {
 }
 
 // An upload, which takes the spacecraft from one stopping point to another.
-data UploadView { from: Int, to: Int, values: ShownValues }
+pub data UploadView { from: Int, to: Int, values: ShownValues }
 
 pub data BatchView is Json {
   id: Text,
@@ -36,6 +41,11 @@ pub data BatchView is Json {
   values: ShownValues,
   obstruction: Obstruction? = none,
   uploads: List<UploadView>? = none,
+  rejected: Signature? = none,
+  reason: Text? = none,
+  approved: Signature? = none,
+  stopping_point: Int? = none,
+  way_back: List<UploadView>? = none,  // from the end, so it includes the way from every point
 }
 
 pub fn view(state: State, id: Str, batch: Batch) -> BatchView {
@@ -57,7 +67,24 @@ pub fn view(state: State, id: Str, batch: Batch) -> BatchView {
     :found(sequence) => shown.uploads = numbered(sequence.uploads, from: 0, step: 1)
   }
 
+  match batch.status {
+    :undecided => {}
+    :rejected(rejection) => {
+      shown.rejected = rejection.rejected
+      shown.reason = rejection.reason
+    }
+    :approved(release) => {
+      shown.approved = release.approved
+      shown.stopping_point = release.stopping_point
+      shown.way_back = way_back(batch.sequence(), batch.last_point())
+    }
+  }
+
   shown
+}
+
+pub fn way_back(sequence: Sequence, point: Size) -> List<UploadView> {
+  numbered(sequence.way_back(point), from: point, step: -1)
 }
 
 fn numbered(uploads: [Values], from: Int, step: Int) -> List<UploadView> {

@@ -35,6 +35,7 @@ fn submit(caller: Engineer, request: Request, name: Str, new: NewBatch) -> Respo
   changes = new.values.filter((key, value) => current.has(key) and current[key] != value)
   plan = request.compute(() => planner.plan(craft.configuration, changes, new.budget))
   database.write(request, caller, (state, tx) => {
+    state.refuse_if_open(name)
     if state.spacecraft.get(name)?.revision != craft.revision {
       fail error.conflict("the spacecraft changed during the search", code: "stale")
     }
@@ -69,6 +70,10 @@ fn withdraw(caller: Engineer, request: Request, id: Str) -> Response {
     batch = error.found(state.batches.get(id))
     if batch.submission.submitted.by != tx.user_id {
       fail error.forbidden("only its author can withdraw a batch", code: "not_author")
+    }
+
+    if batch.status is not :undecided {
+      fail error.conflict("the board has already decided on the batch", code: "decided")
     }
 
     state.batches.remove(id)

@@ -12,6 +12,7 @@ import server/saved_state
 import ./accounts
 import ./batches
 import ./refusals
+import ./releases
 import ./roles { Role }
 import ./spacecraft
 import ./state { database }
@@ -20,6 +21,7 @@ fn add_routes(edit router: http.Router<Text>) {
   accounts.add_routes(edit router)
   spacecraft.add_routes(edit router)
   batches.add_routes(edit router)
+  releases.add_routes(edit router)
   router.health("/healthz", () => true)
 }
 

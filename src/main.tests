@@ -207,3 +207,68 @@ test "batches are listed newest first, and only its author can withdraw one" {
     expect eve.get(first).status() == 404
   })
 }
+
+fn approve(client: TestClient, batch: Str) -> Reply { client.post("{batch}/approve", "") }
+
+const undo_channels = `{"from":2,"to":1,"values":{"tx":1,"rx":1}}`
+const undo_heater = `{"from":1,"to":0,"values":{"heater_on":5,"heater_off":10.5}}`
+
+test "the board approves a sequence, and gets a way back from every stopping point" {
+  with_server(() => {
+    (eve, bea) = mission()
+    path = submit(eve)
+    expect approve(eve, path).status() == 403
+    expect eve.get("{path}/way-back/1").text_at("error") == "not_open"
+
+    approved = approve(bea, path)
+    expect approved.text_at("status") == "approved"
+    expect approved.json_at("way_back") == "[{undo_channels},{undo_heater}]"
+    expect eve.get("{path}/way-back/2").json_at("uploads") == "[{undo_channels},{undo_heater}]"
+    expect eve.get("{path}/way-back/1").json_at("uploads") == "[{undo_heater}]"
+    expect eve.get("{path}/way-back/0").json_at("uploads") == "[]"
+    for point in ["3", "-1"] { expect eve.get("{path}/way-back/{point}").status() == 404 }
+  })
+}
+
+test "a batch that's blocked, rejected, stale or the approver's own isn't approved" {
+  with_server(() => {
+    (eve, bea) = mission()
+    expect approve(bea, submit(eve, `{"values":{"tx":2}}`)).text_at("error") == "blocked"
+    expect approve(bea, submit(bea)).text_at("error") == "own_batch"
+
+    rejected = submit(eve)
+    expect eve.post("{rejected}/reject", `{"reason":"Too warm"}`).status() == 403
+    expect bea.post("{rejected}/reject", `{"reason":"Too warm"}`).text_at("reason") == "Too warm"
+    expect approve(bea, rejected).text_at("error") == "decided"
+    expect eve.delete(rejected).text_at("error") == "decided"
+
+    stale = submit(eve)
+    _ = bea.put("/spacecraft/probe-1", revision_of_probe(1, 1))
+    expect approve(bea, stale).text_at("error") == "stale"
+  })
+}
+
+test "an open batch has its spacecraft to itself" {
+  with_server(() => {
+    (eve, bea) = mission()
+    (first, second) = (submit(eve), submit(eve))
+    _ = approve(bea, first)
+    expect approve(bea, second).text_at("error") == "batch_open"
+    expect eve.post(batches_path, warmer).text_at("error") == "batch_open"
+    expect bea.put("/spacecraft/probe-1", revision_of_probe(1, 3)).text_at("error") == "batch_open"
+  })
+}
+
+// Each batch is safe alone, and together they would put the heater's on above its off.
+test "of two approvals and a revision that arrive together, only one goes through" {
+  with_server(() => {
+    (eve, bea) = mission()
+    paths = [submit(eve, `{"values":{"heater_on":9}}`), submit(eve, `{"values":{"heater_off":6}}`)]
+    statuses = simulate(only: [], () => tasks.map_index(3, i => {
+      if i < 2 { return approve(bea, paths[i]).status() }
+      bea.put("/spacecraft/probe-1", revision_of_probe(1, 3)).status()
+    }))
+
+    expect statuses.sorted() == [200, 409, 409]
+  })
+}

@@ -78,6 +78,7 @@ fn revise(by: BoardMember, request: Request, name: Str, new: Revised) -> Respons
   configuration = request.compute(() => configure(new.upload_limit, new.values, new.rules))
   database.write(request, by.caller, (state, _) => {
     var craft = error.found(state.spacecraft.get(name))
+    state.refuse_if_open(name)
     if craft.revision != new.revision {
       fail error.conflict("the spacecraft is now at revision {craft.revision}", code: "stale")
     }

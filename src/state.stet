@@ -1,8 +1,10 @@
 // The stored data, and the rules that every change to it follows.
+import error
 import server/saved_state { Tx }
 import server/store
 import ./batch { Batch }
 import ./configuration { Configuration }
+import ./roles { Role }
 
 // A revision stands for one configuration, and is never used for another.
 pub data Spacecraft { revision: Int, configuration: Configuration }
@@ -13,12 +15,17 @@ pub fn Spacecraft.revise(edit self, take configuration: Configuration) {
   @revision += 1
 }
 
-pub data BatchIndexes { spacecraft: store.Index<Text>, undecided_by: store.Index<Text> }
+pub data BatchIndexes {
+  spacecraft: store.Index<Text>,
+  undecided_by: store.Index<Text>,
+  open_on: store.Index<Text>,
+}
 
 pub BatchIndexes is store.Indexes<Text, Batch> {
   fn add_keys(edit self, _id: Text, batch: Batch) {
     @spacecraft.add(batch.submission.spacecraft)
-    @undecided_by.add(batch.submission.submitted.by)
+    if batch.status is :undecided { @undecided_by.add(batch.submission.submitted.by) }
+    if batch.status is :approved(_) { @open_on.add_unique(batch.submission.spacecraft) }
   }
 }
 
@@ -31,6 +38,12 @@ pub State is store.Tables
 
 pub fn State.spacecraft_of(self, batch: Batch) -> Spacecraft {
   @spacecraft.get(batch.submission.spacecraft) else panic("a spacecraft is never removed")
+}
+
+pub fn State.refuse_if_open(self, spacecraft: Str) {
+  if @batches.count_by(it => it.open_on, spacecraft) > 0 {
+    fail error.conflict("the spacecraft has an open batch, so close that first", code: "batch_open")
+  }
 }
 
 pub const database = saved_state.Database<State>.new()
@@ -57,6 +70,23 @@ pub State is saved_state.Stored {
 
     tx.guard_rule("a batch's values and sequence never change", is_fixed)
 
+    is_in_order = batches.all_changes(before.batches, (_, was, now) => may_change(was, now, tx))
+    tx.guard_rule("a batch only moves on in order, and by those who may move it", is_in_order)
+
+    is_current = batches.all_changes(before.batches, (_, _, now) => match now {
+      some(Batch { submission, status: :approved(_) }) =>
+        spacecraft.get(submission.spacecraft)?.revision == submission.revision
+      else => true
+    })
+
+    tx.guard_rule("an open batch was planned for the spacecraft as it is", is_current)
+
+    is_held = spacecraft.all_changes(before.spacecraft, (name, was, now) => {
+      was == now or batches.count_by(it => it.open_on, name) == 0
+    })
+
+    tx.guard_rule("a spacecraft doesn't change while it has an open batch", is_held)
+
     undecided = batches.count_by(it => it.undecided_by, tx.user_id)
     tx.guard_rule(
       "a member has at most 1,000 undecided batches",
@@ -70,5 +100,18 @@ pub State is saved_state.Stored {
       within_quota,
       message: "There are too many spacecraft.",
     )
+  }
+}
+
+// Whether the change's member may take a batch from one status to another. None is no batch.
+fn may_change(was: Batch?, now: Batch?, tx: Tx) -> Bool {
+  batch = (now else was) else return true
+  is_author = batch.submission.submitted.by == tx.user_id
+  may_decide = tx.role >= Role.board.level and not batch.is_blocked()
+  match (was?.status, now?.status) {
+    (none, some(:undecided)) | (some(:undecided), none) => is_author
+    (some(:undecided), some(:rejected(_))) => may_decide
+    (some(:undecided), some(:approved(_))) => may_decide and not is_author
+    (old_status, new_status) => old_status == new_status
   }
 }

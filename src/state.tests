@@ -1,6 +1,6 @@
 // These break each rule in `State.rules` on purpose. The routes never do, so nothing else would
 // notice if a rule were weakened.
-import ./batch { Signature, Submission }
+import ./batch { Release, Signature, Submission }
 import ./helpers { configured, values_of }
 import ./planner
 import ./roles { Role }
@@ -80,4 +80,41 @@ test "a member has at most 1,000 undecided batches" {
   })
 
   expect allowed == (count == 1_000)
+}
+
+const release = Release { approved: Signature { by: "bea", at: Moment.epoch() }, stopping_point: 0 }
+
+fn State.approve(edit self) {
+  expect @batches.update("b", it => it.status = :approved(release))
+}
+
+fn with_open_batch() -> State {
+  var state = with_batch()
+  state.approve()
+  state
+}
+
+test "only the board approves, and never its own batch or a blocked one" {
+  expect is_allowed(with_batch(), "bea", :board, state => state.approve())
+  expect not is_allowed(with_batch(), "ed", :engineer, state => state.approve())
+  expect not is_allowed(with_batch(), "eve", :board, state => state.approve())
+  expect not is_allowed(with_batch("on=9"), "bea", :board, state => state.approve())
+}
+
+test "only an undecided batch is removed, and only by its author" {
+  expect is_allowed(with_batch(), "eve", :engineer, state => state.batches.remove("b"))
+  expect not is_allowed(with_batch(), "bea", :board, state => state.batches.remove("b"))
+  expect not is_allowed(with_open_batch(), "eve", :admin, state => state.batches.remove("b"))
+}
+
+test "a batch that was planned for another revision isn't approved" {
+  var revised = with_batch()
+  revised.edit_probe(it => it.revise(heater("on=1 off=3")))
+  expect not is_allowed(revised, "bea", :board, state => state.approve())
+}
+
+test "a spacecraft doesn't change while it has an open batch" {
+  expect not is_allowed(with_open_batch(), "bea", :board, state => {
+    state.edit_probe(it => it.revise(heater("on=1 off=3")))
+  })
 }
