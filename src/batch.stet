@@ -24,8 +24,8 @@ pub data Rejection { rejected: Signature, reason: Text }
 // `stopping_point` is where the spacecraft was last reported to be.
 pub data Release { approved: Signature, stopping_point: Size }
 
-// An approved batch is open: it has the spacecraft to itself.
-pub type Status = undecided | rejected(Rejection) | approved(Release)
+// An approved batch is open: it has the spacecraft to itself, until it's closed.
+pub type Status = undecided | rejected(Rejection) | approved(Release) | closed(Release, Signature)
 
 pub data Batch { submission: Submission, status: Status = :undecided }
 

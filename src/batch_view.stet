@@ -7,7 +7,7 @@ import ./state { State }
 import ./values { ShownValues, Values }
 
 // `stale` means that the spacecraft has changed since the sequence was planned.
-pub type Standing = blocked | proposed | stale | rejected | approved
+pub type Standing = blocked | proposed | stale | rejected | approved | closed
 
 fn standing(batch: Batch, current_revision: Int) -> Standing {
   match batch.status {
@@ -15,6 +15,7 @@ fn standing(batch: Batch, current_revision: Int) -> Standing {
     :undecided => if batch.submission.revision == current_revision { :proposed } else { :stale }
     :rejected(_) => :rejected
     :approved(_) => :approved
+    :closed(_, _) => :closed
   }
 }
 
@@ -46,6 +47,7 @@ pub data BatchView is Json {
   approved: Signature? = none,
   stopping_point: Int? = none,
   way_back: List<UploadView>? = none,  // from the end, so it includes the way from every point
+  closed: Signature? = none,
 }
 
 pub fn view(state: State, id: Str, batch: Batch) -> BatchView {
@@ -77,6 +79,12 @@ pub fn view(state: State, id: Str, batch: Batch) -> BatchView {
       shown.approved = release.approved
       shown.stopping_point = release.stopping_point
       shown.way_back = way_back(batch.sequence(), batch.last_point())
+    }
+    // Its way back isn't shown, since that's only safe while nothing else can change the values.
+    :closed(release, closed) => {
+      shown.approved = release.approved
+      shown.stopping_point = release.stopping_point
+      shown.closed = closed
     }
   }
 

@@ -40,6 +40,13 @@ pub fn Configuration.new(
   configuration
 }
 
+// The same rules and limit with other values, or none if those break a rule.
+pub fn Configuration.with_values(self, take values: Values) -> Configuration? {
+  claim if result is some(new) { new.allows(SpecMap.of(new.values)) }
+
+  if @broken_rules(values).is_empty() { Configuration { ..self, values } } else { none }
+}
+
 fn read_rules(rule_texts: Map<Label, Text>, values: Values) -> List<NamedRule> {
   var parsed = List<NamedRule>(), term_count = 0
   for name, text in rule_texts {

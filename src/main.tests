@@ -272,3 +272,60 @@ test "of two approvals and a revision that arrive together, only one goes throug
     expect statuses.sorted() == [200, 409, 409]
   })
 }
+
+fn report(client: TestClient, batch: Str, from: Int, to: Int) -> Reply {
+  client.post("{batch}/progress", json.object().put("from", from).put("to", to).finish())
+}
+
+fn close(client: TestClient, batch: Str, point: Int) -> Reply {
+  client.post("{batch}/close", json.object().put("stopping_point", point).finish())
+}
+
+fn on_board(client: TestClient) -> Text { client.get("/spacecraft/probe-1").json_at("values") }
+
+const at_stopping_point: List<Text> = [
+  `{"heater_on":5,"heater_off":10.5,"tx":1,"rx":1}`,
+  `{"heater_on":15,"heater_off":20,"tx":1,"rx":1}`,
+  `{"heater_on":15,"heater_off":20,"tx":2,"rx":2}`,
+]
+
+test "the values follow the reports, and the next batch starts from where the last was closed" {
+  end = each(0..=2)
+  with_server(() => {
+    (eve, bea) = mission()
+    (path, rival) = (submit(eve), submit(eve))
+    expect report(eve, path, 0, 1).text_at("error") == "not_open"
+    _ = approve(bea, path)
+    expect path.ends_with(eve.get("/spacecraft/probe-1").text_at("open_batch"))
+    for (from, to) in [(0, 1), (1, 2), (2, end)] {
+      expect report(eve, path, from, to).int_at("stopping_point") == to
+      expect on_board(eve) == at_stopping_point[to]
+    }
+
+    expect close(eve, path, end).status() == 403
+    closed = close(bea, path, end)
+    expect closed.text_at("status") == "closed" and not closed.contains("way_back")
+    expect on_board(eve) == at_stopping_point[end]
+    expect eve.get("{path}/way-back/0").text_at("error") == "not_open"
+    expect report(eve, path, end, 0).text_at("error") == "not_open"
+    expect approve(bea, rival).text_at("error") == "stale"
+
+    next = submit(eve, `{"values":{"heater_on":0,"heater_off":1,"tx":7,"rx":7}}`)
+    expect approve(bea, next).json_at("starting_values") == at_stopping_point[end]
+  })
+}
+
+test "a report or a close from someone who is out of date is refused" {
+  with_server(() => {
+    (eve, bea) = mission()
+    path = submit(eve)
+    _ = approve(bea, path)
+    expect report(eve, path, 0, 3).text_at("error") == "no_such_point"
+    statuses = simulate(only: [], () => tasks.map_index(3, i => {
+      if i == 0 { close(bea, path, 0).status() } else { report(eve, path, 0, i).status() }
+    }))
+
+    expect statuses.sorted() == [200, 409, 409]
+    expect on_board(eve) == at_stopping_point[statuses.find(200) else panic("one succeeded")]
+  })
+}

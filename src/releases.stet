@@ -7,12 +7,14 @@ import server/verbs { Verbs }
 import ./batch { Batch, Rejection, Release, Signature }
 import ./batch_view { UploadView }
 import ./roles { BoardMember, Engineer }
-import ./state { database, State }
+import ./state { database, Spacecraft, State }
 
 pub fn add_routes(edit router: http.Router<Text>) {
   router.write("POST /batches/:id/approve", approve)
   router.write("POST /batches/:id/reject", reject)
   router.read("GET /batches/:id/way-back/:point", show_way_back)
+  router.write("POST /batches/:id/progress", report_progress)
+  router.write("POST /batches/:id/close", close)
 }
 
 fn approve(by: BoardMember, request: Request, id: Str) -> Response {
@@ -51,6 +53,47 @@ fn show_way_back(_: Engineer, request: Request, id: Str, point: Size) -> WayBack
     if point > batch.last_point() { fail error.not_found("there's no such stopping point") }
     WayBack { uploads: batch_view.way_back(batch.sequence(), point) }
   })
+}
+
+// `from` is where the caller believes that the spacecraft was, so that a late report can't replace
+// a newer one. `to` is lower than that on the way back.
+data Progress is Json { from: Size, to: Size }
+
+fn report_progress(caller: Engineer, request: Request, id: Str, progress: Progress) -> Response {
+  database.write(request, caller, (state, _) => {
+    var (batch, release) = open_batch(state, id)
+    expect_at(release, progress.from)
+    if progress.to > batch.last_point() {
+      fail error.new(422, "the last stopping point is {batch.last_point()}", code: "no_such_point")
+    }
+
+    batch.status = :approved(Release { ..release, stopping_point: progress.to })
+    save(edit state, id, batch)
+  })
+}
+
+data Closing is Json { stopping_point: Size }
+
+// The values at the stopping point become the spacecraft's next revision. That's a new one even if
+// they're the starting values, since it may have been shown with others in the meantime.
+fn close(by: BoardMember, request: Request, id: Str, closing: Closing) -> Response {
+  database.write(request, by.caller, (state, tx) => {
+    var (batch, release) = open_batch(state, id)
+    expect_at(release, closing.stopping_point)
+    name = batch.submission.spacecraft
+    craft = state.spacecraft_of(batch)
+    configuration = craft.configuration.with_values(state.values_on_board(name, craft))
+      else panic("every rule holds at a stopping point")
+    state.spacecraft.put(name, Spacecraft { revision: craft.revision + 1, configuration })
+    batch.status = :closed(release, signature(tx))
+    save(edit state, id, batch)
+  })
+}
+
+fn expect_at(release: Release, point: Size) {
+  if release.stopping_point != point {
+    fail error.conflict("it was last reported at {release.stopping_point}", code: "moved")
+  }
 }
 
 fn awaiting_decision(state: State, id: Str) -> Batch {

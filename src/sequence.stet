@@ -123,6 +123,21 @@ pub fn apply(edit values: Values, upload: Values) {
   }
 }
 
+// What's on board at a stopping point.
+pub fn Sequence.values_at(self, start: Values, point: Size) -> Values {
+  require point <= @uploads.size
+  claim SpecMap.of(result) == after(SpecMap.of(start), @uploads[..point])
+
+  var values = copy start
+  for done in 0..point {
+    invariant SpecMap.of(values) == after(SpecMap.of(start), @uploads[..done])
+
+    apply(edit values, @uploads[done])
+  }
+
+  values
+}
+
 // The uploads that lead from a stopping point back to the start, in the order to send them.
 pub fn Sequence.way_back(self, point: Size) -> List<Values> {
   require point <= @uploads.size

@@ -6,7 +6,7 @@ import server/verbs { Verbs }
 import ./configuration { Configuration, Invalid }
 import ./refusals { unprocessable }
 import ./roles { BoardMember, Engineer }
-import ./state { database, Spacecraft }
+import ./state { database, Spacecraft, State }
 import ./values { Label, SentValues, ShownValues, UploadLimit }
 
 pub fn add_routes(edit router: http.Router<Text>) {
@@ -24,15 +24,17 @@ data SpacecraftView is Json {
   upload_limit: Int,
   values: ShownValues,
   rules: Map<Text, Text>,
+  open_batch: Text?,
 }
 
-fn view(name: Str, craft: Spacecraft) -> SpacecraftView {
+fn view(state: State, name: Str, craft: Spacecraft) -> SpacecraftView {
   SpacecraftView {
     name,
     revision: craft.revision,
     upload_limit: craft.configuration.upload_limit,
-    values: values.show(craft.configuration.values),
+    values: values.show(state.values_on_board(name, craft)),
     rules: Map.of(craft.configuration.rules, named => (copy named.name, copy named.rule.text)),
+    open_batch: state.open_batch(name)?.0,
   }
 }
 
@@ -43,7 +45,7 @@ fn list(_: Engineer, request: Request) -> SpacecraftList {
 }
 
 fn show(_: Engineer, request: Request, name: Str) -> SpacecraftView {
-  database.read(request, state => view(name, error.found(state.spacecraft.get(name))))
+  database.read(request, state => view(state, name, error.found(state.spacecraft.get(name))))
 }
 
 data NewSpacecraft is Json {
@@ -62,7 +64,7 @@ fn declare(by: BoardMember, request: Request, new: NewSpacecraft) -> Response {
 
     craft = Spacecraft { revision: 1, configuration }
     state.spacecraft.insert(new.name, craft)
-    Created(view(new.name, craft)).respond()
+    Created(view(state, new.name, craft)).respond()
   })
 }
 
@@ -85,7 +87,7 @@ fn revise(by: BoardMember, request: Request, name: Str, new: Revised) -> Respons
 
     craft.revise(configuration)
     state.spacecraft.put(name, craft)
-    http.json_of(200, view(name, craft))
+    http.json_of(200, view(state, name, craft))
   })
 }
 

@@ -5,8 +5,10 @@ import server/store
 import ./batch { Batch }
 import ./configuration { Configuration }
 import ./roles { Role }
+import ./values { Values }
 
-// A revision stands for one configuration, and is never used for another.
+// A revision stands for one configuration, and is never used for another. While a batch is open,
+// the configuration keeps that batch's starting values, and `values_on_board` has the present ones.
 pub data Spacecraft { revision: Int, configuration: Configuration }
 
 pub fn Spacecraft.revise(edit self, take configuration: Configuration) {
@@ -38,6 +40,18 @@ pub State is store.Tables
 
 pub fn State.spacecraft_of(self, batch: Batch) -> Spacecraft {
   @spacecraft.get(batch.submission.spacecraft) else panic("a spacecraft is never removed")
+}
+
+// The spacecraft's open batch, with its id.
+pub fn State.open_batch(self, spacecraft: Str) -> (Text, Batch)? {
+  @batches.find(it => it.open_on, spacecraft)
+}
+
+pub fn State.values_on_board(self, name: Str, craft: Spacecraft) -> Values {
+  start = craft.configuration.values
+  (_, batch) = @open_batch(name) else return start
+  :approved(release) = batch.status else panic("an open batch is approved")
+  batch.sequence().values_at(start, release.stopping_point)
 }
 
 pub fn State.refuse_if_open(self, spacecraft: Str) {
@@ -112,6 +126,8 @@ fn may_change(was: Batch?, now: Batch?, tx: Tx) -> Bool {
     (none, some(:undecided)) | (some(:undecided), none) => is_author
     (some(:undecided), some(:rejected(_))) => may_decide
     (some(:undecided), some(:approved(_))) => may_decide and not is_author
+    (some(:approved(earlier)), some(:approved(release))) => release.approved == earlier.approved
+    (some(:approved(earlier)), some(:closed(release, _))) => may_decide and release == earlier
     (old_status, new_status) => old_status == new_status
   }
 }

@@ -1,6 +1,6 @@
 // These break each rule in `State.rules` on purpose. The routes never do, so nothing else would
 // notice if a rule were weakened.
-import ./batch { Release, Signature, Submission }
+import ./batch { Release, Signature, Status, Submission }
 import ./helpers { configured, values_of }
 import ./planner
 import ./roles { Role }
@@ -84,9 +84,11 @@ test "a member has at most 1,000 undecided batches" {
 
 const release = Release { approved: Signature { by: "bea", at: Moment.epoch() }, stopping_point: 0 }
 
-fn State.approve(edit self) {
-  expect @batches.update("b", it => it.status = :approved(release))
+fn State.set_status(edit self, status: Status) {
+  expect @batches.update("b", it => it.status = status)
 }
+
+fn State.approve(edit self) { @set_status(:approved(release)) }
 
 fn with_open_batch() -> State {
   var state = with_batch()
@@ -117,4 +119,14 @@ test "a spacecraft doesn't change while it has an open batch" {
   expect not is_allowed(with_open_batch(), "bea", :board, state => {
     state.edit_probe(it => it.revise(heater("on=1 off=3")))
   })
+}
+
+test "only the board closes a batch, and a closed one never opens again" {
+  close = Status.closed(release, release.approved)
+  expect not is_allowed(with_open_batch(), "eve", :engineer, state => state.set_status(close))
+  expect is_allowed(with_open_batch(), "bea", :board, state => state.set_status(close))
+
+  var closed = with_batch()
+  closed.set_status(close)
+  expect not is_allowed(closed, "bea", :board, state => state.approve())
 }
