@@ -1,6 +1,8 @@
 // These tests run the real server on a simulated network, disk and clock.
 import json
 import tasks
+import server/access_test { Customer }
+import server/request_search
 import server/scenarios { Reply, TestClient, anonymous, as_user, kill, start }
 
 with scenarios
@@ -328,4 +330,95 @@ test "a report or a close from someone who is out of date is refused" {
     expect statuses.sorted() == [200, 409, 409]
     expect on_board(eve) == at_stopping_point[statuses.find(200) else panic("one succeeded")]
   })
+}
+
+// Sends every step of a batch's life, each under its own key, and stops at one that doesn't
+// succeed.
+fn fly(eve: TestClient, bea: TestClient) -> Int {
+  submitted = eve.with_header("idempotency-key", "submit").post(batches_path, warmer)
+  if submitted.end is not :status(201) { return 0 }
+  path = "/batches/{submitted.text_at("id")}"
+  if approve(bea.with_header("idempotency-key", "approve"), path).end is not :status(200) {
+    return 1
+  }
+
+  if report(eve.with_header("idempotency-key", "report"), path, 0, 1).end is not :status(200) {
+    return 2
+  }
+
+  if close(bea.with_header("idempotency-key", "close"), path, 1).end is not :status(200) {
+    return 3
+  }
+
+  4
+}
+
+// This runs many times, with a crash, a power loss or a failing disk at each write in turn.
+test "whatever fails, what was acknowledged is kept, and a retry does nothing twice" {
+  set_time_limit(5m)
+  with_server(() => {
+    (eve, bea) = mission()
+    acknowledged = simulate(() => fly(eve, bea))
+    if acknowledged >= 1 {
+      status = eve.get(batches_path).text_at("batches.0.status")
+      if acknowledged >= 2 { expect status != "proposed" }
+      if acknowledged >= 3 { expect on_board(eve) == at_stopping_point[1] }
+      if acknowledged == 4 { expect status == "closed" }
+    }
+
+    expect fly(eve, bea) == 4
+    expect eve.get(batches_path).int_at("batches.size") == 1
+    expect on_board(eve) == at_stopping_point[1]
+    expect eve.get("/spacecraft/probe-1").int_at("revision") == 2
+  })
+}
+
+// Takes a team's spacecraft through every route, and leaves a batch in each status.
+fn set_up_team(name: Str) -> Customer {
+  root = log_in("root")
+  (eve, bea) = (member("{name}-eve", :engineer), member("{name}-bea", :board))
+  _ = root.put(
+    "/members/{try_log_in("{name}-eve", "{name}-eve password").text_at("id")}",
+    `{"role":"engineer","disabled":false}`,
+  )
+  for craft in ["{name}-1", "{name}-2"] {
+    _ = bea.post("/spacecraft", probe.replace("probe-1", craft))
+    _ = bea.put("/spacecraft/{craft}", revision_of_probe(1, 3))
+  }
+
+  _ = eve.post("/spacecraft/{name}-1/batches", `{"values":{"tx":2}}`)
+  paths = ["1", "1", "1", "1", "2"].map(craft => {
+    "/batches/{eve.post("/spacecraft/{name}-{craft}/batches", warmer).text_at("id")}"
+  })
+
+  _ = eve.delete(paths[0])
+  _ = bea.post("{paths[1]}/reject", `{"reason":"Too warm"}`)
+  for path in paths[3..] {
+    _ = approve(bea, path)
+    _ = report(eve, path, 0, 1)
+    _ = eve.get("{path}/way-back/1")
+  }
+
+  _ = close(bea, paths[3], 1)
+  _ = eve.post("/spacecraft/{name}-1/batches", warmer)
+  Customer {
+    people: [root, bea, eve],
+    refused: [
+      (eve, "POST PUT /spacecraft /spacecraft/:name /members /members/:id"),
+      (eve, "POST /batches/:id/approve /batches/:id/reject /batches/:id/close"),
+      (bea, "POST PUT /members /members/:id"),
+    ],
+  }
+}
+
+test "no route is open to a stranger, or to a role that's too low" {
+  set_time_limit(5m)
+  access_test.run(with_server, set_up_team, [:shared("/*")])
+}
+
+// This sends thousands of generated requests, and fails if one breaks a rule in state.stet, causes
+// a panic or gets a 500.
+test "no sequence of requests breaks a rule" (seed: request_search.Seed) {
+  set_time_limit(5m)
+  request_search.run(with_server, seed, set_up_team)
 }

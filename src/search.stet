@@ -103,6 +103,7 @@ fn Search.outcome(edit self) -> Outcome {
 }
 
 // Returns none once `groups` has sent everything. Otherwise it leaves the search where it was.
+// allow(may-not-terminate): each level of the recursion sends one more of at most 1,000 changes
 fn Search.explore(edit self, take pending: List<Size>) -> Blame? fails OutOfBudget {
   if pending.size <= @upload_limit {
     @groups.push(pending)
