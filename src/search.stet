@@ -60,6 +60,9 @@ type Move {
 // `dead_end` means that no other group need be tried either.
 type Try = solved | failed | dead_end
 
+// Setting up a search is charged too, since explaining an obstruction may take many of them.
+const steps_to_copy_test = 50
+
 // Past this, dead ends are forgotten, which only costs time.
 const max_dead_end_bytes = 32 << 20
 
@@ -68,7 +71,7 @@ fn Search.new(constraints: [Constraint], upload_limit: UploadLimit, budget: Int)
   for at, constraint in constraints {
     for change in constraint.changes() { reach[change].constraints.push(at) }
     for position, test in constraint.tests {
-      steps += 1 + test.shifts.size
+      steps += steps_to_copy_test + test.shifts.size
       for shift in test.shifts {
         effect = Effect { constraint: at, test: position, amount: shift.amount }
         reach[shift.change].effects.push(effect)

@@ -12,7 +12,7 @@ import ./values { Label, SentValues, ShownValues, UploadLimit }
 pub fn add_routes(edit router: http.Router<Text>) {
   router.read("GET /spacecraft", list)
   router.read("GET /spacecraft/:name", show)
-  router.with(http.Options { max_body: 2 << 20 }, group => {
+  router.with(http.Options { max_body: 4 << 20 }, group => {
     group.write("POST /spacecraft", declare)
     group.write("PUT /spacecraft/:name", revise)
   })

@@ -1,20 +1,140 @@
-// Runs the built server, with real sockets and files.
+// Runs the built server, with real sockets and files, on the largest spacecraft and batches that it
+// accepts. It follows the uploads on a model of its own, in which a value is a whole number.
 import exec
+import json { Json }
 import settings
 import web
+
+type Values = Map<Text, Int>
+
+data Login is Json { name: Text, password: Text, role: Text? = none }
+data Session is Json { token: Text }
+data Spacecraft is Json { name: Text, upload_limit: Int, values: Values, rules: Map<Text, Text> }
+data NewBatch is Json { values: Values, budget: Int = 250_000_000 }
+data Upload is Json { values: Values }
+data Obstruction is Json { reason: Text, rules: List<Text> }
+
+data Batch is Json {
+  id: Text,
+  status: Text,
+  uploads: List<Upload> = [],
+  way_back: List<Upload> = [],
+  obstruction: Obstruction? = none,
+}
+
+const count = 1_000
+const password = "a long password"
+
+fn check(holds: Bool, what: Str) {
+  if not holds {
+    Log.line("it isn't true that {what}")
+    panic("a check failed")
+  }
+}
 
 // Starts the server, and waits until it says that it's ready.
 fn start() -> exec.Child {
   program = settings.program("PROGRAM") else panic("PROGRAM isn't set")
-  options = exec.Start { output: :pipe, error: :inherit, overrides: exec.any_environment() }
+  options = exec.Start {
+    output: :pipe,
+    error: :inherit,
+    env: [
+      exec.Variable { name: "ADMIN_NAME", value: "root" },
+      exec.Variable { name: "ADMIN_PASSWORD", value: password },
+    ],
+    overrides: exec.any_environment(),
+  }
+
   :started(server) = exec.start(program, options) else panic("the server didn't start")
   if Exec.stream(server, :output)?.next() is none { panic("the server didn't start") }
   server
 }
 
-fn main() {
+fn log_in(name: Str) -> web.Client {
   url = settings.url("URL") else panic("URL isn't set")
+  var client = web.Client { site: web.site(url), timeout: 120s }
+  session = client.post_json<Session>("/login", json.encode(Login { name, password }))
+  client.auth = web.bearer_from_secret(copy session.token, url)
+  client
+}
+
+// Each name is as long as it may be.
+fn parameter(i: Int) -> Text { "p{i.zero_pad(63)}" }
+
+fn values_by(value: fn(Int) -> Int) -> Values {
+  Map.of_pairs(List.filled_by(count, i => (parameter(i), value(i))))
+}
+
+fn declare(board: web.Client, name: Str, upload_limit: Int, values: Values, texts: [Text]) {
+  rules = Map.of_pairs(List.filled_by(texts.size, i => ("r{i}", copy texts[i])))
+  craft = Spacecraft { name, upload_limit, values, rules }
+  _ = board.post_json<Upload>("/spacecraft", json.encode(craft))
+}
+
+fn submit(engineer: web.Client, name: Str, values: Values) -> Batch {
+  began = Clock.monotonic()
+  batch = engineer.post_json<Batch>("/spacecraft/{name}/batches", json.encode(NewBatch { values }))
+  Console.print("{name}: {batch.status} in {Clock.monotonic() - began}")
+  batch
+}
+
+// Each of 1,000 thresholds stays below the next 25, which takes almost 50,000 terms. Only one order
+// is safe, and an upload has room for one value.
+fn approve_longest_sequence(engineer: web.Client, board: web.Client) -> Batch {
+  var rules = List<Text>()
+  for i in 0..count {
+    for j in i + 1..min(i + 26, count) { rules.push("{parameter(i)} < {parameter(j)}") }
+  }
+
+  (first, last) = (values_by(i => i), values_by(i => 8_000_000_000 + i))
+  declare(board, "ladder", 1, first, rules)
+  id = submit(engineer, "ladder", last).id
+  batch = board.post_json<Batch>("/batches/{id}/approve", "\{\}")
+  check(follow(first, batch.uploads) == last, "the uploads reach the new values")
+  check(follow(last, batch.way_back) == first, "the way back restores the old values")
+  batch
+}
+
+fn follow(take values: Values, uploads: [Upload]) -> Values {
+  for upload in uploads {
+    check(upload.values.size == 1, "each upload fits")
+    for name, value in upload.values { values[name] = value }
+    in_order = values.values()
+    check(every i in 1..count { in_order[i - 1] < in_order[i] }, "the rules hold after each upload")
+  }
+
+  values
+}
+
+// The sum has to stay the same while one value rises by 999 and the rest fall by 1. The search
+// tries group after group, and none of them is large enough.
+fn exhaust_largest_budget(engineer: web.Client, board: web.Client) {
+  declare(board, "sum", 4, values_by(_ => 0), [
+    List.filled_by(count, i => parameter(i)).join("+") + " == 0",
+  ])
+  batch = submit(engineer, "sum", values_by(i => if i == 0 { 999 } else { -1 }))
+  check(batch.obstruction?.rules == ["r0"], "the sum is named as the obstruction")
+}
+
+fn main() {
+  var server = start()
+  board = log_in("root")
+  _ = board.post_json<json.RawJson>("/members", json.encode(Login {
+    name: "eve",
+    password,
+    role: "engineer",
+  }))
+
+  engineer = log_in("eve")
+  exhaust_largest_budget(engineer, board)
+  approved = approve_longest_sequence(engineer, board)
+  _ = engineer.post_json<Batch>("/batches/{approved.id}/progress", `{"from":0,"to":400}`)
+
+  _ = exec.stop(server, :kill, 0s)
   server = start()
-  _ = web.Client { site: web.site(url) }.get("/healthz")
-  if exec.stop(server, :term, 10s) is not :exited(0) { panic("the server didn't stop cleanly") }
+  check(engineer.get_json<Batch>("/batches/{approved.id}") == approved, "the approval is on disk")
+  _ = board.post_json<Batch>("/batches/{approved.id}/close", `{"stopping_point":400}`)
+  partway = values_by(i => if i < 600 { i } else { 8_000_000_000 + i })
+  check(board.get_json<Upload>("/spacecraft/ladder").values == partway, "400 values have changed")
+  check(exec.stop(server, :term, 10s) is :exited(0), "the server stops cleanly")
 }
