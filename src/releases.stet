@@ -6,7 +6,7 @@ import server/saved_state { Tx }
 import server/verbs { Verbs }
 import ./batch { Batch, Rejection, Release, Signature }
 import ./batch_view { UploadView }
-import ./roles { BoardMember, Engineer }
+import ./roles { BoardMember, Engineer, Role }
 import ./state { database, Spacecraft, State }
 
 pub fn add_routes(edit router: http.Router<Text>) {
@@ -29,7 +29,7 @@ fn approve(by: BoardMember, request: Request, id: Str) -> Response {
       fail error.conflict("the spacecraft has changed, so submit the batch again", code: "stale")
     }
 
-    batch.status = :approved(Release { approved: signature(tx), stopping_point: 0 })
+    batch.status = :approved(Release { approved: board_signature(tx), stopping_point: 0 })
     save(edit state, id, batch)
   })
 }
@@ -40,7 +40,7 @@ data NewRejection is Json { reason: Reason }
 fn reject(by: BoardMember, request: Request, id: Str, new: NewRejection) -> Response {
   database.write(request, by.caller, (state, tx) => {
     var batch = awaiting_decision(state, id)
-    batch.status = :rejected(Rejection { rejected: signature(tx), reason: new.reason })
+    batch.status = :rejected(Rejection { rejected: board_signature(tx), reason: new.reason })
     save(edit state, id, batch)
   })
 }
@@ -85,7 +85,7 @@ fn close(by: BoardMember, request: Request, id: Str, closing: Closing) -> Respon
     configuration = craft.configuration.with_values(state.values_on_board(name, craft))
       else panic("every rule holds at a stopping point")
     state.spacecraft.put(name, Spacecraft { revision: craft.revision + 1, configuration })
-    batch.status = :closed(release, signature(tx))
+    batch.status = :closed(release, board_signature(tx))
     save(edit state, id, batch)
   })
 }
@@ -116,7 +116,11 @@ fn open_batch(state: State, id: Str) -> (Batch, Release) {
   (batch, release)
 }
 
-fn signature(tx: Tx) -> Signature { Signature { by: tx.user_id, at: tx.now } }
+// The route has already checked the role, but the proof of `State.rules` only sees the change.
+fn board_signature(tx: Tx) -> Signature {
+  if tx.role < Role.board.level { fail error.forbidden() }
+  Signature { by: tx.user_id, at: tx.now }
+}
 
 fn save(edit state: State, id: Str, batch: Batch) -> Response {
   state.batches.put(id, batch)

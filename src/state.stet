@@ -75,31 +75,38 @@ pub State is saved_state.Stored {
         or (craft.revision == old_craft.revision and craft.configuration == old_craft.configuration)
     })
 
-    tx.guard_rule("a configuration never changes without a new revision", is_revised)
+    kept_revised = tx.keeps_rule("a configuration never changes without a new revision", is_revised)
+    proved require kept_revised
 
     is_fixed = batches.all_changes(before.batches, (_, was, now) => match (was, now) {
       (some(old_batch), some(batch)) => batch.submission == old_batch.submission
       else => true
     })
 
-    tx.guard_rule("a batch's values and sequence never change", is_fixed)
+    kept_fixed = tx.keeps_rule("a batch's values and sequence never change", is_fixed)
+    proved require kept_fixed
 
     is_in_order = batches.all_changes(before.batches, (_, was, now) => may_change(was, now, tx))
-    tx.guard_rule("a batch only moves on in order, and by those who may move it", is_in_order)
+    kept_in_order =
+      tx.keeps_rule("a batch only moves on in order, and by those who may move it", is_in_order)
+    proved require kept_in_order
 
-    is_current = batches.all_changes(before.batches, (_, _, now) => match now {
-      some(Batch { submission, status: :approved(_) }) =>
+    is_current = batches.all_changes(before.batches, (_, was, now) => match now {
+      some(Batch { submission, status: :approved(_) }) if was?.status is not some(:approved(_)) =>
         spacecraft.get(submission.spacecraft)?.revision == submission.revision
       else => true
     })
 
-    tx.guard_rule("an open batch was planned for the spacecraft as it is", is_current)
+    kept_current =
+      tx.keeps_rule("a batch is only approved for the revision that it was planned for", is_current)
+    proved require kept_current
 
     is_held = spacecraft.all_changes(before.spacecraft, (name, was, now) => {
-      was == now or batches.count_by(it => it.open_on, name) == 0
+      was is none or was == now or batches.count_by(it => it.open_on, name) == 0
     })
 
-    tx.guard_rule("a spacecraft doesn't change while it has an open batch", is_held)
+    kept_held = tx.keeps_rule("a spacecraft doesn't change while it has an open batch", is_held)
+    proved require kept_held
 
     undecided = batches.count_by(it => it.undecided_by, tx.user_id)
     tx.guard_rule(
