@@ -7,17 +7,7 @@ proof fn same_values_are_allowed_alike(configuration: Configuration, a: OnBoard,
 
   prove every comparison: rules.Comparison {
     rules.is_true(comparison, a) == rules.is_true(comparison, b)
-  } by {
-    same_sums(comparison.left, a, b)
-    same_sums(comparison.right, a, b)
   }
-}
-
-proof fn same_sums(terms: [rules.Term], a: OnBoard, b: OnBoard) {
-  require a == b
-  claim rules.exact_sum(terms, a) == rules.exact_sum(terms, b)
-
-  sum_same(terms, term => rules.exact_term(term, a), term => rules.exact_term(term, b))
 }
 
 // The way back visits the stopping points of the way out, in reverse.
