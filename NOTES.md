@@ -9,6 +9,10 @@ SPEC.md is silent on these. Each has the answer that the program gives today.
   blocked, and the engineer submits the detour as batches of its own.
 - **Can half of an upload arrive?** It's assumed that the spacecraft applies an upload whole or not
   at all.
+- **What kinds of rule are needed?** Linear comparisons, with `and`, `or` and `if`. A rule can't
+  multiply two parameters.
+- **What if the values on board already break a rule?** The spacecraft can't be declared or revised
+  that way. The board has to leave the rule out until a batch has mended the values.
 - **May a board member approve a batch of their own?** No.
 - **How does the service learn what's on board?** People report it. It doesn't talk to the radio.
 
@@ -21,3 +25,26 @@ SPEC.md is silent on these. Each has the answer that the program gives today.
 5. If no sequence is found, my batch stays blocked, and I'm told which rules are in the way.
 6. Only the board approves a sequence, and only for the spacecraft as it was when that was planned.
 7. While an approved sequence is open, nothing else changes that spacecraft's values or rules.
+
+## Other rules
+- A value that the spacecraft already has is left out of the batch. A batch with no other is refused.
+- A batch is never planned again. To retry a blocked or stale one, submit it again.
+- The board can't reject a blocked batch. It stays blocked until its author withdraws it.
+- A sequence needn't have the fewest uploads that are possible.
+- An approved batch stays open, even after its last upload, until the board closes it. Meanwhile no
+  batch can be submitted or approved for that spacecraft, and it shows the values at the last
+  reported stopping point.
+- A batch can be closed at any stopping point. That always makes a new revision, so the spacecraft's
+  other proposed batches go stale. A closed batch no longer shows its way back.
+- A report of progress may skip stopping points, in either direction.
+- Revising a spacecraft to what it already is keeps its revision.
+- An `impossible` batch names each independent set of rules that blocks it, with no rule that the set
+  could do without, as far as the budget lasts.
+- If the budget runs out before anything has been refused, all the rules being searched are named.
+- Every member sees every spacecraft and batch. Members are disabled and never removed, and an admin
+  can't change another admin.
+- A name is a letter and up to 63 letters, digits, `_` or `.`. A spacecraft's or a rule's may also
+  have `-`. A rule can't name a parameter that's called `if`, `then`, `and` or `or`.
+- There may be 1,000 spacecraft, each with 1,000 parameters and 50,000 terms in its rules. A sum may
+  have 2,000 terms, and a coefficient may be up to 1,000,000. A member may have 1,000 undecided
+  batches.
