@@ -25,6 +25,7 @@ SPEC.md is silent on these. Each has the answer that the program gives today.
 5. If no sequence is found, my batch stays blocked, and I'm told which rules are in the way.
 6. Only the board approves a sequence, and only for the spacecraft as it was when that was planned.
 7. While an approved sequence is open, nothing else changes that spacecraft's values or rules.
+8. Only the board declares or revises a spacecraft, so nobody else can remove a rule.
 
 ## Other rules
 - A value that the spacecraft already has is left out of the batch. A batch with no other is refused.

@@ -6,7 +6,7 @@ import server/saved_state { Tx }
 import server/verbs { Verbs }
 import ./batch { Batch, Rejection, Release, Signature }
 import ./batch_view { UploadView }
-import ./roles { BoardMember, Engineer, Role }
+import ./roles { BoardMember, Engineer }
 import ./state { database, Spacecraft, State }
 
 pub fn add_routes(edit router: http.Router<Text>) {
@@ -116,9 +116,8 @@ fn open_batch(state: State, id: Str) -> (Batch, Release) {
   (batch, release)
 }
 
-// The route has already checked the role, but the proof of `State.rules` only sees the change.
 fn board_signature(tx: Tx) -> Signature {
-  if tx.role < Role.board.level { fail error.forbidden() }
+  roles.refuse_unless_board(tx)
   Signature { by: tx.user_id, at: tx.now }
 }
 

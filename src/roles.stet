@@ -1,6 +1,8 @@
 // Everyone with an account works on the same missions, and may read all of them.
+import error
 import json { Json }
 import server/http
+import server/saved_state { Tx }
 import server/verbs
 
 // Each role includes those below it. Its level is what's saved with a member.
@@ -20,3 +22,8 @@ pub fn role_at(level: Int) -> Role {
 pub type Engineer = http.SignedIn<Text>
 pub type BoardMember = verbs.HasRole<Text, 1>
 pub type Admin = http.Staff<Text>
+
+// The route has already checked the role, but the proof of `State.rules` only sees the change.
+pub fn refuse_unless_board(tx: Tx) {
+  if tx.role < Role.board.level { fail error.forbidden() }
+}

@@ -57,7 +57,8 @@ data NewSpacecraft is Json {
 
 fn declare(by: BoardMember, request: Request, new: NewSpacecraft) -> Response {
   configuration = request.compute(() => configure(new.upload_limit, new.values, new.rules))
-  database.write(request, by.caller, (state, _) => {
+  database.write(request, by.caller, (state, tx) => {
+    roles.refuse_unless_board(tx)
     if state.spacecraft.has(new.name) {
       fail error.conflict("a spacecraft already has that name", code: "taken")
     }
@@ -78,7 +79,8 @@ data Revised is Json {
 
 fn revise(by: BoardMember, request: Request, name: Str, new: Revised) -> Response {
   configuration = request.compute(() => configure(new.upload_limit, new.values, new.rules))
-  database.write(request, by.caller, (state, _) => {
+  database.write(request, by.caller, (state, tx) => {
+    roles.refuse_unless_board(tx)
     var craft = error.found(state.spacecraft.get(name))
     state.refuse_if_open(name)
     if craft.revision != new.revision {

@@ -68,6 +68,12 @@ pub State is saved_state.Stored {
   fn rules(before: State, after: State, edit tx: Tx) {
     State { spacecraft, batches } = after  // A new table won't compile until it's listed here.
 
+    // Whoever can revise a spacecraft can remove its rules.
+    is_by_board =
+      spacecraft.all_changes(before.spacecraft, (_, _, _) => tx.role >= Role.board.level)
+    kept_by_board = tx.keeps_rule("only the board declares or changes a spacecraft", is_by_board)
+    proved require kept_by_board
+
     is_revised = spacecraft.all_changes(before.spacecraft, (_, was, now) => {
       old_craft = was else return true
       craft = now else return false
@@ -124,17 +130,23 @@ pub State is saved_state.Stored {
   }
 }
 
-// Whether the change's member may take a batch from one status to another. None is no batch.
+// Whether the change's member may take a batch from one status to another. None is no batch. Each
+// decision has to be signed by the member who makes it.
 fn may_change(was: Batch?, now: Batch?, tx: Tx) -> Bool {
   batch = (now else was) else return true
   is_author = batch.submission.submitted.by == tx.user_id
   may_decide = tx.role >= Role.board.level and not batch.is_blocked()
   match (was?.status, now?.status) {
     (none, some(:undecided)) | (some(:undecided), none) => is_author
-    (some(:undecided), some(:rejected(_))) => may_decide
-    (some(:undecided), some(:approved(_))) => may_decide and not is_author
+    (some(:undecided), some(:rejected(rejection))) =>
+      may_decide and rejection.rejected.by == tx.user_id
+    (some(:undecided), some(:approved(release))) => may_decide
+      and not is_author
+      and release.approved.by == tx.user_id
+      and release.stopping_point == 0
     (some(:approved(earlier)), some(:approved(release))) => release.approved == earlier.approved
-    (some(:approved(earlier)), some(:closed(release, _))) => may_decide and release == earlier
+    (some(:approved(earlier)), some(:closed(release, closed))) =>
+      may_decide and closed.by == tx.user_id and release == earlier
     (old_status, new_status) => old_status == new_status
   }
 }

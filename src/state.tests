@@ -1,6 +1,6 @@
 // These break each rule in `State.rules` on purpose. The routes never do, so nothing else would
 // notice if a rule were weakened.
-import ./batch { Release, Signature, Status, Submission }
+import ./batch { Rejection, Release, Signature, Status, Submission }
 import ./helpers { configured, values_of }
 import ./planner
 import ./roles { Role }
@@ -21,7 +21,7 @@ fn batch_for(wanted: Str) -> Batch {
     spacecraft: "probe",
     revision: 1,
     title: "",
-    submitted: Signature { by: "eve", at: Moment.epoch() },
+    submitted: signed("eve"),
     changes,
     starting_values: values_of(start),
     budget: 10_000,
@@ -39,6 +39,18 @@ fn with_probe() -> State {
 
 fn State.edit_probe(edit self, change: fn(edit Spacecraft)) {
   expect @spacecraft.update("probe", change)
+}
+
+test "only the board declares or revises a spacecraft" {
+  role = each(Role.all)
+  without_rules = configured(1, values_of("on=1 off=2"), [])
+  declared = is_allowed(State {}, "mal", role, state => {
+    state.spacecraft.insert("probe", Spacecraft { revision: 1, configuration: without_rules })
+  })
+
+  revised =
+    is_allowed(with_probe(), "mal", role, state => state.edit_probe(it => it.revise(without_rules)))
+  expect declared == (role != :engineer) and revised == (role != :engineer)
 }
 
 test "a configuration never changes without a new revision" {
@@ -82,13 +94,17 @@ test "a member has at most 1,000 undecided batches" {
   expect allowed == (count == 1_000)
 }
 
-const release = Release { approved: Signature { by: "bea", at: Moment.epoch() }, stopping_point: 0 }
+fn signed(by: Str) -> Signature { Signature { by, at: Moment.epoch() } }
+
+const release = Release { approved: signed("bea"), stopping_point: 0 }
 
 fn State.set_status(edit self, status: Status) {
   expect @batches.update("b", it => it.status = status)
 }
 
-fn State.approve(edit self) { @set_status(:approved(release)) }
+fn State.approve(edit self, by: Str = "bea") {
+  @set_status(:approved(Release { ..release, approved: signed(by) }))
+}
 
 fn with_open_batch() -> State {
   var state = with_batch()
@@ -98,9 +114,34 @@ fn with_open_batch() -> State {
 
 test "only the board approves, and never its own batch or a blocked one" {
   expect is_allowed(with_batch(), "bea", :board, state => state.approve())
-  expect not is_allowed(with_batch(), "ed", :engineer, state => state.approve())
-  expect not is_allowed(with_batch(), "eve", :board, state => state.approve())
+  expect not is_allowed(with_batch(), "bea", :engineer, state => state.approve())
+  expect not is_allowed(with_batch(), "eve", :board, state => state.approve(by: "eve"))
   expect not is_allowed(with_batch("on=9"), "bea", :board, state => state.approve())
+}
+
+test "only the board rejects, and never a blocked batch" {
+  reject = Status.rejected(Rejection { rejected: signed("bea"), reason: "Too warm" })
+  expect is_allowed(with_batch(), "bea", :board, state => state.set_status(reject))
+  expect not is_allowed(with_batch(), "bea", :engineer, state => state.set_status(reject))
+  expect not is_allowed(with_batch("on=9"), "bea", :board, state => state.set_status(reject))
+}
+
+test "nobody submits or decides in another's name" {
+  reject = Status.rejected(Rejection { rejected: signed("bea"), reason: "Too warm" })
+  close = Status.closed(release, signed("bea"))
+  expect not is_allowed(with_probe(), "mal", :admin, state => {
+    state.batches.insert("b", batch_for("on=3 off=4"))
+  })
+
+  expect not is_allowed(with_batch(), "mal", :admin, state => state.approve())
+  expect not is_allowed(with_batch(), "mal", :admin, state => state.set_status(reject))
+  expect not is_allowed(with_open_batch(), "mal", :admin, state => state.set_status(close))
+}
+
+test "an approved sequence begins at its first stopping point" {
+  expect not is_allowed(with_batch(), "bea", :board, state => {
+    state.set_status(:approved(Release { ..release, stopping_point: 1 }))
+  })
 }
 
 test "only an undecided batch is removed, and only by its author" {
@@ -123,7 +164,7 @@ test "a spacecraft doesn't change while it has an open batch" {
 
 test "only the board closes a batch, and a closed one never opens again" {
   close = Status.closed(release, release.approved)
-  expect not is_allowed(with_open_batch(), "eve", :engineer, state => state.set_status(close))
+  expect not is_allowed(with_open_batch(), "bea", :engineer, state => state.set_status(close))
   expect is_allowed(with_open_batch(), "bea", :board, state => state.set_status(close))
 
   var closed = with_batch()
