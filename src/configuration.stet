@@ -1,7 +1,7 @@
 // A spacecraft's values, with the rules and the upload limit that go with them.
 import server/store
 import ./rule_text
-import ./rules { Rule, is_obeyed }
+import ./rules { Comparison, Rule, is_obeyed, is_true }
 import ./values { Label, OnBoard, UploadLimit, Values }
 
 pub type Configuration {
@@ -29,8 +29,15 @@ pub fn Configuration.new(
   rule_texts: Map<Label, Text>,
 ) -> Configuration {
   claim if succeeds { result.allows(SpecMap.of(result.values)) }
-  claim if succeeds {
-    result.upload_limit == upload_limit and identical(result.values, old values)
+  claim if succeeds { result.is_declared_by(upload_limit, old values, rule_texts) }
+
+  // Readable rules are only refused if some are broken, and then just those are named.
+  claim if read_rules(rule_texts, old values) returns declared {
+    if fails Invalid.broken_rules(names) {
+      not names.is_empty() and names == names_of_broken(declared, SpecMap.of(old values))
+    } else {
+      succeeds
+    }
   }
 
   rules = read_rules(rule_texts, values)
@@ -40,14 +47,36 @@ pub fn Configuration.new(
   configuration
 }
 
+// It has this limit, these values and every one of these rules, and no other rule.
+pub spec fn Configuration.is_declared_by(
+  self,
+  upload_limit: Int,
+  values: Values,
+  rule_texts: Map<Label, Text>,
+) -> Bool {
+  @upload_limit == upload_limit and identical(@values, values) and are_read_from(@rules, rule_texts)
+}
+
+pub spec fn are_read_from(rules: [NamedRule], rule_texts: Map<Label, Text>) -> Bool {
+  rules.size == rule_texts.size and every i, declared in rule_texts.entry_list() {
+    rules[i].name == declared.key
+      and rule_text.parse(declared.value) returns rule
+      and rules[i].rule == rule
+  }
+}
+
 // The same rules and limit with other values, or none if those break a rule.
 pub fn Configuration.with_values(self, take values: Values) -> Configuration? {
+  claim (result is not none) == @allows(SpecMap.of(old values))
   claim if result is some(new) { new.allows(SpecMap.of(new.values)) }
+  claim if result is some(new) { identical(new, Configuration { ..self, values: old values }) }
 
   if @broken_rules(values).is_empty() { Configuration { ..self, values } } else { none }
 }
 
 fn read_rules(rule_texts: Map<Label, Text>, values: Values) -> List<NamedRule> {
+  claim if succeeds { are_read_from(result, rule_texts) }
+
   var parsed = List<NamedRule>(), term_count = 0
   for name, text in rule_texts {
     rule = rule_text.parse(text) catch e {
@@ -74,7 +103,12 @@ pub spec fn Configuration.allows(self, values: OnBoard) -> Bool {
 }
 
 // The names of the rules that these values break, in the order that they were declared.
+pub spec fn names_of_broken(rules: [NamedRule], values: OnBoard) -> [Text] {
+  rules.filter(named => not is_obeyed(named.rule, values)).map(named => named.name)
+}
+
 pub fn Configuration.broken_rules(self, values: Values) -> List<Text> {
+  claim result == names_of_broken(@rules, SpecMap.of(values))
   claim result.is_empty() == @allows(SpecMap.of(values))
 
   var broken = List<Text>()
@@ -83,4 +117,14 @@ pub fn Configuration.broken_rules(self, values: Values) -> List<Text> {
   }
 
   broken
+}
+
+// Maps that are equal may have their entries in different orders, which no rule can tell.
+pub proof fn same_values_are_judged_alike(configuration: Configuration, a: OnBoard, b: OnBoard) {
+  require a == b
+  claim configuration.allows(a) == configuration.allows(b)
+  claim names_of_broken(configuration.rules, a) == names_of_broken(configuration.rules, b)
+
+  prove every comparison: Comparison { is_true(comparison, a) == is_true(comparison, b) }
+  prove every rule: Rule { is_obeyed(rule, a) == is_obeyed(rule, b) }
 }

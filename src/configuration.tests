@@ -17,3 +17,10 @@ test "the rules may have 50,000 terms in all" {
   expect with_rules(texts).rules.size == 50
   expect with_rules(texts + ["a > 0"]) fails Invalid.too_many_terms
 }
+
+test "other values keep the rules and the limit, and are refused if they break a rule" {
+  configuration = with_rules(["a > 0", "a < 3"])
+  expect configuration.with_values(values_of("a=2"))
+    == configured(2, values_of("a=2"), ["a > 0", "a < 3"])
+  expect configuration.with_values(values_of("a=3")) is none
+}

@@ -1,9 +1,9 @@
 // Turns a batch of new values into a checked sequence of uploads, or says what's in the way.
 import json { Json }
-import ./configuration { Configuration }
+import ./configuration { Configuration, names_of_broken, same_values_are_judged_alike }
 import ./constraints { Constraint }
 import ./search { Group }
-import ./sequence { Sequence, apply, delivers, is_safe }
+import ./sequence { Sequence, applied, apply, delivers, is_safe }
 import ./values { UploadLimit, Values }
 
 pub type Plan = found(Sequence) | blocked(Obstruction)
@@ -24,8 +24,16 @@ pub fn plan(configuration: Configuration, changes: Values, budget: Int) -> Plan 
       and sequence.is_reversible(start)
   }
 
+  // It's blocked as `breaks_rules` just when the new values break some, and just those are named.
+  claim if result is :blocked(Obstruction { reason: :breaks_rules, rules }) {
+    rules == names_of_broken(configuration.rules, applied(start, changes))
+  } else {
+    configuration.allows(applied(start, changes))
+  }
+
   var end = configuration.values
   apply(edit end, changes)
+  proof same_values_are_judged_alike(configuration, SpecMap.of(end), applied(start, changes))
   broken = configuration.broken_rules(end)
   if not broken.is_empty() {
     return :blocked(Obstruction { reason: :breaks_rules, rules: broken })

@@ -12,6 +12,8 @@ import ./values { Name, Number, Value, name_characters }
 const keywords: List<Text> = ["if", "then", "and", "or"]
 
 pub fn parse(text: Str) -> Rule {
+  claim if succeeds { result.text == text }
+
   var input = scan.new(text), premise: Condition? = none
   if input.eat_keyword("if", name_characters) {
     premise = parse_condition(edit input)

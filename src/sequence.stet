@@ -5,8 +5,7 @@
 part proofs/sequence
 
 import server/store
-import ./configuration { Configuration }
-import ./rules
+import ./configuration { Configuration, same_values_are_judged_alike }
 import ./values { Name, OnBoard, Values }
 
 // `undos[i]` has the values that `uploads[i]` overwrites.
@@ -81,7 +80,7 @@ pub fn Sequence.checked(
     undos.push(overwritten(values, upload))
     apply(edit values, upload)
     if not configuration.broken_rules(values).is_empty() { return none }
-    proof same_values_are_allowed_alike(
+    proof same_values_are_judged_alike(
       configuration,
       SpecMap.of(values),
       after(start, uploads[..done + 1]),
@@ -164,7 +163,7 @@ pub proof fn way_back_is_safe(sequence: Sequence, configuration: Configuration, 
       and configuration.allows(after(stop, back[..sent]))
   } by {
     retraces(sequence, start, point, back, sent)
-    same_values_are_allowed_alike(
+    same_values_are_judged_alike(
       configuration,
       after(stop, back[..sent]),
       after(start, sequence.uploads[..point - sent]),

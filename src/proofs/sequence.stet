@@ -1,15 +1,5 @@
 part of sequence
 
-// Maps that are equal may have their entries in different orders, which no rule can tell.
-proof fn same_values_are_allowed_alike(configuration: Configuration, a: OnBoard, b: OnBoard) {
-  require a == b
-  claim configuration.allows(a) == configuration.allows(b)
-
-  prove every comparison: rules.Comparison {
-    rules.is_true(comparison, a) == rules.is_true(comparison, b)
-  }
-}
-
 // The way back visits the stopping points of the way out, in reverse.
 proof fn retraces(sequence: Sequence, start: OnBoard, point: Int, back: [Values], sent: Int) {
   require 0 <= sent <= point <= sequence.uploads.size, back.size == point
