@@ -30,6 +30,7 @@ pub fn Configuration.new(
 ) -> Configuration {
   claim if succeeds { result.allows(SpecMap.of(result.values)) }
   claim if succeeds { result.is_declared_by(upload_limit, old values, rule_texts) }
+  claim if succeeds { identical(result.values, old values) }
 
   // Readable rules are only refused if some are broken, and then just those are named.
   claim if read_rules(rule_texts, old values) returns declared {
@@ -54,7 +55,7 @@ pub spec fn Configuration.is_declared_by(
   values: Values,
   rule_texts: Map<Label, Text>,
 ) -> Bool {
-  @upload_limit == upload_limit and identical(@values, values) and are_read_from(@rules, rule_texts)
+  @upload_limit == upload_limit and @values == values and are_read_from(@rules, rule_texts)
 }
 
 pub spec fn are_read_from(rules: [NamedRule], rule_texts: Map<Label, Text>) -> Bool {

@@ -55,17 +55,20 @@ data NewSpacecraft is Json {
   rules: Map<Label, Text>,
 }
 
+// What's saved is what was sent, with no rule left out.
 fn declare(by: BoardMember, request: Request, new: NewSpacecraft) -> Response {
-  configuration = request.compute(() => configure(new.upload_limit, new.values, new.rules))
+  claim before save(_, name, craft) {
+    name == new.name and craft.configuration.is_declared_by(new.upload_limit, new.values, new.rules)
+  }
+
+  configuration = configure(request, new.upload_limit, new.values, new.rules)
   database.write(request, by.caller, (state, tx) => {
     roles.refuse_unless_board(tx)
     if state.spacecraft.has(new.name) {
       fail error.conflict("a spacecraft already has that name", code: "taken")
     }
 
-    craft = Spacecraft { revision: 1, configuration }
-    state.spacecraft.insert(new.name, craft)
-    Created(view(state, new.name, craft)).respond()
+    Created(save(edit state, new.name, Spacecraft { revision: 1, configuration })).respond()
   })
 }
 
@@ -78,7 +81,12 @@ data Revised is Json {
 }
 
 fn revise(by: BoardMember, request: Request, name: Str, new: Revised) -> Response {
-  configuration = request.compute(() => configure(new.upload_limit, new.values, new.rules))
+  claim before save(_, saved_name, craft) {
+    saved_name == name
+      and craft.configuration.is_declared_by(new.upload_limit, new.values, new.rules)
+  }
+
+  configuration = configure(request, new.upload_limit, new.values, new.rules)
   database.write(request, by.caller, (state, tx) => {
     roles.refuse_unless_board(tx)
     var craft = error.found(state.spacecraft.get(name))
@@ -88,13 +96,26 @@ fn revise(by: BoardMember, request: Request, name: Str, new: Revised) -> Respons
     }
 
     craft.revise(configuration)
-    state.spacecraft.put(name, craft)
-    http.json_of(200, view(state, name, craft))
+    http.json_of(200, save(edit state, name, craft))
   })
 }
 
-fn configure(limit: UploadLimit, sent: SentValues, rules: Map<Label, Text>) -> Configuration {
-  Configuration(limit, sent, rules) catch e { fail refusal(e) }
+fn save(edit state: State, name: Str, craft: Spacecraft) -> SpacecraftView {
+  claim identical(state.spacecraft.row(name), some(craft))
+
+  state.spacecraft.put(name, craft)
+  view(state, name, craft)
+}
+
+fn configure(
+  request: Request,
+  limit: UploadLimit,
+  sent: SentValues,
+  rules: Map<Label, Text>,
+) -> Configuration {
+  claim if succeeds { result.is_declared_by(limit, sent, rules) }
+
+  request.compute(() => Configuration(limit, sent, rules) catch e { fail refusal(e) })
 }
 
 fn refusal(invalid: Invalid) -> error.Error {
