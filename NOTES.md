@@ -26,6 +26,8 @@ SPEC.md is silent on these. Each has the answer that the program gives today.
 6. Only the board approves a sequence, and only for the spacecraft as it was when that was planned.
 7. While an approved sequence is open, nothing else changes that spacecraft's values or rules.
 8. Only the board declares or revises a spacecraft, so nobody else can remove a rule.
+9. Closing a batch leaves the spacecraft with the values at its stopping point, and with the same
+   rules and upload limit.
 
 ## Other rules
 - A value that the spacecraft already has is left out of the batch. A batch with no other is refused.

@@ -5,6 +5,7 @@ import server/store
 import ./batch { Batch }
 import ./configuration { Configuration }
 import ./roles { Role }
+import ./sequence { Sequence }
 import ./values { Values }
 
 // A revision stands for one configuration, and is never used for another. While a batch is open,
@@ -114,6 +115,23 @@ pub State is saved_state.Stored {
     kept_held = tx.keeps_rule("a spacecraft doesn't change while it has an open batch", is_held)
     proved require kept_held
 
+    is_carried_over = batches.all_changes(before.batches, (_, was, now) => match now {
+      some(Batch { submission, status: :closed(release, _) })
+          if was?.status is some(:approved(_)) => {
+        old_craft = before.spacecraft.get(submission.spacecraft) else return false
+        craft = spacecraft.get(submission.spacecraft) else return false
+        :found(sequence) = submission.plan else return false
+        craft.is_left_by(old_craft, sequence, release.stopping_point)
+      }
+      else => true
+    })
+
+    kept_carried_over = tx.keeps_rule(
+      "closing a batch saves the values at its stopping point, and keeps the rules and the limit",
+      is_carried_over,
+    )
+    proved require kept_carried_over
+
     undecided = batches.count_by(it => it.undecided_by, tx.user_id)
     tx.guard_rule(
       "a member has at most 1,000 undecided batches",
@@ -149,4 +167,13 @@ fn may_change(was: Batch?, now: Batch?, tx: Tx) -> Bool {
       may_decide and closed.by == tx.user_id and release == earlier
     (old_status, new_status) => old_status == new_status
   }
+}
+
+// Whether this is the revision that follows `start`, once a sequence has stopped at `point`.
+fn Spacecraft.is_left_by(self, start: Spacecraft, sequence: Sequence, point: Size) -> Bool {
+  @revision > start.revision
+    and @configuration.upload_limit == start.configuration.upload_limit
+    and @configuration.rules == start.configuration.rules
+    and point <= sequence.uploads.size
+    and @configuration.values == sequence.values_at(start.configuration.values, point)
 }

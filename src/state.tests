@@ -128,14 +128,18 @@ test "only the board rejects, and never a blocked batch" {
 
 test "nobody submits or decides in another's name" {
   reject = Status.rejected(Rejection { rejected: signed("bea"), reason: "Too warm" })
-  close = Status.closed(release, signed("bea"))
   expect not is_allowed(with_probe(), "mal", :admin, state => {
     state.batches.insert("b", batch_for("on=3 off=4"))
   })
 
   expect not is_allowed(with_batch(), "mal", :admin, state => state.approve())
   expect not is_allowed(with_batch(), "mal", :admin, state => state.set_status(reject))
-  expect not is_allowed(with_open_batch(), "mal", :admin, state => state.set_status(close))
+  expect not is_allowed(
+    with_open_batch(),
+    "mal",
+    :admin,
+    state => state.close(heater("on=1 off=2")),
+  )
 }
 
 test "an approved sequence begins at its first stopping point" {
@@ -162,12 +166,47 @@ test "a spacecraft doesn't change while it has an open batch" {
   })
 }
 
+// Closes the batch where it was last reported, and saves the spacecraft's next revision.
+fn State.close(edit self, configuration: Configuration, revision: Int = 2) {
+  :approved(last) = (@batches.get("b") else panic("it's there")).status else panic("it's open")
+  @set_status(:closed(last, signed("bea")))
+  @spacecraft.put("probe", Spacecraft { revision, configuration })
+}
+
 test "only the board closes a batch, and a closed one never opens again" {
-  close = Status.closed(release, release.approved)
-  expect not is_allowed(with_open_batch(), "bea", :engineer, state => state.set_status(close))
-  expect is_allowed(with_open_batch(), "bea", :board, state => state.set_status(close))
+  start = heater("on=1 off=2")
+  expect is_allowed(with_open_batch(), "bea", :board, state => state.close(start))
+  expect not is_allowed(with_open_batch(), "bea", :engineer, state => state.close(start))
 
   var closed = with_batch()
-  closed.set_status(close)
+  closed.set_status(:closed(release, signed("bea")))
   expect not is_allowed(closed, "bea", :board, state => state.approve())
+}
+
+fn stopped_at(point: Size) -> State {
+  var state = with_batch()
+  state.set_status(:approved(Release { ..release, stopping_point: point }))
+  state
+}
+
+test "closing a batch saves the values at its stopping point, and no others" {
+  (point, saved) = (each(0..=2), each(0..=2))
+  values = ["on=1 off=2", "on=1 off=4", "on=3 off=4"][saved]
+  expect is_allowed(stopped_at(point), "bea", :board, state => state.close(heater(values)))
+    == (saved == point)
+}
+
+test "closing a batch keeps the rules and the limit, and always makes a new revision" {
+  start = values_of("on=1 off=2")
+  for other in [
+    configured(2, start, ["on < off"]),
+    configured(1, start, []),
+    configured(1, start, ["on <= off"]),
+  ] {
+    expect not is_allowed(with_open_batch(), "bea", :board, state => state.close(other))
+  }
+
+  expect not is_allowed(with_open_batch(), "bea", :board, state => {
+    state.close(heater("on=1 off=2"), revision: 1)
+  })
 }
