@@ -2,14 +2,16 @@
 import error
 import json { Json }
 import server/http { Created, Reply, Request, Response }
+import server/saved_state { Tx }
 import server/verbs { Verbs }
 import ./batch { Batch, Signature, Submission }
 import ./batch_view { BatchView, Summary }
-import ./planner
+import ./configuration { Configuration }
+import ./planner { Plan }
 import ./refusals { unprocessable }
 import ./roles { Engineer }
-import ./state { database }
-import ./values { SentValues }
+import ./state { database, Spacecraft, State }
+import ./values { SentValues, Values }
 
 pub fn add_routes(edit router: http.Router<Text>) {
   router.read("GET /spacecraft/:name/batches", list)
@@ -31,38 +33,71 @@ data NewBatch is Json { title: Title = "", values: SentValues, budget: Budget = 
 // that a repeated request gets its first response whatever has happened since.
 fn submit(caller: Engineer, request: Request, name: Str, new: NewBatch) -> Response {
   craft = database.read(request, state => error.found(state.spacecraft.get(name)))
-  current = craft.configuration.values
-  changes = new.values.filter((key, value) => current.has(key) and current[key] != value)
-  plan = request.compute(() => planner.plan(craft.configuration, changes, new.budget))
+  proposal = propose(request, craft, new.values, new.budget)
   database.write(request, caller, (state, tx) => {
-    state.refuse_if_open(name)
-    if state.spacecraft.get(name)?.revision != craft.revision {
-      fail error.conflict("the spacecraft changed during the search", code: "stale")
-    }
-
-    if new.values.keys().first_where(key => not current.has(key)) is some(unknown) {
-      fail unprocessable("unknown_parameter", "there's no parameter {unknown}")
-    }
-
-    if changes.is_empty() {
-      fail unprocessable("no_change", "it already has those values")
-    }
-
-    submission = Submission {
-      spacecraft: name,
-      revision: craft.revision,
-      title: new.title,
-      submitted: Signature { by: tx.user_id, at: tx.now },
-      changes,
-      starting_values: current.filter((key, _) => changes.has(key)),
-      budget: new.budget,
-      plan,
-    }
-
-    (id, batch) = (tx.new_id(), Batch { submission })
-    state.batches.insert(id, batch)
+    (id, batch) = add(edit state, edit tx, name, new, proposal)
     Created(batch_view.view(state, id, batch)).respond()
   })
+}
+
+// A plan, and what it was made for. The proof of a change only knows what its inputs' types say, so
+// pass this to the change whole.
+type Proposal { craft: Spacecraft, changes: Values, plan: Plan }
+  claim @plan.is_right_for(@craft.configuration, @changes)
+
+fn propose(request: Request, take craft: Spacecraft, asked: Values, budget: Int) -> Proposal {
+  current = craft.configuration.values
+  changes = asked.filter((key, value) => current.has(key) and current[key] != value)
+  plan = search(request, craft.configuration, changes, budget)
+  Proposal { craft, changes, plan }
+}
+
+fn search(request: Request, configuration: Configuration, changes: Values, budget: Int) -> Plan {
+  claim if succeeds { result.is_right_for(configuration, changes) }
+
+  request.compute(() => planner.plan(configuration, changes, budget))
+}
+
+fn add(
+  edit state: State,
+  edit tx: Tx,
+  name: Str,
+  new: NewBatch,
+  proposal: Proposal,
+) -> (Text, Batch) {
+  Proposal { craft: planned_for, changes, plan } = proposal
+  state.refuse_if_open(name)
+  craft = error.found(state.spacecraft.get(name))
+  if craft != planned_for {
+    fail error.conflict("the spacecraft changed during the search", code: "stale")
+  }
+
+  proof planner.suits_equal_configuration(
+    plan, changes, planned_for.configuration, craft.configuration,
+  )
+  current = craft.configuration.values
+  if new.values.keys().first_where(key => not current.has(key)) is some(unknown) {
+    fail unprocessable("unknown_parameter", "there's no parameter {unknown}")
+  }
+
+  if changes.is_empty() {
+    fail unprocessable("no_change", "it already has those values")
+  }
+
+  submission = Submission {
+    spacecraft: name,
+    revision: craft.revision,
+    title: new.title,
+    submitted: Signature { by: tx.user_id, at: tx.now },
+    changes,
+    starting_values: current.filter((key, _) => changes.has(key)),
+    budget: new.budget,
+    plan,
+  }
+
+  (id, batch) = (tx.new_id(), Batch { submission })
+  state.batches.insert(id, batch)
+  (id, batch)
 }
 
 fn withdraw(caller: Engineer, request: Request, id: Str) -> Response {

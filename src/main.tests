@@ -275,6 +275,28 @@ test "of two approvals and a revision that arrive together, only one goes throug
   })
 }
 
+// The revision lowers the limit, so a sequence that was found before it has uploads that are too
+// large.
+test "a batch that's submitted during a revision is never proposed with the old limit" {
+  with_server(() => {
+    (eve, bea) = mission()
+    replies = simulate(only: [], () => tasks.map_index(2, i => {
+      if i == 0 { return eve.post(batches_path, warmer) }
+      bea.put("/spacecraft/probe-1", revision_of_probe(1, 1))
+    }))
+
+    expect replies[1].status() == 200
+    if replies[0].status() == 201 {
+      saved = eve.get("/batches/{replies[0].text_at("id")}")
+      expect saved.text_at("status")
+        == if saved.int_at("revision") == 1 { "stale" } else { "blocked" }
+    } else {
+      expect replies[0].status() == 409 and replies[0].text_at("error") == "stale"
+      expect eve.get(batches_path).int_at("batches.size") == 0
+    }
+  })
+}
+
 fn report(client: TestClient, batch: Str, from: Int, to: Int) -> Reply {
   client.post("{batch}/progress", json.object().put("from", from).put("to", to).finish())
 }

@@ -1,10 +1,12 @@
 // Turns a batch of new values into a checked sequence of uploads, or says what's in the way.
+part proofs/planner
+
 import json { Json }
 import ./configuration { Configuration, names_of_broken, same_values_are_judged_alike }
 import ./constraints { Constraint }
 import ./search { Group }
-import ./sequence { Sequence, applied, apply, delivers, is_safe }
-import ./values { UploadLimit, Values }
+import ./sequence { Sequence, after, applied, apply, delivers, is_safe }
+import ./values { Name, OnBoard, UploadLimit, Values }
 
 pub type Plan = found(Sequence) | blocked(Obstruction)
 
@@ -15,21 +17,27 @@ pub type Reason =
 
 pub data Obstruction is Json { reason: Reason, rules: List<Text> } where not rules.is_empty()
 
+// A sequence is safe, delivers the changes and can be undone. A batch is blocked as `breaks_rules`
+// just when its new values break some, and then just those are named.
+pub spec fn Plan.is_right_for(self, configuration: Configuration, changes: Values) -> Bool {
+  opaque
+  start = SpecMap.of(configuration.values)
+  end = applied(start, changes)
+  match self {
+    :found(sequence) => is_safe(configuration, start, sequence.uploads)
+      and delivers(start, sequence.uploads, changes)
+      and sequence.is_reversible(start)
+      and after(start, sequence.uploads) == end
+    :blocked(Obstruction { reason: :breaks_rules, rules }) =>
+      rules == names_of_broken(configuration.rules, end)
+    :blocked(_) => configuration.allows(end)
+  }
+}
+
 // Every parameter in `changes` has to be one of the configuration's.
 pub fn plan(configuration: Configuration, changes: Values, budget: Int) -> Plan {
   spec start = SpecMap.of(configuration.values)
-  claim if result is :found(sequence) {
-    is_safe(configuration, start, sequence.uploads)
-      and delivers(start, sequence.uploads, changes)
-      and sequence.is_reversible(start)
-  }
-
-  // It's blocked as `breaks_rules` just when the new values break some, and just those are named.
-  claim if result is :blocked(Obstruction { reason: :breaks_rules, rules }) {
-    rules == names_of_broken(configuration.rules, applied(start, changes))
-  } else {
-    configuration.allows(applied(start, changes))
-  }
+  claim result.is_right_for(configuration, changes)
 
   var end = configuration.values
   apply(edit end, changes)
@@ -43,7 +51,10 @@ pub fn plan(configuration: Configuration, changes: Values, budget: Int) -> Plan 
     return :blocked(obstruction)
   }
 
-  :found(Sequence.checked(configuration, changes, uploads) else panic("the search's order is safe"))
+  sequence =
+    Sequence.checked(configuration, changes, uploads) else panic("the search's order is safe")
+  proof touches_nothing_else(start, sequence.uploads, changes)
+  :found(sequence)
 }
 
 fn propose(configuration: Configuration, changes: Values, budget: Int) -> List<Values> {

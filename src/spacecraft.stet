@@ -2,6 +2,7 @@
 import error
 import json { Json }
 import server/http { Created, Reply, Request, Response }
+import server/saved_state { Tx }
 import server/verbs { Verbs }
 import ./configuration { Configuration, Invalid }
 import ./refusals { unprocessable }
@@ -61,15 +62,18 @@ fn declare(by: BoardMember, request: Request, new: NewSpacecraft) -> Response {
     name == new.name and craft.configuration.is_declared_by(new.upload_limit, new.values, new.rules)
   }
 
-  configuration = configure(request, new.upload_limit, new.values, new.rules)
-  database.write(request, by.caller, (state, tx) => {
-    roles.refuse_unless_board(tx)
-    if state.spacecraft.has(new.name) {
-      fail error.conflict("a spacecraft already has that name", code: "taken")
-    }
+  checked = configure(request, new.upload_limit, new.values, new.rules)
+  database.write(request, by.caller, (state, tx) => add(edit state, tx, new.name, checked))
+}
 
-    Created(save(edit state, new.name, Spacecraft { revision: 1, configuration })).respond()
-  })
+fn add(edit state: State, tx: Tx, name: Str, checked: Checked) -> Response {
+  roles.refuse_unless_board(tx)
+  if state.spacecraft.has(name) {
+    fail error.conflict("a spacecraft already has that name", code: "taken")
+  }
+
+  craft = Spacecraft { revision: 1, configuration: checked.configuration }
+  Created(save(edit state, name, craft)).respond()
 }
 
 // `revision` is the one that the caller read, so that they can't undo a change that they never saw.
@@ -86,18 +90,24 @@ fn revise(by: BoardMember, request: Request, name: Str, new: Revised) -> Respons
       and craft.configuration.is_declared_by(new.upload_limit, new.values, new.rules)
   }
 
-  configuration = configure(request, new.upload_limit, new.values, new.rules)
-  database.write(request, by.caller, (state, tx) => {
-    roles.refuse_unless_board(tx)
-    var craft = error.found(state.spacecraft.get(name))
-    state.refuse_if_open(name)
-    if craft.revision != new.revision {
-      fail error.conflict("the spacecraft is now at revision {craft.revision}", code: "stale")
-    }
+  checked = configure(request, new.upload_limit, new.values, new.rules)
+  database.write(
+    request,
+    by.caller,
+    (state, tx) => update(edit state, tx, name, new.revision, checked),
+  )
+}
 
-    craft.revise(configuration)
-    http.json_of(200, save(edit state, name, craft))
-  })
+fn update(edit state: State, tx: Tx, name: Str, revision: Int, checked: Checked) -> Response {
+  roles.refuse_unless_board(tx)
+  var craft = error.found(state.spacecraft.get(name))
+  state.refuse_if_open(name)
+  if craft.revision != revision {
+    fail error.conflict("the spacecraft is now at revision {craft.revision}", code: "stale")
+  }
+
+  craft.revise(checked.configuration)
+  http.json_of(200, save(edit state, name, craft))
 }
 
 fn save(edit state: State, name: Str, craft: Spacecraft) -> SpacecraftView {
@@ -107,15 +117,22 @@ fn save(edit state: State, name: Str, craft: Spacecraft) -> SpacecraftView {
   view(state, name, craft)
 }
 
+// The proof of a change only knows what its inputs' types say, so pass this to the change whole.
+type Checked { configuration: Configuration }
+  claim @configuration.allows(SpecMap.of(@configuration.values))
+
 fn configure(
   request: Request,
   limit: UploadLimit,
   sent: SentValues,
   rules: Map<Label, Text>,
-) -> Configuration {
-  claim if succeeds { result.is_declared_by(limit, sent, rules) }
+) -> Checked {
+  claim if succeeds { result.configuration.is_declared_by(limit, sent, rules) }
 
-  request.compute(() => Configuration(limit, sent, rules) catch e { fail refusal(e) })
+  request.compute(() => {
+    configuration = Configuration(limit, sent, rules) catch e { fail refusal(e) }
+    Checked { configuration }
+  })
 }
 
 fn refusal(invalid: Invalid) -> error.Error {

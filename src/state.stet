@@ -6,6 +6,7 @@ import ./batch { Batch }
 import ./configuration { Configuration }
 import ./roles { Role }
 import ./sequence { Sequence }
+import ./validity { is_valid }
 import ./values { Values }
 
 // A revision stands for one configuration, and is never used for another. While a batch is open,
@@ -145,6 +146,11 @@ pub State is saved_state.Stored {
       within_quota,
       message: "There are too many spacecraft.",
     )
+
+    // Unlike the rules above, this one is only proved, and costs nothing as the server runs.
+    if not tx.skips_proof {
+      proved require if is_valid(before) { is_valid(after) }
+    }
   }
 }
 
