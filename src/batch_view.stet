@@ -2,9 +2,9 @@
 import json { Json }
 import ./batch { Batch, Signature }
 import ./planner { Obstruction }
-import ./sequence { Sequence }
 import ./state { State }
-import ./values { ShownValues, Values }
+import ./validity { is_open, is_valid, is_way_back }
+import ./values { ShownValues, Values, shows }
 
 // `stale` means that the spacecraft has changed since the sequence was planned.
 pub type Standing = blocked | proposed | stale | rejected | approved | closed
@@ -51,6 +51,21 @@ pub data BatchView is Json {
 }
 
 pub fn view(state: State, id: Str, batch: Batch) -> BatchView {
+  proved require identical(state.batches.row(id), some(batch))
+  claim shows(result.values, batch.submission.changes)
+  claim shows(result.starting_values, batch.submission.starting_values)
+  claim match batch.submission.plan {
+    :found(sequence) =>
+      result.uploads is some(shown) and shows_uploads(shown, sequence.uploads, 0, 1)
+    :blocked(obstruction) => result.uploads is none and result.obstruction == obstruction
+  }
+
+  // A way back is shown just while the batch is open.
+  claim (result.way_back is not none) == (batch.status is :approved(_))
+  claim if is_valid(state) and result.way_back is some(shown) {
+    result.uploads is some(out) and shows_way_back(shown, state, batch, out.size)
+  }
+
   submission = batch.submission
   var shown = BatchView {
     id,
@@ -78,7 +93,7 @@ pub fn view(state: State, id: Str, batch: Batch) -> BatchView {
     :approved(release) => {
       shown.approved = release.approved
       shown.stopping_point = release.stopping_point
-      shown.way_back = way_back(batch.sequence(), batch.last_point())
+      shown.way_back = way_back(state, id, batch, batch.last_point())
     }
     // Its way back isn't shown, since that's only safe while nothing else can change the values.
     :closed(release, closed) => {
@@ -91,11 +106,36 @@ pub fn view(state: State, id: Str, batch: Batch) -> BatchView {
   shown
 }
 
-pub fn way_back(sequence: Sequence, point: Size) -> List<UploadView> {
-  numbered(sequence.way_back(point), from: point, step: -1)
+// Each of these uploads, in order, with the stopping points that it leads from and to.
+pub spec fn shows_uploads(shown: [UploadView], uploads: [Values], from: Int, step: Int) -> Bool {
+  shown.size == uploads.size and every i, upload in shown {
+    upload.from == from + i * step
+      and upload.to == upload.from + step
+      and shows(upload.values, uploads[i])
+  }
+}
+
+pub spec fn shows_way_back(shown: [UploadView], state: State, batch: Batch, point: Int) -> Bool {
+  any back: List<Values> {
+    shows_uploads(shown, back, point, -1) and is_way_back(back, state, batch, point)
+  }
+}
+
+pub fn way_back(state: State, id: Str, batch: Batch, point: Size) -> List<UploadView> {
+  proved require is_open(state, id, batch)
+  claim if is_valid(state) { shows_way_back(result, state, batch, point) }
+
+  back = batch.sequence().way_back(point)
+  prove if is_valid(state) { is_way_back(back, state, batch, point) } by {
+    validity.open_batch_has_way_back(state, id, batch, point)
+  }
+
+  numbered(back, from: point, step: -1)
 }
 
 fn numbered(uploads: [Values], from: Int, step: Int) -> List<UploadView> {
+  claim shows_uploads(result, uploads, from, step)
+
   List.filled_by(uploads.size, i => {
     UploadView { from: from + i * step, to: from + (i + 1) * step, values: values.show(uploads[i]) }
   })

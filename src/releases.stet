@@ -5,9 +5,10 @@ import server/http { Request, Response }
 import server/saved_state { Tx }
 import server/verbs { Verbs }
 import ./batch { Batch, Rejection, Release, Signature }
-import ./batch_view { UploadView }
+import ./batch_view { UploadView, shows_way_back }
 import ./roles { BoardMember, Engineer }
 import ./state { database, Spacecraft, State }
+import ./validity { is_valid }
 
 pub fn add_routes(edit router: http.Router<Text>) {
   router.write("POST /batches/:id/approve", approve)
@@ -48,11 +49,28 @@ fn reject(by: BoardMember, request: Request, id: Str, new: NewRejection) -> Resp
 data WayBack is Json { uploads: List<UploadView> }
 
 fn show_way_back(_: Engineer, request: Request, id: Str, point: Size) -> WayBack {
-  database.read(request, state => {
-    (batch, _) = open_batch(state, id)
-    if point > batch.last_point() { fail error.not_found("there's no such stopping point") }
-    WayBack { uploads: batch_view.way_back(batch.sequence(), point) }
-  })
+  claim if succeeds {
+    any way_back(_, batch_id, from) returned shown {
+      batch_id == id and from == point and identical(result, shown)
+    }
+  }
+
+  database.read(request, state => way_back(state, id, point))
+}
+
+// Each stopping point of an open batch has a way back, and nothing else does.
+fn way_back(state: State, id: Str, point: Size) -> WayBack {
+  claim succeeds
+    == (state.batches.row(id) is some(Batch { submission, status: :approved(_) })
+      and submission.plan is :found(sequence)
+      and point <= sequence.uploads.size)
+  claim if succeeds and is_valid(state) {
+    state.batches.row(id) is some(batch) and shows_way_back(result.uploads, state, batch, point)
+  }
+
+  (batch, _) = open_batch(state, id)
+  if point > batch.last_point() { fail error.not_found("there's no such stopping point") }
+  WayBack { uploads: batch_view.way_back(state, id, batch, point) }
 }
 
 // `from` is where the caller believes that the spacecraft was, so that a late report can't replace

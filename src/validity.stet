@@ -2,9 +2,9 @@
 // that every change keeps it so.
 import ./batch { Batch, Submission }
 import ./configuration { Configuration }
-import ./sequence { after, applied, is_safe }
+import ./sequence { after, applied, is_safe, way_back_is_safe }
 import ./state { Spacecraft, State }
-import ./values { Name }
+import ./values { Name, Values }
 
 pub spec fn is_valid(state: State) -> Bool { values_keep_rules(state) and batches_fit(state) }
 
@@ -58,5 +58,34 @@ pub proof fn approved_sequence_is_safe(state: State, id: Text) {
       and is_safe(configuration, SpecMap.of(configuration.values), sequence.uploads)
       and after(SpecMap.of(configuration.values), sequence.uploads)
         == applied(SpecMap.of(configuration.values), submission.changes)
+  }
+}
+
+// From this stopping point, `back` restores exactly the values that the batch's spacecraft started
+// with. It keeps that spacecraft's rules after each upload, and its limit.
+pub spec fn is_way_back(back: [Values], state: State, batch: Batch, point: Int) -> Bool {
+  opaque
+  craft = state.spacecraft.row(batch.submission.spacecraft) else return false
+  :found(sequence) = batch.submission.plan else return false
+  if not 0 <= point <= sequence.uploads.size { return false }
+  start = SpecMap.of(craft.configuration.values)
+  stop = after(start, sequence.uploads[..point])
+  back.size == point and after(stop, back) == start and is_safe(craft.configuration, stop, back)
+}
+
+pub spec fn is_open(state: State, id: Str, batch: Batch) -> Bool {
+  identical(state.batches.row(id), some(batch)) and batch.status is :approved(_)
+}
+
+pub proof fn open_batch_has_way_back(state: State, id: Str, batch: Batch, point: Size) {
+  require is_valid(state), is_open(state, id, batch)
+  claim if batch.submission.plan is :found(sequence) and point <= sequence.uploads.size {
+    is_way_back(sequence.way_back(point), state, batch, point)
+  }
+
+  if state.spacecraft.row(batch.submission.spacecraft) is some(craft)
+      and batch.submission.plan is :found(sequence)
+      and point <= sequence.uploads.size {
+    way_back_is_safe(sequence, craft.configuration, point)
   }
 }

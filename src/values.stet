@@ -34,7 +34,16 @@ fn is_name(text: Str) -> Bool {
 // Values as a response shows them, which is 5.5 and not 5.500000000.
 pub type ShownValues = Map<Text, RawJson>
 
+// It has the same names, each with its own value. `show_value` is only tested.
+pub spec fn shows(shown: ShownValues, values: Values) -> Bool {
+  (every name, value in values {
+    shown.get(name) is some(text) and identical(text, show_value(value))
+  }) and shown.size == values.size
+}
+
 pub fn show(values: Values) -> ShownValues {
+  claim shows(result, values)
+
   Map.of_pairs(values.map((name, value) => (copy name, show_value(value))))
 }
 
