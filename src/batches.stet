@@ -10,8 +10,9 @@ import ./configuration { Configuration }
 import ./planner { Plan }
 import ./refusals { unprocessable }
 import ./roles { Engineer }
+import ./sequence { applied }
 import ./state { database, Spacecraft, State }
-import ./values { SentValues, Values }
+import ./values { Name, SentValues, Values }
 
 pub fn add_routes(edit router: http.Router<Text>) {
   router.read("GET /spacecraft/:name/batches", list)
@@ -32,6 +33,13 @@ data NewBatch is Json { title: Title = "", values: SentValues, budget: Budget = 
 // The search is too slow for a change, so it runs first. The refusals are all in the change, so
 // that a repeated request gets its first response whatever has happened since.
 fn submit(caller: Engineer, request: Request, name: Str, new: NewBatch) -> Response {
+  // A batch is only shown once it's stored, so this is about the one that's saved.
+  claim before batch_view.view(state, _, batch) {
+    batch.submission.spacecraft == name
+      and state.spacecraft.row(name) is some(current)
+      and asks_for(batch.submission, current, new.values)
+  }
+
   craft = database.read(request, state => error.found(state.spacecraft.get(name)))
   proposal = propose(request, craft, new.values, new.budget)
   database.write(request, caller, (state, tx) => {
@@ -40,12 +48,35 @@ fn submit(caller: Engineer, request: Request, name: Str, new: NewBatch) -> Respo
   })
 }
 
+// It's for this revision, sets the values that were asked for, and leaves every other as it is.
+spec fn asks_for(submission: Submission, craft: Spacecraft, asked: Values) -> Bool {
+  start = SpecMap.of(craft.configuration.values)
+  submission.revision == craft.revision
+    and applied(start, submission.changes) == applied(start, asked)
+}
+
 // A plan, and what it was made for. The proof of a change only knows what its inputs' types say, so
 // pass this to the change whole.
 type Proposal { craft: Spacecraft, changes: Values, plan: Plan }
   claim @plan.is_right_for(@craft.configuration, @changes)
 
+// The changes are just the asked values that differ from a current one.
+spec fn are_changes(changes: Values, current: Values, asked: Values) -> Bool {
+  every name: Name {
+    changes.get(name)
+      == if current.has(name) and current.get(name) != asked.get(name) {
+        asked.get(name)
+      } else {
+        none
+      }
+  }
+}
+
 fn propose(request: Request, take craft: Spacecraft, asked: Values, budget: Int) -> Proposal {
+  claim if succeeds {
+    are_changes(result.changes, result.craft.configuration.values, asked)
+  }
+
   current = craft.configuration.values
   changes = asked.filter((key, value) => current.has(key) and current[key] != value)
   plan = search(request, craft.configuration, changes, budget)
@@ -78,6 +109,15 @@ fn add(
   current = craft.configuration.values
   if new.values.keys().first_where(key => not current.has(key)) is some(unknown) {
     fail unprocessable("unknown_parameter", "there's no parameter {unknown}")
+  }
+
+  prove if are_changes(changes, planned_for.configuration.values, new.values) {
+    applied(SpecMap.of(current), changes) == applied(SpecMap.of(current), new.values)
+  } by {
+    prove every key, _ in new.values { current.has(key) }
+    prove every key: Name {
+      current.get(key) == planned_for.configuration.values.get(key)
+    }
   }
 
   if changes.is_empty() {
