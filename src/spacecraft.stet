@@ -8,7 +8,8 @@ import ./configuration { Configuration, Invalid }
 import ./refusals { unprocessable }
 import ./roles { BoardMember, Engineer }
 import ./state { database, Spacecraft, State }
-import ./values { Label, SentValues, ShownValues, UploadLimit }
+import ./validity { is_valid }
+import ./values { Label, SentValues, ShownValues, UploadLimit, Values, shows }
 
 pub fn add_routes(edit router: http.Router<Text>) {
   router.read("GET /spacecraft", list)
@@ -29,6 +30,13 @@ data SpacecraftView is Json {
 }
 
 fn view(state: State, name: Str, craft: Spacecraft) -> SpacecraftView {
+  proved require identical(state.spacecraft.row(name), some(craft))
+  claim if is_valid(state) {
+    any on_board: Values {
+      shows(result.values, on_board) and craft.configuration.allows(SpecMap.of(on_board))
+    }
+  }
+
   SpacecraftView {
     name,
     revision: craft.revision,

@@ -3,7 +3,7 @@ import error
 import server/saved_state { Tx }
 import server/store
 import ./batch { Batch }
-import ./configuration { Configuration }
+import ./configuration { Configuration, same_values_are_judged_alike }
 import ./roles { Role }
 import ./sequence { Sequence }
 import ./validity { is_valid }
@@ -50,10 +50,19 @@ pub fn State.open_batch(self, spacecraft: Str) -> (Text, Batch)? {
 }
 
 pub fn State.values_on_board(self, name: Str, craft: Spacecraft) -> Values {
+  proved require identical(@spacecraft.row(name), some(craft))
+  claim if is_valid(self) { craft.configuration.allows(SpecMap.of(result)) }
+
   start = craft.configuration.values
   (_, batch) = @open_batch(name) else return start
   :approved(release) = batch.status else panic("an open batch is approved")
-  batch.sequence().values_at(start, release.stopping_point)
+  values = batch.sequence().values_at(start, release.stopping_point)
+  proof same_values_are_judged_alike(
+    craft.configuration,
+    SpecMap.of(values),
+    sequence.after(SpecMap.of(start), batch.sequence().uploads[..release.stopping_point]),
+  )
+  values
 }
 
 pub fn State.refuse_if_open(self, spacecraft: Str) {
