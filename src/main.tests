@@ -4,6 +4,7 @@ import tasks
 import server/access_test { Customer }
 import server/request_search
 import server/scenarios { Reply, TestClient, anonymous, as_user, kill, start }
+import ./model { Mission }
 
 with scenarios
 
@@ -351,6 +352,22 @@ test "a report or a close from someone who is out of date is refused" {
 
     expect statuses.sorted() == [200, 409, 409]
     expect on_board(eve) == at_stopping_point[statuses.find(200) else panic("one succeeded")]
+  })
+}
+
+test "the server agrees with a plain model, and accepts all that the model does" (seed: Int) {
+  set_time_limit(2m)
+  with_server(() => {
+    var model = Mission([member("eve", :engineer), member("bea", :board), log_in("root")], seed)
+    for step in 0..40 {
+      model.take_step()
+      if step == 20 {
+        kill()
+        start([])
+      }
+
+      model.compare()
+    }
   })
 }
 
