@@ -100,7 +100,7 @@ test "a member can replace the password that the admin gave them" {
   })
 }
 
-test "a rule that's unreadable, repeated or already broken is refused" {
+test "a rule that's unreadable, too long, repeated or already broken is refused" {
   with_server(() => {
     bea = member("bea", :board)
     mistakes: List<(Text, Text)> = [
@@ -114,6 +114,9 @@ test "a rule that's unreadable, repeated or already broken is refused" {
       expect reply.status() == 422 and reply.text_at("message") == message
     }
 
+    too_long = "tx == rx" + " and tx == rx".repeat(25_000)
+    expect bea.post("/spacecraft", probe.replace("tx == rx", too_long)).text_at("error")
+      == "too_many_terms"
     expect bea.post("/spacecraft", probe.replace("same-channel", "heater")).status() == 400
   })
 }

@@ -38,6 +38,23 @@ test "a batch is only called impossible once the search has finished" {
   expect plan_for(2, "a=0 b=0 c=0", "a=1 b=1 c=1", rules, 1).outline() == "out_of_budget: r0 r1"
 }
 
+// The budget is enough for the first search, which is the smaller, and not for the second.
+test "a batch that's known to be impossible is called so, even if the budget then runs out" {
+  (start, changes) = ("a=0 b=0 x=0 y=0 z=0", "a=1 b=1 x=1 y=1 z=1")
+  rules: List<Text> = ["x + y + z != 1", "a == b"]
+  expect plan_for(1, start, changes, rules).outline() == "impossible: r0 r1"
+  expect plan_for(1, start, changes, rules, 1_500).outline() == "impossible: r1"
+}
+
+test "the search is exact for the largest sums and the smallest differences" {
+  (low, high) = ("-9000000000", "9000000000")
+  largest = "1000000*a" + " + 1000000*a".repeat(1_999)
+  huge = "{largest} <= {largest.replace("a", "b")}"
+  expect plan_for(1, "a={low} b={low}", "a={high} b={high}", [huge]).outline() == "b | a"
+  tiny = "0.000000001 * a <= 0.000000001 * b"
+  expect plan_for(1, "a=0 b=0", "a=0.000000001 b=0.000000001", [tiny]).outline() == "b | a"
+}
+
 test "a batch is blocked only if no sequence exists, and by rules that are all needed" {
   for seed in 2_000..3_000 {
     puzzle = Puzzle(seed)
