@@ -343,6 +343,24 @@ test "the values follow the reports, and the next batch starts from where the la
   })
 }
 
+fn id_of(name: Str) -> Text { try_log_in(name, "{name} password").text_at("id") }
+
+test "a batch shows who submitted, approved, closed or rejected it" {
+  with_server(() => {
+    (eve, bea) = mission()
+    (path, rival) = (submit(eve), submit(eve))
+    _ = approve(bea, path)
+    _ = close(log_in("root"), path, 0)
+    _ = bea.post("{rival}/reject", `{"reason":"Too late"}`)
+
+    closed = eve.get(path)
+    expect closed.text_at("title") == "Warmer" and closed.text_at("submitted.by") == id_of("eve")
+    expect closed.text_at("approved.by") == id_of("bea")
+    expect closed.text_at("closed.by") == id_of("root")
+    expect eve.get(rival).text_at("rejected.by") == id_of("bea")
+  })
+}
+
 test "a report or a close from someone who is out of date is refused" {
   with_server(() => {
     (eve, bea) = mission()
@@ -419,10 +437,7 @@ test "whatever fails, what was acknowledged is kept, and a retry does nothing tw
 fn set_up_team(name: Str) -> Customer {
   root = log_in("root")
   (eve, bea) = (member("{name}-eve", :engineer), member("{name}-bea", :board))
-  _ = root.put(
-    "/members/{try_log_in("{name}-eve", "{name}-eve password").text_at("id")}",
-    `{"role":"engineer","disabled":false}`,
-  )
+  _ = root.put("/members/{id_of("{name}-eve")}", `{"role":"engineer","disabled":false}`)
   for craft in ["{name}-1", "{name}-2"] {
     _ = bea.post("/spacecraft", probe.replace("probe-1", craft))
     _ = bea.put("/spacecraft/{craft}", revision_of_probe(1, 3))
