@@ -1,4 +1,6 @@
 // The routes by which engineers submit batches and look them up.
+part proofs/batches
+
 import error
 import json { Json }
 import server/http { Created, Reply, Request, Response }
@@ -50,6 +52,7 @@ fn submit(caller: Engineer, request: Request, name: Str, new: NewBatch) -> Respo
 
 // It's for this revision, sets the values that were asked for, and leaves every other as it is.
 spec fn asks_for(submission: Submission, craft: Spacecraft, asked: Values) -> Bool {
+  opaque
   start = SpecMap.of(craft.configuration.values)
   submission.revision == craft.revision
     and applied(start, submission.changes) == applied(start, asked)
@@ -62,6 +65,7 @@ type Proposal { craft: Spacecraft, changes: Values, plan: Plan }
 
 // The changes are just the asked values that differ from a current one.
 spec fn are_changes(changes: Values, current: Values, asked: Values) -> Bool {
+  opaque
   every name: Name {
     changes.get(name)
       == if current.has(name) and current.get(name) != asked.get(name) {
@@ -111,15 +115,6 @@ fn add(
     fail unprocessable("unknown_parameter", "there's no parameter {unknown}")
   }
 
-  prove if are_changes(changes, planned_for.configuration.values, new.values) {
-    applied(SpecMap.of(current), changes) == applied(SpecMap.of(current), new.values)
-  } by {
-    prove every key, _ in new.values { current.has(key) }
-    prove every key: Name {
-      current.get(key) == planned_for.configuration.values.get(key)
-    }
-  }
-
   if changes.is_empty() {
     fail unprocessable("no_change", "it already has those values")
   }
@@ -130,14 +125,23 @@ fn add(
     title: new.title,
     submitted: Signature { by: tx.user_id, at: tx.now },
     changes,
-    starting_values: current.filter((key, _) => changes.has(key)),
+    starting_values: starting_values(current, changes),
     budget: new.budget,
     plan,
   }
 
+  proof changes_are_enough(submission, craft, planned_for.configuration.values, new.values)
   (id, batch) = (tx.new_id(), Batch { submission })
   state.batches.insert(id, batch)
   (id, batch)
+}
+
+fn starting_values(current: Values, changes: Values) -> Values {
+  claim every name: Name {
+    result.get(name) == if changes.has(name) { current.get(name) } else { none }
+  }
+
+  current.filter((key, _) => changes.has(key))
 }
 
 fn withdraw(caller: Engineer, request: Request, id: Str) -> Response {
