@@ -44,7 +44,8 @@ api $board /batches/$id/close '{"stopping_point": 0}' | jq .status
 ## Routes
 The roles are `engineer`, `board` and `admin`, and each may do all that the one before it may. A
 refusal is `{"error": CODE, "message": …}`. A write to a spacecraft or a batch that's repeated with
-the same `Idempotency-Key` header gets its first response.
+the same `Idempotency-Key` header gets its first response, or 409 `already_done` if that was over
+1 MiB.
 
 | Route | Who | Body |
 |-|-|-|
@@ -94,25 +95,60 @@ planned), `rejected`, `approved` or `closed`. A blocked one has an `obstruction`
 by default and 250 million at most, which takes up to about 5 seconds.
 
 ## What's proved, and what's tested
-Proved, for every input:
-- A rule, once it has been read from its text, is evaluated exactly, with no rounding.
-- A sequence is only ever made if every rule holds at each of its stopping points, each upload is
-  within the limit, and it sets all of the batch's changes and nothing else. This is checked on every
-  call by a proved check, so it doesn't rest on the search.
-- The way back from any stopping point of such a sequence restores exactly the starting values. Its
+### Proved of the stored data
+These hold for every route, including any that's added later. They're in src/validity.stet.
+- A spacecraft's values keep all of its rules.
+- A proposed or approved batch's sequence is safe for its own spacecraft, as that's now stored. Every
+  rule holds at each stopping point, each upload is within the limit, and it ends with the batch's
+  changes made and nothing else. An approved batch can't go stale while it's open.
+- The way back from any stopping point of an approved batch restores exactly the starting values. Its
   uploads are within the limit, and every rule holds after each of them. Undoing an upload that never
   arrived changes nothing.
-- No route changes a batch's sequence, or approves a batch that's blocked, that's the approver's
-  own or that was planned for another revision. Only the board approves, rejects or closes one. No
-  route changes a spacecraft's configuration without a new revision, or while it has an open batch.
-  These trust the library's store and sign-in, and are checked again at every write.
+- A batch is blocked as `breaks_rules` just when its new values break some, and it names just those.
 
-Only tested:
-- Reading a rule's text, and writing values and uploads as JSON.
-- That the search finds a sequence if there is one and the budget lasts, and that it names the right
-  rules if not. It's compared with trying every sequence, on 2,500 small batches.
-- That the routes plan with the right spacecraft and values, and that closing a batch saves the values
-  at its stopping point.
+The search itself isn't proved. Each sequence that it finds is checked as the batch is submitted, by a
+proved check, and the request fails if that refuses it. The proof starts from an empty store, and
+nothing checks these again later, so it doesn't cover rows that an earlier version saved.
+
+### Proved of every change, and checked again at each write
+These are in `State.rules`, in src/state.stet.
+- Only the board declares or revises a spacecraft, or approves, rejects or closes a batch. Each
+  decision is stored with the member who made it.
+- No batch is approved that's blocked, that's the approver's own or that was planned for another
+  revision. A batch's values and its sequence or obstruction never change.
+- A spacecraft's values, rules and limit never change without a new revision, or while it has an open
+  batch.
+- Closing a batch saves the values at its last reported stopping point, as a new revision with the
+  same rules and limit.
+
+### Proved of what the routes save and show
+- A spacecraft that's declared or revised is saved with the limit, the values and every rule that were
+  sent, and with no other rule. If it's refused for broken rules, the list that the message is made
+  from has just those. A rule, once it has been read from its text, is evaluated with no rounding.
+- A submitted batch is saved for the spacecraft that was named. Its changes lead to the values that
+  were asked for, and leave every other as it is.
+- A batch is shown with its stored values, starting values, and uploads or obstruction. It's shown
+  with a way back just while it's open. That and `GET /batches/:id/way-back/:point` show a way back
+  that's safe as above, and that route has one for every stopping point.
+- The values that are shown for a spacecraft keep its rules, even partway through a sequence.
+
+These stop at the record that a handler builds, and take as given how a rule's text is read and how
+one number is written. All of the proofs trust the library's store, sign-in, routing and JSON.
+
+### Only checked at run time
+- A spacecraft has at most one open batch, by a unique index.
+- The limits of 1,000 spacecraft, and of 1,000 undecided batches for each member.
+- A rule only names parameters that exist, and the rules have at most 50,000 terms.
+
+### Only tested
+- Reading a rule's text, on examples and 5,000 generated rules, and writing a value as a JSON number.
+- That the search finds a sequence if there is one and the budget lasts, and that an `impossible` batch
+  names the right rules. It's compared with trying every sequence, on 2,500 small batches. What an
+  `out_of_budget` batch names is only tested on examples.
+- That valid requests are accepted, that the others get the right status, and that a report of progress
+  moves the values that are shown. The server is compared with a plain model, on random requests.
+- The rest of each reply, such as a batch's status and who decided on it.
+- That strangers are refused, and that only an admin adds a member or changes a role.
 - That nothing acknowledged is lost in a crash, a power failure or a disk fault, and that requests
   which arrive together can't both take a spacecraft.
 - The largest sizes, which test/run.stet sends to the built server.
