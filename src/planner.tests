@@ -27,6 +27,12 @@ test "values that must change together share an upload, and others fill the gaps
     == "impossible: r0 r2"
 }
 
+test "two knots are both named, even if a harmless rule ties them together" {
+  (start, changes) = ("a=0 b=0 c=0 d=0", "a=1 b=1 c=1 d=1")
+  expect plan_for(1, start, changes, ["a == b", "c == d", "a <= c"]).outline()
+    == "impossible: r0 r1"
+}
+
 test "new values that break rules are blocked, with every rule that they break" {
   rules: List<Text> = ["a < 5", "a > 0", "a < b"]
   expect plan_for(2, "a=1 b=2", "a=9", rules).outline() == "breaks_rules: r0 r2"
