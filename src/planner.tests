@@ -1,4 +1,5 @@
 import random
+import ./configuration { NamedRule }
 import ./helpers { Puzzle, configured, values_of }
 
 const ample = 10_000_000
@@ -79,6 +80,28 @@ test "a batch is blocked only if no sequence exists, and by rules that are all n
       }
     }
   }
+}
+
+fn parameters_in(rules: [NamedRule]) -> Set<Text> {
+  Set.of(rules.flat_map(named => named.rule.terms()).filter_map(term => {
+    :scaled(_, name) = term else return none
+    copy name
+  }))
+}
+
+test "an impossible batch isn't also blocked by rules that are independent of those named" {
+  var blocked_count = 0
+  for seed in 3_000..5_000 {
+    puzzle = Puzzle(seed)
+    configuration = puzzle.configuration()
+    :blocked(obstruction) = plan(configuration, puzzle.wanted, ample) else continue
+    blocked_count += 1
+    tangled = parameters_in(configuration.rules.filter(it => obstruction.rules.has(it.name)))
+    independent = configuration.rules.filter(it => not parameters_in([it]).has_any(tangled))
+    expect (seed, puzzle.is_possible(independent.map(it => copy it.name))) == (seed, true)
+  }
+
+  expect blocked_count > 200
 }
 
 test "no budget gives a wrong answer" (seed: Int, budget: u16) {
