@@ -41,8 +41,9 @@ SPEC.md is silent on these. Each has the answer that the program gives today.
   other proposed batches go stale. A closed batch no longer shows its way back.
 - A report of progress may skip stopping points, in either direction.
 - Revising a spacecraft to what it already is keeps its revision.
-- An `impossible` batch names each independent set of rules that blocks it, with no rule that the set
-  could do without, as far as the budget lasts.
+- An `impossible` batch names sets of rules that each block it, with no rule that a set could do
+  without. The sets share no changed value, and the rules that share none with them don't block it.
+  Both are as far as the budget lasts.
 - If the budget runs out before anything has been refused, all the rules being searched are named.
 - Every member sees every spacecraft and batch. Members are disabled and never removed, and an admin
   can't change another admin.

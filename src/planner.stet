@@ -64,8 +64,8 @@ fn propose(configuration: Configuration, changes: Values, budget: Int) -> List<V
     .filter(constraint => constraint.may_break())
 
   // A change that no rule binds can go in any upload.
-  var orders = order_clusters(constraints.clusters(binding), limit, budget)
-  bound = Set.of(binding.flat_map(constraint => constraint.changes()))
+  var orders = order_clusters(binding, limit, budget)
+  bound = changes_in(binding)
   for change in 0..changes.size {
     if not bound.has(change) { orders.push([[change]]) }
   }
@@ -75,27 +75,67 @@ fn propose(configuration: Configuration, changes: Values, budget: Int) -> List<V
   })
 }
 
-// Returns an order for each cluster. Small ones go first, since a large one may use up the budget.
+fn changes_in(binding: [Constraint]) -> Set<Size> {
+  Set.of(binding.flat_map(constraint => constraint.changes()))
+}
+
+// Returns an order for each cluster of the constraints.
 fn order_clusters(
-  take clusters: List<List<Constraint>>,
+  binding: [Constraint],
   limit: UploadLimit,
   take budget: Int,
 ) -> List<List<Group>> {
-  var orders = List<List<Group>>(), knots = List<List<Constraint>>()
+  survey = search_clusters(binding, limit, edit budget)
+  if not survey.knots.is_empty() {
+    fail obstruction(:impossible, all_knots(survey, limit, edit budget))
+  }
+
+  if survey.suspects is some(suspects) { fail obstruction(:out_of_budget, suspects) }
+  survey.orders
+}
+
+// What came of searching each cluster. A knot is a set of constraints that leaves no order.
+data Survey {
+  orders: List<List<Group>> = [],
+  knots: List<List<Constraint>> = [],  // one from each cluster that has no order
+  stuck: List<Constraint> = [],        // all of those clusters' constraints
+  suspects: List<Constraint>? = none,  // what was in the way, if the budget ran out
+}
+
+// Small clusters go first, since a large one may use up the budget.
+fn search_clusters(binding: [Constraint], limit: UploadLimit, edit budget: Int) -> Survey {
+  var survey = Survey {}, clusters = constraints.clusters(copy binding)
   clusters.sort_by_int(cluster => cluster.sum(constraint => constraint.changes().size))
-  for cluster in clusters {
+  for cluster in take clusters {
     match search.run(cluster, limit, edit budget) {
-      :found(groups) => orders.push(groups)
-      :impossible(blame) => knots.push(pick(cluster, blame))
+      :found(groups) => survey.orders.push(groups)
+      :impossible(blame) => {
+        survey.knots.push(pick(cluster, blame))
+        survey.stuck += cluster
+      }
       :out_of_budget(suspects) => {
-        if not knots.is_empty() { break }
-        fail obstruction(:out_of_budget, pick(cluster, suspects))
+        survey.suspects = pick(cluster, suspects)
+        break
       }
     }
   }
 
-  if knots.is_empty() { return orders }
-  fail obstruction(:impossible, knots.flat_map(knot => trim(knot, limit, edit budget)))
+  survey
+}
+
+// The constraints of every knot, while the budget lasts. A search stops at a cluster's first knot,
+// so the constraints that share no change with that one are searched again.
+fn all_knots(take survey: Survey, limit: UploadLimit, edit budget: Int) -> List<Constraint> {
+  var named = List<Constraint>()
+  while not survey.knots.is_empty() {
+    trimmed = survey.knots.flat_map(knot => trim(knot, limit, edit budget))
+    tangled = changes_in(trimmed)
+    named += trimmed
+    rest = survey.stuck.filter(it => not it.changes().any(change => tangled.has(change)))
+    survey = search_clusters(rest, limit, edit budget)
+  }
+
+  named
 }
 
 // Drops each constraint that the knot is still impossible without, while the budget lasts.
