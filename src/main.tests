@@ -171,6 +171,18 @@ test "a batch is divided into uploads, and goes stale when the spacecraft change
   })
 }
 
+test "a spacecraft that's sent back with its rules in another order keeps its revision" {
+  with_server(() => {
+    (eve, bea) = mission()
+    path = submit(eve)
+    reordered = `{"revision":1,"upload_limit":2,`
+      + `"values":{"heater_off":10.5,"heater_on":5,"rx":1,"tx":1},`
+      + `"rules":{"same-channel":"tx == rx","heater":"heater_on < heater_off"}}`
+    expect bea.put("/spacecraft/probe-1", reordered).int_at("revision") == 1
+    expect eve.get(path).text_at("status") == "proposed"
+  })
+}
+
 test "a batch that has no sequence is kept as blocked, with the rules in its way" {
   with_server(() => {
     (eve, bea) = mission()
