@@ -158,25 +158,36 @@ fn Mission.move_to(edit self, take craft: Craft) {
   }
 }
 
-fn Mission.revise(edit self, who: Size) {
-  var rules = List<Rule>()
-  for rule in Rule.all {
-    if @rng.below(4) > 0 { rules.push(rule) }
+// The rules are in any order, as the members of a JSON object may be.
+fn Mission.random_craft(edit self) -> Craft {
+  var craft = copy @craft
+  if @rng.below(4) > 0 {
+    craft.rules.clear()
+    for rule in Rule.all {
+      if @rng.below(4) > 0 { craft.rules.push(rule) }
+    }
+
+    if @rng.below(2) == 0 { craft.values = random_settings(edit @rng) }
+    craft.upload_limit = 1 + @rng.below(2)
   }
 
-  values = if @rng.below(2) == 0 { copy @craft.values } else { random_settings(edit @rng) }
-  craft = Craft { upload_limit: 1 + @rng.below(2), values, rules }
+  @rng.shuffle(edit craft.rules)
+  craft
+}
+
+fn Mission.revise(edit self, who: Size) {
+  craft = @random_craft()
   seen = if @rng.below(5) == 0 { @revision - 1 } else { @revision }
   status = @people[who].put(craft_path, json.encode(craft.declaration(none, seen))).status()
   if who == 0 {
     expect status == 403
-  } else if not broken(rules, values).is_empty() {
+  } else if not broken(craft.rules, craft.values).is_empty() {
     expect status == 422
   } else if @open_batch() is not none or seen != @revision {
     expect status == 409
   } else {
     expect status == 200
-    if craft != @craft { @move_to(craft) }
+    if craft.declaration(none, none) != @craft.declaration(none, none) { @move_to(craft) }
   }
 }
 
