@@ -40,7 +40,8 @@ SPEC.md is silent on these. Each has the answer that the program gives today.
 - A batch can be closed at any stopping point. That always makes a new revision, so the spacecraft's
   other proposed batches go stale. A closed batch no longer shows its way back.
 - A report of progress may skip stopping points, in either direction.
-- Revising a spacecraft to what it already is keeps its revision.
+- Revising a spacecraft to what it already is keeps its revision, in whatever order its values and
+  rules are sent.
 - An `impossible` batch names sets of rules that each block it, with no rule that a set could do
   without. The sets share no changed value, and the rules that share none with them don't block it.
   Both are as far as the budget lasts.

@@ -58,12 +58,28 @@ pub spec fn Configuration.is_declared_by(
   @upload_limit == upload_limit and @values == values and are_read_from(@rules, rule_texts)
 }
 
+// The texts' names all differ, so the size leaves no room for another rule.
 pub spec fn are_read_from(rules: [NamedRule], rule_texts: Map<Label, Text>) -> Bool {
-  rules.size == rule_texts.size and every i, declared in rule_texts.entry_list() {
-    rules[i].name == declared.key
-      and rule_text.parse(declared.value) returns rule
-      and rules[i].rule == rule
+  rules.size == rule_texts.size and every name, text in rule_texts {
+    rule_text.parse(text) returns rule
+      and any named in rules { named.name == name and named.rule == rule }
   }
+}
+
+// Like `==`, except that the rules may be in another order, as a JSON object's members may.
+pub fn Configuration.is_same_as(self, other: Configuration) -> Bool {
+  claim if result {
+    @upload_limit == other.upload_limit
+      and @values == other.values
+      and @rules.size == other.rules.size
+      and every named in other.rules { @rules.has(named) }
+  }
+
+  by_name = Map.of(@rules, named => (copy named.name, copy named.rule))
+  @upload_limit == other.upload_limit
+    and @values == other.values
+    and @rules.size == other.rules.size
+    and other.rules.all(named => by_name.get(named.name) == named.rule)
 }
 
 // The same rules and limit with other values, or none if those break a rule.

@@ -24,3 +24,22 @@ test "other values keep the rules and the limit, and are refused if they break a
     == configured(2, values_of("a=2"), ["a > 0", "a < 3"])
   expect configuration.with_values(values_of("a=3")) is none
 }
+
+test "configurations are the same just if they only differ in the order of their rules" {
+  texts: Map<Label, Text> = Map.of_pairs([("r1", "a < 3"), ("r0", "a > 0")])
+  reordered = Configuration(2, values_of("a=1"), texts)
+  expect reordered.is_same_as(with_rules(["a > 0", "a < 3"]))
+
+  others = [
+    with_rules(["a < 3", "a > 0"]),
+    with_rules(["a > 0", "a < 4"]),
+    with_rules(["a > 0"]),
+    with_rules(["a > 0", "a < 3", "a < 3"]),
+    configured(1, values_of("a=1"), ["a > 0", "a < 3"]),
+    configured(2, values_of("a=2"), ["a > 0", "a < 3"]),
+  ]
+
+  for other in others {
+    expect not reordered.is_same_as(other) and not other.is_same_as(reordered)
+  }
+}

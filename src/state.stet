@@ -14,7 +14,7 @@ import ./values { Values }
 pub data Spacecraft { revision: Int, configuration: Configuration }
 
 pub fn Spacecraft.revise(edit self, take configuration: Configuration) {
-  if configuration == @configuration { return }
+  if @configuration.is_same_as(configuration) { return }
   @configuration = configuration
   @revision += 1
 }
