@@ -116,6 +116,15 @@ fn exhaust_largest_budget(engineer: web.Client, board: web.Client) {
   check(batch.obstruction?.rules == ["r0"], "the sum is named as the obstruction")
 }
 
+// The rule has two million terms, which would take more memory than a request may have.
+fn refuse_longest_rule(board: web.Client) {
+  rules: Map<Text, Text> = Map.of_pairs([("long", "a" + "<a".repeat(2_000_000))])
+  craft = Spacecraft { name: "long", upload_limit: 1, values: Map.of_pairs([("a", 0)]), rules }
+  request = web.Request { method: "POST", body: :json(json.encode(craft)) }
+  status = board.send("/spacecraft", request).status()
+  check(status == 422, "a rule that fills the largest body is refused as too long")
+}
+
 fn main() {
   var server = start()
   board = log_in("root")
@@ -126,6 +135,7 @@ fn main() {
   }))
 
   engineer = log_in("eve")
+  refuse_longest_rule(board)
   exhaust_largest_budget(engineer, board)
   approved = approve_longest_sequence(engineer, board)
   _ = engineer.post_json<Batch>("/batches/{approved.id}/progress", `{"from":0,"to":400}`)
