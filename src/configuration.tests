@@ -18,6 +18,24 @@ test "the rules may have 50,000 terms in all" {
   expect with_rules(texts + ["a > 0"]) fails Invalid.too_many_terms
 }
 
+// Each link adds two terms, since the middle of a chain is in two comparisons. What follows the
+// 50,001st term is unreadable, which shows whether it was read.
+test "a rule may use all of the terms, and isn't read past them, however it's joined" {
+  link = each(" <= a", " and a <= a", " or a <= a")
+  half = "a <= a" + link.repeat(12_499)
+  longest = each("{half}{link.repeat(12_500)}", "if {half} then {half}")
+  expect with_rules([longest]).rules.size == 1
+  expect with_rules(["{longest}{link} and ?"]) fails Invalid.too_many_terms
+}
+
+test "a sum isn't read past its limit" {
+  sum = "a" + "+a".repeat(2_000)
+  expect with_rules(["{sum}+?"]) fails Invalid.unreadable_rule(
+    "r0",
+    "a sum has too many terms, at byte 4002",
+  )
+}
+
 test "other values keep the rules and the limit, and are refused if they break a rule" {
   configuration = with_rules(["a > 0", "a < 3"])
   expect configuration.with_values(values_of("a=2"))
