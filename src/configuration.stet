@@ -1,7 +1,8 @@
 // A spacecraft's values, with the rules and the upload limit that go with them.
+import scan
 import server/store
 import ./rule_text
-import ./rules { Comparison, Rule, is_obeyed, is_true }
+import ./rules { Comparison, Rule, is_obeyed, is_true, max_terms }
 import ./values { Label, OnBoard, UploadLimit, Values }
 
 pub type Configuration {
@@ -13,9 +14,6 @@ pub type Configuration {
 pub Configuration is store.Row, Equal
 
 pub data NamedRule { name: Text, rule: Rule }
-
-// Every rule is evaluated at each stopping point, so this bounds the work of checking a sequence.
-const max_terms = 50_000
 
 pub type Invalid =
   | unreadable_rule(rule: Text, reason: Text)
@@ -96,8 +94,12 @@ fn read_rules(rule_texts: Map<Label, Text>, values: Values) -> List<NamedRule> {
 
   var parsed = List<NamedRule>(), term_count = 0
   for name, text in rule_texts {
-    rule = rule_text.parse(text) catch e {
-      fail Invalid.unreadable_rule(name, "{e.message}, at byte {e.offset + 1}")
+    rule = rule_text.parse(text) catch failure {
+      match failure {
+        scan.ParseError(e) =>
+          fail Invalid.unreadable_rule(name, "{e.message}, at byte {e.offset + 1}")
+        rule_text.TooManyTerms(_) => fail Invalid.too_many_terms
+      }
     }
 
     for term in rule.terms() {

@@ -11,35 +11,43 @@ import ./values { Name, Number, Value, name_characters }
 
 const keywords: List<Text> = ["if", "then", "and", "or"]
 
+// A parsed rule can be over a hundred times the size of its text, so reading stops at the limit.
+pub data TooManyTerms {}
+
 pub fn parse(text: Str) -> Rule {
   claim if succeeds { result.text == text }
 
-  var input = scan.new(text), premise: Condition? = none
+  var input = scan.new(text), premise: Condition? = none, term_count = 0
   if input.eat_keyword("if", name_characters) {
-    premise = parse_condition(edit input)
+    premise = parse_condition(edit input, edit term_count)
     if not input.eat_keyword("then", name_characters) { fail input.error("expected `then`") }
   }
 
-  conclusion = parse_condition(edit input)
+  conclusion = parse_condition(edit input, edit term_count)
   input.expect_end()
   Rule { text, premise, conclusion }
 }
 
-fn parse_condition(edit input: Scanner) -> Condition {
+fn parse_condition(edit input: Scanner, edit term_count: Int) -> Condition {
   var alternatives = List<List<Comparison>>()
   loop {
-    var comparisons = parse_chain(edit input)
-    while input.eat_keyword("and", name_characters) { comparisons += parse_chain(edit input) }
+    var comparisons = parse_chain(edit input, edit term_count)
+    while input.eat_keyword("and", name_characters) {
+      comparisons += parse_chain(edit input, edit term_count)
+    }
+
     alternatives.push(comparisons)
     if not input.eat_keyword("or", name_characters) { return Condition { alternatives } }
   }
 }
 
 // `a < b < c` means `a < b and b < c`.
-fn parse_chain(edit input: Scanner) -> List<Comparison> {
+fn parse_chain(edit input: Scanner, edit term_count: Int) -> List<Comparison> {
   var comparisons = List<Comparison>(), left = parse_sum(edit input)
   while parse_relation(edit input) is some(relation) {
     right = parse_sum(edit input)
+    term_count += left.size + right.size
+    if term_count > rules.max_terms { fail TooManyTerms {} }
     comparisons.push(Comparison { left, relation, right })
     left = right
   }
@@ -64,9 +72,9 @@ fn parse_sum(edit input: Scanner) -> Sum {
     is_subtracted = input.eat_token("-")
     if not is_subtracted and not input.eat_token("+") { break }
     terms.push(parse_term(edit input, is_subtracted))
+    if terms.size > rules.max_terms_in_sum { fail input.error("a sum has too many terms") }
   }
 
-  if terms.size > rules.max_terms_in_sum { fail input.error("a sum has too many terms") }
   terms
 }
 

@@ -173,7 +173,7 @@ test "text that isn't a rule is refused, at the place where it goes wrong" {
 }
 
 fn wrong_column(text: Str) -> Int? {
-  _ = parse(text) catch e { return e.column }
+  _ = parse(text) catch scan.ParseError(e) { return e.column }
   none
 }
 

@@ -5,6 +5,10 @@ import ./values { Name, Number, OnBoard, Value, Values }
 pub type Coefficient = Number where -1_000_000 <= it <= 1_000_000
 pub const max_terms_in_sum = 2_000
 
+// Every rule is evaluated at each stopping point, so this bounds the work of checking a sequence.
+// It's for all of a spacecraft's rules, and the middle of `a < b < c` counts twice.
+pub const max_terms = 50_000
+
 pub type Term = constant(Value) | scaled(Coefficient, Name)
 pub type Sum = List<Term> where it.size <= max_terms_in_sum
 pub type Relation = below | at_most | equal | unequal | at_least | above
