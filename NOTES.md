@@ -50,6 +50,6 @@ SPEC.md is silent on these. Each has the answer that the program gives today.
   can't change another admin.
 - A name is a letter and up to 63 letters, digits, `_` or `.`. A spacecraft's or a rule's may also
   have `-`. A rule can't name a parameter that's called `if`, `then`, `and` or `or`.
-- There may be 1,000 spacecraft, each with 1,000 parameters and 50,000 terms in its rules. A sum may
-  have 2,000 terms, and a coefficient may be up to 1,000,000. A member may have 1,000 undecided
-  batches.
+- There may be 1,000 spacecraft, each with 1,000 parameters and 50,000 terms in its rules. The middle
+  of `a < b < c` counts twice. A sum may have 2,000 terms, and a coefficient may be up to 1,000,000.
+  A member may have 1,000 undecided batches.

@@ -68,6 +68,7 @@ the same `Idempotency-Key` header gets its first response, or 409 `already_done`
 | `PUT /members/:id` | admin | `role`, `disabled` |
 
 **Values** are exact decimals with up to 9 places, within ±9,000,000,000. They may be sent in quotes.
+They're shown as JSON numbers, so a client that reads those as floats may round one of over 15 digits.
 
 **A rule** compares sums of numbers and parameters, and a parameter may have a coefficient. It can
 use `<`, `<=`, `==`, `!=`, `>=`, `>`, `and`, `or` (which binds less tightly) and one `if … then`.
@@ -92,7 +93,10 @@ planned), `rejected`, `approved` or `closed`. A blocked one has an `obstruction`
 | `out_of_budget` | were in the way where the search got furthest. A larger `budget` may find an order |
 
 **The budget** counts steps of the search, so the answer is the same on any machine. It's 50 million
-by default and 250 million at most, which takes up to about 5 seconds.
+by default and 250 million at most. That usually takes a few seconds, and with tens of thousands of
+tangled rules it can take over 10.
+
+**A request's body** may be 4 MiB for a spacecraft, and 128 KiB for anything else.
 
 ## What's proved, and what's tested
 ### Proved of the stored data
@@ -116,8 +120,8 @@ These are in `State.rules`, in src/state.stet.
   decision is stored with the member who made it.
 - No batch is approved that's blocked, that's the approver's own or that was planned for another
   revision. A batch's values and its sequence or obstruction never change.
-- A spacecraft's values, rules and limit never change without a new revision, or while it has an open
-  batch.
+- A spacecraft's stored values, rules and limit never change without a new revision, or while it has an
+  open batch. Only the values that are shown follow the reports of progress.
 - Closing a batch saves the values at its last reported stopping point, as a new revision with the
   same rules and limit.
 
@@ -143,10 +147,11 @@ one number is written. All of the proofs trust the library's store, sign-in, rou
 ### Only tested
 - Reading a rule's text, on examples and 5,000 generated rules, and writing a value as a JSON number.
 - That the search finds a sequence if there is one and the budget lasts, and that an `impossible` batch
-  names the right rules. It's compared with trying every sequence, on 2,500 small batches. What an
+  names the right rules. It's compared with trying every sequence, on 4,500 small batches. What an
   `out_of_budget` batch names is only tested on examples.
 - That valid requests are accepted, that the others get the right status, and that a report of progress
   moves the values that are shown. The server is compared with a plain model, on random requests.
+- That revising a spacecraft to what it already is keeps its revision.
 - The rest of each reply, such as a batch's status and who decided on it.
 - That strangers are refused, and that only an admin adds a member or changes a role.
 - That nothing acknowledged is lost in a crash, a power failure or a disk fault, and that requests

@@ -73,8 +73,8 @@ fn way_back(state: State, id: Str, point: Size) -> WayBack {
   WayBack { uploads: batch_view.way_back(state, id, batch, point) }
 }
 
-// `from` is where the caller believes that the spacecraft was, so that a late report can't replace
-// a newer one. `to` is lower than that on the way back.
+// `from` is where the caller believes that the spacecraft was, so a late report is refused unless
+// the spacecraft is there again. `to` is lower than that on the way back.
 data Progress is Json { from: Size, to: Size }
 
 fn report_progress(caller: Engineer, request: Request, id: Str, progress: Progress) -> Response {
