@@ -13,8 +13,26 @@ SPEC.md is silent on these. Each has the answer that the program gives today.
   multiply two parameters.
 - **What if the values on board already break a rule?** The spacecraft can't be declared or revised
   that way. The board has to leave the rule out until a batch has mended the values.
-- **May a board member approve a batch of their own?** No.
+- **May a board member approve a batch of their own?** No. But an admin can add a second account and
+  approve with that.
+- **How does an admin who has left lose access?** They don't. No admin can change an admin, even
+  themselves, so making one can't be undone. The alternative is a first admin who outranks the rest.
 - **How does the service learn what's on board?** People report it. It doesn't talk to the radio.
+- **Should a report that arrives again late be refused?** It is, unless the spacecraft is back at its
+  `from`. So after 0 to 1 and 1 to 0, a stray 0 to 1 is accepted, unless it repeats an
+  `Idempotency-Key`. The alternative is to number the reports.
+- **Should values be shown in quotes?** They're exact JSON numbers, which many clients round. Python
+  reads 2250000000.123456789 as 2250000000.123457, and would upload that as the way back, or send it
+  back as a revision. Quotes would prevent that, and change every reply.
+- **Is a way back needed after a batch is closed?** It isn't shown then. Going back takes a new batch
+  and a new search, which may run out of budget.
+- **Should a blocked batch name every rule that would block it?** It names no two sets that share a
+  changed value. With `a == b`, `b == c` and room for one value, it names one of the two. The
+  alternative is a longer list, without which there would be a sequence.
+- **Who clears out old batches?** Nobody. Decided ones are kept in memory for good, and only its
+  author can remove a blocked one. One member's 1,000 batches that each break 25,000 rules take
+  2.3 GB. Once the store is full, submissions get 507, and so can a report of progress that has an
+  `Idempotency-Key`. The alternatives are to keep batches on disk, or to let the board remove them.
 
 ## Rules that must always hold
 1. Wherever contact ends in an approved sequence, every declared rule holds.
@@ -46,8 +64,7 @@ SPEC.md is silent on these. Each has the answer that the program gives today.
   without. The sets share no changed value, and the rules that share none with them don't block it.
   Both are as far as the budget lasts.
 - If the budget runs out before anything has been refused, all the rules being searched are named.
-- Every member sees every spacecraft and batch. Members are disabled and never removed, and an admin
-  can't change another admin.
+- Every member sees every spacecraft and batch. Members are disabled and never removed.
 - A name is a letter and up to 63 letters, digits, `_` or `.`. A spacecraft's or a rule's may also
   have `-`. A rule can't name a parameter that's called `if`, `then`, `and` or `or`.
 - There may be 1,000 spacecraft, each with 1,000 parameters and 50,000 terms in its rules. The middle
