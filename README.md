@@ -147,8 +147,8 @@ one number is written. All of the proofs trust the library's store, sign-in, rou
 ### Only tested
 - Reading a rule's text, on examples and 5,000 generated rules, and writing a value as a JSON number.
 - That the search finds a sequence if there is one and the budget lasts, and that an `impossible` batch
-  names the right rules. It's compared with trying every sequence, on 4,500 small batches. What an
-  `out_of_budget` batch names is only tested on examples.
+  names the right rules. It's compared with trying every sequence, on thousands of small batches.
+  What an `out_of_budget` batch names is only tested on examples.
 - That valid requests are accepted, that the others get the right status, and that a report of progress
   moves the values that are shown. The server is compared with a plain model, on random requests.
 - That revising a spacecraft to what it already is keeps its revision.
