@@ -3,32 +3,11 @@
 ## Open questions
 SPEC.md is silent on these. Each has the answer that the program gives today.
 
-- **Is an upload's size a count of values, or of bytes?** A count. Each spacecraft has one limit.
-- **May a sequence pass through values that nobody asked for?** No. Each parameter in a batch goes
-  straight to its new value, once, and no other is touched. So a batch that needs a detour is
-  blocked, and the engineer submits the detour as batches of its own.
-- **Can half of an upload arrive?** It's assumed that the spacecraft applies an upload whole or not
-  at all.
-- **What kinds of rule are needed?** Linear comparisons, with `and`, `or` and `if`. A rule can't
-  multiply two parameters.
-- **What if the values on board already break a rule?** The spacecraft can't be declared or revised
-  that way. The board has to leave the rule out until a batch has mended the values.
-- **May a board member approve a batch of their own?** No. But an admin can add a second account and
-  approve with that.
 - **How does an admin who has left lose access?** They don't. No admin can change an admin, even
   themselves, so making one can't be undone. The alternative is a first admin who outranks the rest.
-- **How does the service learn what's on board?** People report it. It doesn't talk to the radio.
-- **Should a report that arrives again late be refused?** It is, unless the spacecraft is back at its
-  `from`. So after 0 to 1 and 1 to 0, a stray 0 to 1 is accepted, unless it repeats an
-  `Idempotency-Key`. The alternative is to number the reports.
 - **Should values be shown in quotes?** They're exact JSON numbers, which many clients round. Python
   reads 2250000000.123456789 as 2250000000.123457, and would upload that as the way back, or send it
   back as a revision. Quotes would prevent that, and change every reply.
-- **Is a way back needed after a batch is closed?** It isn't shown then. Going back takes a new batch
-  and a new search, which may run out of budget.
-- **Should a blocked batch name every rule that would block it?** It names no two sets that share a
-  changed value. With `a == b`, `b == c` and room for one value, it names one of the two. The
-  alternative is a longer list, without which there would be a sequence.
 - **Who clears out old batches?** Nobody. Decided ones are kept in memory for good, and only its
   author can remove a blocked one. One member's 1,000 batches that each break 25,000 rules take
   2.3 GB. Once the store is full, submissions get 507, and so can a report of progress that has an
@@ -48,21 +27,35 @@ SPEC.md is silent on these. Each has the answer that the program gives today.
    rules and upload limit.
 
 ## Other rules
+- An upload's size is a count of values, and each spacecraft has one limit. The spacecraft is assumed
+  to apply an upload whole or not at all.
+- Each parameter in a batch goes straight to its new value, once, and no other is touched. So a batch
+  that needs a detour is blocked, and the engineer submits the detour as batches of its own.
+- A rule is made of linear comparisons, so it can't multiply two parameters.
+- A spacecraft can't be declared or revised with values that break a rule. The board has to leave the
+  rule out until a batch has mended the values.
+- Nobody approves a batch of their own. Admins are trusted not to do so through a second account.
 - A value that the spacecraft already has is left out of the batch. A batch with no other is refused.
 - A batch is never planned again. To retry a blocked or stale one, submit it again.
 - The board can't reject a blocked batch. It stays blocked until its author withdraws it.
+- A batch that the board has decided on is kept for good.
 - A sequence needn't have the fewest uploads that are possible.
 - An approved batch stays open, even after its last upload, until the board closes it. Meanwhile no
   batch can be submitted or approved for that spacecraft, and it shows the values at the last
   reported stopping point.
 - A batch can be closed at any stopping point. That always makes a new revision, so the spacecraft's
-  other proposed batches go stale. A closed batch no longer shows its way back.
-- A report of progress may skip stopping points, in either direction.
+  other proposed batches go stale. A closed batch shows no way back, so going back takes a new batch
+  and a new search.
+- The service doesn't talk to the radio, so people report what's on board. A report may skip stopping
+  points, in either direction.
+- A late report is judged by its `from`. So after 0 to 1 and 1 to 0, a stray 0 to 1 is accepted, unless
+  it repeats an `Idempotency-Key`.
 - Revising a spacecraft to what it already is keeps its revision, in whatever order its values and
   rules are sent.
 - An `impossible` batch names sets of rules that each block it, with no rule that a set could do
   without. The sets share no changed value, and the rules that share none with them don't block it.
-  Both are as far as the budget lasts.
+  Both are as far as the budget lasts. So with `a == b`, `b == c` and room for one value, it names one
+  of the two.
 - If the budget runs out before anything has been refused, all the rules being searched are named.
 - Every member sees every spacecraft and batch. Members are disabled and never removed.
 - A name is a letter and up to 63 letters, digits, `_` or `.`. A spacecraft's or a rule's may also
