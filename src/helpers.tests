@@ -85,3 +85,26 @@ pub fn Puzzle.is_possible(self, rule_names: [Text]) -> Bool {
 
   is_reached[is_reached.size - 1]
 }
+
+// What a client writes back, if it reads each number in this JSON as a 64-bit float. It has to be
+// JSON with no escaped quotes.
+pub fn through_floats(body: Str) -> Text {
+  in_number = ascii_set("0123456789.-")
+  var written = "", at = 0, is_quoted = false
+  while at < body.size {
+    end = if is_quoted { at } else { body.bytes.skip(at, in_number) }
+    if end > at {
+      written += "{body[at..end].to_float() else panic("it's a number")}"
+      at = end
+    } else {
+      if body[at] == '"' { is_quoted = not is_quoted }
+      written.push(body[at])
+      at += 1
+    }
+  }
+
+  written
+}
+
+expect through_floats(`{"a.1":[0.10,2250000000.123456789,"1.50"]}`)
+  == `{"a.1":[0.1,2250000000.123457,"1.50"]}`

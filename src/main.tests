@@ -4,6 +4,7 @@ import tasks
 import server/access_test { Customer }
 import server/request_search
 import server/scenarios { Reply, TestClient, anonymous, as_user, kill, start }
+import ./helpers { through_floats }
 import ./model { Mission }
 
 with scenarios
@@ -385,6 +386,39 @@ test "a report or a close from someone who is out of date is refused" {
 
     expect statuses.sorted() == [200, 409, 409]
     expect on_board(eve) == at_stopping_point[statuses.find(200) else panic("one succeeded")]
+  })
+}
+
+const long_probe = `{"name":"probe-1","upload_limit":1,"rules":{"cap":"x <= 5"},"values":{`
+  + `"freq":2250000000.123456789,"trim":-1000000.000000001,"fine":100000.000000001,`
+  + `"edge":"2250000000.123450000","gain":0.000000001,"x":1}}`
+
+const long_values = `{"freq":"2250000000.123456789","trim":"-1000000.000000001",`
+  + `"fine":100000.000000001,"edge":2250000000.12345,"gain":0.000000001,"x":1}`
+
+test "a long value is shown in quotes, so a client with floats sends it back unchanged" {
+  with_server(() => {
+    bob = member("bob", :board)
+    expect bob.post("/spacecraft", long_probe).json_at("values") == long_values
+
+    // Python writes a small float with an exponent.
+    read = through_floats(bob.get("/spacecraft/probe-1").body).replace(":0.000000001", ":1e-09")
+    revised = bob.put("/spacecraft/probe-1", read.replace(`"name":"probe-1",`, ""))
+    expect revised.int_at("revision") == 1 and revised.json_at("values") == long_values
+  })
+}
+
+test "a batch's starting values and its way back show a long value in quotes" {
+  with_server(() => {
+    (eve, bob) = (member("eve", :engineer), member("bob", :board))
+    _ = bob.post("/spacecraft", long_probe)
+    path = submit(eve, `{"values":{"freq":2250000000.5}}`)
+    approved = approve(member("ann", :admin), path)
+    expect approved.json_at("uploads.0.values") == `{"freq":2250000000.5}`
+    before = `{"freq":"2250000000.123456789"}`
+    expect approved.json_at("starting_values") == before
+    expect approved.json_at("way_back.0.values") == before
+    expect eve.get("{path}/way-back/1").json_at("uploads.0.values") == before
   })
 }
 
