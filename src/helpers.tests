@@ -3,7 +3,7 @@ import json
 import random { Rng }
 import ./configuration { Configuration }
 import ./rule_text
-import ./values { Label, Number, Values }
+import ./values { Label, Number, Value, Values }
 
 // Reads text such as "a=1 b=-2.5".
 pub fn values_of(text: Str) -> Values {
@@ -86,15 +86,17 @@ pub fn Puzzle.is_possible(self, rule_names: [Text]) -> Bool {
   is_reached[is_reached.size - 1]
 }
 
-// What a client writes back, if it reads each number in this JSON as a 64-bit float. It has to be
-// JSON with no escaped quotes.
+// What a client writes back, if it reads each number in this JSON as a 64-bit float, though with no
+// exponents. The JSON has to be ASCII, with no escaped quotes.
 pub fn through_floats(body: Str) -> Text {
   in_number = ascii_set("0123456789.-")
   var written = "", at = 0, is_quoted = false
   while at < body.size {
     end = if is_quoted { at } else { body.bytes.skip(at, in_number) }
     if end > at {
-      written += "{body[at..end].to_float() else panic("it's a number")}"
+      shortest = "{body[at..end].to_float() else panic("it's a number")}"
+      number = json.try_decode<Number>(shortest) else panic("a float's shortest form is readable")
+      written += number.text().without_trailing_zeros()
       at = end
     } else {
       if body[at] == '"' { is_quoted = not is_quoted }
@@ -108,3 +110,19 @@ pub fn through_floats(body: Str) -> Text {
 
 expect through_floats(`{"a.1":[0.10,2250000000.123456789,"1.50"]}`)
   == `{"a.1":[0.1,2250000000.123457,"1.50"]}`
+
+// A value that has this many significant digits, from 1 to 19, at any place where they fit.
+pub fn random_value(edit rng: Rng, digit_count: Int) -> Value {
+  var units = 0
+  for i in 0..digit_count {
+    is_at_an_end = i == 0 or i == digit_count - 1
+    units = units * 10
+      + if is_at_an_end {
+        1 + rng.below(if i == 0 { 8 } else { 9 })
+      } else {
+        rng.below(10)
+      }
+  }
+
+  Number.units(units * 10.pow(rng.below(20 - digit_count)) * [1, -1][rng.below(2)])
+}

@@ -1,10 +1,11 @@
 // These tests run the real server on a simulated network, disk and clock.
 import json
+import random
 import tasks
 import server/access_test { Customer }
 import server/request_search
 import server/scenarios { Reply, TestClient, anonymous, as_user, kill, start }
-import ./helpers { through_floats }
+import ./helpers { random_value, through_floats }
 import ./model { Mission }
 
 with scenarios
@@ -419,6 +420,43 @@ test "a batch's starting values and its way back show a long value in quotes" {
     expect approved.json_at("starting_values") == before
     expect approved.json_at("way_back.0.values") == before
     expect eve.get("{path}/way-back/1").json_at("uploads.0.values") == before
+  })
+}
+
+// A value of every length, each named after its count of digits.
+fn values_of_every_length(edit rng: random.Rng) -> Text {
+  var values = json.object()
+  for count in 1..=19 {
+    values = values.put("p{count}", random_value(edit rng, count))
+  }
+
+  values.finish()
+}
+
+test "no reply in a batch's life has a number that a float would change" (seed: Int) {
+  var rng = random.new(seed)
+  (first, second) = (values_of_every_length(edit rng), values_of_every_length(edit rng))
+  with_server(() => {
+    (eve, bea) = (member("eve", :engineer), member("bea", :board))
+    craft = "\"upload_limit\":10,\"rules\":\{\},\"values\":{first}\}"
+    declared = bea.post("/spacecraft", `{"name":"probe-1",` + craft)
+    submitted = eve.post(batches_path, `{"values":` + second + "}")
+    path = "/batches/{submitted.text_at("id")}"
+    replies = [
+      declared,
+      submitted,
+      approve(bea, path),
+      report(eve, path, 0, 1),
+      eve.get(path),
+      eve.get("{path}/way-back/2"),
+      eve.get("/spacecraft/probe-1"),
+      close(bea, path, 1),
+      bea.put("/spacecraft/probe-1", `{"revision":2,` + craft),
+    ]
+
+    for reply in replies {
+      expect reply.status() < 300 and through_floats(reply.body) == reply.body
+    }
   })
 }
 

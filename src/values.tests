@@ -1,5 +1,25 @@
+import random
+import ./helpers { random_value, through_floats }
+
 test "a value that's shown reads back exactly" (value: Value) {
   expect show_value(value).decode<Value>() == value
+}
+
+test "no value is changed by a client that uses floats, and only a long one is in quotes" {
+  var rng = random.new(1)
+  for digit_count in 1..=19 {
+    for _ in 0..500 {
+      value = random_value(edit rng, digit_count)
+      shown = show_value(value).text()
+      expect json.decode<Value>(through_floats(shown)) == value
+      expect shown.starts_with(`"`) == (digit_count > 15)
+    }
+  }
+}
+
+test "a float is read in any of the ways that clients write one" {
+  expect json.decode<Value>(each("1.5e-7", "1.5e-07", "1.5E-7")) == 0.00000015
+  expect json.decode<Value>(each("9000000000.0", "9e+09", "9.0E9")) == 9_000_000_000
 }
 
 test "every number of places is shown exactly, at both ends of the range" {
