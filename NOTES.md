@@ -5,9 +5,6 @@ SPEC.md is silent on these. Each has the answer that the program gives today.
 
 - **How does an admin who has left lose access?** They don't. No admin can change an admin, even
   themselves, so making one can't be undone. The alternative is a first admin who outranks the rest.
-- **Should values be shown in quotes?** They're exact JSON numbers, which many clients round. Python
-  reads 2250000000.123456789 as 2250000000.123457, and would upload that as the way back, or send it
-  back as a revision. Quotes would prevent that, and change every reply.
 - **Who clears out old batches?** Nobody. Decided ones are kept in memory for good, and only its
   author can remove a blocked one. One member's 1,000 batches that each break 25,000 rules take
   2.3 GB. Once the store is full, submissions get 507, and so can a report of progress that has an
@@ -25,6 +22,8 @@ SPEC.md is silent on these. Each has the answer that the program gives today.
 8. Only the board declares or revises a spacecraft, so nobody else can remove a rule.
 9. Closing a batch leaves the spacecraft with the values at its stopping point, and with the same
    rules and upload limit.
+10. A client that reads JSON numbers as 64-bit floats, and writes them back in their shortest form,
+    never changes a value by doing so.
 
 ## Other rules
 - An upload's size is a count of values, and each spacecraft has one limit. The spacecraft is assumed

@@ -68,7 +68,9 @@ the same `Idempotency-Key` header gets its first response, or 409 `already_done`
 | `PUT /members/:id` | admin | `role`, `disabled` |
 
 **Values** are exact decimals with up to 9 places, within ±9,000,000,000. They may be sent in quotes.
-They're shown as JSON numbers, so a client that reads those as floats may round one of over 15 digits.
+One that has more than 15 significant digits is shown in quotes, as in `"2250000000.123456789"`, so
+that a client that reads numbers as 64-bit floats can't round it. The digits are counted from the first
+that isn't zero to the last. Every other value is shown as a JSON number.
 
 **A rule** compares sums of numbers and parameters, and a parameter may have a coefficient. It can
 use `<`, `<=`, `==`, `!=`, `>=`, `>`, `and`, `or` (which binds less tightly) and one `if … then`.
@@ -145,7 +147,9 @@ one number is written. All of the proofs trust the library's store, sign-in, rou
 - A rule only names parameters that exist, and the rules have at most 50,000 terms.
 
 ### Only tested
-- Reading a rule's text, on examples and 5,000 generated rules, and writing a value as a JSON number.
+- Reading a rule's text, on examples and 5,000 generated rules.
+- Writing a value as JSON, and that a client that uses floats never changes one, on generated values of
+  every length.
 - That the search finds a sequence if there is one and the budget lasts, and that an `impossible` batch
   names the right rules. It's compared with trying every sequence, on thousands of small batches.
   What an `out_of_budget` batch names is only tested on examples.

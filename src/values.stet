@@ -47,6 +47,15 @@ pub fn show(values: Values) -> ShownValues {
   Map.of_pairs(values.map((name, value) => (copy name, show_value(value))))
 }
 
+// A 64-bit float keeps any number of up to this many significant digits.
+const max_float_digits = 15
+
+// Many clients read a JSON number as a float, so a value that one might round is put in quotes.
 fn show_value(value: Value) -> RawJson {
-  RawJson.read_json(value.text().without_trailing_zeros()) else panic("a decimal is a JSON number")
+  text = value.text().without_trailing_zeros()
+  shown = if significant_digits(value) > max_float_digits { json.quote(text) } else { text }
+  RawJson.read_json(shown) else panic("a decimal is JSON, with or without quotes")
 }
+
+// From its first digit that isn't zero to its last.
+fn significant_digits(value: Value) -> Size { "{value.units.abs()}".trim_chars("0").size }

@@ -26,7 +26,9 @@ test "every number of places is shown exactly, at both ends of the range" {
   (places, whole) = (each(0..=9), each(0, 1, 10, 8_999_999_990))
   sign = each("", "-")
   text = if places == 0 { "{sign}{whole + 10}" } else { "{sign}{whole}.{1.zero_pad(places)}" }
-  expect show_value(Number.read(text) else panic("it's a number")).text() == text
+  is_long = whole == 8_999_999_990 and places > 5
+  expect show_value(Number.read(text) else panic("it's a number")).text()
+    == if is_long { json.quote(text) } else { text }
 }
 
 test "a value is shown without needless zeros" {
