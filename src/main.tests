@@ -375,6 +375,84 @@ test "a batch shows who submitted, approved, closed or rejected it" {
   })
 }
 
+fn set_access(client: TestClient, id: Str, role: Role, disabled: Bool) -> Int {
+  body = json.object().put("role", role.name).put("disabled", disabled).finish()
+  client.put("/members/{id}", body).status()
+}
+
+test "a first admin disables an admin who has left, and other admins can't" {
+  with_server(() => {
+    (root, (eve, _)) = (log_in("root"), mission())
+    (ann, _) = (member("ann", :admin), member("al", :admin))
+    (path, ann_id) = (submit(eve), id_of("ann"))
+    expect approve(ann, path).status() == 200
+    for (client, name) in [(ann, "al"), (ann, "root"), (root, "root")] {
+      expect set_access(client, id_of(name), :admin, disabled: true) == 403
+    }
+
+    for at in [0, 3, 4] {
+      expect eve.get("/members").text_at("members.{at}.role") == "admin"
+    }
+
+    expect set_access(root, ann_id, :admin, disabled: true) == 200
+    expect ann.get(path).status() == 401
+    expect try_log_in("ann", "ann password").status() == 403
+    expect eve.get(path).text_at("approved.by") == ann_id
+
+    expect set_access(root, ann_id, :engineer, disabled: false) == 200
+    expect close(log_in("ann"), path, 0).status() == 403
+  })
+}
+
+// Before there were first admins, the settings added an admin at level 2.
+fn main_on_earlier_data() -> u8 {
+  {
+    with saved_state.Store = database.open() {
+      members.add_admin_from_env("EARLIER_NAME", "EARLIER_PASSWORD", database, 2)
+      database.close()
+    }
+  } catch _ {
+    panic("the earlier admin is saved")
+  }
+
+  main()
+}
+
+// Starts the server again, with settings that add this admin.
+fn restart_with_admin(name: Str) {
+  kill()
+  start(["ADMIN_NAME={name}", "ADMIN_PASSWORD={name} password"])
+}
+
+test "admins in earlier data stay ordinary, and a new name in the settings adds a first admin" {
+  earlier = ["EARLIER_NAME=root", "EARLIER_PASSWORD=root password"]
+  scenarios.run(main_on_earlier_data, settings: earlier, () => {
+    _ = member("ann", :admin)
+    for name in ["root", "chief"] {
+      restart_with_admin(name)
+      expect set_access(log_in("root"), id_of("ann"), :admin, disabled: true) == 403
+    }
+
+    for name in ["ann", "root"] {
+      expect set_access(log_in("chief"), id_of(name), :admin, disabled: true) == 200
+    }
+  })
+}
+
+test "a first admin's account is handed over by changing its password" {
+  with_server(() => {
+    (leaver, _) = (log_in("root"), member("ann", :admin))
+    change = `{"old_password":"root password","password":"known to the next"}`
+    expect log_in("root").post("/password", change).status() == 200
+
+    restart_with_admin("root")
+    expect leaver.get("/members").status() == 401
+    expect try_log_in("root", "root password").status() == 401
+    successor = as_user("root").with_login(try_log_in("root", "known to the next"))
+    expect set_access(successor, id_of("ann"), :admin, disabled: true) == 200
+  })
+}
+
 test "a report or a close from someone who is out of date is refused" {
   with_server(() => {
     (eve, bea) = mission()
