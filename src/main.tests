@@ -439,6 +439,48 @@ test "admins in earlier data stay ordinary, and a new name in the settings adds 
   })
 }
 
+// The role that the list of members shows for this one, and whether they're disabled.
+fn access_of(client: TestClient, id: Str) -> (Text, Bool) {
+  listed = json.parse(client.get("/members").body).at("members").items()
+  shown = listed.first_where(it => it.at("id").text() == id) else panic("every member is listed")
+  (shown.at("role").text(), shown.at("disabled").bool())
+}
+
+test "anyone but a first admin can be changed, and only by those who may" {
+  (role, disabled) = (each(Role.all), each(false, true))
+  with_server(() => {
+    restart_with_admin("chief")
+    root = log_in("root")
+    callers: List<(Text, TestClient)> = [
+      ("eve", member("eve", :engineer)),
+      ("bea", member("bea", :board)),
+      ("ann", member("ann", :admin)),
+      ("root", root),
+    ]
+
+    for (name, caller) in callers {
+      for protected in [id_of("root"), id_of("chief"), id_of(name)] {
+        before = access_of(root, protected)
+        expect set_access(caller, protected, role, disabled) == 403
+        expect access_of(root, protected) == before
+      }
+
+      // A first admin makes each of these, and that never makes another first admin.
+      for was in Role.all {
+        for was_disabled in [false, true] {
+          added = root.post("/members", new_member("{name}-{was.name}-{was_disabled}", :admin))
+          id = added.text_at("id")
+          expect set_access(root, id, was, was_disabled) == 200
+          may = name == "root" or (name == "ann" and was != :admin)
+          expect set_access(caller, id, role, disabled) == if may { 200 } else { 403 }
+          expect access_of(root, id)
+            == if may { (role.name, disabled) } else { (was.name, was_disabled) }
+        }
+      }
+    }
+  })
+}
+
 test "a first admin's account is handed over by changing its password" {
   with_server(() => {
     (leaver, _) = (log_in("root"), member("ann", :admin))
