@@ -3,8 +3,6 @@
 ## Open questions
 SPEC.md is silent on these. Each has the answer that the program gives today.
 
-- **How does an admin who has left lose access?** They don't. No admin can change an admin, even
-  themselves, so making one can't be undone. The alternative is a first admin who outranks the rest.
 - **Who clears out old batches?** Nobody. Decided ones are kept in memory for good, and only its
   author can remove a blocked one. One member's 1,000 batches that each break 25,000 rules take
   2.3 GB. Once the store is full, submissions get 507, and so can a report of progress that has an
@@ -24,6 +22,7 @@ SPEC.md is silent on these. Each has the answer that the program gives today.
    rules and upload limit.
 10. A client that reads JSON numbers as 64-bit floats, and writes them back in their shortest form,
     never changes a value by doing so.
+11. Only a first admin changes an admin. Nobody changes a first admin, and no route makes one.
 
 ## Other rules
 - An upload's size is a count of values, and each spacecraft has one limit. The spacecraft is assumed

@@ -11,7 +11,7 @@ blocked and the rules in its way are named.
     ADMIN_NAME=root ADMIN_PASSWORD='a long password' tmp/main
 
 It listens on `HOST:PORT` (127.0.0.1:8080), and keeps its data in the folder `DATA` (data). The two
-`ADMIN_` settings add the first admin.
+`ADMIN_` settings add a first admin (see Admins, below).
 
 This takes one batch from submission to close, with curl and jq:
 
@@ -66,6 +66,15 @@ the same `Idempotency-Key` header gets its first response, or 409 `already_done`
 | `POST /password` | engineer | `old_password`, `password` |
 | `POST /members` | admin | `name`, `password`, `role` |
 | `PUT /members/:id` | admin | `role`, `disabled` |
+
+**Admins.** An admin whom the `ADMIN_` settings add is a *first admin*, and may disable, enable or
+change the role of any admin who isn't one. Other admins can't change an admin. Nobody can change a
+first admin, and no route makes one. Both kinds are shown as `admin`, and are otherwise alike.
+- A first admin's account is handed over by changing its password, with `POST /password`. That ends
+  its other sessions. Changing `ADMIN_PASSWORD` doesn't, since each `ADMIN_NAME` is only added once.
+- Admins in data that was saved before there were first admins stay ordinary admins, even the one that
+  the settings added. Starting on that data with a new `ADMIN_NAME`, which no member has, adds a first
+  admin, who may change them.
 
 **Values** are exact decimals with up to 9 places, within ±9,000,000,000. They may be sent in quotes.
 One that has more than 15 significant digits is shown in quotes, as in `"2250000000.123456789"`, so
@@ -157,7 +166,8 @@ one number is written. All of the proofs trust the library's store, sign-in, rou
   moves the values that are shown. The server is compared with a plain model, on random requests.
 - That revising a spacecraft to what it already is keeps its revision.
 - The rest of each reply, such as a batch's status and who decided on it.
-- That strangers are refused, and that only an admin adds a member or changes a role.
+- That strangers are refused, that only an admin adds a member or changes a role, that only a first
+  admin changes an admin, and that nobody changes a first admin.
 - That nothing acknowledged is lost in a crash, a power failure or a disk fault, and that requests
   which arrive together can't both take a spacecraft.
 - The largest sizes, which test/run.stet sends to the built server.

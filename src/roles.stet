@@ -14,8 +14,14 @@ pub table Role | level: Int {
 
 pub Role is Json
 
+// The level of an admin whom the settings add. Staff can only change members of a lower level, so a
+// first admin can change other admins, and nobody can change a first admin. It isn't a Role, so no
+// request can ask for it.
+pub const first_admin_level = Role.admin.level + 1
+
 pub fn role_at(level: Int) -> Role {
-  Role.all.first_where(role => role.level == level) else panic("only a Role's level is saved")
+  if level == first_admin_level { return :admin }
+  Role.all.first_where(role => role.level == level) else panic("no other level is saved")
 }
 
 // A handler takes one of these to say who may call it.
