@@ -228,6 +228,21 @@ test "batches are listed newest first, and only its author can withdraw one" {
   })
 }
 
+test "the board removes anyone's blocked batch, but not a proposed one" {
+  with_server(() => {
+    (eve, bob, ed) = (member("eve", :engineer), member("bob", :board), member("ed", :engineer))
+    _ = bob.post("/spacecraft", long_probe)
+    blocked = submit(eve, `{"values":{"x":9}}`)
+    proposed = submit(eve, `{"values":{"freq":2250000000.5}}`)
+    for refused in [ed.delete(blocked), bob.delete(proposed)] {
+      expect refused.status() == 403 and refused.text_at("error") == "not_author"
+    }
+
+    expect bob.delete(blocked).status() == 204
+    expect eve.get(blocked).status() == 404
+  })
+}
+
 fn approve(client: TestClient, batch: Str) -> Reply { client.post("{batch}/approve", "") }
 
 const undo_channels = `{"from":2,"to":1,"values":{"tx":1,"rx":1}}`
