@@ -221,7 +221,8 @@ fn Mission.withdraw(edit self, who: Size, at: Size) {
   batch = @batches[at]
   status = @people[who].delete(batch.path).status()
   is_undecided = batch.status is :blocked | :proposed | :stale
-  expect status == if who != batch.author { 403 } else if is_undecided { 204 } else { 409 }
+  may_remove = who == batch.author or (who != 0 and batch.status == :blocked)
+  expect status == if not may_remove { 403 } else if is_undecided { 204 } else { 409 }
   if status == 204 { _ = @batches.remove(at) }
 }
 

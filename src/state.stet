@@ -108,6 +108,18 @@ pub State is saved_state.Stored {
       tx.keeps_rule("a batch only moves on in order, and by those who may move it", is_in_order)
     proved require kept_in_order
 
+    is_spared = batches.all_changes(before.batches, (_, was, now) => match (was, now) {
+      (some(Batch { submission, status }), none) => status is :undecided
+        and (submission.plan is :blocked(_) or submission.submitted.by == tx.user_id)
+      else => true
+    })
+
+    kept_spared = tx.keeps_rule(
+      "a decided batch is never removed, and one with a sequence only by its author",
+      is_spared,
+    )
+    proved require kept_spared
+
     is_current = batches.all_changes(before.batches, (_, was, now) => match now {
       some(Batch { submission, status: :approved(_) }) if was?.status is not some(:approved(_)) =>
         spacecraft.get(submission.spacecraft)?.revision == submission.revision

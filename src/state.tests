@@ -148,10 +148,28 @@ test "an approved sequence begins at its first stopping point" {
   })
 }
 
-test "only an undecided batch is removed, and only by its author" {
-  expect is_allowed(with_batch(), "eve", :engineer, state => state.batches.remove("b"))
-  expect not is_allowed(with_batch(), "bea", :board, state => state.batches.remove("b"))
-  expect not is_allowed(with_open_batch(), "eve", :admin, state => state.batches.remove("b"))
+test "an undecided batch is removed by its author, or by the board if it's blocked" {
+  (who, role, is_blocked) = (each("eve", "bea"), each(Role.all), each(false, true))
+  before = if is_blocked { with_batch("on=9") } else { with_batch() }
+  expect is_allowed(before, who, role, state => state.batches.remove("b"))
+    == (who == "eve" or (is_blocked and role != :engineer))
+}
+
+test "nobody removes a batch that the board has decided on" {
+  var decided = with_batch()
+  decided.set_status(
+    each(
+      Status.approved(release),
+      Status.closed(release, signed("bea")),
+      Status.rejected(Rejection { rejected: signed("bea"), reason: "Too warm" }),
+    )
+  )
+  expect not is_allowed(
+    decided,
+    each("eve", "bea"),
+    each(Role.all),
+    state => state.batches.remove("b"),
+  )
 }
 
 test "a batch that was planned for another revision isn't approved" {
