@@ -3,10 +3,8 @@
 ## Open questions
 SPEC.md is silent on these. Each has the answer that the program gives today.
 
-- **Who clears out old batches?** Nobody. Decided ones are kept in memory for good, and only its
-  author can remove a blocked one. One member's 1,000 batches that each break 25,000 rules take
-  2.3 GB. Once the store is full, submissions get 507, and so can a report of progress that has an
-  `Idempotency-Key`. The alternatives are to keep batches on disk, or to let the board remove them.
+- **What works once the store is full?** Submissions get 507, and so can a report of
+  progress that has an `Idempotency-Key`.
 
 ## Rules that must always hold
 1. Wherever contact ends in an approved sequence, every declared rule holds.
@@ -23,6 +21,8 @@ SPEC.md is silent on these. Each has the answer that the program gives today.
 10. A client that reads JSON numbers as 64-bit floats, and writes them back in their shortest form,
     never changes a value by doing so.
 11. Only a first admin changes an admin. Nobody changes a first admin, and no route makes one.
+12. Nobody but its author can remove a batch that has a sequence, and nobody at all can remove one that
+    the board has decided on. Those are kept for good.
 
 ## Other rules
 - An upload's size is a count of values, and each spacecraft has one limit. The spacecraft is assumed
@@ -35,8 +35,7 @@ SPEC.md is silent on these. Each has the answer that the program gives today.
 - Nobody approves a batch of their own. Admins are trusted not to do so through a second account.
 - A value that the spacecraft already has is left out of the batch. A batch with no other is refused.
 - A batch is never planned again. To retry a blocked or stale one, submit it again.
-- The board can't reject a blocked batch. It stays blocked until its author withdraws it.
-- A batch that the board has decided on is kept for good.
+- The board can't reject a blocked batch. It stays blocked until its author or the board removes it.
 - A sequence needn't have the fewest uploads that are possible.
 - An approved batch stays open, even after its last upload, until the board closes it. Meanwhile no
   batch can be submitted or approved for that spacecraft, and it shows the values at the last

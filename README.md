@@ -55,7 +55,7 @@ the same `Idempotency-Key` header gets its first response, or 409 `already_done`
 | `POST /spacecraft/:name/batches` | engineer | `values`, and optionally `title` and `budget` |
 | `GET /spacecraft/:name/batches?limit=&from=` | engineer | Newest first. `from` is a page's `next` |
 | `GET /batches/:id` | engineer | |
-| `DELETE /batches/:id` | its author | Withdraws a batch that the board hasn't decided on |
+| `DELETE /batches/:id` | its author | Withdraws a batch that the board hasn't decided on. The board may also remove anyone's blocked batch |
 | `POST /batches/:id/approve` | board | |
 | `POST /batches/:id/reject` | board | `reason` |
 | `GET /batches/:id/way-back/:point` | engineer | |
@@ -131,6 +131,8 @@ These are in `State.rules`, in src/state.stet.
   decision is stored with the member who made it.
 - No batch is approved that's blocked, that's the approver's own or that was planned for another
   revision. A batch's values and its sequence or obstruction never change.
+- Nobody removes a batch that the board has decided on, and only its author removes one that has a
+  sequence. A blocked one is removed only by its author or the board.
 - A spacecraft's stored values, rules and limit never change without a new revision, or while it has an
   open batch. Only the values that are shown follow the reports of progress.
 - Closing a batch saves the values at its last reported stopping point, as a new revision with the

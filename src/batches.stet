@@ -11,7 +11,7 @@ import ./batch_view { BatchView, Summary }
 import ./configuration { Configuration }
 import ./planner { Plan }
 import ./refusals { unprocessable }
-import ./roles { Engineer }
+import ./roles { Engineer, Role }
 import ./sequence { applied }
 import ./state { database, Spacecraft, State }
 import ./values { Name, SentValues, Values }
@@ -144,10 +144,12 @@ fn starting_values(current: Values, changes: Values) -> Values {
   current.filter((key, _) => changes.has(key))
 }
 
+// The board may remove anyone's blocked batch, so that one member's can't keep the store full.
 fn withdraw(caller: Engineer, request: Request, id: Str) -> Response {
   database.write(request, caller, (state, tx) => {
     batch = error.found(state.batches.get(id))
-    if batch.submission.submitted.by != tx.user_id {
+    may_clear = batch.is_blocked() and tx.role >= Role.board.level
+    if batch.submission.submitted.by != tx.user_id and not may_clear {
       fail error.forbidden("only its author can withdraw a batch", code: "not_author")
     }
 

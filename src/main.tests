@@ -213,7 +213,7 @@ test "a value that's already set isn't uploaded, and an unknown parameter is ref
   })
 }
 
-test "batches are listed newest first, and only its author can withdraw one" {
+test "batches are listed newest first, and only its author can withdraw a proposed one" {
   with_server(() => {
     (eve, bea) = mission()
     (first, second) = (submit(eve), submit(eve))

@@ -180,9 +180,11 @@ pub State is saved_state.Stored {
 fn may_change(was: Batch?, now: Batch?, tx: Tx) -> Bool {
   batch = (now else was) else return true
   is_author = batch.submission.submitted.by == tx.user_id
-  may_decide = tx.role >= Role.board.level and not batch.is_blocked()
+  is_board = tx.role >= Role.board.level
+  may_decide = is_board and not batch.is_blocked()
   match (was?.status, now?.status) {
-    (none, some(:undecided)) | (some(:undecided), none) => is_author
+    (none, some(:undecided)) => is_author
+    (some(:undecided), none) => is_author or (is_board and batch.is_blocked())
     (some(:undecided), some(:rejected(rejection))) =>
       may_decide and rejection.rejected.by == tx.user_id
     (some(:undecided), some(:approved(release))) => may_decide
