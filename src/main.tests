@@ -1,10 +1,11 @@
 // These tests run the real server on a simulated network, disk and clock.
 import json
 import random
+import runtime
 import tasks
 import server/access_test { Customer }
 import server/request_search
-import server/scenarios { Reply, TestClient, anonymous, as_user, kill, start }
+import server/scenarios { Reply, TestClient, anonymous, as_user, kill, power_loss, start }
 import ./helpers { random_value, through_floats }
 import ./model { Mission }
 
@@ -522,6 +523,48 @@ test "a report or a close from someone who is out of date is refused" {
 
     expect statuses.sorted() == [200, 409, 409]
     expect on_board(eve) == at_stopping_point[statuses.find(200) else panic("one succeeded")]
+  })
+}
+
+fn with_key(client: TestClient, key: Str) -> TestClient {
+  client.with_header("idempotency-key", key)
+}
+
+test "a full store takes a report, a close and the removal of a blocked batch, each with a key" {
+  with_server(() => {
+    ((eve, bob), ed) = (mission(), member("ed", :engineer))
+    _ = bob.post("/spacecraft", probe.replace("probe-1", "probe-2"))
+    (path, other, bad) = (submit(eve), "/spacecraft/probe-2/batches", `{"values":{"tx":2}}`)
+    _ = approve(bob, path)
+    blocked = "/batches/{eve.post(other, bad).text_at("id")}"
+
+    runtime.simulate_memory_shortage(true)
+    expect eve.post(other, bad).status() == 507
+    expect report(with_key(ed, "report"), path, 0, 1).status() == 200
+    expect close(with_key(bob, "close"), path, 1).status() == 200
+    expect with_key(bob, "remove").delete(blocked).status() == 204
+
+    runtime.simulate_memory_shortage(false)
+    power_loss()
+    start([])
+    expect on_board(eve) == at_stopping_point[1] and eve.get(path).text_at("status") == "closed"
+    expect eve.get(blocked).status() == 404
+    expect eve.post(other, bad).status() == 201
+  })
+}
+
+test "a full store honors the keys that it has, and takes a report as if it had no new one" {
+  with_server(() => {
+    (eve, bea) = mission()
+    path = submit(eve)
+    _ = approve(bea, path)
+    first = report(with_key(eve, "kept"), path, 0, 1)
+
+    runtime.simulate_memory_shortage(true)
+    expect report(with_key(eve, "not-kept"), path, 1, 0).status() == 200
+    expect report(with_key(eve, "not-kept"), path, 1, 0).text_at("error") == "moved"
+    expect report(with_key(eve, "kept"), path, 0, 1).body == first.body
+    expect on_board(eve) == at_stopping_point[0]
   })
 }
 
