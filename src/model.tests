@@ -2,6 +2,7 @@
 // of the server's code, and its values are whole numbers.
 import json { Json }
 import random { Rng }
+import runtime
 import server/scenarios { Reply, TestClient }
 
 type Settings = Map<Text, Int>
@@ -217,9 +218,22 @@ fn Mission.submit(edit self, who: Size) {
   @batches.push(Batch { path: "/batches/{reply.text_at("id")}", author: who, status, stops })
 }
 
+// Sends a request whose answer depends neither on whether the store is full, nor on a new key.
+fn Mission.send_even_if_full(edit self, who: Size, method: Str, path: Str, body: Str = "") -> Int {
+  var client = copy @people[who]
+  if @rng.below(3) > 0 {
+    client = client.with_header("idempotency-key", "{@rng.below(1 << 60)}")
+  }
+
+  runtime.simulate_memory_shortage(@rng.below(2) == 0)
+  status = client.call(method, path, body).status()
+  runtime.simulate_memory_shortage(false)
+  status
+}
+
 fn Mission.withdraw(edit self, who: Size, at: Size) {
   batch = @batches[at]
-  status = @people[who].delete(batch.path).status()
+  status = @send_even_if_full(who, "DELETE", batch.path)
   is_undecided = batch.status is :blocked | :proposed | :stale
   may_remove = who == batch.author or (who != 0 and batch.status == :blocked)
   expect status == if not may_remove { 403 } else if is_undecided { 204 } else { 409 }
@@ -255,7 +269,7 @@ fn Mission.report(edit self, who: Size, at: Size) {
   (from, to) = (@believed_point(at), @rng.below(@batches[at].stops.size + 1))
   batch = @batches[at]
   body = json.object().put("from", from).put("to", to).finish()
-  status = @people[who].post("{batch.path}/progress", body).status()
+  status = @send_even_if_full(who, "POST", "{batch.path}/progress", body)
   is_there = batch.status == :approved and from == batch.point
   expect status == if not is_there { 409 } else if to < batch.stops.size { 200 } else { 422 }
   if status == 200 { @batches[at].point = to }
@@ -265,7 +279,7 @@ fn Mission.close(edit self, who: Size, at: Size) {
   point = @believed_point(at)
   batch = @batches[at]
   body = json.object().put("stopping_point", point).finish()
-  status = @people[who].post("{batch.path}/close", body).status()
+  status = @send_even_if_full(who, "POST", "{batch.path}/close", body)
   is_there = batch.status == :approved and point == batch.point
   expect status == if who == 0 { 403 } else if is_there { 200 } else { 409 }
   if status != 200 { return }
