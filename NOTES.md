@@ -1,10 +1,7 @@
 # Notes
 
 ## Open questions
-SPEC.md is silent on these. Each has the answer that the program gives today.
-
-- **What works once the store is full?** Submissions get 507, and so can a report of
-  progress that has an `Idempotency-Key`.
+None.
 
 ## Rules that must always hold
 1. Wherever contact ends in an approved sequence, every declared rule holds.
@@ -23,6 +20,7 @@ SPEC.md is silent on these. Each has the answer that the program gives today.
 11. Only a first admin changes an admin. Nobody changes a first admin, and no route makes one.
 12. Nobody but its author can remove a batch that has a sequence, and nobody at all can remove one that
     the board has decided on. Those are kept for good.
+13. Other people's batches can't stop us from reporting on an open batch, or closing it.
 
 ## Other rules
 - An upload's size is a count of values, and each spacecraft has one limit. The spacecraft is assumed

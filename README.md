@@ -107,6 +107,11 @@ planned), `rejected`, `approved` or `closed`. A blocked one has an `obstruction`
 by default and 250 million at most. That usually takes a few seconds, and with tens of thousands of
 tangled rules it can take over 10.
 
+**When the store is full,** a submission gets 507. A report of progress, a close and the removal of a
+batch still work, so the board can make room by removing blocked batches. If there's no room to keep
+the `Idempotency-Key` of one of those, it's carried out as if it had none. A repeat of it is then judged
+as a new request, so a report's would usually get 409 `moved`.
+
 **A request's body** may be 4 MiB for a spacecraft, and 128 KiB for anything else.
 
 ## What's proved, and what's tested
@@ -172,4 +177,5 @@ one number is written. All of the proofs trust the library's store, sign-in, rou
   admin changes an admin, and that nobody changes a first admin.
 - That nothing acknowledged is lost in a crash, a power failure or a disk fault, and that requests
   which arrive together can't both take a spacecraft.
+- That reports, closes and removals work when the store is full.
 - The largest sizes, which test/run.stet sends to the built server.

@@ -13,7 +13,7 @@ import ./planner { Plan }
 import ./refusals { unprocessable }
 import ./roles { Engineer, Role }
 import ./sequence { applied }
-import ./state { database, Spacecraft, State }
+import ./state { database, Spacecraft, State, write_even_if_full }
 import ./values { Name, SentValues, Values }
 
 pub fn add_routes(edit router: http.Router<Text>) {
@@ -146,7 +146,7 @@ fn starting_values(current: Values, changes: Values) -> Values {
 
 // The board may remove anyone's blocked batch, so that one member's can't keep the store full.
 fn withdraw(caller: Engineer, request: Request, id: Str) -> Response {
-  database.write(request, caller, (state, tx) => {
+  write_even_if_full(request, caller, (state, tx) => {
     batch = error.found(state.batches.get(id))
     may_clear = batch.is_blocked() and tx.role >= Role.board.level
     if batch.submission.submitted.by != tx.user_id and not may_clear {

@@ -7,7 +7,7 @@ import server/verbs { Verbs }
 import ./batch { Batch, Rejection, Release, Signature }
 import ./batch_view { UploadView, shows_way_back }
 import ./roles { BoardMember, Engineer }
-import ./state { database, Spacecraft, State }
+import ./state { database, Spacecraft, State, write_even_if_full }
 import ./validity { is_valid }
 
 pub fn add_routes(edit router: http.Router<Text>) {
@@ -78,7 +78,7 @@ fn way_back(state: State, id: Str, point: Size) -> WayBack {
 data Progress is Json { from: Size, to: Size }
 
 fn report_progress(caller: Engineer, request: Request, id: Str, progress: Progress) -> Response {
-  database.write(request, caller, (state, _) => {
+  write_even_if_full(request, caller, (state, _) => {
     var (batch, release) = open_batch(state, id)
     expect_at(release, progress.from)
     if progress.to > batch.last_point() {
@@ -95,7 +95,7 @@ data Closing is Json { stopping_point: Size }
 // The values at the stopping point become the spacecraft's next revision. That's a new one even if
 // they're the starting values, since it may have been shown with others in the meantime.
 fn close(by: BoardMember, request: Request, id: Str, closing: Closing) -> Response {
-  database.write(request, by.caller, (state, tx) => {
+  write_even_if_full(request, by.caller, (state, tx) => {
     var (batch, release) = open_batch(state, id)
     expect_at(release, closing.stopping_point)
     name = batch.submission.spacecraft

@@ -1,10 +1,11 @@
 // The stored data, and the rules that every change to it follows.
 import error
+import server/http { Request, Response }
 import server/saved_state { Tx }
 import server/store
 import ./batch { Batch }
 import ./configuration { Configuration, same_values_are_judged_alike }
-import ./roles { Role }
+import ./roles { Engineer, Role }
 import ./sequence { Sequence }
 import ./validity { is_valid }
 import ./values { Values }
@@ -72,6 +73,22 @@ pub fn State.refuse_if_open(self, spacecraft: Str) {
 }
 
 pub const database = saved_state.Database<State>.new()
+
+// Like `database.write`, for a change that has to work when the store is full. If there's no room
+// for the change and its idempotency key, it's made as if there were no key. So only the change
+// draws on the store's reserve, which keys would soon use up.
+pub inline fn write_even_if_full(
+  request: Request,
+  caller: Engineer,
+  change: saved_state.Edit<State, Response>,
+) -> Response {
+  database.write(request, caller, change) catch error.Error { status: 507, .. } {
+    database.change(caller, (state, tx) => {
+      tx.allow_when_full()
+      change(edit state, edit tx)
+    })
+  }
+}
 
 pub State is saved_state.Stored {
   keeps_members = true
