@@ -14,6 +14,9 @@ data NewBatch is Json { values: Values, budget: Int = 250_000_000 }
 data Upload is Json { values: Values }
 data Obstruction is Json { reason: Text, rules: List<Text> }
 
+data Listed is Json { id: Text }
+data BatchList is Json { batches: List<Listed> }
+
 data Batch is Json {
   id: Text,
   status: Text,
@@ -33,7 +36,7 @@ fn check(holds: Bool, what: Str) {
 }
 
 // Starts the server, and waits until it says that it's ready.
-fn start() -> exec.Child {
+fn start(memory: Str) -> exec.Child {
   program = settings.program("PROGRAM") else panic("PROGRAM isn't set")
   options = exec.Start {
     output: :pipe,
@@ -41,6 +44,7 @@ fn start() -> exec.Child {
     env: [
       exec.Variable { name: "ADMIN_NAME", value: "root" },
       exec.Variable { name: "ADMIN_PASSWORD", value: password },
+      exec.Variable { name: "STET_MEMORY", value: memory },
     ],
     overrides: exec.any_environment(),
   }
@@ -125,8 +129,36 @@ fn refuse_longest_rule(board: web.Client) {
   check(status == 422, "a rule that fills the largest body is refused as too long")
 }
 
+fn submit_blocked(engineer: web.Client) -> Int? {
+  request = web.Request { method: "POST", body: :json(`{"values":{"x":9}}`) }
+  engineer.send("/spacecraft/capped/batches", request).status()
+}
+
+// Each batch breaks 25,000 rules, and is saved with their names, which are as long as they may be.
+fn fill_store(engineer: web.Client, board: web.Client) {
+  rules: Map<Text, Text> = Map.of_pairs(List.filled_by(25_000, i => (parameter(i), "x <= 5")))
+  craft = Spacecraft { name: "capped", upload_limit: 1, values: Map.of_pairs([("x", 0)]), rules }
+  _ = board.post_json<Upload>("/spacecraft", json.encode(craft))
+  var status = submit_blocked(engineer)
+  while status == 201 { status = submit_blocked(engineer) }
+  check(status == 507, "submissions end by being refused for want of room")
+}
+
+fn post_with_key(client: web.Client, path: Url, body: Str) -> Int? {
+  headers = [("idempotency-key", "{Random.below(1 << 60)}"[..])]
+  client.send(path, web.Request { method: "POST", headers, body: :json(body) }).status()
+}
+
+fn make_room(engineer: web.Client, board: web.Client) {
+  for batch in board.get_json<BatchList>("/spacecraft/capped/batches?limit=200").batches {
+    _ = board.request("/batches/{batch.id}", web.Request { method: "DELETE" })
+  }
+
+  check(submit_blocked(engineer) == 201, "there's room once the board has removed blocked batches")
+}
+
 fn main() {
-  var server = start()
+  var server = start(memory: "2G")
   board = log_in("root")
   _ = board.post_json<json.RawJson>("/members", json.encode(Login {
     name: "eve",
@@ -138,13 +170,18 @@ fn main() {
   refuse_longest_rule(board)
   exhaust_largest_budget(engineer, board)
   approved = approve_longest_sequence(engineer, board)
-  _ = engineer.post_json<Batch>("/batches/{approved.id}/progress", `{"from":0,"to":400}`)
+  _ = engineer.post_json<Batch>("/batches/{approved.id}/progress", `{"from":0,"to":300}`)
 
   _ = exec.stop(server, :kill, 0s)
-  server = start()
+  server = start(memory: "400M")
   check(engineer.get_json<Batch>("/batches/{approved.id}") == approved, "the approval is on disk")
-  _ = board.post_json<Batch>("/batches/{approved.id}/close", `{"stopping_point":400}`)
+  fill_store(engineer, board)
+  reported = post_with_key(engineer, "/batches/{approved.id}/progress", `{"from":300,"to":400}`)
+  check(reported == 200, "a full store takes a report on the longest sequence")
+  closed = post_with_key(board, "/batches/{approved.id}/close", `{"stopping_point":400}`)
+  check(closed == 200, "a full store takes a close on the largest spacecraft")
   partway = values_by(i => if i < 600 { i } else { 8_000_000_000 + i })
   check(board.get_json<Upload>("/spacecraft/ladder").values == partway, "400 values have changed")
+  make_room(engineer, board)
   check(exec.stop(server, :term, 10s) is :exited(0), "the server stops cleanly")
 }
