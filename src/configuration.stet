@@ -8,7 +8,7 @@ import ./values { Label, OnBoard, UploadLimit, Values }
 pub type Configuration {
   pub readonly upload_limit: UploadLimit,
   pub readonly values: Values,
-  pub readonly rules: List<NamedRule>,
+  pub readonly rules: Frozen<List<NamedRule>>,  // shared, so that reading a spacecraft is cheap
 }
 
 pub Configuration is store.Row, Equal
@@ -39,7 +39,7 @@ pub fn Configuration.new(
     }
   }
 
-  rules = read_rules(rule_texts, values)
+  rules = Frozen.of(read_rules(rule_texts, values))
   configuration = Configuration { upload_limit, values, rules }
   broken = configuration.broken_rules(configuration.values)
   if not broken.is_empty() { fail Invalid.broken_rules(broken) }
