@@ -112,6 +112,11 @@ batch still work, so the board can make room by removing blocked batches. If the
 the `Idempotency-Key` of one of those, it's carried out as if it had none. A repeat of it is then judged
 as a new request, so a report's would usually get 409 `moved`.
 
+The store is full at 75% of the memory limit, `STET_MEMORY`. Submissions stop 96 MiB short of that, or
+at 55% if that's more, which leaves the memory that a close needs. For a spacecraft of the largest size,
+that takes a limit of 400M or more. If the data is already past that point, as after the limit is
+lowered, remove blocked batches before closing a batch on a spacecraft with thousands of rules.
+
 **A request's body** may be 4 MiB for a spacecraft, and 128 KiB for anything else.
 
 ## What's proved, and what's tested
@@ -177,5 +182,6 @@ one number is written. All of the proofs trust the library's store, sign-in, rou
   admin changes an admin, and that nobody changes a first admin.
 - That nothing acknowledged is lost in a crash, a power failure or a disk fault, and that requests
   which arrive together can't both take a spacecraft.
-- That reports, closes and removals work when the store is full.
+- That reports, closes and removals work when the store is full. test/run.stet fills a real one, with
+  200 submissions at a time, and then reports and closes on the largest spacecraft.
 - The largest sizes, which test/run.stet sends to the built server.

@@ -12,6 +12,7 @@ import ./configuration { Configuration }
 import ./planner { Plan }
 import ./refusals { unprocessable }
 import ./roles { Engineer, Role }
+import ./room
 import ./sequence { applied }
 import ./state { database, Spacecraft, State, write_even_if_full }
 import ./values { Name, SentValues, Values }
@@ -44,10 +45,14 @@ fn submit(caller: Engineer, request: Request, name: Str, new: NewBatch) -> Respo
 
   craft = database.read(request, state => error.found(state.spacecraft.get(name)))
   proposal = propose(request, craft, new.values, new.budget)
-  database.write(request, caller, (state, tx) => {
+  room.with_turn(has_room => database.write(request, caller, (state, tx) => {
     (id, batch) = add(edit state, edit tx, name, new, proposal)
+    if not has_room {
+      fail error.new(507, "the rest of memory is for open batches", code: "memory")
+    }
+
     Created(batch_view.view(state, id, batch)).respond()
-  })
+  }))
 }
 
 // It's for this revision, sets the values that were asked for, and leaves every other as it is.

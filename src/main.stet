@@ -14,6 +14,7 @@ import ./batches
 import ./refusals
 import ./releases
 import ./roles { Role }
+import ./room
 import ./spacecraft
 import ./state { database }
 
@@ -41,7 +42,7 @@ fn main() {
 
   // Check the settings first, since opening the data may upgrade it, and that can't be undone.
   http_config.validate(host)
-  with saved_state.Store = database.open() {
+  with saved_state.Store = database.open(), room.Turns = room.new_turns() {
     members.add_admin_from_env("ADMIN_NAME", "ADMIN_PASSWORD", database, roles.first_admin_level)
     cores.each(config.core_count(port), _ => {
       http.serve(

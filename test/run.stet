@@ -3,6 +3,7 @@
 import exec
 import json { Json }
 import settings
+import tasks
 import web
 
 type Values = Map<Text, Int>
@@ -129,16 +130,29 @@ fn refuse_longest_rule(board: web.Client) {
   check(status == 422, "a rule that fills the largest body is refused as too long")
 }
 
-fn submit_blocked(engineer: web.Client) -> Int? {
-  request = web.Request { method: "POST", body: :json(`{"values":{"x":9}}`) }
+// It breaks 5,000 rules if x is 6, and all 25,000 if x is 9.
+fn submit_blocked(engineer: web.Client, x: Int = 9) -> Int? {
+  body = json.encode(NewBatch { values: Map.of_pairs([("x", x)]) })
+  request = web.Request { method: "POST", body: :json(body) }
   engineer.send("/spacecraft/capped/batches", request).status()
 }
 
-// Each batch breaks 25,000 rules, and is saved with their names, which are as long as they may be.
+// Each batch is saved with the names of the rules that it breaks, which are as long as they may be.
+// The largest come one at a time, and then many smaller ones arrive together.
 fn fill_store(engineer: web.Client, board: web.Client) {
-  rules: Map<Text, Text> = Map.of_pairs(List.filled_by(25_000, i => (parameter(i), "x <= 5")))
+  rules = Map.of_pairs(
+    List.filled_by(25_000, i => (parameter(i), "x <= {if i < 5_000 { 5 } else { 8 }}"))
+  )
   craft = Spacecraft { name: "capped", upload_limit: 1, values: Map.of_pairs([("x", 0)]), rules }
   _ = board.post_json<Upload>("/spacecraft", json.encode(craft))
+  for _ in 0..50 {
+    check(submit_blocked(engineer) == 201, "half of memory takes 50 of the largest")
+  }
+
+  _ = tasks.map_index(200, _ => {
+    while submit_blocked(engineer, x: 6) == 201 {}
+  })
+
   var status = submit_blocked(engineer)
   while status == 201 { status = submit_blocked(engineer) }
   check(status == 507, "submissions end by being refused for want of room")
