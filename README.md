@@ -45,7 +45,7 @@ api $board /batches/$id/close '{"stopping_point": 0}' | jq .status
 The roles are `engineer`, `board` and `admin`, and each may do all that the one before it may. A
 refusal is `{"error": CODE, "message": …}`. A write to a spacecraft or a batch that's repeated with
 the same `Idempotency-Key` header gets its first response, or 409 `already_done` if that was over
-1 MiB.
+1 MiB, or over 2,000 bytes while half of memory was in use.
 
 | Route | Who | Body |
 |-|-|-|
@@ -114,8 +114,9 @@ as a new request, so a report's would usually get 409 `moved`.
 
 The store is full at 75% of the memory limit, `STET_MEMORY`. Submissions stop 96 MiB short of that, or
 at 55% if that's more, which leaves the memory that a close needs. For a spacecraft of the largest size,
-that takes a limit of 400M or more. If the data is already past that point, as after the limit is
-lowered, remove blocked batches before closing a batch on a spacecraft with thousands of rules.
+allow a limit of 400M or more. If the data is already past that point, as when an earlier version saved
+it or the limit was lowered, remove blocked batches before closing a batch on a spacecraft with
+thousands of rules.
 
 **A request's body** may be 4 MiB for a spacecraft, and 128 KiB for anything else.
 
