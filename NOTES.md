@@ -8,7 +8,8 @@ None.
 2. No upload is over the size limit, on the way out or on the way back.
 3. The way back from any stopping point restores exactly the starting values, and every rule holds
    along it.
-4. A finished sequence has set the values that I asked for, and has touched nothing else.
+4. A sequence only sends starting values, new values and values that I offered. Once finished, it has
+   set what I asked for, and every other parameter is as it was.
 5. If no sequence is found, my batch stays blocked, and I'm told which rules are in the way.
 6. Only the board approves a sequence, and only for the spacecraft as it was when that was planned.
 7. While an approved sequence is open, nothing else changes that spacecraft's values or rules.
@@ -21,12 +22,20 @@ None.
 12. Nobody but its author can remove a batch that has a sequence, and nobody at all can remove one that
     the board has decided on. Those are kept for good.
 13. Other people's batches can't stop us from reporting on an open batch, or closing it.
+14. No temporary value becomes a spacecraft's saved value unless the board says to keep it.
 
 ## Other rules
 - An upload's size is a count of values, and each spacecraft has one limit. The spacecraft is assumed
   to apply an upload whole or not at all.
-- Each parameter in a batch goes straight to its new value, once, and no other is touched. So a batch
-  that needs a detour is blocked, and the engineer submits the detour as batches of its own.
+- A changed parameter that isn't in `via` goes straight to its new value, once. One in `via` may be sent
+  any number of times, and takes a detour if that's more than once. No other is touched.
+- A parameter in `via` that's left with no temporary value is shown with an empty list, and may still go
+  back and forth between its starting and final values. An empty `via` is the same as none.
+- Detours are a last resort. A batch that gets a sequence without `via` gets the same one with it, and
+  otherwise none of its detours is needless, as far as their own budget lasts.
+- No upload carries a value that's already on board, and no two stopping points are alike.
+- A sequence carries at most 5,000 values. If only longer ones are found, the batch is `out_of_budget`,
+  and names the rules that were searched for detours.
 - A rule is made of linear comparisons, so it can't multiply two parameters.
 - A spacecraft can't be declared or revised with values that break a rule. The board has to leave the
   rule out until a batch has mended the values.
@@ -38,9 +47,9 @@ None.
 - An approved batch stays open, even after its last upload, until the board closes it. Meanwhile no
   batch can be submitted or approved for that spacecraft, and it shows the values at the last
   reported stopping point.
-- A batch can be closed at any stopping point. That always makes a new revision, so the spacecraft's
-  other proposed batches go stale. A closed batch shows no way back, so going back takes a new batch
-  and a new search.
+- A batch can be closed at any stopping point, though one with a temporary value on board takes
+  `keep_temporary`. A close always makes a new revision, so the spacecraft's other proposed batches go
+  stale. A closed batch shows no way back, so going back takes a new batch and a new search.
 - The service doesn't talk to the radio, so people report what's on board. A report may skip stopping
   points, in either direction.
 - A late report is judged by its `from`. So after 0 to 1 and 1 to 0, a stray 0 to 1 is accepted, unless
@@ -50,7 +59,7 @@ None.
 - An `impossible` batch names sets of rules that each block it, with no rule that a set could do
   without. The sets share no changed value, and the rules that share none with them don't block it.
   Both are as far as the budget lasts. So with `a == b`, `b == c` and room for one value, it names one
-  of the two.
+  of the two. A parameter in `via` counts as changed here, even if it would end as it began.
 - If the budget runs out before anything has been refused, all the rules being searched are named.
 - Every member sees every spacecraft and batch. Members are disabled and never removed.
 - A name is a letter and up to 63 letters, digits, `_` or `.`. A spacecraft's or a rule's may also
