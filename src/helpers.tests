@@ -4,11 +4,18 @@ import random { Rng }
 import ./configuration { Configuration }
 import ./rule_text
 import ./values { Label, Number, Value, Values }
+import ./via { Via }
 
 // Reads text such as "a=1 b=-2.5".
 pub fn values_of(text: Str) -> Values {
   members = text.words().map(word => "\"{word.replace("=", "\":")}")
   json.decode<Values>("\{{members.join(",")}\}") catch _ { panic("a test's values are readable") }
+}
+
+// Reads text such as "a=1,2 b=".
+pub fn via_of(text: Str) -> Via {
+  members = text.words().map(word => "\"{word.replace("=", "\":[")}]")
+  json.decode<Via>("\{{members.join(",")}\}") catch _ { panic("a test's values are readable") }
 }
 
 // The rules are named r0, r1 and so on.

@@ -5,7 +5,7 @@ import json { Json }
 import ./configuration { Configuration, names_of_broken, same_values_are_judged_alike }
 import ./constraints { Constraint }
 import ./search { Group }
-import ./sequence { Sequence, after, applied, apply, delivers, is_safe }
+import ./sequence { Sequence, after, applied, apply, delivers, is_safe, sends_only_news }
 import ./values { Name, OnBoard, UploadLimit, Values }
 
 pub type Plan = found(Sequence) | blocked(Obstruction)
@@ -25,16 +25,16 @@ pub spec fn Plan.is_right_for(self, configuration: Configuration, changes: Value
   end = applied(start, changes)
   match self {
     :found(sequence) => is_safe(configuration, start, sequence.uploads)
-      and delivers(start, sequence.uploads, changes)
+      and delivers(start, sequence.uploads, changes, Map())
+      and sends_only_news(start, sequence.uploads)
       and sequence.is_reversible(start)
-      and after(start, sequence.uploads) == end
     :blocked(Obstruction { reason: :breaks_rules, rules }) =>
       rules == names_of_broken(configuration.rules, end)
     :blocked(_) => configuration.allows(end)
   }
 }
 
-// Every parameter in `changes` has to be one of the configuration's.
+// Every parameter in `changes` has to be one of the configuration's, with another value.
 pub fn plan(configuration: Configuration, changes: Values, budget: Int) -> Plan {
   spec start = SpecMap.of(configuration.values)
   claim result.is_right_for(configuration, changes)
@@ -51,9 +51,8 @@ pub fn plan(configuration: Configuration, changes: Values, budget: Int) -> Plan 
     return :blocked(obstruction)
   }
 
-  sequence =
-    Sequence.checked(configuration, changes, uploads) else panic("the search's order is safe")
-  proof touches_nothing_else(start, sequence.uploads, changes)
+  sequence = Sequence.checked(configuration, changes, uploads, Map())
+    else panic("the search's order is safe")
   :found(sequence)
 }
 

@@ -4,8 +4,11 @@ import ./helpers { Puzzle, configured, values_of }
 
 const ample = 10_000_000
 
-fn plan_for(limit: Int, start: Str, changes: Str, rules: List<Text>, budget: Int = ample) -> Plan {
-  plan(configured(limit, values_of(start), rules), values_of(changes), budget)
+// As in a submission, a value that's already set is left out.
+fn plan_for(limit: Int, start: Str, asked: Str, rules: List<Text>, budget: Int = ample) -> Plan {
+  current = values_of(start)
+  changes = values_of(asked).filter((name, value) => current[name] != value)
+  plan(configured(limit, current, rules), changes, budget)
 }
 
 // Shows a plan as "a b | c", or as "impossible: r0 r1".

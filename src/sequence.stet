@@ -6,7 +6,8 @@ part proofs/sequence
 
 import server/store
 import ./configuration { Configuration, same_values_are_judged_alike }
-import ./values { Name, OnBoard, Values }
+import ./values { Name, OnBoard, Value, Values }
+import ./via { Via, is_temporary }
 
 // `undos[i]` has the values that `uploads[i]` overwrites.
 pub type Sequence { pub readonly uploads: List<Values>, pub readonly undos: List<Values> }
@@ -29,12 +30,24 @@ pub spec fn is_safe(configuration: Configuration, start: OnBoard, uploads: [Valu
     and (every upload in uploads { upload.size <= configuration.upload_limit })
 }
 
-// The uploads end at the wanted values, and never carry any other.
-pub spec fn delivers(start: OnBoard, uploads: [Values], wanted: Values) -> Bool {
-  (every name, value in wanted { after(start, uploads).get(name) == value })
-    and (every upload in uploads {
-      every name, value in upload { wanted.get(name) == value }
-    })
+// The uploads end at the wanted values, with every other as it began, and carry nothing unoffered.
+pub spec fn delivers(start: OnBoard, uploads: [Values], wanted: Values, via: Via) -> Bool {
+  after(start, uploads) == applied(start, wanted) and every upload in uploads {
+    every name, value in upload { may_send(name, value, start, wanted, via) }
+  }
+}
+
+// It's a wanted value, or the starting value or a temporary one of a parameter in `via`.
+pub spec fn may_send(name: Name, value: Value, start: OnBoard, wanted: Values, via: Via) -> Bool {
+  wanted.get(name) == value
+    or (via.get(name) is some(temporary) and (start.get(name) == value or temporary.has(value)))
+}
+
+// No upload carries a value that's already on board.
+pub spec fn sends_only_news(start: OnBoard, uploads: [Values]) -> Bool {
+  every k in 0..uploads.size {
+    every name, value in uploads[k] { after(start, uploads[..k]).get(name) != value }
+  }
 }
 
 // Each undo is no larger than its upload, and takes the spacecraft back by one stopping point.
@@ -50,11 +63,13 @@ pub fn Sequence.checked(
   configuration: Configuration,
   wanted: Values,
   uploads: [Values],
+  via: Via,
 ) -> Sequence? {
   spec start = SpecMap.of(configuration.values)
   claim if result is some(sequence) { identical(sequence.uploads, uploads) }
   claim if result is not none { is_safe(configuration, start, uploads) }
-  claim if result is not none { delivers(start, uploads, wanted) }
+  claim if result is not none { delivers(start, uploads, wanted, via) }
+  claim if result is not none { sends_only_news(start, uploads) }
   claim if result is some(sequence) { sequence.is_reversible(start) }
 
   var values = configuration.values, undos = List<Values>()
@@ -64,7 +79,11 @@ pub fn Sequence.checked(
     invariant every k in 0..=done { configuration.allows(after(start, uploads[..k])) }
     invariant every k in 0..done { uploads[k].size <= configuration.upload_limit }
     invariant every k in 0..done {
-      every name, value in uploads[k] { wanted.get(name) == value }
+      every name, value in uploads[k] { may_send(name, value, start, wanted, via) }
+    }
+
+    invariant every k in 0..done {
+      every name, value in uploads[k] { after(start, uploads[..k]).get(name) != value }
     }
 
     invariant every k in 0..done {
@@ -73,9 +92,17 @@ pub fn Sequence.checked(
     }
 
     if upload.size > configuration.upload_limit { return none }
-    if upload.any((name, value) => wanted.get(name) != value or not values.has(name)) {
+    if upload.any((name, value) => not values.has(name) or values.get(name) == value) {
       return none
     }
+
+    is_offered = upload.all((name, value) => {
+      wanted.get(name) == value
+        or is_temporary(via, name, value)
+        or (via.has(name) and configuration.values.get(name) == value)
+    })
+
+    if not is_offered { return none }
 
     undos.push(overwritten(values, upload))
     apply(edit values, upload)
@@ -87,7 +114,9 @@ pub fn Sequence.checked(
     )
   }
 
-  if wanted.any((name, value) => values.get(name) != value) { return none }
+  var end = configuration.values
+  apply(edit end, wanted)
+  if values != end { return none }
   Sequence { uploads: copy uploads, undos }
 }
 

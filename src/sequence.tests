@@ -1,8 +1,8 @@
-import ./helpers { configured, values_of }
+import ./helpers { configured, values_of, via_of }
 
-fn checked(wanted: Str, uploads: List<Text>) -> Sequence? {
+fn checked(wanted: Str, uploads: List<Text>, via: Str = "") -> Sequence? {
   heater = configured(2, values_of("on=5 off=10 a=0 b=0"), ["on < off"])
-  Sequence.checked(heater, values_of(wanted), uploads.map(upload => values_of(upload)))
+  Sequence.checked(heater, values_of(wanted), uploads.map(upload => values_of(upload)), via_of(via))
 }
 
 test "a safe order is accepted, and has a way back from each stopping point" {
@@ -27,4 +27,23 @@ test "an order that misses a value, or sends another, is refused" {
   expect checked("a=1", ["a=1 b=1"]) is none
   expect checked("a=1", ["a=2", "a=1"]) is none
   expect checked("c=1", ["c=1"]) is none
+}
+
+test "a detour is accepted, and its way back retraces it" {
+  sequence = checked("a=1", ["b=7 a=2", "a=0", "a=1 b=0"], "a=2 b=7") else panic("it's offered")
+  expect sequence.way_back(3) == [values_of("a=0 b=7"), values_of("a=2"), values_of("a=0 b=0")]
+  expect checked("a=1", ["a=1", "a=0", "a=1"], "a=") is not none
+}
+
+test "a detour is refused if it wasn't offered, breaks a rule or doesn't come back" {
+  expect checked("a=1", ["a=3", "a=1"], "a=2 b=3") is none
+  expect checked("a=1", ["a=1", "a=0", "a=1"], "b=3") is none
+  expect checked("a=1", ["on=10", "a=1 on=5"], "on=10") is none
+  expect checked("a=1", ["b=7", "a=1"], "b=7") is none
+  expect checked("a=1", ["a=1", "a=2"], "a=2") is none
+}
+
+test "an upload that carries a value that's already on board is refused" {
+  expect checked("a=1", ["a=1", "a=1"]) is none
+  expect checked("a=1", ["a=1 b=0"], "b=7") is none
 }

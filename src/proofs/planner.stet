@@ -32,13 +32,3 @@ proof fn same_start_same_end(a: OnBoard, b: OnBoard, uploads: [Values]) {
   require a == b
   claim after(a, uploads) == after(b, uploads)
 }
-
-proof fn touches_nothing_else(start: OnBoard, uploads: [Values], changes: Values) {
-  require every upload in uploads {
-    every name, _ in upload { changes.has(name) }
-  }
-
-  claim every name: Name {
-    changes.has(name) or after(start, uploads).get(name) == start.get(name)
-  }
-}
