@@ -1,11 +1,12 @@
-// A rule as the search sees it. While a batch is going up, each parameter has either its old value
-// or its new one, so sending a change just shifts some comparisons by fixed amounts.
+// A rule as the searches see it. Without detours, each parameter has either its old value or its
+// new one, so sending a change just shifts some comparisons by fixed amounts. With them, the
+// amounts are for each unit that a parameter moves by.
 import graph
 import ./configuration { NamedRule }
 import ./rules { Comparison, Condition, Relation }
 import ./values { Values }
 
-// A change is known by its position in the batch.
+// A change is known by its parameter's position among those that the batch may send.
 pub data Shift { change: Size, amount: i128 }
 
 // A comparison. `excess` is how far its left side is above its right, at present.
@@ -21,11 +22,28 @@ pub type Constraint {
 }
 
 pub fn Constraint.new(named: NamedRule, start: Values, changes: Values) -> Constraint {
+  Constraint.per_unit(named, start, changes).scaled(change => {
+    i128(changes.value_at(change).units) - start[changes.key_at(change)].units
+  })
+}
+
+// Each shift is for a rise of one unit in one of the parameters of `changes`, whatever its value.
+pub fn Constraint.per_unit(named: NamedRule, start: Values, changes: Values) -> Constraint {
   var tests = List<Test>()
   premise = named.rule.premise.map(condition => add_tests(edit tests, condition, start, changes))
   for edit test in tests { test.relation = opposite(test.relation) }
   conclusion = add_tests(edit tests, named.rule.conclusion, start, changes)
   Constraint { name: named.name, tests, premise, conclusion }
+}
+
+// Multiplies each shift by the number of units that its parameter moves by.
+pub fn Constraint.scaled(take self, units: fn(Size) -> i128) -> Constraint {
+  for edit test in @tests {
+    for edit shift in test.shifts { shift.amount *= units(shift.change) }
+    test.shifts.retain(shift => shift.amount != 0)
+  }
+
+  self
 }
 
 fn add_tests(
@@ -45,8 +63,8 @@ fn test_for(comparison: Comparison, start: Values, changes: Values) -> Test {
   var amounts = Map<Size, i128>()
   for (side, sign) in [(comparison.left, 1), (comparison.right, -1)] {
     for term in side {
-      if term is :scaled(_, name) and changes.position(name) is some(change) {
-        amounts.get_or_insert(change, 0) += (term.amount(changes) - term.amount(start)) * sign
+      if term is :scaled(coefficient, name) and changes.position(name) is some(change) {
+        amounts.get_or_insert(change, 0) += coefficient.units * sign
       }
     }
   }
@@ -67,7 +85,12 @@ table opposite(relation: Relation) -> Relation {
 pub fn Constraint.holds(self) -> Bool { @holds_if(test => test.passes()) }
 
 // False if the rule is sure to hold for any mix of old and new values.
-pub fn Constraint.may_break(self) -> Bool { not @holds_if(test => test.always_passes()) }
+pub fn Constraint.may_break(self) -> Bool { @may_break_within(_ => (0, 1)) }
+
+// The same, if each change's shifts may be multiplied by anything between two bounds.
+pub fn Constraint.may_break_within(self, bounds: fn(Size) -> (i128, i128)) -> Bool {
+  not @holds_if(test => test.always_passes(bounds))
+}
 
 fn Constraint.holds_if(self, passes: fn(Test) -> Bool) -> Bool {
   if @conclusion.any(alternative => alternative.all(at => passes(@tests[at]))) { return true }
@@ -84,9 +107,14 @@ pub fn Constraint.changes(self) -> List<Size> {
 
 pub fn Test.passes(self) -> Bool { @relation.accepts(@excess) }
 
-fn Test.always_passes(self) -> Bool {
-  lowest = @excess + @shifts.sum(shift => min(shift.amount, 0))
-  highest = @excess + @shifts.sum(shift => max(shift.amount, 0))
+fn Test.always_passes(self, bounds: fn(Size) -> (i128, i128)) -> Bool {
+  var lowest = @excess, highest = @excess
+  for shift in @shifts {
+    (low, high) = bounds(shift.change)
+    lowest += min(shift.amount * low, shift.amount * high)
+    highest += max(shift.amount * low, shift.amount * high)
+  }
+
   @relation.accepts(lowest)
     and @relation.accepts(highest)
     and (@relation.accepts(0) or not lowest < 0 < highest)

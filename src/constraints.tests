@@ -41,3 +41,12 @@ test "constraints are clustered by the changes that they share" {
   found = clusters(constraints_for(["a <= b + fixed", "d >= fixed", "b <= c"]))
   expect found.map(cluster => cluster.map(it => it.name).join(" ")) == ["r0 r2", "r1"]
 }
+
+test "a rule that only a detour can break needs a search just if the detour goes that far" {
+  (start, changes) = (values_of("a=5 b=0"), values_of("a=6"))
+  named = configured(1, start, ["b <= 2 * a <= 14"]).rules[0]
+  (constraint, one) = (Constraint.per_unit(named, start, changes), i128(1_000_000_000))
+  expect not constraint.may_break_within(_ => (-5 * one, 2 * one))
+  expect constraint.may_break_within(_ => (-5 * one - 1, 2 * one))
+  expect constraint.may_break_within(_ => (-5 * one, 2 * one + 1))
+}
