@@ -4,6 +4,7 @@ part proofs/planner
 import json { Json }
 import ./configuration { Configuration, names_of_broken, same_values_are_judged_alike }
 import ./constraints { Constraint }
+import ./movables
 import ./search { Group }
 import ./sequence { Sequence, after, applied, apply, delivers, is_safe, sends_only_news }
 import ./values { Name, OnBoard, UploadLimit, Values }
@@ -69,9 +70,8 @@ fn propose(configuration: Configuration, changes: Values, budget: Int) -> List<V
     if not bound.has(change) { orders.push([[change]]) }
   }
 
-  pack(orders, limit).map(group => {
-    Map.of(group.sorted(), change => (copy changes.key_at(change), changes.value_at(change)))
-  })
+  listed = movables.list(configuration.values, changes, Map())
+  pack(orders, limit).map(group => movables.upload(group, listed))
 }
 
 fn changes_in(binding: [Constraint]) -> Set<Size> {

@@ -1,0 +1,25 @@
+import ./helpers { configured, values_of, via_of }
+
+const start = "en=1 on=5 off=10 fixed=0"
+
+fn heater() -> List<Movable> {
+  list(values_of(start), values_of("on=15 off=20"), via_of("en=0 off=13,18,99"))
+}
+
+test "a parameter's values are ranked by how far they are from its final one" {
+  expect heater() == [
+    Movable { name: "on", values: [15, 5], start: 1, is_in_via: false },
+    Movable { name: "off", values: [20, 18, 13, 10, 99], start: 3, is_in_via: true },
+    Movable { name: "en", values: [1, 0], start: 0, is_in_via: true },
+  ]
+}
+
+test "a group's changes are sent with the values that they stand for" {
+  expect upload([change(2, 1), 0, change(1, 4)], heater()) == values_of("on=15 off=99 en=0")
+}
+
+test "a rule is searched if a new value or a temporary one may break it" {
+  rules: List<Text> = ["on < off", "off <= 99", "off < 99", "en >= 0", "en > fixed", "fixed == 0"]
+  expect binding(configured(1, values_of(start), rules), heater()).map(it => copy it.name)
+    == ["r0", "r2", "r4"]
+}
