@@ -27,7 +27,13 @@ pub fn configured(upload_limit: Int, start: Values, rules: [Text]) -> Configurat
 
 // A small batch that's made up from a seed. Its rules hold before and after it, but seldom for
 // every mix of old and new values. The parameters are p0, p1 and so on, and each of them changes.
-pub data Puzzle { upload_limit: Int, start: Values, wanted: Values, rules: List<Text> }
+pub data Puzzle {
+  upload_limit: Int,
+  start: Values,
+  wanted: Values,
+  rules: List<Text>,
+  via: Via = Map(),
+}
 
 pub fn Puzzle.new(seed: Int) -> Puzzle {
   var rng = random.new(seed), start: Values = Map(), wanted: Values = Map(), rules = List<Text>()
@@ -52,6 +58,40 @@ pub fn Puzzle.new(seed: Int) -> Puzzle {
   }
 
   Puzzle { upload_limit: 1 + rng.below(3), start, wanted, rules }
+}
+
+// The same, but some parameters are in `via`, and some of those don't change. Its rules mostly rule
+// out single pairs of values, which makes a maze of them.
+pub fn Puzzle.with_via(seed: Int) -> Puzzle {
+  var rng = random.new(seed), start: Values = Map(), end: Values = Map(), via: Via = Map()
+  count = 3 + rng.below(3)
+  one: Number = 1
+  for i in 0..count {
+    var numbers: List<Value> = List.filled_by(5, n => one * n)
+    rng.shuffle(edit numbers)
+    start["p{i}"] = numbers[0]
+    end["p{i}"] = numbers[1]
+    if rng.below(3) == 0 { continue }
+    via["p{i}"] = numbers[2..2 + rng.below(3)].sorted()
+    if i > 1 and rng.below(3) == 0 { end["p{i}"] = numbers[0] }
+  }
+
+  var rules = List<Text>()
+  for _ in 0..rng.below(30 * count) {
+    (a, b) = (rng.below(count), rng.below(count))
+    text = match rng.below(12) {
+      0 => random_condition(edit rng, count)
+      1 => "if {random_condition(edit rng, count)} then {random_condition(edit rng, count)}"
+      2 => "p{a} != {end["p{a}"]} or p{b} != {start["p{b}"]}"
+      else => if a == b { continue } else { "p{a} != {rng.below(5)} or p{b} != {rng.below(5)}" }
+    }
+
+    rule = rule_text.parse(text)
+    if rule.holds(start) and rule.holds(end) { rules.push(text) }
+  }
+
+  wanted = end.filter((name, value) => start[name] != value)
+  Puzzle { upload_limit: 1 + rng.below(5) / 3 + rng.below(9) / 8, start, wanted, rules, via }
 }
 
 fn random_condition(edit rng: Rng, count: Int) -> Text {
@@ -91,6 +131,41 @@ pub fn Puzzle.is_possible(self, rule_names: [Text]) -> Bool {
   }
 
   is_reached[is_reached.size - 1]
+}
+
+// The same with detours. It lists every point at which the named rules hold, and tries every upload
+// from each one that it reaches.
+pub fn Puzzle.has_path(self, rule_names: [Text], via: Via) -> Bool {
+  rules = @configuration().rules.filter(named => rule_names.has(named.name))
+  var points: List<Values> = [@start], end = @start
+  for name, _ in @start {
+    var others: List<Value> = via.get(name) else []
+    if @wanted.get(name) is some(wanted) {
+      others.push(wanted)
+      end[name] = wanted
+    }
+
+    points += points.flat_map(point => others.map(other => {
+      var moved = point
+      moved[name] = other
+      moved
+    }))
+  }
+
+  var unreached = points.filter(point => rules.all(named => named.rule.holds(point)))
+  var reached: List<Values> = [@start]
+  while reached.pop() is some(from) {
+    if from == end { return true }
+    unreached.retain(to => {
+      sent = to.filter((name, value) => from[name] != value)
+      may_send = sent.size <= @upload_limit
+        and sent.all((name, value) => via.has(name) or @wanted.get(name) == value)
+      if may_send { reached.push(to) }
+      not may_send
+    })
+  }
+
+  false
 }
 
 // What a client writes back, if it reads each number in this JSON as a 64-bit float, though with no

@@ -22,6 +22,16 @@ pub fn list(current: Values, changes: Values, via: Via) -> List<Movable> {
   })
 }
 
+// The positions of those that may take a detour.
+pub fn in_via(movables: [Movable]) -> Set<Size> {
+  var positions = Set<Size>()
+  for position, movable in movables {
+    if movable.is_in_via { positions.add(position) }
+  }
+
+  positions
+}
+
 // How far one of its values is above the starting one, in units.
 pub fn Movable.offset(self, rank: Size) -> i128 {
   i128(@values[rank].units) - @values[@start].units

@@ -27,12 +27,12 @@ pub fn run(constraints: [Constraint], upload_limit: UploadLimit, edit budget: In
 }
 
 type Blame = Set<Size>
-type OutOfBudget {}
+pub data OutOfBudget {}
 
-data Effect { constraint: Size, test: Size, amount: i128 }
+pub data Effect { constraint: Size, test: Size, amount: i128 }
 
 // What sending one change does.
-data Reach { effects: List<Effect> = [], constraints: List<Size> = [] }
+pub data Reach { effects: List<Effect> = [], constraints: List<Size> = [] }
 
 type Search {
   constraints: List<Constraint>,
@@ -61,7 +61,7 @@ type Move {
 type Try = solved | failed | dead_end
 
 // Setting up a search is charged too, since explaining an obstruction may take many of them.
-const steps_to_copy_test = 50
+pub const steps_to_copy_test = 50
 
 // Past this, dead ends are forgotten, which only costs time.
 const max_dead_end_bytes = 32 << 20

@@ -1,0 +1,401 @@
+// Searches for a path through some constraints, where some parameters may take detours.
+//
+// The path grows by legs, each of which ends nearer to the final values than it began. The search
+// for a leg starts with one unfinished parameter, and only takes in another when that could mend a
+// constraint that has refused a move. So the parameters that aren't in the way cost it nothing.
+// Groups are built as in search.stet.
+//
+// If there's no leg, the constraints that refused moves make the point a dead end by themselves. A
+// move of a parameter that may take a detour can always be undone, so the search backs up to the
+// last time that it sent one of their other parameters. If it never did, no path exists.
+import ./constraints { Constraint, Shift }
+import ./movables { Movable }
+import ./search { Effect, Group, OutOfBudget, Outcome, Reach, steps_to_copy_test }
+import ./values { UploadLimit }
+
+// The constraints' shifts are for one unit, and they have to hold at the start and at the end. A
+// parameter that isn't in `may_detour` is only sent with its final value. `budget` is lowered by
+// the steps taken.
+pub fn run(
+  constraints: [Constraint],
+  listed: [Movable],
+  may_detour: Set<Size>,
+  upload_limit: UploadLimit,
+  edit budget: Int,
+) -> Outcome {
+  var search = Search(constraints, listed, may_detour, upload_limit, budget)
+  outcome = search.outcome()
+  budget = search.budget
+  outcome
+}
+
+// A parameter of the constraints. Within the search, it's known by its position among those.
+data Dial { parameter: Size, offsets: List<i128>, start: Size, may_detour: Bool, reach: Reach }
+
+// Every value beyond the starting one counts the same, since none is a likelier way round.
+fn Dial.distance(self, rank: Size) -> Int { min(rank, @start + 1) }
+
+// The ranks that it may be sent with are those below this, but for the one that it has.
+fn Dial.rank_count(self) -> Size {
+  if @may_detour { @offsets.size } else { 1 }
+}
+
+// The rank of each dial's value.
+type Point = List<u8>
+
+data Move { dial: Size, rank: Size }
+
+type Search {
+  constraints: List<Constraint>,
+  dials: List<Dial>,
+  upload_limit: UploadLimit,
+  budget: Int,
+  path: List<Point>,
+  at: Point,      // what the constraints' tests now stand at
+  distance: Int,  // from there to the final values
+  broken: Set<Size> = Set(),
+  dead_ends: Map<Point, Size> = Map(),  // each with the position of its blame
+  blames: List<List<Size>> = [],
+  blame_bytes: Int = 0,
+  nearest: Int = Int.max_value(),  // the least distance at which a move was refused
+  in_the_way: Set<Size> = Set(),   // what refused moves there
+}
+
+// The search for one leg. A point is known by its position in `seen`, where the first is the leg's
+// start.
+type Leg {
+  distance: Int,                   // at its start
+  dials: Set<Size>,                // those that it has taken in, in order
+  barred: List<u32>,               // by dial: a bit for each rank that the group can't be given
+  seen: Map<Point, Size> = Map(),  // each with the point that it was reached from
+  waiting: Heap<Turn> = Heap.of([], is_sooner),
+  turn: Turn = Turn { point: 0, size: 1, cost: 0 },
+  needs_larger_group: Bool = false,
+  blame: Set<Size> = Set(),
+  dead_end_blames: Set<Size> = Set(),  // those that it has taken over
+}
+
+// A point from which to try the groups of up to some size.
+data Turn { point: Size, size: Int, cost: Int }
+
+fn is_sooner(a: Turn, b: Turn) -> Bool { (a.cost, a.point) < (b.cost, b.point) }
+
+// A search whose points take more than this is given up, as one that's out of budget.
+const max_bytes = 64 << 20
+
+fn Search.new(
+  given: [Constraint],
+  listed: [Movable],
+  may_detour: Set<Size>,
+  upload_limit: UploadLimit,
+  budget: Int,
+) -> Search {
+  var constraints = copy given, reaches = Map<Size, Reach>(), steps = 0
+  for at, edit constraint in constraints {
+    for parameter in constraint.changes() {
+      reaches.get_or_insert(parameter, Reach {}).constraints.push(at)
+    }
+
+    for position, edit test in constraint.tests {
+      steps += steps_to_copy_test + test.shifts.size
+      for edit shift in test.shifts {
+        effect = Effect { constraint: at, test: position, amount: shift.amount }
+        reaches[shift.change].effects.push(effect)
+        shift.change = reaches.position(shift.change) else panic("it has a reach")
+      }
+    }
+  }
+
+  dials = reaches.into_list().map(((parameter, reach)) => {
+    movable = listed[parameter]
+    offsets = List.filled_by(movable.values.size, rank => movable.offset(rank))
+    Dial { parameter, offsets, start: movable.start, may_detour: may_detour.has(parameter), reach }
+  })
+
+  at = dials.map(dial => u8(dial.start))
+  distance = dials.sum(dial => dial.start)
+  Search { constraints, dials, upload_limit, budget: budget - steps, path: [at], at, distance }
+}
+
+fn Search.outcome(edit self) -> Outcome {
+  blame = @explore() catch OutOfBudget {} {
+    if @in_the_way.is_empty() {
+      return :out_of_budget(List.filled_by(@constraints.size, at => at))
+    }
+
+    return :out_of_budget(@in_the_way.keys().sorted())
+  }
+
+  if blame is some(constraints) { :impossible(constraints) } else { :found(@groups()) }
+}
+
+// Returns none once the path has reached the final values, and otherwise the blame for its start.
+fn Search.explore(edit self) -> List<Size>? fails OutOfBudget {
+  // Large shifts go first, while there are still small ones to balance them with. So a parameter
+  // that ends as it began goes last, and stays out of the way for as long as it can.
+  goals = List.filled_by(@dials.size, dial => dial).sorted_by(position => {
+    dial = @dials[position]
+    -(dial.reach.effects.map(it => (it.amount * dial.offsets[0]).abs()).max() else 0)
+  })
+
+  loop {
+    @go_to(@path[@path.size - 1])
+    @spend(@at.size / 2)
+    if @at.count(rank => rank > 0) <= @upload_limit {
+      @path.push(List.filled(@at.size, 0))
+      return none
+    }
+
+    goal = goals.first_where(dial => @at[dial] > 0) else panic("some are unfinished")
+    var leg = Leg { distance: @distance, dials: Set.of([goal]), barred: List.filled(@at.size, 0) }
+    if @try_short_leg(edit leg) or @try_any_leg(edit leg) {
+      @follow(leg)
+    } else {
+      @back_up(leg)
+      if @path.is_empty() { return leg.blame.keys().sorted() }
+    }
+  }
+}
+
+// Most legs are a single move. This prefers a final value, and then a step by the dial that was
+// taken in last, which the others are waiting for. That way few needless detours begin.
+fn Search.try_short_leg(edit self, edit leg: Leg) -> Bool fails OutOfBudget {
+  leg.seen[@at] = 0
+  var next = 0
+  while next < leg.dials.size {
+    if @grow(edit leg, [Move { dial: leg.dials.key_at(next), rank: 0 }], 1) { return true }
+    next += 1
+  }
+
+  for dial in leg.dials.keys().reversed() {
+    for rank in 1..min(Int(@at[dial]), @dials[dial].rank_count()) {
+      if @grow(edit leg, [Move { dial, rank }], 1) { return true }
+    }
+  }
+
+  false
+}
+
+// Tries every point that the leg's dials can reach, nearest first. If a dial is taken in on the
+// way, the earlier points haven't been tried with it, so this starts again.
+fn Search.try_any_leg(edit self, edit leg: Leg) -> Bool fails OutOfBudget {
+  loop {
+    leg.seen.clear()
+    leg.seen[@path[@path.size - 1]] = 0
+    if @take_turn(edit leg, Turn { point: 0, size: 1, cost: leg.distance }) { return true }
+    dial_count = leg.dials.size
+    while leg.waiting.pop(is_sooner) is some(turn) {
+      if @take_turn(edit leg, turn) { return true }
+    }
+
+    if leg.dials.size == dial_count { return false }
+  }
+}
+
+// This and the functions below it return true once they've found the leg's end.
+fn Search.take_turn(edit self, edit leg: Leg, turn: Turn) -> Bool fails OutOfBudget {
+  @go_to(leg.seen.key_at(turn.point))
+  leg.turn = turn
+  leg.needs_larger_group = false
+  var next = 0
+  while next < leg.dials.size {
+    dial = leg.dials.key_at(next)
+    for rank in 0..@dials[dial].rank_count() {
+      if @try_move(edit leg, Move { dial, rank }, 1) { return true }
+    }
+
+    next += 1
+  }
+
+  for dial in leg.dials { leg.barred[dial] = 0 }
+  if leg.needs_larger_group and turn.size < @upload_limit {
+    leg.waiting.push(Turn { ..turn, size: turn.size + 1, cost: turn.cost + 1 }, is_sooner)
+  }
+
+  false
+}
+
+// Tries the group with each candidate added, which brings it to `size`.
+fn Search.grow(edit self, edit leg: Leg, candidates: [Move], size: Int) -> Bool fails OutOfBudget {
+  for move in candidates {
+    if @try_move(edit leg, move, size) { return true }
+  }
+
+  for move in candidates { leg.barred[move.dial] &= ~bit(move.rank) }
+  false
+}
+
+fn bit(rank: Size) -> u32 { 1 << rank }
+
+// It leaves the move barred, so that no group is built twice.
+fn Search.try_move(edit self, edit leg: Leg, move: Move, size: Int) -> Bool fails OutOfBudget {
+  @spend(1)
+  if not @is_free(leg, move) { return false }
+  (rank, barred) = (@at[move.dial], leg.barred[move.dial])
+  leg.barred[move.dial] = u32.max_value()
+  @set(move)
+  is_found = if @broken.is_empty() { @arrive(edit leg) } else { @mend(edit leg, size) }
+  if is_found { return true }
+  @set(Move { ..move, rank })
+  leg.barred[move.dial] = barred | bit(move.rank)
+  false
+}
+
+fn Search.is_free(self, leg: Leg, move: Move) -> Bool {
+  move.rank != @at[move.dial] and (leg.barred[move.dial] & bit(move.rank)) == 0
+}
+
+// Notes the point after a group that breaks nothing.
+fn Search.arrive(edit self, edit leg: Leg) -> Bool fails OutOfBudget {
+  @spend(10 + @at.size / 8)
+  if @dead_ends.get(@at) is some(blame) {
+    if leg.dead_end_blames.add(blame) {
+      leg.blame.extend(@blames[blame])
+      leg.dials.extend(@dials_of(@blames[blame]))
+    }
+
+    return false
+  }
+
+  if leg.seen.has(@at) { return false }
+  point = leg.seen.size
+  leg.seen[@at] = leg.turn.point
+  if @distance < leg.distance { return true }
+  leg.waiting.push(Turn { point, size: 1, cost: @distance }, is_sooner)
+  point_count = leg.seen.size + @dead_ends.size + @path.size
+  if point_count * (150 + @at.size) + @blame_bytes > max_bytes { fail OutOfBudget {} }
+  false
+}
+
+// Grows a group that breaks something, by each move that could mend the broken constraint that has
+// the fewest such moves.
+fn Search.mend(edit self, edit leg: Leg, size: Int) -> Bool fails OutOfBudget {
+  if leg.distance < @nearest { @in_the_way.clear() }
+  @nearest = min(@nearest, leg.distance)
+  var hardest: (Size, List<Move>)? = none
+  for constraint in @broken.keys() {
+    if leg.distance == @nearest { @in_the_way.add(constraint) }
+    helpers = @helpers(leg, constraint)
+    if hardest is some((_, fewest)) and fewest.size <= helpers.size { continue }
+    hardest = (constraint, helpers)
+  }
+
+  (constraint, helpers) = hardest else panic("a constraint is broken")
+  leg.blame.add(constraint)
+  for move in helpers { leg.dials.add(move.dial) }
+  if size < leg.turn.size { return @grow(edit leg, helpers, size + 1) }
+  if not helpers.is_empty() { leg.needs_larger_group = true }
+  false
+}
+
+fn Search.helpers(edit self, leg: Leg, constraint: Size) -> List<Move> fails OutOfBudget {
+  var helpers = List<Move>(), steps = 0
+  for test in @constraints[constraint].tests {
+    steps += 1
+    if test.passes() { continue }
+    for shift in test.shifts {
+      dial = @dials[shift.change]
+      steps += dial.rank_count()
+      for rank in 0..dial.rank_count() {
+        move = Move { dial: shift.change, rank }
+        amount = shift.amount * (dial.offsets[rank] - dial.offsets[@at[move.dial]])
+        if @is_free(leg, move) and test.is_helped_by(Shift { ..shift, amount }) {
+          helpers.push(move)
+        }
+      }
+    }
+  }
+
+  @spend(steps)
+  helpers
+}
+
+fn Search.dials_of(edit self, constraints: [Size]) -> List<Size> fails OutOfBudget {
+  dials = constraints.flat_map(at => @constraints[at].changes())
+  @spend(dials.size + constraints.sum(at => @constraints[at].tests.size))
+  dials
+}
+
+// Adds a leg that has been found to the path.
+fn Search.follow(edit self, leg: Leg) {
+  var points = List<Point>(), point = leg.seen.size - 1
+  while point > 0 {
+    points.push(leg.seen.key_at(point))
+    point = leg.seen.value_at(point)
+  }
+
+  @path.append(points.reversed())
+}
+
+// Takes a dead end off the path, with each point before it that differs only in ways that can be
+// undone, or that don't matter to its blame.
+fn Search.back_up(edit self, leg: Leg) fails OutOfBudget {
+  blame = leg.blame.keys()
+  one_way = Set.of(@dials_of(blame)).filter(dial => not @dials[dial].may_detour)
+  for point, _ in leg.seen { @dead_ends[point] = @blames.size }
+  while @path.last() is some(point)
+      and one_way.all(dial => point[dial] == leg.seen.key_at(0)[dial]) {
+    @budget -= 10 + one_way.size
+    @dead_ends[point] = @blames.size
+    _ = @path.pop()
+  }
+
+  @blame_bytes += 8 * blame.size
+  @blames.push(blame)
+}
+
+fn Search.go_to(edit self, point: Point) fails OutOfBudget {
+  @spend(10 + point.size / 4)
+  for dial, rank in point {
+    if @at[dial] != rank { @set(Move { dial, rank }) }
+  }
+}
+
+fn Search.set(edit self, move: Move) fails OutOfBudget {
+  (dial, from) = (move.dial, @at[move.dial])
+  units = @dials[dial].offsets[move.rank] - @dials[dial].offsets[from]
+  @distance += @dials[dial].distance(move.rank) - @dials[dial].distance(from)
+  @at[dial] = u8(move.rank)
+  var steps = @dials[dial].reach.effects.size
+  for effect in @dials[dial].reach.effects {
+    @constraints[effect.constraint].tests[effect.test].excess += effect.amount * units
+  }
+
+  for at in @dials[dial].reach.constraints {
+    steps += @constraints[at].tests.size
+    if @constraints[at].holds() { @broken.swap_remove(at) } else { @broken.add(at) }
+  }
+
+  @spend(steps)
+}
+
+// The moves along the path, once its loops are cut out, and each point is skipped whose neighbors
+// are within one upload of each other. So no two groups in a row would fit in one upload.
+fn Search.groups(edit self) -> List<Group> {
+  var stops = Set<Point>()
+  for point in @path {
+    @budget -= 10 + point.size / 2
+    while stops.has(point)
+        or (stops.size >= 2 and @group(stops.key_at(stops.size - 2), point).size <= @upload_limit) {
+      stops.swap_remove(copy stops.key_at(stops.size - 1))
+    }
+
+    stops.add(point)
+  }
+
+  List.filled_by(stops.size - 1, at => @group(stops.key_at(at), stops.key_at(at + 1)))
+}
+
+fn Search.group(self, from: Point, to: Point) -> Group {
+  var group: Group = []
+  for dial, rank in to {
+    if from[dial] != rank { group.push(movables.change(@dials[dial].parameter, rank)) }
+  }
+
+  group
+}
+
+fn Search.spend(edit self, steps: Int) fails OutOfBudget {
+  @budget -= steps
+  if @budget < 0 { fail OutOfBudget {} }
+}
