@@ -66,7 +66,7 @@ spec fn asks_for(submission: Submission, craft: Spacecraft, asked: Values) -> Bo
 // A plan, and what it was made for. The proof of a change only knows what its inputs' types say, so
 // pass this to the change whole.
 type Proposal { craft: Spacecraft, changes: Values, plan: Plan }
-  claim @plan.is_right_for(@craft.configuration, @changes)
+  claim @plan.is_right_for(@craft.configuration, @changes, Map())
 
 // The changes are just the asked values that differ from a current one.
 spec fn are_changes(changes: Values, current: Values, asked: Values) -> Bool {
@@ -93,7 +93,7 @@ fn propose(request: Request, take craft: Spacecraft, asked: Values, budget: Int)
 }
 
 fn search(request: Request, configuration: Configuration, changes: Values, budget: Int) -> Plan {
-  claim if succeeds { result.is_right_for(configuration, changes) }
+  claim if succeeds { result.is_right_for(configuration, changes, Map()) }
 
   request.compute(() => planner.plan(configuration, changes, budget))
 }
@@ -113,7 +113,11 @@ fn add(
   }
 
   proof planner.suits_equal_configuration(
-    plan, changes, planned_for.configuration, craft.configuration,
+    plan,
+    changes,
+    Map(),
+    planned_for.configuration,
+    craft.configuration,
   )
   current = craft.configuration.values
   if new.values.keys().first_where(key => not current.has(key)) is some(unknown) {

@@ -4,29 +4,36 @@ part proofs/planner
 import json { Json }
 import ./configuration { Configuration, names_of_broken, same_values_are_judged_alike }
 import ./constraints { Constraint }
-import ./movables
-import ./search { Group }
+import ./detours
+import ./movables { Movable }
+import ./search { Group, Outcome }
 import ./sequence { Sequence, after, applied, apply, delivers, is_safe, sends_only_news }
-import ./values { Name, OnBoard, UploadLimit, Values }
+import ./values { OnBoard, UploadLimit, Values }
+import ./via { Via }
 
 pub type Plan = found(Sequence) | blocked(Obstruction)
 
 pub type Reason =
   | breaks_rules   // The new values themselves break the rules.
-  | impossible     // No order of uploads within the size limit keeps the rules.
+  | impossible     // No uploads within the size limit keep the rules, even with what was offered.
   | out_of_budget  // The search stopped early, and the rules were in its way when it got furthest.
 
 pub data Obstruction is Json { reason: Reason, rules: List<Text> } where not rules.is_empty()
 
 // A sequence is safe, delivers the changes and can be undone. A batch is blocked as `breaks_rules`
 // just when its new values break some, and then just those are named.
-pub spec fn Plan.is_right_for(self, configuration: Configuration, changes: Values) -> Bool {
+pub spec fn Plan.is_right_for(
+  self,
+  configuration: Configuration,
+  changes: Values,
+  via: Via,
+) -> Bool {
   opaque
   start = SpecMap.of(configuration.values)
   end = applied(start, changes)
   match self {
     :found(sequence) => is_safe(configuration, start, sequence.uploads)
-      and delivers(start, sequence.uploads, changes, Map())
+      and delivers(start, sequence.uploads, changes, via)
       and sends_only_news(start, sequence.uploads)
       and sequence.is_reversible(start)
     :blocked(Obstruction { reason: :breaks_rules, rules }) =>
@@ -35,10 +42,11 @@ pub spec fn Plan.is_right_for(self, configuration: Configuration, changes: Value
   }
 }
 
-// Every parameter in `changes` has to be one of the configuration's, with another value.
-pub fn plan(configuration: Configuration, changes: Values, budget: Int) -> Plan {
+// Every parameter in `changes` has to be one of the configuration's, with another value. So does
+// every one in `via`.
+pub fn plan(configuration: Configuration, changes: Values, budget: Int, via: Via = Map()) -> Plan {
   spec start = SpecMap.of(configuration.values)
-  claim result.is_right_for(configuration, changes)
+  claim result.is_right_for(configuration, changes, via)
 
   var end = configuration.values
   apply(edit end, changes)
@@ -48,29 +56,38 @@ pub fn plan(configuration: Configuration, changes: Values, budget: Int) -> Plan 
     return :blocked(Obstruction { reason: :breaks_rules, rules: broken })
   }
 
-  uploads = propose(configuration, changes, budget) catch obstruction {
+  uploads = propose(configuration, changes, via, budget) catch obstruction {
     return :blocked(obstruction)
   }
 
-  sequence = Sequence.checked(configuration, changes, uploads, Map())
-    else panic("the search's order is safe")
+  sequence =
+    Sequence.checked(configuration, changes, uploads, via) else panic("the search's order is safe")
   :found(sequence)
 }
 
-fn propose(configuration: Configuration, changes: Values, budget: Int) -> List<Values> {
+fn propose(configuration: Configuration, changes: Values, via: Via, budget: Int) -> List<Values> {
   limit = configuration.upload_limit
+  listed = movables.list(configuration.values, changes, via)
   binding = configuration.rules
     .map(named => Constraint(named, configuration.values, changes))
     .filter(constraint => constraint.may_break())
 
+  var left = budget
+  direct = Searcher { limit, detours: none }
+  survey = search_clusters(binding, direct, edit left)
+  var orders = if via.is_empty() or survey.is_complete() {
+    conclude(survey, direct, edit left)
+  } else {
+    unordered = changes_in(binding).difference(sent_in(survey.orders))
+    order_with_detours(configuration, listed, survey.orders, unordered, budget)
+  }
+
   // A change that no rule binds can go in any upload.
-  var orders = order_clusters(binding, limit, budget)
-  bound = changes_in(binding)
+  bound = sent_in(orders)
   for change in 0..changes.size {
     if not bound.has(change) { orders.push([[change]]) }
   }
 
-  listed = movables.list(configuration.values, changes, Map())
   pack(orders, limit).map(group => movables.upload(group, listed))
 }
 
@@ -78,15 +95,41 @@ fn changes_in(binding: [Constraint]) -> Set<Size> {
   Set.of(binding.flat_map(constraint => constraint.changes()))
 }
 
-// Returns an order for each cluster of the constraints.
-fn order_clusters(
-  binding: [Constraint],
-  limit: UploadLimit,
+fn sent_in(orders: [List<Group>]) -> Set<Size> {
+  Set.of(orders.flat_map(order => order.flat_map(group => group.map(movables.parameter_of))))
+}
+
+// Searches again where the changes are `unordered`, and keeps the `direct` orders elsewhere. A
+// detour may break rules that no mix of old and new values does, so these clusters can be larger.
+fn order_with_detours(
+  configuration: Configuration,
+  listed: [Movable],
+  direct: [List<Group>],
+  unordered: Set<Size>,
   take budget: Int,
 ) -> List<List<Group>> {
-  survey = search_clusters(binding, limit, edit budget)
+  binding = constraints.clusters(movables.binding(configuration, listed))
+    .filter(cluster => changes_in(cluster).has_any(unordered))
+    .flat_map(cluster => cluster)
+
+  searcher = Searcher { limit: configuration.upload_limit, detours: copy listed }
+  orders = conclude(search_clusters(binding, searcher, edit budget), searcher, edit budget)
+  searched = changes_in(binding)
+  orders + direct.filter(order => not sent_in([order]).has_any(searched))
+}
+
+// With `detours`, it searches constraints whose shifts are for one unit.
+data Searcher { limit: UploadLimit, detours: List<Movable>? }
+
+fn Searcher.run(self, constraints: [Constraint], edit budget: Int) -> Outcome {
+  listed = @detours else return search.run(constraints, @limit, edit budget)
+  detours.run(constraints, listed, movables.in_via(listed), @limit, edit budget)
+}
+
+// Returns an order for each cluster, or fails with what's in the way.
+fn conclude(take survey: Survey, searcher: Searcher, edit budget: Int) -> List<List<Group>> {
   if not survey.knots.is_empty() {
-    fail obstruction(:impossible, all_knots(survey, limit, edit budget))
+    fail obstruction(:impossible, all_knots(survey, searcher, edit budget))
   }
 
   if survey.suspects is some(suspects) { fail obstruction(:out_of_budget, suspects) }
@@ -101,12 +144,14 @@ data Survey {
   suspects: List<Constraint>? = none,  // what was in the way, if the budget ran out
 }
 
+fn Survey.is_complete(self) -> Bool { @knots.is_empty() and @suspects is none }
+
 // Small clusters go first, since a large one may use up the budget.
-fn search_clusters(binding: [Constraint], limit: UploadLimit, edit budget: Int) -> Survey {
+fn search_clusters(binding: [Constraint], searcher: Searcher, edit budget: Int) -> Survey {
   var survey = Survey {}, clusters = constraints.clusters(copy binding)
   clusters.sort_by_int(cluster => cluster.sum(constraint => constraint.changes().size))
   for cluster in take clusters {
-    match search.run(cluster, limit, edit budget) {
+    match searcher.run(cluster, edit budget) {
       :found(groups) => survey.orders.push(groups)
       :impossible(blame) => {
         survey.knots.push(pick(cluster, blame))
@@ -124,25 +169,25 @@ fn search_clusters(binding: [Constraint], limit: UploadLimit, edit budget: Int) 
 
 // The constraints of every knot, while the budget lasts. A search stops at a cluster's first knot,
 // so the constraints that share no change with that one are searched again.
-fn all_knots(take survey: Survey, limit: UploadLimit, edit budget: Int) -> List<Constraint> {
+fn all_knots(take survey: Survey, searcher: Searcher, edit budget: Int) -> List<Constraint> {
   var named = List<Constraint>()
   while not survey.knots.is_empty() {
-    trimmed = survey.knots.flat_map(knot => trim(knot, limit, edit budget))
+    trimmed = survey.knots.flat_map(knot => trim(knot, searcher, edit budget))
     tangled = changes_in(trimmed)
     named += trimmed
     rest = survey.stuck.filter(it => not it.changes().any(change => tangled.has(change)))
-    survey = search_clusters(rest, limit, edit budget)
+    survey = search_clusters(rest, searcher, edit budget)
   }
 
   named
 }
 
 // Drops each constraint that the knot is still impossible without, while the budget lasts.
-fn trim(take knot: List<Constraint>, limit: UploadLimit, edit budget: Int) -> List<Constraint> {
+fn trim(take knot: List<Constraint>, searcher: Searcher, edit budget: Int) -> List<Constraint> {
   for name in knot.map(constraint => copy constraint.name) {
     if budget <= 0 { break }
     others = knot.filter(constraint => constraint.name != name)
-    if others.size < knot.size and search.run(others, limit, edit budget) is :impossible(blame) {
+    if others.size < knot.size and searcher.run(others, edit budget) is :impossible(blame) {
       knot = pick(others, blame)
     }
   }
@@ -159,7 +204,8 @@ fn obstruction(reason: Reason, constraints: [Constraint]) -> Obstruction {
 }
 
 // Puts each group in the first upload that has room, and isn't before the group ahead of it. Groups
-// that share an upload just skip a stopping point, and the orders don't affect each other.
+// that share an upload just skip a stopping point, and the orders don't affect each other. An order
+// with detours has no two groups in a row that would fit, so no upload gets a parameter twice.
 fn pack(orders: [List<Group>], limit: UploadLimit) -> List<Group> {
   var uploads = List<Group>()
   for order in orders {

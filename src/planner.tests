@@ -1,6 +1,6 @@
 import random
 import ./configuration { NamedRule }
-import ./helpers { Puzzle, configured, values_of }
+import ./helpers { Puzzle, configured, values_of, via_of }
 
 const ample = 10_000_000
 
@@ -134,4 +134,106 @@ test "hundreds of loads are rebalanced inside a narrow power band" {
   band = "{before.sum() - 10} <= {total} <= {before.sum() + 10}"
   expect plan_for(3, numbered(200, i => before[i]), numbered(200, i => after[i]), [band])
     is :found(_)
+}
+
+fn plan_via(
+  limit: Int,
+  start: Str,
+  changes: Str,
+  via: Str,
+  rules: List<Text>,
+  budget: Int = ample,
+) -> Plan {
+  plan(configured(limit, values_of(start), rules), values_of(changes), budget, via_of(via))
+}
+
+// Shows a sequence as "a=1 b=2 | a=3".
+fn Plan.in_full(self) -> Text {
+  :found(sequence) = self else return @outline()
+  sequence.uploads
+    .map(upload => upload.map((name, value) => "{name}={value.text().without_trailing_zeros()}"))
+    .map(sent => sent.join(" "))
+    .join(" | ")
+}
+
+fn walk_heater(via: Str, budget: Int = ample) -> Text {
+  plan_via(1, "on=5 off=10", "on=15 off=20", via, ["2 <= off - on <= 8"], budget).in_full()
+}
+
+test "a heater's band is walked upward, if enough is offered" {
+  expect walk_heater(each("", "on=11 off=13")) == "impossible: r0"
+  expect walk_heater("on=11 off=13,18,99") == "off=13 | on=11 | off=18 | on=15 | off=20"
+}
+
+test "a loop is switched off to change its gains, unless they fit in one upload" {
+  (start, changes) = ("en=1 a=1 b=1 c=1", "a=2 b=2 c=2")
+  rules: List<Text> = ["if en == 1 then a == b == c"]
+  expect plan_via(1, start, changes, "en=0", rules).outline() == "en | a | b | c | en"
+  expect plan_via(3, start, changes, "en=0", rules).outline() == "a b c"
+}
+
+test "a parameter in via with no temporary value may still go back and forth" {
+  rules: List<Text> = ["if a != b then s == 1", "if c != d then s == 0", "c <= d <= a <= b"]
+  (start, changes) = ("s=0 a=0 b=0 c=0 d=0", "s=1 a=1 b=1 c=1 d=1")
+  expect plan_via(1, start, changes, "s=", rules).outline() == "s | b | a | s | d | c | s"
+  expect plan_via(1, start, changes, "", rules).outline() == "impossible: r0 r1 r2"
+}
+
+test "a detour keeps the rules that no mix of old and new values could break" {
+  (start, changes) = ("a=1 b=2 x=0 y=0", "a=2 b=1 x=1 y=1")
+  rules: List<Text> = ["a != b", "a + y >= 1", "y <= x"]
+  expect plan_via(1, start, changes, "a=0", rules).in_full() == "x=1 | y=1 | a=0 | b=1 | a=2"
+  expect plan_via(1, start, changes, "a=-1", rules).outline() == "impossible: r0 r1"
+}
+
+test "changes that need no detour go up beside those that do" {
+  (start, changes) = ("a=1 b=1 c=1 en=1 x=0 y=0 z=0", "a=2 b=2 c=2 x=1 y=1 z=1")
+  rules: List<Text> = ["if en == 1 then a == b == c", "x <= y"]
+  expect plan_via(2, start, changes, "en=0 x=5 z=5", rules).in_full()
+    == "a=2 en=0 | b=2 z=1 | c=2 en=1 | x=1 y=1"
+}
+
+test "the search for detours has a budget of its own" {
+  via = "on=11 off=13,18"
+  expect walk_heater("", 1_000) == "out_of_budget: r0"
+  expect walk_heater(via, 1_000) == walk_heater(via)
+  expect walk_heater(via, 100) == "out_of_budget: r0"
+}
+
+fn Puzzle.rule_names(self) -> List<Text> { List.filled_by(@rules.size, i => "r{i}") }
+
+test "with via, a batch is blocked only if no sequence exists, and by rules that are all needed" {
+  set_time_limit(2m)
+  for seed in 3_000..4_500 {
+    puzzle = Puzzle.with_via(seed)
+    (configuration, via) = (puzzle.configuration(), puzzle.via)
+    planned = plan(configuration, puzzle.wanted, ample, via)
+    if plan(configuration, puzzle.wanted, ample) is :found(direct) {
+      expect planned == :found(direct)
+    }
+
+    :blocked(Obstruction { reason, rules }) = planned else continue
+    expect reason == :impossible
+    named = configuration.rules.filter(it => rules.has(it.name))
+    for knot in constraints.clusters(
+      named.map(it => Constraint.per_unit(it, puzzle.start, puzzle.start))
+    ) {
+      names = knot.map(it => copy it.name)
+      expect not puzzle.has_path(names, via)
+      expect names.all(dropped => puzzle.has_path(names.filter(name => name != dropped), via))
+    }
+
+    independent =
+      configuration.rules.filter(it => not parameters_in([it]).has_any(parameters_in(named)))
+    expect puzzle.has_path(independent.map(it => copy it.name), via)
+  }
+}
+
+test "with via, no budget gives a wrong answer" (seed: Int, budget: u16) {
+  puzzle = Puzzle.with_via(seed)
+  planned = plan(puzzle.configuration(), puzzle.wanted, budget / 4, puzzle.via)
+  if planned is :blocked(obstruction) {
+    expect obstruction.reason == :out_of_budget
+      or not puzzle.has_path(obstruction.rules, puzzle.via)
+  }
 }

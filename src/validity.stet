@@ -41,7 +41,7 @@ spec fn fits(batch: Batch, craft: Spacecraft) -> Bool {
 }
 
 spec fn is_made_for(submission: Submission, configuration: Configuration) -> Bool {
-  submission.plan.is_right_for(configuration, submission.changes) and every name: Name {
+  submission.plan.is_right_for(configuration, submission.changes, Map()) and every name: Name {
     submission.starting_values.get(name)
       == if submission.changes.has(name) { configuration.values.get(name) } else { none }
   }

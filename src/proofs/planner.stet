@@ -4,11 +4,12 @@ part of planner
 pub proof fn suits_equal_configuration(
   plan: Plan,
   changes: Values,
+  via: Via,
   a: Configuration,
   b: Configuration,
 ) {
-  require a == b, plan.is_right_for(a, changes)
-  claim plan.is_right_for(b, changes)
+  require a == b, plan.is_right_for(a, changes, via)
+  claim plan.is_right_for(b, changes, via)
 
   from_a = SpecMap.of(a.values)
   from_b = SpecMap.of(b.values)
