@@ -1,9 +1,12 @@
-// Searches with detours, where some are allowed.
+// Searches with detours where some are allowed, and then does without the needless ones.
 import ./constraints { Constraint }
 import ./detour_search
 import ./movables { Movable }
-import ./search { Outcome }
+import ./search { Group, Outcome }
 import ./values { UploadLimit }
+
+// The groups that were found for a cluster of constraints, and the steps that finding them took.
+pub data Order { groups: List<Group>, constraints: List<Constraint> = [], steps: Int = 0 }
 
 // As `detour_search.run`, except that the plain search is used if none of the constraints'
 // parameters may take a detour, since it's the better one for that.
@@ -20,4 +23,47 @@ pub fn run(
 
   direct = constraints.map(it => it.scaled(parameter => listed[parameter].offset(0)))
   search.run(direct, limit, edit budget)
+}
+
+// The parameters that it sends more than once.
+fn Order.detours(self) -> Set<Size> {
+  var sent = Set<Size>(), again = Set<Size>()
+  for change in @groups.flat_map(group => group) {
+    parameter = movables.parameter_of(change)
+    if not sent.add(parameter) { again.add(parameter) }
+  }
+
+  again
+}
+
+// Searches again without each detour in turn, while the budget lasts. One that's needed stays so
+// once others have gone. Showing that it's needed can take far longer than finding a way without
+// it, so each search gets a small allowance at first, and a larger one after the rest have had
+// theirs.
+pub fn drop_needless(
+  edit orders: List<Order>,
+  listed: [Movable],
+  limit: UploadLimit,
+  take budget: Int,
+) {
+  var in_doubt = List<(Size, Size)>(), factor = 2
+  for at, order in orders {
+    for parameter in order.detours() { in_doubt.push((at, parameter)) }
+  }
+
+  in_doubt.sort_by_int(((at, _)) => orders[at].steps)
+  while not in_doubt.is_empty() and budget > 0 {
+    in_doubt.retain(((at, parameter)) => {
+      var others = orders[at].detours()
+      if budget <= 0 or not others.swap_remove(parameter) { return false }
+      allowance = min(budget, factor * orders[at].steps)
+      var left = allowance
+      outcome = run(orders[at].constraints, listed, others, limit, edit left)
+      budget -= allowance - left
+      if outcome is :found(groups) { orders[at].groups = groups }
+      outcome is :out_of_budget(_)
+    })
+
+    factor *= 4
+  }
 }

@@ -4,7 +4,7 @@ part proofs/planner
 import json { Json }
 import ./configuration { Configuration, names_of_broken, same_values_are_judged_alike }
 import ./constraints { Constraint }
-import ./detours
+import ./detours { Order }
 import ./movables { Movable }
 import ./search { Group, Outcome }
 import ./sequence { Sequence, after, applied, apply, delivers, is_safe, sends_only_news }
@@ -85,7 +85,7 @@ fn propose(configuration: Configuration, changes: Values, via: Via, budget: Int)
   // A change that no rule binds can go in any upload.
   bound = sent_in(orders)
   for change in 0..changes.size {
-    if not bound.has(change) { orders.push([[change]]) }
+    if not bound.has(change) { orders.push(Order { groups: [[change]] }) }
   }
 
   pack(orders, limit).map(group => movables.upload(group, listed))
@@ -95,8 +95,8 @@ fn changes_in(binding: [Constraint]) -> Set<Size> {
   Set.of(binding.flat_map(constraint => constraint.changes()))
 }
 
-fn sent_in(orders: [List<Group>]) -> Set<Size> {
-  Set.of(orders.flat_map(order => order.flat_map(group => group.map(movables.parameter_of))))
+fn sent_in(orders: [Order]) -> Set<Size> {
+  Set.of(orders.flat_map(order => order.groups.flat_map(group => group.map(movables.parameter_of))))
 }
 
 // Searches again where the changes are `unordered`, and keeps the `direct` orders elsewhere. A
@@ -104,16 +104,17 @@ fn sent_in(orders: [List<Group>]) -> Set<Size> {
 fn order_with_detours(
   configuration: Configuration,
   listed: [Movable],
-  direct: [List<Group>],
+  direct: [Order],
   unordered: Set<Size>,
   take budget: Int,
-) -> List<List<Group>> {
+) -> List<Order> {
   binding = constraints.clusters(movables.binding(configuration, listed))
     .filter(cluster => changes_in(cluster).has_any(unordered))
     .flat_map(cluster => cluster)
 
   searcher = Searcher { limit: configuration.upload_limit, detours: copy listed }
-  orders = conclude(search_clusters(binding, searcher, edit budget), searcher, edit budget)
+  var orders = conclude(search_clusters(binding, searcher, edit budget), searcher, edit budget)
+  detours.drop_needless(edit orders, listed, searcher.limit, budget)
   searched = changes_in(binding)
   orders + direct.filter(order => not sent_in([order]).has_any(searched))
 }
@@ -127,7 +128,7 @@ fn Searcher.run(self, constraints: [Constraint], edit budget: Int) -> Outcome {
 }
 
 // Returns an order for each cluster, or fails with what's in the way.
-fn conclude(take survey: Survey, searcher: Searcher, edit budget: Int) -> List<List<Group>> {
+fn conclude(take survey: Survey, searcher: Searcher, edit budget: Int) -> List<Order> {
   if not survey.knots.is_empty() {
     fail obstruction(:impossible, all_knots(survey, searcher, edit budget))
   }
@@ -138,7 +139,7 @@ fn conclude(take survey: Survey, searcher: Searcher, edit budget: Int) -> List<L
 
 // What came of searching each cluster. A knot is a set of constraints that leaves no order.
 data Survey {
-  orders: List<List<Group>> = [],
+  orders: List<Order> = [],
   knots: List<List<Constraint>> = [],  // one from each cluster that has no order
   stuck: List<Constraint> = [],        // all of those clusters' constraints
   suspects: List<Constraint>? = none,  // what was in the way, if the budget ran out
@@ -151,8 +152,10 @@ fn search_clusters(binding: [Constraint], searcher: Searcher, edit budget: Int) 
   var survey = Survey {}, clusters = constraints.clusters(copy binding)
   clusters.sort_by_int(cluster => cluster.sum(constraint => constraint.changes().size))
   for cluster in take clusters {
+    before = budget
     match searcher.run(cluster, edit budget) {
-      :found(groups) => survey.orders.push(groups)
+      :found(groups) =>
+        survey.orders.push(Order { groups, constraints: cluster, steps: before - budget })
       :impossible(blame) => {
         survey.knots.push(pick(cluster, blame))
         survey.stuck += cluster
@@ -206,11 +209,11 @@ fn obstruction(reason: Reason, constraints: [Constraint]) -> Obstruction {
 // Puts each group in the first upload that has room, and isn't before the group ahead of it. Groups
 // that share an upload just skip a stopping point, and the orders don't affect each other. An order
 // with detours has no two groups in a row that would fit, so no upload gets a parameter twice.
-fn pack(orders: [List<Group>], limit: UploadLimit) -> List<Group> {
+fn pack(orders: [Order], limit: UploadLimit) -> List<Group> {
   var uploads = List<Group>()
   for order in orders {
     var at = 0
-    for group in order {
+    for group in order.groups {
       while at < uploads.size and uploads[at].size + group.size > limit { at += 1 }
       if at == uploads.size { uploads.push([]) }
       uploads[at].extend(group)

@@ -237,3 +237,71 @@ test "with via, no budget gives a wrong answer" (seed: Int, budget: u16) {
       or not puzzle.has_path(obstruction.rules, puzzle.via)
   }
 }
+
+// The names of the parameters that are sent more than once.
+fn Plan.detours(self) -> List<Text> {
+  :found(sequence) = self else panic("it has a sequence")
+  names = sequence.uploads.flat_map(upload => upload.keys())
+  names
+    .group_by(name => copy name)
+    .filter((_, sent) => sent.size > 1)
+    .keys()
+    .map(it => "{it}")
+    .sorted()
+}
+
+test "two channels are swapped with one detour, though two are offered" {
+  expect plan_via(1, "a=1 b=2", "a=2 b=1", "a=0 b=3", ["a != b"]).in_full() is "a=0 | b=1 | a=2"
+    | "b=3 | a=2 | b=1"
+}
+
+test "no detour is needless, and no two stopping points are alike" {
+  set_time_limit(2m)
+  var detour_count = 0
+  for seed in 5_000..9_000 {
+    puzzle = Puzzle.with_via(seed)
+    planned = plan(puzzle.configuration(), puzzle.wanted, ample, puzzle.via)
+    :found(sequence) = planned else continue
+    stops = List.filled_by(sequence.uploads.size + 1, at => sequence.values_at(puzzle.start, at))
+    expect stops.all(stop => stops.count(other => other == stop) == 1)
+
+    taken = planned.detours()
+    detour_count += taken.size
+    for dropped in taken {
+      rest = puzzle.via.filter((name, _) => taken.has(name) and name != dropped)
+      expect (seed, puzzle.has_path(puzzle.rule_names(), rest)) == (seed, false)
+    }
+  }
+
+  expect detour_count > 400
+}
+
+// Joins what `text` gives for each number below `count`, which takes the place of each #.
+fn repeated(count: Int, text: Str, separator: Str = " ") -> Text {
+  List.filled_by(count, i => text.replace("#", "{i}")).join(separator)
+}
+
+fn rules_for_each(count: Int, text: Str) -> List<Text> {
+  repeated(count, text, ";").split(';').map(rule => copy rule)
+}
+
+const default_budget = 50_000_000
+
+// Sixty zones, each of whose four values rises by 15 and is offered in steps of 3.
+fn raise_zones(limit: Int, more_rules: List<Text>) -> Plan {
+  plan_via(
+    limit,
+    repeated(60, "lo#=0 on#=5 off#=9 hi#=15"),
+    repeated(60, "lo#=15 on#=20 off#=24 hi#=30"),
+    repeated(60, "lo#=3,6,9,12 on#=8,11,14,17 off#=12,15,18,21 hi#=18,21,24,27"),
+    rules_for_each(60, "lo# + 2 <= on# and on# + 2 <= off# < hi#;off# - on# <= 10") + more_rules,
+    default_budget,
+  )
+}
+
+test "in sixty zones only the bands take detours, even if a rule on their total width ties them" {
+  total = repeated(60, "off# - on#", " + ")
+  tie: List<Text> = each([], ["{total} <= 300"], ["{total} <= 243"])
+  expect raise_zones(1, tie).detours()
+    == repeated(60, "on# off#").words().map(it => copy it).sorted()
+}
