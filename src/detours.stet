@@ -3,6 +3,7 @@ import ./constraints { Constraint }
 import ./detour_search
 import ./movables { Movable }
 import ./search { Group, Outcome }
+import ./sequence { max_values }
 import ./values { UploadLimit }
 
 // The groups that were found for a cluster of constraints, and the steps that finding them took.
@@ -25,6 +26,8 @@ pub fn run(
   search.run(direct, limit, edit budget)
 }
 
+pub fn value_count(orders: [Order]) -> Int { orders.sum(order => order.groups.sum(it => it.size)) }
+
 // The parameters that it sends more than once.
 fn Order.detours(self) -> Set<Size> {
   var sent = Set<Size>(), again = Set<Size>()
@@ -40,6 +43,8 @@ fn Order.detours(self) -> Set<Size> {
 // once others have gone. Showing that it's needed can take far longer than finding a way without
 // it, so each search gets a small allowance at first, and a larger one after the rest have had
 // theirs.
+// `orders` has to have all of the batch's, since a detour is also needed if it keeps them short
+// enough.
 pub fn drop_needless(
   edit orders: List<Order>,
   listed: [Movable],
@@ -60,7 +65,11 @@ pub fn drop_needless(
       var left = allowance
       outcome = run(orders[at].constraints, listed, others, limit, edit left)
       budget -= allowance - left
-      if outcome is :found(groups) { orders[at].groups = groups }
+      if outcome is :found(groups) {
+        growth = groups.sum(it => it.size) - value_count(orders[at..at + 1])
+        if growth <= 0 or value_count(orders) + growth <= max_values { orders[at].groups = groups }
+      }
+
       outcome is :out_of_budget(_)
     })
 

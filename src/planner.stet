@@ -7,7 +7,9 @@ import ./constraints { Constraint }
 import ./detours { Order }
 import ./movables { Movable }
 import ./search { Group, Outcome }
-import ./sequence { Sequence, after, applied, apply, delivers, is_safe, sends_only_news }
+import ./sequence {
+  Sequence, after, applied, apply, delivers, is_safe, max_values, sends_only_news,
+}
 import ./values { OnBoard, UploadLimit, Values }
 import ./via { Via }
 
@@ -35,6 +37,7 @@ pub spec fn Plan.is_right_for(
     :found(sequence) => is_safe(configuration, start, sequence.uploads)
       and delivers(start, sequence.uploads, changes, via)
       and sends_only_news(start, sequence.uploads)
+      and sequence.uploads.sum(upload => upload.size) <= 5_000
       and sequence.is_reversible(start)
     :blocked(Obstruction { reason: :breaks_rules, rules }) =>
       rules == names_of_broken(configuration.rules, end)
@@ -75,20 +78,24 @@ fn propose(configuration: Configuration, changes: Values, via: Via, budget: Int)
   var left = budget
   direct = Searcher { limit, detours: none }
   survey = search_clusters(binding, direct, edit left)
-  var orders = if via.is_empty() or survey.is_complete() {
-    conclude(survey, direct, edit left)
+  orders = if via.is_empty() or survey.is_complete() {
+    with_unbound(conclude(survey, direct, edit left), listed)
   } else {
     unordered = changes_in(binding).difference(sent_in(survey.orders))
     order_with_detours(configuration, listed, survey.orders, unordered, budget)
   }
 
-  // A change that no rule binds can go in any upload.
+  pack(orders, limit).map(group => movables.upload(group, listed))
+}
+
+// A change that no rule binds can go in any upload.
+fn with_unbound(take orders: List<Order>, listed: [Movable]) -> List<Order> {
   bound = sent_in(orders)
-  for change in 0..changes.size {
-    if not bound.has(change) { orders.push(Order { groups: [[change]] }) }
+  for change, movable in listed {
+    if movable.start > 0 and not bound.has(change) { orders.push(Order { groups: [[change]] }) }
   }
 
-  pack(orders, limit).map(group => movables.upload(group, listed))
+  orders
 }
 
 fn changes_in(binding: [Constraint]) -> Set<Size> {
@@ -113,10 +120,13 @@ fn order_with_detours(
     .flat_map(cluster => cluster)
 
   searcher = Searcher { limit: configuration.upload_limit, detours: copy listed }
-  var orders = conclude(search_clusters(binding, searcher, edit budget), searcher, edit budget)
-  detours.drop_needless(edit orders, listed, searcher.limit, budget)
+  found = conclude(search_clusters(binding, searcher, edit budget), searcher, edit budget)
   searched = changes_in(binding)
-  orders + direct.filter(order => not sent_in([order]).has_any(searched))
+  kept = direct.filter(order => not sent_in([order]).has_any(searched))
+  var orders = with_unbound(found + kept, listed)
+  detours.drop_needless(edit orders, listed, searcher.limit, budget)
+  if detours.value_count(orders) > max_values { fail obstruction(:out_of_budget, binding) }
+  orders
 }
 
 // With `detours`, it searches constraints whose shifts are for one unit.

@@ -305,3 +305,27 @@ test "in sixty zones only the bands take detours, even if a rule on their total 
   expect raise_zones(1, tie).detours()
     == repeated(60, "on# off#").words().map(it => copy it).sorted()
 }
+
+// A hundred pairs change in order. They need a row of 48 switches to be all on and all off by
+// turns, which takes 50 values for each pair.
+fn flip_switches(more_changes: Str) -> Plan {
+  var rules = List.filled_by(47, i => "s{i} >= s{i + 1}")
+  for i in 0..100 {
+    rules.push("if a{i} != b{i} then {if i % 2 == 0 { "s47 == 1" } else { "s0 == 0" }}")
+    rules.push(if i == 0 { "a0 >= b0" } else { "b{i - 1} >= a{i} >= b{i}" })
+  }
+
+  plan_via(
+    1,
+    "{repeated(100, "a#=0 b#=0")} {repeated(48, "s#=0")} free=0",
+    "{repeated(100, "a#=1 b#=1")} {more_changes}",
+    repeated(48, "s#=1"),
+    rules,
+    default_budget,
+  )
+}
+
+test "a sequence may carry 5,000 values, and a batch that needs more is out of budget" {
+  expect flip_switches("") is :found(sequence) and sequence.uploads.size == 5_000
+  expect flip_switches("free=1") is :blocked(Obstruction { reason: :out_of_budget, .. })
+}

@@ -15,6 +15,9 @@ pub type Sequence { pub readonly uploads: List<Values>, pub readonly undos: List
 
 pub Sequence is store.Row, Equal
 
+// How many values a sequence may carry in all.
+pub const max_values = 5_000
+
 // What the spacecraft does with an upload: each value in it replaces the one on board.
 pub spec fn applied(values: OnBoard, upload: Values) -> OnBoard { values.union(SpecMap.of(upload)) }
 
@@ -70,8 +73,10 @@ pub fn Sequence.checked(
   claim if result is not none { is_safe(configuration, start, uploads) }
   claim if result is not none { delivers(start, uploads, wanted, via) }
   claim if result is not none { sends_only_news(start, uploads) }
+  claim if result is not none { uploads.sum(upload => upload.size) <= 5_000 }
   claim if result is some(sequence) { sequence.is_reversible(start) }
 
+  if uploads.sum(upload => upload.size) > max_values { return none }
   var values = configuration.values, undos = List<Values>()
   if not configuration.broken_rules(values).is_empty() { return none }
   for done, upload in uploads {

@@ -47,3 +47,9 @@ test "an upload that carries a value that's already on board is refused" {
   expect checked("a=1", ["a=1", "a=1"]) is none
   expect checked("a=1", ["a=1 b=0"], "b=7") is none
 }
+
+test "a sequence of over 5,000 values is refused" {
+  back_and_forth: List<Text> = List.filled_by(4_999, i => "a={(i + 1) % 2}")
+  expect checked("a=1 b=1", back_and_forth + ["b=1"], "a=") is not none
+  expect checked("a=1 b=1 on=6", back_and_forth + ["b=1 on=6"], "a=") is none
+}
