@@ -3,6 +3,7 @@ import json
 import ./planner { Plan }
 import ./sequence { Sequence }
 import ./values { Values }
+import ./via { Via }
 
 // Who did something, by their member's id, and when.
 pub data Signature is json.Json { by: Text, at: Moment }
@@ -14,7 +15,8 @@ pub data Submission {
   title: Text,
   submitted: Signature,
   changes: Values,
-  starting_values: Values,  // of the parameters in `changes`
+  via: Via = Map(),
+  starting_values: Values,  // of the parameters in `changes` or `via`
   budget: Int,
   plan: Plan,
 }

@@ -1,10 +1,11 @@
 // How a batch is shown.
-import json { Json }
+import json { Json, RawJson }
 import ./batch { Batch, Signature }
 import ./planner { Obstruction }
 import ./state { State }
 import ./validity { is_open, is_valid, is_way_back }
 import ./values { ShownValues, Values, shows }
+import ./via { Via, temporary_among }
 
 // `stale` means that the spacecraft has changed since the sequence was planned.
 pub type Standing = blocked | proposed | stale | rejected | approved | closed
@@ -28,7 +29,7 @@ pub fn summary(id: Str, batch: Batch, current_revision: Int) -> Summary {
 }
 
 // An upload, which takes the spacecraft from one stopping point to another.
-pub data UploadView { from: Int, to: Int, values: ShownValues }
+pub data UploadView { from: Int, to: Int, values: ShownValues, temporary: List<Text>? }
 
 pub data BatchView is Json {
   id: Text,
@@ -40,6 +41,7 @@ pub data BatchView is Json {
   budget: Int,
   starting_values: ShownValues,
   values: ShownValues,
+  via: Map<Text, List<RawJson>>?,
   obstruction: Obstruction? = none,
   uploads: List<UploadView>? = none,
   rejected: Signature? = none,
@@ -77,11 +79,12 @@ pub fn view(state: State, id: Str, batch: Batch) -> BatchView {
     budget: submission.budget,
     starting_values: values.show(submission.starting_values),
     values: values.show(submission.changes),
+    via: show_via(submission.via),
   }
 
   match submission.plan {
     :blocked(obstruction) => shown.obstruction = obstruction
-    :found(sequence) => shown.uploads = numbered(sequence.uploads, from: 0, step: 1)
+    :found(sequence) => shown.uploads = numbered(sequence.uploads, submission.via, from: 0, step: 1)
   }
 
   match batch.status {
@@ -104,6 +107,11 @@ pub fn view(state: State, id: Str, batch: Batch) -> BatchView {
   }
 
   shown
+}
+
+fn show_via(via: Via) -> Map<Text, List<RawJson>>? {
+  if via.is_empty() { return none }
+  Map.of_pairs(via.map((name, temporary) => (copy name, temporary.map(values.show_value))))
 }
 
 // Each of these uploads, in order, with the stopping points that it leads from and to.
@@ -130,13 +138,23 @@ pub fn way_back(state: State, id: Str, batch: Batch, point: Size) -> List<Upload
     validity.open_batch_has_way_back(state, id, batch, point)
   }
 
-  numbered(back, from: point, step: -1)
+  numbered(back, batch.submission.via, from: point, step: -1)
 }
 
-fn numbered(uploads: [Values], from: Int, step: Int) -> List<UploadView> {
+fn numbered(uploads: [Values], via: Via, from: Int, step: Int) -> List<UploadView> {
   claim shows_uploads(result, uploads, from, step)
 
   List.filled_by(uploads.size, i => {
-    UploadView { from: from + i * step, to: from + (i + 1) * step, values: values.show(uploads[i]) }
+    UploadView {
+      from: from + i * step,
+      to: from + (i + 1) * step,
+      values: values.show(uploads[i]),
+      temporary: temporary_names(uploads[i], via),
+    }
   })
+}
+
+fn temporary_names(upload: Values, via: Via) -> List<Text>? {
+  names: List<Text> = temporary_among(upload, via).map((name, _) => copy name)
+  if names.is_empty() { none } else { names.sorted() }
 }

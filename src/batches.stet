@@ -16,12 +16,13 @@ import ./room
 import ./sequence { applied }
 import ./state { database, Spacecraft, State, write_even_if_full }
 import ./values { Name, SentValues, Values }
+import ./via { BadVia, Offers, Via, is_offered, resolve }
 
 pub fn add_routes(edit router: http.Router<Text>) {
   router.read("GET /spacecraft/:name/batches", list)
   router.read("GET /batches/:id", show)
   router.write("DELETE /batches/:id", withdraw)
-  router.with(http.Options { time_limit: 120s }, group => {
+  router.with(http.Options { time_limit: 120s, max_body: 256 << 10 }, group => {
     group.write("POST /spacecraft/:name/batches", submit)
   })
 }
@@ -31,7 +32,12 @@ pub fn add_routes(edit router: http.Router<Text>) {
 type Budget = Int where 1 <= it <= 250_000_000
 type Title = Text where it.size <= 1_000
 
-data NewBatch is Json { title: Title = "", values: SentValues, budget: Budget = 50_000_000 }
+data NewBatch is Json {
+  title: Title = "",
+  values: SentValues,
+  via: Offers = Map(),
+  budget: Budget = 50_000_000,
+}
 
 // The search is too slow for a change, so it runs first. The refusals are all in the change, so
 // that a repeated request gets its first response whatever has happened since.
@@ -41,10 +47,13 @@ fn submit(caller: Engineer, request: Request, name: Str, new: NewBatch) -> Respo
     batch.submission.spacecraft == name
       and state.spacecraft.row(name) is some(current)
       and asks_for(batch.submission, current, new.values)
+      and is_offered(
+        batch.submission.via, new.via, current.configuration.values, batch.submission.changes,
+      )
   }
 
   craft = database.read(request, state => error.found(state.spacecraft.get(name)))
-  proposal = propose(request, craft, new.values, new.budget)
+  proposal = propose(request, craft, new.values, new.via, new.budget)
   room.with_turn(has_room => database.write(request, caller, (state, tx) => {
     (id, batch) = add(edit state, edit tx, name, new, proposal)
     if not has_room {
@@ -65,8 +74,8 @@ spec fn asks_for(submission: Submission, craft: Spacecraft, asked: Values) -> Bo
 
 // A plan, and what it was made for. The proof of a change only knows what its inputs' types say, so
 // pass this to the change whole.
-type Proposal { craft: Spacecraft, changes: Values, plan: Plan }
-  claim @plan.is_right_for(@craft.configuration, @changes, Map())
+type Proposal { craft: Spacecraft, changes: Values, via: Via, bad_via: BadVia?, plan: Plan }
+  claim @plan.is_right_for(@craft.configuration, @changes, @via)
 
 // The changes are just the asked values that differ from a current one.
 spec fn are_changes(changes: Values, current: Values, asked: Values) -> Bool {
@@ -81,21 +90,40 @@ spec fn are_changes(changes: Values, current: Values, asked: Values) -> Bool {
   }
 }
 
-fn propose(request: Request, take craft: Spacecraft, asked: Values, budget: Int) -> Proposal {
+fn propose(
+  request: Request,
+  take craft: Spacecraft,
+  asked: Values,
+  offers: Offers,
+  budget: Int,
+) -> Proposal {
   claim if succeeds {
     are_changes(result.changes, result.craft.configuration.values, asked)
+      and is_offered(result.via, offers, result.craft.configuration.values, result.changes)
   }
 
   current = craft.configuration.values
   changes = asked.filter((key, value) => current.has(key) and current[key] != value)
-  plan = search(request, craft.configuration, changes, budget)
-  Proposal { craft, changes, plan }
+  var bad_via: BadVia? = none
+  via = resolve(offers, current, changes) catch bad {
+    bad_via = bad
+    Map()
+  }
+
+  plan = search(request, craft.configuration, changes, via, budget)
+  Proposal { craft, changes, via, bad_via, plan }
 }
 
-fn search(request: Request, configuration: Configuration, changes: Values, budget: Int) -> Plan {
-  claim if succeeds { result.is_right_for(configuration, changes, Map()) }
+fn search(
+  request: Request,
+  configuration: Configuration,
+  changes: Values,
+  via: Via,
+  budget: Int,
+) -> Plan {
+  claim if succeeds { result.is_right_for(configuration, changes, via) }
 
-  request.compute(() => planner.plan(configuration, changes, budget))
+  request.compute(() => planner.plan(configuration, changes, budget, via))
 }
 
 fn add(
@@ -105,7 +133,7 @@ fn add(
   new: NewBatch,
   proposal: Proposal,
 ) -> (Text, Batch) {
-  Proposal { craft: planned_for, changes, plan } = proposal
+  Proposal { craft: planned_for, changes, via, bad_via, plan } = proposal
   state.refuse_if_open(name)
   craft = error.found(state.spacecraft.get(name))
   if craft != planned_for {
@@ -113,14 +141,11 @@ fn add(
   }
 
   proof planner.suits_equal_configuration(
-    plan,
-    changes,
-    Map(),
-    planned_for.configuration,
-    craft.configuration,
+    plan, changes, via, planned_for.configuration, craft.configuration,
   )
   current = craft.configuration.values
-  if new.values.keys().first_where(key => not current.has(key)) is some(unknown) {
+  named = new.values.keys() + new.via.keys()
+  if named.first_where(key => not current.has(key)) is some(unknown) {
     fail unprocessable("unknown_parameter", "there's no parameter {unknown}")
   }
 
@@ -128,13 +153,15 @@ fn add(
     fail unprocessable("no_change", "it already has those values")
   }
 
+  if bad_via is some(bad) { fail unprocessable("bad_via", explain(bad)) }
   submission = Submission {
     spacecraft: name,
     revision: craft.revision,
     title: new.title,
     submitted: Signature { by: tx.user_id, at: tx.now },
     changes,
-    starting_values: starting_values(current, changes),
+    via,
+    starting_values: starting_values(current, changes, via),
     budget: new.budget,
     plan,
   }
@@ -145,12 +172,22 @@ fn add(
   (id, batch)
 }
 
-fn starting_values(current: Values, changes: Values) -> Values {
+fn explain(bad: BadVia) -> Text {
+  match bad {
+    :empty_list(name) => "the list for {name} is empty"
+    :step_too_low(name) => "the step for {name} isn't above zero"
+    :step_without_change(name) => "{name} has a step, but doesn't change"
+    :too_many(name) => "{name} has over 20 temporary values"
+    :too_many_in_all => "there are over 2,000 temporary values in all"
+  }
+}
+
+fn starting_values(current: Values, changes: Values, via: Via) -> Values {
   claim every name: Name {
-    result.get(name) == if changes.has(name) { current.get(name) } else { none }
+    result.get(name) == if changes.has(name) or via.has(name) { current.get(name) } else { none }
   }
 
-  current.filter((key, _) => changes.has(key))
+  current.filter((key, _) => changes.has(key) or via.has(key))
 }
 
 // The board may remove anyone's blocked batch, so that one member's can't keep the store full.

@@ -638,6 +638,120 @@ test "no reply in a batch's life has a number that a float would change" (seed: 
   })
 }
 
+// Declares a spacecraft with one rule, and returns the path of its batches.
+fn declare(board: TestClient, name: Str, limit: Int, values: Str, rule: Str) -> Text {
+  body = "\{\"name\":\"{name}\",\"upload_limit\":{limit},\"values\":{values},\"rules\":{rule}\}"
+  expect board.post("/spacecraft", body).status() == 201
+  "/spacecraft/{name}/batches"
+}
+
+fn declare_heater(board: TestClient) -> Text {
+  declare(board, "heater", 1, `{"on":5,"off":10}`, `{"band":"2 <= off - on <= 8"}`)
+}
+
+fn declare_loop(board: TestClient, name: Str, limit: Int) -> Text {
+  rule = `{"gains":"if en == 1 then a == b == c"}`
+  declare(board, name, limit, `{"en":1,"a":1,"b":1,"c":1}`, rule)
+}
+
+fn with_via(values: Str, via: Str) -> Text { "\{\"values\":{values},\"via\":{via}\}" }
+
+const higher_band = `{"on":15,"off":20}`
+const walked_band = with_via(higher_band, `{"on":[11],"off":[18,99,13,13,20]}`)
+const new_gains = with_via(`{"a":2,"b":2,"c":2}`, `{"en":[0]}`)
+
+test "a heater's band is walked upward through the values that are offered" {
+  with_server(() => {
+    (eve, bob) = (member("eve", :engineer), member("bob", :board))
+    batches = declare_heater(bob)
+    for body in [`{"values":{"on":15,"off":20}}`, with_via(higher_band, `{"on":[11],"off":[13]}`)] {
+      expect eve.post(batches, body).json_at("obstruction")
+        == `{"reason":"impossible","rules":["band"]}`
+    }
+
+    shown = eve.post(batches, walked_band)
+    expect shown.json_at("via") == `{"on":[11],"off":[13,18,99]}`
+    expect shown.json_at("uploads")
+      == `[{"from":0,"to":1,"values":{"off":13},"temporary":["off"]},`
+        + `{"from":1,"to":2,"values":{"on":11},"temporary":["on"]},`
+        + `{"from":2,"to":3,"values":{"off":18},"temporary":["off"]},`
+        + `{"from":3,"to":4,"values":{"on":15}},{"from":4,"to":5,"values":{"off":20}}]`
+  })
+}
+
+test "a loop is switched off and on again, but only if its gains don't fit in one upload" {
+  with_server(() => {
+    (eve, bob) = (member("eve", :engineer), member("bob", :board))
+    shown = eve.post(declare_loop(bob, "loop", 1), new_gains)
+    expect shown.int_at("uploads.size") == 5
+    expect shown.json_at("uploads.0") == `{"from":0,"to":1,"values":{"en":0},"temporary":["en"]}`
+    expect shown.json_at("uploads.4") == `{"from":4,"to":5,"values":{"en":1}}`
+    expect shown.json_at("starting_values") == `{"en":1,"a":1,"b":1,"c":1}`
+    expect shown.json_at("values") == `{"a":2,"b":2,"c":2}`
+
+    expect eve.post(declare_loop(bob, "roomy", 3), new_gains).json_at("uploads")
+      == `[{"from":0,"to":1,"values":{"a":2,"b":2,"c":2}}]`
+  })
+}
+
+test "two channels are swapped through one spare, and a long temporary value is in quotes" {
+  with_server(() => {
+    (eve, bob) = (member("eve", :engineer), member("bob", :board))
+    batches = declare(bob, "radio", 1, `{"a":1,"b":2}`, `{"apart":"a != b"}`)
+    shown = eve.post(batches, with_via(`{"a":2,"b":1}`, `{"a":[0],"b":[3]}`))
+    sent = List.filled_by(shown.int_at("uploads.size"), i => shown.json_at("uploads.{i}.values"))
+    expect sent.join("") is `{"a":0}{"b":1}{"a":2}` | `{"b":3}{"a":2}{"b":1}`
+
+    long = eve.post(batches, with_via(`{"a":2,"b":1}`, `{"a":["2250000000.123456789"]}`))
+    expect long.json_at("via") == `{"a":["2250000000.123456789"]}`
+    expect long.json_at("uploads.0.values") == `{"a":"2250000000.123456789"}`
+  })
+}
+
+test "an upload's temporary values are named in order" {
+  with_server(() => {
+    bob = member("bob", :board)
+    rule = `{"gains":"if z == 1 then a == b == c","pair":"y == z"}`
+    batches = declare(bob, "loop", 2, `{"z":1,"y":1,"a":1,"b":1,"c":1}`, rule)
+    shown = bob.post(batches, with_via(`{"a":2,"b":2,"c":2}`, `{"z":[0],"y":[0]}`))
+    expect shown.json_at("uploads.0.temporary") == `["y","z"]`
+  })
+}
+
+test "a bad via is refused, after an unknown parameter and a batch that changes nothing" {
+  with_server(() => {
+    (eve, bob) = (member("eve", :engineer), member("bob", :board))
+    batches = declare_heater(bob)
+    refusals: List<(Text, Text, Text)> = [
+      (higher_band, `{"on":[]}`, "bad_via"),
+      (higher_band, `{"on":{"step":0}}`, "bad_via"),
+      (higher_band, `{"on":{"step":0.4}}`, "bad_via"),
+      (higher_band, `{"fan":[1]}`, "unknown_parameter"),
+      (higher_band, `{"on":[],"fan":[]}`, "unknown_parameter"),
+      (`{"on":6}`, `{"off":{"step":1}}`, "bad_via"),
+      (`{"on":6,"off":10}`, `{"off":{"step":1}}`, "bad_via"),
+      (`{"on":5}`, `{"off":[12]}`, "no_change"),
+      (`{"on":5}`, `{"off":[]}`, "no_change"),
+    ]
+
+    for (values, via, code) in refusals {
+      reply = eve.post(batches, with_via(values, via))
+      expect reply.status() == 422 and reply.text_at("error") == code
+    }
+
+    for offer in ["3", "null", `{}`, `{"step":1,"to":9}`, `["five"]`, "[9000000001]"] {
+      expect eve.post(batches, with_via(higher_band, "\{\"on\":{offer}\}")).status() == 400
+    }
+
+    expect eve.post(batches, with_via(higher_band, `{"on":{"step":0.5}}`)).int_at("via.on.size")
+      == 19
+    expect eve.post(batches, with_via(`{"on":15}`, `{"off":[20]}`)).json_at("obstruction")
+      == `{"reason":"breaks_rules","rules":["band"]}`
+    expect eve.post(batches, with_via(`{"on":6}`, `{"on":[5]}`)).json_at("via") == `{"on":[]}`
+    expect not eve.post(batches, with_via(`{"on":6}`, `{}`)).body.contains("via")
+  })
+}
+
 test "the server agrees with a plain model, and accepts all that the model does" (seed: Int) {
   set_time_limit(2m)
   with_server(() => {

@@ -41,10 +41,15 @@ spec fn fits(batch: Batch, craft: Spacecraft) -> Bool {
 }
 
 spec fn is_made_for(submission: Submission, configuration: Configuration) -> Bool {
-  submission.plan.is_right_for(configuration, submission.changes, Map()) and every name: Name {
-    submission.starting_values.get(name)
-      == if submission.changes.has(name) { configuration.values.get(name) } else { none }
-  }
+  submission.plan.is_right_for(configuration, submission.changes, submission.via)
+    and every name: Name {
+      submission.starting_values.get(name)
+        == if submission.changes.has(name) or submission.via.has(name) {
+          configuration.values.get(name)
+        } else {
+          none
+        }
+    }
 }
 
 // Wherever contact ends in an approved sequence, all of its spacecraft's rules hold. Every upload

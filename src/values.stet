@@ -51,7 +51,7 @@ pub fn show(values: Values) -> ShownValues {
 const max_float_digits = 15
 
 // Many clients read a JSON number as a float, so a value that one might round is put in quotes.
-fn show_value(value: Value) -> RawJson {
+pub fn show_value(value: Value) -> RawJson {
   text = value.text().without_trailing_zeros()
   shown = if significant_digits(value) > max_float_digits { json.quote(text) } else { text }
   RawJson.read_json(shown) else panic("a decimal is JSON, with or without quotes")
