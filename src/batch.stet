@@ -3,7 +3,7 @@ import json
 import ./planner { Plan }
 import ./sequence { Sequence }
 import ./values { Values }
-import ./via { Via }
+import ./via { Via, temporary_among }
 
 // Who did something, by their member's id, and when.
 pub data Signature is json.Json { by: Text, at: Moment }
@@ -39,3 +39,9 @@ pub fn Batch.sequence(self) -> read Sequence {
 }
 
 pub fn Batch.last_point(self) -> Size { @sequence().uploads.size }
+
+// The temporary values that are on board at a stopping point.
+pub fn Batch.temporary_at(self, point: Size) -> Values {
+  if @submission.via.is_empty() { return Map() }
+  temporary_among(@sequence().values_at(@submission.starting_values, point), @submission.via)
+}

@@ -48,6 +48,7 @@ pub data BatchView is Json {
   reason: Text? = none,
   approved: Signature? = none,
   stopping_point: Int? = none,
+  temporary_on_board: ShownValues? = none,
   way_back: List<UploadView>? = none,  // from the end, so it includes the way from every point
   closed: Signature? = none,
 }
@@ -96,12 +97,16 @@ pub fn view(state: State, id: Str, batch: Batch) -> BatchView {
     :approved(release) => {
       shown.approved = release.approved
       shown.stopping_point = release.stopping_point
+      shown.temporary_on_board =
+        values.show_unless_empty(batch.temporary_at(release.stopping_point))
       shown.way_back = way_back(state, id, batch, batch.last_point())
     }
     // Its way back isn't shown, since that's only safe while nothing else can change the values.
     :closed(release, closed) => {
       shown.approved = release.approved
       shown.stopping_point = release.stopping_point
+      shown.temporary_on_board =
+        values.show_unless_empty(batch.temporary_at(release.stopping_point))
       shown.closed = closed
     }
   }

@@ -708,6 +708,35 @@ test "two channels are swapped through one spare, and a long temporary value is 
   })
 }
 
+// Submits a batch, has it approved and reports it at a stopping point. Returns its path.
+fn stopped_at(eve: TestClient, bob: TestClient, batches: Str, body: Str, point: Int) -> Text {
+  path = "/batches/{eve.post(batches, body).text_at("id")}"
+  expect approve(bob, path).status() == 200 and report(eve, path, 0, point).status() == 200
+  path
+}
+
+test "a batch and its spacecraft show the temporary values on board, and the way back from them" {
+  with_server(() => {
+    (eve, bob) = (member("eve", :engineer), member("bob", :board))
+    path = stopped_at(eve, bob, declare_heater(bob), walked_band, 3)
+    for _ in 0..2 {
+      expect eve.get("/spacecraft/heater").json_at("values") == `{"on":11,"off":18}`
+      for shown in [eve.get("/spacecraft/heater"), eve.get(path)] {
+        expect shown.json_at("temporary_on_board") == `{"on":11,"off":18}`
+      }
+
+      expect eve.get("{path}/way-back/3").json_at("uploads")
+        == `[{"from":3,"to":2,"values":{"off":13},"temporary":["off"]},`
+          + `{"from":2,"to":1,"values":{"on":5}},{"from":1,"to":0,"values":{"off":10}}]`
+      kill()
+      start([])
+    }
+
+    expect not report(eve, path, 3, 5).contains("temporary_on_board")
+    expect not eve.get("/spacecraft/heater").contains("temporary_on_board")
+  })
+}
+
 test "an upload's temporary values are named in order" {
   with_server(() => {
     bob = member("bob", :board)

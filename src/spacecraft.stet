@@ -10,6 +10,7 @@ import ./roles { BoardMember, Engineer }
 import ./state { database, Spacecraft, State }
 import ./validity { is_valid }
 import ./values { Label, SentValues, ShownValues, UploadLimit, Values, shows }
+import ./via { temporary_among }
 
 pub fn add_routes(edit router: http.Router<Text>) {
   router.read("GET /spacecraft", list)
@@ -27,6 +28,7 @@ data SpacecraftView is Json {
   values: ShownValues,
   rules: Map<Text, Text>,
   open_batch: Text?,
+  temporary_on_board: ShownValues?,
 }
 
 fn view(state: State, name: Str, craft: Spacecraft) -> SpacecraftView {
@@ -37,13 +39,16 @@ fn view(state: State, name: Str, craft: Spacecraft) -> SpacecraftView {
     }
   }
 
+  (present, open) = (state.values_on_board(name, craft), state.open_batch(name))
+  temporary = open.map(((_, batch)) => temporary_among(present, batch.submission.via)) else Map()
   SpacecraftView {
     name,
     revision: craft.revision,
     upload_limit: craft.configuration.upload_limit,
-    values: values.show(state.values_on_board(name, craft)),
+    values: values.show(present),
     rules: Map.of(craft.configuration.rules, named => (copy named.name, copy named.rule.text)),
-    open_batch: state.open_batch(name)?.0,
+    open_batch: open?.0,
+    temporary_on_board: values.show_unless_empty(temporary),
   }
 }
 

@@ -47,6 +47,10 @@ pub fn show(values: Values) -> ShownValues {
   Map.of_pairs(values.map((name, value) => (copy name, show_value(value))))
 }
 
+pub fn show_unless_empty(values: Values) -> ShownValues? {
+  if values.is_empty() { none } else { show(values) }
+}
+
 // A 64-bit float keeps any number of up to this many significant digits.
 const max_float_digits = 15
 
