@@ -29,7 +29,11 @@ pub data Release { approved: Signature, stopping_point: Size }
 // An approved batch is open: it has the spacecraft to itself, until it's closed.
 pub type Status = undecided | rejected(Rejection) | approved(Release) | closed(Release, Signature)
 
-pub data Batch { submission: Submission, status: Status = :undecided }
+pub data Batch {
+  submission: Submission,
+  status: Status = :undecided,
+  keep_temporary: Bool = false,  // what the board said as it closed the batch
+}
 
 pub fn Batch.is_blocked(self) -> Bool { @submission.plan is :blocked(_) }
 

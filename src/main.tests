@@ -737,6 +737,61 @@ test "a batch and its spacecraft show the temporary values on board, and the way
   })
 }
 
+fn close_keeping(client: TestClient, batch: Str, point: Int, keep: Bool = true) -> Reply {
+  body = json.object().put("stopping_point", point).put("keep_temporary", keep).finish()
+  client.post("{batch}/close", body)
+}
+
+test "a batch isn't closed with a temporary value on board, and its other refusals come first" {
+  with_server(() => {
+    (eve, bob) = (member("eve", :engineer), member("bob", :board))
+    path = stopped_at(eve, bob, declare_heater(bob), walked_band, 3)
+    for refused in [close(bob, path, 3), close_keeping(bob, path, 3, keep: false)] {
+      expect refused.status() == 409 and refused.text_at("error") == "temporary_values"
+    }
+
+    expect close_keeping(eve, path, 3).status() == 403
+    expect close(bob, path, 2).text_at("error") == "moved"
+    expect report(eve, path, 3, 5).status() == 200
+    closed = close(bob, path, 5)
+    expect closed.status() == 200 and not closed.contains("temporary_on_board")
+  })
+}
+
+test "the board may keep a temporary value, which is then an ordinary one" {
+  with_server(() => {
+    (eve, bob) = (member("eve", :engineer), member("bob", :board))
+    path = stopped_at(eve, bob, declare_loop(bob, "loop", 1), new_gains, 4)
+    expect close(bob, path, 4).text_at("error") == "temporary_values"
+    expect close_keeping(bob, path, 4).status() == 200
+
+    craft = eve.get("/spacecraft/loop")
+    expect craft.int_at("revision") == 2 and not craft.contains("temporary_on_board")
+    expect craft.json_at("values") == `{"en":0,"a":2,"b":2,"c":2}`
+    expect eve.get(path).json_at("temporary_on_board") == `{"en":0}`
+    expect close(bob, path, 4).text_at("error") == "not_open"
+  })
+}
+
+test "a temporary value isn't saved by a close that races a report, or by sending back what was shown" {
+  with_server(() => {
+    (eve, bob) = (member("eve", :engineer), member("bob", :board))
+    path = stopped_at(eve, bob, declare_loop(bob, "loop", 1), new_gains, 0)
+    statuses = simulate(only: [], () => tasks.map_index(3, i => {
+      if i < 2 { close(bob, path, i).status() } else { report(eve, path, 0, 1).status() }
+    }))
+
+    expect statuses == [200, 409, 409] or statuses == [409, 409, 200]
+    if statuses[2] == 200 {
+      expect report(eve, path, 1, 0).status() == 200 and close(bob, path, 0).status() == 200
+    }
+
+    shown_at_1 = `{"revision":1,"upload_limit":1,"values":{"en":0,"a":1,"b":1,"c":1},"rules":{}}`
+    expect bob.put("/spacecraft/loop", shown_at_1).text_at("error") == "stale"
+    expect eve.get("/spacecraft/loop").int_at("values.en") == 1
+  })
+}
+
 test "an upload's temporary values are named in order" {
   with_server(() => {
     bob = member("bob", :board)

@@ -9,6 +9,7 @@ import ./batch_view { UploadView, shows_way_back }
 import ./roles { BoardMember, Engineer }
 import ./state { database, Spacecraft, State, write_even_if_full }
 import ./validity { is_valid }
+import ./via { temporary_among }
 
 pub fn add_routes(edit router: http.Router<Text>) {
   router.write("POST /batches/:id/approve", approve)
@@ -61,7 +62,7 @@ fn show_way_back(_: Engineer, request: Request, id: Str, point: Size) -> WayBack
 // Each stopping point of an open batch has a way back, and nothing else does.
 fn way_back(state: State, id: Str, point: Size) -> WayBack {
   claim succeeds
-    == (state.batches.row(id) is some(Batch { submission, status: :approved(_) })
+    == (state.batches.row(id) is some(Batch { submission, status: :approved(_), .. })
       and submission.plan is :found(sequence)
       and point <= sequence.uploads.size)
   claim if succeeds and is_valid(state) {
@@ -90,11 +91,13 @@ fn report_progress(caller: Engineer, request: Request, id: Str, progress: Progre
   })
 }
 
-data Closing is Json { stopping_point: Size }
+data Closing is Json { stopping_point: Size, keep_temporary: Bool = false }
 
 // The values at the stopping point become the spacecraft's next revision. That's a new one even if
 // they're the starting values, since it may have been shown with others in the meantime.
 fn close(by: BoardMember, request: Request, id: Str, closing: Closing) -> Response {
+  claim before save(_, _, saved) { saved.keep_temporary == closing.keep_temporary }
+
   write_even_if_full(request, by.caller, (state, tx) => {
     var (batch, release) = open_batch(state, id)
     expect_at(release, closing.stopping_point)
@@ -102,8 +105,17 @@ fn close(by: BoardMember, request: Request, id: Str, closing: Closing) -> Respon
     craft = state.spacecraft_of(batch)
     configuration = craft.configuration.with_values(state.values_on_board(name, craft))
       else panic("every rule holds at a stopping point")
+    temporary = temporary_among(configuration.values, batch.submission.via)
+    if not temporary.is_empty() and not closing.keep_temporary {
+      fail error.conflict(
+        "temporary values are on board, so go on, go back or keep them",
+        code: "temporary_values",
+      )
+    }
+
     state.spacecraft.put(name, Spacecraft { revision: craft.revision + 1, configuration })
     batch.status = :closed(release, board_signature(tx))
+    batch.keep_temporary = closing.keep_temporary
     save(edit state, id, batch)
   })
 }

@@ -126,7 +126,7 @@ pub State is saved_state.Stored {
     proved require kept_in_order
 
     is_spared = batches.all_changes(before.batches, (_, was, now) => match (was, now) {
-      (some(Batch { submission, status }), none) => status is :undecided
+      (some(Batch { submission, status, .. }), none) => status is :undecided
         and (submission.plan is :blocked(_) or submission.submitted.by == tx.user_id)
       else => true
     })
@@ -138,8 +138,9 @@ pub State is saved_state.Stored {
     proved require kept_spared
 
     is_current = batches.all_changes(before.batches, (_, was, now) => match now {
-      some(Batch { submission, status: :approved(_) }) if was?.status is not some(:approved(_)) =>
-        spacecraft.get(submission.spacecraft)?.revision == submission.revision
+      some(Batch { submission, status: :approved(_), .. })
+        if was?.status is not some(:approved(_)) =>
+          spacecraft.get(submission.spacecraft)?.revision == submission.revision
       else => true
     })
 
@@ -155,7 +156,7 @@ pub State is saved_state.Stored {
     proved require kept_held
 
     is_carried_over = batches.all_changes(before.batches, (_, was, now) => match now {
-      some(Batch { submission, status: :closed(release, _) })
+      some(Batch { submission, status: :closed(release, _), .. })
           if was?.status is some(:approved(_)) => {
         old_craft = before.spacecraft.get(submission.spacecraft) else return false
         craft = spacecraft.get(submission.spacecraft) else return false
@@ -170,6 +171,23 @@ pub State is saved_state.Stored {
       is_carried_over,
     )
     proved require kept_carried_over
+
+    is_lasting = batches.all_changes(before.batches, (_, was, now) => match now {
+      some(Batch { submission, status: :closed(_, _), keep_temporary: false })
+          if was?.status is some(:approved(_)) => {
+        craft = spacecraft.get(submission.spacecraft) else return false
+        submission.via.all((name, temporary) => {
+          not (craft.configuration.values.get(name) is some(value) and temporary.has(value))
+        })
+      }
+      else => true
+    })
+
+    kept_lasting = tx.keeps_rule(
+      "closing a batch saves no temporary value, unless the board says to",
+      is_lasting,
+    )
+    proved require kept_lasting
 
     undecided = batches.count_by(it => it.undecided_by, tx.user_id)
     tx.guard_rule(

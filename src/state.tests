@@ -1,7 +1,7 @@
 // These break each rule in `State.rules` on purpose. The routes never do, so nothing else would
 // notice if a rule were weakened.
 import ./batch { Rejection, Release, Signature, Status, Submission }
-import ./helpers { configured, values_of }
+import ./helpers { configured, values_of, via_of }
 import ./planner
 import ./roles { Role }
 
@@ -227,4 +227,26 @@ test "closing a batch keeps the rules and the limit, and always makes a new revi
   expect not is_allowed(with_open_batch(), "bea", :board, state => {
     state.close(heater("on=1 off=2"), revision: 1)
   })
+}
+
+test "closing a batch saves no temporary value, unless the board says to keep it" {
+  (point, keep_temporary) = (each(0..=3), each(false, true))
+  (start, changes, via) = (values_of("on=1 off=2"), values_of("on=2 off=1"), via_of("on=0"))
+  configuration = configured(1, start, ["on != off"])
+  plan = planner.plan(configuration, changes, 10_000, via)
+  batch = Batch {
+    submission: Submission { ..batch_for("on=0").submission, changes, via, plan },
+    status: :approved(Release { ..release, stopping_point: point }),
+  }
+
+  var before = State {}
+  before.spacecraft.insert("probe", Spacecraft { revision: 1, configuration })
+  before.batches.insert("b", batch)
+  saved = values_of(["on=1 off=2", "on=0 off=2", "on=0 off=1", "on=2 off=1"][point])
+  allowed = is_allowed(before, "bea", :board, state => {
+    state.close(configured(1, saved, ["on != off"]))
+    expect state.batches.update("b", it => it.keep_temporary = keep_temporary)
+  })
+
+  expect allowed == (keep_temporary or point is 0 | 3)
 }

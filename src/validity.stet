@@ -57,7 +57,7 @@ spec fn is_made_for(submission: Submission, configuration: Configuration) -> Boo
 pub proof fn approved_sequence_is_safe(state: State, id: Text) {
   require is_valid(state)
 
-  claim if state.batches.row(id) is some(Batch { submission, status: :approved(_) }) {
+  claim if state.batches.row(id) is some(Batch { submission, status: :approved(_), .. }) {
     state.spacecraft.row(submission.spacecraft) is some(Spacecraft { configuration, .. })
       and submission.plan is :found(sequence)
       and is_safe(configuration, SpecMap.of(configuration.values), sequence.uploads)
