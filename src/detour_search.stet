@@ -168,11 +168,26 @@ fn Search.try_short_leg(edit self, edit leg: Leg) -> Bool fails OutOfBudget {
   }
 
   for dial in leg.dials.keys().reversed() {
-    for rank in 1..min(Int(@at[dial]), @dials[dial].rank_count()) {
-      if @grow(edit leg, [Move { dial, rank }], 1) { return true }
+    rank = @at[dial]
+    if @dials[dial].may_detour and @step(dial) {
+      if @arrive(edit leg) { return true }
+      @set(Move { dial, rank })
     }
   }
 
+  false
+}
+
+// Moves a dial as near to its final value as the constraints allow, or returns false if that's no
+// nearer.
+fn Search.step(edit self, dial: Size) -> Bool fails OutOfBudget {
+  from = @at[dial]
+  for rank in 0..from {
+    @set(Move { dial, rank })
+    if @broken.is_empty() { return true }
+  }
+
+  @set(Move { dial, rank: from })
   false
 }
 
@@ -316,8 +331,9 @@ fn Search.dials_of(edit self, constraints: [Size]) -> List<Size> fails OutOfBudg
   dials
 }
 
-// Adds a leg that has been found to the path.
-fn Search.follow(edit self, leg: Leg) {
+// Adds a leg that has been found to the path. Then each of its dials that's partway to a new value
+// goes on if it can, so that a long ladder doesn't take a search for each step of each rung.
+fn Search.follow(edit self, leg: Leg) fails OutOfBudget {
   var points = List<Point>(), point = leg.seen.size - 1
   while point > 0 {
     points.push(leg.seen.key_at(point))
@@ -325,6 +341,9 @@ fn Search.follow(edit self, leg: Leg) {
   }
 
   @path.append(points.reversed())
+  for dial in leg.dials.keys().reversed() {
+    if 0 < @at[dial] < @dials[dial].start and @step(dial) { @path.push(@at) }
+  }
 }
 
 // Takes a dead end off the path, with each point before it that differs only in ways that can be

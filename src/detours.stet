@@ -9,9 +9,44 @@ import ./values { UploadLimit }
 // The groups that were found for a cluster of constraints, and the steps that finding them took.
 pub data Order { groups: List<Group>, constraints: List<Constraint> = [], steps: Int = 0 }
 
-// As `detour_search.run`, except that the plain search is used if none of the constraints'
-// parameters may take a detour, since it's the better one for that.
+// A rule on more parameters than this isn't counted among each one's own.
+const max_own_width = 8
+
+// As `detour_search.run`. To show that there's no path, that has to try every point of whatever is
+// tied to the obstruction. So a quarter of the budget may first go on searching each suspect's own
+// rules by themselves, where a knot is found quickly.
 pub fn run(
+  constraints: [Constraint],
+  suspects: Set<Size>,
+  listed: [Movable],
+  may_detour: Set<Size>,
+  limit: UploadLimit,
+  edit budget: Int,
+) -> Outcome {
+  var own_rules = Map<Size, List<Size>>()
+  for at, constraint in constraints {
+    parameters = constraint.changes()
+    budget -= constraint.tests.size + parameters.size
+    if parameters.size > max_own_width { continue }
+    for parameter in parameters {
+      if suspects.has(parameter) { own_rules.get_or_insert(parameter, []).push(at) }
+    }
+  }
+
+  allowance = budget / 4 / max(own_rules.size, 1)
+  for _, positions in own_rules {
+    if positions.size == constraints.size or budget <= 0 { continue }
+    var left = allowance
+    outcome = run_whole(positions.map(at => constraints[at]), listed, may_detour, limit, edit left)
+    budget -= allowance - left
+    if outcome is :impossible(blame) { return :impossible(blame.map(at => positions[at])) }
+  }
+
+  run_whole(constraints, listed, may_detour, limit, edit budget)
+}
+
+// If none of the parameters may take a detour, the plain search is the better one.
+fn run_whole(
   constraints: [Constraint],
   listed: [Movable],
   may_detour: Set<Size>,
@@ -63,7 +98,7 @@ pub fn drop_needless(
       if budget <= 0 or not others.swap_remove(parameter) { return false }
       allowance = min(budget, factor * orders[at].steps)
       var left = allowance
-      outcome = run(orders[at].constraints, listed, others, limit, edit left)
+      outcome = run(orders[at].constraints, Set.of([parameter]), listed, others, limit, edit left)
       budget -= allowance - left
       if outcome is :found(groups) {
         growth = groups.sum(it => it.size) - value_count(orders[at..at + 1])

@@ -134,7 +134,14 @@ data Searcher { limit: UploadLimit, detours: List<Movable>? }
 
 fn Searcher.run(self, constraints: [Constraint], edit budget: Int) -> Outcome {
   listed = @detours else return search.run(constraints, @limit, edit budget)
-  detours.run(constraints, listed, movables.in_via(listed), @limit, edit budget)
+  detours.run(
+    constraints,
+    changes_in(constraints),
+    listed,
+    movables.in_via(listed),
+    @limit,
+    edit budget,
+  )
 }
 
 // Returns an order for each cluster, or fails with what's in the way.

@@ -329,3 +329,21 @@ test "a sequence may carry 5,000 values, and a batch that needs more is out of b
   expect flip_switches("") is :found(sequence) and sequence.uploads.size == 5_000
   expect flip_switches("free=1") is :blocked(Obstruction { reason: :out_of_budget, .. })
 }
+
+// A hundred thresholds stay 2 to 8 apart as they rise by 42, and all but one are offered in steps
+// of 2.
+fn raise_ladder(not_offered: Int?) -> Plan {
+  offers = List.filled_by(100, i => {
+    if i == not_offered { return "" }
+    "p{i}={List.filled_by(20, step => "{5 * i + 2 * step + 2}").join(",")}"
+  })
+
+  rules = List.filled_by(99, i => "2 <= p{i + 1} - p{i} <= 8")
+  (start, changes) = (numbered(100, i => 5 * i), numbered(100, i => 5 * i + 42))
+  plan_via(1, start, changes, offers.join(" "), rules, default_budget)
+}
+
+test "a long ladder is walked upward, and is impossible if one rung can't be" {
+  expect raise_ladder(none).detours().size == 100
+  expect raise_ladder(50).outline() is "impossible: r49" | "impossible: r50"
+}
