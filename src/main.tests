@@ -836,10 +836,10 @@ test "a bad via is refused, after an unknown parameter and a batch that changes 
   })
 }
 
-test "the server agrees with a plain model, and accepts all that the model does" (seed: Int) {
-  set_time_limit(2m)
+fn compare_with_model(seed: Int, walks: Bool) {
   with_server(() => {
-    var model = Mission([member("eve", :engineer), member("bea", :board), log_in("root")], seed)
+    var model =
+      Mission([member("eve", :engineer), member("bea", :board), log_in("root")], seed, walks)
     for step in 0..40 {
       model.take_step()
       if step == 20 {
@@ -850,6 +850,16 @@ test "the server agrees with a plain model, and accepts all that the model does"
       model.compare()
     }
   })
+}
+
+test "the server agrees with a plain model, and accepts all that the model does" (seed: Int) {
+  set_time_limit(2m)
+  compare_with_model(seed, walks: false)
+}
+
+test "the server agrees with the model on batches that take detours" (seed: Int) {
+  set_time_limit(2m)
+  compare_with_model(seed, walks: true)
 }
 
 // Sends every step of a batch's life, each under its own key, and stops at one that doesn't

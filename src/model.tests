@@ -14,6 +14,7 @@ table Rule  | text: Str {
   channel   | "tx == rx"
   power     | "off + tx <= 6"
   interlock | "if rx > 1 then on >= 1"
+  band      | "off - on <= 2"
 }
 
 fn Rule.holds(self, settings: Settings) -> Bool {
@@ -22,6 +23,7 @@ fn Rule.holds(self, settings: Settings) -> Bool {
     :channel => settings["tx"] == settings["rx"]
     :power => settings["off"] + settings["tx"] <= 6
     :interlock => settings["rx"] <= 1 or settings["on"] >= 1
+    :band => settings["off"] - settings["on"] <= 2
   }
 }
 
@@ -34,25 +36,35 @@ fn with_upload(take settings: Settings, upload: Settings) -> Settings {
   settings
 }
 
-// Tries every upload that fits, and then every way on from there.
-fn can_reach(rules: [Rule], limit: Int, from: Settings, to: Settings) -> Bool {
-  left = parameters.filter(name => from[name] != to[name])
-  if left.is_empty() { return true }
-  for chosen in 1..1 << left.size {
-    var upload: Settings = Map()
-    for i, name in left {
-      if ((chosen >> i) & 1) == 1 { upload[name] = to[name] }
+// Each parameter that may take a detour, with its temporary values.
+type Via = Map<Text, List<Int>>
+
+fn temporary_in(settings: Settings, via: Via) -> Settings {
+  settings.filter((name, value) => via.get(name) is some(temporary) and temporary.has(value))
+}
+
+// Tries every upload that fits, from every point that it reaches.
+fn can_reach(rules: [Rule], limit: Int, from: Settings, to: Settings, via: Via) -> Bool {
+  var reached: List<Settings> = [from], at = 0
+  while at < reached.size {
+    var uploads: List<Settings> = [Map()]
+    for name in parameters {
+      var choices: List<Int> = [to[name]]
+      if via.get(name) is some(temporary) { choices += temporary + [from[name]] }
+      uploads += uploads.filter(upload => upload.size < limit).flat_map(upload => {
+        choices.map(value => with_upload(upload, Map.of_pairs([(copy name, value)])))
+      })
     }
 
-    next = with_upload(from, upload)
-    if upload.size <= limit
-        and broken(rules, next).is_empty()
-        and can_reach(rules, limit, next, to) {
-      return true
+    for upload in uploads {
+      next = with_upload(reached[at], upload)
+      if broken(rules, next).is_empty() { reached.push_unique(next) }
     }
+
+    at += 1
   }
 
-  false
+  reached.has(to)
 }
 
 // These often break a rule, but not so often that little else happens.
@@ -71,14 +83,24 @@ data Declaration is Json {
   rules: Map<Text, Text>,
 }
 
-data NewBatch is Json { values: Settings }
-data Upload is Json { from: Int, to: Int, values: Settings }
+data Steps { step: Int }
+type Offer = list(List<Int>) | steps(Steps)
+Offer is Json { tag = :untagged }
+
+data NewBatch is Json { values: Settings, via: Map<Text, Offer>? }
+data Upload is Json { from: Int, to: Int, values: Settings, temporary: List<Text>? }
 data Obstruction is Json { reason: Text, rules: List<Text> }
 
 data Shown is Json {
   uploads: List<Upload> = [],
   way_back: List<Upload>? = none,
   obstruction: Obstruction? = none,
+  via: Via? = none,
+  temporary_on_board: Settings? = none,
+}
+
+fn unless_empty<V: Copy + Owned>(take map: Map<Text, V>) -> Map<Text, V>? {
+  if map.is_empty() { none } else { map }
 }
 
 fn read<T: Json + Owned>(reply: Reply) -> T {
@@ -94,10 +116,14 @@ fn Craft.declaration(self, name: Text?, revision: Int?) -> Declaration {
 
 // Sends the uploads to a spacecraft that has `start`, and returns its values at each stopping
 // point.
-fn Craft.follow(self, start: Settings, uploads: [Upload]) -> List<Settings> {
+fn Craft.follow(self, start: Settings, uploads: [Upload], via: Via) -> List<Settings> {
   var stops: List<Settings> = [start]
   for sent, upload in uploads {
-    stops.push(with_upload(stops[sent], upload.values))
+    next = with_upload(stops[sent], upload.values)
+    expect not stops.has(next) and upload.values.all((name, value) => stops[sent][name] != value)
+    expect upload.temporary
+      == unless_empty(temporary_in(upload.values, via)).map(it => it.keys().sorted())
+    stops.push(next)
     expect 1 <= upload.values.size <= @upload_limit and broken(@rules, stops[sent + 1]).is_empty()
   }
 
@@ -106,10 +132,21 @@ fn Craft.follow(self, start: Settings, uploads: [Upload]) -> List<Settings> {
 
 type Status = blocked | proposed | stale | rejected | approved | closed
 
-data Batch { path: Text, author: Size, status: Status, stops: List<Settings>, point: Int = 0 }
+data Batch {
+  path: Text,
+  author: Size,
+  status: Status,
+  stops: List<Settings>,
+  via: Via,
+  point: Int = 0,
+}
 
-// `people[0]` is an engineer, and the others are on the board.
+fn Batch.temporary_on_board(self) -> Settings? { unless_empty(temporary_in(@stops[@point], @via)) }
+
+// `people[0]` is an engineer, and the others are on the board. A mission that `walks` has a narrow
+// band for its heater, which its batches move a long way, mostly with `via`.
 pub type Mission {
+  walks: Bool,
   people: List<TestClient>,
   rng: Rng,
   craft: Craft,
@@ -119,13 +156,15 @@ pub type Mission {
 
 const craft_path = "/spacecraft/probe"
 
-pub fn Mission.new(take people: List<TestClient>, seed: Int) -> Mission {
+pub fn Mission.new(take people: List<TestClient>, seed: Int, walks: Bool) -> Mission {
   values: Settings = Map.of_pairs([("on", 1), ("off", 2), ("tx", 0), ("rx", 0)])
-  craft = Craft { upload_limit: 2, values, rules: copy Rule.all }
+  craft = Craft { upload_limit: if walks { 1 } else { 2 }, values, rules: rules_of(walks) }
   expect people[1].post("/spacecraft", json.encode(craft.declaration("probe", none))).status()
     == 201
-  Mission { people, rng: random.new(seed), craft }
+  Mission { walks, people, rng: random.new(seed), craft }
 }
+
+fn rules_of(walks: Bool) -> List<Rule> { Rule.all.filter(rule => walks or rule != :band) }
 
 // Someone sends a request, which has to get the status that the model gives.
 pub fn Mission.take_step(edit self) {
@@ -164,7 +203,7 @@ fn Mission.random_craft(edit self) -> Craft {
   var craft = copy @craft
   if @rng.below(4) > 0 {
     craft.rules.clear()
-    for rule in Rule.all {
+    for rule in rules_of(@walks) {
       if @rng.below(4) > 0 { craft.rules.push(rule) }
     }
 
@@ -192,30 +231,101 @@ fn Mission.revise(edit self, who: Size) {
   }
 }
 
-fn Mission.submit(edit self, who: Size) {
+fn Mission.random_batch(edit self) -> NewBatch {
   var asked = random_settings(edit @rng)
   if @rng.below(3) == 0 { _ = asked.swap_remove(parameters[@rng.below(4)]) }
-  reply = @people[who].post("{craft_path}/batches", json.encode(NewBatch { values: asked }))
+  if not @walks or @rng.below(5) == 0 { return NewBatch { values: asked, via: none } }
+
+  on = @rng.below(5)
+  var offers = Map<Text, Offer>()
+  for name in parameters {
+    is_heater = name is "on" | "off"
+    if is_heater and @rng.below(2) == 0 {
+      offers[name] = :steps(Steps { step: [1, 1, 1, 1, 2, 0][@rng.below(6)] })
+    } else if is_heater or @rng.below(4) == 0 {
+      offers[name] = :list(List.filled_by(@rng.below(12), _ => @rng.below(6)))
+    }
+  }
+
+  NewBatch { values: Map.of_pairs([("on", on), ("off", on + 1 + @rng.below(2))]), via: offers }
+}
+
+// Returns none if the offers are refused.
+fn temporary_values(offers: Map<Text, Offer>, start: Settings, end: Settings) -> Via? {
+  var via: Via = Map()
+  for name, offer in offers {
+    (from, to) = (start[name], end[name])
+    var offered = List<Int>()
+    match offer {
+      :list(listed) => if listed.is_empty() { return none } else { offered = listed }
+      :steps(Steps { step }) => {
+        if step <= 0 or from == to { return none }
+        for gone in step..(to - from).abs() by step {
+          offered.push(from + gone * (to - from).sign())
+        }
+      }
+    }
+
+    via[name] = Set.of(offered).keys().filter(value => value != from and value != to).sorted()
+  }
+
+  via
+}
+
+fn Mission.submit(edit self, who: Size) {
+  new = @random_batch()
+  reply = @people[who].post("{craft_path}/batches", json.encode(new))
   Craft { upload_limit, values, rules } = @craft
-  end = with_upload(values, asked)
+  end = with_upload(values, new.values)
+  offered = temporary_values(new.via else Map(), values, end)
   expect reply.status()
-    == if @open_batch() is not none { 409 } else if end == values { 422 } else { 201 }
+    == if @open_batch() is not none {
+      409
+    } else if end == values or offered is none {
+      422
+    } else {
+      201
+    }
+
   if reply.status() != 201 { return }
 
-  shown = read<Shown>(reply)
-  stops = @craft.follow(values, shown.uploads)
-  is_possible = can_reach(rules, upload_limit, values, end)
+  (shown, via) = (read<Shown>(reply), offered else panic("it was accepted"))
+  expect shown.via == unless_empty(via)
+  stops = @craft.follow(values, shown.uploads, via)
+  is_possible = can_reach(rules, upload_limit, values, end, via)
   if is_possible {
     expect stops.last() == end
+    @craft.check_detours(shown.uploads, end, via)
   } else if broken(rules, end).is_empty() {
     expect shown.obstruction is some(Obstruction { reason: "impossible", rules: named })
-      and not can_reach(rules.filter(rule => named.has(rule.name)), upload_limit, values, end)
+      and not can_reach(rules.filter(rule => named.has(rule.name)), upload_limit, values, end, via)
   } else {
     expect shown.obstruction == Obstruction { reason: "breaks_rules", rules: broken(rules, end) }
   }
 
   status: Status = if is_possible { :proposed } else { :blocked }
-  @batches.push(Batch { path: "/batches/{reply.text_at("id")}", author: who, status, stops })
+  @batches.push(Batch { path: "/batches/{reply.text_at("id")}", author: who, status, stops, via })
+}
+
+// The uploads only carry what was offered, and each of their detours is needed.
+fn Craft.check_detours(self, uploads: [Upload], end: Settings, via: Via) {
+  for upload in uploads {
+    for name, value in upload.values {
+      expect value == end[name]
+        or (via.has(name) and (value == @values[name] or via[name].has(value)))
+    }
+  }
+
+  taken = via.filter((name, _) => uploads.count(upload => upload.values.has(name)) > 1)
+  for dropped, _ in taken {
+    expect not can_reach(
+      @rules,
+      @upload_limit,
+      @values,
+      end,
+      taken.filter((name, _) => name != dropped),
+    )
+  }
 }
 
 // Sends a request whose answer depends neither on whether the store is full, nor on a new key.
@@ -278,10 +388,14 @@ fn Mission.report(edit self, who: Size, at: Size) {
 fn Mission.close(edit self, who: Size, at: Size) {
   point = @believed_point(at)
   batch = @batches[at]
-  body = json.object().put("stopping_point", point).finish()
+  keeps = @walks and @rng.below(3) == 0
+  var closing = json.object().put("stopping_point", point)
+  if keeps { closing = closing.put("keep_temporary", true) }
+  body = closing.finish()
   status = @send_even_if_full(who, "POST", "{batch.path}/close", body)
   is_there = batch.status == :approved and point == batch.point
-  expect status == if who == 0 { 403 } else if is_there { 200 } else { 409 }
+  may_close = is_there and (keeps or batch.temporary_on_board() is none)
+  expect status == if who == 0 { 403 } else if may_close { 200 } else { 409 }
   if status != 200 { return }
   @move_to(Craft { ..@craft, values: batch.stops[point] })
   @batches[at].status = :closed
@@ -294,6 +408,9 @@ pub fn Mission.compare(self) {
   expect listed.int_at("batches.size") == @batches.size
   for age, batch in @batches.reversed() {
     expect listed.text_at("batches.{age}.status") == batch.status.name
+    if not batch.via.is_empty() {
+      expect read<Shown>(client.get(batch.path)).temporary_on_board == batch.temporary_on_board()
+    }
   }
 
   var expected = @craft.declaration("probe", @revision)
@@ -303,10 +420,13 @@ pub fn Mission.compare(self) {
     whole_way = read<Shown>(client.get(batch.path)).way_back else []
     for point, stop in batch.stops {
       back = read<Shown>(client.get("{batch.path}/way-back/{point}")).uploads
-      expect @craft.follow(stop, back).last() == @craft.values
+      expect @craft.follow(stop, back, batch.via).last() == @craft.values
       expect back == whole_way.filter(upload => upload.from <= point)
     }
   }
 
-  expect read<Declaration>(client.get(craft_path)) == expected
+  shown = client.get(craft_path)
+  expect read<Declaration>(shown) == expected
+  expect read<Shown>(shown).temporary_on_board
+    == if @open_batch() is some(at) { @batches[at].temporary_on_board() } else { none }
 }
