@@ -836,6 +836,37 @@ test "a bad via is refused, after an unknown parameter and a batch that changes 
   })
 }
 
+// The store's files, as the build before `via` left them, and what that build showed for their
+// batch.
+const earlier_files = embed "before_via/"
+const earlier_path = "/batches/06647cf54cd3580683c21986eb07209c"
+
+const earlier_batch = `{"id":"06647cf54cd3580683c21986eb07209c","title":"","status":"approved",`
+  + `"submitted":{"by":"m06647cf54c65f8f1dab4caaa24e078f7","at":"2027-01-07T16:01:54.439Z"},`
+  + `"spacecraft":"heater","revision":1,"budget":50000000,`
+  + `"starting_values":{"on":5,"off":10},"values":{"on":15,"off":20},`
+  + `"uploads":[{"from":0,"to":1,"values":{"off":20}},{"from":1,"to":2,"values":{"on":15}}],`
+  + `"approved":{"by":"m06647cf54b3d18ef5f14e4177071faac","at":"2027-01-07T16:01:54.445Z"},`
+  + `"stopping_point":2,`
+  + `"way_back":[{"from":2,"to":1,"values":{"on":5}},{"from":1,"to":0,"values":{"off":10}}]}`
+
+test "a batch that was open before there was via is shown as it was, and is closed partway" {
+  paths = earlier_files.map(((name, _)) => "data/{name}")
+  files = List.filled_by(paths.size, i => (paths[i][..], earlier_files[i].1[..]))
+  scenarios.run(
+    main,
+    settings: ["ADMIN_NAME=chief", "ADMIN_PASSWORD=chief password"],
+    files: files,
+    () => {
+      chief = log_in("chief")
+      expect chief.get(earlier_path).body == earlier_batch
+      expect report(chief, earlier_path, 2, 1).status() == 200
+      expect close(chief, earlier_path, 1).status() == 200
+      expect chief.get("/spacecraft/heater").json_at("values") == `{"on":5,"off":20}`
+    },
+  )
+}
+
 fn compare_with_model(seed: Int, walks: Bool) {
   with_server(() => {
     var model =
