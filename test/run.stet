@@ -11,7 +11,13 @@ type Values = Map<Text, Int>
 data Login is Json { name: Text, password: Text, role: Text? = none }
 data Session is Json { token: Text }
 data Spacecraft is Json { name: Text, upload_limit: Int, values: Values, rules: Map<Text, Text> }
-data NewBatch is Json { values: Values, budget: Int = 250_000_000 }
+
+data NewBatch is Json {
+  values: Values,
+  via: Map<Text, List<Int>>? = none,
+  budget: Int = 250_000_000,
+}
+
 data Upload is Json { values: Values }
 data Obstruction is Json { reason: Text, rules: List<Text> }
 
@@ -76,9 +82,15 @@ fn declare(board: web.Client, name: Str, upload_limit: Int, values: Values, text
   _ = board.post_json<Upload>("/spacecraft", json.encode(craft))
 }
 
-fn submit(engineer: web.Client, name: Str, values: Values) -> Batch {
+fn submit(
+  engineer: web.Client,
+  name: Str,
+  values: Values,
+  via: Map<Text, List<Int>>? = none,
+) -> Batch {
   began = Clock.monotonic()
-  batch = engineer.post_json<Batch>("/spacecraft/{name}/batches", json.encode(NewBatch { values }))
+  batch =
+    engineer.post_json<Batch>("/spacecraft/{name}/batches", json.encode(NewBatch { values, via }))
   Console.print("{name}: {batch.status} in {Clock.monotonic() - began}")
   batch
 }
@@ -111,6 +123,44 @@ fn follow(take values: Values, uploads: [Upload]) -> Values {
   values
 }
 
+// A hundred pairs change in order, and need a row of 48 switches to be all on and all off by turns.
+// That takes the 5,000 values that a sequence may carry, and other rules bring the terms to almost
+// 50,000.
+fn approve_longest_detour(engineer: web.Client, board: web.Client) -> Batch {
+  var rules = List.filled_by(47, i => "{parameter(i)} >= {parameter(i + 1)}")
+  for pair in 0..100 {
+    (a, b) = (parameter(48 + 2 * pair), parameter(49 + 2 * pair))
+    switches = if pair % 2 == 0 { "{parameter(47)} == 1" } else { "{parameter(0)} == 0" }
+    rules.push("if {a} != {b} then {switches}")
+    rules.push(if pair == 0 { "{a} >= {b}" } else { "{parameter(47 + 2 * pair)} >= {a} >= {b}" })
+  }
+
+  for i in 248..count {
+    for j in i + 1..min(i + 34, count) { rules.push("{parameter(i)} <= {parameter(j)}") }
+  }
+
+  declare(board, "switches", 1, values_by(_ => 0), rules)
+  on: List<Int> = [1]
+  via = Map.of_pairs(List.filled_by(48, i => (parameter(i), on)))
+  id = submit(engineer, "switches", values_by(i => if 48 <= i < 248 { 1 } else { 0 }), via).id
+  batch = board.post_json<Batch>("/batches/{id}/approve", "\{\}")
+  check(batch.uploads.size == 5_000 and batch.way_back.size == 5_000, "it takes 5,000 uploads")
+  batch
+}
+
+// Each of 1,000 thresholds stays 1 or 2 above the last, and needs both of its temporary values.
+fn walk_largest_via(engineer: web.Client, board: web.Client) {
+  first = values_by(i => 8_000_000_000 + i)
+  rules = List.filled_by(count - 1, i => "1 <= {parameter(i + 1)} - {parameter(i)} <= 2")
+  declare(board, "walk", 1, first, rules)
+  via: Map<Text, List<Int>> =
+    Map.of_pairs(first.map((name, value) => (copy name, List.filled_by(2, i => value + i + 1))))
+  last = values_by(i => 8_000_000_003 + i)
+  batch = submit(engineer, "walk", last, via)
+  check(batch.uploads.size == 3_000, "each threshold is sent three times")
+  check(follow(first, batch.uploads) == last, "the walk reaches the new values")
+}
+
 // The sum has to stay the same while one value rises by 999 and the rest fall by 1. The search
 // tries group after group, and none of them is large enough.
 fn exhaust_largest_budget(engineer: web.Client, board: web.Client) {
@@ -119,6 +169,10 @@ fn exhaust_largest_budget(engineer: web.Client, board: web.Client) {
   ])
   batch = submit(engineer, "sum", values_by(i => if i == 0 { 999 } else { -1 }))
   check(batch.obstruction?.rules == ["r0"], "the sum is named as the obstruction")
+  detours: List<Int> = [-7_777, 5_555]
+  via = Map.of_pairs(List.filled_by(count, i => (parameter(i), detours)))
+  offered = submit(engineer, "sum", values_by(i => if i == 0 { 999 } else { -1 }), via)
+  check(offered.obstruction?.rules == ["r0"], "the sum is named once both budgets have run out")
 }
 
 // The rule has two million terms, which would take more memory than a request may have.
@@ -183,6 +237,8 @@ fn main() {
   engineer = log_in("eve")
   refuse_longest_rule(board)
   exhaust_largest_budget(engineer, board)
+  walk_largest_via(engineer, board)
+  detour = approve_longest_detour(engineer, board).id
   approved = approve_longest_sequence(engineer, board)
   _ = engineer.post_json<Batch>("/batches/{approved.id}/progress", `{"from":0,"to":300}`)
 
@@ -196,6 +252,12 @@ fn main() {
   check(closed == 200, "a full store takes a close on the largest spacecraft")
   partway = values_by(i => if i < 600 { i } else { 8_000_000_000 + i })
   check(board.get_json<Upload>("/spacecraft/ladder").values == partway, "400 values have changed")
+  moved = post_with_key(engineer, "/batches/{detour}/progress", `{"from":0,"to":4990}`)
+  check(moved == 200, "a full store takes a report on the longest detour")
+  refused = post_with_key(board, "/batches/{detour}/close", `{"stopping_point":4990}`)
+  kept =
+    post_with_key(board, "/batches/{detour}/close", `{"stopping_point":4990,"keep_temporary":true}`)
+  check(refused == 409 and kept == 200, "it takes a close there, if the board keeps the values")
   make_room(engineer, board)
   check(exec.stop(server, :term, 10s) is :exited(0), "the server stops cleanly")
 }
