@@ -80,8 +80,9 @@ data Turn { point: Size, size: Int, cost: Int }
 
 fn is_sooner(a: Turn, b: Turn) -> Bool { (a.cost, a.point) < (b.cost, b.point) }
 
-// A search whose points take more than this is given up, as one that's out of budget.
-const max_bytes = 64 << 20
+// A search whose points take more than this is given up, as one that's out of budget. It's what the
+// plain search may take, so that a submission needs no more memory for having `via`.
+const max_bytes = 32 << 20
 
 fn Search.new(
   given: [Constraint],
@@ -231,6 +232,7 @@ fn Search.take_turn(edit self, edit leg: Leg, turn: Turn) -> Bool fails OutOfBud
 }
 
 // Tries the group with each candidate added, which brings it to `size`.
+// allow(may-not-terminate): each level of the recursion adds one of at most 1,000 dials to the group
 fn Search.grow(edit self, edit leg: Leg, candidates: [Move], size: Int) -> Bool fails OutOfBudget {
   for move in candidates {
     if @try_move(edit leg, move, size) { return true }
