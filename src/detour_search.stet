@@ -196,6 +196,7 @@ fn Search.step(edit self, dial: Size) -> Bool fails OutOfBudget {
 // way, the earlier points haven't been tried with it, so this starts again.
 fn Search.try_any_leg(edit self, edit leg: Leg) -> Bool fails OutOfBudget {
   loop {
+    leg.waiting.clear()
     leg.seen.clear()
     leg.seen[@path[@path.size - 1]] = 0
     if @take_turn(edit leg, Turn { point: 0, size: 1, cost: leg.distance }) { return true }
