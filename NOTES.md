@@ -66,4 +66,4 @@ None.
   have `-`. A rule can't name a parameter that's called `if`, `then`, `and` or `or`.
 - There may be 1,000 spacecraft, each with 1,000 parameters and 50,000 terms in its rules. The middle
   of `a < b < c` counts twice. A sum may have 2,000 terms, and a coefficient may be up to 1,000,000.
-  A member may have 1,000 undecided batches.
+  A member may have 1,000 undecided batches. A step in `via` has the range and the places of a value.

@@ -52,7 +52,7 @@ the same `Idempotency-Key` header gets its first response, or 409 `already_done`
 | `POST /spacecraft` | board | `name`, `upload_limit`, `values`, `rules` |
 | `PUT /spacecraft/:name` | board | `revision` (the one you read), `upload_limit`, `values`, `rules` |
 | `GET /spacecraft`, `GET /spacecraft/:name` | engineer | |
-| `POST /spacecraft/:name/batches` | engineer | `values`, and optionally `title` and `budget` |
+| `POST /spacecraft/:name/batches` | engineer | `values`, and optionally `via`, `title` and `budget` |
 | `GET /spacecraft/:name/batches?limit=&from=` | engineer | Newest first. `from` is a page's `next` |
 | `GET /batches/:id` | engineer | |
 | `DELETE /batches/:id` | its author | Withdraws a batch that the board hasn't decided on. The board may also remove anyone's blocked batch |
@@ -60,7 +60,7 @@ the same `Idempotency-Key` header gets its first response, or 409 `already_done`
 | `POST /batches/:id/reject` | board | `reason` |
 | `GET /batches/:id/way-back/:point` | engineer | |
 | `POST /batches/:id/progress` | engineer | `from` (the last point reported), `to` |
-| `POST /batches/:id/close` | board | `stopping_point` (the last point reported) |
+| `POST /batches/:id/close` | board | `stopping_point` (the last point reported), and optionally `keep_temporary` |
 | `POST /login` | anyone | `name`, `password` |
 | `POST /logout`, `GET /members` | engineer | |
 | `POST /password` | engineer | `old_password`, `password` |
@@ -94,18 +94,39 @@ points that it leads `from` and `to`. An approved batch's `way_back` starts at t
 the way back from k is the part of it that begins with `"from": k`. If you can't tell whether upload
 k arrived, take the way back from k: its first step is harmless if it didn't.
 
+**Temporary values.** A submission's `via` offers values for a sequence to pass through, as in
+`{"en": [0], "on": {"step": 3}}`. A list offers those values. A step offers the values 1, 2, 3… steps
+from the starting value toward the new one, stopping short of it. A *temporary value* is an offered one
+that's neither the parameter's starting value nor its final one.
+- A parameter in `via` may be sent any number of times, with its starting, final or temporary values,
+  and *takes a detour* if that's more than once. It needn't change, and then ends as it began.
+- A batch that gets a sequence without `via` gets the same one with it. Otherwise no detour is needless,
+  as far as the budget lasts. A sequence carries at most 5,000 values in all.
+- An empty list, a step that isn't above zero or is for a parameter that doesn't change, and over 20
+  temporary values for one parameter or 2,000 in all get 422 `bad_via`. `unknown_parameter` and
+  `no_change` come first.
+- The batch shows `via`, with each parameter's temporary values in ascending order, and its
+  `starting_values` cover those parameters. Each upload, out or back, has the names of its `temporary`
+  values. An open or closed batch has `temporary_on_board`, for its last reported stopping point, and so
+  has the spacecraft of an open one. Each of the three is left out if it would be empty.
+- A close with a temporary value on board gets 409 `temporary_values`, after its other refusals. With
+  `"keep_temporary": true` it goes ahead, and saves the values at that point.
+
 **A batch's status** is `blocked`, `proposed`, `stale` (the spacecraft has changed since it was
 planned), `rejected`, `approved` or `closed`. A blocked one has an `obstruction`:
 
 | `reason` | Its `rules` |
 |-|-|
 | `breaks_rules` | are broken by the new values themselves |
-| `impossible` | leave no order within the upload limit, even with every other rule removed |
-| `out_of_budget` | were in the way where the search got furthest. A larger `budget` may find an order |
+| `impossible` | leave no sequence within the upload limit, even with what was offered and every other rule removed |
+| `out_of_budget` | were in the way where the search got furthest. A larger `budget` may find an order. It's also the reason if only sequences of over 5,000 values were found |
 
 **The budget** counts steps of the search, so the answer is the same on any machine. It's 50 million
 by default and 250 million at most. That usually takes a few seconds, and with tens of thousands of
-tangled rules it can take over 10.
+tangled rules it can take over 10. The search for detours has a second budget of the same size. It also
+stops, as `out_of_budget`, if the points that it has to remember take over 32 MiB. That or the budget
+runs out where many parameters all have to leave their values before anything gains, as when 20 loops
+must be off at once.
 
 **When the store is full,** a submission gets 507. A report of progress, a close and the removal of a
 batch still work, so the board can make room by removing blocked batches. If there's no room to keep
@@ -118,7 +139,7 @@ allow a limit of 400M or more. If the data is already past that point, as when a
 it or the limit was lowered, remove blocked batches before closing a batch on a spacecraft with
 thousands of rules.
 
-**A request's body** may be 4 MiB for a spacecraft, and 128 KiB for anything else.
+**A request's body** may be 4 MiB for a spacecraft, 256 KiB for a submission, and 128 KiB for anything else.
 
 ## What's proved, and what's tested
 ### Proved of the stored data
@@ -126,7 +147,9 @@ These hold for every route, including any that's added later. They're in src/val
 - A spacecraft's values keep all of its rules.
 - A proposed or approved batch's sequence is safe for its own spacecraft, as that's now stored. Every
   rule holds at each stopping point, each upload is within the limit, and it ends with the batch's
-  changes made and nothing else. An approved batch can't go stale while it's open.
+  changes made and every other parameter as it was. An approved batch can't go stale while it's open.
+- Such a sequence only sends new values, and the starting and temporary values of parameters in the
+  batch's `via`. It never sends a value that's already on board, and carries at most 5,000 in all.
 - The way back from any stopping point of an approved batch restores exactly the starting values. Its
   uploads are within the limit, and every rule holds after each of them. Undoing an upload that never
   arrived changes nothing.
@@ -147,14 +170,17 @@ These are in `State.rules`, in src/state.stet.
 - A spacecraft's stored values, rules and limit never change without a new revision, or while it has an
   open batch. Only the values that are shown follow the reports of progress.
 - Closing a batch saves the values at its last reported stopping point, as a new revision with the
-  same rules and limit.
+  same rules and limit. None of them is one of its temporary values, unless the batch is closed with
+  `keep_temporary`.
 
 ### Proved of what the routes save and show
 - A spacecraft that's declared or revised is saved with the limit, the values and every rule that were
   sent, and with no other rule. If it's refused for broken rules, the list that the message is made
   from has just those. A rule, once it has been read from its text, is evaluated with no rounding.
 - A submitted batch is saved for the spacecraft that was named. Its changes lead to the values that
-  were asked for, and leave every other as it is.
+  were asked for, and leave every other as it is. Its `via` has only parameters and values that were
+  offered. That it has all of those is only tested.
+- The route that closes a batch saves `keep_temporary` as the board sent it.
 - A batch is shown with its stored values, starting values, and uploads or obstruction. It's shown
   with a way back just while it's open. That and `GET /batches/:id/way-back/:point` show a way back
   that's safe as above, and that route has one for every stopping point.
@@ -175,6 +201,11 @@ one number is written. All of the proofs trust the library's store, sign-in, rou
 - That the search finds a sequence if there is one and the budget lasts, and that an `impossible` batch
   names the right rules. It's compared with trying every sequence, on thousands of small batches.
   What an `out_of_budget` batch names is only tested on examples.
+- The same with `via`, and that it leaves a sequence that needs none as it was, that no detour is
+  needless and that no two stopping points are alike.
+- Which offers are refused, and how `via`, `temporary` and `temporary_on_board` are shown.
+- That a batch which was open before there was `via` is shown as it was, and can be closed. The files in
+  src/before_via/ are a small store that the earlier build wrote.
 - That valid requests are accepted, that the others get the right status, and that a report of progress
   moves the values that are shown. The server is compared with a plain model, on random requests.
 - That revising a spacecraft to what it already is keeps its revision.
@@ -184,5 +215,6 @@ one number is written. All of the proofs trust the library's store, sign-in, rou
 - That nothing acknowledged is lost in a crash, a power failure or a disk fault, and that requests
   which arrive together can't both take a spacecraft.
 - That reports, closes and removals work when the store is full. test/run.stet fills a real one, with
-  200 submissions at a time, and then reports and closes on the largest spacecraft.
+  200 submissions at a time, and then reports and closes on the largest spacecraft and the longest
+  sequence.
 - The largest sizes, which test/run.stet sends to the built server.
