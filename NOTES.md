@@ -1,13 +1,19 @@
 # Notes
 
 ## Open questions
-None.
+- **Should a way back in smaller uploads ever break a rule between two parts?** The ticket for
+  `upload_limit` asks for any upload to be cut to any limit, in as few parts as its size allows. But
+  contact can end after any part, and rule 3 says that every rule holds along the way back. Where the
+  two clash, rule 3 is kept:
+  - If no cut is safe, as with `tx == rx` at a limit of 1, the request gets 422 and names the rules.
+  - If only a cut with more parts is safe, it gets more. Three such pairs at a limit of 3 take three
+    parts, and not two.
 
 ## Rules that must always hold
 1. Wherever contact ends in an approved sequence, every declared rule holds.
 2. No upload is over the size limit, on the way out or on the way back.
 3. The way back from any stopping point restores exactly the starting values, and every rule holds
-   along it.
+   along it. If it's given in smaller uploads, that means after each part too.
 4. A sequence only sends starting values, new values and values that I offered. Once finished, it has
    set what I asked for, and every other parameter is as it was.
 5. If no sequence is found, my batch stays blocked, and I'm told which rules are in the way.
@@ -23,6 +29,9 @@ None.
     the board has decided on. Those are kept for good.
 13. Other people's batches can't stop us from reporting on an open batch, or closing it.
 14. No temporary value becomes a spacecraft's saved value unless the board says to keep it.
+15. No upload that I'm given is over the limit that I asked for.
+16. Once I've sent all the parts of an upload, the spacecraft is exactly at the stopping point that it
+    leads to.
 
 ## Other rules
 - An upload's size is a count of values, and each spacecraft has one limit. The spacecraft is assumed
@@ -44,6 +53,10 @@ None.
 - A batch is never planned again. To retry a blocked or stale one, submit it again.
 - The board can't reject a blocked batch. It stays blocked until its author or the board removes it.
 - A sequence needn't have the fewest uploads that are possible.
+- An upload of the way back is cut into the fewest parts that are safe, as far as a set budget lasts.
+  The parts carry each of its values once, so they never take a detour of their own.
+- An upload is cut the same way at a given limit, whichever point the way back is asked from.
+- If any upload of a way back has no safe cut, the whole request is refused.
 - An approved batch stays open, even after its last upload, until the board closes it. Meanwhile no
   batch can be submitted or approved for that spacecraft, and it shows the values at the last
   reported stopping point.
