@@ -1,8 +1,11 @@
 // Cuts the uploads of a way back into smaller parts. Contact can end after any part, so every rule
 // has to hold there, as it does at a stopping point.
 import ./configuration { Configuration }
-import ./sequence { after, applied, apply }
-import ./values { OnBoard, UploadLimit, Values }
+import ./constraints { Constraint }
+import ./movables
+import ./planner { Obstruction }
+import ./sequence { Sequence, after, applied, apply }
+import ./values { Name, OnBoard, UploadLimit, Values }
 
 // The parts that replace one upload, in the order to send them.
 pub type Cut = List<Values>
@@ -25,7 +28,92 @@ pub spec fn is_cut(
     and every sent in 1..parts.size { configuration.allows(after(start, parts[..sent])) }
 }
 
-pub fn passes_check(
+// No safe cut was found for the upload that leads back from this stopping point.
+pub data Uncut { from: Size, obstruction: Obstruction }
+
+// In steps of the search, for all of a way back. It's the most that a submission may ask for.
+const search_budget = 250_000_000
+
+// A cut for each upload of `sequence.way_back(point)`. They're found from the start of the sequence
+// onward, so that the budget that's left for an upload doesn't depend on `point`.
+pub fn way_back(
+  sequence: Sequence,
+  configuration: Configuration,
+  point: Size,
+  limit: UploadLimit,
+  take budget: Int = search_budget,
+) -> List<Cut> {
+  require point <= sequence.uploads.size
+
+  rules_on = rules_by_parameter(configuration)
+  var values = configuration.values, cuts = List<Cut>()
+  for done in 0..point {
+    apply(edit values, sequence.uploads[done])
+    undo = sequence.undos[done]
+    if undo.size <= limit {
+      cuts.push([undo])
+      continue
+    }
+
+    binding = binding_on(undo, values, configuration, rules_on)
+    parts = propose(undo, values, binding, limit, edit budget) catch obstruction {
+      fail Uncut { from: done + 1, obstruction }
+    }
+
+    if not passes_check(parts, undo, configuration, values, limit) {
+      panic("the search's cut is safe")
+    }
+
+    cuts.push(parts)
+  }
+
+  cuts.reversed()
+}
+
+// The positions of the rules that name each parameter.
+type RulesOn = Map<Name, List<Size>>
+
+fn rules_by_parameter(configuration: Configuration) -> RulesOn {
+  var rules_on: RulesOn = Map()
+  for at, named in configuration.rules {
+    for term in named.rule.terms() {
+      :scaled(_, name) = term else continue
+      edit positions = rules_on.get_or_insert(name, [])
+      if positions.last() != at { positions.push(at) }
+    }
+  }
+
+  rules_on
+}
+
+// The rules that may break while only some of an upload has been sent.
+fn binding_on(
+  upload: Values,
+  start: Values,
+  configuration: Configuration,
+  rules_on: RulesOn,
+) -> List<Constraint> {
+  var positions = upload.keys().flat_map(name => rules_on.get(name) else []).sorted()
+  positions.dedup()
+  positions
+    .map(at => Constraint(configuration.rules[at], start, upload))
+    .filter(constraint => constraint.may_break())
+}
+
+// An upload is planned as a batch of its own would be, under the smaller limit.
+fn propose(
+  upload: Values,
+  start: Values,
+  binding: [Constraint],
+  limit: UploadLimit,
+  edit budget: Int,
+) -> Cut {
+  listed = movables.list(start, upload, Map())
+  orders = planner.with_unbound(planner.direct_orders(binding, limit, edit budget), listed)
+  planner.pack(orders, limit).map(group => movables.upload(group, listed))
+}
+
+fn passes_check(
   parts: [Values],
   upload: Values,
   configuration: Configuration,

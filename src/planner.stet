@@ -88,8 +88,14 @@ fn propose(configuration: Configuration, changes: Values, via: Via, budget: Int)
   pack(orders, limit).map(group => movables.upload(group, listed))
 }
 
+// Returns an order with no detours for each cluster, or fails with what's in the way.
+pub fn direct_orders(binding: [Constraint], limit: UploadLimit, edit budget: Int) -> List<Order> {
+  direct = Searcher { limit, detours: none }
+  conclude(search_clusters(binding, direct, edit budget), direct, edit budget)
+}
+
 // A change that no rule binds can go in any upload.
-fn with_unbound(take orders: List<Order>, listed: [Movable]) -> List<Order> {
+pub fn with_unbound(take orders: List<Order>, listed: [Movable]) -> List<Order> {
   bound = sent_in(orders)
   for change, movable in listed {
     if movable.start > 0 and not bound.has(change) { orders.push(Order { groups: [[change]] }) }
@@ -226,7 +232,7 @@ fn obstruction(reason: Reason, constraints: [Constraint]) -> Obstruction {
 // Puts each group in the first upload that has room, and isn't before the group ahead of it. Groups
 // that share an upload just skip a stopping point, and the orders don't affect each other. An order
 // with detours has no two groups in a row that would fit, so no upload gets a parameter twice.
-fn pack(orders: [Order], limit: UploadLimit) -> List<Group> {
+pub fn pack(orders: [Order], limit: UploadLimit) -> List<Group> {
   var uploads = List<Group>()
   for order in orders {
     var at = 0
