@@ -1,10 +1,11 @@
 // How a batch is shown.
 import json { Json, RawJson }
 import ./batch { Batch, Signature }
+import ./cuts { Cut }
 import ./planner { Obstruction }
 import ./state { State }
 import ./validity { is_open, is_valid, is_way_back }
-import ./values { ShownValues, Values, shows }
+import ./values { ShownValues, UploadLimit, Values, shows }
 import ./via { Via, temporary_among }
 
 // `stale` means that the spacecraft has changed since the sequence was planned.
@@ -28,8 +29,15 @@ pub fn summary(id: Str, batch: Batch, current_revision: Int) -> Summary {
   Summary { id, title: submission.title, status, submitted: submission.submitted }
 }
 
-// An upload, which takes the spacecraft from one stopping point to another.
-pub data UploadView { from: Int, to: Int, values: ShownValues, temporary: List<Text>? }
+// An upload, which takes the spacecraft from one stopping point to another, or a part of one.
+pub data UploadView {
+  from: Int,
+  to: Int,
+  part: Int? = none,  // counted from 1
+  parts: Int? = none,
+  values: ShownValues,
+  temporary: List<Text>?,
+}
 
 pub data BatchView is Json {
   id: Text,
@@ -144,6 +152,36 @@ pub fn way_back(state: State, id: Str, batch: Batch, point: Size) -> List<Upload
   }
 
   numbered(back, batch.submission.via, from: point, step: -1)
+}
+
+// The same way back, with each upload that's over the limit replaced by its parts.
+pub fn way_back_in_parts(
+  state: State,
+  batch: Batch,
+  point: Size,
+  limit: UploadLimit,
+) -> List<UploadView> {
+  back = cuts.way_back(batch.sequence(), state.spacecraft_of(batch).configuration, point, limit)
+  var shown = List<UploadView>()
+  for i, cut in back {
+    shown += show_cut(cut, batch.submission.via, from: point - i)
+  }
+
+  shown
+}
+
+fn show_cut(cut: Cut, via: Via, from: Int) -> List<UploadView> {
+  is_whole = cut.size == 1
+  List.filled_by(cut.size, i => {
+    UploadView {
+      from,
+      to: from - 1,
+      part: if is_whole { none } else { i + 1 },
+      parts: if is_whole { none } else { cut.size },
+      values: values.show(cut[i]),
+      temporary: temporary_names(cut[i], via),
+    }
+  })
 }
 
 fn numbered(uploads: [Values], via: Via, from: Int, step: Int) -> List<UploadView> {

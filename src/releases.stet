@@ -6,9 +6,12 @@ import server/saved_state { Tx }
 import server/verbs { Verbs }
 import ./batch { Batch, Rejection, Release, Signature }
 import ./batch_view { UploadView, shows_way_back }
+import ./cuts { Uncut }
+import ./refusals { unprocessable }
 import ./roles { BoardMember, Engineer }
 import ./state { database, Spacecraft, State, write_even_if_full }
 import ./validity { is_valid }
+import ./values { UploadLimit }
 import ./via { temporary_among }
 
 pub fn add_routes(edit router: http.Router<Text>) {
@@ -49,29 +52,48 @@ fn reject(by: BoardMember, request: Request, id: Str, new: NewRejection) -> Resp
 
 data WayBack is Json { uploads: List<UploadView> }
 
-fn show_way_back(_: Engineer, request: Request, id: Str, point: Size) -> WayBack {
+// An empty limit is refused, and not taken for none.
+data Link { upload_limit: UploadLimit? }
+Link is http.Query { null_is_none = false }
+
+fn show_way_back(_: Engineer, request: Request, id: Str, point: Size, link: Link) -> WayBack {
   claim if succeeds {
-    any way_back(_, batch_id, from) returned shown {
-      batch_id == id and from == point and identical(result, shown)
+    any way_back(_, batch_id, from, limit) returned shown {
+      batch_id == id and from == point and limit == link.upload_limit and identical(result, shown)
     }
   }
 
-  database.read(request, state => way_back(state, id, point))
+  database.read(request, state => way_back(state, id, point, link.upload_limit))
 }
 
 // Each stopping point of an open batch has a way back, and nothing else does.
-fn way_back(state: State, id: Str, point: Size) -> WayBack {
-  claim succeeds
-    == (state.batches.row(id) is some(Batch { submission, status: :approved(_), .. })
-      and submission.plan is :found(sequence)
-      and point <= sequence.uploads.size)
-  claim if succeeds and is_valid(state) {
+fn way_back(state: State, id: Str, point: Size, upload_limit: UploadLimit?) -> WayBack {
+  spec has_point = state.batches.row(id) is some(Batch { submission, status: :approved(_), .. })
+    and submission.plan is :found(sequence)
+    and point <= sequence.uploads.size
+  claim if upload_limit is none { succeeds == has_point } else { has_point or fails }
+  claim if succeeds and is_valid(state) and upload_limit is none {
     state.batches.row(id) is some(batch) and shows_way_back(result.uploads, state, batch, point)
   }
 
   (batch, _) = open_batch(state, id)
   if point > batch.last_point() { fail error.not_found("there's no such stopping point") }
-  WayBack { uploads: batch_view.way_back(state, id, batch, point) }
+  limit = upload_limit else return WayBack { uploads: batch_view.way_back(state, id, batch, point) }
+  uploads = batch_view.way_back_in_parts(state, batch, point, limit) catch uncut {
+    fail refusal(uncut)
+  }
+
+  WayBack { uploads }
+}
+
+fn refusal(uncut: Uncut) -> error.Error {
+  upload = "the upload from {uncut.from} to {uncut.from - 1}"
+  rules = uncut.obstruction.rules.join(", ")
+  if uncut.obstruction.reason is :out_of_budget {
+    unprocessable("out_of_budget", "no cut of {upload} was found that keeps these rules: {rules}")
+  } else {
+    unprocessable("impossible", "no cut of {upload} to that limit keeps these rules: {rules}")
+  }
 }
 
 // `from` is where the caller believes that the spacecraft was, so a late report is refused unless
