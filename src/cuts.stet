@@ -3,6 +3,7 @@
 import ./configuration { Configuration }
 import ./constraints { Constraint }
 import ./movables
+import ./packing
 import ./planner { Obstruction }
 import ./sequence { Sequence, after, applied, apply }
 import ./values { Name, OnBoard, UploadLimit, Values }
@@ -34,6 +35,9 @@ pub data Uncut { from: Size, obstruction: Obstruction }
 // In steps of the search, for all of a way back. It's the most that a submission may ask for.
 const search_budget = 250_000_000
 
+// For doing with fewer parts, once a safe cut is known. The uploads share it by their sizes.
+const packing_budget = 50_000_000
+
 // A cut for each upload of `sequence.way_back(point)`. They're found from the start of the sequence
 // onward, so that the budget that's left for an upload doesn't depend on `point`.
 pub fn way_back(
@@ -46,6 +50,7 @@ pub fn way_back(
   require point <= sequence.uploads.size
 
   rules_on = rules_by_parameter(configuration)
+  value_count = sequence.undos.sum(undo => undo.size)
   var values = configuration.values, cuts = List<Cut>()
   for done in 0..point {
     apply(edit values, sequence.uploads[done])
@@ -56,7 +61,8 @@ pub fn way_back(
     }
 
     binding = binding_on(undo, values, configuration, rules_on)
-    parts = propose(undo, values, binding, limit, edit budget) catch obstruction {
+    share = packing_budget * undo.size / value_count
+    parts = propose(undo, values, binding, limit, edit budget, share) catch obstruction {
       fail Uncut { from: done + 1, obstruction }
     }
 
@@ -107,10 +113,11 @@ fn propose(
   binding: [Constraint],
   limit: UploadLimit,
   edit budget: Int,
+  packing_share: Int,
 ) -> Cut {
   listed = movables.list(start, upload, Map())
   orders = planner.with_unbound(planner.direct_orders(binding, limit, edit budget), listed)
-  planner.pack(orders, limit).map(group => movables.upload(group, listed))
+  packing.fewest(orders, limit, packing_share).map(group => movables.upload(group, listed))
 }
 
 fn passes_check(

@@ -1,4 +1,6 @@
+import random
 import ./helpers { Puzzle, configured, values_of }
+import ./values { Number }
 
 // Whether these parts may replace an upload that lowers a heater's band, and sets a to 0.
 fn is_accepted(parts: List<Text>, limit: UploadLimit = 2) -> Bool {
@@ -94,4 +96,97 @@ test "an upload is refused only if the rules that are named leave it no safe cut
   }
 
   expect 200 < refused < 800
+}
+
+// The parameters all go from 0 to 1. They're in runs of these sizes, and each run stays equal.
+fn equal_runs(sizes: [Int], upload_limit: Int) -> Puzzle {
+  var start: Values = Map(), wanted: Values = Map(), rules = List<Text>()
+  for size in sizes {
+    names = List.filled_by(size, i => "p{start.size + i}")
+    for name in names {
+      start[name] = 0
+      wanted[name] = 1
+    }
+
+    if size > 1 { rules.push(names.join(" == ")) }
+  }
+
+  Puzzle { upload_limit, start, wanted, rules }
+}
+
+// Runs of equal values, with a few more rules that tie some of them together.
+fn tied_runs(seed: Int) -> Puzzle {
+  var rng = random.new(seed), sizes = List<Int>()
+  limit = 3 + rng.below(3)
+  while sizes.sum() < 8 { sizes.push([1, 2, 2, 2, 3][rng.below(5)]) }
+  var puzzle = equal_runs(sizes, limit)
+  for _ in 0..rng.below(6) {
+    [a, b, c, d] = List.filled_by(4, _ => "p{rng.below(puzzle.start.size)}")[..] else continue
+    puzzle.rules.push(match rng.below(3) {
+      0 => "{a} <= {b}"
+      1 => "{a} + {b} == {c} + {d}"
+      else => "if {a} != {b} then {c} == {d}"
+    })
+  }
+
+  puzzle
+}
+
+// A slow, plain model: the fewest parts of any safe cut. It tries every part from every mix.
+fn fewest_parts(puzzle: Puzzle) -> Int? {
+  configuration = puzzle.configuration()
+  var fewest: List<Int?> = [0]
+  for sent in 1..1 << puzzle.wanted.size {
+    var best: Int? = none
+    for earlier in 0..sent {
+      if (earlier & sent) != earlier or u64(sent - earlier).count_ones() > puzzle.upload_limit {
+        continue
+      }
+
+      if fewest[earlier] is some(count) { best = min(best else count + 1, count + 1) }
+    }
+
+    fewest.push(if configuration.broken_rules(puzzle.mix(sent)).is_empty() { best } else { none })
+  }
+
+  fewest[fewest.size - 1]
+}
+
+test "an upload is cut into the fewest parts that are safe" {
+  set_time_limit(2m)
+  var over_count = 0
+  for seed in 0..1_000 {
+    for puzzle in [Puzzle(seed), tied_runs(seed)] {
+      count: Int? = some(cut_whole(puzzle).size) catch Uncut(_) { none }
+      expect (seed, count) == (seed, fewest_parts(puzzle))
+      if count is some(parts) and parts > puzzle.wanted.size.ceil_div(puzzle.upload_limit) {
+        over_count += 1
+      }
+    }
+  }
+
+  expect over_count > 50
+}
+
+test "values that can go one at a time fill every part" {
+  rules: List<Text> = ["a <= b", "c <= d", "e <= f"]
+  expect outline("a=0 b=0 c=0 d=0 e=0 f=0", ["a=1 b=1 c=1 d=1 e=1 f=1"], rules, 3)
+    == "a b c | d e f"
+}
+
+fn runs_of(counts: [(Int, Int)]) -> List<Int> {
+  counts.flat_map(((count, size)) => List.filled(count, size))
+}
+
+test "hundreds of values that go in twos and threes are packed as tightly as they can be" {
+  expect cut_whole(equal_runs(runs_of([(280, 2), (140, 3)]), 7)).size == 140
+  expect cut_whole(equal_runs(runs_of([(300, 1), (300, 2)]), 3)).size == 300
+  expect cut_whole(equal_runs(runs_of([(500, 2)]), 3)).size == 500
+  expect cut_whole(equal_runs(runs_of([(100, 2), (4, 3)]), 11)).size == 21
+}
+
+test "pairs and single values are packed tightly, even if one rule ties them all together" {
+  var puzzle = equal_runs(runs_of([(40, 1), (40, 2)]), 3)
+  puzzle.rules.push("{puzzle.start.keys()[1..].join(" + ")} <= 118 + p0")
+  expect cut_whole(puzzle).size == 40
 }

@@ -34,12 +34,12 @@ pub data Effect { constraint: Size, test: Size, amount: i128 }
 // What sending one change does.
 pub data Reach { effects: List<Effect> = [], constraints: List<Size> = [] }
 
-type Search {
+pub type Search {
   constraints: List<Constraint>,
   reach: List<Reach>,  // by change
   upload_limit: UploadLimit,
   budget: Int,
-  broken: Set<Size> = Set(),                  // by the group that's being built
+  pub readonly broken: Set<Size> = Set(),     // by the group that's being built
   groups: List<Group> = [],                   // the moves that led here
   dead_ends: Map<List<Size>, Blame> = Map(),  // by the changes that were still to be sent
   dead_end_bytes: Int = 0,
@@ -66,7 +66,7 @@ pub const steps_to_copy_test = 50
 // Past this, dead ends are forgotten, which only costs time.
 const max_dead_end_bytes = 32 << 20
 
-fn Search.new(constraints: [Constraint], upload_limit: UploadLimit, budget: Int) -> Search {
+pub fn Search.new(constraints: [Constraint], upload_limit: UploadLimit, budget: Int) -> Search {
   var reach = List.filled(max_parameters, Reach {}), steps = max_parameters
   for at, constraint in constraints {
     for change in constraint.changes() { reach[change].constraints.push(at) }
@@ -185,7 +185,7 @@ fn Search.mend_group(edit self, edit move: Move) -> Try fails OutOfBudget {
 
 // The broken constraint that has the fewest helpers. The choice mustn't depend on the order of
 // `broken`, since `try_group` relies on each size of group retracing the smaller ones.
-fn Search.hardest_to_mend(edit self, is_free: [Bool]) -> (Size, List<Size>) fails OutOfBudget {
+pub fn Search.hardest_to_mend(edit self, is_free: [Bool]) -> (Size, List<Size>) fails OutOfBudget {
   var hardest: (Size, List<Size>)? = none
   for at in @broken.keys().sorted() {
     helpers = @helpers(at, is_free)
@@ -212,7 +212,7 @@ fn Search.helpers(edit self, constraint: Size, is_free: [Bool]) -> List<Size> fa
 }
 
 // Sends a change if `direction` is 1, and takes it back if it's -1.
-fn Search.shift(edit self, change: Size, direction: i128) fails OutOfBudget {
+pub fn Search.shift(edit self, change: Size, direction: i128) fails OutOfBudget {
   var steps = @reach[change].effects.size
   for effect in @reach[change].effects {
     @constraints[effect.constraint].tests[effect.test].excess += effect.amount * direction
@@ -245,7 +245,7 @@ fn Search.remember_dead_end(edit self, pending: List<Size>, blame: Blame) {
   @dead_ends[pending] = blame
 }
 
-fn Search.spend(edit self, steps: Int) fails OutOfBudget {
+pub fn Search.spend(edit self, steps: Int) fails OutOfBudget {
   @budget -= steps
   if @budget < 0 { fail OutOfBudget {} }
 }
