@@ -88,7 +88,16 @@ type Offer = list(List<Int>) | steps(Steps)
 Offer is Json { tag = :untagged }
 
 data NewBatch is Json { values: Settings, via: Map<Text, Offer>? }
-data Upload is Json { from: Int, to: Int, values: Settings, temporary: List<Text>? }
+
+data Upload is Json {
+  from: Int,
+  to: Int,
+  part: Int?,
+  parts: Int?,
+  values: Settings,
+  temporary: List<Text>?,
+}
+
 data Obstruction is Json { reason: Text, rules: List<Text> }
 
 data Shown is Json {
@@ -401,6 +410,33 @@ fn Mission.close(edit self, who: Size, at: Size) {
   @batches[at].status = :closed
 }
 
+// `reply` is for the way back `whole`, at one value to an upload. It's refused just if that would
+// break a rule.
+fn Craft.check_parts(self, reply: Reply, whole: [Upload], batch: Batch) {
+  is_possible = whole.all(it => {
+    can_reach(@rules, 1, batch.stops[it.from], batch.stops[it.to], Map())
+  })
+
+  expect reply.status() == if is_possible { 200 } else { 422 }
+  if not is_possible { return }
+  shown = read<Shown>(reply).uploads
+  var at = 0
+  for upload in whole {
+    count = upload.values.size
+    parts = shown[at..at + count]
+    at += count
+    if count == 1 { expect parts[0] == upload }
+    for i, part in parts {
+      expect (part.from, part.to, part.values.size) == (upload.from, upload.to, 1)
+      if count > 1 { expect part.part == i + 1 and part.parts == count }
+    }
+
+    expect @follow(batch.stops[upload.from], parts, batch.via).last() == batch.stops[upload.to]
+  }
+
+  expect at == shown.size
+}
+
 // The server shows what the model has, and every way back from the open batch works.
 pub fn Mission.compare(self) {
   client = @people[0]
@@ -422,6 +458,7 @@ pub fn Mission.compare(self) {
       back = read<Shown>(client.get("{batch.path}/way-back/{point}")).uploads
       expect @craft.follow(stop, back, batch.via).last() == @craft.values
       expect back == whole_way.filter(upload => upload.from <= point)
+      @craft.check_parts(client.get("{batch.path}/way-back/{point}?upload_limit=1"), back, batch)
     }
   }
 
