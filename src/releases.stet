@@ -17,9 +17,13 @@ import ./via { temporary_among }
 pub fn add_routes(edit router: http.Router<Text>) {
   router.write("POST /batches/:id/approve", approve)
   router.write("POST /batches/:id/reject", reject)
-  router.read("GET /batches/:id/way-back/:point", show_way_back)
   router.write("POST /batches/:id/progress", report_progress)
   router.write("POST /batches/:id/close", close)
+
+  // Cutting uploads can take seconds. With no time limit of its own, a busy server would stop that.
+  router.with(http.Options { time_limit: 120s }, group => {
+    group.read("GET /batches/:id/way-back/:point", show_way_back)
+  })
 }
 
 fn approve(by: BoardMember, request: Request, id: Str) -> Response {

@@ -19,6 +19,7 @@ data NewBatch is Json {
 }
 
 data Upload is Json { values: Values }
+data WayBack is Json { uploads: List<Upload> }
 data Obstruction is Json { reason: Text, rules: List<Text> }
 
 data Listed is Json { id: Text }
@@ -96,20 +97,43 @@ fn submit(
 }
 
 // Each of 1,000 thresholds stays below the next 25, which takes almost 50,000 terms. Only one order
-// is safe, and an upload has room for one value.
-fn approve_longest_sequence(engineer: web.Client, board: web.Client) -> Batch {
+// is safe for sending them one at a time.
+fn approve_ladder(engineer: web.Client, board: web.Client, name: Str, upload_limit: Int) -> Batch {
   var rules = List<Text>()
   for i in 0..count {
     for j in i + 1..min(i + 26, count) { rules.push("{parameter(i)} < {parameter(j)}") }
   }
 
-  (first, last) = (values_by(i => i), values_by(i => 8_000_000_000 + i))
-  declare(board, "ladder", 1, first, rules)
-  id = submit(engineer, "ladder", last).id
-  batch = board.post_json<Batch>("/batches/{id}/approve", "\{\}")
-  check(follow(first, batch.uploads) == last, "the uploads reach the new values")
-  check(follow(last, batch.way_back) == first, "the way back restores the old values")
+  declare(board, name, upload_limit, low_ladder(), rules)
+  id = submit(engineer, name, high_ladder()).id
+  board.post_json<Batch>("/batches/{id}/approve", "\{\}")
+}
+
+fn low_ladder() -> Values { values_by(i => i) }
+
+fn high_ladder() -> Values { values_by(i => 8_000_000_000 + i) }
+
+fn approve_longest_sequence(engineer: web.Client, board: web.Client) -> Batch {
+  batch = approve_ladder(engineer, board, "ladder", 1)
+  check(follow(low_ladder(), batch.uploads) == high_ladder(), "the uploads reach the new values")
+  check(follow(high_ladder(), batch.way_back) == low_ladder(), "the way back restores the old ones")
   batch
+}
+
+// The batch raised the whole ladder in one upload.
+fn cut_largest_upload(engineer: web.Client, id: Str) {
+  parts = engineer.get_json<WayBack>("/batches/{id}/way-back/1?upload_limit=1").uploads
+  check(parts.size == count, "the largest upload is cut into a part for each value")
+  check(follow(high_ladder(), parts) == low_ladder(), "the parts restore the old values")
+}
+
+// The sum below can go up in one upload, but the search never shows that it can't be cut.
+fn exhaust_budget_for_cuts(engineer: web.Client, board: web.Client) {
+  declare_sum(board, "whole-sum", count)
+  id = submit(engineer, "whole-sum", moved_sum()).id
+  _ = board.post_json<Batch>("/batches/{id}/approve", "\{\}")
+  reply = engineer.send("/batches/{id}/way-back/1?upload_limit=999", web.Request { method: "GET" })
+  check(reply.status() == 422, "a way back is refused once the budget for cuts has run out")
 }
 
 fn follow(take values: Values, uploads: [Upload]) -> Values {
@@ -161,17 +185,25 @@ fn walk_largest_via(engineer: web.Client, board: web.Client) {
   check(follow(first, batch.uploads) == last, "the walk reaches the new values")
 }
 
-// The sum has to stay the same while one value rises by 999 and the rest fall by 1. The search
-// tries group after group, and none of them is large enough.
-fn exhaust_largest_budget(engineer: web.Client, board: web.Client) {
-  declare(board, "sum", 4, values_by(_ => 0), [
+// The sum has to stay the same while one value rises by 999 and the rest fall by 1.
+fn declare_sum(board: web.Client, name: Str, upload_limit: Int) {
+  declare(board, name, upload_limit, values_by(_ => 0), [
     List.filled_by(count, i => parameter(i)).join("+") + " == 0",
   ])
-  batch = submit(engineer, "sum", values_by(i => if i == 0 { 999 } else { -1 }))
+}
+
+fn moved_sum() -> Values {
+  values_by(i => if i == 0 { 999 } else { -1 })
+}
+
+// The search tries group after group, and none of them is large enough.
+fn exhaust_largest_budget(engineer: web.Client, board: web.Client) {
+  declare_sum(board, "sum", 4)
+  batch = submit(engineer, "sum", moved_sum())
   check(batch.obstruction?.rules == ["r0"], "the sum is named as the obstruction")
   detours: List<Int> = [-7_777, 5_555]
   via = Map.of_pairs(List.filled_by(count, i => (parameter(i), detours)))
-  offered = submit(engineer, "sum", values_by(i => if i == 0 { 999 } else { -1 }), via)
+  offered = submit(engineer, "sum", moved_sum(), via)
   check(offered.obstruction?.rules == ["r0"], "the sum is named once both budgets have run out")
 }
 
@@ -237,7 +269,10 @@ fn main() {
   engineer = log_in("eve")
   refuse_longest_rule(board)
   exhaust_largest_budget(engineer, board)
+  exhaust_budget_for_cuts(engineer, board)
   walk_largest_via(engineer, board)
+  whole = approve_ladder(engineer, board, "whole-ladder", count).id
+  _ = tasks.map_index(3, _ => cut_largest_upload(engineer, whole))
   detour = approve_longest_detour(engineer, board).id
   approved = approve_longest_sequence(engineer, board)
   _ = engineer.post_json<Batch>("/batches/{approved.id}/progress", `{"from":0,"to":300}`)
@@ -246,6 +281,7 @@ fn main() {
   server = start(memory: "400M")
   check(engineer.get_json<Batch>("/batches/{approved.id}") == approved, "the approval is on disk")
   fill_store(engineer, board)
+  cut_largest_upload(engineer, whole)
   reported = post_with_key(engineer, "/batches/{approved.id}/progress", `{"from":300,"to":400}`)
   check(reported == 200, "a full store takes a report on the longest sequence")
   closed = post_with_key(board, "/batches/{approved.id}/close", `{"stopping_point":400}`)
