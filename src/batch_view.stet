@@ -4,7 +4,7 @@ import ./batch { Batch, Signature }
 import ./cuts { Cut }
 import ./planner { Obstruction }
 import ./state { State }
-import ./validity { is_open, is_valid, is_way_back }
+import ./validity { is_open, is_valid, is_way_back, is_way_back_in_parts }
 import ./values { ShownValues, UploadLimit, Values, shows }
 import ./via { Via, temporary_among }
 
@@ -154,23 +154,79 @@ pub fn way_back(state: State, id: Str, batch: Batch, point: Size) -> List<Upload
   numbered(back, batch.submission.via, from: point, step: -1)
 }
 
+// Each of these parts, in order, as leading back from one stopping point. A lone one is a whole
+// upload, which isn't numbered.
+spec fn shows_cut(shown: [UploadView], cut: [Values], from: Int) -> Bool {
+  shown.size == cut.size and every i, upload in shown {
+    upload.from == from
+      and upload.to == from - 1
+      and shows(upload.values, cut[i])
+      and if cut.size == 1 {
+        upload.part is none and upload.parts is none
+      } else {
+        upload.part == i + 1 and upload.parts == cut.size
+      }
+  }
+}
+
+// The parts of one cut after another, and nothing else.
+spec fn shows_cuts(shown: [UploadView], back: [Cut], point: Int) -> Bool {
+  last = back.last() else return shown.size == 0
+  before = shown.size - last.size
+  before >= 0
+    and shows_cuts(shown[..before], back[..back.size - 1], point)
+    and shows_cut(shown[before..], last, point - (back.size - 1))
+}
+
+pub spec fn shows_way_back_in_parts(
+  shown: [UploadView],
+  state: State,
+  batch: Batch,
+  point: Int,
+  limit: Int,
+) -> Bool {
+  any back: List<Cut> {
+    shows_cuts(shown, back, point) and is_way_back_in_parts(back, state, batch, point, limit)
+  }
+}
+
 // The same way back, with each upload that's over the limit replaced by its parts.
 pub fn way_back_in_parts(
   state: State,
+  id: Str,
   batch: Batch,
   point: Size,
   limit: UploadLimit,
 ) -> List<UploadView> {
+  proved require is_open(state, id, batch)
+  claim if succeeds and is_valid(state) {
+    shows_way_back_in_parts(result, state, batch, point, limit)
+  }
+
   back = cuts.way_back(batch.sequence(), state.spacecraft_of(batch).configuration, point, limit)
+  prove if is_valid(state) { is_way_back_in_parts(back, state, batch, point, limit) } by {
+    validity.cuts_are_way_back(back, state, id, batch, point, limit)
+  }
+
+  show_cuts(back, batch.submission.via, point)
+}
+
+fn show_cuts(back: [Cut], via: Via, point: Size) -> List<UploadView> {
+  claim shows_cuts(result, back, point)
+
   var shown = List<UploadView>()
   for i, cut in back {
-    shown += show_cut(cut, batch.submission.via, from: point - i)
+    invariant shows_cuts(shown, back[..i], point)
+
+    shown += show_cut(cut, via, from: point - i)
   }
 
   shown
 }
 
 fn show_cut(cut: Cut, via: Via, from: Int) -> List<UploadView> {
+  claim shows_cut(result, cut, from)
+
   is_whole = cut.size == 1
   List.filled_by(cut.size, i => {
     UploadView {

@@ -1,6 +1,8 @@
 // Cuts the uploads of a way back into smaller parts. Contact can end after any part, so every rule
 // has to hold there, as it does at a stopping point.
-import ./configuration { Configuration }
+part proofs/cuts
+
+import ./configuration { Configuration, same_values_are_judged_alike }
 import ./constraints { Constraint }
 import ./movables
 import ./packing
@@ -20,6 +22,7 @@ pub spec fn is_cut(
   start: OnBoard,
   limit: Int,
 ) -> Bool {
+  opaque
   (every part in parts { part.size <= limit })
     and (every part in parts {
       every name, value in part { upload.get(name) == value }
@@ -27,6 +30,21 @@ pub spec fn is_cut(
     and (every name, _ in upload { parts.count(part => part.has(name)) == 1 })
     and after(start, parts) == applied(start, upload)
     and every sent in 1..parts.size { configuration.allows(after(start, parts[..sent])) }
+}
+
+// `back` has a cut for each upload of the way back from this point, in the order to send them.
+pub spec fn are_cuts(
+  back: [Cut],
+  sequence: Sequence,
+  configuration: Configuration,
+  point: Int,
+  limit: Int,
+) -> Bool {
+  start = SpecMap.of(configuration.values)
+  back.size == point and point <= sequence.uploads.size and every k in 0..point {
+    stop = after(start, sequence.uploads[..k + 1])
+    is_cut(back[point - 1 - k], sequence.undos[k], configuration, stop, limit)
+  }
 }
 
 // No safe cut was found for the upload that leads back from this stopping point.
@@ -47,15 +65,38 @@ pub fn way_back(
   limit: UploadLimit,
   take budget: Int = search_budget,
 ) -> List<Cut> {
+  spec start = SpecMap.of(configuration.values)
   require point <= sequence.uploads.size
+  claim if succeeds { are_cuts(result, sequence, configuration, point, limit) }
+
+  // An upload that fits is left whole, and is never why a way back is refused.
+  claim if succeeds {
+    every k in 0..point {
+      if sequence.undos[k].size <= limit { result[point - 1 - k] == [sequence.undos[k]] }
+    }
+  }
+
+  claim if every undo in sequence.undos[..point] { undo.size <= limit } { succeeds }
 
   rules_on = rules_by_parameter(configuration)
   value_count = sequence.undos.sum(undo => undo.size)
   var values = configuration.values, cuts = List<Cut>()
   for done in 0..point {
+    invariant SpecMap.of(values) == after(start, sequence.uploads[..done]) and cuts.size == done
+    invariant every k in 0..done {
+      stop = after(start, sequence.uploads[..k + 1])
+      is_cut(cuts[k], sequence.undos[k], configuration, stop, limit)
+    }
+
+    invariant every k in 0..done {
+      if sequence.undos[k].size <= limit { cuts[k] == [sequence.undos[k]] }
+    }
+
     apply(edit values, sequence.uploads[done])
     undo = sequence.undos[done]
+    spec stop = after(start, sequence.uploads[..done + 1])
     if undo.size <= limit {
+      proof whole_upload_is_cut(undo, configuration, stop, limit)
       cuts.push([undo])
       continue
     }
@@ -70,6 +111,7 @@ pub fn way_back(
       panic("the search's cut is safe")
     }
 
+    proof cut_suits_equal_start(parts, undo, configuration, SpecMap.of(values), stop, limit)
     cuts.push(parts)
   }
 
@@ -137,6 +179,14 @@ fn passes_check(
 
   var values = copy start, end = copy start
   for sent, part in parts {
+    invariant SpecMap.of(values) == after(SpecMap.of(start), parts[..sent])
+    invariant every k in 1..sent { configuration.allows(after(SpecMap.of(start), parts[..k])) }
+
+    proof same_values_are_judged_alike(
+      configuration,
+      SpecMap.of(values),
+      after(SpecMap.of(start), parts[..sent]),
+    )
     if sent > 0 and not configuration.broken_rules(values).is_empty() { return false }
     apply(edit values, part)
   }

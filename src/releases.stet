@@ -5,7 +5,7 @@ import server/http { Request, Response }
 import server/saved_state { Tx }
 import server/verbs { Verbs }
 import ./batch { Batch, Rejection, Release, Signature }
-import ./batch_view { UploadView, shows_way_back }
+import ./batch_view { UploadView, shows_way_back, shows_way_back_in_parts }
 import ./cuts { Uncut }
 import ./refusals { unprocessable }
 import ./roles { BoardMember, Engineer }
@@ -70,20 +70,24 @@ fn show_way_back(_: Engineer, request: Request, id: Str, point: Size, link: Link
   database.read(request, state => way_back(state, id, point, link.upload_limit))
 }
 
-// Each stopping point of an open batch has a way back, and nothing else does.
+// Each stopping point of an open batch has a way back, and nothing else does. One in smaller
+// uploads may still be refused, since no cut of them need be safe.
 fn way_back(state: State, id: Str, point: Size, upload_limit: UploadLimit?) -> WayBack {
   spec has_point = state.batches.row(id) is some(Batch { submission, status: :approved(_), .. })
     and submission.plan is :found(sequence)
     and point <= sequence.uploads.size
   claim if upload_limit is none { succeeds == has_point } else { has_point or fails }
-  claim if succeeds and is_valid(state) and upload_limit is none {
-    state.batches.row(id) is some(batch) and shows_way_back(result.uploads, state, batch, point)
+  claim if succeeds and is_valid(state) {
+    state.batches.row(id) is some(batch) and match upload_limit {
+      none => shows_way_back(result.uploads, state, batch, point)
+      some(limit) => shows_way_back_in_parts(result.uploads, state, batch, point, limit)
+    }
   }
 
   (batch, _) = open_batch(state, id)
   if point > batch.last_point() { fail error.not_found("there's no such stopping point") }
   limit = upload_limit else return WayBack { uploads: batch_view.way_back(state, id, batch, point) }
-  uploads = batch_view.way_back_in_parts(state, batch, point, limit) catch uncut {
+  uploads = batch_view.way_back_in_parts(state, id, batch, point, limit) catch uncut {
     fail refusal(uncut)
   }
 

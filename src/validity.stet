@@ -2,6 +2,7 @@
 // that every change keeps it so.
 import ./batch { Batch, Submission }
 import ./configuration { Configuration }
+import ./cuts { Cut, are_cuts }
 import ./sequence { after, applied, is_safe, way_back_is_safe }
 import ./state { Spacecraft, State }
 import ./values { Name, Values }
@@ -92,5 +93,64 @@ pub proof fn open_batch_has_way_back(state: State, id: Str, batch: Batch, point:
       and batch.submission.plan is :found(sequence)
       and point <= sequence.uploads.size {
     way_back_is_safe(sequence, craft.configuration, point)
+  }
+}
+
+// The same in parts. Each cut leads from one stopping point exactly to the one before it, and the
+// last of those is the start. Every part is within the limit, and keeps the spacecraft's rules.
+pub spec fn is_way_back_in_parts(
+  back: [Cut],
+  state: State,
+  batch: Batch,
+  point: Int,
+  limit: Int,
+) -> Bool {
+  opaque
+  craft = state.spacecraft.row(batch.submission.spacecraft) else return false
+  :found(sequence) = batch.submission.plan else return false
+  start = SpecMap.of(craft.configuration.values)
+  are_cuts(back, sequence, craft.configuration, point, limit) and every k in 0..point {
+    parts = back[point - 1 - k]
+    stop = after(start, sequence.uploads[..k + 1])
+    after(stop, parts) == after(start, sequence.uploads[..k])
+      and (every part in parts { part.size <= limit })
+      and every sent in 0..=parts.size { craft.configuration.allows(after(stop, parts[..sent])) }
+  }
+}
+
+pub proof fn cuts_are_way_back(
+  back: [Cut],
+  state: State,
+  id: Str,
+  batch: Batch,
+  point: Size,
+  limit: Int,
+) {
+  require is_valid(state), is_open(state, id, batch)
+  require state.spacecraft.row(batch.submission.spacecraft) is some(craft)
+    and batch.submission.plan is :found(sequence)
+    and are_cuts(back, sequence, craft.configuration, point, limit)
+  claim is_way_back_in_parts(back, state, batch, point, limit)
+
+  if state.spacecraft.row(batch.submission.spacecraft) is some(craft)
+      and batch.submission.plan is :found(sequence) {
+    start = SpecMap.of(craft.configuration.values)
+    prove is_safe(craft.configuration, start, sequence.uploads) and sequence.is_reversible(start)
+    prove every k in 0..point {
+      parts = back[point - 1 - k]
+      stop = after(start, sequence.uploads[..k + 1])
+      after(stop, parts) == after(start, sequence.uploads[..k])
+        and (every part in parts { part.size <= limit })
+        and every sent in 0..=parts.size { craft.configuration.allows(after(stop, parts[..sent])) }
+    } by {
+      cuts.cut_is_safe(
+        back[point - 1 - k],
+        sequence.undos[k],
+        craft.configuration,
+        after(start, sequence.uploads[..k + 1]),
+        after(start, sequence.uploads[..k]),
+        limit,
+      )
+    }
   }
 }

@@ -29,7 +29,7 @@ pub proof fn suits_equal_configuration(
   }
 }
 
-proof fn same_start_same_end(a: OnBoard, b: OnBoard, uploads: [Values]) {
+pub proof fn same_start_same_end(a: OnBoard, b: OnBoard, uploads: [Values]) {
   require a == b
   claim after(a, uploads) == after(b, uploads)
 }
