@@ -215,11 +215,7 @@ fn show_cuts(back: [Cut], via: Via, point: Size) -> List<UploadView> {
   claim shows_cuts(result, back, point)
 
   var shown = List<UploadView>()
-  for i, cut in back {
-    invariant shows_cuts(shown, back[..i], point)
-
-    shown += show_cut(cut, via, from: point - i)
-  }
+  for i, cut in back { shown += show_cut(cut, via, from: point - i) }
 
   shown
 }

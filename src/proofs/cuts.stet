@@ -24,7 +24,6 @@ proof fn cut_suits_equal_start(
 
   planner.same_start_same_end(a, b, parts)
   prove every sent in 1..parts.size { configuration.allows(after(b, parts[..sent])) } by {
-    planner.same_start_same_end(a, b, parts[..sent])
     same_values_are_judged_alike(configuration, after(a, parts[..sent]), after(b, parts[..sent]))
   }
 }
