@@ -58,7 +58,7 @@ the same `Idempotency-Key` header gets its first response, or 409 `already_done`
 | `DELETE /batches/:id` | its author | Withdraws a batch that the board hasn't decided on. The board may also remove anyone's blocked batch |
 | `POST /batches/:id/approve` | board | |
 | `POST /batches/:id/reject` | board | `reason` |
-| `GET /batches/:id/way-back/:point` | engineer | |
+| `GET /batches/:id/way-back/:point?upload_limit=` | engineer | The limit is optional (see Smaller uploads, below) |
 | `POST /batches/:id/progress` | engineer | `from` (the last point reported), `to` |
 | `POST /batches/:id/close` | board | `stopping_point` (the last point reported), and optionally `keep_temporary` |
 | `POST /login` | anyone | `name`, `password` |
@@ -93,6 +93,23 @@ There are no parentheses.
 points that it leads `from` and `to`. An approved batch's `way_back` starts at the last point, so
 the way back from k is the part of it that begins with `"from": k`. If you can't tell whether upload
 k arrived, take the way back from k: its first step is harmless if it didn't.
+
+**Smaller uploads.** With `upload_limit`, a whole number from 1 to 1,000, the way back has at most that
+many values in each upload. Anything else gets 400 `bad_request`. Asking stores nothing.
+- An upload that fits is shown as it is, and uploads are never joined. A larger one is replaced by
+  parts, which carry each of its values once. Each has the upload's `from` and `to`, its own `temporary`
+  names, `part`, counted from 1, and `parts`, their number.
+- **Send the parts in order.** Every rule holds after each one, so contact may end anywhere. Report
+  progress once an upload's last part has arrived.
+- If contact ends partway through an upload, finish it with the same limit, since another limit's parts
+  are only safe from a stopping point. An upload is cut the same way from whichever point you ask, and
+  it's harmless to send it again from part 1.
+- There are as few parts as the rules allow, which may be more than the limit alone would need. The
+  search for fewer has 50 million steps. If they run out, as they can with dozens of groups of values that
+  must each change together, the cut is still safe but may have more parts than it needs.
+- If an upload has no safe cut, as with `tx == rx` at a limit of 1, the request gets 422 `impossible`.
+  If none was found in 250 million steps, it gets 422 `out_of_budget`. The message names the earliest
+  such upload, and the rules in the way. Ask with a larger limit.
 
 **Temporary values.** A submission's `via` offers values for a sequence to pass through, as in
 `{"en": [0], "on": {"step": 3}}`. A list offers those values. A step offers the values 1, 2, 3… steps
@@ -183,7 +200,11 @@ These are in `State.rules`, in src/state.stet.
 - The route that closes a batch saves `keep_temporary` as the board sent it.
 - A batch is shown with its stored values, starting values, and uploads or obstruction. It's shown
   with a way back just while it's open. That and `GET /batches/:id/way-back/:point` show a way back
-  that's safe as above, and that route has one for every stopping point.
+  that's safe as above. Without `upload_limit`, that route has one for every stopping point.
+- A way back that's given with `upload_limit` has no upload over that limit, and every rule holds after
+  each one. An upload's parts carry each of its values once and nothing else, are numbered in order,
+  and end exactly at the stopping point that it leads to. The search for parts isn't proved. Each cut is
+  checked on every request, by a proved check, and the request fails if that refuses it.
 - The values that are shown for a spacecraft keep its rules, even partway through a sequence.
 
 These stop at the record that a handler builds, and take as given how a rule's text is read and how
@@ -204,6 +225,10 @@ one number is written. All of the proofs trust the library's store, sign-in, rou
 - The same with `via`, and that it leaves a sequence that needs none as it was, that no detour is
   needless and that no two stopping points are alike.
 - Which offers are refused, and how `via`, `temporary` and `temporary_on_board` are shown.
+- That a way back in smaller uploads is only refused if the rules leave no safe cut, and has the fewest
+  parts, while the budgets last. Both are compared with trying every cut, on 2,000 small uploads.
+- That an upload which fits is shown as it was, that the same request gets the same parts, and each
+  part's `temporary`.
 - That a batch which was open before there was `via` is shown as it was, and can be closed. The files in
   src/before_via/ are a small store that the earlier build wrote.
 - That valid requests are accepted, that the others get the right status, and that a report of progress
@@ -216,5 +241,5 @@ one number is written. All of the proofs trust the library's store, sign-in, rou
   which arrive together can't both take a spacecraft.
 - That reports, closes and removals work when the store is full. test/run.stet fills a real one, with
   200 submissions at a time, and then reports and closes on the largest spacecraft and the longest
-  sequence.
+  sequence. It also has the largest upload cut there.
 - The largest sizes, which test/run.stet sends to the built server.
