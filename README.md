@@ -159,6 +159,16 @@ thousands of rules.
 **A request's body** may be 4 MiB for a spacecraft, 256 KiB for a submission, and 128 KiB for anything else.
 
 ## What's proved, and what's tested
+The proofs have these limits in common.
+- They're about the values that were declared and reported. The service can't tell what's really on board.
+- They take as given how a rule's text is read and how a number is written, which are only tested. They
+  trust the library's store, sign-in, routing and JSON.
+- They don't cover the searches for a sequence and for smaller uploads. A proved check runs on each
+  answer that a search gives, and the request fails if the check refuses it. So what you're given is
+  safe, but it isn't proved that you'll be given anything.
+- What they say of safe values, sequences and ways back assumes that the store began empty under this
+  version. Nothing checks again what an earlier version saved.
+
 ### Proved of the stored data
 These hold for every route, including any that's added later. They're in src/validity.stet.
 - A spacecraft's values keep all of its rules.
@@ -171,10 +181,6 @@ These hold for every route, including any that's added later. They're in src/val
   uploads are within the limit, and every rule holds after each of them. Undoing an upload that never
   arrived changes nothing.
 - A batch is blocked as `breaks_rules` just when its new values break some, and it names just those.
-
-The search itself isn't proved. Each sequence that it finds is checked as the batch is submitted, by a
-proved check, and the request fails if that refuses it. The proof starts from an empty store, and
-nothing checks these again later, so it doesn't cover rows that an earlier version saved.
 
 ### Proved of every change, and checked again at each write
 These are in `State.rules`, in src/state.stet.
@@ -191,6 +197,7 @@ These are in `State.rules`, in src/state.stet.
   `keep_temporary`.
 
 ### Proved of what the routes save and show
+For a reply, these cover what the route puts in it, but not how that's written as JSON.
 - A spacecraft that's declared or revised is saved with the limit, the values and every rule that were
   sent, and with no other rule. If it's refused for broken rules, the list that the message is made
   from has just those. A rule, once it has been read from its text, is evaluated with no rounding.
@@ -199,16 +206,16 @@ These are in `State.rules`, in src/state.stet.
   offered. That it has all of those is only tested.
 - The route that closes a batch saves `keep_temporary` as the board sent it.
 - A batch is shown with its stored values, starting values, and uploads or obstruction. It's shown
-  with a way back just while it's open. That and `GET /batches/:id/way-back/:point` show a way back
-  that's safe as above. Without `upload_limit`, that route has one for every stopping point.
-- A way back that's given with `upload_limit` has no upload over that limit, and every rule holds after
-  each one. An upload's parts carry each of its values once and nothing else, are numbered in order,
-  and end exactly at the stopping point that it leads to. The search for parts isn't proved. Each cut is
-  checked on every request, by a proved check, and the request fails if that refuses it.
+  with a way back just while it's open.
+- Without `upload_limit`, `GET /batches/:id/way-back/:point` gives a way back from every stopping point of
+  an open batch. Sent from that point, it keeps every rule and the limit, and restores exactly the
+  starting values. So does the batch's own `way_back`, sent from the last point. It's only tested that
+  these pass through the stopping points that they name, so that you can join one partway.
+- A way back that's given with `upload_limit` has no upload over that limit. An upload's parts carry each
+  of its values once and nothing else, and are numbered in order. Sent in that order from the upload's
+  `from`, they keep every rule after each part, and end exactly at its `to`. A rule may break if you
+  change to another limit partway through an upload.
 - The values that are shown for a spacecraft keep its rules, even partway through a sequence.
-
-These stop at the record that a handler builds, and take as given how a rule's text is read and how
-one number is written. All of the proofs trust the library's store, sign-in, routing and JSON.
 
 ### Only checked at run time
 - A spacecraft has at most one open batch, by a unique index.
