@@ -1,13 +1,7 @@
 # Notes
 
 ## Open questions
-- **Should a way back in smaller uploads ever break a rule between two parts?** The ticket for
-  `upload_limit` asks for any upload to be cut to any limit, in as few parts as its size allows. But
-  contact can end after any part, and rule 3 says that every rule holds along the way back. Where the
-  two clash, rule 3 is kept:
-  - If no cut is safe, as with `tx == rx` at a limit of 1, the request gets 422 and names the rules.
-  - If only a cut with more parts is safe, it gets more. Three such pairs at a limit of 3 take three
-    parts, and not two.
+None.
 
 ## Rules that must always hold
 1. Wherever contact ends in an approved sequence, every declared rule holds.
@@ -54,7 +48,9 @@
 - The board can't reject a blocked batch. It stays blocked until its author or the board removes it.
 - A sequence needn't have the fewest uploads that are possible.
 - An upload of the way back is cut into the fewest parts that are safe, as far as a set budget lasts.
-  The parts carry each of its values once, so they never take a detour of their own.
+  No part may break a rule, even if that takes more parts or a refusal. So three pairs like `tx == rx`
+  take three parts at a limit of 3, and are refused at a limit of 1. The parts carry each of the
+  upload's values once, so they never take a detour of their own.
 - An upload is cut the same way at a given limit, whichever point the way back is asked from.
 - If any upload of a way back has no safe cut, the whole request is refused.
 - An approved batch stays open, even after its last upload, until the board closes it. Meanwhile no

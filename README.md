@@ -136,14 +136,15 @@ planned), `rejected`, `approved` or `closed`. A blocked one has an `obstruction`
 |-|-|
 | `breaks_rules` | are broken by the new values themselves |
 | `impossible` | leave no sequence within the upload limit, even with what was offered and every other rule removed |
-| `out_of_budget` | were in the way where the search got furthest. A larger `budget` may find an order. It's also the reason if only sequences of over 5,000 values were found |
+| `out_of_budget` | were in the way where the search got furthest. A larger `budget` may find an order, and so may offering fewer values in `via`. It's also the reason if only sequences of over 5,000 values were found |
 
 **The budget** counts steps of the search, so the answer is the same on any machine. It's 50 million
 by default and 250 million at most. That usually takes a few seconds, and with tens of thousands of
 tangled rules it can take over 10. The search for detours has a second budget of the same size. It also
 stops, as `out_of_budget`, if the points that it has to remember take over 32 MiB. That or the budget
 runs out where many parameters all have to leave their values before anything gains, as when 20 loops
-must be off at once.
+must be off at once. Offering many values can use up that memory at any budget, so if a larger budget
+doesn't help, offering fewer may.
 
 **When the store is full,** a submission gets 507. A report of progress, a close and the removal of a
 batch still work, so the board can make room by removing blocked batches. If there's no room to keep
