@@ -94,6 +94,31 @@ pub fn Puzzle.with_via(seed: Int) -> Puzzle {
   Puzzle { upload_limit: 1 + rng.below(5) / 3 + rng.below(9) / 8, start, wanted, rules, via }
 }
 
+// Each loop's gains can only change while its heater is off. The transmitters can only be swapped
+// while the pump is off, but showing that means trying the heaters at every mix of their offered
+// values, from 0 to `offered - 1`. With a dozen loops, that's more than a search may remember.
+pub fn Puzzle.loops(count: Int, offered: Int) -> Puzzle {
+  var start = "pump=1 tx_a=1 tx_b=0", wanted = "tx_a=0 tx_b=1", via = "pump=0"
+  var rules = List<Text>(), load = ""
+  for i in 1..=count {
+    start += " h{i}=20 a{i}=1 b{i}=1"
+    wanted += " a{i}=2 b{i}=2"
+    via += " h{i}={List.filled_by(offered, value => "{value}").join(",")}"
+    rules.push("if h{i} > 0 then a{i} == b{i}")
+    load += "h{i} + "
+  }
+
+  rules.push("tx_a + tx_b >= 1")
+  rules.push("{load}1000 * pump + 1000 * tx_a + 1000 * tx_b <= {2_000 + 20 * count}")
+  Puzzle {
+    upload_limit: 1,
+    start: values_of(start),
+    wanted: values_of(wanted),
+    rules,
+    via: via_of(via),
+  }
+}
+
 fn random_condition(edit rng: Rng, count: Int) -> Text {
   var text = "p{rng.below(count)}"
   for _ in 0..1 + rng.below(2) { text += " + {rng.below(5) - 2}*p{rng.below(count)}" }

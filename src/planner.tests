@@ -347,3 +347,12 @@ test "a long ladder is walked upward, and is impossible if one rung can't be" {
   expect raise_ladder(none).detours().size == 100
   expect raise_ladder(50).outline() is "impossible: r49" | "impossible: r50"
 }
+
+fn Puzzle.plan(self, budget: Int) -> Plan { plan(@configuration(), @wanted, budget, @via) }
+
+test "loops that outgrow the search's memory get their sequence at the largest budgets" {
+  set_time_limit(2m)
+  (count, offered) = each((12, 20), (20, 20), (45, 5))
+  planned = Puzzle.loops(count, offered).plan(budget: each(200, 225, 250) * 1_000_000)
+  expect planned is :found(sequence) and sequence.uploads.size == 4 * count + 4
+}
