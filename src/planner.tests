@@ -356,3 +356,24 @@ test "loops that outgrow the search's memory get their sequence at the largest b
   planned = Puzzle.loops(count, offered).plan(budget: each(200, 225, 250) * 1_000_000)
   expect planned is :found(sequence) and sequence.uploads.size == 4 * count + 4
 }
+
+type AllowedBudget = Int where 1 <= it <= 250_000_000
+
+// The budget gives a plan, which is only blocked if there's no sequence or half of it finds none.
+fn Puzzle.check_budget(self, budget: AllowedBudget, has_sequence: Bool) {
+  :blocked(obstruction) = @plan(budget) else return
+  if not has_sequence { return }
+  expect obstruction.reason == :out_of_budget and @plan(budget.ceil_div(2)) is :blocked(_)
+}
+
+test "every allowed budget gives a small batch a plan" (seed: Int, budget: AllowedBudget) {
+  puzzle = Puzzle.with_via(seed)
+  puzzle.check_budget(budget, puzzle.has_path(puzzle.rule_names(), puzzle.via))
+}
+
+test "every allowed budget gives a plan, whether a search runs out of steps or of memory" {
+  set_time_limit(3m)
+  var rng = random.new(each(0..8))
+  puzzle = Puzzle.loops(count: 2 + rng.below(44), offered: 1 + rng.below(20))
+  puzzle.check_budget(250_000_000 - rng.below(15_811).pow(2), has_sequence: true)
+}
