@@ -232,6 +232,7 @@ For a reply, these cover what the route puts in it, but not how that's written a
   What an `out_of_budget` batch names is only tested on examples.
 - The same with `via`, and that it leaves a sequence that needs none as it was, that no detour is
   needless and that no two stopping points are alike.
+- That every allowed budget gives a proposed or a blocked batch, on budgets drawn from the whole range.
 - Which offers are refused, and how `via`, `temporary` and `temporary_on_board` are shown.
 - That a way back in smaller uploads is only refused if the rules leave no safe cut, and has the fewest
   parts, while the budgets last. Both are compared with trying every cut, on 2,000 small uploads.

@@ -108,6 +108,8 @@ pub fn drop_needless(
       outcome is :out_of_budget(_)
     })
 
-    factor *= 4
+    // A search that runs out of memory leaves most of its allowance, so there may be many rounds.
+    // A larger factor would allow no more, since no allowance is over the budget.
+    factor = min(4 * factor, budget)
   }
 }
