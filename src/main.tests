@@ -961,6 +961,46 @@ test "a way back is refused if its parts would break a rule, but not from before
   })
 }
 
+// The path of an approved batch that sends tx and rx, then a and b, and then x and y.
+fn approve_radio(eve: TestClient, bob: TestClient) -> Text {
+  values = `{"tx":1,"rx":1,"a":1,"b":1,"x":0,"y":0}`
+  batches = declare(bob, "radio", 2, values, `{"same":"tx == rx","gain":"a == b"}`)
+  stopped_at(eve, bob, batches, `{"values":{"tx":2,"rx":2,"a":2,"b":2,"x":1,"y":1}}`, 0)
+}
+
+fn unknown_name(reply: Reply) -> Text? {
+  if reply.status() != 400 or reply.text_at("error") != "unknown_name" { return none }
+  reply.text_at("field")
+}
+
+test "a misspelt query field is refused, and nothing is done" {
+  with_server(() => {
+    (eve, bob) = (member("eve", :engineer), member("bob", :board))
+    path = approve_radio(eve, bob)
+    mistakes: List<(Text, Text)> = [
+      ("/way-back/3?limit=1", "limit"),
+      ("/way-back/3?upload-limit=1", "upload-limit"),
+      ("/way-back/3?upload_limit=2&too=1", "too"),
+      ("/way-back/3?uploadLimit", "uploadLimit"),
+      ("/way-back/3?upload+limit=1", "upload limit"),
+      ("?upload_limit=1", "upload_limit"),
+    ]
+
+    for (rest, field) in mistakes {
+      expect unknown_name(eve.get("{path}{rest}")) == field
+      expect anonymous().get("{path}{rest}").status() == 401
+    }
+
+    expect unknown_name(eve.post("{path}/progress?dry_run=1", `{"from":0,"to":1}`)) == "dry_run"
+    expect eve.get(path).int_at("stopping_point") == 0
+    expect eve.post("{path}/close?dry_run=1", `{"stopping_point":0}`).status() == 403
+
+    expect eve.get("/spacecraft/radio/batches?limit=1").status() == 200
+    expect eve.get("{path}/way-back/3?").status() == 200
+    expect eve.get("{path}/way-back/3?upload%5Flimit=1").text_at("error") == "impossible"
+  })
+}
+
 // The store's files, as the build before `via` left them, and what that build showed for their
 // batch.
 const earlier_files = embed "before_via/"
