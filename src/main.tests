@@ -1001,6 +1001,55 @@ test "a misspelt query field is refused, and nothing is done" {
   })
 }
 
+// A body that the route can read.
+table body_for(method: Str, pattern: Str) -> Text {
+  "POST" | "/spacecraft"               => probe
+  "PUT"  | "/spacecraft/:name"         => `{"revision":1,` + heater + "}"
+  "POST" | "/spacecraft/:name/batches" => warmer
+  "POST" | "/batches/:id/reject"       => `{"reason":"No"}`
+  "POST" | "/batches/:id/progress"     => `{"from":0,"to":1}`
+  "POST" | "/batches/:id/close"        => `{"stopping_point":0}`
+  _      | _                           => ""
+}
+
+// The query fields that README.md gives a route.
+table query_fields(method: Str, pattern: Str) -> List<Text> {
+  "GET" | "/spacecraft/:name/batches"    => ["limit", "from"]
+  "GET" | "/batches/:id/way-back/:point" => ["upload_limit"]
+  _     | _                              => []
+}
+
+// It asks the server for its routes, so it covers any that's added later.
+test "no route for spacecraft or batches ignores a query field" {
+  with_server(() => {
+    (eve, bob) = (member("eve", :engineer), member("bob", :board))
+    batches = declare_heater(bob)
+    ids = [approve_radio(eve, bob), "/batches/{eve.post(batches, walked_band).text_at("id")}"].map(
+      path => copy path.trim_prefix("/batches/")
+    )
+    routes = scenarios.served_routes().filter(
+      ((_, pattern)) => pattern.starts_with("/spacecraft") or pattern.starts_with("/batches")
+    )
+    expect routes.size >= 13
+
+    before = scenarios.stored_rows("spacecraft") + scenarios.stored_rows("batches")
+    for (method, pattern) in routes {
+      for field in ["limit", "from", "upload_limit", "to", "id", "title"] {
+        if query_fields(method, pattern).has(field) { continue }
+        for id in ids {
+          path = pattern.replace(":name", "heater").replace(":id", id).replace(":point", "1")
+          (target, body) = ("{path}?{field}=1", body_for(method, pattern))
+          expect (method, target, unknown_name(bob.call(method, target, body)))
+            == (method, target, field)
+          expect anonymous().call(method, target, body).status() == 401
+        }
+      }
+    }
+
+    expect scenarios.stored_rows("spacecraft") + scenarios.stored_rows("batches") == before
+  })
+}
+
 // The store's files, as the build before `via` left them, and what that build showed for their
 // batch.
 const earlier_files = embed "before_via/"
