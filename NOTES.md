@@ -1,7 +1,9 @@
 # Notes
 
 ## Open questions
-None.
+- **Should the routes for accounts refuse an unknown query field too?** The ticket names only the routes
+  for spacecraft and batches, so the others still ignore a query. None of them takes a field there.
+  Likewise a route that takes no body, such as an approval, doesn't look at one.
 
 ## Rules that must always hold
 1. Wherever contact ends in an approved sequence, every declared rule holds.
@@ -26,6 +28,8 @@ None.
 15. No upload that I'm given is over the limit that I asked for.
 16. Once I've sent all the parts of an upload, the spacecraft is exactly at the stopping point that it
     leads to.
+17. A field that I misspell, in a body or in a query about a spacecraft or a batch, is never silently
+    ignored.
 
 ## Other rules
 - An upload's size is a count of values, and each spacecraft has one limit. The spacecraft is assumed

@@ -47,6 +47,9 @@ refusal is `{"error": CODE, "message": …}`. A write to a spacecraft or a batch
 the same `Idempotency-Key` header gets its first response, or 409 `already_done` if that was over
 1 MiB, or over 2,000 bytes while half of memory was in use.
 
+On a route for spacecraft or batches, a query field that the route doesn't take gets 400 `unknown_name`,
+as one in a body does. Its name is in `field`, and nothing is done. A 401 or a 403 for your role comes first.
+
 | Route | Who | Body |
 |-|-|-|
 | `POST /spacecraft` | board | `name`, `upload_limit`, `values`, `rules` |
@@ -242,6 +245,7 @@ For a reply, these cover what the route puts in it, but not how that's written a
   src/before_via/ are a small store that the earlier build wrote.
 - That valid requests are accepted, that the others get the right status, and that a report of progress
   moves the values that are shown. The server is compared with a plain model, on random requests.
+- That an unknown query field is refused, on each route that the server has for spacecraft and batches.
 - That revising a spacecraft to what it already is keeps its revision.
 - The rest of each reply, such as a batch's status and who decided on it.
 - That strangers are refused, that only an admin adds a member or changes a role, that only a first

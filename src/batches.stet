@@ -10,7 +10,7 @@ import ./batch { Batch, Signature, Submission }
 import ./batch_view { BatchView, Summary }
 import ./configuration { Configuration }
 import ./planner { Plan }
-import ./refusals { unprocessable }
+import ./refusals { limit_query_to, unprocessable }
 import ./roles { Engineer, Role }
 import ./room
 import ./sequence { applied }
@@ -52,6 +52,7 @@ fn submit(caller: Engineer, request: Request, name: Str, new: NewBatch) -> Respo
       )
   }
 
+  limit_query_to(request, [])
   craft = database.read(request, state => error.found(state.spacecraft.get(name)))
   proposal = propose(request, craft, new.values, new.via, new.budget)
   room.with_turn(has_room => database.write(request, caller, (state, tx) => {
@@ -192,6 +193,7 @@ fn starting_values(current: Values, changes: Values, via: Via) -> Values {
 
 // The board may remove anyone's blocked batch, so that one member's can't keep the store full.
 fn withdraw(caller: Engineer, request: Request, id: Str) -> Response {
+  limit_query_to(request, [])
   write_even_if_full(request, caller, (state, tx) => {
     batch = error.found(state.batches.get(id))
     may_clear = batch.is_blocked() and tx.role >= Role.board.level
@@ -209,6 +211,7 @@ fn withdraw(caller: Engineer, request: Request, id: Str) -> Response {
 }
 
 fn show(_: Engineer, request: Request, id: Str) -> BatchView {
+  limit_query_to(request, [])
   database.read(request, state => batch_view.view(state, id, error.found(state.batches.get(id))))
 }
 
@@ -220,6 +223,7 @@ BatchList is Json { writes_null = true }
 
 // Newest first.
 fn list(_: Engineer, request: Request, name: Str, wanted: Wanted) -> BatchList {
+  limit_query_to(request, ["from", "limit"])
   database.read(request, state => {
     revision = error.found(state.spacecraft.get(name)).revision
     rows = state.batches.all_with_key(it => it.spacecraft, name).reversed()

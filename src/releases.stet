@@ -7,7 +7,7 @@ import server/verbs { Verbs }
 import ./batch { Batch, Rejection, Release, Signature }
 import ./batch_view { UploadView, shows_way_back, shows_way_back_in_parts }
 import ./cuts { Uncut }
-import ./refusals { unprocessable }
+import ./refusals { limit_query_to, unprocessable }
 import ./roles { BoardMember, Engineer }
 import ./state { database, Spacecraft, State, write_even_if_full }
 import ./validity { is_valid }
@@ -27,6 +27,7 @@ pub fn add_routes(edit router: http.Router<Text>) {
 }
 
 fn approve(by: BoardMember, request: Request, id: Str) -> Response {
+  limit_query_to(request, [])
   database.write(request, by.caller, (state, tx) => {
     var batch = awaiting_decision(state, id)
     if batch.submission.submitted.by == tx.user_id {
@@ -47,6 +48,7 @@ type Reason = Text where 1 <= it.size <= 4_000
 data NewRejection is Json { reason: Reason }
 
 fn reject(by: BoardMember, request: Request, id: Str, new: NewRejection) -> Response {
+  limit_query_to(request, [])
   database.write(request, by.caller, (state, tx) => {
     var batch = awaiting_decision(state, id)
     batch.status = :rejected(Rejection { rejected: board_signature(tx), reason: new.reason })
@@ -67,6 +69,7 @@ fn show_way_back(_: Engineer, request: Request, id: Str, point: Size, link: Link
     }
   }
 
+  limit_query_to(request, ["upload_limit"])
   database.read(request, state => way_back(state, id, point, link.upload_limit))
 }
 
@@ -109,6 +112,7 @@ fn refusal(uncut: Uncut) -> error.Error {
 data Progress is Json { from: Size, to: Size }
 
 fn report_progress(caller: Engineer, request: Request, id: Str, progress: Progress) -> Response {
+  limit_query_to(request, [])
   write_even_if_full(request, caller, (state, _) => {
     var (batch, release) = open_batch(state, id)
     expect_at(release, progress.from)
@@ -128,6 +132,7 @@ data Closing is Json { stopping_point: Size, keep_temporary: Bool = false }
 fn close(by: BoardMember, request: Request, id: Str, closing: Closing) -> Response {
   claim before save(_, _, saved) { saved.keep_temporary == closing.keep_temporary }
 
+  limit_query_to(request, [])
   write_even_if_full(request, by.caller, (state, tx) => {
     var (batch, release) = open_batch(state, id)
     expect_at(release, closing.stopping_point)

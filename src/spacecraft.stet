@@ -5,7 +5,7 @@ import server/http { Created, Reply, Request, Response }
 import server/saved_state { Tx }
 import server/verbs { Verbs }
 import ./configuration { Configuration, Invalid }
-import ./refusals { unprocessable }
+import ./refusals { limit_query_to, unprocessable }
 import ./roles { BoardMember, Engineer }
 import ./state { database, Spacecraft, State }
 import ./validity { is_valid }
@@ -55,10 +55,12 @@ fn view(state: State, name: Str, craft: Spacecraft) -> SpacecraftView {
 data SpacecraftList is Json { spacecraft: List<Text> }
 
 fn list(_: Engineer, request: Request) -> SpacecraftList {
+  limit_query_to(request, [])
   database.read(request, state => SpacecraftList { spacecraft: state.spacecraft.all().keys() })
 }
 
 fn show(_: Engineer, request: Request, name: Str) -> SpacecraftView {
+  limit_query_to(request, [])
   database.read(request, state => view(state, name, error.found(state.spacecraft.get(name))))
 }
 
@@ -75,6 +77,7 @@ fn declare(by: BoardMember, request: Request, new: NewSpacecraft) -> Response {
     name == new.name and craft.configuration.is_declared_by(new.upload_limit, new.values, new.rules)
   }
 
+  limit_query_to(request, [])
   checked = configure(request, new.upload_limit, new.values, new.rules)
   database.write(request, by.caller, (state, tx) => add(edit state, tx, new.name, checked))
 }
@@ -103,6 +106,7 @@ fn revise(by: BoardMember, request: Request, name: Str, new: Revised) -> Respons
       and craft.configuration.is_declared_by(new.upload_limit, new.values, new.rules)
   }
 
+  limit_query_to(request, [])
   checked = configure(request, new.upload_limit, new.values, new.rules)
   database.write(
     request,
