@@ -968,6 +968,50 @@ fn approve_radio(eve: TestClient, bob: TestClient) -> Text {
   stopped_at(eve, bob, batches, `{"values":{"tx":2,"rx":2,"a":2,"b":2,"x":1,"y":1}}`, 0)
 }
 
+test "the latest uploads can be undone in parts, though an earlier one has no safe cut" {
+  with_server(() => {
+    (eve, bob) = (member("eve", :engineer), member("bob", :board))
+    path = approve_radio(eve, bob)
+    refusals: List<(Text, Text, Text)> = [
+      ("3?upload_limit=1", "from 2 to 1", "gain"),
+      ("3?upload_limit=1&to=1", "from 2 to 1", "gain"),
+      ("1?upload_limit=1", "from 1 to 0", "same"),
+    ]
+
+    for (asked, upload, rule) in refusals {
+      refused = eve.get("{path}/way-back/{asked}")
+      expect refused.status() == 422 and refused.text_at("error") == "impossible"
+      expect refused.text_at("message")
+        == "no cut of the upload {upload} to that limit keeps these rules: {rule}"
+    }
+
+    expect eve.get("{path}/way-back/3?upload_limit=1&to=2").json_at("uploads")
+      == `[{"from":3,"to":2,"part":1,"parts":2,"values":{"x":0}},`
+        + `{"from":3,"to":2,"part":2,"parts":2,"values":{"y":0}}]`
+  })
+}
+
+test "the way back stops at the point that's asked for, which can't be past its start" {
+  with_server(() => {
+    (eve, bob) = (member("eve", :engineer), member("bob", :board))
+    from = "{approve_radio(eve, bob)}/way-back"
+    expect eve.get("{from}/3?to=1").json_at("uploads")
+      == `[{"from":3,"to":2,"values":{"x":0,"y":0}},{"from":2,"to":1,"values":{"a":1,"b":1}}]`
+    for asked in ["3?to=3", "3?to=3&upload_limit=1"] {
+      expect eve.get("{from}/{asked}").json_at("uploads") == "[]"
+    }
+
+    expect eve.get("{from}/3?to=0").body == eve.get("{from}/3").body
+    for bad in ["3", "-1", "1.5", "one", "", "1&to=2", "99999999999999999999"] {
+      reply = eve.get("{from}/2?to={bad}")
+      expect (bad, reply.status()) == (bad, 400) and reply.text_at("error") == "bad_request"
+      expect reply.text_at("field") == "to"
+    }
+
+    expect eve.get("{from}/4?to=1").status() == 404
+  })
+}
+
 fn unknown_name(reply: Reply) -> Text? {
   if reply.status() != 400 or reply.text_at("error") != "unknown_name" { return none }
   reply.text_at("field")
