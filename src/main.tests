@@ -1059,7 +1059,7 @@ table body_for(method: Str, pattern: Str) -> Text {
 // The query fields that README.md gives a route.
 table query_fields(method: Str, pattern: Str) -> List<Text> {
   "GET" | "/spacecraft/:name/batches"    => ["limit", "from"]
-  "GET" | "/batches/:id/way-back/:point" => ["upload_limit"]
+  "GET" | "/batches/:id/way-back/:point" => ["upload_limit", "to"]
   _     | _                              => []
 }
 

@@ -411,14 +411,18 @@ fn Mission.close(edit self, who: Size, at: Size) {
 }
 
 // `reply` is for the way back `whole`, at one value to an upload. It's refused just if that would
-// break a rule.
+// break a rule, and then for the first upload that would.
 fn Craft.check_parts(self, reply: Reply, whole: [Upload], batch: Batch) {
-  is_possible = whole.all(it => {
-    can_reach(@rules, 1, batch.stops[it.from], batch.stops[it.to], Map())
+  stuck = whole.first_where(it => {
+    not can_reach(@rules, 1, batch.stops[it.from], batch.stops[it.to], Map())
   })
 
-  expect reply.status() == if is_possible { 200 } else { 422 }
-  if not is_possible { return }
+  expect reply.status() == if stuck is none { 200 } else { 422 }
+  if stuck is some(upload) {
+    expect reply.text_at("message").contains("the upload from {upload.from} to {upload.to} ")
+    return
+  }
+
   shown = read<Shown>(reply).uploads
   var at = 0
   for upload in whole {
@@ -455,10 +459,13 @@ pub fn Mission.compare(self) {
     expected.values = batch.stops[batch.point]
     whole_way = read<Shown>(client.get(batch.path)).way_back else []
     for point, stop in batch.stops {
-      back = read<Shown>(client.get("{batch.path}/way-back/{point}")).uploads
-      expect @craft.follow(stop, back, batch.via).last() == @craft.values
-      expect back == whole_way.filter(upload => upload.from <= point)
-      @craft.check_parts(client.get("{batch.path}/way-back/{point}?upload_limit=1"), back, batch)
+      for to in 0..=point {
+        path = "{batch.path}/way-back/{point}?{if to > 0 { "to={to}&" } else { "" }}"
+        back = read<Shown>(client.get(path)).uploads
+        expect @craft.follow(stop, back, batch.via).last() == batch.stops[to]
+        expect back == whole_way.filter(upload => to < upload.from <= point)
+        @craft.check_parts(client.get("{path}upload_limit=1"), back, batch)
+      }
     }
   }
 
