@@ -8,8 +8,9 @@
 ## Rules that must always hold
 1. Wherever contact ends in an approved sequence, every declared rule holds.
 2. No upload is over the size limit, on the way out or on the way back.
-3. The way back from any stopping point restores exactly the starting values, and every rule holds
-   along it. If it's given in smaller uploads, that means after each part too.
+3. The way back from any stopping point ends exactly at the one that I asked for, and by default
+   restores exactly the starting values. Every rule holds along it. If it's given in smaller uploads,
+   that means after each part too.
 4. A sequence only sends starting values, new values and values that I offered. Once finished, it has
    set what I asked for, and every other parameter is as it was.
 5. If no sequence is found, my batch stays blocked, and I'm told which rules are in the way.
@@ -55,8 +56,10 @@
   No part may break a rule, even if that takes more parts or a refusal. So three pairs like `tx == rx`
   take three parts at a limit of 3, and are refused at a limit of 1. The parts carry each of the
   upload's values once, so they never take a detour of their own.
-- An upload is cut the same way at a given limit, whichever point the way back is asked from.
-- If any upload of a way back has no safe cut, the whole request is refused.
+- An upload is cut the same way at a given limit, whichever points the way back is asked from and to.
+- If an upload on the way that was asked for has no safe cut, the whole request is refused. The uploads
+  on that way share one budget, so one that's `out_of_budget` may be cut if it's asked from a nearer point.
+- A `to` that's past the point that's asked from gets 400, even if the batch or that point doesn't exist.
 - An approved batch stays open, even after its last upload, until the board closes it. Meanwhile no
   batch can be submitted or approved for that spacecraft, and it shows the values at the last
   reported stopping point.

@@ -61,7 +61,7 @@ as one in a body does. Its name is in `field`, and nothing is done. A 401 or a 4
 | `DELETE /batches/:id` | its author | Withdraws a batch that the board hasn't decided on. The board may also remove anyone's blocked batch |
 | `POST /batches/:id/approve` | board | |
 | `POST /batches/:id/reject` | board | `reason` |
-| `GET /batches/:id/way-back/:point?upload_limit=` | engineer | The limit is optional (see Smaller uploads, below) |
+| `GET /batches/:id/way-back/:point?to=&upload_limit=` | engineer | Both are optional (see Stopping point and Smaller uploads, below) |
 | `POST /batches/:id/progress` | engineer | `from` (the last point reported), `to` |
 | `POST /batches/:id/close` | board | `stopping_point` (the last point reported), and optionally `keep_temporary` |
 | `POST /login` | anyone | `name`, `password` |
@@ -97,6 +97,9 @@ points that it leads `from` and `to`. An approved batch's `way_back` starts at t
 the way back from k is the part of it that begins with `"from": k`. If you can't tell whether upload
 k arrived, take the way back from k: its first step is harmless if it didn't.
 
+The way back takes `to`, the stopping point to go back to, and has just the uploads that lead there. It's
+a whole number from 0 to the point that you ask from, and 0 by default. Anything else gets 400 `bad_request`.
+
 **Smaller uploads.** With `upload_limit`, a whole number from 1 to 1,000, the way back has at most that
 many values in each upload. Anything else gets 400 `bad_request`. Asking stores nothing.
 - An upload that fits is shown as it is, and uploads are never joined. A larger one is replaced by
@@ -105,14 +108,15 @@ many values in each upload. Anything else gets 400 `bad_request`. Asking stores 
 - **Send the parts in order.** Every rule holds after each one, so contact may end anywhere. Report
   progress once an upload's last part has arrived.
 - If contact ends partway through an upload, finish it with the same limit, since another limit's parts
-  are only safe from a stopping point. An upload is cut the same way from whichever point you ask, and
-  it's harmless to send it again from part 1.
+  are only safe from a stopping point. An upload is cut the same way whichever points you ask from and to,
+  and it's harmless to send it again from part 1.
 - There are as few parts as the rules allow, which may be more than the limit alone would need. The
   search for fewer has 50 million steps. If they run out, as they can with dozens of groups of values that
   must each change together, the cut is still safe but may have more parts than it needs.
 - If an upload has no safe cut, as with `tx == rx` at a limit of 1, the request gets 422 `impossible`.
-  If none was found in 250 million steps, it gets 422 `out_of_budget`. The message names the earliest
-  such upload, and the rules in the way. Ask with a larger limit.
+  If none was found in the request's 250 million steps, it gets 422 `out_of_budget`. The message names the
+  first such upload on the way back, and the rules in the way. Ask with that upload's `from` as `to` to go
+  as far as you can, or with a larger limit. Uploads beyond `to` never cause a refusal.
 
 **Temporary values.** A submission's `via` offers values for a sequence to pass through, as in
 `{"en": [0], "on": {"step": 3}}`. A list offers those values. A step offers the values 1, 2, 3… steps
@@ -212,13 +216,14 @@ For a reply, these cover what the route puts in it, but not how that's written a
 - A batch is shown with its stored values, starting values, and uploads or obstruction. It's shown
   with a way back just while it's open.
 - Without `upload_limit`, `GET /batches/:id/way-back/:point` gives a way back from every stopping point of
-  an open batch. Sent from that point, it keeps every rule and the limit, and restores exactly the
-  starting values. So does the batch's own `way_back`, sent from the last point. It's only tested that
-  these pass through the stopping points that they name, so that you can join one partway.
+  an open batch to every earlier one. Sent from that point, it keeps every rule and the limit, and ends with
+  exactly the values at `to`. So does the batch's own `way_back`, sent from the last point to 0. It's only
+  tested that these pass through the stopping points that they name, so that you can join one partway.
 - A way back that's given with `upload_limit` has no upload over that limit. An upload's parts carry each
   of its values once and nothing else, and are numbered in order. Sent in that order from the upload's
-  `from`, they keep every rule after each part, and end exactly at its `to`. A rule may break if you
-  change to another limit partway through an upload.
+  `from`, they keep every rule after each part, and end exactly at its `to`. The uploads are just those
+  that lead to the point that you asked for. A rule may break if you change to another limit partway
+  through an upload.
 - The values that are shown for a spacecraft keep its rules, even partway through a sequence.
 
 ### Only checked at run time
@@ -239,8 +244,8 @@ For a reply, these cover what the route puts in it, but not how that's written a
 - Which offers are refused, and how `via`, `temporary` and `temporary_on_board` are shown.
 - That a way back in smaller uploads is only refused if the rules leave no safe cut, and has the fewest
   parts, while the budgets last. Both are compared with trying every cut, on 2,000 small uploads.
-- That an upload which fits is shown as it was, that the same request gets the same parts, and each
-  part's `temporary`.
+- That an upload which fits is shown as it was, that an upload gets the same parts whatever was asked
+  for, which upload a refusal names, and each part's `temporary`.
 - That a batch which was open before there was `via` is shown as it was, and can be closed. The files in
   src/before_via/ are a small store that the earlier build wrote.
 - That valid requests are accepted, that the others get the right status, and that a report of progress

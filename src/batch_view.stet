@@ -74,7 +74,7 @@ pub fn view(state: State, id: Str, batch: Batch) -> BatchView {
   // A way back is shown just while the batch is open.
   claim (result.way_back is not none) == (batch.status is :approved(_))
   claim if is_valid(state) and result.way_back is some(shown) {
-    result.uploads is some(out) and shows_way_back(shown, state, batch, out.size)
+    result.uploads is some(out) and shows_way_back(shown, state, batch, out.size, 0)
   }
 
   submission = batch.submission
@@ -107,7 +107,7 @@ pub fn view(state: State, id: Str, batch: Batch) -> BatchView {
       shown.stopping_point = release.stopping_point
       shown.temporary_on_board =
         values.show_unless_empty(batch.temporary_at(release.stopping_point))
-      shown.way_back = way_back(state, id, batch, batch.last_point())
+      shown.way_back = way_back(state, id, batch, batch.last_point(), to: 0)
     }
     // Its way back isn't shown, since that's only safe while nothing else can change the values.
     :closed(release, closed) => {
@@ -136,19 +136,25 @@ pub spec fn shows_uploads(shown: [UploadView], uploads: [Values], from: Int, ste
   }
 }
 
-pub spec fn shows_way_back(shown: [UploadView], state: State, batch: Batch, point: Int) -> Bool {
+pub spec fn shows_way_back(
+  shown: [UploadView],
+  state: State,
+  batch: Batch,
+  point: Int,
+  to: Int,
+) -> Bool {
   any back: List<Values> {
-    shows_uploads(shown, back, point, -1) and is_way_back(back, state, batch, point)
+    shows_uploads(shown, back, point, -1) and is_way_back(back, state, batch, point, to)
   }
 }
 
-pub fn way_back(state: State, id: Str, batch: Batch, point: Size) -> List<UploadView> {
+pub fn way_back(state: State, id: Str, batch: Batch, point: Size, to: Size) -> List<UploadView> {
   proved require is_open(state, id, batch)
-  claim if is_valid(state) { shows_way_back(result, state, batch, point) }
+  claim if is_valid(state) { shows_way_back(result, state, batch, point, to) }
 
-  back = batch.sequence().way_back(point)
-  prove if is_valid(state) { is_way_back(back, state, batch, point) } by {
-    validity.open_batch_has_way_back(state, id, batch, point)
+  back = batch.sequence().way_back(point, to)
+  prove if is_valid(state) { is_way_back(back, state, batch, point, to) } by {
+    validity.open_batch_has_way_back(state, id, batch, point, to)
   }
 
   numbered(back, batch.submission.via, from: point, step: -1)
@@ -183,10 +189,11 @@ pub spec fn shows_way_back_in_parts(
   state: State,
   batch: Batch,
   point: Int,
+  to: Int,
   limit: Int,
 ) -> Bool {
   any back: List<Cut> {
-    shows_cuts(shown, back, point) and is_way_back_in_parts(back, state, batch, point, limit)
+    shows_cuts(shown, back, point) and is_way_back_in_parts(back, state, batch, point, to, limit)
   }
 }
 
@@ -196,16 +203,17 @@ pub fn way_back_in_parts(
   id: Str,
   batch: Batch,
   point: Size,
+  to: Size,
   limit: UploadLimit,
 ) -> List<UploadView> {
   proved require is_open(state, id, batch)
   claim if succeeds and is_valid(state) {
-    shows_way_back_in_parts(result, state, batch, point, limit)
+    shows_way_back_in_parts(result, state, batch, point, to, limit)
   }
 
-  back = cuts.way_back(batch.sequence(), state.spacecraft_of(batch).configuration, point, limit)
-  prove if is_valid(state) { is_way_back_in_parts(back, state, batch, point, limit) } by {
-    validity.cuts_are_way_back(back, state, id, batch, point, limit)
+  back = cuts.way_back(batch.sequence(), state.spacecraft_of(batch).configuration, point, to, limit)
+  prove if is_valid(state) { is_way_back_in_parts(back, state, batch, point, to, limit) } by {
+    validity.cuts_are_way_back(back, state, id, batch, point, to, limit)
   }
 
   show_cuts(back, batch.submission.via, point)

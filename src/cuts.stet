@@ -32,16 +32,17 @@ pub spec fn is_cut(
     and every sent in 1..parts.size { configuration.allows(after(start, parts[..sent])) }
 }
 
-// `back` has a cut for each upload of the way back from this point, in the order to send them.
+// `back` has a cut for each upload of the way back from `point` to `to`, in the order to send them.
 pub spec fn are_cuts(
   back: [Cut],
   sequence: Sequence,
   configuration: Configuration,
   point: Int,
+  to: Int,
   limit: Int,
 ) -> Bool {
   start = SpecMap.of(configuration.values)
-  back.size == point and point <= sequence.uploads.size and every k in 0..point {
+  back.size == point - to and 0 <= to and point <= sequence.uploads.size and every k in to..point {
     stop = after(start, sequence.uploads[..k + 1])
     is_cut(back[point - 1 - k], sequence.undos[k], configuration, stop, limit)
   }
@@ -56,55 +57,63 @@ const search_budget = 250_000_000
 // For doing with fewer parts, once a safe cut is known. The uploads share it by their sizes.
 const packing_budget = 50_000_000
 
-// A cut for each upload of `sequence.way_back(point)`. They're found from the start of the sequence
-// onward, so that the budget that's left for an upload doesn't depend on `point`.
+// A cut for each upload of `sequence.way_back(point, to)`, or a failure for the first that has
+// none. No other upload is searched. The budget that's left only decides whether a cut is found,
+// and never which, so an upload is cut the same way whatever `point` and `to` are.
 pub fn way_back(
   sequence: Sequence,
   configuration: Configuration,
   point: Size,
+  to: Size,
   limit: UploadLimit,
   take budget: Int = search_budget,
 ) -> List<Cut> {
   spec start = SpecMap.of(configuration.values)
-  require point <= sequence.uploads.size
-  claim if succeeds { are_cuts(result, sequence, configuration, point, limit) }
+  require to <= point <= sequence.uploads.size
+  claim if succeeds { are_cuts(result, sequence, configuration, point, to, limit) }
 
-  // An upload that fits is left whole, and is never why a way back is refused.
+  // An upload that fits is left whole.
   claim if succeeds {
-    every k in 0..point {
+    every k in to..point {
       if sequence.undos[k].size <= limit { result[point - 1 - k] == [sequence.undos[k]] }
     }
   }
 
-  claim if every undo in sequence.undos[..point] { undo.size <= limit } { succeeds }
+  // It's only ever refused for an upload that's on the way, and doesn't fit.
+  claim if fails Uncut { from, .. } {
+    to < from <= point and sequence.undos[from - 1].size > limit
+  } else {
+    succeeds
+  }
 
   rules_on = rules_by_parameter(configuration)
   value_count = sequence.undos.sum(undo => undo.size)
-  var values = configuration.values, cuts = List<Cut>()
-  for done in 0..point {
-    invariant SpecMap.of(values) == after(start, sequence.uploads[..done]) and cuts.size == done
-    invariant every k in 0..done {
+  var cuts = List<Cut>()
+  for done in 0..point - to {
+    invariant cuts.size == done
+    invariant every k in point - done..point {
       stop = after(start, sequence.uploads[..k + 1])
-      is_cut(cuts[k], sequence.undos[k], configuration, stop, limit)
+      is_cut(cuts[point - 1 - k], sequence.undos[k], configuration, stop, limit)
     }
 
-    invariant every k in 0..done {
-      if sequence.undos[k].size <= limit { cuts[k] == [sequence.undos[k]] }
+    invariant every k in point - done..point {
+      if sequence.undos[k].size <= limit { cuts[point - 1 - k] == [sequence.undos[k]] }
     }
 
-    apply(edit values, sequence.uploads[done])
-    undo = sequence.undos[done]
-    spec stop = after(start, sequence.uploads[..done + 1])
+    from = point - done
+    undo = sequence.undos[from - 1]
+    spec stop = after(start, sequence.uploads[..from])
     if undo.size <= limit {
       proof whole_upload_is_cut(undo, configuration, stop, limit)
       cuts.push([undo])
       continue
     }
 
+    values = sequence.values_at(configuration.values, from)
     binding = binding_on(undo, values, configuration, rules_on)
     share = packing_budget * undo.size / value_count
     parts = propose(undo, values, binding, limit, edit budget, share) catch obstruction {
-      fail Uncut { from: done + 1, obstruction }
+      fail Uncut { from, obstruction }
     }
 
     if not passes_check(parts, undo, configuration, values, limit) {
@@ -115,7 +124,7 @@ pub fn way_back(
     cuts.push(parts)
   }
 
-  cuts.reversed()
+  cuts
 }
 
 // The positions of the rules that name each parameter.

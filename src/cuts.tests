@@ -35,12 +35,13 @@ fn outline(
   rules: List<Text>,
   limit: UploadLimit,
   budget: Int = search_budget,
+  to: Size = 0,
 ) -> Text {
   configuration = configured(1_000, values_of(start), rules)
   sent = uploads.map(upload => values_of(upload))
   sequence = Sequence.checked(configuration, values_of(uploads.join(" ")), sent, Map())
     else panic("a test's sequence is safe")
-  cuts = way_back(sequence, configuration, sent.size, limit, budget) catch uncut {
+  cuts = way_back(sequence, configuration, sent.size, to, limit, budget) catch uncut {
     Obstruction { reason, rules: names } = uncut.obstruction
     return "from {uncut.from}, {reason.name}: {names.join(" ")}"
   }
@@ -70,18 +71,31 @@ test "an upload is cut for the values at its own stopping point" {
   expect outline("en=0 a=0 b=0", ["en=1", "a=1 b=1"], rules, 1) == "from 2, impossible: r0"
 }
 
-test "a refusal names the earliest upload that can't be cut, and says if the budget ran out" {
+test "a refusal names the first upload on the way that can't be cut, and says if the budget ran out" {
   (start, rules): (Text, List<Text>) = ("a=0 b=0 c=0 d=0 x=0", ["c == d", "a == b", "a < 9"])
-  expect outline(start, ["x=1", "a=1 b=1", "c=1 d=1"], rules, 1) == "from 2, impossible: r1"
+  expect outline(start, ["x=1", "a=1 b=1", "c=1 d=1"], rules, 1) == "from 3, impossible: r0"
   expect outline(start, ["x=1", "a=1 b=1"], rules, 1, budget: 1) == "from 2, out_of_budget: r1"
 }
 
+test "uploads beyond the point that's asked for take none of the budget" {
+  (start, rules): (Text, List<Text>) = ("a=0 b=0 c=0 d=0", ["a <= b", "c <= d"])
+  uploads: List<Text> = ["a=1 b=1", "c=1 d=1"]
+  expect outline(start, uploads, rules, 1, budget: 1_500) == "from 1, out_of_budget: r0"
+  expect outline(start, uploads, rules, 1, budget: 1_500, to: 1) == "c | d"
+}
+
+test "a cut that's found is the same whatever budget was left" (seed: Int, budget: u16) {
+  puzzle = if seed % 2 == 0 { Puzzle(seed) } else { tied_runs(seed) }
+  hurried = cut_whole(puzzle, budget / 8) catch Uncut(_) { return }
+  expect hurried == cut_whole(puzzle)
+}
+
 // Cuts the way back from a puzzle whose changes all went up in one upload.
-fn cut_whole(puzzle: Puzzle) -> Cut {
+fn cut_whole(puzzle: Puzzle, budget: Int = search_budget) -> Cut {
   configuration = configured(1_000, puzzle.start, puzzle.rules)
   sequence = Sequence.checked(configuration, puzzle.wanted, [puzzle.wanted], Map())
     else panic("a puzzle's rules hold at both ends")
-  way_back(sequence, configuration, 1, puzzle.upload_limit)[0]
+  way_back(sequence, configuration, 1, 0, puzzle.upload_limit, budget)[0]
 }
 
 test "an upload is refused only if the rules that are named leave it no safe cut" {

@@ -58,39 +58,48 @@ fn reject(by: BoardMember, request: Request, id: Str, new: NewRejection) -> Resp
 
 data WayBack is Json { uploads: List<UploadView> }
 
-// An empty limit is refused, and not taken for none.
-data Link { upload_limit: UploadLimit? }
-Link is http.Query { null_is_none = false }
+// An empty field is refused, and not taken for one that's left out.
+data Wanted { to: Size = 0, upload_limit: UploadLimit? }
+Wanted is http.Query { null_is_none = false }
 
-fn show_way_back(_: Engineer, request: Request, id: Str, point: Size, link: Link) -> WayBack {
+fn show_way_back(_: Engineer, request: Request, id: Str, point: Size, wanted: Wanted) -> WayBack {
   claim if succeeds {
-    any way_back(_, batch_id, from, limit) returned shown {
-      batch_id == id and from == point and limit == link.upload_limit and identical(result, shown)
+    any way_back(_, batch_id, from, to, limit) returned shown {
+      batch_id == id
+        and from == point
+        and to == wanted.to
+        and limit == wanted.upload_limit
+        and identical(result, shown)
     }
   }
 
-  limit_query_to(request, ["upload_limit"])
-  database.read(request, state => way_back(state, id, point, link.upload_limit))
+  limit_query_to(request, ["to", "upload_limit"])
+  database.read(request, state => way_back(state, id, point, wanted.to, wanted.upload_limit))
 }
 
-// Each stopping point of an open batch has a way back, and nothing else does. One in smaller
-// uploads may still be refused, since no cut of them need be safe.
-fn way_back(state: State, id: Str, point: Size, upload_limit: UploadLimit?) -> WayBack {
-  spec has_point = state.batches.row(id) is some(Batch { submission, status: :approved(_), .. })
+// Each stopping point of an open batch has a way back to each earlier one, and nothing else does.
+// One in smaller uploads may still be refused, since no cut of them need be safe.
+fn way_back(state: State, id: Str, point: Size, to: Size, upload_limit: UploadLimit?) -> WayBack {
+  spec has_way = state.batches.row(id) is some(Batch { submission, status: :approved(_), .. })
     and submission.plan is :found(sequence)
-    and point <= sequence.uploads.size
-  claim if upload_limit is none { succeeds == has_point } else { has_point or fails }
+    and to <= point <= sequence.uploads.size
+  claim if upload_limit is none { succeeds == has_way } else { has_way or fails }
   claim if succeeds and is_valid(state) {
     state.batches.row(id) is some(batch) and match upload_limit {
-      none => shows_way_back(result.uploads, state, batch, point)
-      some(limit) => shows_way_back_in_parts(result.uploads, state, batch, point, limit)
+      none => shows_way_back(result.uploads, state, batch, point, to)
+      some(limit) => shows_way_back_in_parts(result.uploads, state, batch, point, to, limit)
     }
+  }
+
+  if to > point {
+    fail error.with_field(error.bad_request("must be 0 to {point}"), "to")
   }
 
   (batch, _) = open_batch(state, id)
   if point > batch.last_point() { fail error.not_found("there's no such stopping point") }
-  limit = upload_limit else return WayBack { uploads: batch_view.way_back(state, id, batch, point) }
-  uploads = batch_view.way_back_in_parts(state, id, batch, point, limit) catch uncut {
+  limit = upload_limit
+    else return WayBack { uploads: batch_view.way_back(state, id, batch, point, to) }
+  uploads = batch_view.way_back_in_parts(state, id, batch, point, to, limit) catch uncut {
     fail refusal(uncut)
   }
 

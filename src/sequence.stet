@@ -171,28 +171,34 @@ pub fn Sequence.values_at(self, start: Values, point: Size) -> Values {
   values
 }
 
-// The uploads that lead from a stopping point back to the start, in the order to send them.
-pub fn Sequence.way_back(self, point: Size) -> List<Values> {
-  require point <= @uploads.size
-  claim result.size == point
-  claim every i in 0..point { identical(result[i], @undos[point - 1 - i]) }
+// The uploads that lead from a stopping point back to an earlier one, in the order to send them.
+pub fn Sequence.way_back(self, point: Size, to: Size = 0) -> List<Values> {
+  require to <= point <= @uploads.size
+  claim result.size == point - to
+  claim every i in 0..point - to { identical(result[i], @undos[point - 1 - i]) }
 
-  @undos[..point].reversed()
+  @undos[to..point].reversed()
 }
 
-// The way back from any stopping point restores the starting values, and is as safe as the way out.
-pub proof fn way_back_is_safe(sequence: Sequence, configuration: Configuration, point: Size) {
+// The way back from any stopping point restores the values at `to`, which are the starting ones if
+// that's 0, and is as safe as the way out.
+pub proof fn way_back_is_safe(
+  sequence: Sequence,
+  configuration: Configuration,
+  point: Size,
+  to: Size,
+) {
   spec start = SpecMap.of(configuration.values)
   spec stop = after(start, sequence.uploads[..point])
 
-  require point <= sequence.uploads.size
+  require to <= point <= sequence.uploads.size
   require is_safe(configuration, start, sequence.uploads), sequence.is_reversible(start)
 
-  claim after(stop, sequence.way_back(point)) == start
-  claim is_safe(configuration, stop, sequence.way_back(point))
+  claim after(stop, sequence.way_back(point, to)) == after(start, sequence.uploads[..to])
+  claim is_safe(configuration, stop, sequence.way_back(point, to))
 
-  back = sequence.way_back(point)
-  prove every sent in 0..=point {
+  back = sequence.way_back(point, to)
+  prove every sent in 0..=point - to {
     after(stop, back[..sent]) == after(start, sequence.uploads[..point - sent])
       and configuration.allows(after(stop, back[..sent]))
   } by {

@@ -67,49 +67,53 @@ pub proof fn approved_sequence_is_safe(state: State, id: Text) {
   }
 }
 
-// From this stopping point, `back` restores exactly the values that the batch's spacecraft started
-// with. It keeps that spacecraft's rules after each upload, and its limit.
-pub spec fn is_way_back(back: [Values], state: State, batch: Batch, point: Int) -> Bool {
+// From `point`, `back` restores exactly the values that the batch's spacecraft had at `to`, which
+// at 0 are those that it started with. It keeps that spacecraft's rules after each upload, and its
+// limit.
+pub spec fn is_way_back(back: [Values], state: State, batch: Batch, point: Int, to: Int) -> Bool {
   opaque
   craft = state.spacecraft.row(batch.submission.spacecraft) else return false
   :found(sequence) = batch.submission.plan else return false
-  if not 0 <= point <= sequence.uploads.size { return false }
+  if not 0 <= to <= point <= sequence.uploads.size { return false }
   start = SpecMap.of(craft.configuration.values)
   stop = after(start, sequence.uploads[..point])
-  back.size == point and after(stop, back) == start and is_safe(craft.configuration, stop, back)
+  back.size == point - to
+    and after(stop, back) == after(start, sequence.uploads[..to])
+    and is_safe(craft.configuration, stop, back)
 }
 
 pub spec fn is_open(state: State, id: Str, batch: Batch) -> Bool {
   identical(state.batches.row(id), some(batch)) and batch.status is :approved(_)
 }
 
-pub proof fn open_batch_has_way_back(state: State, id: Str, batch: Batch, point: Size) {
+pub proof fn open_batch_has_way_back(state: State, id: Str, batch: Batch, point: Size, to: Size) {
   require is_valid(state), is_open(state, id, batch)
-  claim if batch.submission.plan is :found(sequence) and point <= sequence.uploads.size {
-    is_way_back(sequence.way_back(point), state, batch, point)
+  claim if batch.submission.plan is :found(sequence) and to <= point <= sequence.uploads.size {
+    is_way_back(sequence.way_back(point, to), state, batch, point, to)
   }
 
   if state.spacecraft.row(batch.submission.spacecraft) is some(craft)
       and batch.submission.plan is :found(sequence)
-      and point <= sequence.uploads.size {
-    way_back_is_safe(sequence, craft.configuration, point)
+      and to <= point <= sequence.uploads.size {
+    way_back_is_safe(sequence, craft.configuration, point, to)
   }
 }
 
 // The same in parts. Each cut leads from one stopping point exactly to the one before it, and the
-// last of those is the start. Every part is within the limit, and keeps the spacecraft's rules.
+// last of those is `to`. Every part is within the limit, and keeps the spacecraft's rules.
 pub spec fn is_way_back_in_parts(
   back: [Cut],
   state: State,
   batch: Batch,
   point: Int,
+  to: Int,
   limit: Int,
 ) -> Bool {
   opaque
   craft = state.spacecraft.row(batch.submission.spacecraft) else return false
   :found(sequence) = batch.submission.plan else return false
   start = SpecMap.of(craft.configuration.values)
-  are_cuts(back, sequence, craft.configuration, point, limit) and every k in 0..point {
+  are_cuts(back, sequence, craft.configuration, point, to, limit) and every k in to..point {
     parts = back[point - 1 - k]
     stop = after(start, sequence.uploads[..k + 1])
     after(stop, parts) == after(start, sequence.uploads[..k])
@@ -124,19 +128,20 @@ pub proof fn cuts_are_way_back(
   id: Str,
   batch: Batch,
   point: Size,
+  to: Size,
   limit: Int,
 ) {
   require is_valid(state), is_open(state, id, batch)
   require state.spacecraft.row(batch.submission.spacecraft) is some(craft)
     and batch.submission.plan is :found(sequence)
-    and are_cuts(back, sequence, craft.configuration, point, limit)
-  claim is_way_back_in_parts(back, state, batch, point, limit)
+    and are_cuts(back, sequence, craft.configuration, point, to, limit)
+  claim is_way_back_in_parts(back, state, batch, point, to, limit)
 
   if state.spacecraft.row(batch.submission.spacecraft) is some(craft)
       and batch.submission.plan is :found(sequence) {
     start = SpecMap.of(craft.configuration.values)
     prove is_safe(craft.configuration, start, sequence.uploads) and sequence.is_reversible(start)
-    prove every k in 0..point {
+    prove every k in to..point {
       parts = back[point - 1 - k]
       stop = after(start, sequence.uploads[..k + 1])
       after(stop, parts) == after(start, sequence.uploads[..k])
