@@ -1,117 +1,14 @@
 // Runs the built server, with real sockets and files, on the largest spacecraft and batches that it
 // accepts. It follows the uploads on a model of its own, in which a value is a whole number.
 import exec
-import json { Json }
-import settings
+import json
 import tasks
 import web
-
-type Values = Map<Text, Int>
-
-data Login is Json { name: Text, password: Text, role: Text? = none }
-data Session is Json { token: Text }
-data Spacecraft is Json { name: Text, upload_limit: Int, values: Values, rules: Map<Text, Text> }
-
-data NewBatch is Json {
-  values: Values,
-  via: Map<Text, List<Int>>? = none,
-  budget: Int = 250_000_000,
+import ./client {
+  Batch, BatchList, NewBatch, Spacecraft, Upload, Values, WayBack, add_member, approve_ladder,
+  check, count, declare, high_ladder, log_in, low_ladder, parameter, post, post_with_key, start,
+  submit, values_by,
 }
-
-data Upload is Json { values: Values }
-data WayBack is Json { uploads: List<Upload> }
-data Obstruction is Json { reason: Text, rules: List<Text> }
-
-data Listed is Json { id: Text }
-data BatchList is Json { batches: List<Listed> }
-
-data Batch is Json {
-  id: Text,
-  status: Text,
-  uploads: List<Upload> = [],
-  way_back: List<Upload> = [],
-  obstruction: Obstruction? = none,
-}
-
-const count = 1_000
-const password = "a long password"
-
-fn check(holds: Bool, what: Str) {
-  if not holds {
-    Log.line("it isn't true that {what}")
-    panic("a check failed")
-  }
-}
-
-// Starts the server, and waits until it says that it's ready.
-fn start(memory: Str) -> exec.Child {
-  program = settings.program("PROGRAM") else panic("PROGRAM isn't set")
-  options = exec.Start {
-    output: :pipe,
-    error: :inherit,
-    env: [
-      exec.Variable { name: "ADMIN_NAME", value: "root" },
-      exec.Variable { name: "ADMIN_PASSWORD", value: password },
-      exec.Variable { name: "STET_MEMORY", value: memory },
-    ],
-    overrides: exec.any_environment(),
-  }
-
-  :started(server) = exec.start(program, options) else panic("the server didn't start")
-  if Exec.stream(server, :output)?.next() is none { panic("the server didn't start") }
-  server
-}
-
-fn log_in(name: Str) -> web.Client {
-  url = settings.url("URL") else panic("URL isn't set")
-  var client = web.Client { site: web.site(url), timeout: 120s }
-  session = client.post_json<Session>("/login", json.encode(Login { name, password }))
-  client.auth = web.bearer_from_secret(copy session.token, url)
-  client
-}
-
-// Each name is as long as it may be.
-fn parameter(i: Int) -> Text { "p{i.zero_pad(63)}" }
-
-fn values_by(value: fn(Int) -> Int) -> Values {
-  Map.of_pairs(List.filled_by(count, i => (parameter(i), value(i))))
-}
-
-fn declare(board: web.Client, name: Str, upload_limit: Int, values: Values, texts: [Text]) {
-  rules = Map.of_pairs(List.filled_by(texts.size, i => ("r{i}", copy texts[i])))
-  craft = Spacecraft { name, upload_limit, values, rules }
-  _ = board.post_json<Upload>("/spacecraft", json.encode(craft))
-}
-
-fn submit(
-  engineer: web.Client,
-  name: Str,
-  values: Values,
-  via: Map<Text, List<Int>>? = none,
-) -> Batch {
-  began = Clock.monotonic()
-  batch =
-    engineer.post_json<Batch>("/spacecraft/{name}/batches", json.encode(NewBatch { values, via }))
-  Console.print("{name}: {batch.status} in {Clock.monotonic() - began}")
-  batch
-}
-
-// Each of 1,000 thresholds stays below the next 25, which takes almost 50,000 terms. Only one order
-// is safe for sending them one at a time.
-fn approve_ladder(engineer: web.Client, board: web.Client, name: Str, upload_limit: Int) -> Batch {
-  var rules = List<Text>()
-  for i in 0..count {
-    for j in i + 1..min(i + 26, count) { rules.push("{parameter(i)} < {parameter(j)}") }
-  }
-
-  declare(board, name, upload_limit, low_ladder(), rules)
-  id = submit(engineer, name, high_ladder()).id
-  board.post_json<Batch>("/batches/{id}/approve", "\{\}")
-}
-
-fn low_ladder() -> Values { values_by(i => i) }
-
-fn high_ladder() -> Values { values_by(i => 8_000_000_000 + i) }
 
 fn approve_longest_sequence(engineer: web.Client, board: web.Client) -> Batch {
   batch = approve_ladder(engineer, board, "ladder", 1)
@@ -211,16 +108,14 @@ fn exhaust_largest_budget(engineer: web.Client, board: web.Client) {
 fn refuse_longest_rule(board: web.Client) {
   rules: Map<Text, Text> = Map.of_pairs([("long", "a" + "<a".repeat(2_000_000))])
   craft = Spacecraft { name: "long", upload_limit: 1, values: Map.of_pairs([("a", 0)]), rules }
-  request = web.Request { method: "POST", body: :json(json.encode(craft)) }
-  status = board.send("/spacecraft", request).status()
+  status = post(board, "/spacecraft", json.encode(craft))
   check(status == 422, "a rule that fills the largest body is refused as too long")
 }
 
 // It breaks 5,000 rules if x is 6, and all 25,000 if x is 9.
 fn submit_blocked(engineer: web.Client, x: Int = 9) -> Int? {
   body = json.encode(NewBatch { values: Map.of_pairs([("x", x)]) })
-  request = web.Request { method: "POST", body: :json(body) }
-  engineer.send("/spacecraft/capped/batches", request).status()
+  post(engineer, "/spacecraft/capped/batches", body)
 }
 
 // Each batch is saved with the names of the rules that it breaks, which are as long as they may be.
@@ -244,11 +139,6 @@ fn fill_store(engineer: web.Client, board: web.Client) {
   check(status == 507, "submissions end by being refused for want of room")
 }
 
-fn post_with_key(client: web.Client, path: Url, body: Str) -> Int? {
-  headers = [("idempotency-key", "{Random.below(1 << 60)}"[..])]
-  client.send(path, web.Request { method: "POST", headers, body: :json(body) }).status()
-}
-
 fn make_room(engineer: web.Client, board: web.Client) {
   for batch in board.get_json<BatchList>("/spacecraft/capped/batches?limit=200").batches {
     _ = board.request("/batches/{batch.id}", web.Request { method: "DELETE" })
@@ -260,13 +150,7 @@ fn make_room(engineer: web.Client, board: web.Client) {
 fn main() {
   var server = start(memory: "2G")
   board = log_in("root")
-  _ = board.post_json<json.RawJson>("/members", json.encode(Login {
-    name: "eve",
-    password,
-    role: "engineer",
-  }))
-
-  engineer = log_in("eve")
+  engineer = add_member("eve", "engineer")
   refuse_longest_rule(board)
   exhaust_largest_budget(engineer, board)
   exhaust_budget_for_cuts(engineer, board)

@@ -1,0 +1,151 @@
+// What the scripts share: starting the built server, calling it, and the largest spacecraft.
+import exec
+import json { Json }
+import settings
+import web
+
+pub type Values = Map<Text, Int>
+
+data Login is Json { name: Text, password: Text, role: Text? = none }
+data Session is Json { token: Text }
+
+pub data Spacecraft is Json {
+  name: Text,
+  upload_limit: Int,
+  values: Values,
+  rules: Map<Text, Text>,
+}
+
+pub data NewBatch is Json {
+  values: Values,
+  via: Map<Text, List<Int>>? = none,
+  budget: Int = 250_000_000,
+}
+
+pub data Upload is Json { values: Values }
+pub data WayBack is Json { uploads: List<Upload> }
+pub data Obstruction is Json { reason: Text, rules: List<Text> }
+
+pub data Listed is Json { id: Text }
+pub data BatchList is Json { batches: List<Listed> }
+
+pub data Batch is Json {
+  id: Text,
+  status: Text,
+  uploads: List<Upload> = [],
+  way_back: List<Upload> = [],
+  obstruction: Obstruction? = none,
+}
+
+pub const count = 1_000
+const password = "a long password"
+
+pub fn check(holds: Bool, what: Str) {
+  if not holds {
+    Log.line("it isn't true that {what}")
+    panic("a check failed")
+  }
+}
+
+// Starts the server, and waits until it says that it's ready.
+pub fn start(memory: Str, folder: Str = "data") -> exec.Child {
+  program = settings.program("PROGRAM") else panic("PROGRAM isn't set")
+  options = exec.Start {
+    output: :pipe,
+    error: :inherit,
+    env: [
+      exec.Variable { name: "ADMIN_NAME", value: "root" },
+      exec.Variable { name: "ADMIN_PASSWORD", value: password },
+      exec.Variable { name: "STET_MEMORY", value: memory },
+      exec.Variable { name: "DATA", value: folder },
+    ],
+    overrides: exec.any_environment(),
+  }
+
+  :started(server) = exec.start(program, options) else panic("the server didn't start")
+  if Exec.stream(server, :output)?.next() is none { panic("the server didn't start") }
+  server
+}
+
+pub fn log_in(name: Str) -> web.Client {
+  url = settings.url("URL") else panic("URL isn't set")
+  var client = web.Client { site: web.site(url), timeout: 120s }
+  session = client.post_json<Session>("/login", json.encode(Login { name, password }))
+  client.auth = web.bearer_from_secret(copy session.token, url)
+  client
+}
+
+pub fn add_member(name: Str, role: Str) -> web.Client {
+  _ = log_in("root").post_json<json.RawJson>("/members", json.encode(Login {
+    name,
+    password,
+    role,
+  }))
+
+  log_in(name)
+}
+
+// Each name is as long as it may be.
+pub fn parameter(i: Int) -> Text { "p{i.zero_pad(63)}" }
+
+pub fn values_by(value: fn(Int) -> Int) -> Values {
+  Map.of_pairs(List.filled_by(count, i => (parameter(i), value(i))))
+}
+
+// The body that declares a spacecraft.
+pub fn declaration(name: Str, upload_limit: Int, values: Values, texts: [Text]) -> Text {
+  rules = Map.of_pairs(List.filled_by(texts.size, i => ("r{i}", copy texts[i])))
+  json.encode(Spacecraft { name, upload_limit, values, rules })
+}
+
+pub fn declare(board: web.Client, name: Str, upload_limit: Int, values: Values, texts: [Text]) {
+  _ = board.post_json<Upload>("/spacecraft", declaration(name, upload_limit, values, texts))
+}
+
+pub fn submit(
+  engineer: web.Client,
+  name: Str,
+  values: Values,
+  via: Map<Text, List<Int>>? = none,
+) -> Batch {
+  began = Clock.monotonic()
+  batch =
+    engineer.post_json<Batch>("/spacecraft/{name}/batches", json.encode(NewBatch { values, via }))
+  Console.print("{name}: {batch.status} in {Clock.monotonic() - began}")
+  batch
+}
+
+// Each of 1,000 thresholds stays below the next 25, which takes almost 50,000 terms. Only one order
+// is safe for sending them one at a time.
+pub fn ladder_rules() -> List<Text> {
+  var rules = List<Text>()
+  for i in 0..count {
+    for j in i + 1..min(i + 26, count) { rules.push("{parameter(i)} < {parameter(j)}") }
+  }
+
+  rules
+}
+
+pub fn approve_ladder(
+  engineer: web.Client,
+  board: web.Client,
+  name: Str,
+  upload_limit: Int,
+) -> Batch {
+  declare(board, name, upload_limit, low_ladder(), ladder_rules())
+  id = submit(engineer, name, high_ladder()).id
+  board.post_json<Batch>("/batches/{id}/approve", "\{\}")
+}
+
+pub fn low_ladder() -> Values { values_by(i => i) }
+
+pub fn high_ladder() -> Values { values_by(i => 8_000_000_000 + i) }
+
+pub fn post(client: web.Client, path: Url, body: Str) -> Int? {
+  client.send(path, web.Request { method: "POST", body: :json(body) }).status()
+}
+
+pub fn post_with_key(client: web.Client, path: Url, body: Str) -> Int? {
+  headers = [("idempotency-key", "{Random.below(1 << 60)}"[..])]
+  client.send(path, web.Request { method: "POST", headers, body: :json(body) }).status()
+}
