@@ -149,3 +149,29 @@ pub fn post_with_key(client: web.Client, path: Url, body: Str) -> Int? {
   headers = [("idempotency-key", "{Random.below(1 << 60)}"[..])]
   client.send(path, web.Request { method: "POST", headers, body: :json(body) }).status()
 }
+
+// A new server with the least memory that README.md allows for the largest spacecraft, and a batch
+// that's open on one of those. `batch` is its id.
+pub data Mission { server: exec.Child, bob: web.Client, eve: web.Client, batch: Text }
+
+pub fn Mission.new(folder: Str, upload_limit: Int = 1) -> Mission {
+  server = start("400M", folder)
+  (bob, eve) = (add_member("bob", "board"), add_member("eve", "engineer"))
+  batch = approve_ladder(eve, bob, "big", upload_limit).id
+  Mission { server, bob, eve, batch }
+}
+
+pub fn report(engineer: web.Client, id: Str, from: Int, to: Int) {
+  body = json.object().put("from", from).put("to", to).finish()
+  check(post(engineer, "/batches/{id}/progress", body) == 200, "a report is taken")
+}
+
+pub fn close(board: web.Client, id: Str) {
+  status = post(board, "/batches/{id}/close", `{"stopping_point":0}`)
+  check(status == 200, "the first close is taken")
+  check(board.get_json<Batch>("/batches/{id}").status == "closed", "the batch is then closed")
+}
+
+pub fn stop(server: exec.Child) {
+  check(exec.stop(server, :term, 10s) is :exited(0), "the server stops cleanly")
+}

@@ -7,7 +7,7 @@ import web
 import ./client {
   Batch, BatchList, NewBatch, Spacecraft, Upload, Values, WayBack, add_member, approve_ladder,
   check, count, declare, high_ladder, log_in, low_ladder, parameter, post, post_with_key, start,
-  submit, values_by,
+  stop, submit, values_by,
 }
 
 fn approve_longest_sequence(engineer: web.Client, board: web.Client) -> Batch {
@@ -179,5 +179,5 @@ fn main() {
     post_with_key(board, "/batches/{detour}/close", `{"stopping_point":4990,"keep_temporary":true}`)
   check(refused == 409 and kept == 200, "it takes a close there, if the board keeps the values")
   make_room(engineer, board)
-  check(exec.stop(server, :term, 10s) is :exited(0), "the server stops cleanly")
+  stop(server)
 }
