@@ -24,7 +24,8 @@
 11. Only a first admin changes an admin. Nobody changes a first admin, and no route makes one.
 12. Nobody but its author can remove a batch that has a sequence, and nobody at all can remove one that
     the board has decided on. Those are kept for good.
-13. Other people's batches can't stop us from reporting on an open batch, or closing it.
+13. Nothing that other people store or submit can stop us from reporting on an open batch, or closing
+    it.
 14. No temporary value becomes a spacecraft's saved value unless the board says to keep it.
 15. No upload that I'm given is over the limit that I asked for.
 16. Once I've sent all the parts of an upload, the spacecraft is exactly at the stopping point that it

@@ -153,16 +153,23 @@ runs out where many parameters all have to leave their values before anything ga
 must be off at once. Offering many values can use up that memory at any budget, so if a larger budget
 doesn't help, offering fewer may.
 
-**When the store is full,** a submission gets 507. A report of progress, a close and the removal of a
-batch still work, so the board can make room by removing blocked batches. If there's no room to keep
-the `Idempotency-Key` of one of those, it's carried out as if it had none. A repeat of it is then judged
-as a new request, so a report's would usually get 409 `moved`.
+**When the store is full,** a write to a spacecraft or a batch gets 507. A report of progress, a close and
+the removal of a batch still work, so the board can make room by removing blocked batches. If there's no
+room to keep the `Idempotency-Key` of one of those, it's carried out as if it had none. A repeat of it is
+then judged as a new request, so a report's would usually get 409 `moved`.
 
-The store is full at 75% of the memory limit, `STET_MEMORY`. Submissions stop 96 MiB short of that, or
-at 55% if that's more, which leaves the memory that a close needs. For a spacecraft of the largest size,
-allow a limit of 400M or more. If the data is already past that point, as when an earlier version saved
-it or the limit was lowered, remove blocked batches before closing a batch on a spacecraft with
-thousands of rules.
+Submissions and declarations stop 96 MiB short of 75% of the memory limit, `STET_MEMORY`, or at 55% if
+that's more, which leaves the memory that a close needs. Revisions, approvals, rejections and the keeping
+of keys stop a little later: 88 MiB short, or at 57%. So the board can also make room by revising a
+spacecraft to have fewer rules.
+
+These limits are left:
+- For a spacecraft of the largest size, allow a memory limit of 400M or more.
+- If the data is already well past those points, as when an earlier version saved it or the limit was
+  lowered, a report or a close on a large spacecraft may get 507. Remove blocked batches, or restart with
+  a larger limit.
+- Writes to accounts aren't held to those points, so that signing in and disabling a member still work.
+  They're small, but tens of thousands of them with keys in one day could take a close's memory.
 
 **A request's body** may be 4 MiB for a spacecraft, 256 KiB for a submission, and 128 KiB for anything else.
 

@@ -14,7 +14,7 @@ import ./refusals { limit_query_to, unprocessable }
 import ./roles { Engineer, Role }
 import ./room
 import ./sequence { applied }
-import ./state { database, Spacecraft, State, write_even_if_full }
+import ./state { database, Spacecraft, State, write_even_if_full, write_if_room }
 import ./values { Name, SentValues, Values }
 import ./via { BadVia, Offers, Via, is_offered, resolve }
 
@@ -55,12 +55,8 @@ fn submit(caller: Engineer, request: Request, name: Str, new: NewBatch) -> Respo
   limit_query_to(request, [])
   craft = database.read(request, state => error.found(state.spacecraft.get(name)))
   proposal = propose(request, craft, new.values, new.via, new.budget)
-  room.with_turn(has_room => database.write(request, caller, (state, tx) => {
+  room.with_turn(() => write_if_room(request, caller, :new_row, (state, tx) => {
     (id, batch) = add(edit state, edit tx, name, new, proposal)
-    if not has_room {
-      fail error.new(507, "the rest of memory is for open batches", code: "memory")
-    }
-
     Created(batch_view.view(state, id, batch)).respond()
   }))
 }

@@ -568,6 +568,30 @@ test "a full store honors the keys that it has, and takes a report as if it had 
   })
 }
 
+test "a full store refuses every other write, but still gives a repeat its first response" {
+  with_server(() => {
+    (eve, bob) = mission()
+    first = with_key(eve, "kept").post(batches_path, warmer)
+    path = "/batches/{first.text_at("id")}"
+
+    runtime.simulate_memory_shortage(true)
+    refused = [
+      bob.post("/spacecraft", probe.replace("probe-1", "probe-2")),
+      bob.put("/spacecraft/probe-1", revision_of_probe(1, 3)),
+      eve.post(batches_path, warmer),
+      approve(bob, path),
+      bob.post("{path}/reject", `{"reason":"No"}`),
+    ]
+
+    for reply in refused {
+      expect reply.status() == 507 and reply.text_at("error") == "memory"
+    }
+
+    expect with_key(eve, "kept").post(batches_path, warmer).body == first.body
+    expect eve.get(batches_path).int_at("batches.size") == 1 and eve.get(path).body == first.body
+  })
+}
+
 const long_probe = `{"name":"probe-1","upload_limit":1,"rules":{"cap":"x <= 5"},"values":{`
   + `"freq":2250000000.123456789,"trim":-1000000.000000001,"fine":100000.000000001,`
   + `"edge":"2250000000.123450000","gain":0.000000001,"x":1}}`

@@ -9,7 +9,7 @@ import ./batch_view { UploadView, shows_way_back, shows_way_back_in_parts }
 import ./cuts { Uncut }
 import ./refusals { limit_query_to, unprocessable }
 import ./roles { BoardMember, Engineer }
-import ./state { database, Spacecraft, State, write_even_if_full }
+import ./state { database, Spacecraft, State, write_even_if_full, write_if_room }
 import ./validity { is_valid }
 import ./values { UploadLimit }
 import ./via { temporary_among }
@@ -28,7 +28,7 @@ pub fn add_routes(edit router: http.Router<Text>) {
 
 fn approve(by: BoardMember, request: Request, id: Str) -> Response {
   limit_query_to(request, [])
-  database.write(request, by.caller, (state, tx) => {
+  write_if_room(request, by.caller, :to_a_row, (state, tx) => {
     var batch = awaiting_decision(state, id)
     if batch.submission.submitted.by == tx.user_id {
       fail error.forbidden("someone else has to approve your batch", code: "own_batch")
@@ -49,7 +49,7 @@ data NewRejection is Json { reason: Reason }
 
 fn reject(by: BoardMember, request: Request, id: Str, new: NewRejection) -> Response {
   limit_query_to(request, [])
-  database.write(request, by.caller, (state, tx) => {
+  write_if_room(request, by.caller, :to_a_row, (state, tx) => {
     var batch = awaiting_decision(state, id)
     batch.status = :rejected(Rejection { rejected: board_signature(tx), reason: new.reason })
     save(edit state, id, batch)

@@ -7,7 +7,7 @@ import server/verbs { Verbs }
 import ./configuration { Configuration, Invalid }
 import ./refusals { limit_query_to, unprocessable }
 import ./roles { BoardMember, Engineer }
-import ./state { database, Spacecraft, State }
+import ./state { database, Spacecraft, State, write_if_room }
 import ./validity { is_valid }
 import ./values { Label, SentValues, ShownValues, UploadLimit, Values, shows }
 import ./via { temporary_among }
@@ -79,7 +79,7 @@ fn declare(by: BoardMember, request: Request, new: NewSpacecraft) -> Response {
 
   limit_query_to(request, [])
   checked = configure(request, new.upload_limit, new.values, new.rules)
-  database.write(request, by.caller, (state, tx) => add(edit state, tx, new.name, checked))
+  write_if_room(request, by.caller, :new_row, (state, tx) => add(edit state, tx, new.name, checked))
 }
 
 fn add(edit state: State, tx: Tx, name: Str, checked: Checked) -> Response {
@@ -108,11 +108,9 @@ fn revise(by: BoardMember, request: Request, name: Str, new: Revised) -> Respons
 
   limit_query_to(request, [])
   checked = configure(request, new.upload_limit, new.values, new.rules)
-  database.write(
-    request,
-    by.caller,
-    (state, tx) => update(edit state, tx, name, new.revision, checked),
-  )
+  write_if_room(request, by.caller, :to_a_row, (state, tx) => {
+    update(edit state, tx, name, new.revision, checked)
+  })
 }
 
 fn update(edit state: State, tx: Tx, name: Str, revision: Int, checked: Checked) -> Response {
