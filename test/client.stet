@@ -2,6 +2,7 @@
 import exec
 import json { Json }
 import settings
+import tasks
 import web
 
 pub type Values = Map<Text, Int>
@@ -174,4 +175,47 @@ pub fn close(board: web.Client, id: Str) {
 
 pub fn stop(server: exec.Child) {
   check(exec.stop(server, :term, 10s) is :exited(0), "the server stops cleanly")
+}
+
+// Declares `capped`, and submits batches that break its 5,000 rules until one is refused.
+pub fn fill_with_batches(mission: Mission) {
+  cap: Text = "x <= 5"
+  rules = Map.of_pairs(List.filled_by(5_000, i => (parameter(i), cap)))
+  craft = Spacecraft { name: "capped", upload_limit: 1, values: Map.of_pairs([("x", 0)]), rules }
+  _ = mission.bob.post_json<Upload>("/spacecraft", json.encode(craft))
+  loop {
+    status = post(mission.eve, "/spacecraft/capped/batches", `{"values":{"x":9}}`)
+    if status != 201 {
+      return check(status == 507, "submissions end by being refused for room")
+    }
+  }
+}
+
+// Each client sends its request again as soon as it gets a reply, for this long. Returns the
+// statuses.
+pub fn flood<E: Copy + Owned>(
+  clients: Size,
+  span: Duration,
+  send: concurrent fn() -> Int? fails E,
+) -> List<Int?> {
+  end = Clock.monotonic() + span
+  tasks
+    .map_index(clients, _ => {
+      var statuses = List<Int?>()
+      while Clock.monotonic() < end { statuses.push(send()) }
+      statuses
+    })
+    .flatten()
+}
+
+// Reports from 0 to 1 and back, twenty times in all.
+pub fn report_often(mission: Mission, pause: Duration) {
+  for i in 0..20 {
+    _ = tasks.sleep(pause)
+    report(mission.eve, mission.batch, i % 2, 1 - i % 2)
+  }
+}
+
+pub fn batches_on(client: web.Client, name: Str) -> List<Listed> {
+  client.get_json<BatchList>("/spacecraft/{name}/batches?limit=200").batches
 }

@@ -5,7 +5,7 @@ import json
 import tasks
 import web
 import ./client {
-  Batch, BatchList, NewBatch, Spacecraft, Upload, Values, WayBack, add_member, approve_ladder,
+  Batch, NewBatch, Spacecraft, Upload, Values, WayBack, add_member, approve_ladder, batches_on,
   check, count, declare, high_ladder, log_in, low_ladder, parameter, post, post_with_key, start,
   stop, submit, values_by,
 }
@@ -140,7 +140,7 @@ fn fill_store(engineer: web.Client, board: web.Client) {
 }
 
 fn make_room(engineer: web.Client, board: web.Client) {
-  for batch in board.get_json<BatchList>("/spacecraft/capped/batches?limit=200").batches {
+  for batch in batches_on(board, "capped") {
     _ = board.request("/batches/{batch.id}", web.Request { method: "DELETE" })
   }
 
