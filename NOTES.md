@@ -32,6 +32,7 @@
     leads to.
 17. A field that I misspell, in a body or in a query about a spacecraft or a batch, is never silently
     ignored.
+18. A submission that's turned away for want of memory gets 503 or 507, never 500, and stores nothing.
 
 ## Other rules
 - An upload's size is a count of values, and each spacecraft has one limit. The spacecraft is assumed
@@ -78,6 +79,8 @@
   Both are as far as the budget lasts. So with `a == b`, `b == c` and room for one value, it names one
   of the two. A parameter in `via` counts as changed here, even if it would end as it began.
 - If the budget runs out before anything has been refused, all the rules being searched are named.
+- On a full store, a submission to a spacecraft that exists gets 507 before it's searched, and so ahead of
+  a 409 or a 422. Other writes get their other refusals first.
 - Every member sees every spacecraft and batch. Members are disabled and never removed.
 - A name is a letter and up to 63 letters, digits, `_` or `.`. A spacecraft's or a rule's may also
   have `-`. A rule can't name a parameter that's called `if`, `then`, `and` or `or`.

@@ -163,11 +163,24 @@ that's more, which leaves the memory that a close needs. Revisions, approvals, r
 of keys stop a little later: 88 MiB short, or at 57%. So the board can also make room by revising a
 spacecraft to have fewer rules.
 
+**Large work takes turns.** Submissions, declarations, revisions and ways back with `upload_limit` run one
+at a time for each 112 MiB that's free below 75% of memory, and at least one at a time. The rest wait.
+- One that has waited for 90 s gets 503 `busy`. So does one that finds its line full, at one request for
+  each 4 MiB of the memory limit. Submissions have their own line, and so do ways back.
+- One that runs out of memory gets 507. Nothing is stored after either refusal.
+- A report or a close doesn't take a turn unless it finds no memory. Then it goes ahead of those lines,
+  and waits only for the few requests at their front. It's carried out as if it had no key.
+
 These limits are left:
 - For a spacecraft of the largest size, allow a memory limit of 400M or more.
 - If the data is already well past those points, as when an earlier version saved it or the limit was
   lowered, a report or a close on a large spacecraft may get 507. Remove blocked batches, or restart with
   a larger limit.
+- Just short of full, the largest searches may get 507 though a smaller one would be taken.
+- A report or a close that's waiting for memory gets 503 if the work ahead of it takes over 90 s.
+- Bodies and responses of over 64 KiB share a 32nd of the memory limit, or 8 MiB if that's more. Beyond
+  that a body waits, and a read gets 503. Plain reads take no turn, so they may also get 507 while large
+  work runs on a store that's nearly full.
 - Writes to accounts aren't held to those points, so that signing in and disabling a member still work.
   They're small, but tens of thousands of them with keys in one day could take a close's memory.
 
@@ -266,5 +279,9 @@ For a reply, these cover what the route puts in it, but not how that's written a
   which arrive together can't both take a spacecraft.
 - That reports, closes and removals work when the store is full. test/run.stet fills a real one, with
   200 submissions at a time, and then reports and closes on the largest spacecraft and the longest
-  sequence. It also has the largest upload cut there.
+  sequence. It also has the largest upload cut there. test/full_store.stet fills one with spacecraft,
+  with revisions and with keys.
+- That reports and closes work while others submit, declare, revise and cut, and that a submission which
+  is turned away then gets 503 or 507 and stores nothing. test/busy_server.stet and test/crowded.stet try
+  that on the built server.
 - The largest sizes, which test/run.stet sends to the built server.

@@ -3,7 +3,7 @@ part proofs/batches
 
 import error
 import json { Json }
-import server/http { Created, Reply, Request, Response }
+import server/http { Created, Later, Reply, Request, Response }
 import server/saved_state { Tx }
 import server/verbs { Verbs }
 import ./batch { Batch, Signature, Submission }
@@ -22,8 +22,8 @@ pub fn add_routes(edit router: http.Router<Text>) {
   router.read("GET /spacecraft/:name/batches", list)
   router.read("GET /batches/:id", show)
   router.write("DELETE /batches/:id", withdraw)
-  router.with(http.Options { time_limit: 120s, max_body: 256 << 10 }, group => {
-    group.write("POST /spacecraft/:name/batches", submit)
+  router.with(http.Options { ..room.taking_turns, max_body: 256 << 10 }, group => {
+    group.write("POST /spacecraft/:name/batches", submit_in_turn)
   })
 }
 
@@ -39,8 +39,19 @@ data NewBatch is Json {
   budget: Budget = 50_000_000,
 }
 
-// The search is too slow for a change, so it runs first. The refusals are all in the change, so
-// that a repeated request gets its first response whatever has happened since.
+fn submit_in_turn(
+  caller: Engineer,
+  request: Request,
+  name: Str,
+  body: Later<NewBatch>,
+) -> Response {
+  limit_query_to(request, [])
+  room.in_turn(:submission, () => submit(caller, request, name, body.read()))
+}
+
+// The search is too slow for a change, so it runs first, unless there's no room to save its batch.
+// The refusals are all in a change, so that a repeated request gets its first response whatever has
+// happened since.
 fn submit(caller: Engineer, request: Request, name: Str, new: NewBatch) -> Response {
   // A batch is only shown once it's stored, so this is about the one that's saved.
   claim before batch_view.view(state, _, batch) {
@@ -52,13 +63,16 @@ fn submit(caller: Engineer, request: Request, name: Str, new: NewBatch) -> Respo
       )
   }
 
-  limit_query_to(request, [])
   craft = database.read(request, state => error.found(state.spacecraft.get(name)))
+  if not room.has_room_for(:new_row) {
+    return write_if_room(request, caller, :new_row, (_, _) => fail room.shortage())
+  }
+
   proposal = propose(request, craft, new.values, new.via, new.budget)
-  room.with_turn(() => write_if_room(request, caller, :new_row, (state, tx) => {
+  write_if_room(request, caller, :new_row, (state, tx) => {
     (id, batch) = add(edit state, edit tx, name, new, proposal)
     Created(batch_view.view(state, id, batch)).respond()
-  }))
+  })
 }
 
 // It's for this revision, sets the values that were asked for, and leaves every other as it is.

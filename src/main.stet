@@ -9,6 +9,7 @@ import server/config
 import server/http
 import server/members
 import server/saved_state
+import server/slots
 import ./accounts
 import ./batches
 import ./refusals
@@ -36,13 +37,15 @@ fn main() {
   port = settings.port("PORT") else 8080
   http_config = http.Config {
     max_body: 131_072,
+    time_limit: 120s,  // A close may have to wait for a search to end.
+    max_body_memory: room.max_body_memory(),
     staff_role: Role.admin.level,
     logged_params: ["id", "name"],
   }
 
   // Check the settings first, since opening the data may upgrade it, and that can't be undone.
   http_config.validate(host)
-  with saved_state.Store = database.open(), room.Turns = room.new_turns() {
+  with saved_state.Store = database.open(), slots.Slots = slots.SlotTable.new() {
     members.add_admin_from_env("ADMIN_NAME", "ADMIN_PASSWORD", database, roles.first_admin_level)
     cores.each(config.core_count(port), _ => {
       http.serve(

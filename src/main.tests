@@ -6,7 +6,7 @@ import tasks
 import server/access_test { Customer }
 import server/request_search
 import server/scenarios { Reply, TestClient, anonymous, as_user, kill, power_loss, start }
-import ./helpers { random_value, through_floats }
+import ./helpers { Puzzle, random_value, through_floats }
 import ./model { Mission }
 
 with scenarios
@@ -729,6 +729,22 @@ test "two channels are swapped through one spare, and a long temporary value is 
     long = eve.post(batches, with_via(`{"a":2,"b":1}`, `{"a":["2250000000.123456789"]}`))
     expect long.json_at("via") == `{"a":["2250000000.123456789"]}`
     expect long.json_at("uploads.0.values") == `{"a":"2250000000.123456789"}`
+  })
+}
+
+// A scene counts this search as over 10 s of computing, which is all that a request gets by
+// default.
+test "a long search isn't stopped for the time that it computes" {
+  set_time_limit(2m)
+  puzzle = Puzzle.loops(12, offered: 20)
+  rules = Map.of_pairs(List.filled_by(puzzle.rules.size, i => ("r{i}", copy puzzle.rules[i])))
+  body = json.object().put("values", puzzle.wanted).put("via", puzzle.via)
+  with_server(() => {
+    bob = member("bob", :board)
+    batches = declare(bob, "loops", 1, json.encode(puzzle.start), json.encode(rules))
+    submitted = bob.post(batches, body.finish())
+    expect submitted.status() == 201 and submitted.text_at("status") == "proposed"
+    expect submitted.int_at("uploads.size") == 52
   })
 }
 

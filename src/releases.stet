@@ -9,6 +9,7 @@ import ./batch_view { UploadView, shows_way_back, shows_way_back_in_parts }
 import ./cuts { Uncut }
 import ./refusals { limit_query_to, unprocessable }
 import ./roles { BoardMember, Engineer }
+import ./room
 import ./state { database, Spacecraft, State, write_even_if_full, write_if_room }
 import ./validity { is_valid }
 import ./values { UploadLimit }
@@ -20,8 +21,7 @@ pub fn add_routes(edit router: http.Router<Text>) {
   router.write("POST /batches/:id/progress", report_progress)
   router.write("POST /batches/:id/close", close)
 
-  // Cutting uploads can take seconds. With no time limit of its own, a busy server would stop that.
-  router.with(http.Options { time_limit: 120s }, group => {
+  router.with(room.taking_turns, group => {
     group.read("GET /batches/:id/way-back/:point", show_way_back)
   })
 }
@@ -74,6 +74,11 @@ fn show_way_back(_: Engineer, request: Request, id: Str, point: Size, wanted: Wa
   }
 
   limit_query_to(request, ["to", "upload_limit"])
+  if wanted.upload_limit is none { return read_way_back(request, id, point, wanted) }
+  room.in_turn(:cut, () => read_way_back(request, id, point, wanted))
+}
+
+fn read_way_back(request: Request, id: Str, point: Size, wanted: Wanted) -> WayBack {
   database.read(request, state => way_back(state, id, point, wanted.to, wanted.upload_limit))
 }
 
@@ -139,10 +144,10 @@ data Closing is Json { stopping_point: Size, keep_temporary: Bool = false }
 // The values at the stopping point become the spacecraft's next revision. That's a new one even if
 // they're the starting values, since it may have been shown with others in the meantime.
 fn close(by: BoardMember, request: Request, id: Str, closing: Closing) -> Response {
-  claim before save(_, _, saved) { saved.keep_temporary == closing.keep_temporary }
-
   limit_query_to(request, [])
   write_even_if_full(request, by.caller, (state, tx) => {
+    claim before save(_, _, saved) { saved.keep_temporary == closing.keep_temporary }
+
     var (batch, release) = open_batch(state, id)
     expect_at(release, closing.stopping_point)
     name = batch.submission.spacecraft

@@ -1,12 +1,13 @@
 // The routes that declare a spacecraft, show it and revise it.
 import error
 import json { Json }
-import server/http { Created, Reply, Request, Response }
+import server/http { Created, Later, Reply, Request, Response }
 import server/saved_state { Tx }
 import server/verbs { Verbs }
 import ./configuration { Configuration, Invalid }
 import ./refusals { limit_query_to, unprocessable }
 import ./roles { BoardMember, Engineer }
+import ./room
 import ./state { database, Spacecraft, State, write_if_room }
 import ./validity { is_valid }
 import ./values { Label, SentValues, ShownValues, UploadLimit, Values, shows }
@@ -15,9 +16,9 @@ import ./via { temporary_among }
 pub fn add_routes(edit router: http.Router<Text>) {
   router.read("GET /spacecraft", list)
   router.read("GET /spacecraft/:name", show)
-  router.with(http.Options { max_body: 4 << 20 }, group => {
-    group.write("POST /spacecraft", declare)
-    group.write("PUT /spacecraft/:name", revise)
+  router.with(http.Options { ..room.taking_turns, max_body: 4 << 20 }, group => {
+    group.write("POST /spacecraft", declare_in_turn)
+    group.write("PUT /spacecraft/:name", revise_in_turn)
   })
 }
 
@@ -71,13 +72,17 @@ data NewSpacecraft is Json {
   rules: Map<Label, Text>,
 }
 
+fn declare_in_turn(by: BoardMember, request: Request, body: Later<NewSpacecraft>) -> Response {
+  limit_query_to(request, [])
+  room.in_turn(:declaration, () => declare(by, request, body.read()))
+}
+
 // What's saved is what was sent, with no rule left out.
 fn declare(by: BoardMember, request: Request, new: NewSpacecraft) -> Response {
   claim before save(_, name, craft) {
     name == new.name and craft.configuration.is_declared_by(new.upload_limit, new.values, new.rules)
   }
 
-  limit_query_to(request, [])
   checked = configure(request, new.upload_limit, new.values, new.rules)
   write_if_room(request, by.caller, :new_row, (state, tx) => add(edit state, tx, new.name, checked))
 }
@@ -100,13 +105,17 @@ data Revised is Json {
   rules: Map<Label, Text>,
 }
 
+fn revise_in_turn(by: BoardMember, request: Request, name: Str, body: Later<Revised>) -> Response {
+  limit_query_to(request, [])
+  room.in_turn(:declaration, () => revise(by, request, name, body.read()))
+}
+
 fn revise(by: BoardMember, request: Request, name: Str, new: Revised) -> Response {
   claim before save(_, saved_name, craft) {
     saved_name == name
       and craft.configuration.is_declared_by(new.upload_limit, new.values, new.rules)
   }
 
-  limit_query_to(request, [])
   checked = configure(request, new.upload_limit, new.values, new.rules)
   write_if_room(request, by.caller, :to_a_row, (state, tx) => {
     update(edit state, tx, name, new.revision, checked)

@@ -99,11 +99,13 @@ pub inline fn write_even_if_full(
   caller: Engineer,
   change: saved_state.Edit<State, Response>,
 ) -> Response {
-  write_if_room(request, caller, :to_a_row, change) catch error.Error { status: 507, .. } {
-    database.change(caller, (state, tx) => {
+  room.contained(
+    () => write_if_room(request, caller, :to_a_row, change)
+  ) catch error.Error { status: 507, .. } {
+    room.insist(() => database.change(caller, (state, tx) => {
       tx.allow_when_full()
       change(edit state, edit tx)
-    })
+    }))
   }
 }
 

@@ -82,6 +82,31 @@ fn walk_largest_via(engineer: web.Client, board: web.Client) {
   check(follow(first, batch.uploads) == last, "the walk reaches the new values")
 }
 
+// Showing that the pump's detour is needed outgrows the search's memory, time after time, until the
+// largest budget has gone.
+fn outgrow_search_memory(engineer: web.Client, board: web.Client) {
+  var values: Values = Map.of_pairs([("pump", 1), ("tx_a", 1), ("tx_b", 0)])
+  var wanted: Values = Map.of_pairs([("tx_a", 0), ("tx_b", 1)])
+  var via = Map<Text, List<Int>>(), rules = List<Text>(), load = ""
+  via["pump"] = [0]
+  for i in 1..=12 {
+    values["h{i}"] = 20
+    via["h{i}"] = List.filled_by(20, offered => offered)
+    for gain in ["a{i}", "b{i}"] {
+      values[gain] = 1
+      wanted[gain] = 2
+    }
+
+    rules.push("if h{i} > 0 then a{i} == b{i}")
+    load += "h{i} + "
+  }
+
+  rules.push("tx_a + tx_b >= 1")
+  rules.push("{load}1000 * pump + 1000 * tx_a + 1000 * tx_b <= 2240")
+  declare(board, "loops", 1, values, rules)
+  check(submit(engineer, "loops", wanted, via).uploads.size == 52, "the loops take 52 uploads")
+}
+
 // The sum has to stay the same while one value rises by 999 and the rest fall by 1.
 fn declare_sum(board: web.Client, name: Str, upload_limit: Int) {
   declare(board, name, upload_limit, values_by(_ => 0), [
@@ -155,6 +180,7 @@ fn main() {
   exhaust_largest_budget(engineer, board)
   exhaust_budget_for_cuts(engineer, board)
   walk_largest_via(engineer, board)
+  outgrow_search_memory(engineer, board)
   whole = approve_ladder(engineer, board, "whole-ladder", count).id
   _ = tasks.map_index(3, _ => cut_largest_upload(engineer, whole))
   detour = approve_longest_detour(engineer, board).id
