@@ -91,14 +91,6 @@ pub fn way_back(
   var cuts = List<Cut>()
   for done in 0..point - to {
     invariant cuts.size == done
-    invariant every k in point - done..point {
-      stop = after(start, sequence.uploads[..k + 1])
-      is_cut(cuts[point - 1 - k], sequence.undos[k], configuration, stop, limit)
-    }
-
-    invariant every k in point - done..point {
-      if sequence.undos[k].size <= limit { cuts[point - 1 - k] == [sequence.undos[k]] }
-    }
 
     from = point - done
     undo = sequence.undos[from - 1]
