@@ -1,16 +1,12 @@
 # Notes
 
-## Open questions
-- **Should the routes for accounts refuse an unknown query field too?** The ticket names only the routes
-  for spacecraft and batches, so the others still ignore a query. None of them takes a field there.
-  Likewise a route that takes no body, such as an approval, doesn't look at one.
-
 ## Rules that must always hold
 1. Wherever contact ends in an approved sequence, every declared rule holds.
-2. No upload is over the size limit, on the way out or on the way back.
+2. No upload is over the spacecraft's size limit, on the way out or on the way back, or over a smaller
+   limit that I asked for.
 3. The way back from any stopping point ends exactly at the one that I asked for, and by default
-   restores exactly the starting values. Every rule holds along it. If it's given in smaller uploads,
-   that means after each part too.
+   restores exactly the starting values. Each of its uploads, sent whole or as all of its parts, leads
+   exactly to the stopping point that it names. Every rule holds after each upload and each part.
 4. A sequence only sends starting values, new values and values that I offered. Once finished, it has
    set what I asked for, and every other parameter is as it was.
 5. If no sequence is found, my batch stays blocked, and I'm told which rules are in the way.
@@ -18,7 +14,7 @@
 7. While an approved sequence is open, nothing else changes that spacecraft's values or rules.
 8. Only the board declares or revises a spacecraft, so nobody else can remove a rule.
 9. Closing a batch leaves the spacecraft with the values at its stopping point, and with the same
-   rules and upload limit.
+   rules and upload limit. No temporary value becomes a saved one unless the board says to keep it.
 10. A client that reads JSON numbers as 64-bit floats, and writes them back in their shortest form,
     never changes a value by doing so.
 11. Only a first admin changes an admin. Nobody changes a first admin, and no route makes one.
@@ -26,13 +22,9 @@
     the board has decided on. Those are kept for good.
 13. Nothing that other people store or submit can stop us from reporting on an open batch, or closing
     it.
-14. No temporary value becomes a spacecraft's saved value unless the board says to keep it.
-15. No upload that I'm given is over the limit that I asked for.
-16. Once I've sent all the parts of an upload, the spacecraft is exactly at the stopping point that it
-    leads to.
-17. A field that I misspell, in a body or in a query about a spacecraft or a batch, is never silently
-    ignored.
-18. A submission that's turned away for want of memory gets 503 or 507, never 500, and stores nothing.
+14. A submission that's turned away for want of memory gets 503 or 507, never 500, and stores nothing.
+15. A route for spacecraft or batches never silently ignores a field that I misspell in its query, or
+    in its body if it takes one.
 
 ## Other rules
 - An upload's size is a count of values, and each spacecraft has one limit. The spacecraft is assumed

@@ -49,6 +49,7 @@ the same `Idempotency-Key` header gets its first response, or 409 `already_done`
 
 On a route for spacecraft or batches, a query field that the route doesn't take gets 400 `unknown_name`,
 as one in a body does. Its name is in `field`, and nothing is done. A 401 or a 403 for your role comes first.
+The routes for accounts ignore a query, and a route that takes no body ignores one.
 
 | Route | Who | Body |
 |-|-|-|
