@@ -32,44 +32,47 @@ fn member(name: Str, role: Role) -> TestClient {
   log_in(name)
 }
 
-const heater = `"upload_limit":2,"values":{"heater_on":5,"heater_off":10.5,"tx":1,"rx":1},`
+// Adds an engineer, eve, and a board member, bob.
+fn team() -> (TestClient, TestClient) { (member("eve", :engineer), member("bob", :board)) }
+
+const probe_fields = `"upload_limit":2,"values":{"heater_on":5,"heater_off":10.5,"tx":1,"rx":1},`
   + `"rules":{"heater":"heater_on < heater_off","same-channel":"tx == rx"}`
 
-const probe = `{"name":"probe-1",` + heater + "}"
-const probe_as_shown = `{"name":"probe-1","revision":1,` + heater + "}"
+const probe = `{"name":"probe-1",` + probe_fields + "}"
+const probe_as_shown = `{"name":"probe-1","revision":1,` + probe_fields + "}"
 
 test "a spacecraft is declared once, and outlasts a kill" {
   with_server(() => {
-    bea = member("bea", :board)
+    bob = member("bob", :board)
     expect anonymous().post("/spacecraft", probe).status() == 401
-    declared = bea.post("/spacecraft", probe)
+    declared = bob.post("/spacecraft", probe)
     expect declared.status() == 201 and declared.body == probe_as_shown
 
     kill()
     start([])
-    expect bea.post("/spacecraft", probe).status() == 409
-    expect bea.get("/spacecraft/probe-1").body == probe_as_shown
-    expect bea.get("/spacecraft").body == `{"spacecraft":["probe-1"]}`
-    expect bea.get("/spacecraft/probe-2").status() == 404
+    expect bob.post("/spacecraft", probe).status() == 409
+    expect bob.get("/spacecraft/probe-1").body == probe_as_shown
+    expect bob.get("/spacecraft").body == `{"spacecraft":["probe-1"]}`
+    expect bob.get("/spacecraft/probe-2").status() == 404
   })
 }
 
 test "a value is refused if it's repeated, out of range or would be rounded" {
   with_server(() => {
-    bea = member("bea", :board)
+    bob = member("bob", :board)
     for bad in [`1,"heater_on":2`, "9000000001", "0.0000000001", `"five"`, "null"] {
-      expect bea.post("/spacecraft", probe.replace(":5,", ":{bad},")).status() == 400
+      expect bob.post("/spacecraft", probe.replace(":5,", ":{bad},")).status() == 400
     }
 
     // A client whose own numbers are floats can send exact digits in quotes.
-    expect bea.post("/spacecraft", probe.replace(":5,", `:"5",`)).body == probe_as_shown
+    expect bob.post("/spacecraft", probe.replace(":5,", `:"5",`)).body == probe_as_shown
   })
 }
 
 test "only an admin adds members, and only the board declares a spacecraft" {
   with_server(() => {
-    (eve, bea) = (member("eve", :engineer), member("bea", :board))
-    for client in [eve, bea] {
+    (eve, bob) = team()
+    for client in [eve, bob] {
       expect client.post("/members", new_member("mal", :board)).status() == 403
     }
 
@@ -80,15 +83,15 @@ test "only an admin adds members, and only the board declares a spacecraft" {
 
 test "a member who is demoted or disabled loses access at once" {
   with_server(() => {
-    (root, bea) = (log_in("root"), member("bea", :board))
+    (root, bob) = (log_in("root"), member("bob", :board))
     path = "/members/{root.get("/members").text_at("members.1.id")}"
-    expect bea.put(path, `{"role":"admin","disabled":false}`).status() == 403
+    expect bob.put(path, `{"role":"admin","disabled":false}`).status() == 403
     expect root.put(path, `{"role":"engineer","disabled":false}`).status() == 200
-    expect bea.post("/spacecraft", probe).status() == 403
+    expect bob.post("/spacecraft", probe).status() == 403
     expect root.put(path, `{"role":"board","disabled":true}`).status() == 200
-    expect bea.post("/spacecraft", probe).status() == 401
+    expect bob.post("/spacecraft", probe).status() == 401
     expect root.put(path, `{"role":"board","disabled":false}`).status() == 200
-    expect log_in("bea").post("/spacecraft", probe).status() == 201
+    expect log_in("bob").post("/spacecraft", probe).status() == 201
     expect root.put("/members/nobody", `{"role":"board","disabled":false}`).status() == 404
   })
 }
@@ -105,7 +108,7 @@ test "a member can replace the password that the admin gave them" {
 
 test "a rule that's unreadable, too long, repeated or already broken is refused" {
   with_server(() => {
-    bea = member("bea", :board)
+    bob = member("bob", :board)
     mistakes: List<(Text, Text)> = [
       ("tx = rx", "rule same-channel: expected <, <=, ==, !=, >= or >, at byte 4"),
       ("tx == rz", "rule same-channel: there's no parameter rz"),
@@ -113,44 +116,43 @@ test "a rule that's unreadable, too long, repeated or already broken is refused"
     ]
 
     for (rule, message) in mistakes {
-      reply = bea.post("/spacecraft", probe.replace("tx == rx", rule))
+      reply = bob.post("/spacecraft", probe.replace("tx == rx", rule))
       expect reply.status() == 422 and reply.text_at("message") == message
     }
 
     too_long = "tx == rx" + " and tx == rx".repeat(25_000)
-    expect bea.post("/spacecraft", probe.replace("tx == rx", too_long)).text_at("error")
+    expect bob.post("/spacecraft", probe.replace("tx == rx", too_long)).text_at("error")
       == "too_many_terms"
-    expect bea.post("/spacecraft", probe.replace("same-channel", "heater")).status() == 400
+    expect bob.post("/spacecraft", probe.replace("same-channel", "heater")).status() == 400
   })
 }
 
 fn revision_of_probe(revision: Int, upload_limit: Int) -> Text {
-  "\{\"revision\":{revision},{heater.replace(":2,", ":{upload_limit},")}\}"
+  "\{\"revision\":{revision},{probe_fields.replace(":2,", ":{upload_limit},")}\}"
 }
 
 test "of two revisions that are made from the same one, only one is saved" {
   with_server(() => {
-    bea = member("bea", :board)
-    _ = bea.post("/spacecraft", probe)
+    (eve, bob) = team_with_probe()
     path = "/spacecraft/probe-1"
-    expect member("eve", :engineer).put(path, revision_of_probe(1, 3)).status() == 403
+    expect eve.put(path, revision_of_probe(1, 3)).status() == 403
     statuses = simulate(only: [], () => {
-      tasks.map_index(2, i => bea.put(path, revision_of_probe(1, 3 + i)).status())
+      tasks.map_index(2, i => bob.put(path, revision_of_probe(1, 3 + i)).status())
     })
 
     expect statuses.has(200) and statuses.has(409)
-    expect bea.get(path).int_at("upload_limit") == if statuses[0] == 200 { 3 } else { 4 }
+    expect bob.get(path).int_at("upload_limit") == if statuses[0] == 200 { 3 } else { 4 }
   })
 }
 
 const batches_path = "/spacecraft/probe-1/batches"
 const warmer = `{"title":"Warmer","values":{"heater_on":15,"tx":2,"rx":2,"heater_off":20}}`
 
-// Declares the probe, and returns an engineer and a board member.
-fn mission() -> (TestClient, TestClient) {
-  (eve, bea) = (member("eve", :engineer), member("bea", :board))
-  expect bea.post("/spacecraft", probe).status() == 201
-  (eve, bea)
+// As `team`, once bob has declared the probe.
+fn team_with_probe() -> (TestClient, TestClient) {
+  (eve, bob) = team()
+  expect bob.post("/spacecraft", probe).status() == 201
+  (eve, bob)
 }
 
 // Returns the new batch's path.
@@ -160,40 +162,40 @@ fn submit(client: TestClient, batch: Str = warmer) -> Text {
 
 test "a batch is divided into uploads, and goes stale when the spacecraft changes" {
   with_server(() => {
-    (eve, bea) = mission()
+    (eve, bob) = team_with_probe()
     path = submit(eve)
-    shown = bea.get(path)
+    shown = bob.get(path)
     expect shown.text_at("status") == "proposed"
     expect shown.json_at("starting_values") == `{"heater_on":5,"heater_off":10.5,"tx":1,"rx":1}`
     expect shown.json_at("uploads")
       == `[{"from":0,"to":1,"values":{"heater_on":15,"heater_off":20}},`
         + `{"from":1,"to":2,"values":{"tx":2,"rx":2}}]`
 
-    expect bea.put("/spacecraft/probe-1", revision_of_probe(1, 1)).status() == 200
-    expect bea.get(path).text_at("status") == "stale"
+    expect bob.put("/spacecraft/probe-1", revision_of_probe(1, 1)).status() == 200
+    expect bob.get(path).text_at("status") == "stale"
   })
 }
 
 test "a spacecraft that's sent back with its rules in another order keeps its revision" {
   with_server(() => {
-    (eve, bea) = mission()
+    (eve, bob) = team_with_probe()
     path = submit(eve)
     reordered = `{"revision":1,"upload_limit":2,`
       + `"values":{"heater_off":10.5,"heater_on":5,"rx":1,"tx":1},`
       + `"rules":{"same-channel":"tx == rx","heater":"heater_on < heater_off"}}`
-    expect bea.put("/spacecraft/probe-1", reordered).int_at("revision") == 1
+    expect bob.put("/spacecraft/probe-1", reordered).int_at("revision") == 1
     expect eve.get(path).text_at("status") == "proposed"
   })
 }
 
 test "a batch that has no sequence is kept as blocked, with the rules in its way" {
   with_server(() => {
-    (eve, bea) = mission()
+    (eve, bob) = team_with_probe()
     broken = eve.post(batches_path, `{"values":{"heater_on":10.5}}`)
     expect broken.status() == 201 and broken.text_at("status") == "blocked"
     expect broken.json_at("obstruction") == `{"reason":"breaks_rules","rules":["heater"]}`
 
-    _ = bea.put("/spacecraft/probe-1", revision_of_probe(1, 1))
+    _ = bob.put("/spacecraft/probe-1", revision_of_probe(1, 1))
     expect eve.get(submit(eve)).json_at("obstruction")
       == `{"reason":"impossible","rules":["same-channel"]}`
     hurried = submit(eve, `{"values":{"heater_on":15,"heater_off":20},"budget":1}`)
@@ -204,7 +206,7 @@ test "a batch that has no sequence is kept as blocked, with the rules in its way
 
 test "a value that's already set isn't uploaded, and an unknown parameter is refused" {
   with_server(() => {
-    (eve, _) = mission()
+    (eve, _) = team_with_probe()
     reply = eve.post(batches_path, `{"values":{"tx":1,"heater_on":6}}`)
     expect reply.json_at("uploads") == `[{"from":0,"to":1,"values":{"heater_on":6}}]`
     expect eve.post(batches_path, `{"values":{"tx":1.0}}`).text_at("error") == "no_change"
@@ -216,14 +218,14 @@ test "a value that's already set isn't uploaded, and an unknown parameter is ref
 
 test "batches are listed newest first, and only its author can withdraw a proposed one" {
   with_server(() => {
-    (eve, bea) = mission()
+    (eve, bob) = team_with_probe()
     (first, second) = (submit(eve), submit(eve))
-    page = bea.get("{batches_path}?limit=1")
+    page = bob.get("{batches_path}?limit=1")
     expect second.ends_with(page.text_at("batches.0.id"))
-    rest = bea.get("{batches_path}?from={page.text_at("next")}")
+    rest = bob.get("{batches_path}?from={page.text_at("next")}")
     expect first.ends_with(rest.text_at("batches.0.id")) and rest.json_at("next") == "null"
 
-    expect bea.delete(first).status() == 403
+    expect bob.delete(first).status() == 403
     expect eve.delete(first).status() == 204
     expect eve.get(first).status() == 404
   })
@@ -231,7 +233,7 @@ test "batches are listed newest first, and only its author can withdraw a propos
 
 test "the board removes anyone's blocked batch, but not a proposed one" {
   with_server(() => {
-    (eve, bob, ed) = (member("eve", :engineer), member("bob", :board), member("ed", :engineer))
+    ((eve, bob), ed) = (team(), member("ed", :engineer))
     _ = bob.post("/spacecraft", long_probe)
     blocked = submit(eve, `{"values":{"x":9}}`)
     proposed = submit(eve, `{"values":{"freq":2250000000.5}}`)
@@ -251,12 +253,12 @@ const undo_heater = `{"from":1,"to":0,"values":{"heater_on":5,"heater_off":10.5}
 
 test "the board approves a sequence, and gets a way back from every stopping point" {
   with_server(() => {
-    (eve, bea) = mission()
+    (eve, bob) = team_with_probe()
     path = submit(eve)
     expect approve(eve, path).status() == 403
     expect eve.get("{path}/way-back/1").text_at("error") == "not_open"
 
-    approved = approve(bea, path)
+    approved = approve(bob, path)
     expect approved.text_at("status") == "approved"
     expect approved.json_at("way_back") == "[{undo_channels},{undo_heater}]"
     expect eve.get("{path}/way-back/2").json_at("uploads") == "[{undo_channels},{undo_heater}]"
@@ -268,41 +270,41 @@ test "the board approves a sequence, and gets a way back from every stopping poi
 
 test "a batch that's blocked, rejected, stale or the approver's own isn't approved" {
   with_server(() => {
-    (eve, bea) = mission()
-    expect approve(bea, submit(eve, `{"values":{"tx":2}}`)).text_at("error") == "blocked"
-    expect approve(bea, submit(bea)).text_at("error") == "own_batch"
+    (eve, bob) = team_with_probe()
+    expect approve(bob, submit(eve, `{"values":{"tx":2}}`)).text_at("error") == "blocked"
+    expect approve(bob, submit(bob)).text_at("error") == "own_batch"
 
     rejected = submit(eve)
     expect eve.post("{rejected}/reject", `{"reason":"Too warm"}`).status() == 403
-    expect bea.post("{rejected}/reject", `{"reason":"Too warm"}`).text_at("reason") == "Too warm"
-    expect approve(bea, rejected).text_at("error") == "decided"
+    expect bob.post("{rejected}/reject", `{"reason":"Too warm"}`).text_at("reason") == "Too warm"
+    expect approve(bob, rejected).text_at("error") == "decided"
     expect eve.delete(rejected).text_at("error") == "decided"
 
     stale = submit(eve)
-    _ = bea.put("/spacecraft/probe-1", revision_of_probe(1, 1))
-    expect approve(bea, stale).text_at("error") == "stale"
+    _ = bob.put("/spacecraft/probe-1", revision_of_probe(1, 1))
+    expect approve(bob, stale).text_at("error") == "stale"
   })
 }
 
 test "an open batch has its spacecraft to itself" {
   with_server(() => {
-    (eve, bea) = mission()
+    (eve, bob) = team_with_probe()
     (first, second) = (submit(eve), submit(eve))
-    _ = approve(bea, first)
-    expect approve(bea, second).text_at("error") == "batch_open"
+    _ = approve(bob, first)
+    expect approve(bob, second).text_at("error") == "batch_open"
     expect eve.post(batches_path, warmer).text_at("error") == "batch_open"
-    expect bea.put("/spacecraft/probe-1", revision_of_probe(1, 3)).text_at("error") == "batch_open"
+    expect bob.put("/spacecraft/probe-1", revision_of_probe(1, 3)).text_at("error") == "batch_open"
   })
 }
 
 // Each batch is safe alone, and together they would put the heater's on above its off.
 test "of two approvals and a revision that arrive together, only one goes through" {
   with_server(() => {
-    (eve, bea) = mission()
+    (eve, bob) = team_with_probe()
     paths = [submit(eve, `{"values":{"heater_on":9}}`), submit(eve, `{"values":{"heater_off":6}}`)]
     statuses = simulate(only: [], () => tasks.map_index(3, i => {
-      if i < 2 { return approve(bea, paths[i]).status() }
-      bea.put("/spacecraft/probe-1", revision_of_probe(1, 3)).status()
+      if i < 2 { return approve(bob, paths[i]).status() }
+      bob.put("/spacecraft/probe-1", revision_of_probe(1, 3)).status()
     }))
 
     expect statuses.sorted() == [200, 409, 409]
@@ -313,10 +315,10 @@ test "of two approvals and a revision that arrive together, only one goes throug
 // large.
 test "a batch that's submitted during a revision is never proposed with the old limit" {
   with_server(() => {
-    (eve, bea) = mission()
+    (eve, bob) = team_with_probe()
     replies = simulate(only: [], () => tasks.map_index(2, i => {
       if i == 0 { return eve.post(batches_path, warmer) }
-      bea.put("/spacecraft/probe-1", revision_of_probe(1, 1))
+      bob.put("/spacecraft/probe-1", revision_of_probe(1, 1))
     }))
 
     expect replies[1].status() == 200
@@ -350,10 +352,10 @@ const at_stopping_point: List<Text> = [
 test "the values follow the reports, and the next batch starts from where the last was closed" {
   end = each(0..=2)
   with_server(() => {
-    (eve, bea) = mission()
+    (eve, bob) = team_with_probe()
     (path, rival) = (submit(eve), submit(eve))
     expect report(eve, path, 0, 1).text_at("error") == "not_open"
-    _ = approve(bea, path)
+    _ = approve(bob, path)
     expect path.ends_with(eve.get("/spacecraft/probe-1").text_at("open_batch"))
     for (from, to) in [(0, 1), (1, 2), (2, end)] {
       expect report(eve, path, from, to).int_at("stopping_point") == to
@@ -361,15 +363,15 @@ test "the values follow the reports, and the next batch starts from where the la
     }
 
     expect close(eve, path, end).status() == 403
-    closed = close(bea, path, end)
+    closed = close(bob, path, end)
     expect closed.text_at("status") == "closed" and not closed.contains("way_back")
     expect on_board(eve) == at_stopping_point[end]
     expect eve.get("{path}/way-back/0").text_at("error") == "not_open"
     expect report(eve, path, end, 0).text_at("error") == "not_open"
-    expect approve(bea, rival).text_at("error") == "stale"
+    expect approve(bob, rival).text_at("error") == "stale"
 
     next = submit(eve, `{"values":{"heater_on":0,"heater_off":1,"tx":7,"rx":7}}`)
-    expect approve(bea, next).json_at("starting_values") == at_stopping_point[end]
+    expect approve(bob, next).json_at("starting_values") == at_stopping_point[end]
   })
 }
 
@@ -377,17 +379,17 @@ fn id_of(name: Str) -> Text { try_log_in(name, "{name} password").text_at("id") 
 
 test "a batch shows who submitted, approved, closed or rejected it" {
   with_server(() => {
-    (eve, bea) = mission()
+    (eve, bob) = team_with_probe()
     (path, rival) = (submit(eve), submit(eve))
-    _ = approve(bea, path)
+    _ = approve(bob, path)
     _ = close(log_in("root"), path, 0)
-    _ = bea.post("{rival}/reject", `{"reason":"Too late"}`)
+    _ = bob.post("{rival}/reject", `{"reason":"Too late"}`)
 
     closed = eve.get(path)
     expect closed.text_at("title") == "Warmer" and closed.text_at("submitted.by") == id_of("eve")
-    expect closed.text_at("approved.by") == id_of("bea")
+    expect closed.text_at("approved.by") == id_of("bob")
     expect closed.text_at("closed.by") == id_of("root")
-    expect eve.get(rival).text_at("rejected.by") == id_of("bea")
+    expect eve.get(rival).text_at("rejected.by") == id_of("bob")
   })
 }
 
@@ -398,7 +400,7 @@ fn set_access(client: TestClient, id: Str, role: Role, disabled: Bool) -> Int {
 
 test "a first admin disables an admin who has left, and other admins can't" {
   with_server(() => {
-    (root, (eve, _)) = (log_in("root"), mission())
+    (root, (eve, _)) = (log_in("root"), team_with_probe())
     (ann, _) = (member("ann", :admin), member("al", :admin))
     (path, ann_id) = (submit(eve), id_of("ann"))
     expect approve(ann, path).status() == 200
@@ -469,7 +471,7 @@ test "anyone but a first admin can be changed, and only by those who may" {
     root = log_in("root")
     callers: List<(Text, TestClient)> = [
       ("eve", member("eve", :engineer)),
-      ("bea", member("bea", :board)),
+      ("bob", member("bob", :board)),
       ("ann", member("ann", :admin)),
       ("root", root),
     ]
@@ -513,12 +515,12 @@ test "a first admin's account is handed over by changing its password" {
 
 test "a report or a close from someone who is out of date is refused" {
   with_server(() => {
-    (eve, bea) = mission()
+    (eve, bob) = team_with_probe()
     path = submit(eve)
-    _ = approve(bea, path)
+    _ = approve(bob, path)
     expect report(eve, path, 0, 3).text_at("error") == "no_such_point"
     statuses = simulate(only: [], () => tasks.map_index(3, i => {
-      if i == 0 { close(bea, path, 0).status() } else { report(eve, path, 0, i).status() }
+      if i == 0 { close(bob, path, 0).status() } else { report(eve, path, 0, i).status() }
     }))
 
     expect statuses.sorted() == [200, 409, 409]
@@ -532,7 +534,7 @@ fn with_key(client: TestClient, key: Str) -> TestClient {
 
 test "a full store takes a report, a close and the removal of a blocked batch, each with a key" {
   with_server(() => {
-    ((eve, bob), ed) = (mission(), member("ed", :engineer))
+    ((eve, bob), ed) = (team_with_probe(), member("ed", :engineer))
     _ = bob.post("/spacecraft", probe.replace("probe-1", "probe-2"))
     (path, other, bad) = (submit(eve), "/spacecraft/probe-2/batches", `{"values":{"tx":2}}`)
     _ = approve(bob, path)
@@ -555,9 +557,9 @@ test "a full store takes a report, a close and the removal of a blocked batch, e
 
 test "a full store honors the keys that it has, and takes a report as if it had no new one" {
   with_server(() => {
-    (eve, bea) = mission()
+    (eve, bob) = team_with_probe()
     path = submit(eve)
-    _ = approve(bea, path)
+    _ = approve(bob, path)
     first = report(with_key(eve, "kept"), path, 0, 1)
 
     runtime.simulate_memory_shortage(true)
@@ -570,7 +572,7 @@ test "a full store honors the keys that it has, and takes a report as if it had 
 
 test "a full store refuses every other write, but still gives a repeat its first response" {
   with_server(() => {
-    (eve, bob) = mission()
+    (eve, bob) = team_with_probe()
     first = with_key(eve, "kept").post(batches_path, warmer)
     path = "/batches/{first.text_at("id")}"
 
@@ -613,7 +615,7 @@ test "a long value is shown in quotes, so a client with floats sends it back unc
 
 test "a batch's starting values and its way back show a long value in quotes" {
   with_server(() => {
-    (eve, bob) = (member("eve", :engineer), member("bob", :board))
+    (eve, bob) = team()
     _ = bob.post("/spacecraft", long_probe)
     path = submit(eve, `{"values":{"freq":2250000000.5}}`)
     approved = approve(member("ann", :admin), path)
@@ -639,21 +641,21 @@ test "no reply in a batch's life has a number that a float would change" (seed: 
   var rng = random.new(seed)
   (first, second) = (values_of_every_length(edit rng), values_of_every_length(edit rng))
   with_server(() => {
-    (eve, bea) = (member("eve", :engineer), member("bea", :board))
+    (eve, bob) = team()
     craft = "\"upload_limit\":10,\"rules\":\{\},\"values\":{first}\}"
-    declared = bea.post("/spacecraft", `{"name":"probe-1",` + craft)
+    declared = bob.post("/spacecraft", `{"name":"probe-1",` + craft)
     submitted = eve.post(batches_path, `{"values":` + second + "}")
     path = "/batches/{submitted.text_at("id")}"
     replies = [
       declared,
       submitted,
-      approve(bea, path),
+      approve(bob, path),
       report(eve, path, 0, 1),
       eve.get(path),
       eve.get("{path}/way-back/2"),
       eve.get("/spacecraft/probe-1"),
-      close(bea, path, 1),
-      bea.put("/spacecraft/probe-1", `{"revision":2,` + craft),
+      close(bob, path, 1),
+      bob.put("/spacecraft/probe-1", `{"revision":2,` + craft),
     ]
 
     for reply in replies {
@@ -686,7 +688,7 @@ const new_gains = with_via(`{"a":2,"b":2,"c":2}`, `{"en":[0]}`)
 
 test "a heater's band is walked upward through the values that are offered" {
   with_server(() => {
-    (eve, bob) = (member("eve", :engineer), member("bob", :board))
+    (eve, bob) = team()
     batches = declare_heater(bob)
     for body in [`{"values":{"on":15,"off":20}}`, with_via(higher_band, `{"on":[11],"off":[13]}`)] {
       expect eve.post(batches, body).json_at("obstruction")
@@ -705,7 +707,7 @@ test "a heater's band is walked upward through the values that are offered" {
 
 test "a loop is switched off and on again, but only if its gains don't fit in one upload" {
   with_server(() => {
-    (eve, bob) = (member("eve", :engineer), member("bob", :board))
+    (eve, bob) = team()
     shown = eve.post(declare_loop(bob, "loop", 1), new_gains)
     expect shown.int_at("uploads.size") == 5
     expect shown.json_at("uploads.0") == `{"from":0,"to":1,"values":{"en":0},"temporary":["en"]}`
@@ -720,7 +722,7 @@ test "a loop is switched off and on again, but only if its gains don't fit in on
 
 test "two channels are swapped through one spare, and a long temporary value is in quotes" {
   with_server(() => {
-    (eve, bob) = (member("eve", :engineer), member("bob", :board))
+    (eve, bob) = team()
     batches = declare(bob, "radio", 1, `{"a":1,"b":2}`, `{"apart":"a != b"}`)
     shown = eve.post(batches, with_via(`{"a":2,"b":1}`, `{"a":[0],"b":[3]}`))
     sent = List.filled_by(shown.int_at("uploads.size"), i => shown.json_at("uploads.{i}.values"))
@@ -757,7 +759,7 @@ fn stopped_at(eve: TestClient, bob: TestClient, batches: Str, body: Str, point: 
 
 test "a batch and its spacecraft show the temporary values on board, and the way back from them" {
   with_server(() => {
-    (eve, bob) = (member("eve", :engineer), member("bob", :board))
+    (eve, bob) = team()
     path = stopped_at(eve, bob, declare_heater(bob), walked_band, 3)
     for _ in 0..2 {
       expect eve.get("/spacecraft/heater").json_at("values") == `{"on":11,"off":18}`
@@ -784,7 +786,7 @@ fn close_keeping(client: TestClient, batch: Str, point: Int, keep: Bool = true) 
 
 test "a batch isn't closed with a temporary value on board, and its other refusals come first" {
   with_server(() => {
-    (eve, bob) = (member("eve", :engineer), member("bob", :board))
+    (eve, bob) = team()
     path = stopped_at(eve, bob, declare_heater(bob), walked_band, 3)
     for refused in [close(bob, path, 3), close_keeping(bob, path, 3, keep: false)] {
       expect refused.status() == 409 and refused.text_at("error") == "temporary_values"
@@ -800,7 +802,7 @@ test "a batch isn't closed with a temporary value on board, and its other refusa
 
 test "the board may keep a temporary value, which is then an ordinary one" {
   with_server(() => {
-    (eve, bob) = (member("eve", :engineer), member("bob", :board))
+    (eve, bob) = team()
     path = stopped_at(eve, bob, declare_loop(bob, "loop", 1), new_gains, 4)
     expect close(bob, path, 4).text_at("error") == "temporary_values"
     expect close_keeping(bob, path, 4).status() == 200
@@ -815,7 +817,7 @@ test "the board may keep a temporary value, which is then an ordinary one" {
 
 test "a temporary value isn't saved by a close that races a report, or by sending back what was shown" {
   with_server(() => {
-    (eve, bob) = (member("eve", :engineer), member("bob", :board))
+    (eve, bob) = team()
     path = stopped_at(eve, bob, declare_loop(bob, "loop", 1), new_gains, 0)
     statuses = simulate(only: [], () => tasks.map_index(3, i => {
       if i < 2 { close(bob, path, i).status() } else { report(eve, path, 0, 1).status() }
@@ -844,7 +846,7 @@ test "an upload's temporary values are named in order" {
 
 test "a bad via is refused, after an unknown parameter and a batch that changes nothing" {
   with_server(() => {
-    (eve, bob) = (member("eve", :engineer), member("bob", :board))
+    (eve, bob) = team()
     batches = declare_heater(bob)
     refusals: List<(Text, Text, Text)> = [
       (higher_band, `{"on":[]}`, "bad_via"),
@@ -890,7 +892,7 @@ fn way_back(client: TestClient, batch: Str, point: Int, limit: Int) -> Reply {
 
 test "the way back is given in smaller uploads, and one that fits is shown as it was" {
   with_server(() => {
-    (eve, bob) = (member("eve", :engineer), member("bob", :board))
+    (eve, bob) = team()
     path = approve_seven(eve, bob)
     expect way_back(eve, path, 2, limit: 2).json_at("uploads")
       == `[{"from":2,"to":1,"values":{"f":0,"g":0}},`
@@ -914,7 +916,7 @@ test "the way back is given in smaller uploads, and one that fits is shown as it
 
 test "asking for smaller uploads stores nothing, and gets the same reply after a restart" {
   with_server(() => {
-    (eve, bob) = (member("eve", :engineer), member("bob", :board))
+    (eve, bob) = team()
     path = approve_seven(eve, bob)
     others: List<Text> = [path, "{path}/way-back/2", "/spacecraft/probe"]
     before = others.map(other => eve.get(other).body)
@@ -936,7 +938,7 @@ fn approve_band(eve: TestClient, bob: TestClient, body: Str) -> Text {
 
 test "a heater's values go back one at a time, in an order that keeps its rule" {
   with_server(() => {
-    (eve, bob) = (member("eve", :engineer), member("bob", :board))
+    (eve, bob) = team()
     (values, first, second) = each(
       (`{"on":6,"off":11}`, `{"on":5}`, `{"off":10}`),
       (`{"off":20,"on":15}`, `{"on":5}`, `{"off":10}`),
@@ -956,7 +958,7 @@ test "a heater's values go back one at a time, in an order that keeps its rule" 
 
 test "a part names just its own temporary values" {
   with_server(() => {
-    (eve, bob) = (member("eve", :engineer), member("bob", :board))
+    (eve, bob) = team()
     rule = `{"gains":"if en1 == 1 or en2 == 1 then a == b == c == d"}`
     batches = declare(bob, "loop", 2, `{"en1":1,"en2":1,"a":1,"b":1,"c":1,"d":1}`, rule)
     body = with_via(`{"a":2,"b":2,"c":2,"d":2}`, `{"en1":[0],"en2":[0]}`)
@@ -973,7 +975,7 @@ test "a part names just its own temporary values" {
 
 test "a bad upload limit is refused, and the way back's other refusals are as they were" {
   with_server(() => {
-    (eve, bob) = (member("eve", :engineer), member("bob", :board))
+    (eve, bob) = team()
     path = approve_seven(eve, bob)
     for bad in ["0", "1001", "1.5", "two", "-1", "", "1&upload_limit=2", "99999999999999999999"] {
       reply = eve.get("{path}/way-back/2?upload_limit={bad}")
@@ -991,8 +993,8 @@ test "a bad upload limit is refused, and the way back's other refusals are as th
 
 test "a way back is refused if its parts would break a rule, but not from before that upload" {
   with_server(() => {
-    (eve, bea) = mission()
-    path = stopped_at(eve, bea, batches_path, warmer, 2)
+    (eve, bob) = team_with_probe()
+    path = stopped_at(eve, bob, batches_path, warmer, 2)
     refused = way_back(eve, path, 2, limit: 1)
     expect refused.status() == 422 and refused.text_at("error") == "impossible"
     expect refused.text_at("message")
@@ -1010,7 +1012,7 @@ fn approve_radio(eve: TestClient, bob: TestClient) -> Text {
 
 test "the latest uploads can be undone in parts, though an earlier one has no safe cut" {
   with_server(() => {
-    (eve, bob) = (member("eve", :engineer), member("bob", :board))
+    (eve, bob) = team()
     path = approve_radio(eve, bob)
     refusals: List<(Text, Text, Text)> = [
       ("3?upload_limit=1", "from 2 to 1", "gain"),
@@ -1033,7 +1035,7 @@ test "the latest uploads can be undone in parts, though an earlier one has no sa
 
 test "the way back stops at the point that's asked for, which can't be past its start" {
   with_server(() => {
-    (eve, bob) = (member("eve", :engineer), member("bob", :board))
+    (eve, bob) = team()
     from = "{approve_radio(eve, bob)}/way-back"
     expect eve.get("{from}/3?to=1").json_at("uploads")
       == `[{"from":3,"to":2,"values":{"x":0,"y":0}},{"from":2,"to":1,"values":{"a":1,"b":1}}]`
@@ -1059,7 +1061,7 @@ fn unknown_name(reply: Reply) -> Text? {
 
 test "a misspelt query field is refused, and nothing is done" {
   with_server(() => {
-    (eve, bob) = (member("eve", :engineer), member("bob", :board))
+    (eve, bob) = team()
     path = approve_radio(eve, bob)
     mistakes: List<(Text, Text)> = [
       ("/way-back/3?limit=1", "limit"),
@@ -1088,7 +1090,7 @@ test "a misspelt query field is refused, and nothing is done" {
 // A body that the route can read.
 table body_for(method: Str, pattern: Str) -> Text {
   "POST" | "/spacecraft"               => probe
-  "PUT"  | "/spacecraft/:name"         => `{"revision":1,` + heater + "}"
+  "PUT"  | "/spacecraft/:name"         => `{"revision":1,` + probe_fields + "}"
   "POST" | "/spacecraft/:name/batches" => warmer
   "POST" | "/batches/:id/reject"       => `{"reason":"No"}`
   "POST" | "/batches/:id/progress"     => `{"from":0,"to":1}`
@@ -1106,7 +1108,7 @@ table query_fields(method: Str, pattern: Str) -> List<Text> {
 // It asks the server for its routes, so it covers any that's added later.
 test "no route for spacecraft or batches ignores a query field" {
   with_server(() => {
-    (eve, bob) = (member("eve", :engineer), member("bob", :board))
+    (eve, bob) = team()
     batches = declare_heater(bob)
     ids = [approve_radio(eve, bob), "/batches/{eve.post(batches, walked_band).text_at("id")}"].map(
       path => copy path.trim_prefix("/batches/")
@@ -1167,8 +1169,8 @@ test "a batch that was open before there was via is shown as it was, and is clos
 
 fn compare_with_model(seed: Int, walks: Bool) {
   with_server(() => {
-    var model =
-      Mission([member("eve", :engineer), member("bea", :board), log_in("root")], seed, walks)
+    (eve, bob) = team()
+    var model = Mission([eve, bob, log_in("root")], seed, walks)
     for step in 0..40 {
       model.take_step()
       if step == 20 {
@@ -1193,11 +1195,11 @@ test "the server agrees with the model on batches that take detours" (seed: Int)
 
 // Sends every step of a batch's life, each under its own key, and stops at one that doesn't
 // succeed.
-fn fly(eve: TestClient, bea: TestClient) -> Int {
+fn fly(eve: TestClient, bob: TestClient) -> Int {
   submitted = eve.with_header("idempotency-key", "submit").post(batches_path, warmer)
   if submitted.end is not :status(201) { return 0 }
   path = "/batches/{submitted.text_at("id")}"
-  if approve(bea.with_header("idempotency-key", "approve"), path).end is not :status(200) {
+  if approve(bob.with_header("idempotency-key", "approve"), path).end is not :status(200) {
     return 1
   }
 
@@ -1205,7 +1207,7 @@ fn fly(eve: TestClient, bea: TestClient) -> Int {
     return 2
   }
 
-  if close(bea.with_header("idempotency-key", "close"), path, 1).end is not :status(200) {
+  if close(bob.with_header("idempotency-key", "close"), path, 1).end is not :status(200) {
     return 3
   }
 
@@ -1216,8 +1218,8 @@ fn fly(eve: TestClient, bea: TestClient) -> Int {
 test "whatever fails, what was acknowledged is kept, and a retry does nothing twice" {
   set_time_limit(5m)
   with_server(() => {
-    (eve, bea) = mission()
-    acknowledged = simulate(() => fly(eve, bea))
+    (eve, bob) = team_with_probe()
+    acknowledged = simulate(() => fly(eve, bob))
     if acknowledged >= 1 {
       status = eve.get(batches_path).text_at("batches.0.status")
       if acknowledged >= 2 { expect status != "proposed" }
@@ -1225,7 +1227,7 @@ test "whatever fails, what was acknowledged is kept, and a retry does nothing tw
       if acknowledged == 4 { expect status == "closed" }
     }
 
-    expect fly(eve, bea) == 4
+    expect fly(eve, bob) == 4
     expect eve.get(batches_path).int_at("batches.size") == 1
     expect on_board(eve) == at_stopping_point[1]
     expect eve.get("/spacecraft/probe-1").int_at("revision") == 2
@@ -1235,11 +1237,11 @@ test "whatever fails, what was acknowledged is kept, and a retry does nothing tw
 // Takes a team's spacecraft through every route, and leaves a batch in each status.
 fn set_up_team(name: Str) -> Customer {
   root = log_in("root")
-  (eve, bea) = (member("{name}-eve", :engineer), member("{name}-bea", :board))
+  (eve, bob) = (member("{name}-eve", :engineer), member("{name}-bob", :board))
   _ = root.put("/members/{id_of("{name}-eve")}", `{"role":"engineer","disabled":false}`)
   for craft in ["{name}-1", "{name}-2"] {
-    _ = bea.post("/spacecraft", probe.replace("probe-1", craft))
-    _ = bea.put("/spacecraft/{craft}", revision_of_probe(1, 3))
+    _ = bob.post("/spacecraft", probe.replace("probe-1", craft))
+    _ = bob.put("/spacecraft/{craft}", revision_of_probe(1, 3))
   }
 
   _ = eve.post("/spacecraft/{name}-1/batches", `{"values":{"tx":2}}`)
@@ -1248,22 +1250,22 @@ fn set_up_team(name: Str) -> Customer {
   })
 
   _ = eve.delete(paths[0])
-  _ = bea.post("{paths[1]}/reject", `{"reason":"Too warm"}`)
+  _ = bob.post("{paths[1]}/reject", `{"reason":"Too warm"}`)
   for path in paths[3..] {
-    _ = approve(bea, path)
+    _ = approve(bob, path)
     _ = report(eve, path, 0, 1)
     _ = eve.get("{path}/way-back/1")
     _ = way_back(eve, path, 1, limit: 1)
   }
 
-  _ = close(bea, paths[3], 1)
+  _ = close(bob, paths[3], 1)
   _ = eve.post("/spacecraft/{name}-1/batches", warmer)
   Customer {
-    people: [root, bea, eve],
+    people: [root, bob, eve],
     refused: [
       (eve, "POST PUT /spacecraft /spacecraft/:name /members /members/:id"),
       (eve, "POST /batches/:id/approve /batches/:id/reject /batches/:id/close"),
-      (bea, "POST PUT /members /members/:id"),
+      (bob, "POST PUT /members /members/:id"),
     ],
   }
 }

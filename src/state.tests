@@ -55,18 +55,18 @@ test "only the board declares or revises a spacecraft" {
 
 test "a configuration never changes without a new revision" {
   new = heater("on=1 off=3")
-  expect is_allowed(with_probe(), "bea", :board, state => state.edit_probe(it => it.revise(new)))
-  expect not is_allowed(with_probe(), "bea", :board, state => {
+  expect is_allowed(with_probe(), "bob", :board, state => state.edit_probe(it => it.revise(new)))
+  expect not is_allowed(with_probe(), "bob", :board, state => {
     state.edit_probe(it => it.configuration = new)
   })
 
-  expect not is_allowed(with_probe(), "bea", :board, state => state.spacecraft.remove("probe"))
+  expect not is_allowed(with_probe(), "bob", :board, state => state.spacecraft.remove("probe"))
 }
 
 test "there are at most 1,000 spacecraft" {
   (count, craft) =
     (each(1_000, 1_001), Spacecraft { revision: 1, configuration: heater("on=1 off=2") })
-  allowed = is_allowed(State {}, "bea", :board, state => {
+  allowed = is_allowed(State {}, "bob", :board, state => {
     for i in 0..count { state.spacecraft.insert("s{i}", craft) }
   })
 
@@ -96,13 +96,13 @@ test "a member has at most 1,000 undecided batches" {
 
 fn signed(by: Str) -> Signature { Signature { by, at: Moment.epoch() } }
 
-const release = Release { approved: signed("bea"), stopping_point: 0 }
+const release = Release { approved: signed("bob"), stopping_point: 0 }
 
 fn State.set_status(edit self, status: Status) {
   expect @batches.update("b", it => it.status = status)
 }
 
-fn State.approve(edit self, by: Str = "bea") {
+fn State.approve(edit self, by: Str = "bob") {
   @set_status(:approved(Release { ..release, approved: signed(by) }))
 }
 
@@ -113,21 +113,21 @@ fn with_open_batch() -> State {
 }
 
 test "only the board approves, and never its own batch or a blocked one" {
-  expect is_allowed(with_batch(), "bea", :board, state => state.approve())
-  expect not is_allowed(with_batch(), "bea", :engineer, state => state.approve())
+  expect is_allowed(with_batch(), "bob", :board, state => state.approve())
+  expect not is_allowed(with_batch(), "bob", :engineer, state => state.approve())
   expect not is_allowed(with_batch(), "eve", :board, state => state.approve(by: "eve"))
-  expect not is_allowed(with_batch("on=9"), "bea", :board, state => state.approve())
+  expect not is_allowed(with_batch("on=9"), "bob", :board, state => state.approve())
 }
 
 test "only the board rejects, and never a blocked batch" {
-  reject = Status.rejected(Rejection { rejected: signed("bea"), reason: "Too warm" })
-  expect is_allowed(with_batch(), "bea", :board, state => state.set_status(reject))
-  expect not is_allowed(with_batch(), "bea", :engineer, state => state.set_status(reject))
-  expect not is_allowed(with_batch("on=9"), "bea", :board, state => state.set_status(reject))
+  reject = Status.rejected(Rejection { rejected: signed("bob"), reason: "Too warm" })
+  expect is_allowed(with_batch(), "bob", :board, state => state.set_status(reject))
+  expect not is_allowed(with_batch(), "bob", :engineer, state => state.set_status(reject))
+  expect not is_allowed(with_batch("on=9"), "bob", :board, state => state.set_status(reject))
 }
 
 test "nobody submits or decides in another's name" {
-  reject = Status.rejected(Rejection { rejected: signed("bea"), reason: "Too warm" })
+  reject = Status.rejected(Rejection { rejected: signed("bob"), reason: "Too warm" })
   expect not is_allowed(with_probe(), "mal", :admin, state => {
     state.batches.insert("b", batch_for("on=3 off=4"))
   })
@@ -143,13 +143,13 @@ test "nobody submits or decides in another's name" {
 }
 
 test "an approved sequence begins at its first stopping point" {
-  expect not is_allowed(with_batch(), "bea", :board, state => {
+  expect not is_allowed(with_batch(), "bob", :board, state => {
     state.set_status(:approved(Release { ..release, stopping_point: 1 }))
   })
 }
 
 test "an undecided batch is removed by its author, or by the board if it's blocked" {
-  (who, role, is_blocked) = (each("eve", "bea"), each(Role.all), each(false, true))
+  (who, role, is_blocked) = (each("eve", "bob"), each(Role.all), each(false, true))
   before = if is_blocked { with_batch("on=9") } else { with_batch() }
   expect is_allowed(before, who, role, state => state.batches.remove("b"))
     == (who == "eve" or (is_blocked and role != :engineer))
@@ -160,13 +160,13 @@ test "nobody removes a batch that the board has decided on" {
   decided.set_status(
     each(
       Status.approved(release),
-      Status.closed(release, signed("bea")),
-      Status.rejected(Rejection { rejected: signed("bea"), reason: "Too warm" }),
+      Status.closed(release, signed("bob")),
+      Status.rejected(Rejection { rejected: signed("bob"), reason: "Too warm" }),
     )
   )
   expect not is_allowed(
     decided,
-    each("eve", "bea"),
+    each("eve", "bob"),
     each(Role.all),
     state => state.batches.remove("b"),
   )
@@ -175,11 +175,11 @@ test "nobody removes a batch that the board has decided on" {
 test "a batch that was planned for another revision isn't approved" {
   var revised = with_batch()
   revised.edit_probe(it => it.revise(heater("on=1 off=3")))
-  expect not is_allowed(revised, "bea", :board, state => state.approve())
+  expect not is_allowed(revised, "bob", :board, state => state.approve())
 }
 
 test "a spacecraft doesn't change while it has an open batch" {
-  expect not is_allowed(with_open_batch(), "bea", :board, state => {
+  expect not is_allowed(with_open_batch(), "bob", :board, state => {
     state.edit_probe(it => it.revise(heater("on=1 off=3")))
   })
 }
@@ -187,18 +187,18 @@ test "a spacecraft doesn't change while it has an open batch" {
 // Closes the batch where it was last reported, and saves the spacecraft's next revision.
 fn State.close(edit self, configuration: Configuration, revision: Int = 2) {
   :approved(last) = (@batches.get("b") else panic("it's there")).status else panic("it's open")
-  @set_status(:closed(last, signed("bea")))
+  @set_status(:closed(last, signed("bob")))
   @spacecraft.put("probe", Spacecraft { revision, configuration })
 }
 
 test "only the board closes a batch, and a closed one never opens again" {
   start = heater("on=1 off=2")
-  expect is_allowed(with_open_batch(), "bea", :board, state => state.close(start))
-  expect not is_allowed(with_open_batch(), "bea", :engineer, state => state.close(start))
+  expect is_allowed(with_open_batch(), "bob", :board, state => state.close(start))
+  expect not is_allowed(with_open_batch(), "bob", :engineer, state => state.close(start))
 
   var closed = with_batch()
-  closed.set_status(:closed(release, signed("bea")))
-  expect not is_allowed(closed, "bea", :board, state => state.approve())
+  closed.set_status(:closed(release, signed("bob")))
+  expect not is_allowed(closed, "bob", :board, state => state.approve())
 }
 
 fn stopped_at(point: Size) -> State {
@@ -210,7 +210,7 @@ fn stopped_at(point: Size) -> State {
 test "closing a batch saves the values at its stopping point, and no others" {
   (point, saved) = (each(0..=2), each(0..=2))
   values = ["on=1 off=2", "on=1 off=4", "on=3 off=4"][saved]
-  expect is_allowed(stopped_at(point), "bea", :board, state => state.close(heater(values)))
+  expect is_allowed(stopped_at(point), "bob", :board, state => state.close(heater(values)))
     == (saved == point)
 }
 
@@ -221,10 +221,10 @@ test "closing a batch keeps the rules and the limit, and always makes a new revi
     configured(1, start, []),
     configured(1, start, ["on <= off"]),
   ] {
-    expect not is_allowed(with_open_batch(), "bea", :board, state => state.close(other))
+    expect not is_allowed(with_open_batch(), "bob", :board, state => state.close(other))
   }
 
-  expect not is_allowed(with_open_batch(), "bea", :board, state => {
+  expect not is_allowed(with_open_batch(), "bob", :board, state => {
     state.close(heater("on=1 off=2"), revision: 1)
   })
 }
@@ -243,7 +243,7 @@ test "closing a batch saves no temporary value, unless the board says to keep it
   before.spacecraft.insert("probe", Spacecraft { revision: 1, configuration })
   before.batches.insert("b", batch)
   saved = values_of(["on=1 off=2", "on=0 off=2", "on=0 off=1", "on=2 off=1"][point])
-  allowed = is_allowed(before, "bea", :board, state => {
+  allowed = is_allowed(before, "bob", :board, state => {
     state.close(configured(1, saved, ["on != off"]))
     expect state.batches.update("b", it => it.keep_temporary = keep_temporary)
   })
