@@ -145,7 +145,6 @@ test "of two revisions that are made from the same one, only one is saved" {
   })
 }
 
-const batches_path = "/spacecraft/probe-1/batches"
 const warmer = `{"title":"Warmer","values":{"heater_on":15,"tx":2,"rx":2,"heater_off":20}}`
 
 // As `team`, once bob has declared the probe.
@@ -155,15 +154,24 @@ fn team_with_probe() -> (TestClient, TestClient) {
   (eve, bob)
 }
 
-// Returns the new batch's path.
-fn submit(client: TestClient, batch: Str = warmer) -> Text {
-  "/batches/{client.post(batches_path, batch).text_at("id")}"
+fn batches_of(craft: Str) -> Text { "/spacecraft/{craft}/batches" }
+
+fn submit(client: TestClient, body: Str = warmer, to: Str = "probe-1") -> Reply {
+  client.post(batches_of(to), body)
+}
+
+// The path of the batch that a reply shows.
+fn path_of(shown: Reply) -> Text { "/batches/{shown.text_at("id")}" }
+
+// Submits a batch, and returns its path.
+fn new_batch(client: TestClient, body: Str = warmer, to: Str = "probe-1") -> Text {
+  path_of(submit(client, body, to))
 }
 
 test "a batch is divided into uploads, and goes stale when the spacecraft changes" {
   with_server(() => {
     (eve, bob) = team_with_probe()
-    path = submit(eve)
+    path = new_batch(eve)
     shown = bob.get(path)
     expect shown.text_at("status") == "proposed"
     expect shown.json_at("starting_values") == `{"heater_on":5,"heater_off":10.5,"tx":1,"rx":1}`
@@ -179,7 +187,7 @@ test "a batch is divided into uploads, and goes stale when the spacecraft change
 test "a spacecraft that's sent back with its rules in another order keeps its revision" {
   with_server(() => {
     (eve, bob) = team_with_probe()
-    path = submit(eve)
+    path = new_batch(eve)
     reordered = `{"revision":1,"upload_limit":2,`
       + `"values":{"heater_off":10.5,"heater_on":5,"rx":1,"tx":1},`
       + `"rules":{"same-channel":"tx == rx","heater":"heater_on < heater_off"}}`
@@ -191,14 +199,14 @@ test "a spacecraft that's sent back with its rules in another order keeps its re
 test "a batch that has no sequence is kept as blocked, with the rules in its way" {
   with_server(() => {
     (eve, bob) = team_with_probe()
-    broken = eve.post(batches_path, `{"values":{"heater_on":10.5}}`)
+    broken = submit(eve, `{"values":{"heater_on":10.5}}`)
     expect broken.status() == 201 and broken.text_at("status") == "blocked"
     expect broken.json_at("obstruction") == `{"reason":"breaks_rules","rules":["heater"]}`
 
     _ = bob.put("/spacecraft/probe-1", revision_of_probe(1, 1))
-    expect eve.get(submit(eve)).json_at("obstruction")
+    expect eve.get(new_batch(eve)).json_at("obstruction")
       == `{"reason":"impossible","rules":["same-channel"]}`
-    hurried = submit(eve, `{"values":{"heater_on":15,"heater_off":20},"budget":1}`)
+    hurried = new_batch(eve, `{"values":{"heater_on":15,"heater_off":20},"budget":1}`)
     expect eve.get(hurried).json_at("obstruction")
       == `{"reason":"out_of_budget","rules":["heater"]}`
   })
@@ -207,22 +215,22 @@ test "a batch that has no sequence is kept as blocked, with the rules in its way
 test "a value that's already set isn't uploaded, and an unknown parameter is refused" {
   with_server(() => {
     (eve, _) = team_with_probe()
-    reply = eve.post(batches_path, `{"values":{"tx":1,"heater_on":6}}`)
+    reply = submit(eve, `{"values":{"tx":1,"heater_on":6}}`)
     expect reply.json_at("uploads") == `[{"from":0,"to":1,"values":{"heater_on":6}}]`
-    expect eve.post(batches_path, `{"values":{"tx":1.0}}`).text_at("error") == "no_change"
-    expect eve.post(batches_path, `{"values":{"heater_on":6,"ty":1}}`).text_at("message")
+    expect submit(eve, `{"values":{"tx":1.0}}`).text_at("error") == "no_change"
+    expect submit(eve, `{"values":{"heater_on":6,"ty":1}}`).text_at("message")
       == "there's no parameter ty"
-    expect eve.post("/spacecraft/probe-2/batches", warmer).status() == 404
+    expect submit(eve, to: "probe-2").status() == 404
   })
 }
 
 test "batches are listed newest first, and only its author can withdraw a proposed one" {
   with_server(() => {
     (eve, bob) = team_with_probe()
-    (first, second) = (submit(eve), submit(eve))
-    page = bob.get("{batches_path}?limit=1")
+    (first, second) = (new_batch(eve), new_batch(eve))
+    page = bob.get("{batches_of("probe-1")}?limit=1")
     expect second.ends_with(page.text_at("batches.0.id"))
-    rest = bob.get("{batches_path}?from={page.text_at("next")}")
+    rest = bob.get("{batches_of("probe-1")}?from={page.text_at("next")}")
     expect first.ends_with(rest.text_at("batches.0.id")) and rest.json_at("next") == "null"
 
     expect bob.delete(first).status() == 403
@@ -235,8 +243,8 @@ test "the board removes anyone's blocked batch, but not a proposed one" {
   with_server(() => {
     ((eve, bob), ed) = (team(), member("ed", :engineer))
     _ = bob.post("/spacecraft", long_probe)
-    blocked = submit(eve, `{"values":{"x":9}}`)
-    proposed = submit(eve, `{"values":{"freq":2250000000.5}}`)
+    blocked = new_batch(eve, `{"values":{"x":9}}`)
+    proposed = new_batch(eve, `{"values":{"freq":2250000000.5}}`)
     for refused in [ed.delete(blocked), bob.delete(proposed)] {
       expect refused.status() == 403 and refused.text_at("error") == "not_author"
     }
@@ -248,13 +256,17 @@ test "the board removes anyone's blocked batch, but not a proposed one" {
 
 fn approve(client: TestClient, batch: Str) -> Reply { client.post("{batch}/approve", "") }
 
+fn reject(client: TestClient, batch: Str, reason: Str) -> Reply {
+  client.post("{batch}/reject", json.object().put("reason", reason).finish())
+}
+
 const undo_channels = `{"from":2,"to":1,"values":{"tx":1,"rx":1}}`
 const undo_heater = `{"from":1,"to":0,"values":{"heater_on":5,"heater_off":10.5}}`
 
 test "the board approves a sequence, and gets a way back from every stopping point" {
   with_server(() => {
     (eve, bob) = team_with_probe()
-    path = submit(eve)
+    path = new_batch(eve)
     expect approve(eve, path).status() == 403
     expect eve.get("{path}/way-back/1").text_at("error") == "not_open"
 
@@ -271,16 +283,16 @@ test "the board approves a sequence, and gets a way back from every stopping poi
 test "a batch that's blocked, rejected, stale or the approver's own isn't approved" {
   with_server(() => {
     (eve, bob) = team_with_probe()
-    expect approve(bob, submit(eve, `{"values":{"tx":2}}`)).text_at("error") == "blocked"
-    expect approve(bob, submit(bob)).text_at("error") == "own_batch"
+    expect approve(bob, new_batch(eve, `{"values":{"tx":2}}`)).text_at("error") == "blocked"
+    expect approve(bob, new_batch(bob)).text_at("error") == "own_batch"
 
-    rejected = submit(eve)
-    expect eve.post("{rejected}/reject", `{"reason":"Too warm"}`).status() == 403
-    expect bob.post("{rejected}/reject", `{"reason":"Too warm"}`).text_at("reason") == "Too warm"
+    rejected = new_batch(eve)
+    expect reject(eve, rejected, "Too warm").status() == 403
+    expect reject(bob, rejected, "Too warm").text_at("reason") == "Too warm"
     expect approve(bob, rejected).text_at("error") == "decided"
     expect eve.delete(rejected).text_at("error") == "decided"
 
-    stale = submit(eve)
+    stale = new_batch(eve)
     _ = bob.put("/spacecraft/probe-1", revision_of_probe(1, 1))
     expect approve(bob, stale).text_at("error") == "stale"
   })
@@ -289,10 +301,10 @@ test "a batch that's blocked, rejected, stale or the approver's own isn't approv
 test "an open batch has its spacecraft to itself" {
   with_server(() => {
     (eve, bob) = team_with_probe()
-    (first, second) = (submit(eve), submit(eve))
+    (first, second) = (new_batch(eve), new_batch(eve))
     _ = approve(bob, first)
     expect approve(bob, second).text_at("error") == "batch_open"
-    expect eve.post(batches_path, warmer).text_at("error") == "batch_open"
+    expect submit(eve).text_at("error") == "batch_open"
     expect bob.put("/spacecraft/probe-1", revision_of_probe(1, 3)).text_at("error") == "batch_open"
   })
 }
@@ -301,7 +313,10 @@ test "an open batch has its spacecraft to itself" {
 test "of two approvals and a revision that arrive together, only one goes through" {
   with_server(() => {
     (eve, bob) = team_with_probe()
-    paths = [submit(eve, `{"values":{"heater_on":9}}`), submit(eve, `{"values":{"heater_off":6}}`)]
+    paths = [
+      new_batch(eve, `{"values":{"heater_on":9}}`),
+      new_batch(eve, `{"values":{"heater_off":6}}`),
+    ]
     statuses = simulate(only: [], () => tasks.map_index(3, i => {
       if i < 2 { return approve(bob, paths[i]).status() }
       bob.put("/spacecraft/probe-1", revision_of_probe(1, 3)).status()
@@ -317,18 +332,18 @@ test "a batch that's submitted during a revision is never proposed with the old 
   with_server(() => {
     (eve, bob) = team_with_probe()
     replies = simulate(only: [], () => tasks.map_index(2, i => {
-      if i == 0 { return eve.post(batches_path, warmer) }
+      if i == 0 { return submit(eve) }
       bob.put("/spacecraft/probe-1", revision_of_probe(1, 1))
     }))
 
     expect replies[1].status() == 200
     if replies[0].status() == 201 {
-      saved = eve.get("/batches/{replies[0].text_at("id")}")
+      saved = eve.get(path_of(replies[0]))
       expect saved.text_at("status")
         == if saved.int_at("revision") == 1 { "stale" } else { "blocked" }
     } else {
       expect replies[0].status() == 409 and replies[0].text_at("error") == "stale"
-      expect eve.get(batches_path).int_at("batches.size") == 0
+      expect eve.get(batches_of("probe-1")).int_at("batches.size") == 0
     }
   })
 }
@@ -337,8 +352,10 @@ fn report(client: TestClient, batch: Str, from: Int, to: Int) -> Reply {
   client.post("{batch}/progress", json.object().put("from", from).put("to", to).finish())
 }
 
-fn close(client: TestClient, batch: Str, point: Int) -> Reply {
-  client.post("{batch}/close", json.object().put("stopping_point", point).finish())
+fn close(client: TestClient, batch: Str, point: Int, keep_temporary: Bool? = none) -> Reply {
+  var body = json.object().put("stopping_point", point)
+  if keep_temporary is some(keep) { body = body.put("keep_temporary", keep) }
+  client.post("{batch}/close", body.finish())
 }
 
 fn on_board(client: TestClient) -> Text { client.get("/spacecraft/probe-1").json_at("values") }
@@ -353,7 +370,7 @@ test "the values follow the reports, and the next batch starts from where the la
   end = each(0..=2)
   with_server(() => {
     (eve, bob) = team_with_probe()
-    (path, rival) = (submit(eve), submit(eve))
+    (path, rival) = (new_batch(eve), new_batch(eve))
     expect report(eve, path, 0, 1).text_at("error") == "not_open"
     _ = approve(bob, path)
     expect path.ends_with(eve.get("/spacecraft/probe-1").text_at("open_batch"))
@@ -370,7 +387,7 @@ test "the values follow the reports, and the next batch starts from where the la
     expect report(eve, path, end, 0).text_at("error") == "not_open"
     expect approve(bob, rival).text_at("error") == "stale"
 
-    next = submit(eve, `{"values":{"heater_on":0,"heater_off":1,"tx":7,"rx":7}}`)
+    next = new_batch(eve, `{"values":{"heater_on":0,"heater_off":1,"tx":7,"rx":7}}`)
     expect approve(bob, next).json_at("starting_values") == at_stopping_point[end]
   })
 }
@@ -380,10 +397,10 @@ fn id_of(name: Str) -> Text { try_log_in(name, "{name} password").text_at("id") 
 test "a batch shows who submitted, approved, closed or rejected it" {
   with_server(() => {
     (eve, bob) = team_with_probe()
-    (path, rival) = (submit(eve), submit(eve))
+    (path, rival) = (new_batch(eve), new_batch(eve))
     _ = approve(bob, path)
     _ = close(log_in("root"), path, 0)
-    _ = bob.post("{rival}/reject", `{"reason":"Too late"}`)
+    _ = reject(bob, rival, "Too late")
 
     closed = eve.get(path)
     expect closed.text_at("title") == "Warmer" and closed.text_at("submitted.by") == id_of("eve")
@@ -402,7 +419,7 @@ test "a first admin disables an admin who has left, and other admins can't" {
   with_server(() => {
     (root, (eve, _)) = (log_in("root"), team_with_probe())
     (ann, _) = (member("ann", :admin), member("al", :admin))
-    (path, ann_id) = (submit(eve), id_of("ann"))
+    (path, ann_id) = (new_batch(eve), id_of("ann"))
     expect approve(ann, path).status() == 200
     for (client, name) in [(ann, "al"), (ann, "root"), (root, "root")] {
       expect set_access(client, id_of(name), :admin, disabled: true) == 403
@@ -516,7 +533,7 @@ test "a first admin's account is handed over by changing its password" {
 test "a report or a close from someone who is out of date is refused" {
   with_server(() => {
     (eve, bob) = team_with_probe()
-    path = submit(eve)
+    path = new_batch(eve)
     _ = approve(bob, path)
     expect report(eve, path, 0, 3).text_at("error") == "no_such_point"
     statuses = simulate(only: [], () => tasks.map_index(3, i => {
@@ -536,12 +553,12 @@ test "a full store takes a report, a close and the removal of a blocked batch, e
   with_server(() => {
     ((eve, bob), ed) = (team_with_probe(), member("ed", :engineer))
     _ = bob.post("/spacecraft", probe.replace("probe-1", "probe-2"))
-    (path, other, bad) = (submit(eve), "/spacecraft/probe-2/batches", `{"values":{"tx":2}}`)
+    (path, bad) = (new_batch(eve), `{"values":{"tx":2}}`)
     _ = approve(bob, path)
-    blocked = "/batches/{eve.post(other, bad).text_at("id")}"
+    blocked = new_batch(eve, bad, to: "probe-2")
 
     runtime.simulate_memory_shortage(true)
-    expect eve.post(other, bad).status() == 507
+    expect submit(eve, bad, to: "probe-2").status() == 507
     expect report(with_key(ed, "report"), path, 0, 1).status() == 200
     expect close(with_key(bob, "close"), path, 1).status() == 200
     expect with_key(bob, "remove").delete(blocked).status() == 204
@@ -551,14 +568,14 @@ test "a full store takes a report, a close and the removal of a blocked batch, e
     start([])
     expect on_board(eve) == at_stopping_point[1] and eve.get(path).text_at("status") == "closed"
     expect eve.get(blocked).status() == 404
-    expect eve.post(other, bad).status() == 201
+    expect submit(eve, bad, to: "probe-2").status() == 201
   })
 }
 
 test "a full store honors the keys that it has, and takes a report as if it had no new one" {
   with_server(() => {
     (eve, bob) = team_with_probe()
-    path = submit(eve)
+    path = new_batch(eve)
     _ = approve(bob, path)
     first = report(with_key(eve, "kept"), path, 0, 1)
 
@@ -573,24 +590,25 @@ test "a full store honors the keys that it has, and takes a report as if it had 
 test "a full store refuses every other write, but still gives a repeat its first response" {
   with_server(() => {
     (eve, bob) = team_with_probe()
-    first = with_key(eve, "kept").post(batches_path, warmer)
-    path = "/batches/{first.text_at("id")}"
+    first = submit(with_key(eve, "kept"))
+    path = path_of(first)
 
     runtime.simulate_memory_shortage(true)
     refused = [
       bob.post("/spacecraft", probe.replace("probe-1", "probe-2")),
       bob.put("/spacecraft/probe-1", revision_of_probe(1, 3)),
-      eve.post(batches_path, warmer),
+      submit(eve),
       approve(bob, path),
-      bob.post("{path}/reject", `{"reason":"No"}`),
+      reject(bob, path, "No"),
     ]
 
     for reply in refused {
       expect reply.status() == 507 and reply.text_at("error") == "memory"
     }
 
-    expect with_key(eve, "kept").post(batches_path, warmer).body == first.body
-    expect eve.get(batches_path).int_at("batches.size") == 1 and eve.get(path).body == first.body
+    expect submit(with_key(eve, "kept")).body == first.body
+    expect eve.get(batches_of("probe-1")).int_at("batches.size") == 1
+      and eve.get(path).body == first.body
   })
 }
 
@@ -617,7 +635,7 @@ test "a batch's starting values and its way back show a long value in quotes" {
   with_server(() => {
     (eve, bob) = team()
     _ = bob.post("/spacecraft", long_probe)
-    path = submit(eve, `{"values":{"freq":2250000000.5}}`)
+    path = new_batch(eve, `{"values":{"freq":2250000000.5}}`)
     approved = approve(member("ann", :admin), path)
     expect approved.json_at("uploads.0.values") == `{"freq":2250000000.5}`
     before = `{"freq":"2250000000.123456789"}`
@@ -644,8 +662,8 @@ test "no reply in a batch's life has a number that a float would change" (seed: 
     (eve, bob) = team()
     craft = "\"upload_limit\":10,\"rules\":\{\},\"values\":{first}\}"
     declared = bob.post("/spacecraft", `{"name":"probe-1",` + craft)
-    submitted = eve.post(batches_path, `{"values":` + second + "}")
-    path = "/batches/{submitted.text_at("id")}"
+    submitted = submit(eve, `{"values":` + second + "}")
+    path = path_of(submitted)
     replies = [
       declared,
       submitted,
@@ -664,11 +682,11 @@ test "no reply in a batch's life has a number that a float would change" (seed: 
   })
 }
 
-// Declares a spacecraft with one rule, and returns the path of its batches.
-fn declare(board: TestClient, name: Str, limit: Int, values: Str, rule: Str) -> Text {
-  body = "\{\"name\":\"{name}\",\"upload_limit\":{limit},\"values\":{values},\"rules\":{rule}\}"
+// Returns the spacecraft's name.
+fn declare(board: TestClient, name: Str, limit: Int, values: Str, rules: Str) -> Text {
+  body = "\{\"name\":\"{name}\",\"upload_limit\":{limit},\"values\":{values},\"rules\":{rules}\}"
   expect board.post("/spacecraft", body).status() == 201
-  "/spacecraft/{name}/batches"
+  name
 }
 
 fn declare_heater(board: TestClient) -> Text {
@@ -689,13 +707,13 @@ const new_gains = with_via(`{"a":2,"b":2,"c":2}`, `{"en":[0]}`)
 test "a heater's band is walked upward through the values that are offered" {
   with_server(() => {
     (eve, bob) = team()
-    batches = declare_heater(bob)
+    craft = declare_heater(bob)
     for body in [`{"values":{"on":15,"off":20}}`, with_via(higher_band, `{"on":[11],"off":[13]}`)] {
-      expect eve.post(batches, body).json_at("obstruction")
+      expect submit(eve, body, to: craft).json_at("obstruction")
         == `{"reason":"impossible","rules":["band"]}`
     }
 
-    shown = eve.post(batches, walked_band)
+    shown = submit(eve, walked_band, to: craft)
     expect shown.json_at("via") == `{"on":[11],"off":[13,18,99]}`
     expect shown.json_at("uploads")
       == `[{"from":0,"to":1,"values":{"off":13},"temporary":["off"]},`
@@ -708,14 +726,14 @@ test "a heater's band is walked upward through the values that are offered" {
 test "a loop is switched off and on again, but only if its gains don't fit in one upload" {
   with_server(() => {
     (eve, bob) = team()
-    shown = eve.post(declare_loop(bob, "loop", 1), new_gains)
+    shown = submit(eve, new_gains, to: declare_loop(bob, "loop", 1))
     expect shown.int_at("uploads.size") == 5
     expect shown.json_at("uploads.0") == `{"from":0,"to":1,"values":{"en":0},"temporary":["en"]}`
     expect shown.json_at("uploads.4") == `{"from":4,"to":5,"values":{"en":1}}`
     expect shown.json_at("starting_values") == `{"en":1,"a":1,"b":1,"c":1}`
     expect shown.json_at("values") == `{"a":2,"b":2,"c":2}`
 
-    expect eve.post(declare_loop(bob, "roomy", 3), new_gains).json_at("uploads")
+    expect submit(eve, new_gains, to: declare_loop(bob, "roomy", 3)).json_at("uploads")
       == `[{"from":0,"to":1,"values":{"a":2,"b":2,"c":2}}]`
   })
 }
@@ -723,12 +741,12 @@ test "a loop is switched off and on again, but only if its gains don't fit in on
 test "two channels are swapped through one spare, and a long temporary value is in quotes" {
   with_server(() => {
     (eve, bob) = team()
-    batches = declare(bob, "radio", 1, `{"a":1,"b":2}`, `{"apart":"a != b"}`)
-    shown = eve.post(batches, with_via(`{"a":2,"b":1}`, `{"a":[0],"b":[3]}`))
+    craft = declare(bob, "radio", 1, `{"a":1,"b":2}`, `{"apart":"a != b"}`)
+    shown = submit(eve, with_via(`{"a":2,"b":1}`, `{"a":[0],"b":[3]}`), to: craft)
     sent = List.filled_by(shown.int_at("uploads.size"), i => shown.json_at("uploads.{i}.values"))
     expect sent.join("") is `{"a":0}{"b":1}{"a":2}` | `{"b":3}{"a":2}{"b":1}`
 
-    long = eve.post(batches, with_via(`{"a":2,"b":1}`, `{"a":["2250000000.123456789"]}`))
+    long = submit(eve, with_via(`{"a":2,"b":1}`, `{"a":["2250000000.123456789"]}`), to: craft)
     expect long.json_at("via") == `{"a":["2250000000.123456789"]}`
     expect long.json_at("uploads.0.values") == `{"a":"2250000000.123456789"}`
   })
@@ -743,16 +761,16 @@ test "a long search isn't stopped for the time that it computes" {
   body = json.object().put("values", puzzle.wanted).put("via", puzzle.via)
   with_server(() => {
     bob = member("bob", :board)
-    batches = declare(bob, "loops", 1, json.encode(puzzle.start), json.encode(rules))
-    submitted = bob.post(batches, body.finish())
+    craft = declare(bob, "loops", 1, json.encode(puzzle.start), json.encode(rules))
+    submitted = submit(bob, body.finish(), to: craft)
     expect submitted.status() == 201 and submitted.text_at("status") == "proposed"
     expect submitted.int_at("uploads.size") == 52
   })
 }
 
 // Submits a batch, has it approved and reports it at a stopping point. Returns its path.
-fn stopped_at(eve: TestClient, bob: TestClient, batches: Str, body: Str, point: Int) -> Text {
-  path = "/batches/{eve.post(batches, body).text_at("id")}"
+fn stopped_at(eve: TestClient, bob: TestClient, craft: Str, body: Str, point: Int) -> Text {
+  path = new_batch(eve, body, to: craft)
   expect approve(bob, path).status() == 200 and report(eve, path, 0, point).status() == 200
   path
 }
@@ -779,20 +797,15 @@ test "a batch and its spacecraft show the temporary values on board, and the way
   })
 }
 
-fn close_keeping(client: TestClient, batch: Str, point: Int, keep: Bool = true) -> Reply {
-  body = json.object().put("stopping_point", point).put("keep_temporary", keep).finish()
-  client.post("{batch}/close", body)
-}
-
 test "a batch isn't closed with a temporary value on board, and its other refusals come first" {
   with_server(() => {
     (eve, bob) = team()
     path = stopped_at(eve, bob, declare_heater(bob), walked_band, 3)
-    for refused in [close(bob, path, 3), close_keeping(bob, path, 3, keep: false)] {
+    for refused in [close(bob, path, 3), close(bob, path, 3, keep_temporary: false)] {
       expect refused.status() == 409 and refused.text_at("error") == "temporary_values"
     }
 
-    expect close_keeping(eve, path, 3).status() == 403
+    expect close(eve, path, 3, keep_temporary: true).status() == 403
     expect close(bob, path, 2).text_at("error") == "moved"
     expect report(eve, path, 3, 5).status() == 200
     closed = close(bob, path, 5)
@@ -805,7 +818,7 @@ test "the board may keep a temporary value, which is then an ordinary one" {
     (eve, bob) = team()
     path = stopped_at(eve, bob, declare_loop(bob, "loop", 1), new_gains, 4)
     expect close(bob, path, 4).text_at("error") == "temporary_values"
-    expect close_keeping(bob, path, 4).status() == 200
+    expect close(bob, path, 4, keep_temporary: true).status() == 200
 
     craft = eve.get("/spacecraft/loop")
     expect craft.int_at("revision") == 2 and not craft.contains("temporary_on_board")
@@ -838,8 +851,8 @@ test "an upload's temporary values are named in order" {
   with_server(() => {
     bob = member("bob", :board)
     rule = `{"gains":"if z == 1 then a == b == c","pair":"y == z"}`
-    batches = declare(bob, "loop", 2, `{"z":1,"y":1,"a":1,"b":1,"c":1}`, rule)
-    shown = bob.post(batches, with_via(`{"a":2,"b":2,"c":2}`, `{"z":[0],"y":[0]}`))
+    craft = declare(bob, "loop", 2, `{"z":1,"y":1,"a":1,"b":1,"c":1}`, rule)
+    shown = submit(bob, with_via(`{"a":2,"b":2,"c":2}`, `{"z":[0],"y":[0]}`), to: craft)
     expect shown.json_at("uploads.0.temporary") == `["y","z"]`
   })
 }
@@ -847,7 +860,7 @@ test "an upload's temporary values are named in order" {
 test "a bad via is refused, after an unknown parameter and a batch that changes nothing" {
   with_server(() => {
     (eve, bob) = team()
-    batches = declare_heater(bob)
+    craft = declare_heater(bob)
     refusals: List<(Text, Text, Text)> = [
       (higher_band, `{"on":[]}`, "bad_via"),
       (higher_band, `{"on":{"step":0}}`, "bad_via"),
@@ -861,20 +874,21 @@ test "a bad via is refused, after an unknown parameter and a batch that changes 
     ]
 
     for (values, via, code) in refusals {
-      reply = eve.post(batches, with_via(values, via))
+      reply = submit(eve, with_via(values, via), to: craft)
       expect reply.status() == 422 and reply.text_at("error") == code
     }
 
     for offer in ["3", "null", `{}`, `{"step":1,"to":9}`, `["five"]`, "[9000000001]"] {
-      expect eve.post(batches, with_via(higher_band, "\{\"on\":{offer}\}")).status() == 400
+      expect submit(eve, with_via(higher_band, "\{\"on\":{offer}\}"), to: craft).status() == 400
     }
 
-    expect eve.post(batches, with_via(higher_band, `{"on":{"step":0.5}}`)).int_at("via.on.size")
+    expect submit(eve, with_via(higher_band, `{"on":{"step":0.5}}`), to: craft)
+        .int_at("via.on.size")
       == 19
-    expect eve.post(batches, with_via(`{"on":15}`, `{"off":[20]}`)).json_at("obstruction")
+    expect submit(eve, with_via(`{"on":15}`, `{"off":[20]}`), to: craft).json_at("obstruction")
       == `{"reason":"breaks_rules","rules":["band"]}`
-    expect eve.post(batches, with_via(`{"on":6}`, `{"on":[5]}`)).json_at("via") == `{"on":[]}`
-    expect not eve.post(batches, with_via(`{"on":6}`, `{}`)).body.contains("via")
+    expect submit(eve, with_via(`{"on":6}`, `{"on":[5]}`), to: craft).json_at("via") == `{"on":[]}`
+    expect not submit(eve, with_via(`{"on":6}`, `{}`), to: craft).body.contains("via")
   })
 }
 
@@ -882,8 +896,8 @@ test "a bad via is refused, after an unknown parameter and a batch that changes 
 // sets them all, in an upload of five and one of two.
 fn approve_seven(eve: TestClient, bob: TestClient) -> Text {
   zeros = `{"a":0,"b":0,"c":0,"d":0,"e":0,"f":0,"g":0}`
-  batches = declare(bob, "probe", 5, zeros, `{}`)
-  stopped_at(eve, bob, batches, "\{\"values\":{zeros.replace("0", "1")}\}", 0)
+  craft = declare(bob, "probe", 5, zeros, `{}`)
+  stopped_at(eve, bob, craft, "\{\"values\":{zeros.replace("0", "1")}\}", 0)
 }
 
 fn way_back(client: TestClient, batch: Str, point: Int, limit: Int) -> Reply {
@@ -932,8 +946,8 @@ test "asking for smaller uploads stores nothing, and gets the same reply after a
 
 // The path of an approved batch on a heater that has room for both of its values in one upload.
 fn approve_band(eve: TestClient, bob: TestClient, body: Str) -> Text {
-  batches = declare(bob, "heater", 2, `{"on":5,"off":10}`, `{"order":"on < off"}`)
-  stopped_at(eve, bob, batches, body, 0)
+  craft = declare(bob, "heater", 2, `{"on":5,"off":10}`, `{"order":"on < off"}`)
+  stopped_at(eve, bob, craft, body, 0)
 }
 
 test "a heater's values go back one at a time, in an order that keeps its rule" {
@@ -960,9 +974,9 @@ test "a part names just its own temporary values" {
   with_server(() => {
     (eve, bob) = team()
     rule = `{"gains":"if en1 == 1 or en2 == 1 then a == b == c == d"}`
-    batches = declare(bob, "loop", 2, `{"en1":1,"en2":1,"a":1,"b":1,"c":1,"d":1}`, rule)
+    craft = declare(bob, "loop", 2, `{"en1":1,"en2":1,"a":1,"b":1,"c":1,"d":1}`, rule)
     body = with_via(`{"a":2,"b":2,"c":2,"d":2}`, `{"en1":[0],"en2":[0]}`)
-    path = stopped_at(eve, bob, batches, body, 0)
+    path = stopped_at(eve, bob, craft, body, 0)
     expect eve.get(path).json_at("uploads.4") == `{"from":4,"to":5,"values":{"en1":1,"en2":1}}`
     back = way_back(eve, path, 5, limit: 1)
     expect back.json_at("uploads.0")
@@ -994,7 +1008,7 @@ test "a bad upload limit is refused, and the way back's other refusals are as th
 test "a way back is refused if its parts would break a rule, but not from before that upload" {
   with_server(() => {
     (eve, bob) = team_with_probe()
-    path = stopped_at(eve, bob, batches_path, warmer, 2)
+    path = stopped_at(eve, bob, "probe-1", warmer, 2)
     refused = way_back(eve, path, 2, limit: 1)
     expect refused.status() == 422 and refused.text_at("error") == "impossible"
     expect refused.text_at("message")
@@ -1006,8 +1020,8 @@ test "a way back is refused if its parts would break a rule, but not from before
 // The path of an approved batch that sends tx and rx, then a and b, and then x and y.
 fn approve_radio(eve: TestClient, bob: TestClient) -> Text {
   values = `{"tx":1,"rx":1,"a":1,"b":1,"x":0,"y":0}`
-  batches = declare(bob, "radio", 2, values, `{"same":"tx == rx","gain":"a == b"}`)
-  stopped_at(eve, bob, batches, `{"values":{"tx":2,"rx":2,"a":2,"b":2,"x":1,"y":1}}`, 0)
+  craft = declare(bob, "radio", 2, values, `{"same":"tx == rx","gain":"a == b"}`)
+  stopped_at(eve, bob, craft, `{"values":{"tx":2,"rx":2,"a":2,"b":2,"x":1,"y":1}}`, 0)
 }
 
 test "the latest uploads can be undone in parts, though an earlier one has no safe cut" {
@@ -1109,10 +1123,9 @@ table query_fields(method: Str, pattern: Str) -> List<Text> {
 test "no route for spacecraft or batches ignores a query field" {
   with_server(() => {
     (eve, bob) = team()
-    batches = declare_heater(bob)
-    ids = [approve_radio(eve, bob), "/batches/{eve.post(batches, walked_band).text_at("id")}"].map(
-      path => copy path.trim_prefix("/batches/")
-    )
+    craft = declare_heater(bob)
+    paths = [approve_radio(eve, bob), new_batch(eve, walked_band, to: craft)]
+    ids = paths.map(path => copy path.trim_prefix("/batches/"))
     routes = scenarios.served_routes().filter(
       ((_, pattern)) => pattern.starts_with("/spacecraft") or pattern.starts_with("/batches")
     )
@@ -1196,21 +1209,12 @@ test "the server agrees with the model on batches that take detours" (seed: Int)
 // Sends every step of a batch's life, each under its own key, and stops at one that doesn't
 // succeed.
 fn fly(eve: TestClient, bob: TestClient) -> Int {
-  submitted = eve.with_header("idempotency-key", "submit").post(batches_path, warmer)
+  submitted = submit(with_key(eve, "submit"))
   if submitted.end is not :status(201) { return 0 }
-  path = "/batches/{submitted.text_at("id")}"
-  if approve(bob.with_header("idempotency-key", "approve"), path).end is not :status(200) {
-    return 1
-  }
-
-  if report(eve.with_header("idempotency-key", "report"), path, 0, 1).end is not :status(200) {
-    return 2
-  }
-
-  if close(bob.with_header("idempotency-key", "close"), path, 1).end is not :status(200) {
-    return 3
-  }
-
+  path = path_of(submitted)
+  if approve(with_key(bob, "approve"), path).end is not :status(200) { return 1 }
+  if report(with_key(eve, "report"), path, 0, 1).end is not :status(200) { return 2 }
+  if close(with_key(bob, "close"), path, 1).end is not :status(200) { return 3 }
   4
 }
 
@@ -1221,14 +1225,14 @@ test "whatever fails, what was acknowledged is kept, and a retry does nothing tw
     (eve, bob) = team_with_probe()
     acknowledged = simulate(() => fly(eve, bob))
     if acknowledged >= 1 {
-      status = eve.get(batches_path).text_at("batches.0.status")
+      status = eve.get(batches_of("probe-1")).text_at("batches.0.status")
       if acknowledged >= 2 { expect status != "proposed" }
       if acknowledged >= 3 { expect on_board(eve) == at_stopping_point[1] }
       if acknowledged == 4 { expect status == "closed" }
     }
 
     expect fly(eve, bob) == 4
-    expect eve.get(batches_path).int_at("batches.size") == 1
+    expect eve.get(batches_of("probe-1")).int_at("batches.size") == 1
     expect on_board(eve) == at_stopping_point[1]
     expect eve.get("/spacecraft/probe-1").int_at("revision") == 2
   })
@@ -1238,19 +1242,16 @@ test "whatever fails, what was acknowledged is kept, and a retry does nothing tw
 fn set_up_team(name: Str) -> Customer {
   root = log_in("root")
   (eve, bob) = (member("{name}-eve", :engineer), member("{name}-bob", :board))
-  _ = root.put("/members/{id_of("{name}-eve")}", `{"role":"engineer","disabled":false}`)
+  _ = set_access(root, id_of("{name}-eve"), :engineer, disabled: false)
   for craft in ["{name}-1", "{name}-2"] {
     _ = bob.post("/spacecraft", probe.replace("probe-1", craft))
     _ = bob.put("/spacecraft/{craft}", revision_of_probe(1, 3))
   }
 
-  _ = eve.post("/spacecraft/{name}-1/batches", `{"values":{"tx":2}}`)
-  paths = ["1", "1", "1", "1", "2"].map(craft => {
-    "/batches/{eve.post("/spacecraft/{name}-{craft}/batches", warmer).text_at("id")}"
-  })
-
+  _ = submit(eve, `{"values":{"tx":2}}`, to: "{name}-1")
+  paths = ["1", "1", "1", "1", "2"].map(craft => new_batch(eve, to: "{name}-{craft}"))
   _ = eve.delete(paths[0])
-  _ = bob.post("{paths[1]}/reject", `{"reason":"Too warm"}`)
+  _ = reject(bob, paths[1], "Too warm")
   for path in paths[3..] {
     _ = approve(bob, path)
     _ = report(eve, path, 0, 1)
@@ -1259,7 +1260,7 @@ fn set_up_team(name: Str) -> Customer {
   }
 
   _ = close(bob, paths[3], 1)
-  _ = eve.post("/spacecraft/{name}-1/batches", warmer)
+  _ = submit(eve, to: "{name}-1")
   Customer {
     people: [root, bob, eve],
     refused: [
