@@ -8,38 +8,18 @@ import server/request_search
 import server/scenarios { Reply, TestClient, anonymous, as_user, kill, power_loss, start }
 import ./helpers { Puzzle, random_value, through_floats }
 import ./model { Mission }
+import ./scenes {
+  approve, approve_radio, at_stopping_point, batches_of, close, declare, declare_band, higher_band,
+  id_of, log_in, long_probe, member, new_batch, new_member, on_board, path_of, probe,
+  probe_as_shown, probe_fields, reject, report, revision_of_probe, set_access, stopped_at, submit,
+  team, team_with_probe, try_log_in, walked_band, warmer, way_back_in_parts, with_key, with_via,
+}
 
 with scenarios
 
 fn with_server(scene: fn()) {
   scenarios.run(main, settings: ["ADMIN_NAME=root", "ADMIN_PASSWORD=root password"], scene)
 }
-
-fn try_log_in(name: Str, password: Str) -> Reply {
-  anonymous().post("/login", json.object().put("name", name).put("password", password).finish())
-}
-
-fn log_in(name: Str) -> TestClient {
-  as_user(name).with_login(try_log_in(name, "{name} password"))
-}
-
-fn new_member(name: Str, role: Role) -> Text {
-  json.object().put("name", name).put("password", "{name} password").put("role", role.name).finish()
-}
-
-fn member(name: Str, role: Role) -> TestClient {
-  expect log_in("root").post("/members", new_member(name, role)).status() == 201
-  log_in(name)
-}
-
-// Adds an engineer, eve, and a board member, bob.
-fn team() -> (TestClient, TestClient) { (member("eve", :engineer), member("bob", :board)) }
-
-const probe_fields = `"upload_limit":2,"values":{"heater_on":5,"heater_off":10.5,"tx":1,"rx":1},`
-  + `"rules":{"heater":"heater_on < heater_off","same-channel":"tx == rx"}`
-
-const probe = `{"name":"probe-1",` + probe_fields + "}"
-const probe_as_shown = `{"name":"probe-1","revision":1,` + probe_fields + "}"
 
 test "a spacecraft is declared once, and outlasts a kill" {
   with_server(() => {
@@ -127,10 +107,6 @@ test "a rule that's unreadable, too long, repeated or already broken is refused"
   })
 }
 
-fn revision_of_probe(revision: Int, upload_limit: Int) -> Text {
-  "\{\"revision\":{revision},{probe_fields.replace(":2,", ":{upload_limit},")}\}"
-}
-
 test "of two revisions that are made from the same one, only one is saved" {
   with_server(() => {
     (eve, bob) = team_with_probe()
@@ -143,29 +119,6 @@ test "of two revisions that are made from the same one, only one is saved" {
     expect statuses.has(200) and statuses.has(409)
     expect bob.get(path).int_at("upload_limit") == if statuses[0] == 200 { 3 } else { 4 }
   })
-}
-
-const warmer = `{"title":"Warmer","values":{"heater_on":15,"tx":2,"rx":2,"heater_off":20}}`
-
-// As `team`, once bob has declared the probe.
-fn team_with_probe() -> (TestClient, TestClient) {
-  (eve, bob) = team()
-  expect bob.post("/spacecraft", probe).status() == 201
-  (eve, bob)
-}
-
-fn batches_of(craft: Str) -> Text { "/spacecraft/{craft}/batches" }
-
-fn submit(client: TestClient, body: Str = warmer, to: Str = "probe-1") -> Reply {
-  client.post(batches_of(to), body)
-}
-
-// The path of the batch that a reply shows.
-fn path_of(shown: Reply) -> Text { "/batches/{shown.text_at("id")}" }
-
-// Submits a batch, and returns its path.
-fn new_batch(client: TestClient, body: Str = warmer, to: Str = "probe-1") -> Text {
-  path_of(submit(client, body, to))
 }
 
 test "a batch is divided into uploads, and goes stale when the spacecraft changes" {
@@ -252,12 +205,6 @@ test "the board removes anyone's blocked batch, but not a proposed one" {
     expect bob.delete(blocked).status() == 204
     expect eve.get(blocked).status() == 404
   })
-}
-
-fn approve(client: TestClient, batch: Str) -> Reply { client.post("{batch}/approve", "") }
-
-fn reject(client: TestClient, batch: Str, reason: Str) -> Reply {
-  client.post("{batch}/reject", json.object().put("reason", reason).finish())
 }
 
 const undo_channels = `{"from":2,"to":1,"values":{"tx":1,"rx":1}}`
@@ -348,24 +295,6 @@ test "a batch that's submitted during a revision is never proposed with the old 
   })
 }
 
-fn report(client: TestClient, batch: Str, from: Int, to: Int) -> Reply {
-  client.post("{batch}/progress", json.object().put("from", from).put("to", to).finish())
-}
-
-fn close(client: TestClient, batch: Str, point: Int, keep_temporary: Bool? = none) -> Reply {
-  var body = json.object().put("stopping_point", point)
-  if keep_temporary is some(keep) { body = body.put("keep_temporary", keep) }
-  client.post("{batch}/close", body.finish())
-}
-
-fn on_board(client: TestClient) -> Text { client.get("/spacecraft/probe-1").json_at("values") }
-
-const at_stopping_point: List<Text> = [
-  `{"heater_on":5,"heater_off":10.5,"tx":1,"rx":1}`,
-  `{"heater_on":15,"heater_off":20,"tx":1,"rx":1}`,
-  `{"heater_on":15,"heater_off":20,"tx":2,"rx":2}`,
-]
-
 test "the values follow the reports, and the next batch starts from where the last was closed" {
   end = each(0..=2)
   with_server(() => {
@@ -392,8 +321,6 @@ test "the values follow the reports, and the next batch starts from where the la
   })
 }
 
-fn id_of(name: Str) -> Text { try_log_in(name, "{name} password").text_at("id") }
-
 test "a batch shows who submitted, approved, closed or rejected it" {
   with_server(() => {
     (eve, bob) = team_with_probe()
@@ -408,11 +335,6 @@ test "a batch shows who submitted, approved, closed or rejected it" {
     expect closed.text_at("closed.by") == id_of("root")
     expect eve.get(rival).text_at("rejected.by") == id_of("bob")
   })
-}
-
-fn set_access(client: TestClient, id: Str, role: Role, disabled: Bool) -> Int {
-  body = json.object().put("role", role.name).put("disabled", disabled).finish()
-  client.put("/members/{id}", body).status()
 }
 
 test "a first admin disables an admin who has left, and other admins can't" {
@@ -545,10 +467,6 @@ test "a report or a close from someone who is out of date is refused" {
   })
 }
 
-fn with_key(client: TestClient, key: Str) -> TestClient {
-  client.with_header("idempotency-key", key)
-}
-
 test "a full store takes a report, a close and the removal of a blocked batch, each with a key" {
   with_server(() => {
     ((eve, bob), ed) = (team_with_probe(), member("ed", :engineer))
@@ -611,10 +529,6 @@ test "a full store refuses every other write, but still gives a repeat its first
       and eve.get(path).body == first.body
   })
 }
-
-const long_probe = `{"name":"probe-1","upload_limit":1,"rules":{"cap":"x <= 5"},"values":{`
-  + `"freq":2250000000.123456789,"trim":-1000000.000000001,"fine":100000.000000001,`
-  + `"edge":"2250000000.123450000","gain":0.000000001,"x":1}}`
 
 const long_values = `{"freq":"2250000000.123456789","trim":"-1000000.000000001",`
   + `"fine":100000.000000001,"edge":2250000000.12345,"gain":0.000000001,"x":1}`
@@ -682,32 +596,17 @@ test "no reply in a batch's life has a number that a float would change" (seed: 
   })
 }
 
-// Returns the spacecraft's name.
-fn declare(board: TestClient, name: Str, limit: Int, values: Str, rules: Str) -> Text {
-  body = "\{\"name\":\"{name}\",\"upload_limit\":{limit},\"values\":{values},\"rules\":{rules}\}"
-  expect board.post("/spacecraft", body).status() == 201
-  name
-}
-
-fn declare_heater(board: TestClient) -> Text {
-  declare(board, "heater", 1, `{"on":5,"off":10}`, `{"band":"2 <= off - on <= 8"}`)
-}
-
 fn declare_loop(board: TestClient, name: Str, limit: Int) -> Text {
   rule = `{"gains":"if en == 1 then a == b == c"}`
   declare(board, name, limit, `{"en":1,"a":1,"b":1,"c":1}`, rule)
 }
 
-fn with_via(values: Str, via: Str) -> Text { "\{\"values\":{values},\"via\":{via}\}" }
-
-const higher_band = `{"on":15,"off":20}`
-const walked_band = with_via(higher_band, `{"on":[11],"off":[18,99,13,13,20]}`)
 const new_gains = with_via(`{"a":2,"b":2,"c":2}`, `{"en":[0]}`)
 
 test "a heater's band is walked upward through the values that are offered" {
   with_server(() => {
     (eve, bob) = team()
-    craft = declare_heater(bob)
+    craft = declare_band(bob)
     for body in [`{"values":{"on":15,"off":20}}`, with_via(higher_band, `{"on":[11],"off":[13]}`)] {
       expect submit(eve, body, to: craft).json_at("obstruction")
         == `{"reason":"impossible","rules":["band"]}`
@@ -768,17 +667,10 @@ test "a long search isn't stopped for the time that it computes" {
   })
 }
 
-// Submits a batch, has it approved and reports it at a stopping point. Returns its path.
-fn stopped_at(eve: TestClient, bob: TestClient, craft: Str, body: Str, point: Int) -> Text {
-  path = new_batch(eve, body, to: craft)
-  expect approve(bob, path).status() == 200 and report(eve, path, 0, point).status() == 200
-  path
-}
-
 test "a batch and its spacecraft show the temporary values on board, and the way back from them" {
   with_server(() => {
     (eve, bob) = team()
-    path = stopped_at(eve, bob, declare_heater(bob), walked_band, 3)
+    path = stopped_at(eve, bob, declare_band(bob), walked_band, 3)
     for _ in 0..2 {
       expect eve.get("/spacecraft/heater").json_at("values") == `{"on":11,"off":18}`
       for shown in [eve.get("/spacecraft/heater"), eve.get(path)] {
@@ -800,7 +692,7 @@ test "a batch and its spacecraft show the temporary values on board, and the way
 test "a batch isn't closed with a temporary value on board, and its other refusals come first" {
   with_server(() => {
     (eve, bob) = team()
-    path = stopped_at(eve, bob, declare_heater(bob), walked_band, 3)
+    path = stopped_at(eve, bob, declare_band(bob), walked_band, 3)
     for refused in [close(bob, path, 3), close(bob, path, 3, keep_temporary: false)] {
       expect refused.status() == 409 and refused.text_at("error") == "temporary_values"
     }
@@ -860,7 +752,7 @@ test "an upload's temporary values are named in order" {
 test "a bad via is refused, after an unknown parameter and a batch that changes nothing" {
   with_server(() => {
     (eve, bob) = team()
-    craft = declare_heater(bob)
+    craft = declare_band(bob)
     refusals: List<(Text, Text, Text)> = [
       (higher_band, `{"on":[]}`, "bad_via"),
       (higher_band, `{"on":{"step":0}}`, "bad_via"),
@@ -900,30 +792,27 @@ fn approve_seven(eve: TestClient, bob: TestClient) -> Text {
   stopped_at(eve, bob, craft, "\{\"values\":{zeros.replace("0", "1")}\}", 0)
 }
 
-fn way_back(client: TestClient, batch: Str, point: Int, limit: Int) -> Reply {
-  client.get("{batch}/way-back/{point}?upload_limit={limit}")
-}
-
 test "the way back is given in smaller uploads, and one that fits is shown as it was" {
   with_server(() => {
     (eve, bob) = team()
     path = approve_seven(eve, bob)
-    expect way_back(eve, path, 2, limit: 2).json_at("uploads")
+    expect way_back_in_parts(eve, path, 2, limit: 2).json_at("uploads")
       == `[{"from":2,"to":1,"values":{"f":0,"g":0}},`
         + `{"from":1,"to":0,"part":1,"parts":3,"values":{"a":0,"b":0}},`
         + `{"from":1,"to":0,"part":2,"parts":3,"values":{"c":0,"d":0}},`
         + `{"from":1,"to":0,"part":3,"parts":3,"values":{"e":0}}]`
 
-    (from_two, from_one) = (way_back(eve, path, 2, limit: 1), way_back(eve, path, 1, limit: 1))
+    (from_two, from_one) =
+      (way_back_in_parts(eve, path, 2, limit: 1), way_back_in_parts(eve, path, 1, limit: 1))
     expect from_two.int_at("uploads.size") == 7 and from_one.int_at("uploads.size") == 5
     expect List.filled_by(7, i => from_two.int_at("uploads.{i}.parts")) == [2, 2, 5, 5, 5, 5, 5]
     for i in 0..5 {
       expect from_one.json_at("uploads.{i}") == from_two.json_at("uploads.{i + 2}")
     }
 
-    expect way_back(eve, path, 0, limit: 1).json_at("uploads") == "[]"
+    expect way_back_in_parts(eve, path, 0, limit: 1).json_at("uploads") == "[]"
     for limit in [5, 1_000] {
-      expect way_back(eve, path, 2, limit).body == eve.get("{path}/way-back/2").body
+      expect way_back_in_parts(eve, path, 2, limit).body == eve.get("{path}/way-back/2").body
     }
   })
 }
@@ -934,18 +823,21 @@ test "asking for smaller uploads stores nothing, and gets the same reply after a
     path = approve_seven(eve, bob)
     others: List<Text> = [path, "{path}/way-back/2", "/spacecraft/probe"]
     before = others.map(other => eve.get(other).body)
-    first = way_back(eve, path, 2, limit: 2).body
-    for limit in [1, 5, 1_000] { expect way_back(eve, path, 2, limit).status() == 200 }
+    first = way_back_in_parts(eve, path, 2, limit: 2).body
+    for limit in [1, 5, 1_000] {
+      expect way_back_in_parts(eve, path, 2, limit).status() == 200
+    }
+
     expect others.map(other => eve.get(other).body) == before
 
     kill()
     start([])
-    expect way_back(eve, path, 2, limit: 2).body == first
+    expect way_back_in_parts(eve, path, 2, limit: 2).body == first
   })
 }
 
 // The path of an approved batch on a heater that has room for both of its values in one upload.
-fn approve_band(eve: TestClient, bob: TestClient, body: Str) -> Text {
+fn approve_heater(eve: TestClient, bob: TestClient, body: Str) -> Text {
   craft = declare(bob, "heater", 2, `{"on":5,"off":10}`, `{"order":"on < off"}`)
   stopped_at(eve, bob, craft, body, 0)
 }
@@ -959,8 +851,8 @@ test "a heater's values go back one at a time, in an order that keeps its rule" 
       (`{"on":1,"off":2}`, `{"off":10}`, `{"on":5}`),
     )
 
-    path = approve_band(eve, bob, "\{\"values\":{values}\}")
-    expect way_back(eve, path, 1, limit: 1).json_at("uploads")
+    path = approve_heater(eve, bob, "\{\"values\":{values}\}")
+    expect way_back_in_parts(eve, path, 1, limit: 1).json_at("uploads")
       == `[{"from":1,"to":0,"part":1,"parts":2,"values":`
         + first
         + `},`
@@ -978,7 +870,7 @@ test "a part names just its own temporary values" {
     body = with_via(`{"a":2,"b":2,"c":2,"d":2}`, `{"en1":[0],"en2":[0]}`)
     path = stopped_at(eve, bob, craft, body, 0)
     expect eve.get(path).json_at("uploads.4") == `{"from":4,"to":5,"values":{"en1":1,"en2":1}}`
-    back = way_back(eve, path, 5, limit: 1)
+    back = way_back_in_parts(eve, path, 5, limit: 1)
     expect back.json_at("uploads.0")
       == `{"from":5,"to":4,"part":1,"parts":2,"values":{"en1":0},"temporary":["en1"]}`
     expect back.json_at("uploads.1")
@@ -996,11 +888,11 @@ test "a bad upload limit is refused, and the way back's other refusals are as th
       expect (bad, reply.status()) == (bad, 400) and reply.text_at("error") == "bad_request"
     }
 
-    expect way_back(eve, path, 3, limit: 2).status() == 404
-    expect way_back(eve, "/batches/none", 1, limit: 2).status() == 404
-    expect way_back(anonymous(), path, 1, limit: 2).status() == 401
+    expect way_back_in_parts(eve, path, 3, limit: 2).status() == 404
+    expect way_back_in_parts(eve, "/batches/none", 1, limit: 2).status() == 404
+    expect way_back_in_parts(anonymous(), path, 1, limit: 2).status() == 401
     expect close(bob, path, 0).status() == 200
-    closed = way_back(eve, path, 1, limit: 2)
+    closed = way_back_in_parts(eve, path, 1, limit: 2)
     expect closed.status() == 409 and closed.text_at("error") == "not_open"
   })
 }
@@ -1009,19 +901,12 @@ test "a way back is refused if its parts would break a rule, but not from before
   with_server(() => {
     (eve, bob) = team_with_probe()
     path = stopped_at(eve, bob, "probe-1", warmer, 2)
-    refused = way_back(eve, path, 2, limit: 1)
+    refused = way_back_in_parts(eve, path, 2, limit: 1)
     expect refused.status() == 422 and refused.text_at("error") == "impossible"
     expect refused.text_at("message")
       == "no cut of the upload from 2 to 1 to that limit keeps these rules: same-channel"
-    expect way_back(eve, path, 1, limit: 1).int_at("uploads.size") == 2
+    expect way_back_in_parts(eve, path, 1, limit: 1).int_at("uploads.size") == 2
   })
-}
-
-// The path of an approved batch that sends tx and rx, then a and b, and then x and y.
-fn approve_radio(eve: TestClient, bob: TestClient) -> Text {
-  values = `{"tx":1,"rx":1,"a":1,"b":1,"x":0,"y":0}`
-  craft = declare(bob, "radio", 2, values, `{"same":"tx == rx","gain":"a == b"}`)
-  stopped_at(eve, bob, craft, `{"values":{"tx":2,"rx":2,"a":2,"b":2,"x":1,"y":1}}`, 0)
 }
 
 test "the latest uploads can be undone in parts, though an earlier one has no safe cut" {
@@ -1123,7 +1008,7 @@ table query_fields(method: Str, pattern: Str) -> List<Text> {
 test "no route for spacecraft or batches ignores a query field" {
   with_server(() => {
     (eve, bob) = team()
-    craft = declare_heater(bob)
+    craft = declare_band(bob)
     paths = [approve_radio(eve, bob), new_batch(eve, walked_band, to: craft)]
     ids = paths.map(path => copy path.trim_prefix("/batches/"))
     routes = scenarios.served_routes().filter(
@@ -1256,7 +1141,7 @@ fn set_up_team(name: Str) -> Customer {
     _ = approve(bob, path)
     _ = report(eve, path, 0, 1)
     _ = eve.get("{path}/way-back/1")
-    _ = way_back(eve, path, 1, limit: 1)
+    _ = way_back_in_parts(eve, path, 1, limit: 1)
   }
 
   _ = close(bob, paths[3], 1)
