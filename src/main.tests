@@ -5,120 +5,20 @@ import runtime
 import tasks
 import server/access_test { Customer }
 import server/request_search
-import server/scenarios { Reply, TestClient, anonymous, as_user, kill, power_loss, start }
+import server/scenarios { Reply, TestClient, anonymous, kill, power_loss, start }
 import ./helpers { Puzzle, random_value, through_floats }
 import ./model { Mission }
-import ./scenes {
+import ./scenes/common {
   approve, approve_radio, at_stopping_point, batches_of, close, declare, declare_band, higher_band,
-  id_of, log_in, long_probe, member, new_batch, new_member, on_board, path_of, probe,
-  probe_as_shown, probe_fields, reject, report, revision_of_probe, set_access, stopped_at, submit,
-  team, team_with_probe, try_log_in, walked_band, warmer, way_back_in_parts, with_key, with_via,
+  id_of, log_in, long_probe, member, new_batch, on_board, path_of, probe, probe_fields, reject,
+  report, restart_with_admin, revision_of_probe, set_access, stopped_at, submit, team,
+  team_with_probe, walked_band, warmer, way_back_in_parts, with_key, with_via,
 }
 
 with scenarios
 
-fn with_server(scene: fn()) {
+pub fn with_server(scene: fn()) {
   scenarios.run(main, settings: ["ADMIN_NAME=root", "ADMIN_PASSWORD=root password"], scene)
-}
-
-test "a spacecraft is declared once, and outlasts a kill" {
-  with_server(() => {
-    bob = member("bob", :board)
-    expect anonymous().post("/spacecraft", probe).status() == 401
-    declared = bob.post("/spacecraft", probe)
-    expect declared.status() == 201 and declared.body == probe_as_shown
-
-    kill()
-    start([])
-    expect bob.post("/spacecraft", probe).status() == 409
-    expect bob.get("/spacecraft/probe-1").body == probe_as_shown
-    expect bob.get("/spacecraft").body == `{"spacecraft":["probe-1"]}`
-    expect bob.get("/spacecraft/probe-2").status() == 404
-  })
-}
-
-test "a value is refused if it's repeated, out of range or would be rounded" {
-  with_server(() => {
-    bob = member("bob", :board)
-    for bad in [`1,"heater_on":2`, "9000000001", "0.0000000001", `"five"`, "null"] {
-      expect bob.post("/spacecraft", probe.replace(":5,", ":{bad},")).status() == 400
-    }
-
-    // A client whose own numbers are floats can send exact digits in quotes.
-    expect bob.post("/spacecraft", probe.replace(":5,", `:"5",`)).body == probe_as_shown
-  })
-}
-
-test "only an admin adds members, and only the board declares a spacecraft" {
-  with_server(() => {
-    (eve, bob) = team()
-    for client in [eve, bob] {
-      expect client.post("/members", new_member("mal", :board)).status() == 403
-    }
-
-    expect eve.post("/spacecraft", probe).status() == 403
-    expect eve.get("/members").text_at("members.2.role") == "board"
-  })
-}
-
-test "a member who is demoted or disabled loses access at once" {
-  with_server(() => {
-    (root, bob) = (log_in("root"), member("bob", :board))
-    path = "/members/{root.get("/members").text_at("members.1.id")}"
-    expect bob.put(path, `{"role":"admin","disabled":false}`).status() == 403
-    expect root.put(path, `{"role":"engineer","disabled":false}`).status() == 200
-    expect bob.post("/spacecraft", probe).status() == 403
-    expect root.put(path, `{"role":"board","disabled":true}`).status() == 200
-    expect bob.post("/spacecraft", probe).status() == 401
-    expect root.put(path, `{"role":"board","disabled":false}`).status() == 200
-    expect log_in("bob").post("/spacecraft", probe).status() == 201
-    expect root.put("/members/nobody", `{"role":"board","disabled":false}`).status() == 404
-  })
-}
-
-test "a member can replace the password that the admin gave them" {
-  with_server(() => {
-    eve = member("eve", :engineer)
-    change = `{"old_password":"eve password","password":"known only to her"}`
-    expect eve.post("/password", change).status() == 200
-    expect try_log_in("eve", "eve password").status() == 401
-    expect try_log_in("eve", "known only to her").text_at("role") == "engineer"
-  })
-}
-
-test "a rule that's unreadable, too long, repeated or already broken is refused" {
-  with_server(() => {
-    bob = member("bob", :board)
-    mistakes: List<(Text, Text)> = [
-      ("tx = rx", "rule same-channel: expected <, <=, ==, !=, >= or >, at byte 4"),
-      ("tx == rz", "rule same-channel: there's no parameter rz"),
-      ("tx > rx", "the values break these rules: same-channel"),
-    ]
-
-    for (rule, message) in mistakes {
-      reply = bob.post("/spacecraft", probe.replace("tx == rx", rule))
-      expect reply.status() == 422 and reply.text_at("message") == message
-    }
-
-    too_long = "tx == rx" + " and tx == rx".repeat(25_000)
-    expect bob.post("/spacecraft", probe.replace("tx == rx", too_long)).text_at("error")
-      == "too_many_terms"
-    expect bob.post("/spacecraft", probe.replace("same-channel", "heater")).status() == 400
-  })
-}
-
-test "of two revisions that are made from the same one, only one is saved" {
-  with_server(() => {
-    (eve, bob) = team_with_probe()
-    path = "/spacecraft/probe-1"
-    expect eve.put(path, revision_of_probe(1, 3)).status() == 403
-    statuses = simulate(only: [], () => {
-      tasks.map_index(2, i => bob.put(path, revision_of_probe(1, 3 + i)).status())
-    })
-
-    expect statuses.has(200) and statuses.has(409)
-    expect bob.get(path).int_at("upload_limit") == if statuses[0] == 200 { 3 } else { 4 }
-  })
 }
 
 test "a batch is divided into uploads, and goes stale when the spacecraft changes" {
@@ -134,18 +34,6 @@ test "a batch is divided into uploads, and goes stale when the spacecraft change
 
     expect bob.put("/spacecraft/probe-1", revision_of_probe(1, 1)).status() == 200
     expect bob.get(path).text_at("status") == "stale"
-  })
-}
-
-test "a spacecraft that's sent back with its rules in another order keeps its revision" {
-  with_server(() => {
-    (eve, bob) = team_with_probe()
-    path = new_batch(eve)
-    reordered = `{"revision":1,"upload_limit":2,`
-      + `"values":{"heater_off":10.5,"heater_on":5,"rx":1,"tx":1},`
-      + `"rules":{"same-channel":"tx == rx","heater":"heater_on < heater_off"}}`
-    expect bob.put("/spacecraft/probe-1", reordered).int_at("revision") == 1
-    expect eve.get(path).text_at("status") == "proposed"
   })
 }
 
@@ -337,30 +225,6 @@ test "a batch shows who submitted, approved, closed or rejected it" {
   })
 }
 
-test "a first admin disables an admin who has left, and other admins can't" {
-  with_server(() => {
-    (root, (eve, _)) = (log_in("root"), team_with_probe())
-    (ann, _) = (member("ann", :admin), member("al", :admin))
-    (path, ann_id) = (new_batch(eve), id_of("ann"))
-    expect approve(ann, path).status() == 200
-    for (client, name) in [(ann, "al"), (ann, "root"), (root, "root")] {
-      expect set_access(client, id_of(name), :admin, disabled: true) == 403
-    }
-
-    for at in [0, 3, 4] {
-      expect eve.get("/members").text_at("members.{at}.role") == "admin"
-    }
-
-    expect set_access(root, ann_id, :admin, disabled: true) == 200
-    expect ann.get(path).status() == 401
-    expect try_log_in("ann", "ann password").status() == 403
-    expect eve.get(path).text_at("approved.by") == ann_id
-
-    expect set_access(root, ann_id, :engineer, disabled: false) == 200
-    expect close(log_in("ann"), path, 0).status() == 403
-  })
-}
-
 // Before there were first admins, the settings added an admin at level 2.
 fn main_on_earlier_data() -> u8 {
   {
@@ -375,12 +239,6 @@ fn main_on_earlier_data() -> u8 {
   main()
 }
 
-// Starts the server again, with settings that add this admin.
-fn restart_with_admin(name: Str) {
-  kill()
-  start(["ADMIN_NAME={name}", "ADMIN_PASSWORD={name} password"])
-}
-
 test "admins in earlier data stay ordinary, and a new name in the settings adds a first admin" {
   earlier = ["EARLIER_NAME=root", "EARLIER_PASSWORD=root password"]
   scenarios.run(main_on_earlier_data, settings: earlier, () => {
@@ -393,62 +251,6 @@ test "admins in earlier data stay ordinary, and a new name in the settings adds 
     for name in ["ann", "root"] {
       expect set_access(log_in("chief"), id_of(name), :admin, disabled: true) == 200
     }
-  })
-}
-
-// The role that the list of members shows for this one, and whether they're disabled.
-fn access_of(client: TestClient, id: Str) -> (Text, Bool) {
-  listed = json.parse(client.get("/members").body).at("members").items()
-  shown = listed.first_where(it => it.at("id").text() == id) else panic("every member is listed")
-  (shown.at("role").text(), shown.at("disabled").bool())
-}
-
-test "anyone but a first admin can be changed, and only by those who may" {
-  (role, disabled) = (each(Role.all), each(false, true))
-  with_server(() => {
-    restart_with_admin("chief")
-    root = log_in("root")
-    callers: List<(Text, TestClient)> = [
-      ("eve", member("eve", :engineer)),
-      ("bob", member("bob", :board)),
-      ("ann", member("ann", :admin)),
-      ("root", root),
-    ]
-
-    for (name, caller) in callers {
-      for protected in [id_of("root"), id_of("chief"), id_of(name)] {
-        before = access_of(root, protected)
-        expect set_access(caller, protected, role, disabled) == 403
-        expect access_of(root, protected) == before
-      }
-
-      // A first admin makes each of these, and that never makes another first admin.
-      for was in Role.all {
-        for was_disabled in [false, true] {
-          added = root.post("/members", new_member("{name}-{was.name}-{was_disabled}", :admin))
-          id = added.text_at("id")
-          expect set_access(root, id, was, was_disabled) == 200
-          may = name == "root" or (name == "ann" and was != :admin)
-          expect set_access(caller, id, role, disabled) == if may { 200 } else { 403 }
-          expect access_of(root, id)
-            == if may { (role.name, disabled) } else { (was.name, was_disabled) }
-        }
-      }
-    }
-  })
-}
-
-test "a first admin's account is handed over by changing its password" {
-  with_server(() => {
-    (leaver, _) = (log_in("root"), member("ann", :admin))
-    change = `{"old_password":"root password","password":"known to the next"}`
-    expect log_in("root").post("/password", change).status() == 200
-
-    restart_with_admin("root")
-    expect leaver.get("/members").status() == 401
-    expect try_log_in("root", "root password").status() == 401
-    successor = as_user("root").with_login(try_log_in("root", "known to the next"))
-    expect set_access(successor, id_of("ann"), :admin, disabled: true) == 200
   })
 }
 

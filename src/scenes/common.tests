@@ -1,7 +1,7 @@
 // What the scenes share. A scene is a test that runs the real server, with main's `with_server`.
 import json
-import server/scenarios { Reply, TestClient, anonymous, as_user }
-import ./roles { Role }
+import server/scenarios { Reply, TestClient, anonymous, as_user, kill, start }
+import /src/roles { Role }
 
 // The members.
 
@@ -30,6 +30,12 @@ pub fn id_of(name: Str) -> Text { try_log_in(name, "{name} password").text_at("i
 pub fn set_access(client: TestClient, id: Str, role: Role, disabled: Bool) -> Int {
   body = json.object().put("role", role.name).put("disabled", disabled).finish()
   client.put("/members/{id}", body).status()
+}
+
+// Starts the server again, with settings that add this admin.
+pub fn restart_with_admin(name: Str) {
+  kill()
+  start(["ADMIN_NAME={name}", "ADMIN_PASSWORD={name} password"])
 }
 
 pub fn with_key(client: TestClient, key: Str) -> TestClient {
