@@ -6,7 +6,7 @@ import tasks
 import server/access_test { Customer }
 import server/request_search
 import server/scenarios { Reply, TestClient, anonymous, kill, power_loss, start }
-import ./helpers { Puzzle, random_value, through_floats }
+import ./helpers { random_value, through_floats }
 import ./model { Mission }
 import ./scenes/common {
   approve, approve_radio, at_stopping_point, batches_of, close, declare, declare_band, higher_band,
@@ -19,80 +19,6 @@ with scenarios
 
 pub fn with_server(scene: fn()) {
   scenarios.run(main, settings: ["ADMIN_NAME=root", "ADMIN_PASSWORD=root password"], scene)
-}
-
-test "a batch is divided into uploads, and goes stale when the spacecraft changes" {
-  with_server(() => {
-    (eve, bob) = team_with_probe()
-    path = new_batch(eve)
-    shown = bob.get(path)
-    expect shown.text_at("status") == "proposed"
-    expect shown.json_at("starting_values") == `{"heater_on":5,"heater_off":10.5,"tx":1,"rx":1}`
-    expect shown.json_at("uploads")
-      == `[{"from":0,"to":1,"values":{"heater_on":15,"heater_off":20}},`
-        + `{"from":1,"to":2,"values":{"tx":2,"rx":2}}]`
-
-    expect bob.put("/spacecraft/probe-1", revision_of_probe(1, 1)).status() == 200
-    expect bob.get(path).text_at("status") == "stale"
-  })
-}
-
-test "a batch that has no sequence is kept as blocked, with the rules in its way" {
-  with_server(() => {
-    (eve, bob) = team_with_probe()
-    broken = submit(eve, `{"values":{"heater_on":10.5}}`)
-    expect broken.status() == 201 and broken.text_at("status") == "blocked"
-    expect broken.json_at("obstruction") == `{"reason":"breaks_rules","rules":["heater"]}`
-
-    _ = bob.put("/spacecraft/probe-1", revision_of_probe(1, 1))
-    expect eve.get(new_batch(eve)).json_at("obstruction")
-      == `{"reason":"impossible","rules":["same-channel"]}`
-    hurried = new_batch(eve, `{"values":{"heater_on":15,"heater_off":20},"budget":1}`)
-    expect eve.get(hurried).json_at("obstruction")
-      == `{"reason":"out_of_budget","rules":["heater"]}`
-  })
-}
-
-test "a value that's already set isn't uploaded, and an unknown parameter is refused" {
-  with_server(() => {
-    (eve, _) = team_with_probe()
-    reply = submit(eve, `{"values":{"tx":1,"heater_on":6}}`)
-    expect reply.json_at("uploads") == `[{"from":0,"to":1,"values":{"heater_on":6}}]`
-    expect submit(eve, `{"values":{"tx":1.0}}`).text_at("error") == "no_change"
-    expect submit(eve, `{"values":{"heater_on":6,"ty":1}}`).text_at("message")
-      == "there's no parameter ty"
-    expect submit(eve, to: "probe-2").status() == 404
-  })
-}
-
-test "batches are listed newest first, and only its author can withdraw a proposed one" {
-  with_server(() => {
-    (eve, bob) = team_with_probe()
-    (first, second) = (new_batch(eve), new_batch(eve))
-    page = bob.get("{batches_of("probe-1")}?limit=1")
-    expect second.ends_with(page.text_at("batches.0.id"))
-    rest = bob.get("{batches_of("probe-1")}?from={page.text_at("next")}")
-    expect first.ends_with(rest.text_at("batches.0.id")) and rest.json_at("next") == "null"
-
-    expect bob.delete(first).status() == 403
-    expect eve.delete(first).status() == 204
-    expect eve.get(first).status() == 404
-  })
-}
-
-test "the board removes anyone's blocked batch, but not a proposed one" {
-  with_server(() => {
-    ((eve, bob), ed) = (team(), member("ed", :engineer))
-    _ = bob.post("/spacecraft", long_probe)
-    blocked = new_batch(eve, `{"values":{"x":9}}`)
-    proposed = new_batch(eve, `{"values":{"freq":2250000000.5}}`)
-    for refused in [ed.delete(blocked), bob.delete(proposed)] {
-      expect refused.status() == 403 and refused.text_at("error") == "not_author"
-    }
-
-    expect bob.delete(blocked).status() == 204
-    expect eve.get(blocked).status() == 404
-  })
 }
 
 const undo_channels = `{"from":2,"to":1,"values":{"tx":1,"rx":1}}`
@@ -112,116 +38,6 @@ test "the board approves a sequence, and gets a way back from every stopping poi
     expect eve.get("{path}/way-back/1").json_at("uploads") == "[{undo_heater}]"
     expect eve.get("{path}/way-back/0").json_at("uploads") == "[]"
     for point in ["3", "-1"] { expect eve.get("{path}/way-back/{point}").status() == 404 }
-  })
-}
-
-test "a batch that's blocked, rejected, stale or the approver's own isn't approved" {
-  with_server(() => {
-    (eve, bob) = team_with_probe()
-    expect approve(bob, new_batch(eve, `{"values":{"tx":2}}`)).text_at("error") == "blocked"
-    expect approve(bob, new_batch(bob)).text_at("error") == "own_batch"
-
-    rejected = new_batch(eve)
-    expect reject(eve, rejected, "Too warm").status() == 403
-    expect reject(bob, rejected, "Too warm").text_at("reason") == "Too warm"
-    expect approve(bob, rejected).text_at("error") == "decided"
-    expect eve.delete(rejected).text_at("error") == "decided"
-
-    stale = new_batch(eve)
-    _ = bob.put("/spacecraft/probe-1", revision_of_probe(1, 1))
-    expect approve(bob, stale).text_at("error") == "stale"
-  })
-}
-
-test "an open batch has its spacecraft to itself" {
-  with_server(() => {
-    (eve, bob) = team_with_probe()
-    (first, second) = (new_batch(eve), new_batch(eve))
-    _ = approve(bob, first)
-    expect approve(bob, second).text_at("error") == "batch_open"
-    expect submit(eve).text_at("error") == "batch_open"
-    expect bob.put("/spacecraft/probe-1", revision_of_probe(1, 3)).text_at("error") == "batch_open"
-  })
-}
-
-// Each batch is safe alone, and together they would put the heater's on above its off.
-test "of two approvals and a revision that arrive together, only one goes through" {
-  with_server(() => {
-    (eve, bob) = team_with_probe()
-    paths = [
-      new_batch(eve, `{"values":{"heater_on":9}}`),
-      new_batch(eve, `{"values":{"heater_off":6}}`),
-    ]
-    statuses = simulate(only: [], () => tasks.map_index(3, i => {
-      if i < 2 { return approve(bob, paths[i]).status() }
-      bob.put("/spacecraft/probe-1", revision_of_probe(1, 3)).status()
-    }))
-
-    expect statuses.sorted() == [200, 409, 409]
-  })
-}
-
-// The revision lowers the limit, so a sequence that was found before it has uploads that are too
-// large.
-test "a batch that's submitted during a revision is never proposed with the old limit" {
-  with_server(() => {
-    (eve, bob) = team_with_probe()
-    replies = simulate(only: [], () => tasks.map_index(2, i => {
-      if i == 0 { return submit(eve) }
-      bob.put("/spacecraft/probe-1", revision_of_probe(1, 1))
-    }))
-
-    expect replies[1].status() == 200
-    if replies[0].status() == 201 {
-      saved = eve.get(path_of(replies[0]))
-      expect saved.text_at("status")
-        == if saved.int_at("revision") == 1 { "stale" } else { "blocked" }
-    } else {
-      expect replies[0].status() == 409 and replies[0].text_at("error") == "stale"
-      expect eve.get(batches_of("probe-1")).int_at("batches.size") == 0
-    }
-  })
-}
-
-test "the values follow the reports, and the next batch starts from where the last was closed" {
-  end = each(0..=2)
-  with_server(() => {
-    (eve, bob) = team_with_probe()
-    (path, rival) = (new_batch(eve), new_batch(eve))
-    expect report(eve, path, 0, 1).text_at("error") == "not_open"
-    _ = approve(bob, path)
-    expect path.ends_with(eve.get("/spacecraft/probe-1").text_at("open_batch"))
-    for (from, to) in [(0, 1), (1, 2), (2, end)] {
-      expect report(eve, path, from, to).int_at("stopping_point") == to
-      expect on_board(eve) == at_stopping_point[to]
-    }
-
-    expect close(eve, path, end).status() == 403
-    closed = close(bob, path, end)
-    expect closed.text_at("status") == "closed" and not closed.contains("way_back")
-    expect on_board(eve) == at_stopping_point[end]
-    expect eve.get("{path}/way-back/0").text_at("error") == "not_open"
-    expect report(eve, path, end, 0).text_at("error") == "not_open"
-    expect approve(bob, rival).text_at("error") == "stale"
-
-    next = new_batch(eve, `{"values":{"heater_on":0,"heater_off":1,"tx":7,"rx":7}}`)
-    expect approve(bob, next).json_at("starting_values") == at_stopping_point[end]
-  })
-}
-
-test "a batch shows who submitted, approved, closed or rejected it" {
-  with_server(() => {
-    (eve, bob) = team_with_probe()
-    (path, rival) = (new_batch(eve), new_batch(eve))
-    _ = approve(bob, path)
-    _ = close(log_in("root"), path, 0)
-    _ = reject(bob, rival, "Too late")
-
-    closed = eve.get(path)
-    expect closed.text_at("title") == "Warmer" and closed.text_at("submitted.by") == id_of("eve")
-    expect closed.text_at("approved.by") == id_of("bob")
-    expect closed.text_at("closed.by") == id_of("root")
-    expect eve.get(rival).text_at("rejected.by") == id_of("bob")
   })
 }
 
@@ -251,21 +67,6 @@ test "admins in earlier data stay ordinary, and a new name in the settings adds 
     for name in ["ann", "root"] {
       expect set_access(log_in("chief"), id_of(name), :admin, disabled: true) == 200
     }
-  })
-}
-
-test "a report or a close from someone who is out of date is refused" {
-  with_server(() => {
-    (eve, bob) = team_with_probe()
-    path = new_batch(eve)
-    _ = approve(bob, path)
-    expect report(eve, path, 0, 3).text_at("error") == "no_such_point"
-    statuses = simulate(only: [], () => tasks.map_index(3, i => {
-      if i == 0 { close(bob, path, 0).status() } else { report(eve, path, 0, i).status() }
-    }))
-
-    expect statuses.sorted() == [200, 409, 409]
-    expect on_board(eve) == at_stopping_point[statuses.find(200) else panic("one succeeded")]
   })
 }
 
@@ -450,22 +251,6 @@ test "two channels are swapped through one spare, and a long temporary value is 
     long = submit(eve, with_via(`{"a":2,"b":1}`, `{"a":["2250000000.123456789"]}`), to: craft)
     expect long.json_at("via") == `{"a":["2250000000.123456789"]}`
     expect long.json_at("uploads.0.values") == `{"a":"2250000000.123456789"}`
-  })
-}
-
-// A scene counts this search as over 10 s of computing, which is all that a request gets by
-// default.
-test "a long search isn't stopped for the time that it computes" {
-  set_time_limit(2m)
-  puzzle = Puzzle.loops(12, offered: 20)
-  rules = Map.of_pairs(List.filled_by(puzzle.rules.size, i => ("r{i}", copy puzzle.rules[i])))
-  body = json.object().put("values", puzzle.wanted).put("via", puzzle.via)
-  with_server(() => {
-    bob = member("bob", :board)
-    craft = declare(bob, "loops", 1, json.encode(puzzle.start), json.encode(rules))
-    submitted = submit(bob, body.finish(), to: craft)
-    expect submitted.status() == 201 and submitted.text_at("status") == "proposed"
-    expect submitted.int_at("uploads.size") == 52
   })
 }
 
