@@ -1,18 +1,18 @@
-// These tests run the real server on a simulated network, disk and clock.
-import runtime
+// Tests of the server as a whole: on data that earlier builds saved, against a model, under faults
+// and with generated requests. src/scenes/ has those of each feature.
 import server/access_test { Customer }
 import server/request_search
-import server/scenarios { Reply, TestClient, anonymous, kill, power_loss, start }
+import server/scenarios { TestClient, kill, start }
 import ./model { Mission }
 import ./scenes/common {
-  approve, approve_radio, at_stopping_point, batches_of, close, declare_band, id_of, log_in, member,
-  new_batch, on_board, path_of, probe, probe_fields, reject, report, restart_with_admin,
-  revision_of_probe, set_access, submit, team, team_with_probe, walked_band, warmer,
-  way_back_in_parts, with_key,
+  approve, at_stopping_point, batches_of, close, id_of, log_in, member, new_batch, on_board,
+  path_of, probe, reject, report, restart_with_admin, revision_of_probe, set_access, submit, team,
+  team_with_probe, way_back_in_parts, with_key,
 }
 
 with scenarios
 
+// Runs the real server on a simulated network, disk and clock.
 pub fn with_server(scene: fn()) {
   scenarios.run(main, settings: ["ADMIN_NAME=root", "ADMIN_PASSWORD=root password"], scene)
 }
@@ -46,150 +46,6 @@ test "admins in earlier data stay ordinary, and a new name in the settings adds 
   })
 }
 
-test "a full store takes a report, a close and the removal of a blocked batch, each with a key" {
-  with_server(() => {
-    ((eve, bob), ed) = (team_with_probe(), member("ed", :engineer))
-    _ = bob.post("/spacecraft", probe.replace("probe-1", "probe-2"))
-    (path, bad) = (new_batch(eve), `{"values":{"tx":2}}`)
-    _ = approve(bob, path)
-    blocked = new_batch(eve, bad, to: "probe-2")
-
-    runtime.simulate_memory_shortage(true)
-    expect submit(eve, bad, to: "probe-2").status() == 507
-    expect report(with_key(ed, "report"), path, 0, 1).status() == 200
-    expect close(with_key(bob, "close"), path, 1).status() == 200
-    expect with_key(bob, "remove").delete(blocked).status() == 204
-
-    runtime.simulate_memory_shortage(false)
-    power_loss()
-    start([])
-    expect on_board(eve) == at_stopping_point[1] and eve.get(path).text_at("status") == "closed"
-    expect eve.get(blocked).status() == 404
-    expect submit(eve, bad, to: "probe-2").status() == 201
-  })
-}
-
-test "a full store honors the keys that it has, and takes a report as if it had no new one" {
-  with_server(() => {
-    (eve, bob) = team_with_probe()
-    path = new_batch(eve)
-    _ = approve(bob, path)
-    first = report(with_key(eve, "kept"), path, 0, 1)
-
-    runtime.simulate_memory_shortage(true)
-    expect report(with_key(eve, "not-kept"), path, 1, 0).status() == 200
-    expect report(with_key(eve, "not-kept"), path, 1, 0).text_at("error") == "moved"
-    expect report(with_key(eve, "kept"), path, 0, 1).body == first.body
-    expect on_board(eve) == at_stopping_point[0]
-  })
-}
-
-test "a full store refuses every other write, but still gives a repeat its first response" {
-  with_server(() => {
-    (eve, bob) = team_with_probe()
-    first = submit(with_key(eve, "kept"))
-    path = path_of(first)
-
-    runtime.simulate_memory_shortage(true)
-    refused = [
-      bob.post("/spacecraft", probe.replace("probe-1", "probe-2")),
-      bob.put("/spacecraft/probe-1", revision_of_probe(1, 3)),
-      submit(eve),
-      approve(bob, path),
-      reject(bob, path, "No"),
-    ]
-
-    for reply in refused {
-      expect reply.status() == 507 and reply.text_at("error") == "memory"
-    }
-
-    expect submit(with_key(eve, "kept")).body == first.body
-    expect eve.get(batches_of("probe-1")).int_at("batches.size") == 1
-      and eve.get(path).body == first.body
-  })
-}
-
-fn unknown_name(reply: Reply) -> Text? {
-  if reply.status() != 400 or reply.text_at("error") != "unknown_name" { return none }
-  reply.text_at("field")
-}
-
-test "a misspelt query field is refused, and nothing is done" {
-  with_server(() => {
-    (eve, bob) = team()
-    path = approve_radio(eve, bob)
-    mistakes: List<(Text, Text)> = [
-      ("/way-back/3?limit=1", "limit"),
-      ("/way-back/3?upload-limit=1", "upload-limit"),
-      ("/way-back/3?upload_limit=2&too=1", "too"),
-      ("/way-back/3?uploadLimit", "uploadLimit"),
-      ("/way-back/3?upload+limit=1", "upload limit"),
-      ("?upload_limit=1", "upload_limit"),
-    ]
-
-    for (rest, field) in mistakes {
-      expect unknown_name(eve.get("{path}{rest}")) == field
-      expect anonymous().get("{path}{rest}").status() == 401
-    }
-
-    expect unknown_name(eve.post("{path}/progress?dry_run=1", `{"from":0,"to":1}`)) == "dry_run"
-    expect eve.get(path).int_at("stopping_point") == 0
-    expect eve.post("{path}/close?dry_run=1", `{"stopping_point":0}`).status() == 403
-
-    expect eve.get("/spacecraft/radio/batches?limit=1").status() == 200
-    expect eve.get("{path}/way-back/3?").status() == 200
-    expect eve.get("{path}/way-back/3?upload%5Flimit=1").text_at("error") == "impossible"
-  })
-}
-
-// A body that the route can read.
-table body_for(method: Str, pattern: Str) -> Text {
-  "POST" | "/spacecraft"               => probe
-  "PUT"  | "/spacecraft/:name"         => `{"revision":1,` + probe_fields + "}"
-  "POST" | "/spacecraft/:name/batches" => warmer
-  "POST" | "/batches/:id/reject"       => `{"reason":"No"}`
-  "POST" | "/batches/:id/progress"     => `{"from":0,"to":1}`
-  "POST" | "/batches/:id/close"        => `{"stopping_point":0}`
-  _      | _                           => ""
-}
-
-// The query fields that README.md gives a route.
-table query_fields(method: Str, pattern: Str) -> List<Text> {
-  "GET" | "/spacecraft/:name/batches"    => ["limit", "from"]
-  "GET" | "/batches/:id/way-back/:point" => ["upload_limit", "to"]
-  _     | _                              => []
-}
-
-// It asks the server for its routes, so it covers any that's added later.
-test "no route for spacecraft or batches ignores a query field" {
-  with_server(() => {
-    (eve, bob) = team()
-    craft = declare_band(bob)
-    paths = [approve_radio(eve, bob), new_batch(eve, walked_band, to: craft)]
-    ids = paths.map(path => copy path.trim_prefix("/batches/"))
-    routes = scenarios.served_routes().filter(
-      ((_, pattern)) => pattern.starts_with("/spacecraft") or pattern.starts_with("/batches")
-    )
-    expect routes.size >= 13
-
-    before = scenarios.stored_rows("spacecraft") + scenarios.stored_rows("batches")
-    for (method, pattern) in routes {
-      for field in ["limit", "from", "upload_limit", "to", "id", "title"] {
-        if query_fields(method, pattern).has(field) { continue }
-        for id in ids {
-          path = pattern.replace(":name", "heater").replace(":id", id).replace(":point", "1")
-          (target, body) = ("{path}?{field}=1", body_for(method, pattern))
-          expect (method, target, unknown_name(bob.call(method, target, body)))
-            == (method, target, field)
-          expect anonymous().call(method, target, body).status() == 401
-        }
-      }
-    }
-
-    expect scenarios.stored_rows("spacecraft") + scenarios.stored_rows("batches") == before
-  })
-}
-
 // The store's files, as the build before `via` left them, and what that build showed for their
 // batch.
 const earlier_files = embed "before_via/"
@@ -204,7 +60,7 @@ const earlier_batch = `{"id":"06647cf54cd3580683c21986eb07209c","title":"","stat
   + `"stopping_point":2,`
   + `"way_back":[{"from":2,"to":1,"values":{"on":5}},{"from":1,"to":0,"values":{"off":10}}]}`
 
-test "a batch that was open before there was via is shown as it was, and is closed partway" {
+test "an open batch that an earlier build saved is shown the same, and can be closed partway" {
   paths = earlier_files.map(((name, _)) => "data/{name}")
   files = List.filled_by(paths.size, i => (paths[i][..], earlier_files[i].1[..]))
   scenarios.run(
