@@ -37,6 +37,15 @@ test "a member who is demoted or disabled loses access at once" {
   })
 }
 
+test "signing out ends just that session" {
+  with_server(() => {
+    (first, second) = (member("eve", :engineer), log_in("eve"))
+    expect first.post("/logout", "").status() == 204
+    expect first.get("/spacecraft").status() == 401
+    expect second.get("/spacecraft").status() == 200
+  })
+}
+
 test "a member can replace the password that the admin gave them" {
   with_server(() => {
     eve = member("eve", :engineer)

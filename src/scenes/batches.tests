@@ -5,8 +5,9 @@ import server/scenarios
 import /src/helpers { Puzzle }
 import /src/main { with_server }
 import ./common {
-  batches_of, declare, long_probe, member, new_batch, path_of, revision_of_probe, submit, team,
-  team_with_probe,
+  approve, batches_of, declare, long_probe, member, new_batch, path_of, refusal, reject,
+  revision_of_probe, submit, team, team_with_heater, team_with_probe, warming, warming_with,
+  with_key,
 }
 
 with scenarios
@@ -55,6 +56,36 @@ test "a value that's already set isn't uploaded, and an unknown parameter is ref
   })
 }
 
+test "a budget, a title, a reason or a page's size that's out of range is refused" {
+  with_server(() => {
+    (eve, bob) = team_with_heater()
+    title = "t".repeat(1_000)
+    for field in [`"budget":0`, `"budget":250000001`, "\"title\":\"{title}t\""] {
+      expect submit(eve, warming_with(field), to: "heater").status() == 400
+    }
+
+    longest = submit(eve, warming_with("\"title\":\"{title}\""), to: "heater")
+    expect longest.status() == 201
+    expect reject(bob, path_of(longest), reason: "").status() == 400
+    for (limit, status) in [(0, 400), (200, 200), (201, 400)] {
+      expect eve.get("{batches_of("heater")}?limit={limit}").status() == status
+    }
+  })
+}
+
+test "a repeat gets its first response ahead of an open batch, which comes ahead of a bad via" {
+  with_server(() => {
+    (eve, bob) = team_with_heater()
+    first = submit(with_key(eve, "warming"), warming, to: "heater")
+    expect approve(bob, path_of(first)).status() == 200
+
+    repeat = submit(with_key(eve, "warming"), warming, to: "heater")
+    expect repeat.status() == 201 and repeat.text_at("status") == "proposed"
+    expect repeat.body == first.body
+    expect refusal(submit(eve, warming_with(`"via":{"on":[]}`), to: "heater")) == "409 batch_open"
+  })
+}
+
 // The revision lowers the limit, so a sequence that was found before it has uploads that are too
 // large.
 test "a batch that's submitted during a revision is never proposed with the old limit" {
@@ -71,7 +102,7 @@ test "a batch that's submitted during a revision is never proposed with the old 
       expect saved.text_at("status")
         == if saved.int_at("revision") == 1 { "stale" } else { "blocked" }
     } else {
-      expect replies[0].status() == 409 and replies[0].text_at("error") == "stale"
+      expect refusal(replies[0]) == "409 stale"
       expect eve.get(batches_of("probe-1")).int_at("batches.size") == 0
     }
   })
@@ -115,7 +146,7 @@ test "the board removes anyone's blocked batch, but not a proposed one" {
     blocked = new_batch(eve, `{"values":{"x":9}}`)
     proposed = new_batch(eve, `{"values":{"freq":2250000000.5}}`)
     for refused in [ed.delete(blocked), bob.delete(proposed)] {
-      expect refused.status() == 403 and refused.text_at("error") == "not_author"
+      expect refusal(refused) == "403 not_author"
     }
 
     expect bob.delete(blocked).status() == 204

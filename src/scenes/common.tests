@@ -83,6 +83,23 @@ pub fn declare(board: TestClient, name: Str, limit: Int, values: Str, rules: Str
   name
 }
 
+pub fn declare_heater(board: TestClient, limit: Int = 1) -> Text {
+  declare(board, "heater", limit, `{"on":5,"off":10}`, `{"order":"on < off"}`)
+}
+
+// As `team`, once bob has declared the heater.
+pub fn team_with_heater() -> (TestClient, TestClient) {
+  (eve, bob) = team()
+  _ = declare_heater(bob)
+  (eve, bob)
+}
+
+pub const warming = `{"values":{"on":15,"off":20}}`
+
+// `field` is one more member of its JSON, such as `"budget":5`.
+pub fn warming_with(field: Str) -> Text { "{warming.trim_suffix("}")},{field}\}" }
+
+// A heater whose band is so narrow that the warming needs temporary values.
 pub fn declare_band(board: TestClient) -> Text {
   declare(board, "heater", 1, `{"on":5,"off":10}`, `{"band":"2 <= off - on <= 8"}`)
 }
@@ -141,3 +158,6 @@ pub fn approve_radio(eve: TestClient, bob: TestClient) -> Text {
   craft = declare(bob, "radio", 2, values, `{"same":"tx == rx","gain":"a == b"}`)
   stopped_at(eve, bob, craft, `{"values":{"tx":2,"rx":2,"a":2,"b":2,"x":1,"y":1}}`, 0)
 }
+
+// A refusal's status and code, such as "409 stale".
+pub fn refusal(reply: Reply) -> Text { "{reply.status()} {reply.text_at("error")}" }

@@ -4,7 +4,8 @@ import server/scenarios { power_loss, start }
 import /src/main { with_server }
 import ./common {
   approve, at_stopping_point, batches_of, close, member, new_batch, on_board, path_of, probe,
-  reject, report, revision_of_probe, submit, team_with_probe, with_key,
+  refusal, reject, report, revision_of_probe, stopped_at, submit, team_with_heater, team_with_probe,
+  warming, with_key,
 }
 
 with scenarios
@@ -47,6 +48,19 @@ test "a full store honors the keys that it has, and takes a report as if it had 
   })
 }
 
+test "a full store is a submission's first refusal after 404, and any other write's last" {
+  with_server(() => {
+    (eve, bob) = team_with_heater()
+    path = stopped_at(eve, bob, "heater", warming, 0)
+
+    runtime.simulate_memory_shortage(true)
+    expect refusal(submit(eve, warming, to: "heater")) == "507 memory"
+    expect submit(eve, warming, to: "cooler").status() == 404
+    expect refusal(bob.post("/spacecraft", probe.replace("probe-1", "heater"))) == "409 taken"
+    expect refusal(approve(bob, path)) == "409 decided"
+  })
+}
+
 test "a full store refuses every other write, but still gives a repeat its first response" {
   with_server(() => {
     (eve, bob) = team_with_probe()
@@ -62,9 +76,7 @@ test "a full store refuses every other write, but still gives a repeat its first
       reject(bob, path, "No"),
     ]
 
-    for reply in refused {
-      expect reply.status() == 507 and reply.text_at("error") == "memory"
-    }
+    for reply in refused { expect refusal(reply) == "507 memory" }
 
     expect submit(with_key(eve, "kept")).body == first.body
     expect eve.get(batches_of("probe-1")).int_at("batches.size") == 1

@@ -3,8 +3,8 @@ import tasks
 import server/scenarios { TestClient, kill, start }
 import /src/main { with_server }
 import ./common {
-  close, declare, declare_band, higher_band, member, report, stopped_at, submit, team, walked_band,
-  with_via,
+  close, declare, declare_band, higher_band, member, refusal, report, stopped_at, submit, team,
+  team_with_heater, walked_band, warming, with_via,
 }
 
 with scenarios
@@ -20,7 +20,7 @@ test "a heater's band is walked upward through the values that are offered" {
   with_server(() => {
     (eve, bob) = team()
     craft = declare_band(bob)
-    for body in [`{"values":{"on":15,"off":20}}`, with_via(higher_band, `{"on":[11],"off":[13]}`)] {
+    for body in [warming, with_via(higher_band, `{"on":[11],"off":[13]}`)] {
       expect submit(eve, body, to: craft).json_at("obstruction")
         == `{"reason":"impossible","rules":["band"]}`
     }
@@ -109,6 +109,23 @@ test "a bad via is refused, after an unknown parameter and a batch that changes 
   })
 }
 
+test "a bad via's message says what's wrong with it" {
+  with_server(() => {
+    (eve, _) = team_with_heater()
+    mistakes: List<(Text, Text, Text)> = [
+      (higher_band, `{"on":[]}`, "the list for on is empty"),
+      (higher_band, `{"on":{"step":0}}`, "the step for on isn't above zero"),
+      (higher_band, `{"on":{"step":0.4}}`, "on has over 20 temporary values"),
+      (`{"on":6}`, `{"off":{"step":1}}`, "off has a step, but doesn't change"),
+    ]
+
+    for (values, via, message) in mistakes {
+      reply = submit(eve, with_via(values, via), to: "heater")
+      expect refusal(reply) == "422 bad_via" and reply.text_at("message") == message
+    }
+  })
+}
+
 test "a batch and its spacecraft show the temporary values on board, and the way back from them" {
   with_server(() => {
     (eve, bob) = team()
@@ -136,7 +153,7 @@ test "a batch isn't closed with a temporary value on board, and its other refusa
     (eve, bob) = team()
     path = stopped_at(eve, bob, declare_band(bob), walked_band, 3)
     for refused in [close(bob, path, 3), close(bob, path, 3, keep_temporary: false)] {
-      expect refused.status() == 409 and refused.text_at("error") == "temporary_values"
+      expect refusal(refused) == "409 temporary_values"
     }
 
     expect close(eve, path, 3, keep_temporary: true).status() == 403

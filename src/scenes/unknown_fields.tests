@@ -2,7 +2,8 @@
 import server/scenarios { Reply, anonymous }
 import /src/main { with_server }
 import ./common {
-  approve_radio, declare_band, new_batch, probe, probe_fields, team, walked_band, warmer,
+  approve_radio, batches_of, declare_band, new_batch, probe, probe_fields, stopped_at, submit, team,
+  team_with_heater, walked_band, warmer, warming, warming_with,
 }
 
 with scenarios
@@ -10,6 +11,19 @@ with scenarios
 fn unknown_name(reply: Reply) -> Text? {
   if reply.status() != 400 or reply.text_at("error") != "unknown_name" { return none }
   reply.text_at("field")
+}
+
+test "a misspelt field in a body is refused, and nothing is done" {
+  with_server(() => {
+    (eve, bob) = team_with_heater()
+    expect unknown_name(submit(eve, warming_with(`"budjet":5`), to: "heater")) == "budjet"
+    expect eve.get(batches_of("heater")).int_at("batches.size") == 0
+
+    path = stopped_at(eve, bob, "heater", warming, 0)
+    closed = bob.post("{path}/close", `{"stopping_point":0,"keep_temporay":true}`)
+    expect unknown_name(closed) == "keep_temporay"
+    expect eve.get(path).text_at("status") == "approved"
+  })
 }
 
 test "a misspelt query field is refused, and nothing is done" {
@@ -85,5 +99,16 @@ test "no route for spacecraft or batches ignores a query field" {
     }
 
     expect scenarios.stored_rows("spacecraft") + scenarios.stored_rows("batches") == before
+  })
+}
+
+test "a route for accounts ignores a query, and one that takes no body ignores a body" {
+  with_server(() => {
+    (eve, bob) = team_with_heater()
+    listed = eve.get("/members?limit=1")
+    expect listed.status() == 200 and listed.body == eve.get("/members").body
+
+    approved = bob.post("{new_batch(eve, warming, to: "heater")}/approve", `{"note":"ok"}`)
+    expect approved.status() == 200 and approved.text_at("status") == "approved"
   })
 }

@@ -2,8 +2,8 @@
 import server/scenarios { TestClient, anonymous, kill, start }
 import /src/main { with_server }
 import ./common {
-  approve, approve_radio, close, declare, new_batch, stopped_at, team, team_with_probe, warmer,
-  way_back_in_parts, with_via,
+  approve, approve_radio, close, declare, declare_heater, new_batch, refusal, stopped_at, team,
+  team_with_heater, team_with_probe, warmer, warming, way_back_in_parts, with_via,
 }
 
 with scenarios
@@ -46,6 +46,17 @@ test "the way back stops at the point that's asked for, which can't be past its 
     }
 
     expect eve.get("{from}/4?to=1").status() == 404
+  })
+}
+
+test "a `to` that's past the start is refused ahead of a point or a batch that doesn't exist" {
+  with_server(() => {
+    (eve, bob) = team_with_heater()
+    for path in [stopped_at(eve, bob, "heater", warming, 0), "/batches/none"] {
+      past = eve.get("{path}/way-back/7?to=8")
+      expect refusal(past) == "400 bad_request" and past.text_at("field") == "to"
+      expect eve.get("{path}/way-back/7?to=7").status() == 404
+    }
   })
 }
 
@@ -103,8 +114,7 @@ test "asking for smaller uploads stores nothing, and gets the same reply after a
 
 // The path of an approved batch on a heater that has room for both of its values in one upload.
 fn approve_heater(eve: TestClient, bob: TestClient, body: Str) -> Text {
-  craft = declare(bob, "heater", 2, `{"on":5,"off":10}`, `{"order":"on < off"}`)
-  stopped_at(eve, bob, craft, body, 0)
+  stopped_at(eve, bob, declare_heater(bob, limit: 2), body, 0)
 }
 
 test "a heater's values go back one at a time, in an order that keeps its rule" {
@@ -164,7 +174,7 @@ test "smaller uploads are only given to a member, from a stopping point of an op
     expect way_back_in_parts(anonymous(), path, 1, limit: 2).status() == 401
     expect close(bob, path, 0).status() == 200
     closed = way_back_in_parts(eve, path, 1, limit: 2)
-    expect closed.status() == 409 and closed.text_at("error") == "not_open"
+    expect refusal(closed) == "409 not_open"
   })
 }
 
@@ -173,7 +183,7 @@ test "a way back is refused if its parts would break a rule, but not from before
     (eve, bob) = team_with_probe()
     path = stopped_at(eve, bob, "probe-1", warmer, 2)
     refused = way_back_in_parts(eve, path, 2, limit: 1)
-    expect refused.status() == 422 and refused.text_at("error") == "impossible"
+    expect refusal(refused) == "422 impossible"
     expect refused.text_at("message")
       == "no cut of the upload from 2 to 1 to that limit keeps these rules: same-channel"
     expect way_back_in_parts(eve, path, 1, limit: 1).int_at("uploads.size") == 2
@@ -192,7 +202,7 @@ test "the latest uploads can be undone in parts, though an earlier one has no sa
 
     for (asked, upload, rule) in refusals {
       refused = eve.get("{path}/way-back/{asked}")
-      expect refused.status() == 422 and refused.text_at("error") == "impossible"
+      expect refusal(refused) == "422 impossible"
       expect refused.text_at("message")
         == "no cut of the upload {upload} to that limit keeps these rules: {rule}"
     }
