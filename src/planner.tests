@@ -5,10 +5,17 @@ import ./helpers { Puzzle, configured, values_of, via_of }
 const ample = 10_000_000
 
 // As in a submission, a value that's already set is left out.
-fn plan_for(limit: Int, start: Str, asked: Str, rules: List<Text>, budget: Int = ample) -> Plan {
+fn plan_for(
+  limit: Int,
+  start: Str,
+  asked: Str,
+  rules: List<Text>,
+  budget: Int = ample,
+  via: Str = "",
+) -> Plan {
   current = values_of(start)
   changes = values_of(asked).filter((name, value) => current[name] != value)
-  plan(configured(limit, current, rules), changes, budget)
+  plan(configured(limit, current, rules), changes, budget, via_of(via))
 }
 
 // Shows a plan as "a b | c", or as "impossible: r0 r1".
@@ -136,17 +143,6 @@ test "hundreds of loads are rebalanced inside a narrow power band" {
     is :found(_)
 }
 
-fn plan_via(
-  limit: Int,
-  start: Str,
-  changes: Str,
-  via: Str,
-  rules: List<Text>,
-  budget: Int = ample,
-) -> Plan {
-  plan(configured(limit, values_of(start), rules), values_of(changes), budget, via_of(via))
-}
-
 // Shows a sequence as "a=1 b=2 | a=3".
 fn Plan.in_full(self) -> Text {
   :found(sequence) = self else return @outline()
@@ -157,7 +153,7 @@ fn Plan.in_full(self) -> Text {
 }
 
 fn walk_heater(via: Str, budget: Int = ample) -> Text {
-  plan_via(1, "on=5 off=10", "on=15 off=20", via, ["2 <= off - on <= 8"], budget).in_full()
+  plan_for(1, "on=5 off=10", "on=15 off=20", ["2 <= off - on <= 8"], budget, via).in_full()
 }
 
 test "a heater's band is walked upward, if enough is offered" {
@@ -168,28 +164,28 @@ test "a heater's band is walked upward, if enough is offered" {
 test "a loop is switched off to change its gains, unless they fit in one upload" {
   (start, changes) = ("en=1 a=1 b=1 c=1", "a=2 b=2 c=2")
   rules: List<Text> = ["if en == 1 then a == b == c"]
-  expect plan_via(1, start, changes, "en=0", rules).outline() == "en | a | b | c | en"
-  expect plan_via(3, start, changes, "en=0", rules).outline() == "a b c"
+  expect plan_for(1, start, changes, rules, via: "en=0").outline() == "en | a | b | c | en"
+  expect plan_for(3, start, changes, rules, via: "en=0").outline() == "a b c"
 }
 
 test "a parameter in via with no temporary value may still go back and forth" {
   rules: List<Text> = ["if a != b then s == 1", "if c != d then s == 0", "c <= d <= a <= b"]
   (start, changes) = ("s=0 a=0 b=0 c=0 d=0", "s=1 a=1 b=1 c=1 d=1")
-  expect plan_via(1, start, changes, "s=", rules).outline() == "s | b | a | s | d | c | s"
-  expect plan_via(1, start, changes, "", rules).outline() == "impossible: r0 r1 r2"
+  expect plan_for(1, start, changes, rules, via: "s=").outline() == "s | b | a | s | d | c | s"
+  expect plan_for(1, start, changes, rules, via: "").outline() == "impossible: r0 r1 r2"
 }
 
 test "a detour keeps the rules that no mix of old and new values could break" {
   (start, changes) = ("a=1 b=2 x=0 y=0", "a=2 b=1 x=1 y=1")
   rules: List<Text> = ["a != b", "a + y >= 1", "y <= x"]
-  expect plan_via(1, start, changes, "a=0", rules).in_full() == "x=1 | y=1 | a=0 | b=1 | a=2"
-  expect plan_via(1, start, changes, "a=-1", rules).outline() == "impossible: r0 r1"
+  expect plan_for(1, start, changes, rules, via: "a=0").in_full() == "x=1 | y=1 | a=0 | b=1 | a=2"
+  expect plan_for(1, start, changes, rules, via: "a=-1").outline() == "impossible: r0 r1"
 }
 
 test "changes that need no detour go up beside those that do" {
   (start, changes) = ("a=1 b=1 c=1 en=1 x=0 y=0 z=0", "a=2 b=2 c=2 x=1 y=1 z=1")
   rules: List<Text> = ["if en == 1 then a == b == c", "x <= y"]
-  expect plan_via(2, start, changes, "en=0 x=5 z=5", rules).in_full()
+  expect plan_for(2, start, changes, rules, via: "en=0 x=5 z=5").in_full()
     == "a=2 en=0 | b=2 z=1 | c=2 en=1 | x=1 y=1"
 }
 
@@ -251,8 +247,8 @@ fn Plan.detours(self) -> List<Text> {
 }
 
 test "two channels are swapped with one detour, though two are offered" {
-  expect plan_via(1, "a=1 b=2", "a=2 b=1", "a=0 b=3", ["a != b"]).in_full() is "a=0 | b=1 | a=2"
-    | "b=3 | a=2 | b=1"
+  expect plan_for(1, "a=1 b=2", "a=2 b=1", ["a != b"], via: "a=0 b=3")
+    .in_full() is "a=0 | b=1 | a=2" | "b=3 | a=2 | b=1"
 }
 
 test "no detour is needless, and no two stopping points are alike" {
@@ -289,13 +285,13 @@ const default_budget = 50_000_000
 
 // Sixty zones, each of whose four values rises by 15 and is offered in steps of 3.
 fn raise_zones(limit: Int, more_rules: List<Text>) -> Plan {
-  plan_via(
+  plan_for(
     limit,
     repeated(60, "lo#=0 on#=5 off#=9 hi#=15"),
     repeated(60, "lo#=15 on#=20 off#=24 hi#=30"),
-    repeated(60, "lo#=3,6,9,12 on#=8,11,14,17 off#=12,15,18,21 hi#=18,21,24,27"),
     rules_for_each(60, "lo# + 2 <= on# and on# + 2 <= off# < hi#;off# - on# <= 10") + more_rules,
     default_budget,
+    via: repeated(60, "lo#=3,6,9,12 on#=8,11,14,17 off#=12,15,18,21 hi#=18,21,24,27"),
   )
 }
 
@@ -315,13 +311,13 @@ fn flip_switches(more_changes: Str) -> Plan {
     rules.push(if i == 0 { "a0 >= b0" } else { "b{i - 1} >= a{i} >= b{i}" })
   }
 
-  plan_via(
+  plan_for(
     1,
     "{repeated(100, "a#=0 b#=0")} {repeated(48, "s#=0")} free=0",
     "{repeated(100, "a#=1 b#=1")} {more_changes}",
-    repeated(48, "s#=1"),
     rules,
     default_budget,
+    via: repeated(48, "s#=1"),
   )
 }
 
@@ -340,7 +336,7 @@ fn raise_ladder(not_offered: Int?) -> Plan {
 
   rules = List.filled_by(99, i => "2 <= p{i + 1} - p{i} <= 8")
   (start, changes) = (numbered(100, i => 5 * i), numbered(100, i => 5 * i + 42))
-  plan_via(1, start, changes, offers.join(" "), rules, default_budget)
+  plan_for(1, start, changes, rules, default_budget, via: offers.join(" "))
 }
 
 test "a long ladder is walked upward, and is impossible if one rung can't be" {

@@ -177,18 +177,30 @@ pub fn stop(server: exec.Child) {
   check(exec.stop(server, :term, 10s) is :exited(0), "the server stops cleanly")
 }
 
-// Declares `capped`, and submits batches that break its 5,000 rules until one is refused.
-pub fn fill_with_batches(mission: Mission) {
-  cap: Text = "x <= 5"
-  rules = Map.of_pairs(List.filled_by(5_000, i => (parameter(i), cap)))
+// Declares `capped`, whose rules keep x to 5, or to 8 after the first 5,000. A batch is saved with
+// the names of the rules that it breaks, which are as long as they may be.
+pub fn declare_capped(board: web.Client, rule_count: Size) {
+  rules = Map.of_pairs(
+    List.filled_by(rule_count, i => (parameter(i), "x <= {if i < 5_000 { 5 } else { 8 }}"))
+  )
   craft = Spacecraft { name: "capped", upload_limit: 1, values: Map.of_pairs([("x", 0)]), rules }
-  _ = mission.bob.post_json<Upload>("/spacecraft", json.encode(craft))
-  loop {
-    status = post(mission.eve, "/spacecraft/capped/batches", `{"values":{"x":9}}`)
-    if status != 201 {
-      return check(status == 507, "submissions end by being refused for room")
-    }
-  }
+  _ = board.post_json<Upload>("/spacecraft", json.encode(craft))
+}
+
+pub fn submit_blocked(engineer: web.Client, x: Int = 9) -> Int? {
+  body = json.encode(NewBatch { values: Map.of_pairs([("x", x)]) })
+  post(engineer, "/spacecraft/capped/batches", body)
+}
+
+pub fn submit_until_full(engineer: web.Client) {
+  var status = submit_blocked(engineer)
+  while status == 201 { status = submit_blocked(engineer) }
+  check(status == 507, "submissions end by being refused for want of room")
+}
+
+pub fn fill_with_batches(mission: Mission) {
+  declare_capped(mission.bob, rule_count: 5_000)
+  submit_until_full(mission.eve)
 }
 
 // Each client sends its request again as soon as it gets a reply, for this long. Returns the

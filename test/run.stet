@@ -6,8 +6,8 @@ import tasks
 import web
 import ./client {
   Batch, NewBatch, Spacecraft, Upload, Values, WayBack, add_member, approve_ladder, batches_on,
-  check, count, declare, high_ladder, log_in, low_ladder, parameter, post, post_with_key, start,
-  stop, submit, values_by,
+  check, count, declare, declare_capped, high_ladder, log_in, low_ladder, parameter, post,
+  post_with_key, start, stop, submit, submit_blocked, submit_until_full, values_by,
 }
 
 fn approve_longest_sequence(engineer: web.Client, board: web.Client) -> Batch {
@@ -137,20 +137,9 @@ fn refuse_longest_rule(board: web.Client) {
   check(status == 422, "a rule that fills the largest body is refused as too long")
 }
 
-// It breaks 5,000 rules if x is 6, and all 25,000 if x is 9.
-fn submit_blocked(engineer: web.Client, x: Int = 9) -> Int? {
-  body = json.encode(NewBatch { values: Map.of_pairs([("x", x)]) })
-  post(engineer, "/spacecraft/capped/batches", body)
-}
-
-// Each batch is saved with the names of the rules that it breaks, which are as long as they may be.
-// The largest come one at a time, and then many smaller ones arrive together.
+// The largest batches come one at a time, and then many smaller ones arrive together.
 fn fill_store(engineer: web.Client, board: web.Client) {
-  rules = Map.of_pairs(
-    List.filled_by(25_000, i => (parameter(i), "x <= {if i < 5_000 { 5 } else { 8 }}"))
-  )
-  craft = Spacecraft { name: "capped", upload_limit: 1, values: Map.of_pairs([("x", 0)]), rules }
-  _ = board.post_json<Upload>("/spacecraft", json.encode(craft))
+  declare_capped(board, rule_count: 25_000)
   for _ in 0..50 {
     check(submit_blocked(engineer) == 201, "half of memory takes 50 of the largest")
   }
@@ -159,9 +148,7 @@ fn fill_store(engineer: web.Client, board: web.Client) {
     while submit_blocked(engineer, x: 6) == 201 {}
   })
 
-  var status = submit_blocked(engineer)
-  while status == 201 { status = submit_blocked(engineer) }
-  check(status == 507, "submissions end by being refused for want of room")
+  submit_until_full(engineer)
 }
 
 fn make_room(engineer: web.Client, board: web.Client) {
