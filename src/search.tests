@@ -32,6 +32,19 @@ test "the search agrees with trying every sequence, and what it blames is enough
   expect found > 200 and impossible > 200
 }
 
+// The count decides what a batch gets at a given budget, so a change to it is one that users see.
+test "the search takes a fixed number of steps" {
+  var budget = ample
+  for seed in 0..300 {
+    puzzle = Puzzle(seed)
+    constraints =
+      puzzle.configuration().rules.map(it => Constraint(it, puzzle.start, puzzle.wanted))
+    _ = run(constraints, puzzle.upload_limit, edit budget)
+  }
+
+  expect ample - budget == 1_907_723
+}
+
 // x, y and z, and then 60 others, all go from 0 to 1. The last rule ties them all together.
 fn with_bystanders(rules: List<Text>, upload_limit: UploadLimit, take budget: Int) -> Outcome {
   others = List.filled_by(60, i => "o{i}")
