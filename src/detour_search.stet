@@ -10,7 +10,8 @@
 // last time that it sent one of their other parameters. If it never did, no path exists.
 import ./constraints { Constraint, Shift }
 import ./movables { Movable }
-import ./search { Effect, Group, OutOfBudget, Outcome, Reach, steps_to_copy_test }
+import ./orders { Group, Outcome }
+import ./search { Effect, OutOfBudget, Reach, steps_to_copy_test }
 import ./values { UploadLimit }
 
 // The constraints' shifts are for one unit, and they have to hold at the start and at the end. A

@@ -2,12 +2,10 @@
 import ./constraints { Constraint }
 import ./detour_search
 import ./movables { Movable }
-import ./search { Group, Outcome }
+import ./orders { Order, Outcome, value_count }
+import ./search
 import ./sequence { max_values }
 import ./values { UploadLimit }
-
-// The groups that were found for a cluster of constraints, and the steps that finding them took.
-pub data Order { groups: List<Group>, constraints: List<Constraint> = [], steps: Int = 0 }
 
 // A rule on more parameters than this isn't counted among each one's own.
 const max_own_width = 8
@@ -61,12 +59,10 @@ fn run_whole(
   search.run(direct, limit, edit budget)
 }
 
-pub fn value_count(orders: [Order]) -> Int { orders.sum(order => order.groups.sum(it => it.size)) }
-
-// The parameters that it sends more than once.
-fn Order.detours(self) -> Set<Size> {
+// The parameters that an order sends more than once.
+fn detours_in(order: Order) -> Set<Size> {
   var sent = Set<Size>(), again = Set<Size>()
-  for change in @groups.flat_map(group => group) {
+  for change in order.groups.flat_map(group => group) {
     parameter = movables.parameter_of(change)
     if not sent.add(parameter) { again.add(parameter) }
   }
@@ -88,13 +84,13 @@ pub fn drop_needless(
 ) {
   var in_doubt = List<(Size, Size)>(), factor = 2
   for at, order in orders {
-    for parameter in order.detours() { in_doubt.push((at, parameter)) }
+    for parameter in detours_in(order) { in_doubt.push((at, parameter)) }
   }
 
   in_doubt.sort_by_int(((at, _)) => orders[at].steps)
   while not in_doubt.is_empty() and budget > 0 {
     in_doubt.retain(((at, parameter)) => {
-      var others = orders[at].detours()
+      var others = detours_in(orders[at])
       if budget <= 0 or not others.swap_remove(parameter) { return false }
       allowance = min(budget, factor * orders[at].steps)
       var left = allowance

@@ -1,7 +1,7 @@
 // The parameters that a batch may send, and the values that it may send them with.
 import ./configuration { Configuration }
 import ./constraints { Constraint }
-import ./search { Group }
+import ./orders { Group }
 import ./values { Name, Value, Values, max_parameters }
 import ./via { Via }
 

@@ -4,16 +4,15 @@
 // are first packed in the groups that were found for them. If that takes more parts than their
 // number needs, a depth-first search tries other parts, the fullest first, for one part fewer.
 import ./constraints { Constraint }
-import ./detours { Order }
-import ./planner
-import ./search { Group, OutOfBudget, Outcome, Search }
+import ./orders { Group, Order, Outcome, pack, value_count }
+import ./search { OutOfBudget, Search }
 import ./values { UploadLimit, max_parameters }
 
 // `orders` have every change, each in groups that fit. The result is never longer than their own
 // packing.
 pub fn fewest(orders: [Order], limit: UploadLimit, take budget: Int) -> List<Group> {
-  first = planner.pack(orders, limit)
-  least = detours.value_count(orders).ceil_div(limit)
+  first = pack(orders, limit)
+  least = value_count(orders).ceil_div(limit)
   if first.size == least { return first }
 
   var singles = Order { groups: [] }, tied = List<Order>()
@@ -26,13 +25,13 @@ pub fn fewest(orders: [Order], limit: UploadLimit, take budget: Int) -> List<Gro
   }
 
   tied.sort_by_int(order => -(order.groups.map(group => group.size).max() else 0))
-  var best = planner.pack(tied, limit)
+  var best = pack(tied, limit)
   if best.size > least {
     var packer = Packer(tied, limit, budget)
     while best.size > least { best = packer.into_at_most(best.size - 1) else break }
   }
 
-  packed = planner.pack([Order { groups: best }, singles], limit)
+  packed = pack([Order { groups: best }, singles], limit)
   if packed.size < first.size { packed } else { first }
 }
 

@@ -4,9 +4,10 @@ part proofs/planner
 import json { Json }
 import ./configuration { Configuration, names_of_broken, same_values_are_judged_alike }
 import ./constraints { Constraint }
-import ./detours { Order }
+import ./detours
 import ./movables { Movable }
-import ./search { Group, Outcome }
+import ./orders { Order, Outcome, pack, value_count }
+import ./search
 import ./sequence {
   Sequence, after, applied, apply, delivers, is_safe, max_values, sends_only_news,
 }
@@ -131,7 +132,7 @@ fn order_with_detours(
   kept = direct.filter(order => not sent_in([order]).has_any(searched))
   var orders = with_unbound(found + kept, listed)
   detours.drop_needless(edit orders, listed, searcher.limit, budget)
-  if detours.value_count(orders) > max_values { fail obstruction(:out_of_budget, binding) }
+  if value_count(orders) > max_values { fail obstruction(:out_of_budget, binding) }
   orders
 }
 
@@ -227,21 +228,4 @@ fn pick(constraints: [Constraint], positions: [Size]) -> List<Constraint> {
 
 fn obstruction(reason: Reason, constraints: [Constraint]) -> Obstruction {
   Obstruction { reason, rules: constraints.map(constraint => copy constraint.name).sorted() }
-}
-
-// Puts each group in the first upload that has room, and isn't before the group ahead of it. Groups
-// that share an upload just skip a stopping point, and the orders don't affect each other. An order
-// with detours has no two groups in a row that would fit, so no upload gets a parameter twice.
-pub fn pack(orders: [Order], limit: UploadLimit) -> List<Group> {
-  var uploads = List<Group>()
-  for order in orders {
-    var at = 0
-    for group in order.groups {
-      while at < uploads.size and uploads[at].size + group.size > limit { at += 1 }
-      if at == uploads.size { uploads.push([]) }
-      uploads[at].extend(group)
-    }
-  }
-
-  uploads
 }

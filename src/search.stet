@@ -9,13 +9,8 @@
 // search backs up past every move that didn't affect those, and the blame for the starting point is
 // the reason that no order exists.
 import ./constraints { Constraint }
+import ./orders { Group, Outcome }
 import ./values { UploadLimit, max_parameters }
-
-// Changes that have to be sent together.
-pub type Group = List<Size>
-
-// A constraint is known by its position.
-pub type Outcome = found(List<Group>) | impossible(List<Size>) | out_of_budget(List<Size>)
 
 // The constraints have to hold before any change is sent, and after all of them are. `budget` is
 // lowered by the steps taken, each of which is about one look at a comparison or a change.
