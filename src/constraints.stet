@@ -6,8 +6,8 @@ import ./configuration { NamedRule }
 import ./rules { Comparison, Condition, Relation }
 import ./values { Values }
 
-// A change is known by its parameter's position among those that the batch may send.
-pub data Shift { change: Size, amount: i128 }
+// A parameter is known by its position among those that the batch may send.
+pub data Shift { parameter: Size, amount: i128 }
 
 // A comparison. `excess` is how far its left side is above its right, at present.
 pub data Test { relation: Relation, excess: i128, shifts: List<Shift> }
@@ -22,8 +22,8 @@ pub type Constraint {
 }
 
 pub fn Constraint.new(named: NamedRule, start: Values, changes: Values) -> Constraint {
-  Constraint.per_unit(named, start, changes).scaled(change => {
-    i128(changes.value_at(change).units) - start[changes.key_at(change)].units
+  Constraint.per_unit(named, start, changes).scaled(parameter => {
+    i128(changes.value_at(parameter).units) - start[changes.key_at(parameter)].units
   })
 }
 
@@ -39,7 +39,7 @@ pub fn Constraint.per_unit(named: NamedRule, start: Values, changes: Values) -> 
 // Multiplies each shift by the number of units that its parameter moves by.
 pub fn Constraint.scaled(take self, units: fn(Size) -> i128) -> Constraint {
   for edit test in @tests {
-    for edit shift in test.shifts { shift.amount *= units(shift.change) }
+    for edit shift in test.shifts { shift.amount *= units(shift.parameter) }
     test.shifts.retain(shift => shift.amount != 0)
   }
 
@@ -63,13 +63,14 @@ fn test_for(comparison: Comparison, start: Values, changes: Values) -> Test {
   var amounts = Map<Size, i128>()
   for (side, sign) in [(comparison.left, 1), (comparison.right, -1)] {
     for term in side {
-      if term is :scaled(coefficient, name) and changes.position(name) is some(change) {
-        amounts.get_or_insert(change, 0) += coefficient.units * sign
+      if term is :scaled(coefficient, name) and changes.position(name) is some(parameter) {
+        amounts.get_or_insert(parameter, 0) += coefficient.units * sign
       }
     }
   }
 
-  shifts = amounts.map((change, amount) => Shift { change, amount }).filter(it => it.amount != 0)
+  shifts =
+    amounts.map((parameter, amount) => Shift { parameter, amount }).filter(it => it.amount != 0)
   Test { relation: comparison.relation, excess: comparison.excess(start), shifts }
 }
 
@@ -98,11 +99,11 @@ fn Constraint.holds_if(self, passes: fn(Test) -> Bool) -> Bool {
     and premise.all(alternative => alternative.any(at => passes(@tests[at])))
 }
 
-// The changes that affect the constraint, in order.
-pub fn Constraint.changes(self) -> List<Size> {
-  var changes = @tests.flat_map(test => test.shifts.map(shift => shift.change)).sorted()
-  changes.dedup()
-  changes
+// The parameters that affect the constraint, in order.
+pub fn Constraint.parameters(self) -> List<Size> {
+  var parameters = @tests.flat_map(test => test.shifts.map(shift => shift.parameter)).sorted()
+  parameters.dedup()
+  parameters
 }
 
 pub fn Test.passes(self) -> Bool { @relation.accepts(@excess) }
@@ -110,7 +111,7 @@ pub fn Test.passes(self) -> Bool { @relation.accepts(@excess) }
 fn Test.always_passes(self, bounds: fn(Size) -> (i128, i128)) -> Bool {
   var lowest = @excess, highest = @excess
   for shift in @shifts {
-    (low, high) = bounds(shift.change)
+    (low, high) = bounds(shift.parameter)
     lowest += min(shift.amount * low, shift.amount * high)
     highest += max(shift.amount * low, shift.amount * high)
   }
@@ -130,14 +131,14 @@ pub fn Test.is_helped_by(self, shift: Shift) -> Bool {
   }
 }
 
-// Divides constraints into clusters that share no change, and so can be searched one at a time.
-// Each constraint has to depend on some change.
+// Divides constraints into clusters that share no parameter, and so can be searched one at a time.
+// Each constraint has to depend on some parameter.
 pub fn clusters(take constraints: List<Constraint>) -> List<List<Constraint>> {
   var linked = graph.UnionFind.new()
   for constraint in constraints {
-    changes = constraint.changes()
-    for change in changes { _ = linked.union(changes[0], change) }
+    parameters = constraint.parameters()
+    for parameter in parameters { _ = linked.union(parameters[0], parameter) }
   }
 
-  constraints.group_by(constraint => linked.find(constraint.changes()[0])).values()
+  constraints.group_by(constraint => linked.find(constraint.parameters()[0])).values()
 }

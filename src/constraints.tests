@@ -3,7 +3,7 @@ import ./helpers { Puzzle, configured, values_of }
 fn Constraint.after_sending(self, sent: Int) -> Constraint {
   var moved = self
   for edit test in moved.tests {
-    test.excess += test.shifts.filter(it => ((sent >> it.change) & 1) == 1).sum(it => it.amount)
+    test.excess += test.shifts.filter(it => ((sent >> it.parameter) & 1) == 1).sum(it => it.amount)
   }
 
   moved
@@ -37,7 +37,7 @@ test "a rule that no mix can break needs no search" {
   expect constraints_for(texts).map(it => it.may_break()) == [false, false, false, false, true]
 }
 
-test "constraints are clustered by the changes that they share" {
+test "constraints are clustered by the parameters that they share" {
   found = clusters(constraints_for(["a <= b + fixed", "d >= fixed", "b <= c"]))
   expect found.map(cluster => cluster.map(it => it.name).join(" ")) == ["r0 r2", "r1"]
 }

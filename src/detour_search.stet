@@ -10,7 +10,7 @@
 // last time that it sent one of their other parameters. If it never did, no path exists.
 import ./constraints { Constraint, Shift }
 import ./movables { Movable }
-import ./orders { Group, Outcome }
+import ./orders { Group, Outcome, Setting }
 import ./search { Effect, OutOfBudget, Reach, steps_to_copy_test }
 import ./values { UploadLimit }
 
@@ -31,10 +31,10 @@ pub fn run(
 }
 
 // A parameter of the constraints. Within the search, it's known by its position among those.
-data Dial { parameter: Size, offsets: List<i128>, start: Size, may_detour: Bool, reach: Reach }
+data Dial { parameter: Size, offsets: List<i128>, start_rank: Size, may_detour: Bool, reach: Reach }
 
 // Every value beyond the starting one counts the same, since none is a likelier way round.
-fn Dial.distance(self, rank: Size) -> Int { min(rank, @start + 1) }
+fn Dial.distance(self, rank: Size) -> Int { min(rank, @start_rank + 1) }
 
 // The ranks that it may be sent with are those below this, but for the one that it has.
 fn Dial.rank_count(self) -> Size {
@@ -94,7 +94,7 @@ fn Search.new(
 ) -> Search {
   var constraints = copy given, reaches = Map<Size, Reach>(), steps = 0
   for at, edit constraint in constraints {
-    for parameter in constraint.changes() {
+    for parameter in constraint.parameters() {
       reaches.get_or_insert(parameter, Reach {}).constraints.push(at)
     }
 
@@ -102,8 +102,8 @@ fn Search.new(
       steps += steps_to_copy_test + test.shifts.size
       for edit shift in test.shifts {
         effect = Effect { constraint: at, test: position, amount: shift.amount }
-        reaches[shift.change].effects.push(effect)
-        shift.change = reaches.position(shift.change) else panic("it has a reach")
+        reaches[shift.parameter].effects.push(effect)
+        shift.parameter = reaches.position(shift.parameter) else panic("it has a reach")
       }
     }
   }
@@ -111,11 +111,17 @@ fn Search.new(
   dials = reaches.into_list().map(((parameter, reach)) => {
     movable = listed[parameter]
     offsets = List.filled_by(movable.values.size, rank => movable.offset(rank))
-    Dial { parameter, offsets, start: movable.start, may_detour: may_detour.has(parameter), reach }
+    Dial {
+      parameter,
+      offsets,
+      start_rank: movable.start_rank,
+      may_detour: may_detour.has(parameter),
+      reach,
+    }
   })
 
-  at = dials.map(dial => u8(dial.start))
-  distance = dials.sum(dial => dial.start)
+  at = dials.map(dial => u8(dial.start_rank))
+  distance = dials.sum(dial => dial.start_rank)
   Search { constraints, dials, upload_limit, budget: budget - steps, path: [at], at, distance }
 }
 
@@ -313,10 +319,10 @@ fn Search.helpers(edit self, leg: Leg, constraint: Size) -> List<Move> fails Out
     steps += 1
     if test.passes() { continue }
     for shift in test.shifts {
-      dial = @dials[shift.change]
+      dial = @dials[shift.parameter]
       steps += dial.rank_count()
       for rank in 0..dial.rank_count() {
-        move = Move { dial: shift.change, rank }
+        move = Move { dial: shift.parameter, rank }
         amount = shift.amount * (dial.offsets[rank] - dial.offsets[@at[move.dial]])
         if @is_free(leg, move) and test.is_helped_by(Shift { ..shift, amount }) {
           helpers.push(move)
@@ -330,7 +336,7 @@ fn Search.helpers(edit self, leg: Leg, constraint: Size) -> List<Move> fails Out
 }
 
 fn Search.dials_of(edit self, constraints: [Size]) -> List<Size> fails OutOfBudget {
-  dials = constraints.flat_map(at => @constraints[at].changes())
+  dials = constraints.flat_map(at => @constraints[at].parameters())
   @spend(dials.size + constraints.sum(at => @constraints[at].tests.size))
   dials
 }
@@ -346,7 +352,7 @@ fn Search.follow(edit self, leg: Leg) fails OutOfBudget {
 
   @path.append(points.reversed())
   for dial in leg.dials.keys().reversed() {
-    if 0 < @at[dial] < @dials[dial].start and @step(dial) { @path.push(@at) }
+    if 0 < @at[dial] < @dials[dial].start_rank and @step(dial) { @path.push(@at) }
   }
 }
 
@@ -412,7 +418,9 @@ fn Search.groups(edit self) -> List<Group> {
 fn Search.group(self, from: Point, to: Point) -> Group {
   var group: Group = []
   for dial, rank in to {
-    if from[dial] != rank { group.push(movables.change(@dials[dial].parameter, rank)) }
+    if from[dial] != rank {
+      group.push(Setting { parameter: @dials[dial].parameter, rank })
+    }
   }
 
   group

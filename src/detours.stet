@@ -23,7 +23,7 @@ pub fn run(
 ) -> Outcome {
   var own_rules = Map<Size, List<Size>>()
   for at, constraint in constraints {
-    parameters = constraint.changes()
+    parameters = constraint.parameters()
     budget -= constraint.tests.size + parameters.size
     if parameters.size > max_own_width { continue }
     for parameter in parameters {
@@ -51,7 +51,7 @@ fn run_whole(
   limit: UploadLimit,
   edit budget: Int,
 ) -> Outcome {
-  if constraints.any(it => it.changes().any(parameter => may_detour.has(parameter))) {
+  if constraints.any(it => it.parameters().any(parameter => may_detour.has(parameter))) {
     return detour_search.run(constraints, listed, may_detour, limit, edit budget)
   }
 
@@ -62,8 +62,7 @@ fn run_whole(
 // The parameters that an order sends more than once.
 fn detours_in(order: Order) -> Set<Size> {
   var sent = Set<Size>(), again = Set<Size>()
-  for change in order.groups.flat_map(group => group) {
-    parameter = movables.parameter_of(change)
+  for parameter in order.sent() {
     if not sent.add(parameter) { again.add(parameter) }
   }
 

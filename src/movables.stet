@@ -7,7 +7,7 @@ import ./via { Via }
 
 // A value is known by its rank, which is its position in `values`. Those are ordered by how far
 // they are from the final one, so that has rank 0.
-pub data Movable { name: Name, values: List<Value>, start: Size, is_in_via: Bool }
+pub data Movable { name: Name, values: List<Value>, start_rank: Size, is_in_via: Bool }
 
 // The changed parameters come first, in their order. Every name has to be one of `current`'s.
 pub fn list(current: Values, changes: Values, via: Via) -> List<Movable> {
@@ -17,8 +17,8 @@ pub fn list(current: Values, changes: Values, via: Via) -> List<Movable> {
     var values = (via.get(name) else []) + [start]
     values.push_unique(end)
     values.sort_by(value => (i128(value.units) - end.units).abs())
-    rank = values.find(start) else panic("the starting value is listed")
-    Movable { name, values, start: rank, is_in_via: via.has(name) }
+    start_rank = values.find(start) else panic("the starting value is listed")
+    Movable { name, values, start_rank, is_in_via: via.has(name) }
   })
 }
 
@@ -32,9 +32,12 @@ pub fn in_via(movables: [Movable]) -> Set<Size> {
   positions
 }
 
+// False if it ends as it began, and is only listed for being in `via`.
+pub fn Movable.is_changed(self) -> Bool { @start_rank > 0 }
+
 // How far one of its values is above the starting one, in units.
 pub fn Movable.offset(self, rank: Size) -> i128 {
-  i128(@values[rank].units) - @values[@start].units
+  i128(@values[rank].units) - @values[@start_rank].units
 }
 
 // The rules that some mix of the values may break, with their shifts for one unit.
@@ -50,15 +53,9 @@ pub fn binding(configuration: Configuration, movables: [Movable]) -> List<Constr
     .filter(constraint => constraint.may_break_within(parameter => bounds[parameter]))
 }
 
-// A change sends a parameter with one of its values. One that sends its final value has the same
-// number as the parameter, as in the search without detours, so that their groups can be mixed.
-pub fn change(parameter: Size, rank: Size) -> Size { rank * max_parameters + parameter }
-
-pub fn parameter_of(change: Size) -> Size { change % max_parameters }
-
 pub fn upload(group: Group, movables: [Movable]) -> Values {
-  Map.of(group.sorted_by(change => parameter_of(change)), change => {
-    movable = movables[parameter_of(change)]
-    (copy movable.name, movable.values[change / max_parameters])
+  Map.of(group.sorted_by(setting => setting.parameter), setting => {
+    movable = movables[setting.parameter]
+    (copy movable.name, movable.values[setting.rank])
   })
 }

@@ -1,4 +1,5 @@
 import ./helpers { configured, values_of, via_of }
+import ./orders { Setting }
 
 const start = "en=1 on=5 off=10 fixed=0"
 
@@ -8,14 +9,15 @@ fn heater() -> List<Movable> {
 
 test "a parameter's values are ranked by how far they are from its final one" {
   expect heater() == [
-    Movable { name: "on", values: [15, 5], start: 1, is_in_via: false },
-    Movable { name: "off", values: [20, 18, 13, 10, 99], start: 3, is_in_via: true },
-    Movable { name: "en", values: [1, 0], start: 0, is_in_via: true },
+    Movable { name: "on", values: [15, 5], start_rank: 1, is_in_via: false },
+    Movable { name: "off", values: [20, 18, 13, 10, 99], start_rank: 3, is_in_via: true },
+    Movable { name: "en", values: [1, 0], start_rank: 0, is_in_via: true },
   ]
 }
 
-test "a group's changes are sent with the values that they stand for" {
-  expect upload([change(2, 1), 0, change(1, 4)], heater()) == values_of("on=15 off=99 en=0")
+test "a group's settings are sent with the values that they stand for" {
+  group = [(2, 1), (0, 0), (1, 4)].map(((parameter, rank)) => Setting { parameter, rank })
+  expect upload(group, heater()) == values_of("on=15 off=99 en=0")
 }
 
 test "a rule is searched if a new value or a temporary one may break it" {

@@ -4,7 +4,7 @@
 // are first packed in the groups that were found for them. If that takes more parts than their
 // number needs, a depth-first search tries other parts, the fullest first, for one part fewer.
 import ./constraints { Constraint }
-import ./orders { Group, Order, Outcome, pack, value_count }
+import ./orders { Group, Order, Outcome, pack, value_count, with_final_values }
 import ./search { OutOfBudget, Search }
 import ./values { UploadLimit, max_parameters }
 
@@ -56,7 +56,7 @@ fn search_again(order: Order, limit: UploadLimit, edit budget: Int) -> Outcome {
 }
 
 // It packs items. An item is a single change, or a block of them that have to go together and that
-// nothing else depends on. It's known by its first change.
+// nothing else depends on. It's known by its first parameter.
 type Packer {
   search: Search,  // keeps track of which constraints are broken, and of the budget
   limit: UploadLimit,
@@ -74,16 +74,16 @@ type Part {
 }
 
 fn Packer.new(orders: [Order], limit: UploadLimit, take budget: Int) -> Packer {
-  var changes_of = List.filled_by(max_parameters, change => Group.filled(1, change))
+  var changes_of = List.filled_by(max_parameters, parameter => with_final_values([parameter]))
   var sized = List<(Size, Int)>(), constraints = List<Constraint>()
   for order in orders {
     if is_block(order, edit budget) {
       block = order.groups[0]
-      changes_of[block[0]] = block
-      sized.push((block[0], block.size))
+      changes_of[block[0].parameter] = block
+      sized.push((block[0].parameter, block.size))
     } else {
       constraints += order.constraints
-      sized += order.groups.flat_map(group => group.map(change => (change, group.size)))
+      sized += order.groups.flat_map(group => group.map(it => (it.parameter, group.size)))
     }
   }
 

@@ -6,7 +6,7 @@ import ./configuration { Configuration, names_of_broken, same_values_are_judged_
 import ./constraints { Constraint }
 import ./detours
 import ./movables { Movable }
-import ./orders { Order, Outcome, pack, value_count }
+import ./orders { Order, Outcome, pack, value_count, with_final_values }
 import ./search
 import ./sequence {
   Sequence, after, applied, apply, delivers, is_safe, max_values, sends_only_news,
@@ -82,7 +82,7 @@ fn propose(configuration: Configuration, changes: Values, via: Via, budget: Int)
   orders = if via.is_empty() or survey.is_complete() {
     with_unbound(conclude(survey, direct, edit left), listed)
   } else {
-    unordered = changes_in(binding).difference(sent_in(survey.orders))
+    unordered = parameters_of(binding).difference(sent_in(survey.orders))
     order_with_detours(configuration, listed, survey.orders, unordered, budget)
   }
 
@@ -98,22 +98,22 @@ pub fn direct_orders(binding: [Constraint], limit: UploadLimit, edit budget: Int
 // A change that no rule binds can go in any upload.
 pub fn with_unbound(take orders: List<Order>, listed: [Movable]) -> List<Order> {
   bound = sent_in(orders)
-  for change, movable in listed {
-    if movable.start > 0 and not bound.has(change) { orders.push(Order { groups: [[change]] }) }
+  for parameter, movable in listed {
+    if movable.is_changed() and not bound.has(parameter) {
+      orders.push(Order { groups: [with_final_values([parameter])] })
+    }
   }
 
   orders
 }
 
-fn changes_in(binding: [Constraint]) -> Set<Size> {
-  Set.of(binding.flat_map(constraint => constraint.changes()))
+fn parameters_of(binding: [Constraint]) -> Set<Size> {
+  Set.of(binding.flat_map(constraint => constraint.parameters()))
 }
 
-fn sent_in(orders: [Order]) -> Set<Size> {
-  Set.of(orders.flat_map(order => order.groups.flat_map(group => group.map(movables.parameter_of))))
-}
+fn sent_in(orders: [Order]) -> Set<Size> { Set.of(orders.flat_map(order => order.sent())) }
 
-// Searches again where the changes are `unordered`, and keeps the `direct` orders elsewhere. A
+// Searches again where the parameters are `unordered`, and keeps the `direct` orders elsewhere. A
 // detour may break rules that no mix of old and new values does, so these clusters can be larger.
 fn order_with_detours(
   configuration: Configuration,
@@ -123,12 +123,12 @@ fn order_with_detours(
   take budget: Int,
 ) -> List<Order> {
   binding = constraints.clusters(movables.binding(configuration, listed))
-    .filter(cluster => changes_in(cluster).has_any(unordered))
+    .filter(cluster => parameters_of(cluster).has_any(unordered))
     .flat_map(cluster => cluster)
 
   searcher = Searcher { limit: configuration.upload_limit, detours: copy listed }
   found = conclude(search_clusters(binding, searcher, edit budget), searcher, edit budget)
-  searched = changes_in(binding)
+  searched = parameters_of(binding)
   kept = direct.filter(order => not sent_in([order]).has_any(searched))
   var orders = with_unbound(found + kept, listed)
   detours.drop_needless(edit orders, listed, searcher.limit, budget)
@@ -143,7 +143,7 @@ fn Searcher.run(self, constraints: [Constraint], edit budget: Int) -> Outcome {
   listed = @detours else return search.run(constraints, @limit, edit budget)
   detours.run(
     constraints,
-    changes_in(constraints),
+    parameters_of(constraints),
     listed,
     movables.in_via(listed),
     @limit,
@@ -174,7 +174,7 @@ fn Survey.is_complete(self) -> Bool { @knots.is_empty() and @suspects is none }
 // Small clusters go first, since a large one may use up the budget.
 fn search_clusters(binding: [Constraint], searcher: Searcher, edit budget: Int) -> Survey {
   var survey = Survey {}, clusters = constraints.clusters(copy binding)
-  clusters.sort_by_int(cluster => cluster.sum(constraint => constraint.changes().size))
+  clusters.sort_by_int(cluster => cluster.sum(constraint => constraint.parameters().size))
   for cluster in take clusters {
     before = budget
     match searcher.run(cluster, edit budget) {
@@ -195,14 +195,14 @@ fn search_clusters(binding: [Constraint], searcher: Searcher, edit budget: Int) 
 }
 
 // The constraints of every knot, while the budget lasts. A search stops at a cluster's first knot,
-// so the constraints that share no change with that one are searched again.
+// so the constraints that share no parameter with that one are searched again.
 fn all_knots(take survey: Survey, searcher: Searcher, edit budget: Int) -> List<Constraint> {
   var named = List<Constraint>()
   while not survey.knots.is_empty() {
     trimmed = survey.knots.flat_map(knot => trim(knot, searcher, edit budget))
-    tangled = changes_in(trimmed)
+    tangled = parameters_of(trimmed)
     named += trimmed
-    rest = survey.stuck.filter(it => not it.changes().any(change => tangled.has(change)))
+    rest = survey.stuck.filter(it => not it.parameters().any(parameter => tangled.has(parameter)))
     survey = search_clusters(rest, searcher, edit budget)
   }
 

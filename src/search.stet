@@ -9,7 +9,7 @@
 // search backs up past every move that didn't affect those, and the blame for the starting point is
 // the reason that no order exists.
 import ./constraints { Constraint }
-import ./orders { Group, Outcome }
+import ./orders { Outcome, with_final_values }
 import ./values { UploadLimit, max_parameters }
 
 // The constraints have to hold before any change is sent, and after all of them are. `budget` is
@@ -31,12 +31,12 @@ pub data Reach { effects: List<Effect> = [], constraints: List<Size> = [] }
 
 pub type Search {
   constraints: List<Constraint>,
-  reach: List<Reach>,  // by change
+  reach: List<Reach>,  // by parameter
   upload_limit: UploadLimit,
   budget: Int,
   pub readonly broken: Set<Size> = Set(),     // by the group that's being built
-  groups: List<Group> = [],                   // the moves that led here
-  dead_ends: Map<List<Size>, Blame> = Map(),  // by the changes that were still to be sent
+  groups: List<List<Size>> = [],              // the moves that led here
+  dead_ends: Map<List<Size>, Blame> = Map(),  // by the parameters that were still to be sent
   dead_end_bytes: Int = 0,
   fewest_pending: Int = Int.max_value(),  // the furthest point at which a group was refused
   in_the_way: Blame = Set(),              // what refused groups there
@@ -45,8 +45,8 @@ pub type Search {
 // The search for one move. `size` is the size of group that's being tried, and it's 1 at first.
 type Move {
   pending: List<Size>,
-  is_free: List<Bool>,  // by change: pending, and neither in the group nor already tried in it
-  group: Group = [],
+  is_free: List<Bool>,  // by parameter: pending, and neither in the group nor already tried in it
+  group: List<Size> = [],
   size: Int = 0,
   needs_larger_group: Bool = true,
   blame: Blame = Set(),
@@ -64,12 +64,12 @@ const max_dead_end_bytes = 32 << 20
 pub fn Search.new(constraints: [Constraint], upload_limit: UploadLimit, budget: Int) -> Search {
   var reach = List.filled(max_parameters, Reach {}), steps = max_parameters
   for at, constraint in constraints {
-    for change in constraint.changes() { reach[change].constraints.push(at) }
+    for parameter in constraint.parameters() { reach[parameter].constraints.push(at) }
     for position, test in constraint.tests {
       steps += steps_to_copy_test + test.shifts.size
       for shift in test.shifts {
         effect = Effect { constraint: at, test: position, amount: shift.amount }
-        reach[shift.change].effects.push(effect)
+        reach[shift.parameter].effects.push(effect)
       }
     }
   }
@@ -79,12 +79,12 @@ pub fn Search.new(constraints: [Constraint], upload_limit: UploadLimit, budget: 
 
 fn Search.outcome(edit self) -> Outcome {
   var pending = List<Size>()
-  for change, reach in @reach {
-    if not reach.effects.is_empty() { pending.push(change) }
+  for parameter, reach in @reach {
+    if not reach.effects.is_empty() { pending.push(parameter) }
   }
 
   // Large shifts go first, while there are still small ones to balance them with.
-  pending.sort_by(change => -(@reach[change].effects.map(it => it.amount.abs()).max() else 0))
+  pending.sort_by(parameter => -(@reach[parameter].effects.map(it => it.amount.abs()).max() else 0))
   blame = @explore(pending) catch OutOfBudget {} {
     if @in_the_way.is_empty() {
       return :out_of_budget(List.filled_by(@constraints.size, at => at))
@@ -96,7 +96,7 @@ fn Search.outcome(edit self) -> Outcome {
   if blame is some(constraints) {
     :impossible(constraints.keys().sorted())
   } else {
-    :found(@groups)
+    :found(@groups.map(group => with_final_values(group)))
   }
 }
 
@@ -115,7 +115,7 @@ fn Search.explore(edit self, take pending: List<Size>) -> Blame? fails OutOfBudg
   }
 
   var move = Move { pending, is_free: List.filled(max_parameters, false) }
-  for change in pending { move.is_free[change] = true }
+  for parameter in pending { move.is_free[parameter] = true }
   while move.needs_larger_group and move.size < @upload_limit {
     move.size += 1
     move.needs_larger_group = false
@@ -133,18 +133,18 @@ fn Search.explore(edit self, take pending: List<Size>) -> Blame? fails OutOfBudg
 // Tries the group with each candidate added. Once one has been tried, the later tries leave it out,
 // so that no group is built twice.
 fn Search.grow(edit self, edit move: Move, candidates: [Size]) -> Try fails OutOfBudget {
-  for change in candidates {
-    move.is_free[change] = false
-    move.group.push(change)
-    @shift(change, 1)
+  for parameter in candidates {
+    move.is_free[parameter] = false
+    move.group.push(parameter)
+    @shift(parameter, 1)
     outcome = if @broken.is_empty() { @try_group(edit move) } else { @mend_group(edit move) }
     if outcome is :solved { return outcome }
-    @shift(change, -1)
+    @shift(parameter, -1)
     _ = move.group.pop()
     if outcome is :dead_end { return outcome }
   }
 
-  for change in candidates { move.is_free[change] = true }
+  for parameter in candidates { move.is_free[parameter] = true }
   :failed
 }
 
@@ -154,9 +154,9 @@ fn Search.try_group(edit self, edit move: Move) -> Try fails OutOfBudget {
 
   @groups.push(move.group)
   sent = Set.of(move.group)
-  blame = @explore(move.pending.filter(change => not sent.has(change))) else return :solved
+  blame = @explore(move.pending.filter(parameter => not sent.has(parameter))) else return :solved
   _ = @groups.pop()
-  if move.group.any(change => @reach[change].constraints.any(at => blame.has(at))) {
+  if move.group.any(parameter => @reach[parameter].constraints.any(at => blame.has(at))) {
     move.blame.add_all(blame)
     return :failed
   }
@@ -198,7 +198,7 @@ fn Search.helpers(edit self, constraint: Size, is_free: [Bool]) -> List<Size> fa
     if test.passes() { continue }
     steps += test.shifts.size
     for shift in test.shifts {
-      if is_free[shift.change] and test.is_helped_by(shift) { helpers.push(shift.change) }
+      if is_free[shift.parameter] and test.is_helped_by(shift) { helpers.push(shift.parameter) }
     }
   }
 
@@ -207,13 +207,13 @@ fn Search.helpers(edit self, constraint: Size, is_free: [Bool]) -> List<Size> fa
 }
 
 // Sends a change if `direction` is 1, and takes it back if it's -1.
-pub fn Search.shift(edit self, change: Size, direction: i128) fails OutOfBudget {
-  var steps = @reach[change].effects.size
-  for effect in @reach[change].effects {
+pub fn Search.shift(edit self, parameter: Size, direction: i128) fails OutOfBudget {
+  var steps = @reach[parameter].effects.size
+  for effect in @reach[parameter].effects {
     @constraints[effect.constraint].tests[effect.test].excess += effect.amount * direction
   }
 
-  for at in @reach[change].constraints {
+  for at in @reach[parameter].constraints {
     steps += @constraints[at].tests.size
     if @constraints[at].holds() { @broken.swap_remove(at) } else { @broken.add(at) }
   }

@@ -14,12 +14,14 @@ test "the search agrees with trying every sequence, and what it blames is enough
         found += 1
         var sent = 0
         for group in groups {
-          sent += group.sum(change => 1 << change)
+          sent += group.sum(setting => 1 << setting.parameter)
           expect group.size <= puzzle.upload_limit
           expect configuration.broken_rules(puzzle.mix(sent)).is_empty()
         }
 
-        expect constraints.all(it => it.changes().all(change => ((sent >> change) & 1) == 1))
+        expect constraints.all(
+          it => it.parameters().all(parameter => ((sent >> parameter) & 1) == 1)
+        )
       }
       :impossible(blame) => {
         impossible += 1
