@@ -29,14 +29,14 @@ pub fn add_routes(edit router: http.Router<Text>) {
 
 // In steps of the search, so that a batch gets the same answer on any machine. The largest takes a
 // few seconds.
-type Budget = Int where 1 <= it <= 250_000_000
+type AllowedBudget = Int where 1 <= it <= 250_000_000
 type Title = Text where it.size <= 1_000
 
 data NewBatch is Json {
   title: Title = "",
   values: SentValues,
   via: Offers = Map(),
-  budget: Budget = 50_000_000,
+  budget: AllowedBudget = 50_000_000,
 }
 
 fn submit_in_turn(

@@ -2,6 +2,7 @@
 // has to hold there, as it does at a stopping point.
 part proofs/cuts
 
+import ./budget { Budget }
 import ./configuration { Configuration, same_values_are_judged_alike }
 import ./constraints { Constraint }
 import ./movables
@@ -66,7 +67,7 @@ pub fn way_back(
   point: Size,
   to: Size,
   limit: UploadLimit,
-  take budget: Int = search_budget,
+  budget: Int = search_budget,
 ) -> List<Cut> {
   spec start = SpecMap.of(configuration.values)
   require to <= point <= sequence.uploads.size
@@ -88,7 +89,7 @@ pub fn way_back(
 
   rules_on = rules_by_parameter(configuration)
   value_count = sequence.undos.sum(undo => undo.size)
-  var cuts = List<Cut>()
+  var cuts = List<Cut>(), left = Budget(budget)
   for done in 0..point - to {
     invariant cuts.size == done
 
@@ -104,7 +105,7 @@ pub fn way_back(
     values = sequence.values_at(configuration.values, from)
     binding = binding_on(undo, values, configuration, rules_on)
     share = packing_budget * undo.size / value_count
-    parts = propose(undo, values, binding, limit, edit budget, share) catch obstruction {
+    parts = propose(undo, values, binding, limit, edit left, share) catch obstruction {
       fail Uncut { from, obstruction }
     }
 
@@ -155,12 +156,12 @@ fn propose(
   start: Values,
   binding: [Constraint],
   limit: UploadLimit,
-  edit budget: Int,
+  edit budget: Budget,
   packing_share: Int,
 ) -> Cut {
   listed = movables.list(start, upload, Map())
   orders = planner.with_unbound(planner.direct_orders(binding, limit, edit budget), listed)
-  packing.fewest(orders, limit, packing_share).map(group => movables.upload(group, listed))
+  packing.fewest(orders, limit, Budget(packing_share)).map(group => movables.upload(group, listed))
 }
 
 fn passes_check(

@@ -8,21 +8,21 @@
 // If there's no leg, the constraints that refused moves make the point a dead end by themselves. A
 // move of a parameter that may take a detour can always be undone, so the search backs up to the
 // last time that it sent one of their other parameters. If it never did, no path exists.
+import ./budget { Budget, OutOfBudget }
 import ./constraints { Constraint, Shift }
 import ./movables { Movable }
 import ./orders { Group, Outcome, Setting }
-import ./search { Effect, OutOfBudget, Reach, steps_to_copy_test }
+import ./search { Effect, Reach, steps_to_copy_test }
 import ./values { UploadLimit }
 
 // The constraints' shifts are for one unit, and they have to hold at the start and at the end. A
-// parameter that isn't in `may_detour` is only sent with its final value. `budget` is lowered by
-// the steps taken.
+// parameter that isn't in `may_detour` is only sent with its final value.
 pub fn run(
   constraints: [Constraint],
   listed: [Movable],
   may_detour: Set<Size>,
   upload_limit: UploadLimit,
-  edit budget: Int,
+  edit budget: Budget,
 ) -> Outcome {
   var search = Search(constraints, listed, may_detour, upload_limit, budget)
   outcome = search.outcome()
@@ -50,7 +50,7 @@ type Search {
   constraints: List<Constraint>,
   dials: List<Dial>,
   upload_limit: UploadLimit,
-  budget: Int,
+  budget: Budget,
   path: List<Point>,
   at: Point,      // what the constraints' tests now stand at
   distance: Int,  // from there to the final values
@@ -90,7 +90,7 @@ fn Search.new(
   listed: [Movable],
   may_detour: Set<Size>,
   upload_limit: UploadLimit,
-  budget: Int,
+  budget: Budget,
 ) -> Search {
   var constraints = copy given, reaches = Map<Size, Reach>(), steps = 0
   for at, edit constraint in constraints {
@@ -122,7 +122,15 @@ fn Search.new(
 
   at = dials.map(dial => u8(dial.start_rank))
   distance = dials.sum(dial => dial.start_rank)
-  Search { constraints, dials, upload_limit, budget: budget - steps, path: [at], at, distance }
+  Search {
+    constraints,
+    dials,
+    upload_limit,
+    budget: Budget(budget.left - steps),
+    path: [at],
+    at,
+    distance,
+  }
 }
 
 fn Search.outcome(edit self) -> Outcome {
@@ -148,7 +156,7 @@ fn Search.explore(edit self) -> List<Size>? fails OutOfBudget {
 
   loop {
     @go_to(@path[@path.size - 1])
-    @spend(@at.size / 2)
+    @budget.spend(@at.size / 2)
     if @at.count(rank => rank > 0) <= @upload_limit {
       @path.push(List.filled(@at.size, 0))
       return none
@@ -254,7 +262,7 @@ fn bit(rank: Size) -> u32 { 1 << rank }
 
 // It leaves the move barred, so that no group is built twice.
 fn Search.try_move(edit self, edit leg: Leg, move: Move, size: Int) -> Bool fails OutOfBudget {
-  @spend(1)
+  @budget.spend(1)
   if not @is_free(leg, move) { return false }
   (rank, barred) = (@at[move.dial], leg.barred[move.dial])
   leg.barred[move.dial] = u32.max_value()
@@ -272,7 +280,7 @@ fn Search.is_free(self, leg: Leg, move: Move) -> Bool {
 
 // Notes the point after a group that breaks nothing.
 fn Search.arrive(edit self, edit leg: Leg) -> Bool fails OutOfBudget {
-  @spend(10 + @at.size / 8)
+  @budget.spend(10 + @at.size / 8)
   if @dead_ends.get(@at) is some(blame) {
     if leg.dead_end_blames.add(blame) {
       leg.blame.extend(@blames[blame])
@@ -331,13 +339,13 @@ fn Search.helpers(edit self, leg: Leg, constraint: Size) -> List<Move> fails Out
     }
   }
 
-  @spend(steps)
+  @budget.spend(steps)
   helpers
 }
 
 fn Search.dials_of(edit self, constraints: [Size]) -> List<Size> fails OutOfBudget {
   dials = constraints.flat_map(at => @constraints[at].parameters())
-  @spend(dials.size + constraints.sum(at => @constraints[at].tests.size))
+  @budget.spend(dials.size + constraints.sum(at => @constraints[at].tests.size))
   dials
 }
 
@@ -364,7 +372,7 @@ fn Search.back_up(edit self, leg: Leg) fails OutOfBudget {
   for point, _ in leg.seen { @dead_ends[point] = @blames.size }
   while @path.last() is some(point)
       and one_way.all(dial => point[dial] == leg.seen.key_at(0)[dial]) {
-    @budget -= 10 + one_way.size
+    @budget.charge(10 + one_way.size)
     @dead_ends[point] = @blames.size
     _ = @path.pop()
   }
@@ -374,7 +382,7 @@ fn Search.back_up(edit self, leg: Leg) fails OutOfBudget {
 }
 
 fn Search.go_to(edit self, point: Point) fails OutOfBudget {
-  @spend(10 + point.size / 4)
+  @budget.spend(10 + point.size / 4)
   for dial, rank in point {
     if @at[dial] != rank { @set(Move { dial, rank }) }
   }
@@ -395,7 +403,7 @@ fn Search.set(edit self, move: Move) fails OutOfBudget {
     if @constraints[at].holds() { @broken.swap_remove(at) } else { @broken.add(at) }
   }
 
-  @spend(steps)
+  @budget.spend(steps)
 }
 
 // The moves along the path, once its loops are cut out, and each point is skipped whose neighbors
@@ -403,7 +411,7 @@ fn Search.set(edit self, move: Move) fails OutOfBudget {
 fn Search.groups(edit self) -> List<Group> {
   var stops = Set<Point>()
   for point in @path {
-    @budget -= 10 + point.size / 2
+    @budget.charge(10 + point.size / 2)
     while stops.has(point)
         or (stops.size >= 2 and @group(stops.key_at(stops.size - 2), point).size <= @upload_limit) {
       stops.swap_remove(copy stops.key_at(stops.size - 1))
@@ -424,9 +432,4 @@ fn Search.group(self, from: Point, to: Point) -> Group {
   }
 
   group
-}
-
-fn Search.spend(edit self, steps: Int) fails OutOfBudget {
-  @budget -= steps
-  if @budget < 0 { fail OutOfBudget {} }
 }

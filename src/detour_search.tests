@@ -7,7 +7,12 @@ import ./via { Via }
 const ample = 10_000_000
 
 // Searches all of the rules together, with a detour allowed for every parameter in `via`.
-fn searched(configuration: Configuration, changes: Values, via: Via, edit budget: Int) -> Outcome {
+fn searched(
+  configuration: Configuration,
+  changes: Values,
+  via: Via,
+  edit budget: Budget,
+) -> Outcome {
   listed = movables.list(configuration.values, changes, via)
   ends = Map.of(listed, movable => (copy movable.name, movable.values[0]))
   constraints = configuration.rules.map(it => Constraint.per_unit(it, configuration.values, ends))
@@ -21,7 +26,7 @@ test "the search agrees with trying every sequence, and what it blames is enough
   for seed in 0..3_000 {
     puzzle = Puzzle.with_via(seed)
     configuration = puzzle.configuration()
-    var budget = ample
+    var budget = Budget(ample)
     match searched(configuration, puzzle.wanted, puzzle.via, edit budget) {
       :found(groups) => {
         listed = movables.list(puzzle.start, puzzle.wanted, puzzle.via)
@@ -46,18 +51,19 @@ test "the search agrees with trying every sequence, and what it blames is enough
 
 // The count decides what a batch gets at a given budget, so a change to it is one that users see.
 test "the search takes a fixed number of steps" {
-  var budget = ample
+  var budget = Budget(ample)
   for seed in 0..300 {
     puzzle = Puzzle.with_via(seed)
     _ = searched(puzzle.configuration(), puzzle.wanted, puzzle.via, edit budget)
   }
 
-  expect ample - budget == 1_812_197
+  expect ample - budget.left == 1_812_197
 }
 
 // x, y, z and `en`, and then 60 others that may go back and forth. The last rule ties them
 // together.
-fn with_bystanders(rules: List<Text>, take budget: Int = 100_000) -> Outcome {
+fn with_bystanders(rules: List<Text>, steps: Int = 100_000) -> Outcome {
+  var budget = Budget(steps)
   others = List.filled_by(60, i => "o{i}")
   names = ["x", "y", "z"] + others
   start = values_of(names.map(name => "{name}=0").join(" ") + " en=1")

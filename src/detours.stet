@@ -1,4 +1,5 @@
 // Searches with detours where some are allowed, and then does without the needless ones.
+import ./budget { Budget }
 import ./constraints { Constraint }
 import ./detour_search
 import ./movables { Movable }
@@ -19,24 +20,23 @@ pub fn run(
   listed: [Movable],
   may_detour: Set<Size>,
   limit: UploadLimit,
-  edit budget: Int,
+  edit budget: Budget,
 ) -> Outcome {
   var own_rules = Map<Size, List<Size>>()
   for at, constraint in constraints {
     parameters = constraint.parameters()
-    budget -= constraint.tests.size + parameters.size
+    budget.charge(constraint.tests.size + parameters.size)
     if parameters.size > max_own_width { continue }
     for parameter in parameters {
       if suspects.has(parameter) { own_rules.get_or_insert(parameter, []).push(at) }
     }
   }
 
-  allowance = budget / 4 / max(own_rules.size, 1)
+  allowance = budget.left / 4 / max(own_rules.size, 1)
   for _, positions in own_rules {
-    if positions.size == constraints.size or budget <= 0 { continue }
-    var left = allowance
-    outcome = run_whole(positions.map(at => constraints[at]), listed, may_detour, limit, edit left)
-    budget -= allowance - left
+    if positions.size == constraints.size or budget.is_spent() { continue }
+    own = positions.map(at => constraints[at])
+    outcome = budget.lend(allowance, share => run_whole(own, listed, may_detour, limit, edit share))
     if outcome is :impossible(blame) { return :impossible(blame.map(at => positions[at])) }
   }
 
@@ -49,7 +49,7 @@ fn run_whole(
   listed: [Movable],
   may_detour: Set<Size>,
   limit: UploadLimit,
-  edit budget: Int,
+  edit budget: Budget,
 ) -> Outcome {
   if constraints.any(it => it.parameters().any(parameter => may_detour.has(parameter))) {
     return detour_search.run(constraints, listed, may_detour, limit, edit budget)
@@ -79,7 +79,7 @@ pub fn drop_needless(
   edit orders: List<Order>,
   listed: [Movable],
   limit: UploadLimit,
-  take budget: Int,
+  take budget: Budget,
 ) {
   var in_doubt = List<(Size, Size)>(), factor = 2
   for at, order in orders {
@@ -87,14 +87,14 @@ pub fn drop_needless(
   }
 
   in_doubt.sort_by_int(((at, _)) => orders[at].steps)
-  while not in_doubt.is_empty() and budget > 0 {
+  while not in_doubt.is_empty() and not budget.is_spent() {
     in_doubt.retain(((at, parameter)) => {
       var others = detours_in(orders[at])
-      if budget <= 0 or not others.swap_remove(parameter) { return false }
-      allowance = min(budget, factor * orders[at].steps)
-      var left = allowance
-      outcome = run(orders[at].constraints, Set.of([parameter]), listed, others, limit, edit left)
-      budget -= allowance - left
+      if budget.is_spent() or not others.swap_remove(parameter) { return false }
+      outcome = budget.lend(min(budget.left, factor * orders[at].steps), share => {
+        run(orders[at].constraints, Set.of([parameter]), listed, others, limit, edit share)
+      })
+
       if outcome is :found(groups) {
         growth = groups.sum(it => it.size) - value_count(orders[at..at + 1])
         if growth <= 0 or value_count(orders) + growth <= max_values { orders[at].groups = groups }
@@ -105,6 +105,6 @@ pub fn drop_needless(
 
     // A search that runs out of memory leaves most of its allowance, so there may be many rounds.
     // A larger factor would allow no more, since no allowance is over the budget.
-    factor = min(4 * factor, budget)
+    factor = min(4 * factor, budget.left)
   }
 }

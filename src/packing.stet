@@ -3,14 +3,15 @@
 // Most changes can go one at a time, and those just fill the gaps that the others leave. The others
 // are first packed in the groups that were found for them. If that takes more parts than their
 // number needs, a depth-first search tries other parts, the fullest first, for one part fewer.
+import ./budget { Budget, OutOfBudget }
 import ./constraints { Constraint }
 import ./orders { Group, Order, Outcome, pack, value_count, with_final_values }
-import ./search { OutOfBudget, Search }
+import ./search { Search }
 import ./values { UploadLimit, max_parameters }
 
 // `orders` have every change, each in groups that fit. The result is never longer than their own
 // packing.
-pub fn fewest(orders: [Order], limit: UploadLimit, take budget: Int) -> List<Group> {
+pub fn fewest(orders: [Order], limit: UploadLimit, take budget: Budget) -> List<Group> {
   first = pack(orders, limit)
   least = value_count(orders).ceil_div(limit)
   if first.size == least { return first }
@@ -35,24 +36,20 @@ pub fn fewest(orders: [Order], limit: UploadLimit, take budget: Int) -> List<Gro
   if packed.size < first.size { packed } else { first }
 }
 
-fn one_at_a_time(order: Order, edit budget: Int) -> List<Group>? {
+fn one_at_a_time(order: Order, edit budget: Budget) -> List<Group>? {
   if order.groups.all(group => group.size == 1) { return order.groups }
   :found(groups) = search_again(order, 1, edit budget) else return none
   groups
 }
 
 // Whether the order's changes all have to go in one part.
-fn is_block(order: Order, edit budget: Int) -> Bool {
+fn is_block(order: Order, edit budget: Budget) -> Bool {
   order.groups is [group] and search_again(order, group.size - 1, edit budget) is :impossible(_)
 }
 
 // This only gets half of the budget, so that a hard cluster leaves some for the rest.
-fn search_again(order: Order, limit: UploadLimit, edit budget: Int) -> Outcome {
-  allowance = budget / 2
-  var left = allowance
-  outcome = search.run(order.constraints, limit, edit left)
-  budget -= allowance - left
-  outcome
+fn search_again(order: Order, limit: UploadLimit, edit budget: Budget) -> Outcome {
+  budget.lend(budget.left / 2, share => search.run(order.constraints, limit, edit share))
 }
 
 // It packs items. An item is a single change, or a block of them that have to go together and that
@@ -73,7 +70,7 @@ type Part {
   items: List<Size> = [],
 }
 
-fn Packer.new(orders: [Order], limit: UploadLimit, take budget: Int) -> Packer {
+fn Packer.new(orders: [Order], limit: UploadLimit, take budget: Budget) -> Packer {
   var changes_of = List.filled_by(max_parameters, parameter => with_final_values([parameter]))
   var sized = List<(Size, Int)>(), constraints = List<Constraint>()
   for order in orders {
@@ -100,7 +97,7 @@ fn Packer.into_at_most(edit self, count: Int) -> List<Group>? {
 // Returns the parts from last to first. Like `fill`, it leaves the search where it was.
 // allow(may-not-terminate): each level of the recursion sends one more of at most 1,000 items
 fn Packer.pack(edit self, take pending: List<Size>, count: Int) -> List<Group>? fails OutOfBudget {
-  @search.spend(pending.size)
+  @search.budget.spend(pending.size)
   total = pending.sum(item => @changes_of[item].size)
   if total <= @limit { return [@changes_in(pending)] }
   if @too_few.get(pending) is some(known) and count <= known { return none }
@@ -112,7 +109,7 @@ fn Packer.pack(edit self, take pending: List<Size>, count: Int) -> List<Group>? 
   }
 
   // Two steps for each byte that's kept, so that the budget bounds memory too.
-  @search.spend(2 * (200 + 8 * pending.size))
+  @search.budget.spend(2 * (200 + 8 * pending.size))
   @too_few[pending] = count
   none
 }
@@ -149,7 +146,7 @@ fn Packer.fill(edit self, edit part: Part, room: Int) -> List<Group>? fails OutO
 // A part that breaks a constraint has to take some change that could mend it.
 fn Packer.candidates(edit self, part: Part) -> List<Size> fails OutOfBudget {
   if not @search.broken.is_empty() { return @search.hardest_to_mend(part.is_free).1 }
-  @search.spend(part.pending.size)
+  @search.budget.spend(part.pending.size)
   part.pending.filter(item => part.is_free[item])
 }
 

@@ -2,6 +2,7 @@
 part proofs/planner
 
 import json { Json }
+import ./budget { Budget }
 import ./configuration { Configuration, names_of_broken, same_values_are_judged_alike }
 import ./constraints { Constraint }
 import ./detours
@@ -76,21 +77,25 @@ fn propose(configuration: Configuration, changes: Values, via: Via, budget: Int)
     .map(named => Constraint(named, configuration.values, changes))
     .filter(constraint => constraint.may_break())
 
-  var left = budget
+  var left = Budget(budget)
   direct = Searcher { limit, detours: none }
   survey = search_clusters(binding, direct, edit left)
   orders = if via.is_empty() or survey.is_complete() {
     with_unbound(conclude(survey, direct, edit left), listed)
   } else {
     unordered = parameters_of(binding).difference(sent_in(survey.orders))
-    order_with_detours(configuration, listed, survey.orders, unordered, budget)
+    order_with_detours(configuration, listed, survey.orders, unordered, Budget(budget))
   }
 
   pack(orders, limit).map(group => movables.upload(group, listed))
 }
 
 // Returns an order with no detours for each cluster, or fails with what's in the way.
-pub fn direct_orders(binding: [Constraint], limit: UploadLimit, edit budget: Int) -> List<Order> {
+pub fn direct_orders(
+  binding: [Constraint],
+  limit: UploadLimit,
+  edit budget: Budget,
+) -> List<Order> {
   direct = Searcher { limit, detours: none }
   conclude(search_clusters(binding, direct, edit budget), direct, edit budget)
 }
@@ -120,7 +125,7 @@ fn order_with_detours(
   listed: [Movable],
   direct: [Order],
   unordered: Set<Size>,
-  take budget: Int,
+  take budget: Budget,
 ) -> List<Order> {
   binding = constraints.clusters(movables.binding(configuration, listed))
     .filter(cluster => parameters_of(cluster).has_any(unordered))
@@ -139,7 +144,7 @@ fn order_with_detours(
 // With `detours`, it searches constraints whose shifts are for one unit.
 data Searcher { limit: UploadLimit, detours: List<Movable>? }
 
-fn Searcher.run(self, constraints: [Constraint], edit budget: Int) -> Outcome {
+fn Searcher.run(self, constraints: [Constraint], edit budget: Budget) -> Outcome {
   listed = @detours else return search.run(constraints, @limit, edit budget)
   detours.run(
     constraints,
@@ -152,7 +157,7 @@ fn Searcher.run(self, constraints: [Constraint], edit budget: Int) -> Outcome {
 }
 
 // Returns an order for each cluster, or fails with what's in the way.
-fn conclude(take survey: Survey, searcher: Searcher, edit budget: Int) -> List<Order> {
+fn conclude(take survey: Survey, searcher: Searcher, edit budget: Budget) -> List<Order> {
   if not survey.knots.is_empty() {
     fail obstruction(:impossible, all_knots(survey, searcher, edit budget))
   }
@@ -172,14 +177,14 @@ data Survey {
 fn Survey.is_complete(self) -> Bool { @knots.is_empty() and @suspects is none }
 
 // Small clusters go first, since a large one may use up the budget.
-fn search_clusters(binding: [Constraint], searcher: Searcher, edit budget: Int) -> Survey {
+fn search_clusters(binding: [Constraint], searcher: Searcher, edit budget: Budget) -> Survey {
   var survey = Survey {}, clusters = constraints.clusters(copy binding)
   clusters.sort_by_int(cluster => cluster.sum(constraint => constraint.parameters().size))
   for cluster in take clusters {
-    before = budget
+    before = budget.left
     match searcher.run(cluster, edit budget) {
       :found(groups) =>
-        survey.orders.push(Order { groups, constraints: cluster, steps: before - budget })
+        survey.orders.push(Order { groups, constraints: cluster, steps: before - budget.left })
       :impossible(blame) => {
         survey.knots.push(pick(cluster, blame))
         survey.stuck += cluster
@@ -196,7 +201,7 @@ fn search_clusters(binding: [Constraint], searcher: Searcher, edit budget: Int) 
 
 // The constraints of every knot, while the budget lasts. A search stops at a cluster's first knot,
 // so the constraints that share no parameter with that one are searched again.
-fn all_knots(take survey: Survey, searcher: Searcher, edit budget: Int) -> List<Constraint> {
+fn all_knots(take survey: Survey, searcher: Searcher, edit budget: Budget) -> List<Constraint> {
   var named = List<Constraint>()
   while not survey.knots.is_empty() {
     trimmed = survey.knots.flat_map(knot => trim(knot, searcher, edit budget))
@@ -210,9 +215,9 @@ fn all_knots(take survey: Survey, searcher: Searcher, edit budget: Int) -> List<
 }
 
 // Drops each constraint that the knot is still impossible without, while the budget lasts.
-fn trim(take knot: List<Constraint>, searcher: Searcher, edit budget: Int) -> List<Constraint> {
+fn trim(take knot: List<Constraint>, searcher: Searcher, edit budget: Budget) -> List<Constraint> {
   for name in knot.map(constraint => copy constraint.name) {
-    if budget <= 0 { break }
+    if budget.is_spent() { break }
     others = knot.filter(constraint => constraint.name != name)
     if others.size < knot.size and searcher.run(others, edit budget) is :impossible(blame) {
       knot = pick(others, blame)

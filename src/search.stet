@@ -8,13 +8,13 @@
 // Each dead end comes with its blame: constraints that would make it a dead end by themselves. The
 // search backs up past every move that didn't affect those, and the blame for the starting point is
 // the reason that no order exists.
+import ./budget { Budget, OutOfBudget }
 import ./constraints { Constraint }
 import ./orders { Outcome, with_final_values }
 import ./values { UploadLimit, max_parameters }
 
-// The constraints have to hold before any change is sent, and after all of them are. `budget` is
-// lowered by the steps taken, each of which is about one look at a comparison or a change.
-pub fn run(constraints: [Constraint], upload_limit: UploadLimit, edit budget: Int) -> Outcome {
+// The constraints have to hold before any change is sent, and after all of them are.
+pub fn run(constraints: [Constraint], upload_limit: UploadLimit, edit budget: Budget) -> Outcome {
   var search = Search(constraints, upload_limit, budget)
   outcome = search.outcome()
   budget = search.budget
@@ -22,7 +22,6 @@ pub fn run(constraints: [Constraint], upload_limit: UploadLimit, edit budget: In
 }
 
 type Blame = Set<Size>
-pub data OutOfBudget {}
 
 pub data Effect { constraint: Size, test: Size, amount: i128 }
 
@@ -33,7 +32,7 @@ pub type Search {
   constraints: List<Constraint>,
   reach: List<Reach>,  // by parameter
   upload_limit: UploadLimit,
-  budget: Int,
+  pub budget: Budget,
   pub readonly broken: Set<Size> = Set(),     // by the group that's being built
   groups: List<List<Size>> = [],              // the moves that led here
   dead_ends: Map<List<Size>, Blame> = Map(),  // by the parameters that were still to be sent
@@ -61,7 +60,7 @@ pub const steps_to_copy_test = 50
 // Past this, dead ends are forgotten, which only costs time.
 const max_dead_end_bytes = 32 << 20
 
-pub fn Search.new(constraints: [Constraint], upload_limit: UploadLimit, budget: Int) -> Search {
+pub fn Search.new(constraints: [Constraint], upload_limit: UploadLimit, budget: Budget) -> Search {
   var reach = List.filled(max_parameters, Reach {}), steps = max_parameters
   for at, constraint in constraints {
     for parameter in constraint.parameters() { reach[parameter].constraints.push(at) }
@@ -74,7 +73,7 @@ pub fn Search.new(constraints: [Constraint], upload_limit: UploadLimit, budget: 
     }
   }
 
-  Search { constraints: copy constraints, reach, upload_limit, budget: budget - steps }
+  Search { constraints: copy constraints, reach, upload_limit, budget: Budget(budget.left - steps) }
 }
 
 fn Search.outcome(edit self) -> Outcome {
@@ -108,9 +107,9 @@ fn Search.explore(edit self, take pending: List<Size>) -> Blame? fails OutOfBudg
     return none
   }
 
-  @spend(pending.size)
+  @budget.spend(pending.size)
   if @dead_ends.get(pending) is some(blame) {
-    @budget -= blame.size
+    @budget.charge(blame.size)
     return blame
   }
 
@@ -202,7 +201,7 @@ fn Search.helpers(edit self, constraint: Size, is_free: [Bool]) -> List<Size> fa
     }
   }
 
-  @spend(steps)
+  @budget.spend(steps)
   if @constraints[constraint].tests.size == 1 { helpers } else { Set.of(helpers).into_list() }
 }
 
@@ -218,7 +217,7 @@ pub fn Search.shift(edit self, parameter: Size, direction: i128) fails OutOfBudg
     if @constraints[at].holds() { @broken.swap_remove(at) } else { @broken.add(at) }
   }
 
-  @spend(steps)
+  @budget.spend(steps)
 }
 
 fn Search.note_refusal(edit self, pending_count: Int) {
@@ -226,11 +225,11 @@ fn Search.note_refusal(edit self, pending_count: Int) {
   if pending_count < @fewest_pending { @in_the_way.clear() }
   @fewest_pending = pending_count
   @in_the_way.add_all(@broken)
-  @budget -= @broken.size
+  @budget.charge(@broken.size)
 }
 
 fn Search.remember_dead_end(edit self, pending: List<Size>, blame: Blame) {
-  @budget -= blame.size
+  @budget.charge(blame.size)
   @dead_end_bytes += 200 + 8 * pending.size + 32 * blame.size
   if @dead_end_bytes > max_dead_end_bytes {
     @dead_ends.clear()
@@ -238,9 +237,4 @@ fn Search.remember_dead_end(edit self, pending: List<Size>, blame: Blame) {
   }
 
   @dead_ends[pending] = blame
-}
-
-pub fn Search.spend(edit self, steps: Int) fails OutOfBudget {
-  @budget -= steps
-  if @budget < 0 { fail OutOfBudget {} }
 }

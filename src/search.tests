@@ -8,7 +8,7 @@ test "the search agrees with trying every sequence, and what it blames is enough
     puzzle = Puzzle(seed)
     configuration = puzzle.configuration()
     constraints = configuration.rules.map(named => Constraint(named, puzzle.start, puzzle.wanted))
-    var budget = ample
+    var budget = Budget(ample)
     match run(constraints, puzzle.upload_limit, edit budget) {
       :found(groups) => {
         found += 1
@@ -36,7 +36,7 @@ test "the search agrees with trying every sequence, and what it blames is enough
 
 // The count decides what a batch gets at a given budget, so a change to it is one that users see.
 test "the search takes a fixed number of steps" {
-  var budget = ample
+  var budget = Budget(ample)
   for seed in 0..300 {
     puzzle = Puzzle(seed)
     constraints =
@@ -44,11 +44,12 @@ test "the search takes a fixed number of steps" {
     _ = run(constraints, puzzle.upload_limit, edit budget)
   }
 
-  expect ample - budget == 1_907_723
+  expect ample - budget.left == 1_907_723
 }
 
 // x, y and z, and then 60 others, all go from 0 to 1. The last rule ties them all together.
-fn with_bystanders(rules: List<Text>, upload_limit: UploadLimit, take budget: Int) -> Outcome {
+fn with_bystanders(rules: List<Text>, upload_limit: UploadLimit, steps: Int) -> Outcome {
+  var budget = Budget(steps)
   others = List.filled_by(60, i => "o{i}")
   names = ["x", "y", "z"] + others
   start = values_of(names.map(name => "{name}=0").join(" "))
