@@ -161,7 +161,7 @@ fn propose(
 ) -> Cut {
   listed = movables.list(start, upload, Map())
   orders = planner.with_unbound(planner.direct_orders(binding, limit, edit budget), listed)
-  packing.fewest(orders, limit, Budget(packing_share)).map(group => movables.upload(group, listed))
+  packing.fewest(orders, limit, packing_share).map(group => movables.upload(group, listed))
 }
 
 fn passes_check(

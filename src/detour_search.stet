@@ -12,7 +12,7 @@ import ./budget { Budget, OutOfBudget }
 import ./constraints { Constraint, Shift }
 import ./movables { Movable }
 import ./orders { Group, Outcome, Setting }
-import ./search { Effect, Reach, steps_to_copy_test }
+import ./tracker { Tracker }
 import ./values { UploadLimit }
 
 // The constraints' shifts are for one unit, and they have to hold at the start and at the end. A
@@ -25,13 +25,13 @@ pub fn run(
   edit budget: Budget,
 ) -> Outcome {
   var search = Search(constraints, listed, may_detour, upload_limit, budget)
-  outcome = search.outcome()
-  budget = search.budget
+  outcome = search.explore() catch OutOfBudget {} { search.tracker.out_of_budget() }
+  budget = search.tracker.budget
   outcome
 }
 
 // A parameter of the constraints. Within the search, it's known by its position among those.
-data Dial { parameter: Size, offsets: List<i128>, start_rank: Size, may_detour: Bool, reach: Reach }
+data Dial { parameter: Size, offsets: List<i128>, start_rank: Size, may_detour: Bool }
 
 // Every value beyond the starting one counts the same, since none is a likelier way round.
 fn Dial.distance(self, rank: Size) -> Int { min(rank, @start_rank + 1) }
@@ -47,19 +47,15 @@ type Point = List<u8>
 data Move { dial: Size, rank: Size }
 
 type Search {
-  constraints: List<Constraint>,
+  tracker: Tracker,  // knows each parameter by its dial
   dials: List<Dial>,
   upload_limit: UploadLimit,
-  budget: Budget,
   path: List<Point>,
-  at: Point,      // what the constraints' tests now stand at
-  distance: Int,  // from there to the final values
-  broken: Set<Size> = Set(),
+  at: Point,                            // where the tracker stands
+  distance: Int,                        // from there to the final values
   dead_ends: Map<Point, Size> = Map(),  // each with the position of its blame
   blames: List<List<Size>> = [],
   blame_bytes: Int = 0,
-  nearest: Int = Int.max_value(),  // the least distance at which a move was refused
-  in_the_way: Set<Size> = Set(),   // what refused moves there
 }
 
 // The search for one leg. A point is known by its position in `seen`, where the first is the leg's
@@ -92,23 +88,17 @@ fn Search.new(
   upload_limit: UploadLimit,
   budget: Budget,
 ) -> Search {
-  var constraints = copy given, reaches = Map<Size, Reach>(), steps = 0
-  for at, edit constraint in constraints {
-    for parameter in constraint.parameters() {
-      reaches.get_or_insert(parameter, Reach {}).constraints.push(at)
-    }
-
-    for position, edit test in constraint.tests {
-      steps += steps_to_copy_test + test.shifts.size
+  var constraints = copy given, parameters = Set<Size>()
+  for edit constraint in constraints {
+    parameters.extend(constraint.parameters())
+    for edit test in constraint.tests {
       for edit shift in test.shifts {
-        effect = Effect { constraint: at, test: position, amount: shift.amount }
-        reaches[shift.parameter].effects.push(effect)
-        shift.parameter = reaches.position(shift.parameter) else panic("it has a reach")
+        shift.parameter = parameters.position(shift.parameter) else panic("it was just added")
       }
     }
   }
 
-  dials = reaches.into_list().map(((parameter, reach)) => {
+  dials = parameters.map(parameter => {
     movable = listed[parameter]
     offsets = List.filled_by(movable.values.size, rank => movable.offset(rank))
     Dial {
@@ -116,50 +106,25 @@ fn Search.new(
       offsets,
       start_rank: movable.start_rank,
       may_detour: may_detour.has(parameter),
-      reach,
     }
   })
 
+  tracker = Tracker(constraints, dials.size, budget)
   at = dials.map(dial => u8(dial.start_rank))
   distance = dials.sum(dial => dial.start_rank)
-  Search {
-    constraints,
-    dials,
-    upload_limit,
-    budget: Budget(budget.left - steps),
-    path: [at],
-    at,
-    distance,
-  }
+  Search { tracker, dials, upload_limit, path: [at], at, distance }
 }
 
-fn Search.outcome(edit self) -> Outcome {
-  blame = @explore() catch OutOfBudget {} {
-    if @in_the_way.is_empty() {
-      return :out_of_budget(List.filled_by(@constraints.size, at => at))
-    }
-
-    return :out_of_budget(@in_the_way.keys().sorted())
-  }
-
-  if blame is some(constraints) { :impossible(constraints) } else { :found(@groups()) }
-}
-
-// Returns none once the path has reached the final values, and otherwise the blame for its start.
-fn Search.explore(edit self) -> List<Size>? fails OutOfBudget {
-  // Large shifts go first, while there are still small ones to balance them with. So a parameter
-  // that ends as it began goes last, and stays out of the way for as long as it can.
-  goals = List.filled_by(@dials.size, dial => dial).sorted_by(position => {
-    dial = @dials[position]
-    -(dial.reach.effects.map(it => (it.amount * dial.offsets[0]).abs()).max() else 0)
-  })
-
+// Goes on until the path reaches the final values, or its start turns out to be a dead end.
+fn Search.explore(edit self) -> Outcome fails OutOfBudget {
+  // A parameter that ends as it began goes last, and stays out of the way for as long as it can.
+  goals = @tracker.largest_first(dial => @dials[dial].offsets[0])
   loop {
     @go_to(@path[@path.size - 1])
-    @budget.spend(@at.size / 2)
+    @tracker.budget.spend(@at.size / 2)
     if @at.count(rank => rank > 0) <= @upload_limit {
       @path.push(List.filled(@at.size, 0))
-      return none
+      return :found(@groups())
     }
 
     goal = goals.first_where(dial => @at[dial] > 0) else panic("some are unfinished")
@@ -168,7 +133,7 @@ fn Search.explore(edit self) -> List<Size>? fails OutOfBudget {
       @follow(leg)
     } else {
       @back_up(leg)
-      if @path.is_empty() { return leg.blame.keys().sorted() }
+      if @path.is_empty() { return :impossible(leg.blame.keys().sorted()) }
     }
   }
 }
@@ -200,7 +165,7 @@ fn Search.step(edit self, dial: Size) -> Bool fails OutOfBudget {
   from = @at[dial]
   for rank in 0..from {
     @set(Move { dial, rank })
-    if @broken.is_empty() { return true }
+    if @tracker.broken.is_empty() { return true }
   }
 
   @set(Move { dial, rank: from })
@@ -262,12 +227,12 @@ fn bit(rank: Size) -> u32 { 1 << rank }
 
 // It leaves the move barred, so that no group is built twice.
 fn Search.try_move(edit self, edit leg: Leg, move: Move, size: Int) -> Bool fails OutOfBudget {
-  @budget.spend(1)
+  @tracker.budget.spend(1)
   if not @is_free(leg, move) { return false }
   (rank, barred) = (@at[move.dial], leg.barred[move.dial])
   leg.barred[move.dial] = u32.max_value()
   @set(move)
-  is_found = if @broken.is_empty() { @arrive(edit leg) } else { @mend(edit leg, size) }
+  is_found = if @tracker.broken.is_empty() { @arrive(edit leg) } else { @mend(edit leg, size) }
   if is_found { return true }
   @set(Move { ..move, rank })
   leg.barred[move.dial] = barred | bit(move.rank)
@@ -280,7 +245,7 @@ fn Search.is_free(self, leg: Leg, move: Move) -> Bool {
 
 // Notes the point after a group that breaks nothing.
 fn Search.arrive(edit self, edit leg: Leg) -> Bool fails OutOfBudget {
-  @budget.spend(10 + @at.size / 8)
+  @tracker.budget.spend(10 + @at.size / 8)
   if @dead_ends.get(@at) is some(blame) {
     if leg.dead_end_blames.add(blame) {
       leg.blame.extend(@blames[blame])
@@ -303,11 +268,9 @@ fn Search.arrive(edit self, edit leg: Leg) -> Bool fails OutOfBudget {
 // Grows a group that breaks something, by each move that could mend the broken constraint that has
 // the fewest such moves.
 fn Search.mend(edit self, edit leg: Leg, size: Int) -> Bool fails OutOfBudget {
-  if leg.distance < @nearest { @in_the_way.clear() }
-  @nearest = min(@nearest, leg.distance)
   var hardest: (Size, List<Move>)? = none
-  for constraint in @broken.keys() {
-    if leg.distance == @nearest { @in_the_way.add(constraint) }
+  for constraint in @tracker.broken.keys() {
+    @tracker.note_refusal(constraint, leg.distance)
     helpers = @helpers(leg, constraint)
     if hardest is some((_, fewest)) and fewest.size <= helpers.size { continue }
     hardest = (constraint, helpers)
@@ -323,7 +286,7 @@ fn Search.mend(edit self, edit leg: Leg, size: Int) -> Bool fails OutOfBudget {
 
 fn Search.helpers(edit self, leg: Leg, constraint: Size) -> List<Move> fails OutOfBudget {
   var helpers = List<Move>(), steps = 0
-  for test in @constraints[constraint].tests {
+  for test in @tracker.constraints[constraint].tests {
     steps += 1
     if test.passes() { continue }
     for shift in test.shifts {
@@ -339,13 +302,13 @@ fn Search.helpers(edit self, leg: Leg, constraint: Size) -> List<Move> fails Out
     }
   }
 
-  @budget.spend(steps)
+  @tracker.budget.spend(steps)
   helpers
 }
 
 fn Search.dials_of(edit self, constraints: [Size]) -> List<Size> fails OutOfBudget {
-  dials = constraints.flat_map(at => @constraints[at].parameters())
-  @budget.spend(dials.size + constraints.sum(at => @constraints[at].tests.size))
+  dials = constraints.flat_map(at => @tracker.constraints[at].parameters())
+  @tracker.budget.spend(dials.size + constraints.sum(at => @tracker.constraints[at].tests.size))
   dials
 }
 
@@ -372,7 +335,7 @@ fn Search.back_up(edit self, leg: Leg) fails OutOfBudget {
   for point, _ in leg.seen { @dead_ends[point] = @blames.size }
   while @path.last() is some(point)
       and one_way.all(dial => point[dial] == leg.seen.key_at(0)[dial]) {
-    @budget.charge(10 + one_way.size)
+    @tracker.budget.charge(10 + one_way.size)
     @dead_ends[point] = @blames.size
     _ = @path.pop()
   }
@@ -382,7 +345,7 @@ fn Search.back_up(edit self, leg: Leg) fails OutOfBudget {
 }
 
 fn Search.go_to(edit self, point: Point) fails OutOfBudget {
-  @budget.spend(10 + point.size / 4)
+  @tracker.budget.spend(10 + point.size / 4)
   for dial, rank in point {
     if @at[dial] != rank { @set(Move { dial, rank }) }
   }
@@ -393,17 +356,7 @@ fn Search.set(edit self, move: Move) fails OutOfBudget {
   units = @dials[dial].offsets[move.rank] - @dials[dial].offsets[from]
   @distance += @dials[dial].distance(move.rank) - @dials[dial].distance(from)
   @at[dial] = u8(move.rank)
-  var steps = @dials[dial].reach.effects.size
-  for effect in @dials[dial].reach.effects {
-    @constraints[effect.constraint].tests[effect.test].excess += effect.amount * units
-  }
-
-  for at in @dials[dial].reach.constraints {
-    steps += @constraints[at].tests.size
-    if @constraints[at].holds() { @broken.swap_remove(at) } else { @broken.add(at) }
-  }
-
-  @budget.spend(steps)
+  @tracker.move_by(dial, units)
 }
 
 // The moves along the path, once its loops are cut out, and each point is skipped whose neighbors
@@ -411,7 +364,7 @@ fn Search.set(edit self, move: Move) fails OutOfBudget {
 fn Search.groups(edit self) -> List<Group> {
   var stops = Set<Point>()
   for point in @path {
-    @budget.charge(10 + point.size / 2)
+    @tracker.budget.charge(10 + point.size / 2)
     while stops.has(point)
         or (stops.size >= 2 and @group(stops.key_at(stops.size - 2), point).size <= @upload_limit) {
       stops.swap_remove(copy stops.key_at(stops.size - 1))

@@ -79,7 +79,7 @@ pub fn drop_needless(
   edit orders: List<Order>,
   listed: [Movable],
   limit: UploadLimit,
-  take budget: Budget,
+  edit budget: Budget,
 ) {
   var in_doubt = List<(Size, Size)>(), factor = 2
   for at, order in orders {

@@ -6,17 +6,18 @@
 import ./budget { Budget, OutOfBudget }
 import ./constraints { Constraint }
 import ./orders { Group, Order, Outcome, pack, value_count, with_final_values }
-import ./search { Search }
+import ./search
+import ./tracker { Tracker }
 import ./values { UploadLimit, max_parameters }
 
 // `orders` have every change, each in groups that fit. The result is never longer than their own
 // packing.
-pub fn fewest(orders: [Order], limit: UploadLimit, take budget: Budget) -> List<Group> {
+pub fn fewest(orders: [Order], limit: UploadLimit, steps: Int) -> List<Group> {
   first = pack(orders, limit)
   least = value_count(orders).ceil_div(limit)
   if first.size == least { return first }
 
-  var singles = Order { groups: [] }, tied = List<Order>()
+  var budget = Budget(steps), singles = Order { groups: [] }, tied = List<Order>()
   for order in orders {
     if one_at_a_time(order, edit budget) is some(groups) {
       singles.groups += groups
@@ -28,7 +29,7 @@ pub fn fewest(orders: [Order], limit: UploadLimit, take budget: Budget) -> List<
   tied.sort_by_int(order => -(order.groups.map(group => group.size).max() else 0))
   var best = pack(tied, limit)
   if best.size > least {
-    var packer = Packer(tied, limit, budget)
+    var packer = Packer(tied, limit, edit budget)
     while best.size > least { best = packer.into_at_most(best.size - 1) else break }
   }
 
@@ -55,7 +56,7 @@ fn search_again(order: Order, limit: UploadLimit, edit budget: Budget) -> Outcom
 // It packs items. An item is a single change, or a block of them that have to go together and that
 // nothing else depends on. It's known by its first parameter.
 type Packer {
-  search: Search,  // keeps track of which constraints are broken, and of the budget
+  tracker: Tracker,
   limit: UploadLimit,
   items: List<Size>,                      // those from the largest groups first
   changes_of: List<Group>,                // by item
@@ -70,7 +71,7 @@ type Part {
   items: List<Size> = [],
 }
 
-fn Packer.new(orders: [Order], limit: UploadLimit, take budget: Budget) -> Packer {
+fn Packer.new(orders: [Order], limit: UploadLimit, edit budget: Budget) -> Packer {
   var changes_of = List.filled_by(max_parameters, parameter => with_final_values([parameter]))
   var sized = List<(Size, Int)>(), constraints = List<Constraint>()
   for order in orders {
@@ -85,7 +86,7 @@ fn Packer.new(orders: [Order], limit: UploadLimit, take budget: Budget) -> Packe
   }
 
   items = sized.sorted_by(((_, size)) => -size).map(((item, _)) => item)
-  Packer { search: Search(constraints, limit, budget), limit, items, changes_of }
+  Packer { tracker: Tracker.without_detours(constraints, budget), limit, items, changes_of }
 }
 
 // Returns none if there's no such packing, or the budget runs out.
@@ -94,10 +95,10 @@ fn Packer.into_at_most(edit self, count: Int) -> List<Group>? {
   backward.map(parts => parts.reversed())
 }
 
-// Returns the parts from last to first. Like `fill`, it leaves the search where it was.
+// Returns the parts from last to first. Like `fill`, it leaves the tracker where it was.
 // allow(may-not-terminate): each level of the recursion sends one more of at most 1,000 items
 fn Packer.pack(edit self, take pending: List<Size>, count: Int) -> List<Group>? fails OutOfBudget {
-  @search.budget.spend(pending.size)
+  @tracker.budget.spend(pending.size)
   total = pending.sum(item => @changes_of[item].size)
   if total <= @limit { return [@changes_in(pending)] }
   if @too_few.get(pending) is some(known) and count <= known { return none }
@@ -109,7 +110,7 @@ fn Packer.pack(edit self, take pending: List<Size>, count: Int) -> List<Group>? 
   }
 
   // Two steps for each byte that's kept, so that the budget bounds memory too.
-  @search.budget.spend(2 * (200 + 8 * pending.size))
+  @tracker.budget.spend(2 * (200 + 8 * pending.size))
   @too_few[pending] = count
   none
 }
@@ -118,7 +119,7 @@ fn Packer.pack(edit self, take pending: List<Size>, count: Int) -> List<Group>? 
 // later tries leave it out, so that no part is built twice.
 fn Packer.fill(edit self, edit part: Part, room: Int) -> List<Group>? fails OutOfBudget {
   if room == 0 {
-    return if @search.broken.is_empty() { @go_on_from(part) } else { none }
+    return if @tracker.broken.is_empty() { @go_on_from(part) } else { none }
   }
 
   candidates = @candidates(part)
@@ -132,9 +133,9 @@ fn Packer.fill(edit self, edit part: Part, room: Int) -> List<Group>? fails OutO
     if size > 1 { last_block_size = size }
 
     part.items.push(item)
-    @search.shift(item, 1)
+    @tracker.move_by(item, 1)
     found = @fill(edit part, room - size)
-    @search.shift(item, -1)
+    @tracker.move_by(item, -1)
     _ = part.items.pop()
     if found is not none { break }
   }
@@ -145,8 +146,8 @@ fn Packer.fill(edit self, edit part: Part, room: Int) -> List<Group>? fails OutO
 
 // A part that breaks a constraint has to take some change that could mend it.
 fn Packer.candidates(edit self, part: Part) -> List<Size> fails OutOfBudget {
-  if not @search.broken.is_empty() { return @search.hardest_to_mend(part.is_free).1 }
-  @search.budget.spend(part.pending.size)
+  if not @tracker.broken.is_empty() { return @tracker.hardest_to_mend(part.is_free).1 }
+  @tracker.budget.spend(part.pending.size)
   part.pending.filter(item => part.is_free[item])
 }
 

@@ -84,7 +84,7 @@ fn propose(configuration: Configuration, changes: Values, via: Via, budget: Int)
     with_unbound(conclude(survey, direct, edit left), listed)
   } else {
     unordered = parameters_of(binding).difference(sent_in(survey.orders))
-    order_with_detours(configuration, listed, survey.orders, unordered, Budget(budget))
+    order_with_detours(configuration, listed, survey.orders, unordered, budget)
   }
 
   pack(orders, limit).map(group => movables.upload(group, listed))
@@ -125,18 +125,19 @@ fn order_with_detours(
   listed: [Movable],
   direct: [Order],
   unordered: Set<Size>,
-  take budget: Budget,
+  steps: Int,
 ) -> List<Order> {
   binding = constraints.clusters(movables.binding(configuration, listed))
     .filter(cluster => parameters_of(cluster).has_any(unordered))
     .flat_map(cluster => cluster)
 
+  var budget = Budget(steps)
   searcher = Searcher { limit: configuration.upload_limit, detours: copy listed }
   found = conclude(search_clusters(binding, searcher, edit budget), searcher, edit budget)
   searched = parameters_of(binding)
   kept = direct.filter(order => not sent_in([order]).has_any(searched))
   var orders = with_unbound(found + kept, listed)
-  detours.drop_needless(edit orders, listed, searcher.limit, budget)
+  detours.drop_needless(edit orders, listed, searcher.limit, edit budget)
   if value_count(orders) > max_values { fail obstruction(:out_of_budget, binding) }
   orders
 }
