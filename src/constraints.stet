@@ -1,13 +1,13 @@
-// A rule as the searches see it. Without detours, each parameter has either its old value or its
-// new one, so sending a change just shifts some comparisons by fixed amounts. With them, the
-// amounts are for each unit that a parameter moves by.
+// A rule as the searches see it. Its comparisons are linear, so each unit that a parameter moves by
+// just shifts some of them by fixed amounts.
 import graph
 import ./configuration { NamedRule }
 import ./rules { Comparison, Condition, Relation }
 import ./values { Values }
 
-// A parameter is known by its position among those that the batch may send.
-pub data Shift { parameter: Size, amount: i128 }
+// How much a test's excess rises as a parameter does. A parameter is known by its position among
+// those that the batch may send.
+pub data Shift { parameter: Size, per_unit: i128 }
 
 // A comparison. `excess` is how far its left side is above its right, at present.
 pub data Test { relation: Relation, excess: i128, shifts: List<Shift> }
@@ -21,28 +21,18 @@ pub type Constraint {
   conclusion: List<List<Size>>,
 }
 
-pub fn Constraint.new(named: NamedRule, start: Values, changes: Values) -> Constraint {
-  Constraint.per_unit(named, start, changes).scaled(parameter => {
-    i128(changes.value_at(parameter).units) - start[changes.key_at(parameter)].units
-  })
-}
-
-// Each shift is for a rise of one unit in one of the parameters of `changes`, whatever its value.
-pub fn Constraint.per_unit(named: NamedRule, start: Values, changes: Values) -> Constraint {
+// The parameters are those of `movable`, whatever its values are. The others stay as in `start`.
+pub fn Constraint.new(named: NamedRule, start: Values, movable: Values) -> Constraint {
   var tests = List<Test>()
-  premise = named.rule.premise.map(condition => add_tests(edit tests, condition, start, changes))
+  premise = named.rule.premise.map(condition => add_tests(edit tests, condition, start, movable))
   for edit test in tests { test.relation = opposite(test.relation) }
-  conclusion = add_tests(edit tests, named.rule.conclusion, start, changes)
+  conclusion = add_tests(edit tests, named.rule.conclusion, start, movable)
   Constraint { name: named.name, tests, premise, conclusion }
 }
 
-// Multiplies each shift by the number of units that its parameter moves by.
-pub fn Constraint.scaled(take self, units: fn(Size) -> i128) -> Constraint {
-  for edit test in @tests {
-    for edit shift in test.shifts { shift.amount *= units(shift.parameter) }
-    test.shifts.retain(shift => shift.amount != 0)
-  }
-
+// The same constraint, if only some of its parameters will move.
+pub fn Constraint.limited_to(take self, will_move: fn(Size) -> Bool) -> Constraint {
+  for edit test in @tests { test.shifts.retain(shift => will_move(shift.parameter)) }
   self
 }
 
@@ -50,27 +40,28 @@ fn add_tests(
   edit tests: List<Test>,
   condition: Condition,
   start: Values,
-  changes: Values,
+  movable: Values,
 ) -> List<List<Size>> {
   condition.alternatives.map(alternative => alternative.map(comparison => {
     position: Size = tests.size
-    tests.push(test_for(comparison, start, changes))
+    tests.push(test_for(comparison, start, movable))
     position
   }))
 }
 
-fn test_for(comparison: Comparison, start: Values, changes: Values) -> Test {
+fn test_for(comparison: Comparison, start: Values, movable: Values) -> Test {
   var amounts = Map<Size, i128>()
   for (side, sign) in [(comparison.left, 1), (comparison.right, -1)] {
     for term in side {
-      if term is :scaled(coefficient, name) and changes.position(name) is some(parameter) {
+      if term is :scaled(coefficient, name) and movable.position(name) is some(parameter) {
         amounts.get_or_insert(parameter, 0) += coefficient.units * sign
       }
     }
   }
 
-  shifts =
-    amounts.map((parameter, amount) => Shift { parameter, amount }).filter(it => it.amount != 0)
+  shifts = amounts
+    .map((parameter, per_unit) => Shift { parameter, per_unit })
+    .filter(it => it.per_unit != 0)
   Test { relation: comparison.relation, excess: comparison.excess(start), shifts }
 }
 
@@ -83,13 +74,14 @@ table opposite(relation: Relation) -> Relation {
   :above    => :at_most
 }
 
-pub fn Constraint.holds(self) -> Bool { @holds_if(test => test.passes()) }
+pub fn Constraint.holds(self) -> Bool {
+  if @tests is [only] { return only.passes() }  // for speed, as most rules are one comparison
+  @holds_if(test => test.passes())
+}
 
-// False if the rule is sure to hold for any mix of old and new values.
-pub fn Constraint.may_break(self) -> Bool { @may_break_within(_ => (0, 1)) }
-
-// The same, if each change's shifts may be multiplied by anything between two bounds.
-pub fn Constraint.may_break_within(self, bounds: fn(Size) -> (i128, i128)) -> Bool {
+// False if the rule is sure to hold while each parameter stays between two bounds, which are in
+// units from its starting value.
+pub fn Constraint.may_break(self, bounds: fn(Size) -> (i128, i128)) -> Bool {
   not @holds_if(test => test.always_passes(bounds))
 }
 
@@ -112,8 +104,8 @@ fn Test.always_passes(self, bounds: fn(Size) -> (i128, i128)) -> Bool {
   var lowest = @excess, highest = @excess
   for shift in @shifts {
     (low, high) = bounds(shift.parameter)
-    lowest += min(shift.amount * low, shift.amount * high)
-    highest += max(shift.amount * low, shift.amount * high)
+    lowest += min(shift.per_unit * low, shift.per_unit * high)
+    highest += max(shift.per_unit * low, shift.per_unit * high)
   }
 
   @relation.accepts(lowest)
@@ -121,14 +113,22 @@ fn Test.always_passes(self, bounds: fn(Size) -> (i128, i128)) -> Bool {
     and (@relation.accepts(0) or not lowest < 0 < highest)
 }
 
-// Whether a shift moves a test that's failing toward passing.
-pub fn Test.is_helped_by(self, shift: Shift) -> Bool {
+// Which way a test's excess has to go, if it's failing.
+pub type Need = rise | fall | either
+
+pub fn Test.need(self) -> Need {
   match @relation {
-    :below | :at_most => shift.amount < 0
-    :above | :at_least => shift.amount > 0
-    :equal => (shift.amount > 0) == (@excess < 0)
-    :unequal => true
+    :below | :at_most => :fall
+    :above | :at_least => :rise
+    :equal => if @excess < 0 { :rise } else { :fall }
+    :unequal => :either
   }
+}
+
+// Whether moving the parameter up, or else down, takes the excess that way.
+pub fn Shift.helps(self, need: Need, moves_up: Bool) -> Bool {
+  excess_rises = (@per_unit > 0) == moves_up
+  need == :either or excess_rises == (need == :rise)
 }
 
 // Divides constraints into clusters that share no parameter, and so can be searched one at a time.

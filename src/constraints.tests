@@ -1,9 +1,14 @@
 import ./helpers { Puzzle, configured, values_of }
+import ./movables { Movable }
 
-fn Constraint.after_sending(self, sent: Int) -> Constraint {
+const one: i128 = 1_000_000_000  // in units
+
+fn Constraint.after_sending(self, sent: Int, listed: [Movable]) -> Constraint {
   var moved = self
   for edit test in moved.tests {
-    test.excess += test.shifts.filter(it => ((sent >> it.parameter) & 1) == 1).sum(it => it.amount)
+    test.excess += test.shifts
+      .filter(it => ((sent >> it.parameter) & 1) == 1)
+      .sum(it => it.per_unit * listed[it.parameter].span())
   }
 
   moved
@@ -11,12 +16,13 @@ fn Constraint.after_sending(self, sent: Int) -> Constraint {
 
 test "a constraint agrees with its rule on every mix of old and new values" {
   puzzle = Puzzle(each(0..200))
+  listed = puzzle.movables()
   for named in puzzle.configuration().rules {
     constraint = Constraint(named, puzzle.start, puzzle.wanted)
     for sent in 0..1 << puzzle.wanted.size {
       holds = named.rule.holds(puzzle.mix(sent))
-      expect constraint.after_sending(sent).holds() == holds
-      expect holds or constraint.may_break()
+      expect constraint.after_sending(sent, listed).holds() == holds
+      expect holds or movables.binding([constraint], listed).size == 1
     }
   }
 }
@@ -34,7 +40,8 @@ test "a rule that no mix can break needs no search" {
     "a - a == 0",
     "a <= b",
   ]
-  expect constraints_for(texts).map(it => it.may_break()) == [false, false, false, false, true]
+  expect constraints_for(texts).map(it => it.may_break(_ => (0, one)))
+    == [false, false, false, false, true]
 }
 
 test "constraints are clustered by the parameters that they share" {
@@ -45,8 +52,8 @@ test "constraints are clustered by the parameters that they share" {
 test "a rule that only a detour can break needs a search just if the detour goes that far" {
   (start, changes) = (values_of("a=5 b=0"), values_of("a=6"))
   named = configured(1, start, ["b <= 2 * a <= 14"]).rules[0]
-  (constraint, one) = (Constraint.per_unit(named, start, changes), i128(1_000_000_000))
-  expect not constraint.may_break_within(_ => (-5 * one, 2 * one))
-  expect constraint.may_break_within(_ => (-5 * one - 1, 2 * one))
-  expect constraint.may_break_within(_ => (-5 * one, 2 * one + 1))
+  constraint = Constraint(named, start, changes)
+  expect not constraint.may_break(_ => (-5 * one, 2 * one))
+  expect constraint.may_break(_ => (-5 * one - 1, 2 * one))
+  expect constraint.may_break(_ => (-5 * one, 2 * one + 1))
 }

@@ -103,9 +103,9 @@ pub fn way_back(
     }
 
     values = sequence.values_at(configuration.values, from)
-    binding = binding_on(undo, values, configuration, rules_on)
+    constraints = constraints_on(undo, values, configuration, rules_on)
     share = packing_budget * undo.size / value_count
-    parts = propose(undo, values, binding, limit, edit left, share) catch obstruction {
+    parts = propose(undo, values, constraints, limit, edit left, share) catch obstruction {
       fail Uncut { from, obstruction }
     }
 
@@ -136,8 +136,8 @@ fn rules_by_parameter(configuration: Configuration) -> RulesOn {
   rules_on
 }
 
-// The rules that may break while only some of an upload has been sent.
-fn binding_on(
+// The rules that name any of an upload's parameters.
+fn constraints_on(
   upload: Values,
   start: Values,
   configuration: Configuration,
@@ -145,23 +145,21 @@ fn binding_on(
 ) -> List<Constraint> {
   var positions = upload.keys().flat_map(name => rules_on.get(name) else []).sorted()
   positions.dedup()
-  positions
-    .map(at => Constraint(configuration.rules[at], start, upload))
-    .filter(constraint => constraint.may_break())
+  positions.map(at => Constraint(configuration.rules[at], start, upload))
 }
 
 // An upload is planned as a batch of its own would be, under the smaller limit.
 fn propose(
   upload: Values,
   start: Values,
-  binding: [Constraint],
+  take constraints: List<Constraint>,
   limit: UploadLimit,
   edit budget: Budget,
   packing_share: Int,
 ) -> Cut {
   listed = movables.list(start, upload, Map())
-  orders = planner.with_unbound(planner.direct_orders(binding, limit, edit budget), listed)
-  packing.fewest(orders, limit, packing_share).map(group => movables.upload(group, listed))
+  orders = planner.direct_orders(movables.binding(constraints, listed), listed, limit, edit budget)
+  packing.fewest(orders, listed, limit, packing_share).map(group => movables.upload(group, listed))
 }
 
 fn passes_check(

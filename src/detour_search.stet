@@ -9,14 +9,14 @@
 // move of a parameter that may take a detour can always be undone, so the search backs up to the
 // last time that it sent one of their other parameters. If it never did, no path exists.
 import ./budget { Budget, OutOfBudget }
-import ./constraints { Constraint, Shift }
+import ./constraints { Constraint }
 import ./movables { Movable }
 import ./orders { Group, Outcome, Setting }
 import ./tracker { Tracker }
 import ./values { UploadLimit }
 
-// The constraints' shifts are for one unit, and they have to hold at the start and at the end. A
-// parameter that isn't in `may_detour` is only sent with its final value.
+// The constraints have to hold at the start and at the end. A parameter that isn't in `may_detour`
+// is only sent with its final value.
 pub fn run(
   constraints: [Constraint],
   listed: [Movable],
@@ -109,7 +109,7 @@ fn Search.new(
     }
   })
 
-  tracker = Tracker(constraints, dials.size, budget)
+  tracker = Tracker(constraints, dials.size, budget, dial => dials[dial].offsets[0])
   at = dials.map(dial => u8(dial.start_rank))
   distance = dials.sum(dial => dial.start_rank)
   Search { tracker, dials, upload_limit, path: [at], at, distance }
@@ -118,7 +118,7 @@ fn Search.new(
 // Goes on until the path reaches the final values, or its start turns out to be a dead end.
 fn Search.explore(edit self) -> Outcome fails OutOfBudget {
   // A parameter that ends as it began goes last, and stays out of the way for as long as it can.
-  goals = @tracker.largest_first(dial => @dials[dial].offsets[0])
+  goals = @tracker.largest_first()
   loop {
     @go_to(@path[@path.size - 1])
     @tracker.budget.spend(@at.size / 2)
@@ -289,15 +289,14 @@ fn Search.helpers(edit self, leg: Leg, constraint: Size) -> List<Move> fails Out
   for test in @tracker.constraints[constraint].tests {
     steps += 1
     if test.passes() { continue }
+    need = test.need()
     for shift in test.shifts {
       dial = @dials[shift.parameter]
       steps += dial.rank_count()
       for rank in 0..dial.rank_count() {
         move = Move { dial: shift.parameter, rank }
-        amount = shift.amount * (dial.offsets[rank] - dial.offsets[@at[move.dial]])
-        if @is_free(leg, move) and test.is_helped_by(Shift { ..shift, amount }) {
-          helpers.push(move)
-        }
+        moves_up = dial.offsets[rank] > dial.offsets[@at[move.dial]]
+        if @is_free(leg, move) and shift.helps(need, moves_up) { helpers.push(move) }
       }
     }
   }

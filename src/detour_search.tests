@@ -14,8 +14,7 @@ fn searched(
   edit budget: Budget,
 ) -> Outcome {
   listed = movables.list(configuration.values, changes, via)
-  ends = Map.of(listed, movable => (copy movable.name, movable.values[0]))
-  constraints = configuration.rules.map(it => Constraint.per_unit(it, configuration.values, ends))
+  constraints = movables.constraints_of(configuration, listed)
   may_detour = movables.in_via(listed)
   run(constraints, listed, may_detour, configuration.upload_limit, edit budget)
 }
@@ -29,7 +28,7 @@ test "the search agrees with trying every sequence, and what it blames is enough
     var budget = Budget(ample)
     match searched(configuration, puzzle.wanted, puzzle.via, edit budget) {
       :found(groups) => {
-        listed = movables.list(puzzle.start, puzzle.wanted, puzzle.via)
+        listed = puzzle.movables()
         uploads = groups.map(group => movables.upload(group, listed))
         if uploads.sum(it => it.size) > puzzle.wanted.size { found += 1 }
 

@@ -55,8 +55,8 @@ fn run_whole(
     return detour_search.run(constraints, listed, may_detour, limit, edit budget)
   }
 
-  direct = constraints.map(it => it.scaled(parameter => listed[parameter].offset(0)))
-  search.run(direct, limit, edit budget)
+  direct = constraints.map(it => it.limited_to(parameter => listed[parameter].is_changed()))
+  search.run(direct, listed, limit, edit budget)
 }
 
 // The parameters that an order sends more than once.

@@ -2,6 +2,7 @@
 import json
 import random { Rng }
 import ./configuration { Configuration }
+import ./movables { Movable }
 import ./rule_text
 import ./values { Label, Number, Value, Values }
 import ./via { Via }
@@ -128,6 +129,8 @@ fn random_condition(edit rng: Rng, count: Int) -> Text {
 }
 
 pub fn Puzzle.configuration(self) -> Configuration { configured(@upload_limit, @start, @rules) }
+
+pub fn Puzzle.movables(self) -> List<Movable> { movables.list(@start, @wanted, @via) }
 
 // The values once some changes have been sent, which are given as the bits of `sent`.
 pub fn Puzzle.mix(self, sent: Int) -> Values {

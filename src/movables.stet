@@ -40,17 +40,24 @@ pub fn Movable.offset(self, rank: Size) -> i128 {
   i128(@values[rank].units) - @values[@start_rank].units
 }
 
-// The rules that some mix of the values may break, with their shifts for one unit.
-pub fn binding(configuration: Configuration, movables: [Movable]) -> List<Constraint> {
+// How far its final value is above the starting one.
+pub fn Movable.span(self) -> i128 { @offset(0) }
+
+// A constraint for each rule.
+pub fn constraints_of(configuration: Configuration, movables: [Movable]) -> List<Constraint> {
   ends = Map.of(movables, movable => (copy movable.name, movable.values[0]))
+  configuration.rules.map(named => Constraint(named, configuration.values, ends))
+}
+
+// Those of the constraints that some mix of the values may break.
+pub fn binding(take constraints: List<Constraint>, movables: [Movable]) -> List<Constraint> {
   bounds = movables.map(movable => {
     offsets = List.filled_by(movable.values.size, rank => movable.offset(rank)).sorted()
     (offsets[0], offsets[offsets.size - 1])
   })
 
-  configuration.rules
-    .map(named => Constraint.per_unit(named, configuration.values, ends))
-    .filter(constraint => constraint.may_break_within(parameter => bounds[parameter]))
+  constraints.retain(constraint => constraint.may_break(parameter => bounds[parameter]))
+  constraints
 }
 
 pub fn upload(group: Group, movables: [Movable]) -> Values {

@@ -22,6 +22,6 @@ test "a group's settings are sent with the values that they stand for" {
 
 test "a rule is searched if a new value or a temporary one may break it" {
   rules: List<Text> = ["on < off", "off <= 99", "off < 99", "en >= 0", "en > fixed", "fixed == 0"]
-  expect binding(configured(1, values_of(start), rules), heater()).map(it => copy it.name)
-    == ["r0", "r2", "r4"]
+  constraints = constraints_of(configured(1, values_of(start), rules), heater())
+  expect binding(constraints, heater()).map(it => copy it.name) == ["r0", "r2", "r4"]
 }

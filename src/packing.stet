@@ -5,6 +5,7 @@
 // number needs, a depth-first search tries other parts, the fullest first, for one part fewer.
 import ./budget { Budget, OutOfBudget }
 import ./constraints { Constraint }
+import ./movables { Movable }
 import ./orders { Group, Order, Outcome, pack, value_count, with_final_values }
 import ./search
 import ./tracker { Tracker }
@@ -12,14 +13,14 @@ import ./values { UploadLimit, max_parameters }
 
 // `orders` have every change, each in groups that fit. The result is never longer than their own
 // packing.
-pub fn fewest(orders: [Order], limit: UploadLimit, steps: Int) -> List<Group> {
+pub fn fewest(orders: [Order], listed: [Movable], limit: UploadLimit, steps: Int) -> List<Group> {
   first = pack(orders, limit)
   least = value_count(orders).ceil_div(limit)
   if first.size == least { return first }
 
   var budget = Budget(steps), singles = Order { groups: [] }, tied = List<Order>()
   for order in orders {
-    if one_at_a_time(order, edit budget) is some(groups) {
+    if one_at_a_time(order, listed, edit budget) is some(groups) {
       singles.groups += groups
     } else {
       tied.push(order)
@@ -29,7 +30,7 @@ pub fn fewest(orders: [Order], limit: UploadLimit, steps: Int) -> List<Group> {
   tied.sort_by_int(order => -(order.groups.map(group => group.size).max() else 0))
   var best = pack(tied, limit)
   if best.size > least {
-    var packer = Packer(tied, limit, edit budget)
+    var packer = Packer(tied, listed, limit, edit budget)
     while best.size > least { best = packer.into_at_most(best.size - 1) else break }
   }
 
@@ -37,20 +38,26 @@ pub fn fewest(orders: [Order], limit: UploadLimit, steps: Int) -> List<Group> {
   if packed.size < first.size { packed } else { first }
 }
 
-fn one_at_a_time(order: Order, edit budget: Budget) -> List<Group>? {
+fn one_at_a_time(order: Order, listed: [Movable], edit budget: Budget) -> List<Group>? {
   if order.groups.all(group => group.size == 1) { return order.groups }
-  :found(groups) = search_again(order, 1, edit budget) else return none
+  :found(groups) = search_again(order, listed, 1, edit budget) else return none
   groups
 }
 
 // Whether the order's changes all have to go in one part.
-fn is_block(order: Order, edit budget: Budget) -> Bool {
-  order.groups is [group] and search_again(order, group.size - 1, edit budget) is :impossible(_)
+fn is_block(order: Order, listed: [Movable], edit budget: Budget) -> Bool {
+  order.groups is [group]
+    and search_again(order, listed, group.size - 1, edit budget) is :impossible(_)
 }
 
 // This only gets half of the budget, so that a hard cluster leaves some for the rest.
-fn search_again(order: Order, limit: UploadLimit, edit budget: Budget) -> Outcome {
-  budget.lend(budget.left / 2, share => search.run(order.constraints, limit, edit share))
+fn search_again(
+  order: Order,
+  listed: [Movable],
+  limit: UploadLimit,
+  edit budget: Budget,
+) -> Outcome {
+  budget.lend(budget.left / 2, share => search.run(order.constraints, listed, limit, edit share))
 }
 
 // It packs items. An item is a single change, or a block of them that have to go together and that
@@ -71,11 +78,16 @@ type Part {
   items: List<Size> = [],
 }
 
-fn Packer.new(orders: [Order], limit: UploadLimit, edit budget: Budget) -> Packer {
+fn Packer.new(
+  orders: [Order],
+  listed: [Movable],
+  limit: UploadLimit,
+  edit budget: Budget,
+) -> Packer {
   var changes_of = List.filled_by(max_parameters, parameter => with_final_values([parameter]))
   var sized = List<(Size, Int)>(), constraints = List<Constraint>()
   for order in orders {
-    if is_block(order, edit budget) {
+    if is_block(order, listed, edit budget) {
       block = order.groups[0]
       changes_of[block[0].parameter] = block
       sized.push((block[0].parameter, block.size))
@@ -86,7 +98,7 @@ fn Packer.new(orders: [Order], limit: UploadLimit, edit budget: Budget) -> Packe
   }
 
   items = sized.sorted_by(((_, size)) => -size).map(((item, _)) => item)
-  Packer { tracker: Tracker.without_detours(constraints, budget), limit, items, changes_of }
+  Packer { tracker: Tracker.without_detours(constraints, listed, budget), limit, items, changes_of }
 }
 
 // Returns none if there's no such packing, or the budget runs out.
@@ -133,9 +145,9 @@ fn Packer.fill(edit self, edit part: Part, room: Int) -> List<Group>? fails OutO
     if size > 1 { last_block_size = size }
 
     part.items.push(item)
-    @tracker.move_by(item, 1)
+    @tracker.send(item)
     found = @fill(edit part, room - size)
-    @tracker.move_by(item, -1)
+    @tracker.take_back(item)
     _ = part.items.pop()
     if found is not none { break }
   }

@@ -72,36 +72,39 @@ pub fn plan(configuration: Configuration, changes: Values, budget: Int, via: Via
 
 fn propose(configuration: Configuration, changes: Values, via: Via, budget: Int) -> List<Values> {
   limit = configuration.upload_limit
-  listed = movables.list(configuration.values, changes, via)
-  binding = configuration.rules
-    .map(named => Constraint(named, configuration.values, changes))
-    .filter(constraint => constraint.may_break())
+  changed = movables.list(configuration.values, changes, Map())
+  binding = movables.binding(movables.constraints_of(configuration, changed), changed)
 
   var left = Budget(budget)
-  direct = Searcher { limit, detours: none }
+  direct = Searcher { listed: changed, limit, tries_detours: false }
   survey = search_clusters(binding, direct, edit left)
-  orders = if via.is_empty() or survey.is_complete() {
-    with_unbound(conclude(survey, direct, edit left), listed)
-  } else {
-    unordered = parameters_of(binding).difference(sent_in(survey.orders))
-    order_with_detours(configuration, listed, survey.orders, unordered, budget)
+  if via.is_empty() or survey.is_complete() {
+    return uploads_for(with_unbound(conclude(survey, direct, edit left), changed), changed, limit)
   }
 
+  listed = movables.list(configuration.values, changes, via)
+  unordered = parameters_of(binding).difference(sent_in(survey.orders))
+  orders = order_with_detours(configuration, listed, survey.orders, unordered, budget)
+  uploads_for(orders, listed, limit)
+}
+
+fn uploads_for(orders: [Order], listed: [Movable], limit: UploadLimit) -> List<Values> {
   pack(orders, limit).map(group => movables.upload(group, listed))
 }
 
-// Returns an order with no detours for each cluster, or fails with what's in the way.
+// Returns orders that send every change with no detours, or fails with what's in the way.
 pub fn direct_orders(
   binding: [Constraint],
+  listed: [Movable],
   limit: UploadLimit,
   edit budget: Budget,
 ) -> List<Order> {
-  direct = Searcher { limit, detours: none }
-  conclude(search_clusters(binding, direct, edit budget), direct, edit budget)
+  direct = Searcher { listed, limit, tries_detours: false }
+  with_unbound(conclude(search_clusters(binding, direct, edit budget), direct, edit budget), listed)
 }
 
 // A change that no rule binds can go in any upload.
-pub fn with_unbound(take orders: List<Order>, listed: [Movable]) -> List<Order> {
+fn with_unbound(take orders: List<Order>, listed: [Movable]) -> List<Order> {
   bound = sent_in(orders)
   for parameter, movable in listed {
     if movable.is_changed() and not bound.has(parameter) {
@@ -127,12 +130,13 @@ fn order_with_detours(
   unordered: Set<Size>,
   steps: Int,
 ) -> List<Order> {
-  binding = constraints.clusters(movables.binding(configuration, listed))
+  everywhere = movables.binding(movables.constraints_of(configuration, listed), listed)
+  binding = constraints.clusters(everywhere)
     .filter(cluster => parameters_of(cluster).has_any(unordered))
     .flat_map(cluster => cluster)
 
   var budget = Budget(steps)
-  searcher = Searcher { limit: configuration.upload_limit, detours: copy listed }
+  searcher = Searcher { listed, limit: configuration.upload_limit, tries_detours: true }
   found = conclude(search_clusters(binding, searcher, edit budget), searcher, edit budget)
   searched = parameters_of(binding)
   kept = direct.filter(order => not sent_in([order]).has_any(searched))
@@ -142,19 +146,12 @@ fn order_with_detours(
   orders
 }
 
-// With `detours`, it searches constraints whose shifts are for one unit.
-data Searcher { limit: UploadLimit, detours: List<Movable>? }
+data Searcher { listed: [Movable], limit: UploadLimit, tries_detours: Bool }
 
 fn Searcher.run(self, constraints: [Constraint], edit budget: Budget) -> Outcome {
-  listed = @detours else return search.run(constraints, @limit, edit budget)
-  detours.run(
-    constraints,
-    parameters_of(constraints),
-    listed,
-    movables.in_via(listed),
-    @limit,
-    edit budget,
-  )
+  if not @tries_detours { return search.run(constraints, @listed, @limit, edit budget) }
+  may_detour = movables.in_via(@listed)
+  detours.run(constraints, parameters_of(constraints), @listed, may_detour, @limit, edit budget)
 }
 
 // Returns an order for each cluster, or fails with what's in the way.

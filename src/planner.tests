@@ -211,9 +211,7 @@ test "with via, a batch is blocked only if no sequence exists, and by rules that
     :blocked(Obstruction { reason, rules }) = planned else continue
     expect reason == :impossible
     named = configuration.rules.filter(it => rules.has(it.name))
-    for knot in constraints.clusters(
-      named.map(it => Constraint.per_unit(it, puzzle.start, puzzle.start))
-    ) {
+    for knot in constraints.clusters(named.map(it => Constraint(it, puzzle.start, puzzle.start))) {
       names = knot.map(it => copy it.name)
       expect not puzzle.has_path(names, via)
       expect names.all(dropped => puzzle.has_path(names.filter(name => name != dropped), via))

@@ -10,13 +10,24 @@
 // the reason that no order exists.
 import ./budget { Budget, OutOfBudget }
 import ./constraints { Constraint }
+import ./movables { Movable }
 import ./orders { Outcome, with_final_values }
 import ./tracker { Tracker }
 import ./values { UploadLimit, max_parameters }
 
-// The constraints have to hold before any change is sent, and after all of them are.
-pub fn run(constraints: [Constraint], upload_limit: UploadLimit, edit budget: Budget) -> Outcome {
-  var search = Search { tracker: Tracker.without_detours(constraints, budget), upload_limit }
+// The constraints have to hold before any change is sent, and after all of them are. Each of their
+// parameters has to change.
+pub fn run(
+  constraints: [Constraint],
+  listed: [Movable],
+  upload_limit: UploadLimit,
+  edit budget: Budget,
+) -> Outcome {
+  var search = Search {
+    tracker: Tracker.without_detours(constraints, listed, budget),
+    upload_limit,
+  }
+
   outcome = search.finish() catch OutOfBudget {} { search.tracker.out_of_budget() }
   budget = search.tracker.budget
   outcome
@@ -49,9 +60,7 @@ type Try = solved | failed | dead_end
 const max_dead_end_bytes = 32 << 20
 
 fn Search.finish(edit self) -> Outcome fails OutOfBudget {
-  if @explore(@tracker.largest_first(_ => 1)) is some(blame) {
-    return :impossible(blame.keys().sorted())
-  }
+  if @explore(@tracker.largest_first()) is some(blame) { return :impossible(blame.keys().sorted()) }
 
   :found(@groups.map(group => with_final_values(group)))
 }
@@ -92,7 +101,7 @@ fn Search.grow(edit self, edit move: Move, candidates: [Size]) -> Try fails OutO
   for parameter in candidates {
     move.is_free[parameter] = false
     move.group.push(parameter)
-    @tracker.move_by(parameter, 1)
+    @tracker.send(parameter)
     outcome = if @tracker.broken.is_empty() {
       @try_group(edit move)
     } else {
@@ -100,7 +109,7 @@ fn Search.grow(edit self, edit move: Move, candidates: [Size]) -> Try fails OutO
     }
 
     if outcome is :solved { return outcome }
-    @tracker.move_by(parameter, -1)
+    @tracker.take_back(parameter)
     _ = move.group.pop()
     if outcome is :dead_end { return outcome }
   }

@@ -9,7 +9,7 @@ test "the search agrees with trying every sequence, and what it blames is enough
     configuration = puzzle.configuration()
     constraints = configuration.rules.map(named => Constraint(named, puzzle.start, puzzle.wanted))
     var budget = Budget(ample)
-    match run(constraints, puzzle.upload_limit, edit budget) {
+    match run(constraints, puzzle.movables(), puzzle.upload_limit, edit budget) {
       :found(groups) => {
         found += 1
         var sent = 0
@@ -41,7 +41,7 @@ test "the search takes a fixed number of steps" {
     puzzle = Puzzle(seed)
     constraints =
       puzzle.configuration().rules.map(it => Constraint(it, puzzle.start, puzzle.wanted))
-    _ = run(constraints, puzzle.upload_limit, edit budget)
+    _ = run(constraints, puzzle.movables(), puzzle.upload_limit, edit budget)
   }
 
   expect ample - budget.left == 1_907_723
@@ -55,11 +55,8 @@ fn with_bystanders(rules: List<Text>, upload_limit: UploadLimit, steps: Int) -> 
   start = values_of(names.map(name => "{name}=0").join(" "))
   changes = values_of(names.map(name => "{name}=1").join(" "))
   configuration = configured(upload_limit, start, rules + ["{others.join("+")} <= 59 + x"])
-  run(
-    configuration.rules.map(named => Constraint(named, start, changes)),
-    upload_limit,
-    edit budget,
-  )
+  listed = movables.list(start, changes, Map())
+  run(movables.constraints_of(configuration, listed), listed, upload_limit, edit budget)
 }
 
 test "an early mistake is undone without trying every order of what came after it" {

@@ -2,6 +2,7 @@
 // constraints are broken, and charges the budget for finding out.
 import ./budget { Budget, OutOfBudget }
 import ./constraints { Constraint }
+import ./movables { Movable }
 import ./orders { Outcome }
 import ./values { max_parameters }
 
@@ -12,14 +13,15 @@ pub type Tracker {
   pub readonly broken: Set<Size> = Set(),
   pub budget: Budget,
   reach: List<Reach>,              // by parameter
+  moves_up: List<Bool>,            // whether each span is positive, kept apart for speed
   nearest: Int = Int.max_value(),  // the least distance at which a move was refused
   in_the_way: Set<Size> = Set(),   // what refused moves there
 }
 
-// What moving one parameter affects.
-data Reach { effects: List<Effect> = [], constraints: List<Size> = [] }
+// What moving one parameter affects. `span` is the units from its starting value to its final one.
+data Reach { span: i128 = 0, effects: List<Effect> = [], constraints: List<Size> = [] }
 
-data Effect { constraint: Size, test: Size, amount: i128 }
+data Effect { constraint: Size, test: Size, per_unit: i128 }
 
 // Setting up a search is charged too, since explaining an obstruction may take many of them. A
 // test's copy has to be allocated, which takes far longer than a look at it.
@@ -30,35 +32,46 @@ pub fn Tracker.new(
   take constraints: List<Constraint>,
   parameter_count: Size,
   take budget: Budget,
+  span_of: fn(Size) -> i128,
 ) -> Tracker {
-  var reach = List.filled(parameter_count, Reach {})
+  var reach = List.filled_by(parameter_count, _ => Reach {})
+  var moves_up = List.filled(parameter_count, false)
   for at, constraint in constraints {
     for position, test in constraint.tests {
       budget.charge(steps_to_copy_test + test.shifts.size)
       for shift in test.shifts {
         edit reached = reach[shift.parameter]
-        reached.effects.push(Effect { constraint: at, test: position, amount: shift.amount })
+        if reached.effects.is_empty() {
+          reached.span = span_of(shift.parameter)
+          moves_up[shift.parameter] = reached.span > 0
+        }
+
+        reached.effects.push(Effect { constraint: at, test: position, per_unit: shift.per_unit })
         if reached.constraints.last() != at { reached.constraints.push(at) }
       }
     }
   }
 
-  Tracker { constraints, budget, reach }
+  Tracker { constraints, budget, moves_up, reach }
 }
 
 // A search without detours keeps lists with a place for every parameter, and pays a step for each.
-pub fn Tracker.without_detours(constraints: [Constraint], take budget: Budget) -> Tracker {
+pub fn Tracker.without_detours(
+  constraints: [Constraint],
+  listed: [Movable],
+  take budget: Budget,
+) -> Tracker {
   budget.charge(max_parameters)
-  Tracker(copy constraints, max_parameters, budget)
+  Tracker(copy constraints, listed.size, budget, parameter => listed[parameter].span())
 }
 
 // The parameters that affect some constraint. Those with large shifts go first, while there are
-// still small ones to balance them with. `units` says how far each has to go.
-pub fn Tracker.largest_first(self, units: fn(Size) -> i128) -> List<Size> {
+// still small ones to balance them with.
+pub fn Tracker.largest_first(self) -> List<Size> {
   var sized = List<(i128, Size)>()
   for parameter, reach in @reach {
-    largest = reach.effects.max_by(effect => effect.amount.abs()) else continue
-    sized.push((-(largest.amount * units(parameter)).abs(), parameter))
+    largest = reach.effects.max_by(effect => effect.per_unit.abs()) else continue
+    sized.push((-(largest.per_unit * reach.span).abs(), parameter))
   }
 
   sized.sorted().map(((_, parameter)) => parameter)
@@ -68,10 +81,19 @@ pub fn Tracker.affects_any(self, parameter: Size, constraints: Set<Size>) -> Boo
   @reach[parameter].constraints.any(at => constraints.has(at))
 }
 
+// Moves a parameter from its starting value to its final one.
+pub fn Tracker.send(edit self, parameter: Size) fails OutOfBudget {
+  @move_by(parameter, @reach[parameter].span)
+}
+
+pub fn Tracker.take_back(edit self, parameter: Size) fails OutOfBudget {
+  @move_by(parameter, -@reach[parameter].span)
+}
+
 pub fn Tracker.move_by(edit self, parameter: Size, units: i128) fails OutOfBudget {
   var steps = @reach[parameter].effects.size
   for effect in @reach[parameter].effects {
-    @constraints[effect.constraint].tests[effect.test].excess += effect.amount * units
+    @constraints[effect.constraint].tests[effect.test].excess += effect.per_unit * units
   }
 
   for at in @reach[parameter].constraints {
@@ -97,13 +119,17 @@ pub fn Tracker.hardest_to_mend(edit self, is_free: [Bool]) -> (Size, List<Size>)
 }
 
 fn Tracker.helpers(edit self, constraint: Size, is_free: [Bool]) -> List<Size> fails OutOfBudget {
+  moves_up = @moves_up[..]
   var helpers = List<Size>(), steps = 0
   for test in @constraints[constraint].tests {
     steps += 1
     if test.passes() { continue }
     steps += test.shifts.size
+    need = test.need()
     for shift in test.shifts {
-      if is_free[shift.parameter] and test.is_helped_by(shift) { helpers.push(shift.parameter) }
+      if is_free[shift.parameter] and shift.helps(need, moves_up[shift.parameter]) {
+        helpers.push(shift.parameter)
+      }
     }
   }
 
