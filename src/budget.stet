@@ -28,6 +28,13 @@ pub fn Budget.lend<R: Owned>(edit self, allowance: Int, work: fn(edit Budget) ->
   answer
 }
 
+// What a parameter's or a constraint's position takes in a list.
+pub const bytes_per_position = 8
+
+// About what a map's entry takes, if its key is this list. The 200 is for the entry itself, and the
+// headers and spare room of its allocations.
+pub fn bytes_to_remember(key: [Size]) -> Int { 200 + bytes_per_position * key.size }
+
 test "the last step may be spent, and no more" {
   var budget = Budget(3)
   budget.spend(3)

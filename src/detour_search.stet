@@ -8,7 +8,7 @@
 // If there's no leg, the constraints that refused moves make the point a dead end by themselves. A
 // move of a parameter that may take a detour can always be undone, so the search backs up to the
 // last time that it sent one of their other parameters. If it never did, no path exists.
-import ./budget { Budget, OutOfBudget }
+import ./budget { Budget, OutOfBudget, bytes_per_position }
 import ./constraints { Constraint }
 import ./movables { Movable }
 import ./orders { Group, Outcome, Setting }
@@ -81,6 +81,22 @@ fn is_sooner(a: Turn, b: Turn) -> Bool { (a.cost, a.point) < (b.cost, b.point) }
 // plain search may take, so that a submission needs no more memory for having `via`.
 const max_bytes = 32 << 20
 
+// Besides a byte for each dial, a point takes about this much for its list, its entry in a map and
+// its turn in the heap.
+const bytes_per_point = 150
+
+// Work on a whole point is charged in rough proportion to its time. Looking a point up or copying
+// it has a fixed cost. A rank is only a byte, so one step covers several dials, and most when
+// they're just hashed.
+table PointWork | fixed_steps: Int | dials_per_step: Int {
+  start_leg     | 0                | 2
+  look_up       | 10               | 8
+  go_to         | 10               | 4
+  make_stop     | 10               | 2
+}
+
+fn PointWork.steps(self, point: Point) -> Int { @fixed_steps + point.size / @dials_per_step }
+
 fn Search.new(
   given: [Constraint],
   listed: [Movable],
@@ -121,7 +137,7 @@ fn Search.explore(edit self) -> Outcome fails OutOfBudget {
   goals = @tracker.largest_first()
   loop {
     @go_to(@path[@path.size - 1])
-    @tracker.budget.spend(@at.size / 2)
+    @tracker.budget.spend(PointWork.start_leg.steps(@at))
     if @at.count(rank => rank > 0) <= @upload_limit {
       @path.push(List.filled(@at.size, 0))
       return :found(@groups())
@@ -245,7 +261,7 @@ fn Search.is_free(self, leg: Leg, move: Move) -> Bool {
 
 // Notes the point after a group that breaks nothing.
 fn Search.arrive(edit self, edit leg: Leg) -> Bool fails OutOfBudget {
-  @tracker.budget.spend(10 + @at.size / 8)
+  @tracker.budget.spend(PointWork.look_up.steps(@at))
   if @dead_ends.get(@at) is some(blame) {
     if leg.dead_end_blames.add(blame) {
       leg.blame.extend(@blames[blame])
@@ -260,9 +276,14 @@ fn Search.arrive(edit self, edit leg: Leg) -> Bool fails OutOfBudget {
   leg.seen[@at] = leg.turn.point
   if @distance < leg.distance { return true }
   leg.waiting.push(Turn { point, size: 1, cost: @distance }, is_sooner)
-  point_count = leg.seen.size + @dead_ends.size + @path.size
-  if point_count * (150 + @at.size) + @blame_bytes > max_bytes { fail OutOfBudget {} }
+  if @bytes_remembered(leg) > max_bytes { fail OutOfBudget {} }
   false
+}
+
+// This is estimated and not measured, so that it's the same on any machine.
+fn Search.bytes_remembered(self, leg: Leg) -> Int {
+  point_count = leg.seen.size + @dead_ends.size + @path.size
+  point_count * (bytes_per_point + @at.size) + @blame_bytes
 }
 
 // Grows a group that breaks something, by each move that could mend the broken constraint that has
@@ -334,17 +355,17 @@ fn Search.back_up(edit self, leg: Leg) fails OutOfBudget {
   for point, _ in leg.seen { @dead_ends[point] = @blames.size }
   while @path.last() is some(point)
       and one_way.all(dial => point[dial] == leg.seen.key_at(0)[dial]) {
-    @tracker.budget.charge(10 + one_way.size)
+    @tracker.budget.charge(PointWork.look_up.fixed_steps + one_way.size)
     @dead_ends[point] = @blames.size
     _ = @path.pop()
   }
 
-  @blame_bytes += 8 * blame.size
+  @blame_bytes += bytes_per_position * blame.size
   @blames.push(blame)
 }
 
 fn Search.go_to(edit self, point: Point) fails OutOfBudget {
-  @tracker.budget.spend(10 + point.size / 4)
+  @tracker.budget.spend(PointWork.go_to.steps(point))
   for dial, rank in point {
     if @at[dial] != rank { @set(Move { dial, rank }) }
   }
@@ -363,7 +384,7 @@ fn Search.set(edit self, move: Move) fails OutOfBudget {
 fn Search.groups(edit self) -> List<Group> {
   var stops = Set<Point>()
   for point in @path {
-    @tracker.budget.charge(10 + point.size / 2)
+    @tracker.budget.charge(PointWork.make_stop.steps(point))
     while stops.has(point)
         or (stops.size >= 2 and @group(stops.key_at(stops.size - 2), point).size <= @upload_limit) {
       stops.swap_remove(copy stops.key_at(stops.size - 1))

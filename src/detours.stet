@@ -8,7 +8,8 @@ import ./search
 import ./sequence { max_values }
 import ./values { UploadLimit }
 
-// A rule on more parameters than this isn't counted among each one's own.
+// A rule on more parameters than this isn't counted among each one's own. A total, say, would
+// bring in most of the cluster, and a search of the own rules is only of use if it's small.
 const max_own_width = 8
 
 // As `detour_search.run`. To show that there's no path, that has to try every point of whatever is

@@ -3,7 +3,7 @@
 // Most changes can go one at a time, and those just fill the gaps that the others leave. The others
 // are first packed in the groups that were found for them. If that takes more parts than their
 // number needs, a depth-first search tries other parts, the fullest first, for one part fewer.
-import ./budget { Budget, OutOfBudget }
+import ./budget { Budget, OutOfBudget, bytes_to_remember }
 import ./constraints { Constraint }
 import ./movables { Movable }
 import ./orders { Group, Order, Outcome, pack, value_count, with_final_values }
@@ -122,7 +122,7 @@ fn Packer.pack(edit self, take pending: List<Size>, count: Int) -> List<Group>? 
   }
 
   // Two steps for each byte that's kept, so that the budget bounds memory too.
-  @tracker.budget.spend(2 * (200 + 8 * pending.size))
+  @tracker.budget.spend(2 * bytes_to_remember(pending))
   @too_few[pending] = count
   none
 }

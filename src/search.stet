@@ -8,7 +8,7 @@
 // Each dead end comes with its blame: constraints that would make it a dead end by themselves. The
 // search backs up past every move that didn't affect those, and the blame for the starting point is
 // the reason that no order exists.
-import ./budget { Budget, OutOfBudget }
+import ./budget { Budget, OutOfBudget, bytes_to_remember }
 import ./constraints { Constraint }
 import ./movables { Movable }
 import ./orders { Outcome, with_final_values }
@@ -38,13 +38,14 @@ type Blame = Set<Size>
 type Search {
   tracker: Tracker,  // stands after `groups`, and the group that's being built
   upload_limit: UploadLimit,
-  groups: List<List<Size>> = [],              // the moves that led here
+  groups: List<List<Size>> = [],              // those that led here
   dead_ends: Map<List<Size>, Blame> = Map(),  // by the parameters that were still to be sent
   dead_end_bytes: Int = 0,
 }
 
-// The search for one move. `size` is the size of group that's being tried, and it's 1 at first.
-type Move {
+// The search for the next group. `size` is the size of group that's being tried, and it's 1 at
+// first.
+type Choice {
   pending: List<Size>,
   is_free: List<Bool>,  // by parameter: pending, and neither in the group nor already tried in it
   group: List<Size> = [],
@@ -58,6 +59,9 @@ type Try = solved | failed | dead_end
 
 // Past this, dead ends are forgotten, which only costs time.
 const max_dead_end_bytes = 32 << 20
+
+// A set's member also has a hash, a slot and spare room.
+const bytes_per_blamed = 32
 
 fn Search.finish(edit self) -> Outcome fails OutOfBudget {
   if @explore(@tracker.largest_first()) is some(blame) { return :impossible(blame.keys().sorted()) }
@@ -79,78 +83,78 @@ fn Search.explore(edit self, take pending: List<Size>) -> Blame? fails OutOfBudg
     return blame
   }
 
-  var move = Move { pending, is_free: List.filled(max_parameters, false) }
-  for parameter in pending { move.is_free[parameter] = true }
-  while move.needs_larger_group and move.size < @upload_limit {
-    move.size += 1
-    move.needs_larger_group = false
-    match @grow(edit move, pending) {
+  var choice = Choice { pending, is_free: List.filled(max_parameters, false) }
+  for parameter in pending { choice.is_free[parameter] = true }
+  while choice.needs_larger_group and choice.size < @upload_limit {
+    choice.size += 1
+    choice.needs_larger_group = false
+    match @grow(edit choice, pending) {
       :solved => return none
       :dead_end => break
       :failed => {}
     }
   }
 
-  @remember_dead_end(pending, move.blame)
-  move.blame
+  @remember_dead_end(pending, choice.blame)
+  choice.blame
 }
 
 // Tries the group with each candidate added. Once one has been tried, the later tries leave it out,
 // so that no group is built twice.
-fn Search.grow(edit self, edit move: Move, candidates: [Size]) -> Try fails OutOfBudget {
+fn Search.grow(edit self, edit choice: Choice, candidates: [Size]) -> Try fails OutOfBudget {
   for parameter in candidates {
-    move.is_free[parameter] = false
-    move.group.push(parameter)
+    choice.is_free[parameter] = false
+    choice.group.push(parameter)
     @tracker.send(parameter)
     outcome = if @tracker.broken.is_empty() {
-      @try_group(edit move)
+      @try_group(edit choice)
     } else {
-      @mend_group(edit move)
+      @mend_group(edit choice)
     }
 
     if outcome is :solved { return outcome }
     @tracker.take_back(parameter)
-    _ = move.group.pop()
+    _ = choice.group.pop()
     if outcome is :dead_end { return outcome }
   }
 
-  for parameter in candidates { move.is_free[parameter] = true }
+  for parameter in candidates { choice.is_free[parameter] = true }
   :failed
 }
 
 // Goes on from a group that breaks nothing.
-fn Search.try_group(edit self, edit move: Move) -> Try fails OutOfBudget {
-  if move.group.size < move.size { return :failed }  // It was tried when groups were smaller.
+fn Search.try_group(edit self, edit choice: Choice) -> Try fails OutOfBudget {
+  if choice.group.size < choice.size { return :failed }  // It was tried when groups were smaller.
 
-  @groups.push(move.group)
-  sent = Set.of(move.group)
-  blame = @explore(move.pending.filter(parameter => not sent.has(parameter))) else return :solved
+  @groups.push(choice.group)
+  sent = Set.of(choice.group)
+  blame = @explore(choice.pending.filter(parameter => not sent.has(parameter))) else return :solved
   _ = @groups.pop()
-  if move.group.any(parameter => @tracker.affects_any(parameter, blame)) {
-    move.blame.add_all(blame)
+  if choice.group.any(parameter => @tracker.affects_any(parameter, blame)) {
+    choice.blame.add_all(blame)
     return :failed
   }
 
-  move.blame = blame
+  choice.blame = blame
   :dead_end
 }
 
 // Grows a group that breaks something, by each change that could mend one broken constraint.
-fn Search.mend_group(edit self, edit move: Move) -> Try fails OutOfBudget {
-  @tracker.note_refusals(move.pending.size)
-  if move.group.size == move.size and move.size < @upload_limit {
-    move.needs_larger_group = true
+fn Search.mend_group(edit self, edit choice: Choice) -> Try fails OutOfBudget {
+  @tracker.note_refusals(choice.pending.size)
+  if choice.group.size == choice.size and choice.size < @upload_limit {
+    choice.needs_larger_group = true
     return :failed
   }
 
-  (constraint, helpers) = @tracker.hardest_to_mend(move.is_free)
-  move.blame.add(constraint)
-  if move.group.size == move.size { :failed } else { @grow(edit move, helpers) }
+  (constraint, helpers) = @tracker.hardest_to_mend(choice.is_free)
+  choice.blame.add(constraint)
+  if choice.group.size == choice.size { :failed } else { @grow(edit choice, helpers) }
 }
 
 fn Search.remember_dead_end(edit self, pending: List<Size>, blame: Blame) {
   @tracker.budget.charge(blame.size)
-  @dead_end_bytes += 200 + 8 * pending.size + 32 * blame.size
+  @dead_end_bytes += bytes_to_remember(pending) + bytes_per_blamed * blame.size
   if @dead_end_bytes > max_dead_end_bytes {
     @dead_ends.clear()
     @dead_end_bytes = 0
