@@ -8,5 +8,5 @@ limits src/main.stet
   may edit ($DATA or data) including $MORE_DATA
   // A change that skipped the proofs could break the rules in src/state.stet.
   nobody may use saved_state.Tx.skip_proof
-  // Other modules save through src/state, which leaves the memory that an open batch needs.
-  only src/state, src/accounts may use saved_state.Database.write, saved_state.Database.change
+  // Other modules save through src/room, which leaves the memory that an open batch needs.
+  only src/room, src/accounts may use saved_state.Database.write, saved_state.Database.change

@@ -12,9 +12,9 @@ import ./configuration { Configuration }
 import ./planner { Plan }
 import ./refusals { limit_query_to, unprocessable }
 import ./roles { Engineer, Role }
-import ./room
+import ./room { write_even_if_full, write_if_room }
 import ./sequence { applied }
-import ./state { database, Spacecraft, State, write_even_if_full, write_if_room }
+import ./state { database, Spacecraft, State }
 import ./values { Name, SentValues, Values }
 import ./via { BadVia, Offers, Via, is_offered, resolve }
 

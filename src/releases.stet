@@ -9,8 +9,8 @@ import ./batch_view { UploadView, shows_way_back, shows_way_back_in_parts }
 import ./cuts { Uncut }
 import ./refusals { limit_query_to, unprocessable }
 import ./roles { BoardMember, Engineer }
-import ./room
-import ./state { database, Spacecraft, State, write_even_if_full, write_if_room }
+import ./room { write_even_if_full, write_if_room }
+import ./state { database, Spacecraft, State }
 import ./validity { is_valid }
 import ./values { UploadLimit }
 import ./via { temporary_among }

@@ -6,8 +6,11 @@ import error { Error }
 import runtime
 import serving
 import tasks { StopReport }
-import server/http { Options }
+import server/http { Options, Request, Response }
+import server/saved_state
 import server/slots
+import ./roles { Engineer }
+import ./state { State, database }
 
 // What a write adds. It's refused `spare_mib` short of 75%, or under a small limit at
 // `least_percent`, since the responses that are kept for idempotency keys may take up to half. New
@@ -24,6 +27,40 @@ pub fn has_room_for(addition: Addition) -> Bool {
 
 pub fn shortage() -> Error {
   error.new(507, "the rest of memory is for open batches", code: "memory")
+}
+
+// Like `database.write`, but a change that would go through gets 507 if there's no room for it. A
+// repeated request still gets its first response.
+pub inline fn write_if_room(
+  request: Request,
+  caller: Engineer,
+  addition: Addition,
+  change: saved_state.Edit<State, Response>,
+) -> Response {
+  has_room = has_room_for(addition)
+  database.write(request, caller, (state, tx) => {
+    response = change(edit state, edit tx)
+    if not has_room { fail shortage() }
+    response
+  })
+}
+
+// The same, for a change that has to work when the store is full. If there's no room
+// for the change and its idempotency key, it's made as if there were no key. So only the change
+// draws on the store's reserve, which keys would soon use up.
+pub inline fn write_even_if_full(
+  request: Request,
+  caller: Engineer,
+  change: saved_state.Edit<State, Response>,
+) -> Response {
+  contained(
+    () => write_if_room(request, caller, :to_a_row, change)
+  ) catch Error { status: 507, .. } {
+    insist(() => database.change(caller, (state, tx) => {
+      tx.allow_when_full()
+      change(edit state, edit tx)
+    }))
+  }
 }
 
 // Work that may take much memory, and so takes turns. Each kind waits in a line of its own, so that
@@ -45,7 +82,7 @@ pub fn in_turn<R: Copy + Owned>(kind: Work, work: concurrent fn() -> R fails Err
 
 // Does the work at once. If there's no memory for it, it takes a turn from the front, and tries
 // again while whatever else holds memory lets go of it.
-pub fn insist<R: Copy + Owned>(work: concurrent fn() -> R fails Error) -> R {
+fn insist<R: Copy + Owned>(work: concurrent fn() -> R fails Error) -> R {
   contained(work) catch failure {
     if not is_shortage(failure) { fail failure }
     wait_in(front_line, () => {
@@ -56,7 +93,7 @@ pub fn insist<R: Copy + Owned>(work: concurrent fn() -> R fails Error) -> R {
 
 // Fails with a shortage if the work runs out of memory before it has saved anything. Otherwise the
 // whole request would be stopped, and get 500.
-pub fn contained<R: Copy + Owned>(work: concurrent fn() -> R fails Error) -> R {
+fn contained<R: Copy + Owned>(work: concurrent fn() -> R fails Error) -> R {
   tasks.isolated(work) catch StopReport(stop) {
     if stop.had_side_effect or stop.reason is :panic {
       fail error.new(500, "it was stopped: {stop.reason}").as_partly_done()

@@ -7,8 +7,8 @@ import server/verbs { Verbs }
 import ./configuration { Configuration, Invalid }
 import ./refusals { limit_query_to, unprocessable }
 import ./roles { BoardMember, Engineer }
-import ./room
-import ./state { database, Spacecraft, State, write_if_room }
+import ./room { write_if_room }
+import ./state { database, Spacecraft, State }
 import ./validity { is_valid }
 import ./values { Label, SentValues, ShownValues, UploadLimit, Values, shows }
 import ./via { temporary_among }

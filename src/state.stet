@@ -1,12 +1,10 @@
 // The stored data, and the rules that every change to it follows.
 import error
-import server/http { Request, Response }
 import server/saved_state { Tx }
 import server/store
 import ./batch { Batch }
 import ./configuration { Configuration, same_values_are_judged_alike }
-import ./roles { Engineer, Role }
-import ./room { Addition }
+import ./roles { Role }
 import ./sequence { Sequence }
 import ./validity { is_valid }
 import ./values { Values }
@@ -74,40 +72,6 @@ pub fn State.refuse_if_open(self, spacecraft: Str) {
 }
 
 pub const database = saved_state.Database<State>.new()
-
-// Like `database.write`, but a change that would go through gets 507 if there's no room for it. A
-// repeated request still gets its first response.
-pub inline fn write_if_room(
-  request: Request,
-  caller: Engineer,
-  addition: Addition,
-  change: saved_state.Edit<State, Response>,
-) -> Response {
-  has_room = room.has_room_for(addition)
-  database.write(request, caller, (state, tx) => {
-    response = change(edit state, edit tx)
-    if not has_room { fail room.shortage() }
-    response
-  })
-}
-
-// The same, for a change that has to work when the store is full. If there's no room
-// for the change and its idempotency key, it's made as if there were no key. So only the change
-// draws on the store's reserve, which keys would soon use up.
-pub inline fn write_even_if_full(
-  request: Request,
-  caller: Engineer,
-  change: saved_state.Edit<State, Response>,
-) -> Response {
-  room.contained(
-    () => write_if_room(request, caller, :to_a_row, change)
-  ) catch error.Error { status: 507, .. } {
-    room.insist(() => database.change(caller, (state, tx) => {
-      tx.allow_when_full()
-      change(edit state, edit tx)
-    }))
-  }
-}
 
 pub State is saved_state.Stored {
   keeps_members = true
