@@ -77,120 +77,152 @@ pub State is saved_state.Stored {
   keeps_members = true
 
   fn rules(before: State, after: State, edit tx: Tx) {
-    State { spacecraft, batches } = after  // A new table won't compile until it's listed here.
+    // A new table won't compile until it's listed here.
+    State { spacecraft: _, batches: _ } = after
 
-    // Whoever can revise a spacecraft can remove its rules.
-    is_by_board =
-      spacecraft.all_changes(before.spacecraft, (_, _, _) => tx.role >= Role.board.level)
-    kept_by_board = tx.keeps_rule("only the board declares or changes a spacecraft", is_by_board)
-    proved require kept_by_board
-
-    is_revised = spacecraft.all_changes(before.spacecraft, (_, was, now) => {
-      old_craft = was else return true
-      craft = now else return false
-      craft.revision > old_craft.revision
-        or (craft.revision == old_craft.revision and craft.configuration == old_craft.configuration)
-    })
-
-    kept_revised = tx.keeps_rule("a configuration never changes without a new revision", is_revised)
-    proved require kept_revised
-
-    is_fixed = batches.all_changes(before.batches, (_, was, now) => match (was, now) {
-      (some(old_batch), some(batch)) => batch.submission == old_batch.submission
-      else => true
-    })
-
-    kept_fixed = tx.keeps_rule("a batch's values and sequence never change", is_fixed)
-    proved require kept_fixed
-
-    is_in_order = batches.all_changes(before.batches, (_, was, now) => may_change(was, now, tx))
-    kept_in_order =
-      tx.keeps_rule("a batch only moves on in order, and by those who may move it", is_in_order)
-    proved require kept_in_order
-
-    is_spared = batches.all_changes(before.batches, (_, was, now) => match (was, now) {
-      (some(Batch { submission, status, .. }), none) => status is :undecided
-        and (submission.plan is :blocked(_) or submission.submitted.by == tx.user_id)
-      else => true
-    })
-
-    kept_spared = tx.keeps_rule(
-      "a decided batch is never removed, and one with a sequence only by its author",
-      is_spared,
-    )
-    proved require kept_spared
-
-    is_current = batches.all_changes(before.batches, (_, was, now) => match now {
-      some(Batch { submission, status: :approved(_), .. })
-        if was?.status is not some(:approved(_)) =>
-          spacecraft.get(submission.spacecraft)?.revision == submission.revision
-      else => true
-    })
-
-    kept_current =
-      tx.keeps_rule("a batch is only approved for the revision that it was planned for", is_current)
-    proved require kept_current
-
-    is_held = spacecraft.all_changes(before.spacecraft, (name, was, now) => {
-      was is none or was == now or batches.count_by(it => it.open_on, name) == 0
-    })
-
-    kept_held = tx.keeps_rule("a spacecraft doesn't change while it has an open batch", is_held)
-    proved require kept_held
-
-    is_carried_over = batches.all_changes(before.batches, (_, was, now) => match now {
-      some(Batch { submission, status: :closed(release, _), .. })
-          if was?.status is some(:approved(_)) => {
-        old_craft = before.spacecraft.get(submission.spacecraft) else return false
-        craft = spacecraft.get(submission.spacecraft) else return false
-        :found(sequence) = submission.plan else return false
-        craft.is_left_by(old_craft, sequence, release.stopping_point)
-      }
-      else => true
-    })
-
-    kept_carried_over = tx.keeps_rule(
-      "closing a batch saves the values at its stopping point, and keeps the rules and the limit",
-      is_carried_over,
-    )
-    proved require kept_carried_over
-
-    is_lasting = batches.all_changes(before.batches, (_, was, now) => match now {
-      some(Batch { submission, status: :closed(_, _), keep_temporary: false })
-          if was?.status is some(:approved(_)) => {
-        craft = spacecraft.get(submission.spacecraft) else return false
-        submission.via.all((name, temporary) => {
-          not (craft.configuration.values.get(name) is some(value) and temporary.has(value))
-        })
-      }
-      else => true
-    })
-
-    kept_lasting = tx.keeps_rule(
-      "closing a batch saves no temporary value, unless the board says to",
-      is_lasting,
-    )
-    proved require kept_lasting
-
-    undecided = batches.count_by(it => it.undecided_by, tx.user_id)
-    tx.guard_rule(
-      "a member has at most 1,000 undecided batches",
-      undecided <= 1_000,
-      message: "You have too many undecided batches. Withdraw some.",
-    )
-
-    within_quota = spacecraft.size() <= 1_000 or spacecraft.size() <= before.spacecraft.size()
-    tx.guard_rule(
-      "there are at most 1,000 spacecraft",
-      within_quota,
-      message: "There are too many spacecraft.",
-    )
+    only_board_changes_spacecraft(before, after, edit tx)
+    changes_make_new_revisions(before, after, edit tx)
+    submissions_never_change(before, after, edit tx)
+    statuses_move_in_order(before, after, edit tx)
+    removals_spare_sequences_and_decisions(before, after, edit tx)
+    approvals_are_never_stale(before, after, edit tx)
+    open_batches_freeze_spacecraft(before, after, edit tx)
+    closes_save_stopping_point(before, after, edit tx)
+    closes_save_no_temporary(before, after, edit tx)
+    quotas_are_kept(before, after, edit tx)
 
     // Unlike the rules above, this one is only proved, and costs nothing as the server runs.
     if not tx.skips_proof {
       proved require if is_valid(before) { is_valid(after) }
     }
   }
+}
+
+// Each rule is tested at every write. It's `inline` so that its `proved require` is left to each
+// change that the server can make.
+
+// Whoever can revise a spacecraft can remove its rules.
+inline fn only_board_changes_spacecraft(before: State, after: State, edit tx: Tx) {
+  holds = after.spacecraft.all_changes(before.spacecraft, (_, _, _) => tx.role >= Role.board.level)
+  kept = tx.keeps_rule("only the board declares or changes a spacecraft", holds)
+  proved require kept
+}
+
+inline fn changes_make_new_revisions(before: State, after: State, edit tx: Tx) {
+  holds = after.spacecraft.all_changes(before.spacecraft, (_, was, now) => {
+    old_craft = was else return true
+    craft = now else return false
+    craft.revision > old_craft.revision
+      or (craft.revision == old_craft.revision and craft.configuration == old_craft.configuration)
+  })
+
+  kept = tx.keeps_rule("a configuration never changes without a new revision", holds)
+  proved require kept
+}
+
+inline fn submissions_never_change(before: State, after: State, edit tx: Tx) {
+  holds = after.batches.all_changes(before.batches, (_, was, now) => match (was, now) {
+    (some(old_batch), some(batch)) => batch.submission == old_batch.submission
+    else => true
+  })
+
+  kept = tx.keeps_rule("a batch's values and sequence never change", holds)
+  proved require kept
+}
+
+inline fn statuses_move_in_order(before: State, after: State, edit tx: Tx) {
+  holds = after.batches.all_changes(before.batches, (_, was, now) => may_change(was, now, tx))
+  kept = tx.keeps_rule("a batch only moves on in order, and by those who may move it", holds)
+  proved require kept
+}
+
+// `may_change` implies this today. It's stated apart on purpose, as the harm that must never
+// happen, so that loosening that function can't let a batch be lost.
+inline fn removals_spare_sequences_and_decisions(before: State, after: State, edit tx: Tx) {
+  holds = after.batches.all_changes(before.batches, (_, was, now) => match (was, now) {
+    (some(Batch { submission, status, .. }), none) => status is :undecided
+      and (submission.plan is :blocked(_) or submission.submitted.by == tx.user_id)
+    else => true
+  })
+
+  kept = tx.keeps_rule(
+    "a decided batch is never removed, and one with a sequence only by its author",
+    holds,
+  )
+  proved require kept
+}
+
+inline fn approvals_are_never_stale(before: State, after: State, edit tx: Tx) {
+  holds = after.batches.all_changes(before.batches, (_, was, now) => match now {
+    some(Batch { submission, status: :approved(_), .. }) if was?.status is not some(:approved(_)) =>
+      after.spacecraft.get(submission.spacecraft)?.revision == submission.revision
+    else => true
+  })
+
+  kept = tx.keeps_rule("a batch is only approved for the revision that it was planned for", holds)
+  proved require kept
+}
+
+inline fn open_batches_freeze_spacecraft(before: State, after: State, edit tx: Tx) {
+  holds = after.spacecraft.all_changes(before.spacecraft, (name, was, now) => {
+    was is none or was == now or after.batches.count_by(it => it.open_on, name) == 0
+  })
+
+  kept = tx.keeps_rule("a spacecraft doesn't change while it has an open batch", holds)
+  proved require kept
+}
+
+inline fn closes_save_stopping_point(before: State, after: State, edit tx: Tx) {
+  holds = after.batches.all_changes(before.batches, (_, was, now) => match now {
+    some(Batch { submission, status: :closed(release, _), .. })
+        if was?.status is some(:approved(_)) => {
+      old_craft = before.spacecraft.get(submission.spacecraft) else return false
+      craft = after.spacecraft.get(submission.spacecraft) else return false
+      :found(sequence) = submission.plan else return false
+      craft.is_left_by(old_craft, sequence, release.stopping_point)
+    }
+    else => true
+  })
+
+  kept = tx.keeps_rule(
+    "closing a batch saves the values at its stopping point, and keeps the rules and the limit",
+    holds,
+  )
+  proved require kept
+}
+
+inline fn closes_save_no_temporary(before: State, after: State, edit tx: Tx) {
+  holds = after.batches.all_changes(before.batches, (_, was, now) => match now {
+    some(Batch { submission, status: :closed(_, _), keep_temporary: false })
+        if was?.status is some(:approved(_)) => {
+      craft = after.spacecraft.get(submission.spacecraft) else return false
+      submission.via.all((name, temporary) => {
+        not (craft.configuration.values.get(name) is some(value) and temporary.has(value))
+      })
+    }
+    else => true
+  })
+
+  kept = tx.keeps_rule("closing a batch saves no temporary value, unless the board says to", holds)
+  proved require kept
+}
+
+// No route tests these, so they aren't proved. A write that breaks one gets 409 with its message.
+fn quotas_are_kept(before: State, after: State, edit tx: Tx) {
+  undecided = after.batches.count_by(it => it.undecided_by, tx.user_id)
+  tx.guard_rule(
+    "a member has at most 1,000 undecided batches",
+    undecided <= 1_000,
+    message: "You have too many undecided batches. Withdraw some.",
+  )
+
+  within_quota =
+    after.spacecraft.size() <= 1_000 or after.spacecraft.size() <= before.spacecraft.size()
+  tx.guard_rule(
+    "there are at most 1,000 spacecraft",
+    within_quota,
+    message: "There are too many spacecraft.",
+  )
 }
 
 // Whether the change's member may take a batch from one status to another. None is no batch. Each
