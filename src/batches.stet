@@ -49,9 +49,8 @@ fn submit_in_turn(
   room.in_turn(:submission, () => submit(caller, request, name, body.read()))
 }
 
-// The search is too slow for a change, so it runs first, unless there's no room to save its batch.
-// The refusals are all in a change, so that a repeated request gets its first response whatever has
-// happened since.
+// The search is too slow for a change, so it runs first. It refuses nothing: that's left to
+// `accept`, in the change.
 fn submit(caller: Engineer, request: Request, name: Str, new: NewBatch) -> Response {
   // A batch is only shown once it's stored, so this is about the one that's saved.
   claim before batch_view.view(state, _, batch) {
@@ -64,15 +63,67 @@ fn submit(caller: Engineer, request: Request, name: Str, new: NewBatch) -> Respo
   }
 
   craft = database.read(request, state => error.found(state.spacecraft.get(name)))
-  if not room.has_room_for(:new_row) {
-    return write_if_room(request, caller, :new_row, (_, _) => fail room.shortage())
+  proposal = if room.has_room_for(:new_row) {
+    some(request.compute(() => propose(craft, new)))
+  } else {
+    none
   }
 
-  proposal = propose(request, craft, new.values, new.via, new.budget)
   write_if_room(request, caller, :new_row, (state, tx) => {
-    (id, batch) = add(edit state, edit tx, name, new, proposal)
+    batch = Batch { submission: accept(state, tx, name, new, proposal) }
+    id = tx.new_id()
+    state.batches.insert(id, batch)
     Created(batch_view.view(state, id, batch)).respond()
   })
+}
+
+// Returns what to save, or fails with the first refusal that applies. Only a request that can't be
+// read, or whose spacecraft doesn't exist, is refused before these. They're all made in the change,
+// so that a repeated request gets its first response whatever has happened since.
+fn accept(state: State, tx: Tx, name: Str, new: NewBatch, proposal: Proposal?) -> Submission {
+  // A full store comes first, since nothing else has then been worked out.
+  Proposal { craft: planned_for, changes, planning } = proposal else fail room.shortage()
+
+  // The spacecraft comes next, since the values were judged against it as it was.
+  state.refuse_if_open(name)
+  craft = error.found(state.spacecraft.get(name))
+  if craft != planned_for {
+    fail error.conflict("the spacecraft changed during the search", code: "stale")
+  }
+
+  // Then the values, and last the offers, which may only be bad because of a mistake in those.
+  current = craft.configuration.values
+  named = new.values.keys() + new.via.keys()
+  if named.first_where(key => not current.has(key)) is some(unknown) {
+    fail unprocessable("unknown_parameter", "there's no parameter {unknown}")
+  }
+
+  if changes.is_empty() {
+    fail unprocessable("no_change", "it already has those values")
+  }
+
+  (via, plan) = match planning {
+    :bad_via(bad) => fail unprocessable("bad_via", explain(bad))
+    :planned(via, plan) => (via, plan)
+  }
+
+  proof planner.suits_equal_configuration(
+    plan, changes, via, planned_for.configuration, craft.configuration,
+  )
+  submission = Submission {
+    spacecraft: name,
+    revision: craft.revision,
+    title: new.title,
+    submitted: Signature { by: tx.user_id, at: tx.now },
+    changes,
+    via,
+    starting_values: starting_values(current, changes, via),
+    budget: new.budget,
+    plan,
+  }
+
+  proof changes_are_enough(submission, craft, planned_for.configuration.values, new.values)
+  submission
 }
 
 // It's for this revision, sets the values that were asked for, and leaves every other as it is.
@@ -83,10 +134,14 @@ spec fn asks_for(submission: Submission, craft: Spacecraft, asked: Values) -> Bo
     and applied(start, submission.changes) == applied(start, asked)
 }
 
-// A plan, and what it was made for. The proof of a change only knows what its inputs' types say, so
-// pass this to the change whole.
-type Proposal { craft: Spacecraft, changes: Values, via: Via, bad_via: BadVia?, plan: Plan }
-  claim @plan.is_right_for(@craft.configuration, @changes, @via)
+// What was worked out ahead of the change, and the spacecraft that it was for. The proof of a
+// change only knows what its inputs' types say, so pass this to the change whole.
+type Proposal { craft: Spacecraft, changes: Values, planning: Planning }
+  claim if @planning is :planned(via, plan) {
+    plan.is_right_for(@craft.configuration, @changes, via)
+  }
+
+type Planning = planned(Via, Plan) | bad_via(BadVia)
 
 // The changes are just the asked values that differ from a current one.
 spec fn are_changes(changes: Values, current: Values, asked: Values) -> Bool {
@@ -101,86 +156,20 @@ spec fn are_changes(changes: Values, current: Values, asked: Values) -> Bool {
   }
 }
 
-fn propose(
-  request: Request,
-  take craft: Spacecraft,
-  asked: Values,
-  offers: Offers,
-  budget: Int,
-) -> Proposal {
-  claim if succeeds {
-    are_changes(result.changes, result.craft.configuration.values, asked)
-      and is_offered(result.via, offers, result.craft.configuration.values, result.changes)
+fn propose(craft: Spacecraft, new: NewBatch) -> Proposal {
+  claim are_changes(result.changes, result.craft.configuration.values, new.values)
+  claim if result.planning is :planned(via, _) {
+    is_offered(via, new.via, result.craft.configuration.values, result.changes)
   }
 
   current = craft.configuration.values
-  changes = asked.filter((key, value) => current.has(key) and current[key] != value)
-  var bad_via: BadVia? = none
-  via = resolve(offers, current, changes) catch bad {
-    bad_via = bad
-    Map()
+  changes = new.values.filter((key, value) => current.has(key) and current[key] != value)
+  via = resolve(new.via, current, changes) catch bad {
+    return Proposal { craft, changes, planning: :bad_via(bad) }
   }
 
-  plan = search(request, craft.configuration, changes, via, budget)
-  Proposal { craft, changes, via, bad_via, plan }
-}
-
-fn search(
-  request: Request,
-  configuration: Configuration,
-  changes: Values,
-  via: Via,
-  budget: Int,
-) -> Plan {
-  claim if succeeds { result.is_right_for(configuration, changes, via) }
-
-  request.compute(() => planner.plan(configuration, changes, budget, via))
-}
-
-fn add(
-  edit state: State,
-  edit tx: Tx,
-  name: Str,
-  new: NewBatch,
-  proposal: Proposal,
-) -> (Text, Batch) {
-  Proposal { craft: planned_for, changes, via, bad_via, plan } = proposal
-  state.refuse_if_open(name)
-  craft = error.found(state.spacecraft.get(name))
-  if craft != planned_for {
-    fail error.conflict("the spacecraft changed during the search", code: "stale")
-  }
-
-  proof planner.suits_equal_configuration(
-    plan, changes, via, planned_for.configuration, craft.configuration,
-  )
-  current = craft.configuration.values
-  named = new.values.keys() + new.via.keys()
-  if named.first_where(key => not current.has(key)) is some(unknown) {
-    fail unprocessable("unknown_parameter", "there's no parameter {unknown}")
-  }
-
-  if changes.is_empty() {
-    fail unprocessable("no_change", "it already has those values")
-  }
-
-  if bad_via is some(bad) { fail unprocessable("bad_via", explain(bad)) }
-  submission = Submission {
-    spacecraft: name,
-    revision: craft.revision,
-    title: new.title,
-    submitted: Signature { by: tx.user_id, at: tx.now },
-    changes,
-    via,
-    starting_values: starting_values(current, changes, via),
-    budget: new.budget,
-    plan,
-  }
-
-  proof changes_are_enough(submission, craft, planned_for.configuration.values, new.values)
-  (id, batch) = (tx.new_id(), Batch { submission })
-  state.batches.insert(id, batch)
-  (id, batch)
+  plan = planner.plan(craft.configuration, changes, new.budget, via)
+  Proposal { craft, changes, planning: :planned(via, plan) }
 }
 
 fn explain(bad: BadVia) -> Text {
