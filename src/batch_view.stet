@@ -5,7 +5,7 @@ import ./cuts { Cut }
 import ./planner { Obstruction }
 import ./state { State }
 import ./validity { is_open, is_valid, is_way_back, is_way_back_in_parts }
-import ./values { ShownValues, UploadLimit, Values, shows }
+import ./values { ShownValues, Values, shows }
 import ./via { Via, temporary_among }
 
 // `stale` means that the spacecraft has changed since the sequence was planned.
@@ -107,7 +107,7 @@ pub fn view(state: State, id: Str, batch: Batch) -> BatchView {
       shown.stopping_point = release.stopping_point
       shown.temporary_on_board =
         values.show_unless_empty(batch.temporary_at(release.stopping_point))
-      shown.way_back = way_back(state, id, batch, batch.last_point(), to: 0)
+      shown.way_back = show_way_back(state, id, batch, batch.last_point(), to: 0)
     }
     // Its way back isn't shown, since that's only safe while nothing else can change the values.
     :closed(release, closed) => {
@@ -148,11 +148,17 @@ pub spec fn shows_way_back(
   }
 }
 
-pub fn way_back(state: State, id: Str, batch: Batch, point: Size, to: Size) -> List<UploadView> {
+pub fn show_way_back(
+  state: State,
+  id: Str,
+  batch: Batch,
+  point: Size,
+  to: Size,
+) -> List<UploadView> {
   proved require is_open(state, id, batch)
   claim if is_valid(state) { shows_way_back(result, state, batch, point, to) }
 
-  back = batch.sequence().way_back(point, to)
+  back = batch.sequence().undos_between(point, to)
   prove if is_valid(state) { is_way_back(back, state, batch, point, to) } by {
     validity.open_batch_has_way_back(state, id, batch, point, to)
   }
@@ -197,29 +203,7 @@ pub spec fn shows_way_back_in_parts(
   }
 }
 
-// The same way back, with each upload that's over the limit replaced by its parts.
-pub fn way_back_in_parts(
-  state: State,
-  id: Str,
-  batch: Batch,
-  point: Size,
-  to: Size,
-  limit: UploadLimit,
-) -> List<UploadView> {
-  proved require is_open(state, id, batch)
-  claim if succeeds and is_valid(state) {
-    shows_way_back_in_parts(result, state, batch, point, to, limit)
-  }
-
-  back = cuts.way_back(batch.sequence(), state.spacecraft_of(batch).configuration, point, to, limit)
-  prove if is_valid(state) { is_way_back_in_parts(back, state, batch, point, to, limit) } by {
-    validity.cuts_are_way_back(back, state, id, batch, point, to, limit)
-  }
-
-  show_cuts(back, batch.submission.via, point)
-}
-
-fn show_cuts(back: [Cut], via: Via, point: Size) -> List<UploadView> {
+pub fn show_cuts(back: [Cut], via: Via, point: Size) -> List<UploadView> {
   claim shows_cuts(result, back, point)
 
   var shown = List<UploadView>()

@@ -58,10 +58,10 @@ const search_budget = 250_000_000
 // For doing with fewer parts, once a safe cut is known. The uploads share it by their sizes.
 const packing_budget = 50_000_000
 
-// A cut for each upload of `sequence.way_back(point, to)`, or a failure for the first that has
+// A cut for each upload of `sequence.undos_between(point, to)`, or a failure for the first that has
 // none. No other upload is searched. The budget that's left only decides whether a cut is found,
 // and never which, so an upload is cut the same way whatever `point` and `to` are.
-pub fn way_back(
+pub fn find(
   sequence: Sequence,
   configuration: Configuration,
   point: Size,

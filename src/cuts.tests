@@ -41,7 +41,7 @@ fn outline(
   sent = uploads.map(upload => values_of(upload))
   sequence = Sequence.checked(configuration, values_of(uploads.join(" ")), sent, Map())
     else panic("a test's sequence is safe")
-  cuts = way_back(sequence, configuration, sent.size, to, limit, budget) catch uncut {
+  cuts = find(sequence, configuration, sent.size, to, limit, budget) catch uncut {
     Obstruction { reason, rules: names } = uncut.obstruction
     return "from {uncut.from}, {reason.name}: {names.join(" ")}"
   }
@@ -95,7 +95,7 @@ fn cut_whole(puzzle: Puzzle, budget: Int = search_budget) -> Cut {
   configuration = configured(1_000, puzzle.start, puzzle.rules)
   sequence = Sequence.checked(configuration, puzzle.wanted, [puzzle.wanted], Map())
     else panic("a puzzle's rules hold at both ends")
-  way_back(sequence, configuration, 1, 0, puzzle.upload_limit, budget)[0]
+  find(sequence, configuration, 1, 0, puzzle.upload_limit, budget)[0]
 }
 
 test "an upload is refused only if the rules that are named leave it no safe cut" {

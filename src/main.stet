@@ -18,12 +18,14 @@ import ./roles { Role }
 import ./room
 import ./spacecraft
 import ./state { database }
+import ./ways_back
 
 fn add_routes(edit router: http.Router<Text>) {
   accounts.add_routes(edit router)
   spacecraft.add_routes(edit router)
   batches.add_routes(edit router)
   releases.add_routes(edit router)
+  ways_back.add_routes(edit router)
   router.health("/healthz", () => true)
 }
 

@@ -172,7 +172,7 @@ pub fn Sequence.values_at(self, start: Values, point: Size) -> Values {
 }
 
 // The uploads that lead from a stopping point back to an earlier one, in the order to send them.
-pub fn Sequence.way_back(self, point: Size, to: Size = 0) -> List<Values> {
+pub fn Sequence.undos_between(self, point: Size, to: Size) -> List<Values> {
   require to <= point <= @uploads.size
   claim result.size == point - to
   claim every i in 0..point - to { identical(result[i], @undos[point - 1 - i]) }
@@ -194,10 +194,10 @@ pub proof fn way_back_is_safe(
   require to <= point <= sequence.uploads.size
   require is_safe(configuration, start, sequence.uploads), sequence.is_reversible(start)
 
-  claim after(stop, sequence.way_back(point, to)) == after(start, sequence.uploads[..to])
-  claim is_safe(configuration, stop, sequence.way_back(point, to))
+  claim after(stop, sequence.undos_between(point, to)) == after(start, sequence.uploads[..to])
+  claim is_safe(configuration, stop, sequence.undos_between(point, to))
 
-  back = sequence.way_back(point, to)
+  back = sequence.undos_between(point, to)
   prove every sent in 0..=point - to {
     after(stop, back[..sent]) == after(start, sequence.uploads[..point - sent])
       and configuration.allows(after(stop, back[..sent]))

@@ -7,9 +7,9 @@ fn checked(wanted: Str, uploads: List<Text>, via: Str = "") -> Sequence? {
 
 test "a safe order is accepted, and has a way back from each stopping point" {
   sequence = checked("on=15 off=20 a=1", ["off=20 a=1", "on=15"]) else panic("it's safe")
-  expect sequence.way_back(0).is_empty()
-  expect sequence.way_back(1) == [values_of("off=10 a=0")]
-  expect sequence.way_back(2) == [values_of("on=5"), values_of("off=10 a=0")]
+  expect sequence.undos_between(0, 0).is_empty()
+  expect sequence.undos_between(1, 0) == [values_of("off=10 a=0")]
+  expect sequence.undos_between(2, 0) == [values_of("on=5"), values_of("off=10 a=0")]
 }
 
 test "an order that breaks a rule, partway or at its end, is refused" {
@@ -31,7 +31,8 @@ test "an order that misses a value, or sends another, is refused" {
 
 test "a detour is accepted, and its way back retraces it" {
   sequence = checked("a=1", ["b=7 a=2", "a=0", "a=1 b=0"], "a=2 b=7") else panic("it's offered")
-  expect sequence.way_back(3) == [values_of("a=0 b=7"), values_of("a=2"), values_of("a=0 b=0")]
+  expect sequence.undos_between(3, 0)
+    == [values_of("a=0 b=7"), values_of("a=2"), values_of("a=0 b=0")]
   expect checked("a=1", ["a=1", "a=0", "a=1"], "a=") is not none
 }
 

@@ -2,7 +2,7 @@
 import error
 import server/saved_state { Tx }
 import server/store
-import ./batch { Batch }
+import ./batch { Batch, Release }
 import ./configuration { Configuration, same_values_are_judged_alike }
 import ./roles { Role }
 import ./sequence { Sequence }
@@ -47,6 +47,14 @@ pub fn State.spacecraft_of(self, batch: Batch) -> Spacecraft {
 // The spacecraft's open batch, with its id.
 pub fn State.open_batch(self, spacecraft: Str) -> (Text, Batch)? {
   @batches.find(it => it.open_on, spacecraft)
+}
+
+// Fails with 404 or 409 unless the batch is open.
+pub fn State.open_batch_by_id(self, id: Str) -> (Batch, Release) {
+  batch = error.found(@batches.get(id))
+  :approved(release) = batch.status
+    else fail error.conflict("the batch isn't approved, or has been closed", code: "not_open")
+  (batch, release)
 }
 
 pub fn State.values_on_board(self, name: Str, craft: Spacecraft) -> Values {

@@ -1,6 +1,6 @@
 // These break each rule in `State.rules` on purpose. The routes never do, so nothing else would
 // notice if a rule were weakened.
-import ./batch { Rejection, Release, Signature, Status, Submission }
+import ./batch { Rejection, Signature, Status, Submission }
 import ./helpers { configured, values_of, via_of }
 import ./planner
 import ./roles { Role }

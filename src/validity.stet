@@ -89,7 +89,7 @@ pub spec fn is_open(state: State, id: Str, batch: Batch) -> Bool {
 pub proof fn open_batch_has_way_back(state: State, id: Str, batch: Batch, point: Size, to: Size) {
   require is_valid(state), is_open(state, id, batch)
   claim if batch.submission.plan is :found(sequence) and to <= point <= sequence.uploads.size {
-    is_way_back(sequence.way_back(point, to), state, batch, point, to)
+    is_way_back(sequence.undos_between(point, to), state, batch, point, to)
   }
 
   if state.spacecraft.row(batch.submission.spacecraft) is some(craft)
