@@ -93,7 +93,8 @@ pub fn view(state: State, id: Str, batch: Batch) -> BatchView {
 
   match submission.plan {
     :blocked(obstruction) => shown.obstruction = obstruction
-    :found(sequence) => shown.uploads = numbered(sequence.uploads, submission.via, from: 0, step: 1)
+    :found(sequence) =>
+      shown.uploads = show_uploads(sequence.uploads, submission.via, from: 0, step: 1)
   }
 
   match batch.status {
@@ -102,21 +103,19 @@ pub fn view(state: State, id: Str, batch: Batch) -> BatchView {
       shown.rejected = rejection.rejected
       shown.reason = rejection.reason
     }
-    :approved(release) => {
+    :approved(release) | :closed(release, _) => {
       shown.approved = release.approved
       shown.stopping_point = release.stopping_point
       shown.temporary_on_board =
         values.show_unless_empty(batch.temporary_at(release.stopping_point))
-      shown.way_back = show_way_back(state, id, batch, batch.last_point(), to: 0)
     }
-    // Its way back isn't shown, since that's only safe while nothing else can change the values.
-    :closed(release, closed) => {
-      shown.approved = release.approved
-      shown.stopping_point = release.stopping_point
-      shown.temporary_on_board =
-        values.show_unless_empty(batch.temporary_at(release.stopping_point))
-      shown.closed = closed
-    }
+  }
+
+  if batch.status is :closed(_, closed) { shown.closed = closed }
+
+  // A way back is only safe while nothing else can change the values.
+  if batch.status is :approved(_) {
+    shown.way_back = show_way_back(state, id, batch, batch.last_point(), to: 0)
   }
 
   shown
@@ -163,7 +162,7 @@ pub fn show_way_back(
     validity.open_batch_has_way_back(state, id, batch, point, to)
   }
 
-  numbered(back, batch.submission.via, from: point, step: -1)
+  show_uploads(back, batch.submission.via, from: point, step: -1)
 }
 
 // Each of these parts, in order, as leading back from one stopping point. A lone one is a whole
@@ -215,33 +214,25 @@ pub fn show_cuts(back: [Cut], via: Via, point: Size) -> List<UploadView> {
 fn show_cut(cut: Cut, via: Via, from: Int) -> List<UploadView> {
   claim shows_cut(result, cut, from)
 
-  is_whole = cut.size == 1
   List.filled_by(cut.size, i => {
-    UploadView {
-      from,
-      to: from - 1,
-      part: if is_whole { none } else { i + 1 },
-      parts: if is_whole { none } else { cut.size },
-      values: values.show(cut[i]),
-      temporary: temporary_names(cut[i], via),
-    }
+    shown = show_upload(cut[i], via, from, to: from - 1)
+    if cut.size == 1 { shown } else { UploadView { ..shown, part: i + 1, parts: cut.size } }
   })
 }
 
-fn numbered(uploads: [Values], via: Via, from: Int, step: Int) -> List<UploadView> {
+fn show_uploads(uploads: [Values], via: Via, from: Int, step: Int) -> List<UploadView> {
   claim shows_uploads(result, uploads, from, step)
 
   List.filled_by(uploads.size, i => {
-    UploadView {
-      from: from + i * step,
-      to: from + (i + 1) * step,
-      values: values.show(uploads[i]),
-      temporary: temporary_names(uploads[i], via),
-    }
+    show_upload(uploads[i], via, from: from + i * step, to: from + (i + 1) * step)
   })
 }
 
-fn temporary_names(upload: Values, via: Via) -> List<Text>? {
+fn show_upload(upload: Values, via: Via, from: Int, to: Int) -> UploadView {
+  claim result.from == from and result.to == to and shows(result.values, upload)
+  claim result.part is none and result.parts is none
+
   names: List<Text> = temporary_among(upload, via).map((name, _) => copy name)
-  if names.is_empty() { none } else { names.sorted() }
+  temporary = if names.is_empty() { none } else { some(names.sorted()) }
+  UploadView { from, to, values: values.show(upload), temporary }
 }
