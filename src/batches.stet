@@ -8,7 +8,6 @@ import server/saved_state { Tx }
 import server/verbs { Verbs }
 import ./batch { Batch, Signature, Submission }
 import ./batch_view { BatchView, Summary }
-import ./configuration { Configuration }
 import ./planner { Plan }
 import ./refusals { limit_query_to, unprocessable }
 import ./roles { Engineer, Role }

@@ -1,6 +1,5 @@
 import random
 import ./helpers { Puzzle, configured, values_of }
-import ./values { Number }
 
 // Whether these parts may replace an upload that lowers a heater's band, and sets a to 0.
 fn is_accepted(parts: List<Text>, limit: UploadLimit = 2) -> Bool {

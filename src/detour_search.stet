@@ -104,6 +104,7 @@ fn Search.new(
   upload_limit: UploadLimit,
   budget: Budget,
 ) -> Search {
+  // Dials are numbered as they come up. That order breaks ties, so it decides answers.
   var constraints = copy given, parameters = Set<Size>()
   for edit constraint in constraints {
     parameters.extend(constraint.parameters())

@@ -2,7 +2,7 @@
 import ./configuration { Configuration }
 import ./constraints { Constraint }
 import ./orders { Group }
-import ./values { Name, Value, Values, max_parameters }
+import ./values { Name, Value, Values }
 import ./via { Via }
 
 // A value is known by its rank, which is its position in `values`. Those are ordered by how far

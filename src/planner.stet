@@ -82,6 +82,7 @@ fn propose(configuration: Configuration, changes: Values, via: Via, budget: Int)
     return uploads_for(with_unbound(conclude(survey, direct, edit left), changed), changed, limit)
   }
 
+  // The changed parameters have the same positions in both lists, so the orders so far still apply.
   listed = movables.list(configuration.values, changes, via)
   unordered = parameters_of(binding).difference(sent_in(survey.orders))
   orders = order_with_detours(configuration, listed, survey.orders, unordered, budget)

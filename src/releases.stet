@@ -9,7 +9,7 @@ import ./batch_view
 import ./refusals { limit_query_to }
 import ./roles { BoardMember, Engineer }
 import ./room { write_even_if_full, write_if_room }
-import ./state { database, Spacecraft, State }
+import ./state { Spacecraft, State }
 import ./via { temporary_among }
 
 pub fn add_routes(edit router: http.Router<Text>) {

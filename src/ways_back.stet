@@ -10,11 +10,11 @@ import ./batch_view {
 }
 import ./cuts { Cut, Uncut }
 import ./refusals { limit_query_to, unprocessable }
+import ./roles { Engineer }
 import ./room
 import ./state { State, database }
 import ./validity { is_open, is_valid, is_way_back_in_parts }
 import ./values { UploadLimit }
-import ./roles
 
 pub fn add_routes(edit router: http.Router<Text>) {
   router.with(room.taking_turns, group => {
@@ -28,7 +28,7 @@ data WayBack is Json { uploads: List<UploadView> }
 data Wanted { to: Size = 0, upload_limit: UploadLimit? }
 Wanted is http.Query { null_is_none = false }
 
-fn handle(_: roles.Engineer, request: Request, id: Str, point: Size, wanted: Wanted) -> WayBack {
+fn handle(_: Engineer, request: Request, id: Str, point: Size, wanted: Wanted) -> WayBack {
   claim if succeeds {
     any show_or_refuse(_, batch_id, from, to, limit) returned shown {
       batch_id == id

@@ -5,9 +5,9 @@ import json
 import tasks
 import web
 import ./client {
-  Batch, NewBatch, Spacecraft, Upload, Values, WayBack, add_member, approve_ladder, batches_on,
-  check, count, declare, declare_capped, high_ladder, log_in, low_ladder, parameter, post,
-  post_with_key, start, stop, submit, submit_blocked, submit_until_full, values_by,
+  Batch, Spacecraft, Upload, Values, WayBack, add_member, approve_ladder, batches_on, check, count,
+  declare, declare_capped, high_ladder, log_in, low_ladder, parameter, post, post_with_key, start,
+  stop, submit, submit_blocked, submit_until_full, values_by,
 }
 
 fn approve_longest_sequence(engineer: web.Client, board: web.Client) -> Batch {
