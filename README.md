@@ -1,19 +1,23 @@
 # Spacecraft parameter change sets
 
-An HTTP service that divides a batch of parameter changes into small uploads, in an order that keeps
-a spacecraft's settings valid if contact ends after any one of them. The release board approves the
-sequence, and gets a way back from every stopping point. If no sequence is found, the batch is
-blocked and the rules in its way are named.
+A spacecraft has hundreds of numeric settings, tied together by rules, and each radio upload can carry
+only a few of them. This HTTP service divides a batch of new values into small uploads, in an order that
+keeps every rule if contact ends after any one of them.
 
-## Running it
+An engineer submits the batch. The release board approves its sequence of uploads, and gets a way back
+from every stopping point. If no sequence is found, the batch is blocked and the rules in its way are named.
+
+Engineers can start with [the example](#an-example), and read on through [the routes](#routes). After those
+come [what's proved and what's tested](#whats-proved-and-whats-tested), and then
+[what an operator needs](#operating-the-service).
+
+## An example
+Build the server and start it. It listens on 127.0.0.1:8080, and keeps its data in the folder `data`.
 
     stet build
     ADMIN_NAME=root ADMIN_PASSWORD='a long password' tmp/main
 
-It listens on `HOST:PORT` (127.0.0.1:8080), and keeps its data in the folder `DATA` (data). The two
-`ADMIN_` settings add a first admin (see Admins, below).
-
-This takes one batch from submission to close, with curl and jq:
+Then run this in another terminal. It needs curl and jq, and takes one batch from submission to close.
 
 ```sh
 api() { curl -s "127.0.0.1:8080$2" -H "Authorization: Bearer $1" ${3:+--json "$3"}; echo; }
@@ -41,44 +45,9 @@ api $eve /batches/$id/progress '{"from": 1, "to": 0}' | jq .stopping_point
 api $board /batches/$id/close '{"stopping_point": 0}' | jq .status
 ```
 
-## Routes
-The roles are `engineer`, `board` and `admin`, and each may do all that the one before it may. A
-refusal is `{"error": CODE, "message": …}`. A write to a spacecraft or a batch that's repeated with
-the same `Idempotency-Key` header gets its first response, or 409 `already_done` if that was over
-1 MiB, or over 2,000 bytes while half of memory was in use.
-
-On a route for spacecraft or batches, a query field that the route doesn't take gets 400 `unknown_name`,
-as one in a body does. Its name is in `field`, and nothing is done. A 401 or a 403 for your role comes first.
-The routes for accounts ignore a query, and a route that takes no body ignores one.
-
-| Route | Who | Body |
-|-|-|-|
-| `POST /spacecraft` | board | `name`, `upload_limit`, `values`, `rules` |
-| `PUT /spacecraft/:name` | board | `revision` (the one you read), `upload_limit`, `values`, `rules` |
-| `GET /spacecraft`, `GET /spacecraft/:name` | engineer | |
-| `POST /spacecraft/:name/batches` | engineer | `values`, and optionally `via`, `title` and `budget` |
-| `GET /spacecraft/:name/batches?limit=&from=` | engineer | Newest first. `from` is a page's `next` |
-| `GET /batches/:id` | engineer | |
-| `DELETE /batches/:id` | its author | Withdraws a batch that the board hasn't decided on. The board may also remove anyone's blocked batch |
-| `POST /batches/:id/approve` | board | |
-| `POST /batches/:id/reject` | board | `reason` |
-| `GET /batches/:id/way-back/:point?to=&upload_limit=` | engineer | Both are optional (see Stopping point and Smaller uploads, below) |
-| `POST /batches/:id/progress` | engineer | `from` (the last point reported), `to` |
-| `POST /batches/:id/close` | board | `stopping_point` (the last point reported), and optionally `keep_temporary` |
-| `POST /login` | anyone | `name`, `password` |
-| `POST /logout`, `GET /members` | engineer | |
-| `POST /password` | engineer | `old_password`, `password` |
-| `POST /members` | admin | `name`, `password`, `role` |
-| `PUT /members/:id` | admin | `role`, `disabled` |
-
-**Admins.** An admin whom the `ADMIN_` settings add is a *first admin*, and may disable, enable or
-change the role of any admin who isn't one. Other admins can't change an admin. Nobody can change a
-first admin, and no route makes one. Both kinds are shown as `admin`, and are otherwise alike.
-- A first admin's account is handed over by changing its password, with `POST /password`. That ends
-  its other sessions. Changing `ADMIN_PASSWORD` doesn't, since each `ADMIN_NAME` is only added once.
-- Admins in data that was saved before there were first admins stay ordinary admins, even the one that
-  the settings added. Starting on that data with a new `ADMIN_NAME`, which no member has, adds a first
-  admin, who may change them.
+## Spacecraft, values and rules
+The board declares a spacecraft with its values, its rules and its `upload_limit`, which is how many values
+one upload may carry.
 
 **Values** are exact decimals with up to 9 places, within ±9,000,000,000. They may be sent in quotes.
 One that has more than 15 significant digits is shown in quotes, as in `"2250000000.123456789"`, so
@@ -93,33 +62,20 @@ There are no parentheses.
     2 * radio_watts + 0.5 * heater_duty <= 120
     if mode == 2 and armed == 1 then valve == 0 or pressure < 3.5
 
-**Stopping point** k is where the spacecraft is after k uploads. Every upload is shown with the
-points that it leads `from` and `to`. An approved batch's `way_back` starts at the last point, so
-the way back from k is the part of it that begins with `"from": k`. If you can't tell whether upload
-k arrived, take the way back from k: its first step is harmless if it didn't.
+## Submitting a batch
+A submission gives the new `values`, and the reply has either the `uploads` that lead to them or an
+`obstruction`. A batch's `status` is `blocked`, `proposed`, `stale` (the spacecraft has changed since it was
+planned), `rejected`, `approved` or `closed`. A blocked batch's obstruction has a `reason` and some `rules`.
 
-The way back takes `to`, the stopping point to go back to, and has just the uploads that lead there. It's
-a whole number from 0 to the point that you ask from, and 0 by default. Anything else gets 400 `bad_request`.
+| `reason` | Meaning |
+|-|-|
+| `breaks_rules` | The new values themselves break these rules. |
+| `impossible` | These rules leave no sequence within the upload limit, even with the temporary values that were offered and every other rule removed. |
+| `out_of_budget` | These rules were in the way where the search got furthest. A larger `budget` may find an order. This is also the reason if only sequences of over 5,000 values were found. |
 
-**Smaller uploads.** With `upload_limit`, a whole number from 1 to 1,000, the way back has at most that
-many values in each upload. Anything else gets 400 `bad_request`. Asking stores nothing.
-- An upload that fits is shown as it is, and uploads are never joined. A larger one is replaced by
-  parts, which carry each of its values once. Each has the upload's `from` and `to`, its own `temporary`
-  names, `part`, counted from 1, and `parts`, their number.
-- **Send the parts in order.** Every rule holds after each one, so contact may end anywhere. Report
-  progress once an upload's last part has arrived.
-- If contact ends partway through an upload, finish it with the same limit, since another limit's parts
-  are only safe from a stopping point. An upload is cut the same way whichever points you ask from and to,
-  and it's harmless to send it again from part 1.
-- There are as few parts as the rules allow, which may be more than the limit alone would need. The
-  search for fewer has 50 million steps. If they run out, as they can with dozens of groups of values that
-  must each change together, the cut is still safe but may have more parts than it needs.
-- If an upload has no safe cut, as with `tx == rx` at a limit of 1, the request gets 422 `impossible`.
-  If none was found in the request's 250 million steps, it gets 422 `out_of_budget`. The message names the
-  first such upload on the way back, and the rules in the way. Ask with that upload's `from` as `to` to go
-  as far as you can, or with a larger limit. Uploads beyond `to` never cause a refusal.
-
-**Temporary values.** A submission's `via` offers values for a sequence to pass through, as in
+### Temporary values
+Some batches can only get through by way of other values, as when a control loop has to be switched off
+while its gains change. A submission's `via` offers values for a sequence to pass through, as in
 `{"en": [0], "on": {"step": 3}}`. A list offers those values. A step offers the values 1, 2, 3… steps
 from the starting value toward the new one, stopping short of it. A *temporary value* is an offered one
 that's neither the parameter's starting value nor its final one.
@@ -137,16 +93,8 @@ that's neither the parameter's starting value nor its final one.
 - A close with a temporary value on board gets 409 `temporary_values`, after its other refusals. With
   `"keep_temporary": true` it goes ahead, and saves the values at that point.
 
-**A batch's status** is `blocked`, `proposed`, `stale` (the spacecraft has changed since it was
-planned), `rejected`, `approved` or `closed`. A blocked one has an `obstruction`:
-
-| `reason` | Its `rules` |
-|-|-|
-| `breaks_rules` | are broken by the new values themselves |
-| `impossible` | leave no sequence within the upload limit, even with what was offered and every other rule removed |
-| `out_of_budget` | were in the way where the search got furthest. A larger `budget` may find an order, and so may offering fewer values in `via`. It's also the reason if only sequences of over 5,000 values were found |
-
-**The budget** counts steps of the search, so the answer is the same on any machine. It's 50 million
+### The budget
+The `budget` counts steps of the search, so the answer is the same on any machine. It's 50 million
 by default and 250 million at most. That usually takes a few seconds, and with tens of thousands of
 tangled rules it can take over 10. The search for detours has a second budget of the same size. It also
 stops, as `out_of_budget`, if the points that it has to remember take over 32 MiB. That or the budget
@@ -154,38 +102,71 @@ runs out where many parameters all have to leave their values before anything ga
 must be off at once. Offering many values can use up that memory at any budget, so if a larger budget
 doesn't help, offering fewer may.
 
-**When the store is full,** a write to a spacecraft or a batch gets 507. A report of progress, a close and
-the removal of a batch still work, so the board can make room by removing blocked batches. If there's no
-room to keep the `Idempotency-Key` of one of those, it's carried out as if it had none. A repeat of it is
-then judged as a new request, so a report's would usually get 409 `moved`.
+## Sending the uploads, and going back
+Once the board approves a batch, it's *open* until the board closes it. *Stopping point* k is where the
+spacecraft is after k uploads, and every upload is shown with the points that it leads `from` and `to`. The
+service doesn't talk to the radio, so you report your progress. Closing the batch saves the values at the
+last point that was reported.
 
-Submissions and declarations stop 96 MiB short of 75% of the memory limit, `STET_MEMORY`, or at 55% if
-that's more, which leaves the memory that a close needs. Revisions, approvals, rejections and the keeping
-of keys stop a little later: 88 MiB short, or at 57%. So the board can also make room by revising a
-spacecraft to have fewer rules.
+### The way back
+An approved batch's `way_back` starts at the last point, so the way back from k is the part of it that
+begins with `"from": k`. You can also ask for it with `GET /batches/:id/way-back/k`. If you can't tell whether
+upload k arrived, take the way back from k: its first step is harmless if it didn't.
 
-**Large work takes turns.** Submissions, declarations, revisions and ways back with `upload_limit` run one
-at a time for each 112 MiB that's free below 75% of memory, and at least one at a time. The rest wait.
-- One that has waited for 90 s gets 503 `busy`. So does one that finds its line full, at one request for
-  each 4 MiB of the memory limit. Submissions have their own line, and so do ways back.
-- One that runs out of memory gets 507. Nothing is stored after either refusal.
-- A report or a close doesn't take a turn unless it finds no memory. Then it goes ahead of those lines,
-  and waits only for the few requests at their front. It's carried out as if it had no key.
+That route takes `to`, the stopping point to go back to, and gives just the uploads that lead there. It's
+a whole number from 0 to the point that you ask from, and 0 by default. Anything else gets 400 `bad_request`.
 
-These limits are left:
-- For a spacecraft of the largest size, allow a memory limit of 400M or more.
-- If the data is already well past those points, as when an earlier version saved it or the limit was
-  lowered, a report or a close on a large spacecraft may get 507. Remove blocked batches, or restart with
-  a larger limit.
-- Just short of full, the largest searches may get 507 though a smaller one would be taken.
-- A report or a close that's waiting for memory gets 503 if the work ahead of it takes over 90 s.
-- Bodies and responses of over 64 KiB share a 32nd of the memory limit, or 8 MiB if that's more. Beyond
-  that a body waits, and a read gets 503. Plain reads take no turn, so they may also get 507 while large
-  work runs on a store that's nearly full.
-- Writes to accounts aren't held to those points, so that signing in and disabling a member still work.
-  They're small, but tens of thousands of them with keys in one day could take a close's memory.
+### Smaller uploads
+If the link has weakened, ask for the way back with `upload_limit`, a whole number from 1 to 1,000. It then
+has at most that many values in each upload. Any other limit gets 400 `bad_request`. Asking stores nothing.
+- An upload that fits is shown as it is, and uploads are never joined. A larger one is replaced by
+  parts, which carry each of its values once. Each has the upload's `from` and `to`, its own `temporary`
+  names, `part`, counted from 1, and `parts`, their number.
+- **Send the parts in order.** Every rule holds after each one, so contact may end anywhere. Report
+  progress once an upload's last part has arrived.
+- If contact ends partway through an upload, finish it with the same limit, since another limit's parts
+  are only safe from a stopping point. An upload is cut the same way whichever points you ask from and to,
+  and it's harmless to send it again from part 1.
+- There are as few parts as the rules allow, which may be more than the limit alone would need. The
+  search for fewer has 50 million steps. If they run out, as they can with dozens of groups of values that
+  must each change together, the cut is still safe but may have more parts than it needs.
+- If an upload has no safe cut, as with `tx == rx` at a limit of 1, the request gets 422 `impossible`.
+  If none was found in the request's 250 million steps, it gets 422 `out_of_budget`. The message names the
+  first such upload on the way back, and the rules in the way. Ask with that upload's `from` as `to` to go
+  as far as you can, or with a larger limit. Uploads beyond `to` never cause a refusal.
 
-**A request's body** may be 4 MiB for a spacecraft, 256 KiB for a submission, and 128 KiB for anything else.
+## Routes
+The roles are `engineer`, `board` and `admin`, and each may do all that the one before it may.
+
+| Route | Who | Body, or notes |
+|-|-|-|
+| `POST /spacecraft` | board | `name`, `upload_limit`, `values`, `rules` |
+| `PUT /spacecraft/:name` | board | `revision` (the one you read), `upload_limit`, `values`, `rules` |
+| `GET /spacecraft`, `GET /spacecraft/:name` | engineer | |
+| `POST /spacecraft/:name/batches` | engineer | `values`, and optionally `via`, `title` and `budget` |
+| `GET /spacecraft/:name/batches?limit=&from=` | engineer | Newest first. `from` is a page's `next` |
+| `GET /batches/:id` | engineer | |
+| `DELETE /batches/:id` | its author | Withdraws a batch that the board hasn't decided on. The board may also remove anyone's blocked batch |
+| `POST /batches/:id/approve` | board | |
+| `POST /batches/:id/reject` | board | `reason` |
+| `GET /batches/:id/way-back/:point?to=&upload_limit=` | engineer | Both are optional |
+| `POST /batches/:id/progress` | engineer | `from` (the last point reported), `to` |
+| `POST /batches/:id/close` | board | `stopping_point` (the last point reported), and optionally `keep_temporary` |
+| `POST /login` | anyone | `name`, `password` |
+| `POST /logout`, `GET /members` | engineer | |
+| `POST /password` | engineer | `old_password`, `password` |
+| `POST /members` | admin | `name`, `password`, `role` |
+| `PUT /members/:id` | admin | `role`, `disabled` |
+
+- A refusal is `{"error": CODE, "message": …}`. A 503 or a 507 may mean that the service is short of
+  [memory](#memory).
+- A write to a spacecraft or a batch that's repeated with the same `Idempotency-Key` header gets its first
+  response, or 409 `already_done` if that was over 1 MiB, or over 2,000 bytes while half of memory was in use.
+- On a route for spacecraft or batches, a field that the route doesn't take gets 400 `unknown_name`, whether
+  it's in the query or in the body. Its name is in `field`, and nothing is done. A 401 or a 403 for your role
+  comes first.
+- The routes for accounts ignore a query. A route that takes no body, such as an approval, ignores one.
+- A request's body may be 4 MiB for a spacecraft, 256 KiB for a submission, and 128 KiB for anything else.
 
 ## What's proved, and what's tested
 The proofs have these limits in common.
@@ -259,19 +240,21 @@ For a reply, these cover what the route puts in it, but not how that's written a
 - That the search finds a sequence if there is one and the budget lasts, and that an `impossible` batch
   names the right rules. It's compared with trying every sequence, on thousands of small batches.
   What an `out_of_budget` batch names is only tested on examples.
-- The same with `via`, and that it leaves a sequence that needs none as it was, that no detour is
+- The same with `via`, and that it doesn't alter a sequence that needs no detour, that no detour is
   needless and that no two stopping points are alike.
 - That every allowed budget gives a proposed or a blocked batch, on budgets drawn from the whole range.
+- That each search counts its steps the same way from one version to the next, on 300 small batches.
 - Which offers are refused, and how `via`, `temporary` and `temporary_on_board` are shown.
 - That a way back in smaller uploads is only refused if the rules leave no safe cut, and has the fewest
   parts, while the budgets last. Both are compared with trying every cut, on 2,000 small uploads.
-- That an upload which fits is shown as it was, that an upload gets the same parts whatever was asked
+- That an upload which fits is shown whole, that an upload gets the same parts whatever was asked
   for, which upload a refusal names, and each part's `temporary`.
-- That a batch which was open before there was `via` is shown as it was, and can be closed. The files in
-  src/before_via/ are a small store that the earlier build wrote.
+- That an open batch which an earlier version saved is shown the same, and can be closed. The files in
+  src/before_via/ are a small store that it wrote.
 - That valid requests are accepted, that the others get the right status, and that a report of progress
   moves the values that are shown. The server is compared with a plain model, on random requests.
 - That an unknown query field is refused, on each route that the server has for spacecraft and batches.
+  One in a body is only tried on a submission and a close.
 - That revising a spacecraft to what it already is keeps its revision.
 - The rest of each reply, such as a batch's status and who decided on it.
 - That strangers are refused, that only an admin adds a member or changes a role, that only a first
@@ -286,3 +269,59 @@ For a reply, these cover what the route puts in it, but not how that's written a
   is turned away then gets 503 or 507 and stores nothing. test/busy_server.stet and test/crowded.stet try
   that on the built server.
 - The largest sizes, which test/run.stet sends to the built server.
+
+## Operating the service
+The server reads these environment variables.
+
+| Variable | Meaning |
+|-|-|
+| `HOST`, `PORT` | Where it listens, which is 127.0.0.1 and 8080 by default |
+| `DATA` | The folder for its data, which is `data` by default |
+| `ADMIN_NAME`, `ADMIN_PASSWORD` | A first admin to add |
+| `STET_MEMORY` | Its memory limit. For a spacecraft of the largest size, allow 400M or more |
+
+### Admins
+Nobody joins by themselves: an admin adds each member.
+
+An admin whom the `ADMIN_` settings add is a *first admin*, and may disable, enable or
+change the role of any admin who isn't one. Other admins can't change an admin. Nobody can change a
+first admin, and no route makes one. Both kinds are shown as `admin`, and are otherwise alike.
+- A first admin's account is handed over by changing its password, with `POST /password`. That ends
+  its other sessions. Changing `ADMIN_PASSWORD` doesn't, since each `ADMIN_NAME` is only added once.
+- Admins in data that was saved before there were first admins stay ordinary admins, even the one that
+  the settings added. Starting on that data with a new `ADMIN_NAME`, which no member has, adds a first
+  admin, who may change them.
+
+### Memory
+**When the store is full,** a write to a spacecraft or a batch gets 507. A report of progress, a close and
+the removal of a batch still work, so the board can make room by removing blocked batches. If there's no
+room to keep the `Idempotency-Key` of one of those, it's carried out as if it had none. A repeat of it is
+then judged as a new request, so a report's would usually get 409 `moved`.
+
+Submissions and declarations stop 96 MiB short of 75% of the memory limit, `STET_MEMORY`, or at 55% if
+that's more, which leaves the memory that a close needs. Revisions, approvals, rejections and the keeping
+of keys stop a little later: 88 MiB short, or at 57%. So the board can also make room by revising a
+spacecraft to have fewer rules.
+
+**Large work takes turns.** Submissions, declarations, revisions and ways back with `upload_limit` run one
+at a time for each 112 MiB that's free below 75% of memory, and at least one at a time. The rest wait.
+- One that has waited for 90 s gets 503 `busy`. So does one that finds its line full, at one request for
+  each 4 MiB of the memory limit. Submissions have their own line, and so do ways back.
+- One that runs out of memory gets 507. Nothing is stored after either refusal.
+- A report or a close doesn't take a turn unless it finds no memory. Then it goes ahead of those lines,
+  and waits only for the few requests at their front. It's carried out as if it had no key.
+
+Plan for these limits:
+- Proposed and rejected batches can fill the store, and the board can't remove them. Only its author can
+  withdraw a proposed batch. Rejecting it frees nothing, and then nobody can remove it, so the cure is a
+  larger limit.
+- If the data is already well past those points, as when an earlier version saved it or the limit was
+  lowered, a report or a close on a large spacecraft may get 507. Remove blocked batches, or restart with
+  a larger limit.
+- Just short of full, the largest searches may get 507 though a smaller one would be taken.
+- A report or a close that's waiting for memory gets 503 if the work ahead of it takes over 90 s.
+- Bodies and responses of over 64 KiB share a 32nd of the memory limit, or 8 MiB if that's more. Beyond
+  that a body waits, and a read gets 503. Plain reads take no turn, so they may also get 507 while large
+  work runs on a store that's nearly full.
+- Writes to accounts aren't held to those points, so that signing in and disabling a member still work.
+  They're small, but tens of thousands of them with keys in one day could take a close's memory.
