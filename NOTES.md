@@ -27,52 +27,48 @@
     in its body if it takes one.
 
 ## Other rules
-- An upload's size is a count of values, and each spacecraft has one limit. The spacecraft is assumed
-  to apply an upload whole or not at all.
-- A changed parameter that isn't in `via` goes straight to its new value, once. One in `via` may be sent
-  any number of times, and takes a detour if that's more than once. No other is touched.
+
+### Spacecraft
+- A spacecraft is assumed to apply an upload whole or not at all.
+- It can't be declared or revised with values that break a rule. The board has to leave the rule out
+  until a batch has mended the values.
+- Revising it to what it already is keeps its revision, in whatever order its values and rules are sent.
+
+### Submissions
+- A value that the spacecraft already has is left out of the batch. A batch with no other is refused.
+- A submission that can be read gets the first of these that applies: 404, its first response if it's a
+  repeat, 507 on a full store, 409 `batch_open`, 409 `stale` if the spacecraft changed during the search,
+  and the 422s. Any other write gets its other refusals ahead of a 507.
+- A batch is never planned again. To retry a blocked or stale one, submit it again.
+
+### Sequences and obstructions
+- A changed parameter that isn't in `via` goes straight to its new value, once.
 - A parameter in `via` that's left with no temporary value is shown with an empty list, and may still go
   back and forth between its starting and final values. An empty `via` is the same as none.
-- Detours are a last resort. A batch that gets a sequence without `via` gets the same one with it, and
-  otherwise none of its detours is needless, as far as their own budget lasts.
-- No upload carries a value that's already on board, and no two stopping points are alike.
-- A sequence carries at most 5,000 values. If only longer ones are found, the batch is `out_of_budget`,
-  and names the rules that were searched for detours.
-- A rule is made of linear comparisons, so it can't multiply two parameters.
-- A spacecraft can't be declared or revised with values that break a rule. The board has to leave the
-  rule out until a batch has mended the values.
-- Nobody approves a batch of their own. Admins are trusted not to do so through a second account.
-- A value that the spacecraft already has is left out of the batch. A batch with no other is refused.
-- A batch is never planned again. To retry a blocked or stale one, submit it again.
-- The board can't reject a blocked batch. It stays blocked until its author or the board removes it.
 - A sequence needn't have the fewest uploads that are possible.
-- An upload of the way back is cut into the fewest parts that are safe, as far as a set budget lasts.
-  No part may break a rule, even if that takes more parts or a refusal. So three pairs like `tx == rx`
-  take three parts at a limit of 3, and are refused at a limit of 1. The parts carry each of the
-  upload's values once, so they never take a detour of their own.
-- An upload is cut the same way at a given limit, whichever points the way back is asked from and to.
-- If an upload on the way that was asked for has no safe cut, the whole request is refused. The uploads
-  on that way share one budget, so one that's `out_of_budget` may be cut if it's asked from a nearer point.
-- A `to` that's past the point that's asked from gets 400, even if the batch or that point doesn't exist.
-- An approved batch stays open, even after its last upload, until the board closes it. Meanwhile no
-  batch can be submitted or approved for that spacecraft, and it shows the values at the last
-  reported stopping point.
-- A batch can be closed at any stopping point, though one with a temporary value on board takes
-  `keep_temporary`. A close always makes a new revision, so the spacecraft's other proposed batches go
-  stale. A closed batch shows no way back, so going back takes a new batch and a new search.
-- The service doesn't talk to the radio, so people report what's on board. A report may skip stopping
-  points, in either direction.
-- A late report is judged by its `from`. So after 0 to 1 and 1 to 0, a stray 0 to 1 is accepted, unless
-  it repeats an `Idempotency-Key`.
-- Revising a spacecraft to what it already is keeps its revision, in whatever order its values and
-  rules are sent.
 - An `impossible` batch names sets of rules that each block it, with no rule that a set could do
   without. The sets share no changed value, and the rules that share none with them don't block it.
   Both are as far as the budget lasts. So with `a == b`, `b == c` and room for one value, it names one
   of the two. A parameter in `via` counts as changed here, even if it would end as it began.
-- If the budget runs out before anything has been refused, all the rules being searched are named.
-- On a full store, a submission to a spacecraft that exists gets 507 before it's searched, and so ahead of
-  a 409 or a 422. Other writes get their other refusals first.
+- If the budget runs out before anything has been refused, all the rules being searched are named. If
+  the only sequences found are too long, those that were searched for detours are.
+
+### Decisions and open batches
+- Admins are trusted not to approve a batch of their own through a second account.
+- The board can't reject a blocked batch. It stays blocked until it's removed.
+- While a batch is open, even after its last upload, no other can be submitted or approved for that
+  spacecraft.
+- A report may skip stopping points, in either direction. A late one is judged by its `from`. So after
+  0 to 1 and 1 to 0, a stray 0 to 1 is accepted, unless it repeats an `Idempotency-Key`.
+- A batch can be closed at any stopping point. Even at 0 that makes a new revision, so the spacecraft's
+  other proposed batches go stale. Going back after a close takes a new batch and a new search.
+
+### Ways back
+- The uploads on a way back share one budget for their cuts, so one that's `out_of_budget` may be cut if
+  it's asked from a nearer point.
+- A `to` that's past the point that's asked from gets 400, even if the batch or that point doesn't exist.
+
+### Members, names and sizes
 - Every member sees every spacecraft and batch. Members are disabled and never removed.
 - A name is a letter and up to 63 letters, digits, `_` or `.`. A spacecraft's or a rule's may also
   have `-`. A rule can't name a parameter that's called `if`, `then`, `and` or `or`.
