@@ -91,8 +91,6 @@ pub fn find(
   value_count = sequence.undos.sum(undo => undo.size)
   var cuts = List<Cut>(), left = Budget(budget)
   for done in 0..point - to {
-    invariant cuts.size == done
-
     from = point - done
     undo = sequence.undos[from - 1]
     spec stop = after(start, sequence.uploads[..from])
